@@ -1,0 +1,111 @@
+// Decides which of a template's blanks are one field.
+
+// What a blank or a field holds in each reply. It's none where a reply lacks the paragraph.
+pub type Values = List<Text?>
+
+// A blank that `is_apart` has been told to stay a field of its own.
+pub data Blank { values: Values, is_apart: Bool = false }
+
+// Two blanks that are seen together only once may well agree by chance.
+const least_evidence = 2
+
+// No reply has one thing in `a` and another in `b`.
+pub spec fn never_differ(a: [Text?], b: [Text?]) -> Bool {
+  a.size == b.size
+    and every row in 0..a.size { a[row] is none or b[row] is none or a[row] == b[row] }
+}
+
+// Wherever the blank has a value, the field has the same one.
+pub spec fn covers(field: [Text?], blank: [Text?]) -> Bool {
+  field.size == blank.size
+    and every row in 0..blank.size { blank[row] is none or field[row] == blank[row] }
+}
+
+// A template's blanks, in the order that they're read, and the fields that fill them.
+pub type Fields {
+  pub readonly blanks: List<Blank> = [],
+  pub readonly field_of: List<Size> = [],
+  pub readonly values: List<Values> = [],
+}
+  claim @field_of.size == @blanks.size
+  claim every at, field in @field_of {
+    field < @values.size and covers(@values[field], @blanks[at].values)
+  }
+  // Two blanks are one field only if they agree in every reply.
+  claim every a in 0..@blanks.size {
+    every b in 0..@blanks.size {
+      if @field_of[a] == @field_of[b] { never_differ(@blanks[a].values, @blanks[b].values) }
+    }
+  }
+
+pub fn Fields.of(blanks: [Blank]) -> Fields {
+  claim result.blanks == blanks
+
+  var fields = Fields {}
+  for blank in blanks { fields.add(blank) }
+  fields
+}
+
+// The blank joins the first field that it agrees with, or else starts a new one.
+fn Fields.add(edit self, blank: Blank) {
+  claim @blanks == old @blanks + [blank]
+
+  if not blank.is_apart and @values.find_where(field => can_join(field, blank.values)) is some(at) {
+    @values[at] = joined(@values[at], blank.values)
+    @field_of.push(at)
+  } else {
+    @field_of.push(@values.size)
+    @values.push(blank.values)
+  }
+
+  @blanks.push(blank)
+}
+
+fn can_join(field: [Text?], blank: [Text?]) -> Bool {
+  claim if result { never_differ(field, blank) }
+
+  field.size == blank.size
+    and first_difference(field, blank) is none
+    and rows_in_common(field, blank) >= least_evidence
+}
+
+// Returns the first row in which both have a value, and not the same one.
+pub fn first_difference(a: [Text?], b: [Text?]) -> Size? {
+  require a.size == b.size
+  claim (result is none) == never_differ(a, b)
+  claim if result is some(row) { row < a.size and a[row] != b[row] }
+
+  for row in 0..a.size {
+    if a[row] is not none and b[row] is not none and a[row] != b[row] { return row }
+  }
+
+  none
+}
+
+fn rows_in_common(a: [Text?], b: [Text?]) -> Int {
+  require a.size == b.size
+
+  var count = 0
+  for row in 0..a.size {
+    if a[row] is not none and b[row] is not none { count += 1 }
+  }
+
+  count
+}
+
+fn joined(field: [Text?], blank: [Text?]) -> Values {
+  proved require never_differ(field, blank)
+  claim covers(result, field) and covers(result, blank)
+
+  List.filled_by(field.size, row => if field[row] is none { blank[row] } else { field[row] })
+}
+
+// Returns the blanks that a field fills.
+pub fn Fields.blanks_of(self, field: Int) -> List<Size> {
+  var found = List<Size>()
+  for at, its_field in @field_of {
+    if its_field == field { found.push(at) }
+  }
+
+  found
+}
