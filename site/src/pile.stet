@@ -1,0 +1,102 @@
+// Cuts pasted text into replies.
+import csv
+import json { Json }
+import unicode
+
+// What stands between one reply and the next.
+pub table Divider | label: Str {
+  dashes          | "A line of dashes (---)"
+  equals          | "A line of equals signs (===)"
+  two_blank_lines | "Two blank lines"
+  blank_line      | "One blank line"
+  line_break      | "One reply on each line"
+  sheet           | "Spreadsheet rows (CSV)"
+}
+
+// Without a `divider`, one is guessed from the text.
+pub data Pile { text: Text = "", divider: Divider? = none }
+pub Pile is Json
+
+pub fn Pile.replies(self) -> List<Text> { split(@text, @divider else guess_divider(@text)) }
+
+pub fn guess_divider(text: Str) -> Divider {
+  if looks_like_sheet(text) { return :sheet }
+
+  lines = lines_of(unicode.trim(text))
+  dashes = lines.count(line => is_rule(line, '-'))
+  equals = lines.count(line => is_rule(line, '='))
+  if equals > dashes { return :equals }
+  if dashes > 0 { return :dashes }
+  if split(text, :two_blank_lines).size > 1 { return :two_blank_lines }
+  if lines.any(is_blank) { :blank_line } else { :line_break }
+}
+
+pub fn split(text: Str, divider: Divider) -> List<Text> {
+  lines = lines_of(text)
+  parts = match divider {
+    :dashes => lines.split_where(line => is_rule(line, '-')).map(part => part.join("\n"))
+    :equals => lines.split_where(line => is_rule(line, '=')).map(part => part.join("\n"))
+    :two_blank_lines => emptied(lines).join("\n").split_text("\n\n\n").map(part => Text(part))
+    :blank_line => lines.split_where(is_blank).map(part => part.join("\n"))
+    :line_break => lines
+    :sheet => wordiest_column(sheet_rows(text))
+  }
+
+  parts.map(part => Text(unicode.trim(part))).filter(reply => not reply.is_empty())
+}
+
+pub fn lines_of(text: Str) -> List<Text> {
+  text.replace("\r\n", "\n").replace("\r", "\n").lines().map(line => Text(line))
+}
+
+pub fn is_blank(line: Text) -> Bool { unicode.trim(line).is_empty() }
+
+fn emptied(lines: [Text]) -> List<Text> {
+  lines.map(line => if is_blank(line) { "" } else { line })
+}
+
+fn is_rule(line: Str, sign: u8) -> Bool {
+  signs = unicode.trim(line)
+  signs.size >= 3 and signs.bytes.all(byte => byte == sign)
+}
+
+// Prose has commas too, so it takes a heading, or a quoted cell of several lines, to make a sheet.
+fn looks_like_sheet(text: Str) -> Bool {
+  rows = sheet_rows(text)
+  if rows.size < 2 or rows.any(row => row.size != rows[0].size) { return false }
+  rows.any(row => row.any(cell => cell.has('\n'))) or (rows[0].size > 1 and is_heading(rows[0]))
+}
+
+// Returns no rows if the text isn't a sheet. A column that's copied from a spreadsheet has no
+// separators, and its commas aren't quoted, so tabs are tried if the rows come out uneven.
+fn sheet_rows(text: Str) -> List<List<Text>> {
+  guessed = rows_between(text, csv.guess_separator(text))
+  is_even = guessed.size > 0 and guessed.all(row => row.size == guessed[0].size)
+  if is_even and (is_heading(guessed[0]) or text.has('"')) {
+    guessed
+  } else {
+    rows_between(text, '\t')
+  }
+}
+
+fn rows_between(text: Str, separator: csv.Separator) -> List<List<Text>> {
+  mended = csv.repair(text, separator, csv.Leniency { quotes: :allow_bare })
+  csv.rows(mended, separator) catch _ { [] }
+}
+
+fn is_heading(row: [Text]) -> Bool { row.all(is_column_name) }
+
+// In prose, a comma is followed by a space.
+fn is_column_name(cell: Text) -> Bool {
+  is_prose = cell.starts_with(" ") or cell.bytes.any(byte => byte is '.' | '!' | '?' | '\n')
+  not is_prose and cell.words().list().size <= 3
+}
+
+// A help desk's export has ids and dates as well, but the replies are where most of the text is.
+fn wordiest_column(rows: [List<Text>]) -> List<Text> {
+  first = rows.first() else return []
+  body = if is_heading(first) { rows[1..] } else { rows }
+  width = rows.map(row => row.size).max() else 0
+  columns = List.filled_by(width, at => body.map(row => Text(row.get(at) else "")))
+  columns.max_by(cells => cells.sum(cell => cell.size)) else []
+}

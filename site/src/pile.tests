@@ -1,0 +1,48 @@
+fn replies_in(text: Str) -> List<Text> { Pile { text }.replies() }
+
+test "each usual way to divide replies is recognized" {
+  two: List<Text> = ["Hi Ann,\n\nDone.", "Hi Bo,\n\nSorry."]
+  between = each("\n---\n", "\r\n\r\n -------- \r\n", "\n====\n", "\n\n\n", "\n \n\t\n\n\n")
+  expect replies_in(two.join(between)) == two
+}
+
+test "short replies can be divided by one blank line, or by none" {
+  two: List<Text> = ["Hi Ann, done", "Hi Bo, sorry"]
+  expect replies_in(two.join(each("\n", "\n\n", "\r"))) == two
+}
+
+test "dividers at the ends, or side by side, don't make empty replies" {
+  expect replies_in("---\nOne\n---\n\n---\nTwo\n---\n") == ["One", "Two"]
+  expect replies_in(each("", " \n\u{a0}\n", "---")).is_empty()
+}
+
+test "a chosen divider is used in place of the guess" {
+  pile = Pile { text: "Done.\n---\nMara\n===\nSorry.\n---\nJon", divider: :equals }
+  expect pile.replies() == ["Done.\n---\nMara", "Sorry.\n---\nJon"]
+}
+
+test "a help desk's export gives its wordiest column, without the heading" {
+  text = "id,Reply,agent\n1,\"Hi Ann,\n\nDone.\",Mara\n2,\"Say \"\"hi\"\" to Bo.\",Jon\n"
+  expect replies_in(text) == ["Hi Ann,\n\nDone.", "Say \"hi\" to Bo."]
+}
+
+test "a column that's copied from a spreadsheet keeps its commas and its first row" {
+  text = "\"Hi Ann,\n\nDone.\"\nHi Bo, sorry, no.\n\"Hi Cy,\nYes.\"\n"
+  expect replies_in(text) == ["Hi Ann,\n\nDone.", "Hi Bo, sorry, no.", "Hi Cy,\nYes."]
+}
+
+type Scrap = word | comma | quote | space | line_break
+
+test "no word is lost or moved by cutting at lines" (scraps: List<Scrap>) {
+  text = scraps
+    .map(scrap => match scrap {
+      :word => Text("word")
+      :comma => ","
+      :quote => "\""
+      :space => " "
+      :line_break => "\n"
+    })
+    .join("")
+  divider = each(Divider.dashes, Divider.two_blank_lines, Divider.blank_line, Divider.line_break)
+  expect unicode.words(split(text, divider).join(" ")) == unicode.words(text)
+}
