@@ -1,5 +1,6 @@
 // Cuts the versions of one paragraph into columns, each of which is fixed text or a blank.
 import ./alignment { Alignment }
+import ./blanks
 import ./letters { Gap, Token }
 
 // Each version's tokens in one column. Read across the columns, they're the whole version.
@@ -8,7 +9,9 @@ pub type Column = List<[Token]>
 // A blank has a value for each version.
 pub type Part = fixed(Text) | blank(List<Text>)
 
-pub fn parts_of(versions: [List<Token>]) -> List<Part> { spell(columns_of(versions)) }
+pub fn parts_of(versions: [List<Token>]) -> List<Part> {
+  spell(blanks.recut(columns_of(versions), versions))
+}
 
 // A paragraph that's written afresh each time is one blank, whatever words its versions share.
 pub fn as_one_blank(versions: [List<Token>]) -> List<Part> { spell([versions.map(it => it[..])]) }
