@@ -1,0 +1,121 @@
+// Finds the templates in a pile. Replies are grouped by likeness, and each group is then split for
+// as long as some of its replies don't fit the rest.
+import ../rules/sorting { Sorting }
+import ../rules/template { Template }
+import ./drafting
+import ./family_tree { FamilyTree }
+import ./likeness { Percent, Wording }
+import ./outline { Letter, Slot }
+import ./settings { Settings }
+
+// Why a reply is a leftover. `refused` means that the search proposed a template that broke a
+// rule, which would be a bug in the search.
+pub type Reason = unlike | too_few | rare_paragraph | reordered | too_loose | refused
+
+// The largest template comes first.
+pub data Findings { sorting: Sorting, reasons: Map<Size, Reason> }
+
+// All that can be worked out about a pile before the settings are known.
+pub type Study {
+  replies: List<Text>,
+  letters: List<Letter>,
+  wordings: List<Wording>,
+  tree: FamilyTree,
+}
+
+pub fn Study.of(replies: [Text]) -> Study {
+  letters = replies.map(reply => outline.read_letter(reply))
+  wordings = letters.map(letter => Wording.of(letter.map(passage => passage.tokens)))
+  tree = FamilyTree.of(wordings)
+  Study { replies, letters, wordings, tree }
+}
+
+// Replies that may be one template. They were grouped at `likeness`, and if there turn out to be
+// too few of them, they're left over for `reason`.
+data Batch { replies: List<Size>, likeness: Percent, reason: Reason }
+
+type Verdict = fits(Template) | split(List<Batch>) | left_over(Reason)
+
+// A template with less fixed text than this would save nobody any typing.
+const least_fixed_share = 35
+
+// How much more likeness is asked of a group that gave such a template.
+const likeness_step = 10
+
+pub fn Study.findings(self, settings: Settings) -> Findings {
+  everyone = List.filled_by(@replies.size, at => Size(at))
+  var pending = @regrouped(everyone, settings.reply_likeness)
+  var proposed = List<Template>(), reasons = Map<Size, Reason>()
+  while pending.pop() is some(batch) {
+    match take @judge(batch, settings) {
+      :fits(template) => proposed.push(template)
+      :split(batches) => pending.append(batches)
+      :left_over(reason) => for reply in batch.replies { reasons[reply] = reason }
+    }
+  }
+
+  var sorting = Sorting(@replies)
+  for template in proposed.sorted_by(it => (-it.replies.size, it.replies[0])) {
+    if sorting.adopt(template) { continue }
+    for reply in template.replies { reasons[reply] = :refused }
+  }
+
+  Findings { sorting, reasons }
+}
+
+fn Study.regrouped(self, replies: [Size], likeness: Percent) -> List<Batch> {
+  @tree.cut(replies, likeness).map(group => {
+    Batch { replies: group, likeness, reason: if group.size == 1 { :unlike } else { :too_few } }
+  })
+}
+
+// Each split gives smaller batches or asks for more likeness, so the search always ends.
+fn Study.judge(self, batch: Batch, settings: Settings) -> Verdict {
+  if batch.replies.size < settings.least_replies { return :left_over(batch.reason) }
+
+  group = batch.replies.map(reply => @letters[reply])
+  slots = outline.slots_of(group, settings.paragraph_likeness)
+  rare = rare_slots(slots, group.size, settings.optional_share)
+  if not rare.is_empty() {
+    return split(
+      batch,
+      :rare_paragraph,
+      row => rare.find_where(slot => slot.places[row] is not none),
+    )
+  }
+
+  ordered = outline.in_order(slots)
+  if any_row(group.size, row => outline.misplaced_slot(ordered, row) is not none) {
+    return split(batch, :reordered, row => outline.misplaced_slot(ordered, row))
+  }
+
+  template = drafting.draft(batch.replies, group, ordered)
+  if drafting.fixed_share(template) >= least_fixed_share { return :fits(template) }
+
+  stricter = Percent.of(batch.likeness + likeness_step) else return :left_over(:too_loose)
+  :split(@regrouped(batch.replies, stricter).map(it => Batch { ..it, reason: :too_loose }))
+}
+
+fn any_row(count: Size, is_so: fn(Size) -> Bool) -> Bool {
+  for row in 0..count {
+    if is_so(row) { return true }
+  }
+
+  false
+}
+
+// Returns the paragraphs that too few replies have to be optional, with the commonest first.
+fn rare_slots(slots: [Slot], replies: Int, least: Percent) -> List<Slot> {
+  slots.filter(slot => 100 * slot.uses() < least * replies).sorted_by(slot => -slot.uses())
+}
+
+// Replies with the same fault stay together, since they may make a template of their own.
+fn split(batch: Batch, reason: Reason, fault_of: fn(Size) -> Size?) -> Verdict {
+  var by_fault = Map<Size?, List<Size>>()
+  for row, reply in batch.replies { by_fault.get_or_insert(fault_of(row), []).push(reply) }
+  if by_fault.size == 1 { return :left_over(reason) }
+
+  :split(by_fault.map((fault, replies) => {
+    Batch { ..batch, replies, reason: if fault is none { :too_few } else { reason } }
+  }))
+}

@@ -1,0 +1,60 @@
+// Writes the template for a group whose paragraphs have been matched.
+import ../rules/fields { Blank, Fields }
+import ../rules/template { Paragraph, Piece, Template }
+import ./columns
+import ./outline { Letter, Slot }
+
+// `group` has the letters of `replies`, and `slots` are in order.
+pub fn draft(replies: [Size], group: [Letter], slots: [Slot]) -> Template {
+  var blanks = List<Blank>(), paragraphs = List<Paragraph>()
+  for slot in slots {
+    versions = slot.versions(group)
+    parts = if slot.kind is :own_words(_) {
+      columns.as_one_blank(versions)
+    } else {
+      columns.parts_of(versions)
+    }
+
+    used_by = slot.places.map(place => place is not none)
+
+    var pieces = List<Piece>()
+    for part in parts {
+      match part {
+        :fixed(text) => pieces.push(:fixed(text))
+        :blank(values) => {
+          pieces.push(:blank(blanks.size))
+          blanks.push(Blank { values: spread(values, used_by) })
+        }
+      }
+    }
+
+    paragraphs.push(Paragraph { pieces, used_by })
+  }
+
+  Template { paragraphs, fields: Fields.of(blanks), replies }
+}
+
+// Deals the values out to the replies that have the paragraph.
+fn spread(values: [Text], used_by: [Bool]) -> List<Text?> {
+  var dealt = List<Text?>(), next = 0
+  for is_used in used_by {
+    dealt.push(if is_used { values[next] } else { none })
+    if is_used { next += 1 }
+  }
+
+  dealt
+}
+
+// The percentage of its replies' text that a template has as fixed text, and not in blanks.
+pub fn fixed_share(template: Template) -> Int {
+  fixed = template.paragraphs.sum(paragraph => {
+    paragraph.used_by.count(is_used => is_used) * paragraph.pieces.sum(fixed_size)
+  })
+
+  typed = template.fields.blanks.sum(blank => blank.values.sum(value => value?.size else 0))
+  100 * fixed / max(1, fixed + typed)
+}
+
+fn fixed_size(piece: Piece) -> Int {
+  if piece is :fixed(text) { text.size } else { 0 }
+}

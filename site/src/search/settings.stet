@@ -1,0 +1,17 @@
+// What the sliders set.
+import json { Json }
+import ./likeness { Percent }
+
+pub type GroupSize = Int where 2 <= it <= 20
+
+pub data Settings {
+  // Replies that are less alike than this get separate templates.
+  reply_likeness: Percent = 55,
+  // A paragraph that a smaller share of a template's replies have splits those replies off.
+  optional_share: Percent = 10,
+  // Paragraphs that are less alike than this are different ones, and not one with blanks.
+  paragraph_likeness: Percent = 45,
+  least_replies: GroupSize = 4,
+}
+
+pub Settings is Json
