@@ -36,13 +36,19 @@ fn columns_of(versions: [List<Token>]) -> List<Column> {
 // The spacing before a column is fixed text if every version has some there. Otherwise it has to
 // stay in the values, as in "Thanks{ again}." and "Thanks{}."
 fn spell(columns: [Column]) -> List<Part> {
-  var parts = List<Part>()
+  var parts = List<Part>(), ends_in_space = List.filled(columns.first()?.size else 0, false)
   for at, column in columns {
-    is_spaced = every_version_is_spaced(columns[at..])
-    if is_spaced and at > 0 { add_fixed(edit parts, usual_gap(column).text) }
+    if every_version_is_spaced(columns[at..]) {
+      if at > 0 { add_fixed(edit parts, usual_gap(column).text) }
+      ends_in_space.fill(true)
+    }
 
-    values =
-      column.map(cell => if is_spaced { Text(text_of(cell).trim_start()) } else { text_of(cell) })
+    var values = List<Text>()
+    for row, cell in column {
+      values.push(if ends_in_space[row] { text_of(cell).trim_start() } else { text_of(cell) })
+      if not cell.is_empty() { ends_in_space[row] = false }
+    }
+
     if values.all(value => value == values[0]) {
       add_fixed(edit parts, values[0])
     } else {

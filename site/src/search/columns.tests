@@ -33,6 +33,7 @@ test "spacing alone doesn't make a blank, and the usual line break is kept" {
 test "words that only some versions have are a blank that can be empty" {
   expect lined_up(["So sorry.", "So very sorry."]) == "So [|very] sorry."
   expect lined_up(["Thanks.", "Thanks again."]) == "Thanks[| again]."
+  expect lined_up(["It is done, Bo", "It is , Bo"]) == "It is [done|], Bo"
   expect lined_up(["Done.", "Done. Have fun."]) == "Done. [|Have fun.]"
 }
 

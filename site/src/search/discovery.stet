@@ -5,12 +5,13 @@ import ../rules/template { Template }
 import ./drafting
 import ./family_tree { FamilyTree }
 import ./likeness { Percent, Wording }
+import ./one_offs
 import ./outline { Letter, Slot }
 import ./settings { Settings }
 
 // Why a reply is a leftover. `refused` means that the search proposed a template that broke a
 // rule, which would be a bug in the search.
-pub type Reason = unlike | too_few | rare_paragraph | reordered | too_loose | refused
+pub type Reason = unlike | too_few | rare_paragraph | reordered | one_off_edit | too_loose | refused
 
 // The largest template comes first.
 pub data Findings { sorting: Sorting, reasons: Map<Size, Reason> }
@@ -31,10 +32,15 @@ pub fn Study.of(replies: [Text]) -> Study {
 }
 
 // Replies that may be one template. They were grouped at `likeness`, and if there turn out to be
-// too few of them, they're left over for `reason`.
-data Batch { replies: List<Size>, likeness: Percent, reason: Reason }
+// too few of them, they're left over for `reason`. One that `is_weeded` has used its allowance for
+// one-off edits.
+data Batch { replies: List<Size>, likeness: Percent, reason: Reason, is_weeded: Bool = false }
 
-type Verdict = fits(Template) | split(List<Batch>) | left_over(Reason)
+type Verdict =
+  | fits(Template)
+  | split(List<Batch>)
+  | weeded(kept: Batch, edited: List<Size>)
+  | left_over(Reason)
 
 // A template with less fixed text than this would save nobody any typing.
 const least_fixed_share = 35
@@ -50,6 +56,10 @@ pub fn Study.findings(self, settings: Settings) -> Findings {
     match take @judge(batch, settings) {
       :fits(template) => proposed.push(template)
       :split(batches) => pending.append(batches)
+      :weeded(kept, edited) => {
+        pending.push(kept)
+        for reply in edited { reasons[reply] = :one_off_edit }
+      }
       :left_over(reason) => for reply in batch.replies { reasons[reply] = reason }
     }
   }
@@ -89,11 +99,28 @@ fn Study.judge(self, batch: Batch, settings: Settings) -> Verdict {
     return split(batch, :reordered, row => outline.misplaced_slot(ordered, row))
   }
 
+  allowance = min(group.size * settings.edit_allowance / 100, group.size - settings.least_replies)
+  if not batch.is_weeded
+      and weeded(batch, one_offs.rows_to_set_aside(group, ordered, allowance)) is some(verdict) {
+    return verdict
+  }
+
   template = drafting.draft(batch.replies, group, ordered)
   if drafting.fixed_share(template) >= least_fixed_share { return :fits(template) }
 
   stricter = Percent.of(batch.likeness + likeness_step) else return :left_over(:too_loose)
   :split(@regrouped(batch.replies, stricter).map(it => Batch { ..it, reason: :too_loose }))
+}
+
+fn weeded(batch: Batch, rows: Set<Size>) -> Verdict? {
+  if rows.is_empty() { return none }
+
+  var kept = Batch { ..batch, replies: [], is_weeded: true }, edited = List<Size>()
+  for row, reply in batch.replies {
+    if rows.has(row) { edited.push(reply) } else { kept.replies.push(reply) }
+  }
+
+  :weeded(kept, edited)
 }
 
 fn any_row(count: Size, is_so: fn(Size) -> Bool) -> Bool {

@@ -20,7 +20,7 @@ fn groups_in(findings: Findings) -> List<List<Size>> {
 }
 
 // Shows a field by its number, and an optional paragraph in brackets.
-fn sketch(template: Template) -> List<Text> {
+pub fn sketch(template: Template) -> List<Text> {
   template.paragraphs.map(paragraph => {
     text = paragraph.pieces
       .map(piece => match piece {
@@ -65,6 +65,22 @@ test "a reply whose paragraphs are in another order is left over" {
   swapped = "Hi Jo,\n\n{survey}\n\nWe found your lost item 9 and put it back in your bag, Jo."
   findings = found_in(List.filled_by(4, row => restored(row, more: survey)) + [swapped])
   expect findings.sorting.leftovers == [4] and findings.reasons[4] == :reordered
+}
+
+test "a one-off edit is left over, or becomes a blank if there's no allowance for it" {
+  edited = banned(9).replace("reviewed", each("looked at", "carefully reviewed", "", "reviewed "))
+  replies = List.filled_by(9, banned) + [edited]
+  weeded = found_in(replies, settings: Settings { edit_allowance: 10 })
+  expect weeded.sorting.leftovers == [9] and weeded.reasons[9] == :one_off_edit
+  expect weeded.sorting.templates[0].fields.values.size == 1
+
+  kept = found_in(replies, settings: Settings { edit_allowance: 9 })
+  expect kept.sorting.leftovers.is_empty() and kept.sorting.templates[0].fields.values.size == 2
+}
+
+test "a name or a number that seldom changes is still a blank" {
+  findings = found_in(List.filled(19, banned(7)) + [banned(30)])
+  expect findings.sorting.leftovers.is_empty()
 }
 
 test "replies with next to nothing in common make no template, however low the sliders" {

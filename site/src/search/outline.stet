@@ -18,13 +18,13 @@ pub data Slot { kind: Kind, places: List<Size?> }
 
 pub fn Slot.uses(self) -> Int { @places.count(place => place is not none) }
 
-pub fn Slot.versions(self, group: [Letter]) -> List<List<Token>> {
-  var versions = List<List<Token>>()
-  for row, place in @places {
-    if place is some(at) { versions.push(group[row][at].tokens) }
-  }
+// Returns the letters that have this paragraph.
+pub fn Slot.rows(self) -> List<Size> {
+  List.filled_by(@places.size, row => Size(row)).filter(row => @places[row] is not none)
+}
 
-  versions
+pub fn Slot.versions(self, group: [Letter]) -> List<List<Token>> {
+  @rows().filter_map(row => copy group[row][try @places[row]].tokens)
 }
 
 const longest_greeting = 7

@@ -11,6 +11,9 @@ pub data Settings {
   optional_share: Percent = 10,
   // Paragraphs that are less alike than this are different ones, and not one with blanks.
   paragraph_likeness: Percent = 45,
+  // The share of a template's replies that may be set aside, to spare it a blank for each one's
+  // edit.
+  edit_allowance: Percent = 15,
   least_replies: GroupSize = 4,
 }
 
