@@ -63,7 +63,7 @@ fn parts_of(word: Str) -> List<Text> {
   chars = word.char_list()
   var parts = List<Text>(), is_in_word = false
   for at, char in chars {
-    is_inner = is_in_word and is_joiner(char) and chars.get(at + 1).map(is_spelling) == true
+    is_inner = is_in_word and joins_word(chars, at)
     continues = is_accent(char) or is_inner or (is_in_word and is_spelling(char))
     if continues and edit parts.last() is some(last) {
       last.push_char(char)
@@ -81,7 +81,13 @@ fn is_spelling(char: Char) -> Bool {
   char == '_' or (unicode.is_word_char(char) and unicode.char_width(char) < 2)
 }
 
-fn is_joiner(char: Char) -> Bool { char is '.' | ',' | '-' | '\'' | '’' | '@' | '/' | ':' | '+' }
+// Whether the character at `at`, which follows part of a word, ties that to some more. The hyphen
+// in "7-day" doesn't, so that the number can be a blank by itself.
+fn joins_word(chars: [Char], at: Size) -> Bool {
+  next = chars.get(at + 1) else return false
+  if chars[at] == '-' and chars[at - 1].is_digit() and unicode.is_lower(next) { return false }
+  is_spelling(next) and chars[at] is '.' | ',' | '-' | '\'' | '’' | '@' | '/' | ':' | '+'
+}
 
 fn is_accent(char: Char) -> Bool { unicode.char_width(char) == 0 }
 

@@ -7,6 +7,10 @@ test "punctuation comes off words, but not out of them" {
     == ["Don't|pay|$|4.99|(|ann@example.com|)|."]
 }
 
+test "a number comes off a unit that's hyphenated to it" {
+  expect texts_of("a 7-day in-game ban, 2027-01-09") == ["a|7|-|day|in-game|ban|,|2027-01-09"]
+}
+
 test "text without spaces is read by the character, and accents stay with their letters" {
   expect texts_of("你好Ann cafe\u{301}") == ["你|好|Ann|cafe\u{301}"]
 }
