@@ -1,0 +1,30 @@
+import ../sample
+import ../search/discovery { Study }
+import ../search/settings { Settings }
+
+fn field_names(template: Template) -> Text {
+  List.filled_by(template.fields.values.size, field => field_name(template, field)).join(" ")
+}
+
+test "the sample's templates get names that can be read" {
+  templates = Study.of(sample.replies()).findings(Settings {}).sorting.templates
+  expect templates.map(it => title(it, templates)) == [
+    "I'm sorry that your … went missing",
+    "Your refund",
+    "Good news: we've confirmed that the account",
+    "We've finished reviewing your appeal",
+    "The bug",
+    "Your character … has been moved",
+  ]
+  expect templates.first_items(3).map(field_names) == [
+    "greeting player_name item logs_for date embers sign_off agent_name",
+    "greeting player_name item order_number amount detail business_days sign_off agent_name",
+    "greeting player_name email hours came_from sign_off agent_name",
+  ]
+  expect paragraph_name(templates[0].paragraphs[2]) == "with_apology"
+}
+
+test "a tag has only lower-case words and underscores" {
+  expect as_tag("  Player's \{\{Näme}} #2 ") == "players_näme_2"
+  expect as_tag("?!") == ""
+}
