@@ -1,0 +1,100 @@
+// Keeps the names that the lead has given. Templates are found afresh whenever a slider moves, so
+// a name can't be kept on one. It's pinned to the replies instead, and goes wherever they go.
+import json { Json }
+import unicode
+import ../rules/distinct { DistinctNames }
+import ../rules/fields
+import ../rules/sorting { Sorting }
+import ../rules/template { Template }
+import ./marks { Mark }
+import ./suggestions
+
+pub data Names { pinned: Map<Mark, Text> = Map() }
+pub Names is Json
+
+// An empty name brings back the suggested one.
+pub fn Names.pin(edit self, places: [Mark], name: Str) {
+  for mark in places {
+    if name.is_empty() { _ = @pinned.swap_remove(mark) } else { @pinned[mark] = name }
+  }
+}
+
+// Where replies with different names have come together, the commonest name wins.
+fn Names.at(self, places: [Mark]) -> Text? {
+  var votes = Map<Text, Int>()
+  for mark in places { votes.get_or_insert(@pinned.get(mark) else continue, 0) += 1 }
+  copy votes.keys().max_by(name => votes[name])
+}
+
+// Something in a template that has a name. Paragraphs count from the template's first, though only
+// optional ones are named.
+pub type Part = field(Size) | paragraph(Size)
+
+// `tags` has a name for each of `parts`, which are the fields and then the optional paragraphs.
+pub data Named { template: Template, title: Text, parts: List<Part>, tags: DistinctNames }
+
+pub fn Named.tag(self, part: Part) -> Text {
+  @tags.all[@parts.find(part) else panic("only fields and optional paragraphs have names")]
+}
+
+pub fn Names.applied_to(self, sorting: Sorting) -> List<Named> {
+  replies = marks.of_replies(sorting.replies)
+  wanted = sorting.templates.map(template => {
+    @at(marks.of_template(template, replies)) else suggestions.title(template, sorting.templates)
+  })
+
+  titles = DistinctNames.of(wanted, " ")
+
+  List.filled_by(sorting.templates.size, at => {
+    template = sorting.templates[at]
+    parts = parts_of(template)
+    Named { template, title: titles.all[at], parts, tags: @tags_for(template, parts, replies) }
+  })
+}
+
+fn parts_of(template: Template) -> List<Part> {
+  var parts = List.filled_by(template.fields.values.size, field => Part.field(field))
+  for at, paragraph in template.paragraphs {
+    if paragraph.is_optional() { parts.push(:paragraph(at)) }
+  }
+
+  parts
+}
+
+fn Names.tags_for(self, template: Template, parts: [Part], replies: [Mark]) -> DistinctNames {
+  wanted =
+    parts.map(part => @at(marks_of(template, part, replies)) else suggestion_for(template, part))
+  DistinctNames.of(wanted, "_")
+}
+
+fn suggestion_for(template: Template, part: Part) -> Text {
+  match part {
+    :field(field) => suggestions.field_name(template, field)
+    :paragraph(at) => suggestions.paragraph_name(template.paragraphs[at])
+  }
+}
+
+pub fn marks_of(template: Template, part: Part, replies: [Mark]) -> List<Mark> {
+  match part {
+    :field(field) => marks.of_blank(template, template.fields.blanks_of(field)[0], replies)
+    :paragraph(at) => marks.of_paragraph(template, at, replies)
+  }
+}
+
+pub fn as_title(typed: Str) -> Text { unicode.words(typed).map(word => Text(word)).join(" ") }
+
+// Says why a part can't have this tag, if another has it. To name two fields alike is to ask for
+// them to be one, so the answer shows a reply that rules that out.
+pub fn Named.objection(self, part: Part, tag: Str) -> Text? {
+  other = @parts[try @tags.all.find_where(it => it == tag)]
+  if other == part { return none }
+
+  if part is :field(mine) and other is :field(theirs) {
+    (a, b) = (@template.fields.values[mine], @template.fields.values[theirs])
+    if fields.first_difference(a, b) is some(row) {
+      return "This can't be {tag} too. In reply {@template.replies[row] + 1} this is “{a[row] else ""}”, but {tag} is “{b[row] else ""}”."
+    }
+  }
+
+  "Something else in this template is already called {tag}."
+}

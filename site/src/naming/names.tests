@@ -1,0 +1,49 @@
+import ../search/discovery { Study }
+import ../search/settings { Settings }
+
+// The first four have a paragraph, with a blank in it, that comes before the item.
+fn pile() -> List<Text> {
+  List.filled_by(10, row => {
+    extra = if row < 4 { "Sorry for the {row + 20} days.\n\n" } else { "" }
+    "Hi P{row},\n\n{extra}We found your Axe{row} and put it back in the bag where it belongs."
+  })
+}
+
+fn sorted(replies: [Text], optional_share: Int = 10) -> Sorting {
+  Study.of(replies).findings(Settings { optional_share }).sorting
+}
+
+fn with_item_named(name: Str) -> Names {
+  var names = Names {}
+  template = sorted(pile()).templates[0]
+  replies = marks.of_replies(pile())
+  names.pin(marks_of(template, :field(2), replies), name)
+  names.pin(marks.of_template(template, replies), "Lost")
+  names
+}
+
+test "a name stays with its field when a template is split, and the fields are renumbered" {
+  named = with_item_named("weapon").applied_to(sorted(pile(), optional_share: 50))
+  expect named.map(it => it.title) == ["Lost", "Lost 2"]
+  expect named[0].tags.all == ["player_name", "weapon"]
+  expect named[1].tags.all == ["player_name", "days", "weapon"]
+}
+
+test "a name stays when the pile is reordered and added to" {
+  more =
+    pile().reversed() + ["Hi Q,\n\nWe found your Cap and put it back in the bag where it belongs."]
+  named = with_item_named("weapon").applied_to(sorted(more))
+  expect named[0].tags.all == ["player_name", "days", "weapon", "with_sorry"]
+}
+
+test "an empty name leaves the suggestion" {
+  expect with_item_named("").applied_to(sorted(pile()))[0].tag(:field(2)) == "item"
+}
+
+test "two fields that differ can't be given one name" {
+  named = Names {}.applied_to(sorted(pile()))[0]
+  expect named.objection(:field(2), "player_name")
+    == "This can't be player_name too. In reply 1 this is “Axe0”, but player_name is “P0”."
+  expect named.objection(:field(2), "with_sorry") is not none
+  expect named.objection(:field(2), each("item", "weapon")) is none
+}
