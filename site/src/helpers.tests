@@ -1,0 +1,34 @@
+import test_tabs { BrowserTab, css, open_tab, wait }
+
+const players: List<Text> = ["Ann", "Bo", "Cy", "Di", "Ed", "Flo", "Gus", "Hal", "Ivy", "Jo"]
+
+const items: List<Text> = [
+  "Axe", "Moon Ring", "Axe", "Cap", "Axe", "Moon Ring", "Bow", "Elm", "Orb", "Axe",
+]
+
+// Replies 1 to 10 are about a lost item, and the first four of those ask for a rating. Replies 11
+// to 14 are about a ban, and 15 is like no other.
+pub fn small_pile() -> List<Text> {
+  lost = List.filled_by(10, row => {
+    rating = if row < 4 { "\n\nPlease rate this reply." } else { "" }
+    "Hi {players[row]},\n\nWe found your {items[row]} and put it back in the bag. Have fun, {players[row]}!{rating}"
+  })
+
+  bans = [3, 14, 7, 3].map(
+    days => "Your ban of {days} days has been reviewed, and it will stay in place."
+  )
+  lost + bans + ["The chicken can't be tamed."]
+}
+
+// The search runs in a worker, which takes a moment.
+pub fn settle() { wait(100ms) }
+
+pub fn open_with(replies: [Text]) -> BrowserTab {
+  tab = open_tab("/")
+  tab.paste("Replies", replies.join("\n---\n"))
+  tab.click("Find the templates")
+  settle()
+  tab
+}
+
+pub fn headline(tab: BrowserTab) -> Text { tab.texts(css("h1")).join("|") }

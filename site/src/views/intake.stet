@@ -1,0 +1,120 @@
+// The first screen, where the pile is pasted.
+import icons { Icon }
+import ../pile { Divider, Pile }
+import ../sample
+import ../workspace
+
+// Every reply is compared with every other, so time and memory grow with the square of this.
+const most_replies = 3000
+
+pub view Intake(on.done) {
+  var text = workspace.pile.text
+  var divider = workspace.pile.divider
+
+  live guess = pile.guess_divider(@text)
+  live replies = pile.split(@text, @divider else @guess)
+  live has_pile = not workspace.replies.is_empty()
+
+  fn use(chosen: Pile) {
+    workspace.use_pile(chosen)
+    on.done()
+  }
+
+  <main class="intake">
+    <section class="pitch">
+      <h1>"Your team has already written its templates."</h1>
+      <p>
+        "They're hiding in years of copied and tweaked replies. Paste a few hundred, and get back "
+        "the fixed text, the fields and the optional paragraphs."
+      </p>
+      <Illustration/>
+    </section>
+    <form class="card" on.submit={use(Pile { text: @text, divider: @divider })}>
+      <label>
+        "Replies"
+        <textarea
+          placeholder="Hi Ann,\n\nYour Iron Axe is back in your bag.\n\n---\n\nHi Bo,\n\nYour Moon Ring is back in your bag."
+          spellcheck="false"
+          value={edit @text}
+        ></textarea>
+      </label>
+      <label>
+        "What divides one reply from the next"
+        <select value={edit @divider}>
+          <option value="">
+            if @text.is_blank() { "Work it out" } else { "Best guess: {@guess.label}" }
+          </option>
+          for choice in Divider.all { <option value={choice.name}>{choice.label}</option> }
+        </select>
+      </label>
+      <Tally replies={@replies}/>
+      <div class="row">
+        <button class="primary" disabled={not 2 <= @replies.size <= most_replies}>
+          "Find the templates"
+        </button>
+        if @has_pile {
+          <button type="button" on.click={on.done()}>"Cancel"</button>
+        } else if @text.is_blank() {
+          <button type="button" on.click={use(sample.pile())}>
+            <Icon name={icons.sparkles}/>"Try a sample pile"
+          </button>
+        }
+      </div>
+    </form>
+  </main>
+}
+
+// Shows how the text has been cut, so that a wrong divider is noticed before it's used.
+view Tally(replies: [Text]) {
+  <p class="tally" role="status">
+    match replies {
+      [] => "Nothing that you paste leaves this browser."
+      [_] => <span class="warning">
+        "That's only one reply. Add more, or choose another divider."
+      </span>
+      [first, ..] => {
+        if replies.size > most_replies {
+          <span class="danger">
+            "That's {replies.size.with_commas()} replies, and the most is {most_replies.with_commas()}."
+          </span>
+        } else {
+          <strong>"{replies.size.with_commas()} replies."</strong>
+          " The first is "
+          <q>{shortened(first)}</q>
+        }
+      }
+    }
+  </p>
+}
+
+// Both ends are kept, since those show whether the cuts are in the right places.
+fn shortened(reply: Str) -> Text {
+  words = reply.words().list().map(word => Text(word))
+  if words.size <= 12 { return words.join(" ") }
+  "{words.first_items(6).join(" ")} … {words.last_items(5).join(" ")}"
+}
+
+view Illustration() {
+  <figure aria-label="Three replies, and the template that they share">
+    for (player, item) in [
+      ("Priya", "Moonwell Ring"), ("Lars", "Wyvern Saddle"), ("Wen", "Ashen Shield"),
+    ]
+        key player {
+      <p class="slip">
+        "Hi "
+        <mark class="tone-0">{player}</mark>
+        ", your "
+        <mark class="tone-1">{item}</mark>
+        " is back."
+      </p>
+    }
+    <Icon name={icons.arrow_down}/>
+    <p class="slip recovered">
+      "Hi "
+      <span class="tag tone-0">"player"</span>
+      ", your "
+      <span class="tag tone-1">"item"</span>
+      " is back."
+    </p>
+  </figure>
+}

@@ -1,0 +1,51 @@
+// The page's state: what the lead has given, which is saved, and what was found in it.
+import storage
+import worker
+import ./naming/names { Names }
+import ./pile { Pile }
+import ./search/discovery { Findings, Study }
+import ./search/settings { Settings }
+
+live saved_pile = storage.slot("pile", Pile {})
+live saved_settings = storage.slot("settings", Settings {})
+live saved_names = storage.slot("names", Names {})
+
+pub live pile = @saved_pile.value
+pub live settings = @saved_settings.value
+pub live replies = @pile.replies()
+
+// It's none until the pile has been sorted for the first time.
+pub var findings: Findings? = none
+
+// Set if the browser wouldn't start the worker that does the sorting.
+pub var has_failed = false
+
+pub live templates = if @findings is some(found) {
+  @saved_names.value.applied_to(found.sorting)
+} else {
+  []
+}
+
+pub fn use_pile(pile: Pile) { @saved_pile.set(pile) }
+
+// The slow part, comparing each reply with every other, is done once and kept in a worker. While a
+// slider is dragged, the search skips to its latest position.
+task sort_pile {
+  restart on @replies
+
+  @findings = none
+  @has_failed = false
+  texts = @replies
+  if texts.is_empty() { return }
+
+  var study = await worker.keep(() => Study.of(texts)) else {
+    @has_failed = true
+    return
+  }
+
+  loop {
+    wanted = @settings
+    @findings = await study.run(it => it.findings(wanted))
+    await until @settings != wanted
+  }
+}
