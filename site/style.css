@@ -58,3 +58,16 @@ mark[class*="tone-"], .tag {
 }
 
 .tag { padding-inline: 0.4em; font: 600 0.78em / 1.5 var(--font-tag); }
+
+/* A reply or a template, set as it would be read. */
+.letter { display: grid; gap: 0.9em; align-content: start; max-width: 44rem; font: 1.1rem / 1.65 var(--font-letter); }
+.letter p { margin: 0; white-space: pre-line; overflow-wrap: anywhere; }
+
+/* The open template, or the leftovers. */
+.page {
+  padding: 1.4rem clamp(1.2rem, 2.2vw, 2rem) 2rem;
+  background: var(--paper);
+  border: 1px solid var(--border);
+  border-radius: var(--radius);
+  box-shadow: var(--paper-shadow);
+}

@@ -31,4 +31,12 @@ pub fn open_with(replies: [Text]) -> BrowserTab {
   tab
 }
 
+// Each entry of the list at the side, with its number of replies.
+pub fn contents(tab: BrowserTab) -> List<Text> {
+  (titles, counts) = (tab.texts(css("nav .title")), tab.texts(css("nav .count")))
+  List.filled_by(titles.size, at => "{titles[at]}: {counts[at]}")
+}
+
+pub fn open_entry(tab: BrowserTab, title: Str) { tab.click(css("nav .title", text: title)) }
+
 pub fn headline(tab: BrowserTab) -> Text { tab.texts(css("h1")).join("|") }

@@ -8,6 +8,8 @@ pub type Piece = fixed(Text) | blank(Size)
 // `used_by` says, for each matched reply, whether it has this paragraph.
 pub data Paragraph { pieces: List<Piece>, used_by: List<Bool> }
 
+pub fn Paragraph.uses(self) -> Int { @used_by.count(is_used => is_used) }
+
 pub fn Paragraph.is_optional(self) -> Bool { @used_by.has(false) }
 
 // `replies` are places in the pile, and a *row* is a place in `replies`.

@@ -47,9 +47,7 @@ fn spread(values: [Text], used_by: [Bool]) -> List<Text?> {
 
 // The percentage of its replies' text that a template has as fixed text, and not in blanks.
 pub fn fixed_share(template: Template) -> Int {
-  fixed = template.paragraphs.sum(paragraph => {
-    paragraph.used_by.count(is_used => is_used) * paragraph.pieces.sum(fixed_size)
-  })
+  fixed = template.paragraphs.sum(paragraph => paragraph.uses() * paragraph.pieces.sum(fixed_size))
 
   typed = template.fields.blanks.sum(blank => blank.values.sum(value => value?.size else 0))
   100 * fixed / max(1, fixed + typed)

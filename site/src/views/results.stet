@@ -1,16 +1,31 @@
-// The second screen, with what was found.
+// The second screen: what was found, with one template or the leftovers open.
+import ../naming/names { Named }
+import ../rules/sorting { Sorting }
 import ../workspace
+import ./letter { tone }
+import ./template_page { TemplatePage }
+
+// A template is remembered by its replies, so that it stays open while the sliders reshape it.
+var chosen_replies = Set<Size>()
+
+live open_index = workspace.templates.find_max_by(named => {
+  named.template.replies.count(reply => @chosen_replies.has(reply))
+})
+
+fn open(named: Named) { @chosen_replies = Set.of(named.template.replies) }
 
 pub view Results() {
   <main class="results">
     if workspace.has_failed {
       <p class="alert danger">"The sorting couldn't be started. Reload the page to try again."</p>
     } else if workspace.findings is some(findings) {
-      <h1>
-        "{findings.sorting.replies.size.with_noun("reply", "replies")}: "
-        "{workspace.templates.size.with_noun("template", "templates")} and "
-        "{findings.sorting.leftovers.size.with_noun("leftover", "leftovers")}"
-      </h1>
+      <Overview sorting={findings.sorting}/>
+      <div class="workbench">
+        <Contents/>
+        if @open_index is some(index) and workspace.templates.get(index) is some(named) {
+          <TemplatePage named={named} key={named.template.replies.first()}/>
+        }
+      </div>
     } else {
       <p class="empty" role="status">
         <span class="spinner"></span>
@@ -18,4 +33,41 @@ pub view Results() {
       </p>
     }
   </main>
+}
+
+// The strip has a tick for each reply, in the color of its template.
+view Overview(sorting: Sorting) {
+  leftovers = sorting.leftovers.size
+
+  <h1 aria-live="polite">
+    "{sorting.replies.size.with_noun("reply", "replies")}: "
+    "{sorting.templates.size.with_noun("template", "templates")} and "
+    "{leftovers.with_noun("leftover", "leftovers")}"
+  </h1>
+  <div class="strip" aria-hidden="true">
+    for index, named in workspace.templates key index {
+      <div
+        class="ticks tone-{tone(index)}"
+        class.open={@open_index == index}
+        style.--count={named.template.replies.size}
+        on.click={open(named)}
+      ></div>
+    }
+    if leftovers > 0 { <div class="ticks loose" style.--count={leftovers}></div> }
+  </div>
+}
+
+view Contents() {
+  <nav aria-label="Templates">
+    for index, named in workspace.templates key index {
+      <button
+        class="plain tone-{tone(index)}"
+        aria-current={@open_index == index}
+        on.click={open(named)}
+      >
+        <span class="title">{named.title}</span>
+        <span class="count">{named.template.replies.size}</span>
+      </button>
+    }
+  </nav>
 }

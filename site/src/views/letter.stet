@@ -1,0 +1,39 @@
+// Draws a template as a letter.
+import ../naming/names { Named }
+import ../rules/template { Paragraph }
+
+// Which of the style sheet's ten colors a field or a template has.
+pub fn tone(index: Int) -> Int { index % 10 }
+
+// Each blank shows its field's name.
+pub view BlankLetter(named: Named) {
+  <div class="letter">
+    for at, paragraph in named.template.paragraphs key at {
+      if paragraph.is_optional() {
+        <div class="optional">
+          <small>
+            "Optional, in {paragraph.uses()} of {paragraph.used_by.size}: "
+            <code>{named.tag(:paragraph(at))}</code>
+          </small>
+          <Tagged named={named} paragraph={paragraph}/>
+        </div>
+      } else {
+        <Tagged named={named} paragraph={paragraph}/>
+      }
+    }
+  </div>
+}
+
+view Tagged(named: Named, paragraph: Paragraph) {
+  <p>
+    for at, piece in paragraph.pieces key at {
+      match piece {
+        :fixed(text) => "{text}"
+        :blank(blank) => {
+          field = named.template.fields.field_of[blank]
+          <span class="tag tone-{tone(field)}">{named.tag(:field(field))}</span>
+        }
+      }
+    }
+  </p>
+}
