@@ -1,4 +1,5 @@
 import icons { Icon }
+import widgets/tooltips
 import ./views/intake { Intake }
 import ./views/results { Results }
 import ./workspace
@@ -20,5 +21,6 @@ view Page() {
       }
     </header>
     if @shows_results { <Results/> } else { <Intake on.done={@is_editing_pile = false}/> }
+    <tooltips.Tooltips/>
   </div>
 }

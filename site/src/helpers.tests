@@ -39,4 +39,9 @@ pub fn contents(tab: BrowserTab) -> List<Text> {
 
 pub fn open_entry(tab: BrowserTab, title: Str) { tab.click(css("nav .title", text: title)) }
 
+pub fn slide(tab: BrowserTab, slider: Str, position: Int) {
+  tab.type(slider, "{position}")
+  settle()
+}
+
 pub fn headline(tab: BrowserTab) -> Text { tab.texts(css("h1")).join("|") }

@@ -4,7 +4,7 @@ import worker
 import ./naming/names { Names }
 import ./pile { Pile }
 import ./search/discovery { Findings, Study }
-import ./search/settings { Settings }
+import ./search/settings { Settings, Slider }
 
 live saved_pile = storage.slot("pile", Pile {})
 live saved_settings = storage.slot("settings", Settings {})
@@ -27,6 +27,12 @@ pub live templates = if @findings is some(found) {
 }
 
 pub fn use_pile(pile: Pile) { @saved_pile.set(pile) }
+
+pub fn slide(slider: Slider, position: Int) {
+  @saved_settings.change(it => it.slide(slider, position))
+}
+
+pub fn reset_sliders() { @saved_settings.set(Settings {}) }
 
 // The slow part, comparing each reply with every other, is done once and kept in a worker. While a
 // slider is dragged, the search skips to its latest position.

@@ -18,3 +18,32 @@ pub data Settings {
 }
 
 pub Settings is Json
+
+pub table Slider     | label: Str           | least: Int | most: Int {
+  reply_likeness     | "Separate template"  | 0          | 100
+  optional_share     | "Optional paragraph" | 0          | 100
+  paragraph_likeness | "Reworded paragraph" | 0          | 100
+  edit_allowance     | "One-off edits"      | 0          | 50
+  least_replies      | "Smallest template"  | 2          | 20
+}
+
+pub fn Settings.position(self, slider: Slider) -> Int {
+  match slider {
+    :reply_likeness => @reply_likeness
+    :optional_share => @optional_share
+    :paragraph_likeness => @paragraph_likeness
+    :edit_allowance => @edit_allowance
+    :least_replies => @least_replies
+  }
+}
+
+pub fn Settings.slide(edit self, slider: Slider, position: Int) {
+  within = position.clamp(slider.least, slider.most)
+  match slider {
+    :reply_likeness => @reply_likeness = within
+    :optional_share => @optional_share = within
+    :paragraph_likeness => @paragraph_likeness = within
+    :edit_allowance => @edit_allowance = within
+    :least_replies => @least_replies = within
+  }
+}

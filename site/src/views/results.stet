@@ -3,6 +3,7 @@ import ../naming/names { Named }
 import ../rules/sorting { Sorting }
 import ../workspace
 import ./letter { tone }
+import ./sliders { Sliders }
 import ./template_page { TemplatePage }
 
 // A template is remembered by its replies, so that it stays open while the sliders reshape it.
@@ -19,6 +20,7 @@ pub view Results() {
     if workspace.has_failed {
       <p class="alert danger">"The sorting couldn't be started. Reload the page to try again."</p>
     } else if workspace.findings is some(findings) {
+      <Sliders/>
       <Overview sorting={findings.sorting}/>
       <div class="workbench">
         <Contents/>
