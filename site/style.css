@@ -71,3 +71,10 @@ mark[class*="tone-"], .tag {
   border-radius: var(--radius);
   box-shadow: var(--paper-shadow);
 }
+
+/* A letter, with its controls at the side. */
+.beside { display: grid; grid-template-columns: minmax(0, 1fr) 18rem; gap: 1.5rem 3rem; align-items: start; }
+
+@media (width < 72rem) {
+  .beside { grid-template-columns: minmax(0, 1fr); }
+}

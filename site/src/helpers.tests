@@ -44,4 +44,9 @@ pub fn slide(tab: BrowserTab, slider: Str, position: Int) {
   settle()
 }
 
+pub fn rename(tab: BrowserTab, what: Str, name: Str) {
+  tab.type("Name of {what}", name)
+  tab.press("enter")
+}
+
 pub fn headline(tab: BrowserTab) -> Text { tab.texts(css("h1")).join("|") }

@@ -1,8 +1,10 @@
 // The page's state: what the lead has given, which is saved, and what was found in it.
 import storage
 import worker
-import ./naming/names { Names }
+import ./naming/marks
+import ./naming/names { Names, Part }
 import ./pile { Pile }
+import ./rules/template { Template }
 import ./search/discovery { Findings, Study }
 import ./search/settings { Settings, Slider }
 
@@ -26,6 +28,8 @@ pub live templates = if @findings is some(found) {
   []
 }
 
+live reply_marks = marks.of_replies(@replies)
+
 pub fn use_pile(pile: Pile) { @saved_pile.set(pile) }
 
 pub fn slide(slider: Slider, position: Int) {
@@ -33,6 +37,16 @@ pub fn slide(slider: Slider, position: Int) {
 }
 
 pub fn reset_sliders() { @saved_settings.set(Settings {}) }
+
+pub fn name_template(template: Template, title: Str) {
+  places = marks.of_template(template, @reply_marks)
+  @saved_names.change(it => it.pin(places, title))
+}
+
+pub fn name_part(template: Template, part: Part, tag: Str) {
+  places = names.marks_of(template, part, @reply_marks)
+  @saved_names.change(it => it.pin(places, tag))
+}
 
 // The slow part, comparing each reply with every other, is done once and kept in a worker. While a
 // slider is dragged, the search skips to its latest position.

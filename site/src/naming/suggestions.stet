@@ -68,15 +68,11 @@ fn setting_of(template: Template, blank: Size) -> Setting {
 
 fn place_of(template: Template, index: Size) -> Place {
   paragraph = template.paragraphs[index]
-  text = fixed_text(paragraph, "")
+  text = paragraph.fixed_text("")
   is_short = template.paragraphs.size > 1 and words_in(text).size <= 5 and not text.ends_with(".")
   if is_short and index == 0 { return :greeting }
   if is_short and index == template.paragraphs.size - 1 { return :sign_off }
   if paragraph.pieces.size == 1 { :whole_paragraph } else { :body }
-}
-
-fn fixed_text(paragraph: Paragraph, blank: Str) -> Text {
-  paragraph.pieces.map(piece => Text(if piece is :fixed(text) { text[..] } else { blank })).join("")
 }
 
 fn has_word(value: Text) -> Bool { value.chars.any(unicode.is_word_char) }
@@ -123,7 +119,7 @@ fn name_by_words_before(setting: Setting) -> Text {
 
 // Names an optional paragraph after its longest word, which is often its subject.
 pub fn paragraph_name(paragraph: Paragraph) -> Text {
-  words = words_in(fixed_text(paragraph, " ")).first_items(8)
+  words = words_in(paragraph.fixed_text(" ")).first_items(8)
   "with_{words.filter(is_telling).max_by(word => word.size) else "note"}"
 }
 
@@ -132,12 +128,12 @@ const title_words = 7
 // A title is how the template starts, leaving out short paragraphs and those that others have too.
 pub fn title(template: Template, all: [Template]) -> Text {
   paragraph = template.paragraphs.min_by(it => {
-    text = fixed_text(it, " ")
-    sharers = all.count(other => other.paragraphs.any(theirs => fixed_text(theirs, " ") == text))
+    text = it.fixed_text(" ")
+    sharers = all.count(other => other.paragraphs.any(theirs => theirs.fixed_text(" ") == text))
     (words_in(text).size < 6, it.is_optional(), sharers)
   }) else return "Untitled"
 
-  words = unicode.words(fixed_text(paragraph, "…").trim_prefix("… ").cut_text(". ").0.cut('(').0)
+  words = unicode.words(paragraph.fixed_text("…").trim_prefix("… ").cut_text(". ").0.cut('(').0)
   kept = words.first_items(title_words).map(word => Text(word))
   end = kept.find_last_where(word => words_in(word).any(is_telling)) else kept.size - 1
   start = kept[..end + 1].join(" ").trim_end_chars(ascii_set(".,:;"))

@@ -109,3 +109,10 @@ pub fn Fields.blanks_of(self, field: Int) -> List<Size> {
 
   found
 }
+
+// Returns the different values, with the commonest first.
+pub fn commonest_first(values: [Text?]) -> List<Text> {
+  var uses = Map<Text, Int>()
+  for value in values { uses.get_or_insert(value else continue, 0) += 1 }
+  uses.keys().sorted_by(value => -uses[value])
+}

@@ -12,6 +12,11 @@ pub fn Paragraph.uses(self) -> Int { @used_by.count(is_used => is_used) }
 
 pub fn Paragraph.is_optional(self) -> Bool { @used_by.has(false) }
 
+// Returns the paragraph with `stand_in` for each blank.
+pub fn Paragraph.fixed_text(self, stand_in: Str) -> Text {
+  @pieces.map(piece => Text(if piece is :fixed(text) { text[..] } else { stand_in })).join("")
+}
+
 // `replies` are places in the pile, and a *row* is a place in `replies`.
 pub data Template { paragraphs: List<Paragraph>, fields: Fields, replies: List<Size> }
 

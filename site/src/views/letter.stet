@@ -1,37 +1,43 @@
 // Draws a template as a letter.
-import ../naming/names { Named }
+import ../naming/names { Named, Part }
 import ../rules/template { Paragraph }
 
 // Which of the style sheet's ten colors a field or a template has.
 pub fn tone(index: Int) -> Int { index % 10 }
 
-// Each blank shows its field's name.
-pub view BlankLetter(named: Named) {
+// Each blank shows its field's name, and can be picked.
+pub view BlankLetter(named: Named, ringed: Part?, on.pick: Part) {
   <div class="letter">
     for at, paragraph in named.template.paragraphs key at {
       if paragraph.is_optional() {
-        <div class="optional">
+        <div class="optional" class.ringed={ringed == Part.paragraph(at)}>
           <small>
             "Optional, in {paragraph.uses()} of {paragraph.used_by.size}: "
             <code>{named.tag(:paragraph(at))}</code>
           </small>
-          <Tagged named={named} paragraph={paragraph}/>
+          <Tagged named={named} paragraph={paragraph} ringed={ringed} on.pick={on.pick(value)}/>
         </div>
       } else {
-        <Tagged named={named} paragraph={paragraph}/>
+        <Tagged named={named} paragraph={paragraph} ringed={ringed} on.pick={on.pick(value)}/>
       }
     }
   </div>
 }
 
-view Tagged(named: Named, paragraph: Paragraph) {
+view Tagged(named: Named, paragraph: Paragraph, ringed: Part?, on.pick: Part) {
   <p>
     for at, piece in paragraph.pieces key at {
       match piece {
         :fixed(text) => "{text}"
         :blank(blank) => {
           field = named.template.fields.field_of[blank]
-          <span class="tag tone-{tone(field)}">{named.tag(:field(field))}</span>
+          <span
+            class="tag tone-{tone(field)}"
+            class.ringed={ringed == Part.field(field)}
+            on.click={on.pick(:field(field))}
+          >
+            {named.tag(:field(field))}
+          </span>
         }
       }
     }

@@ -2,3 +2,18 @@ header { display: flex; flex-wrap: wrap; gap: 0.3rem 1rem; align-items: center; 
 
 .facts { display: flex; flex: 100%; flex-wrap: wrap; gap: 0.1rem 1.2rem; margin: 0; padding: 0; color: var(--muted-foreground); }
 .facts li { display: flex; gap: 0.3rem; align-items: center; margin: 0; }
+
+/* The title reads as a heading until it's pointed at. */
+input {
+  flex: 1 1 16rem;
+  width: auto;
+  height: auto;
+  margin-inline-start: -0.5rem;
+  padding: 0.15rem 0.45rem;
+  border-color: transparent;
+  background: none;
+  box-shadow: none;
+  font: 600 1.55rem var(--font-letter);
+  text-overflow: ellipsis;
+}
+input:hover, input:focus { border-color: var(--input); }

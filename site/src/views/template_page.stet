@@ -1,7 +1,8 @@
 // One template.
 import icons { Icon }
 import ../naming/names { Named }
-import ./letter { BlankLetter }
+import ../workspace
+import ./naming_panel { NamingPanel }
 
 pub view TemplatePage(named: Named) {
   template = named.template
@@ -9,7 +10,13 @@ pub view TemplatePage(named: Named) {
 
   <article class="page" aria-label={named.title}>
     <header>
-      <h2>{named.title}</h2>
+      <input
+        aria-label="Name of the template"
+        data-tip="Rename this template"
+        autocomplete="off"
+        value={named.title}
+        on.change={workspace.name_template(named.template, names.as_title(value))}
+      />
       <ul class="facts">
         <li class="success">
           <Icon name={icons.badge_check}/>"Reproduces all {template.replies.size} of its replies"
@@ -18,6 +25,6 @@ pub view TemplatePage(named: Named) {
         <li>{optional.with_noun("optional paragraph", "optional paragraphs")}</li>
       </ul>
     </header>
-    <BlankLetter named={named}/>
+    <NamingPanel named={named}/>
   </article>
 }

@@ -1,0 +1,61 @@
+import test_tabs { css, role }
+import ../helpers { contents, open_entry, open_with, rename, settle, slide, small_pile }
+
+with test_tabs
+
+test "each field lists its commonest values, and how many more it has" {
+  tab = open_with(small_pile())
+  expect tab.texts(css(".part .values"))
+    == ["Ann · Bo · Cy", "Axe · Moon Ring · Cap", "Please rate this reply."]
+  expect tab.texts(css(".part .more")) == ["+7", "+3"]
+}
+
+test "a name is tidied into a tag, and shown in all of the field's blanks" {
+  tab = open_with(small_pile())
+  rename(tab, "field 1", " Player's Name ")
+  rename(tab, "paragraph 3", "Ask for rating")
+  expect tab.texts(css(".letter .tag")) == ["players_name", "item", "players_name"]
+  expect tab.texts(css(".optional code")) == ["ask_for_rating"]
+
+  rename(tab, "field 1", "")
+  expect tab.value("Name of field 1") == "player_name"
+}
+
+test "names outlast the sliders and a reload" {
+  tab = open_with(small_pile())
+  rename(tab, "field 2", "loot")
+  rename(tab, "the template", "  Lost   item ")
+  slide(tab, "Optional paragraph", 50)
+  tab.reload()
+  settle()
+  expect contents(tab).first_items(2) == ["Lost item: 6", "Lost item 2: 4"]
+  open_entry(tab, "Lost item 2")
+  expect tab.value("Name of field 2") == "loot"
+}
+
+test "two fields that differ can't be given one name, and the page shows where they differ" {
+  tab = open_with(small_pile())
+  rename(tab, "field 2", "Player name")
+  expect tab.texts(role(:alert))
+    == ["This can't be player_name too. In reply 1 this is “Axe”, but player_name is “Ann”."]
+  expect tab.value("Name of field 2") == "item"
+
+  rename(tab, "field 2", "loot")
+  expect tab.count(role(:alert)) == 0
+}
+
+test "a name that's still being typed goes to its own template when another is opened" {
+  tab = open_with(small_pile())
+  tab.type("Name of field 1", "who")
+  open_entry(tab, "Your ban of … days")
+  expect tab.value("Name of field 1") == "days"
+  open_entry(tab, "We found your … and put")
+  expect tab.value("Name of field 1") == "who"
+}
+
+test "pressing a blank goes to its name, and rings the field's blanks" {
+  tab = open_with(small_pile())
+  tab.click(css(".letter p:first-child .tone-0"))
+  expect tab.is_focused("Name of field 1")
+  expect tab.texts(css(".ringed")) == ["player_name", "player_name"]
+}
