@@ -65,6 +65,7 @@ mark[class*="tone-"], .tag {
 
 /* The open template, or the leftovers. */
 .page {
+  --background: var(--paper);
   padding: 1.4rem clamp(1.2rem, 2.2vw, 2rem) 2rem;
   background: var(--paper);
   border: 1px solid var(--border);
@@ -78,3 +79,7 @@ mark[class*="tone-"], .tag {
 @media (width < 72rem) {
   .beside { grid-template-columns: minmax(0, 1fr); }
 }
+
+.wide-dialog { width: min(64rem, 100vw - 2rem); max-width: none; background: var(--paper); }
+
+td.value { padding-inline-end: 0.25rem; color: var(--ink); }

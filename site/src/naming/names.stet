@@ -37,6 +37,15 @@ pub fn Named.tag(self, part: Part) -> Text {
   @tags.all[@parts.find(part) else panic("only fields and optional paragraphs have names")]
 }
 
+// Returns a matched reply's line in the table of values, with a cell for each of `parts`.
+pub fn Named.cells(self, row: Size) -> List<Text> {
+  entry = @template.entry(row)
+  @parts.map(part => match part {
+    :field(field) => entry.values[field]
+    :paragraph(at) => if entry.included[at] { "yes" } else { "no" }
+  })
+}
+
 pub fn Names.applied_to(self, sorting: Sorting) -> List<Named> {
   replies = marks.of_replies(sorting.replies)
   wanted = sorting.templates.map(template => {

@@ -1,6 +1,6 @@
 // Draws a template as a letter.
 import ../naming/names { Named, Part }
-import ../rules/template { Paragraph }
+import ../rules/template { Entry, Paragraph }
 
 // Which of the style sheet's ten colors a field or a template has.
 pub fn tone(index: Int) -> Int { index % 10 }
@@ -42,4 +42,25 @@ view Tagged(named: Named, paragraph: Paragraph, ringed: Part?, on.pick: Part) {
       }
     }
   </p>
+}
+
+// Each blank shows its value.
+pub view FilledLetter(named: Named, entry: Entry) {
+  template = named.template
+
+  <div class="letter filled">
+    for at, paragraph in template.paragraphs key at {
+      if entry.included.get(at) != true { continue }
+      <p>
+        for place, piece in paragraph.pieces key place {
+          text = template.piece_text(piece, entry)
+          if piece is :blank(blank) and not text.is_empty() {
+            <mark class="tone-{tone(template.fields.field_of[blank])}">{text}</mark>
+          } else {
+            "{text}"
+          }
+        }
+      </p>
+    }
+  </div>
 }

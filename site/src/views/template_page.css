@@ -17,3 +17,5 @@ input {
   text-overflow: ellipsis;
 }
 input:hover, input:focus { border-color: var(--input); }
+
+.pane { padding-top: 1.4rem; }

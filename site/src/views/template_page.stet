@@ -1,8 +1,18 @@
 // One template.
 import icons { Icon }
+import widgets/tabs
 import ../naming/names { Named }
 import ../workspace
 import ./naming_panel { NamingPanel }
+import ./values_table { ValuesTable }
+
+table Pane | label: Str {
+  template | "Template"
+  values   | "Values"
+}
+
+// The same pane stays open from one template to the next.
+var pane = Pane.template
 
 pub view TemplatePage(named: Named) {
   template = named.template
@@ -25,6 +35,21 @@ pub view TemplatePage(named: Named) {
         <li>{optional.with_noun("optional paragraph", "optional paragraphs")}</li>
       </ul>
     </header>
-    <NamingPanel named={named}/>
+    <tabs.Tabs
+      id="panes"
+      aria-label="Views of this template"
+      items={Pane.all}
+      selected={@pane}
+      on.select={@pane = value}
+    >
+      view label(choice) { "{choice.label}" }
+    </tabs.Tabs>
+    <tabs.Panel id="panes" class="pane">
+      // What's been sorted, searched for or typed in a pane is about these fields and no others.
+      match @pane {
+        :template => <NamingPanel named={named}/>
+        :values => <ValuesTable named={named} key={named.tags.all.join(" ")}/>
+      }
+    </tabs.Panel>
   </article>
 }

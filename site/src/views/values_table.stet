@@ -1,0 +1,106 @@
+// The table of values, with a row for each matched reply.
+import fields
+import icons { Icon }
+import text_search
+import extra/data_table { Query }
+import extra/text_order
+import widgets/dialog
+import ../naming/names { Named }
+import ../workspace
+import ./letter { FilledLetter, tone }
+
+data ValuesRow { row: Int, reply: Int, cells: List<Text> }
+ValuesRow is fields.Fields
+
+pub view ValuesTable(named: Named) {
+  var compared: Int? = none
+  var query = Query {}
+
+  // The table can only search and sort by a record's own fields, and these columns aren't known
+  // until the page runs. So it's handed a page at a time, as it would be by a server.
+  live found = @query.page_of(matching_rows(named, @query))
+  live columns = [data_table.column("reply", "Reply")]
+    + List.filled_by(named.parts.size, at => column_for(named, at))
+  live table = data_table.table(
+    @found.rows,
+    it => "{it.reply}",
+    @columns,
+    @query,
+    default_sort: "reply",
+    server_total: @found.total,
+    on.query: @query = value,
+  )
+
+  <data_table.DataTable table={@table} label="Values" cards={false} class="pin-first">
+    view buttons() {
+      <small class="muted wide-only">
+        "Press a reply's number to see it rebuilt from its values."
+      </small>
+    }
+    view cell(record, field) {
+      if field.to_int() is some(at) {
+        "{record.cells.get(at) else ""}"
+      } else {
+        <button
+          class="link"
+          aria-label="Compare reply {record.reply}"
+          on.click={@compared = record.row}
+        >
+          "{record.reply}"
+        </button>
+      }
+    }
+  </data_table.DataTable>
+  if @compared is some(row) {
+    <Comparison named={named} row={row} on.close={@compared = none}/>
+  }
+}
+
+// A column is known by its place in `cells`.
+fn column_for(named: Named, at: Size) -> data_table.Column {
+  match named.parts[at] {
+    :field(field) =>
+      data_table.column("{at}", named.tags.all[at], cell_class: "value tone-{tone(field)}")
+    :paragraph(_) => data_table.column("{at}", named.tags.all[at])
+  }
+}
+
+fn matching_rows(named: Named, query: Query) -> List<ValuesRow> {
+  var rows = List.filled_by(named.template.replies.size, row => {
+    ValuesRow { row, reply: named.template.replies[row] + 1, cells: named.cells(row) }
+  })
+
+  words = query.search_words()
+  rows.retain(row => words.all(word => row.cells.any(cell => text_search.contains(cell, word))))
+
+  order = query.order("reply")
+  if order.field.to_int() is some(at) {
+    text_order.sort_by(edit rows, row => Text(row.cells.get(at) else ""))
+  }
+
+  if order.is_descending { rows.reverse() }
+  rows
+}
+
+// Puts a reply beside the template that's been filled with its values.
+view Comparison(named: Named, row: Int, on.close) {
+  reply = named.template.replies.get(row) else return
+
+  <dialog.Dialog class="wide-dialog" aria-label="Reply {reply + 1}" on.close={on.close()}>
+    <h2>"Reply {reply + 1}"</h2>
+    <div class="columns">
+      <section>
+        <h3>"As it was written"</h3>
+        <div class="letter original"><p>{workspace.replies.get(reply) else ""}</p></div>
+      </section>
+      <section>
+        <h3>"The template, filled with its values"</h3>
+        <FilledLetter named={named} entry={named.template.entry(row)}/>
+      </section>
+    </div>
+    <footer class="row">
+      <span class="success"><Icon name={icons.badge_check}/>" The same, apart from spacing"</span>
+      <button class="end" on.click={on.close()}>"Close"</button>
+    </footer>
+  </dialog.Dialog>
+}
