@@ -5,16 +5,17 @@ import ../rules/template { Template }
 import ./drafting
 import ./family_tree { FamilyTree }
 import ./likeness { Percent, Wording }
+import ./near_misses { NearMiss }
 import ./one_offs
 import ./outline { Letter, Slot }
 import ./settings { Settings }
 
 // Why a reply is a leftover. `refused` means that the search proposed a template that broke a
 // rule, which would be a bug in the search.
-pub type Reason = unlike | too_few | rare_paragraph | reordered | one_off_edit | too_loose | refused
+pub type Reason = one_off_edit | rare_paragraph | reordered | too_few | too_loose | unlike | refused
 
 // The largest template comes first.
-pub data Findings { sorting: Sorting, reasons: Map<Size, Reason> }
+pub data Findings { sorting: Sorting, reasons: Map<Size, Reason>, near_misses: Map<Size, NearMiss> }
 
 // All that can be worked out about a pile before the settings are known.
 pub type Study {
@@ -70,7 +71,7 @@ pub fn Study.findings(self, settings: Settings) -> Findings {
     for reply in template.replies { reasons[reply] = :refused }
   }
 
-  Findings { sorting, reasons }
+  Findings { near_misses: near_misses.find(sorting, @letters, @wordings), sorting, reasons }
 }
 
 fn Study.regrouped(self, replies: [Size], likeness: Percent) -> List<Batch> {

@@ -2,18 +2,32 @@
 import ../naming/names { Named }
 import ../rules/sorting { Sorting }
 import ../workspace
+import ./leftovers_page { LeftoversPage }
 import ./letter { tone }
 import ./sliders { Sliders }
 import ./template_page { TemplatePage }
 
 // A template is remembered by its replies, so that it stays open while the sliders reshape it.
-var chosen_replies = Set<Size>()
+type Choice = template(Set<Size>) | leftovers
 
-live open_index = workspace.templates.find_max_by(named => {
-  named.template.replies.count(reply => @chosen_replies.has(reply))
-})
+var choice = Choice.template(Set())
 
-fn open(named: Named) { @chosen_replies = Set.of(named.template.replies) }
+// It's none while the leftovers are open.
+live open_index = match @choice {
+  :template(replies) => workspace.templates.find_max_by(
+    named => named.template.replies.count(reply => replies.has(reply))
+  )
+  :leftovers => none
+}
+
+// A new pile has other replies, so it starts at its largest template.
+task forget_choice {
+  restart on workspace.replies
+
+  @choice = :template(Set())
+}
+
+fn open(named: Named) { @choice = :template(Set.of(named.template.replies)) }
 
 pub view Results() {
   <main class="results">
@@ -23,9 +37,11 @@ pub view Results() {
       <Sliders/>
       <Overview sorting={findings.sorting}/>
       <div class="workbench">
-        <Contents/>
+        <Contents leftovers={findings.sorting.leftovers.size}/>
         if @open_index is some(index) and workspace.templates.get(index) is some(named) {
           <TemplatePage named={named} key={named.template.replies.first()}/>
+        } else {
+          <LeftoversPage findings={findings}/>
         }
       </div>
     } else {
@@ -55,11 +71,18 @@ view Overview(sorting: Sorting) {
         on.click={open(named)}
       ></div>
     }
-    if leftovers > 0 { <div class="ticks loose" style.--count={leftovers}></div> }
+    if leftovers > 0 {
+      <div
+        class="ticks loose"
+        class.open={@open_index is none}
+        style.--count={leftovers}
+        on.click={@choice = :leftovers}
+      ></div>
+    }
   </div>
 }
 
-view Contents() {
+view Contents(leftovers: Int) {
   <nav aria-label="Templates">
     for index, named in workspace.templates key index {
       <button
@@ -71,5 +94,9 @@ view Contents() {
         <span class="count">{named.template.replies.size}</span>
       </button>
     }
+    <button class="plain loose" aria-current={@open_index is none} on.click={@choice = :leftovers}>
+      <span class="title">"Leftovers"</span>
+      <span class="count">{leftovers}</span>
+    </button>
   </nav>
 }

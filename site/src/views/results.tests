@@ -5,7 +5,7 @@ with test_tabs
 
 test "the largest template opens first, with its fields and its optional paragraph" {
   tab = open_with(small_pile())
-  expect contents(tab) == ["We found your … and put: 10", "Your ban of … days: 4"]
+  expect contents(tab) == ["We found your … and put: 10", "Your ban of … days: 4", "Leftovers: 1"]
   expect tab.texts(css(".letter p")) == [
     "Hi player_name,",
     "We found your item and put it back in the bag. Have fun, player_name!",

@@ -8,16 +8,16 @@ fn sizes(tab: BrowserTab) -> Text { tab.texts(css("nav .count")).join(" ") }
 test "a paragraph that 40% have is optional up to 40%, and then makes a separate template" {
   tab = open_with(small_pile())
   slide(tab, "Optional paragraph", 40)
-  expect sizes(tab) == "10 4" and tab.count(css(".optional")) == 1
+  expect sizes(tab) == "10 4 1" and tab.count(css(".optional")) == 1
   slide(tab, "Optional paragraph", 41)
-  expect sizes(tab) == "6 4 4" and tab.count(css(".optional")) == 0
+  expect sizes(tab) == "6 4 4 1" and tab.count(css(".optional")) == 0
   expect tab.is_visible("Optional if 41% of replies have it. If fewer do, they split off.")
 }
 
 test "asking for more likeness also turns the optional paragraph into a separate template" {
   tab = open_with(small_pile())
   slide(tab, "Separate template", 95)
-  expect sizes(tab) == "6 4 4"
+  expect sizes(tab) == "6 4 4 1"
 }
 
 test "a reworded paragraph is one with blanks, or two optional ones" {
