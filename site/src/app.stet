@@ -1,7 +1,9 @@
 import icons { Icon }
+import widgets/toasts
 import widgets/tooltips
 import ./views/intake { Intake }
 import ./views/results { Results }
+import ./views/sharing { ExportMenu }
 import ./workspace
 
 var is_editing_pile = false
@@ -17,10 +19,12 @@ view Page() {
           <button class="ghost" on.click={@is_editing_pile = true}>
             <Icon name={icons.pencil}/>"Edit the pile"
           </button>
+          if workspace.findings is some(findings) { <ExportMenu sorting={findings.sorting}/> }
         </div>
       }
     </header>
     if @shows_results { <Results/> } else { <Intake on.done={@is_editing_pile = false}/> }
+    <toasts.ToastList/>
     <tooltips.Tooltips/>
   </div>
 }

@@ -19,6 +19,15 @@ pub Pile is Json
 
 pub fn Pile.replies(self) -> List<Text> { split(@text, @divider else guess_divider(@text)) }
 
+// Joins replies by a divider that none of them has inside it, if there is one.
+pub fn of_replies(replies: [Text]) -> Pile {
+  if replies.any(reply => lines_of(reply).any(line => is_rule(line, '-'))) {
+    Pile { text: replies.join("\n\n===\n\n"), divider: :equals }
+  } else {
+    Pile { text: replies.join("\n\n---\n\n"), divider: :dashes }
+  }
+}
+
 pub fn guess_divider(text: Str) -> Divider {
   if looks_like_sheet(text) { return :sheet }
 

@@ -74,7 +74,7 @@ view Shelf(findings: Findings, reason: Reason, replies: [Size]) {
   </section>
 }
 
-view Card(replies: [Text], reply: Size, near_miss: NearMiss?) {
+view Card(replies: [Text], reply: Size, near_miss: read NearMiss?) {
   var is_comparing = false
 
   <li>

@@ -5,7 +5,7 @@ import ../rules/template { Entry, Paragraph }
 // Which of the style sheet's ten colors a field or a template has.
 pub fn tone(index: Int) -> Int { index % 10 }
 
-// Each blank shows its field's name, and can be picked.
+// Each blank shows its field's name, and a click on it is a shortcut to where that's typed.
 pub view BlankLetter(named: Named, ringed: Part?, on.pick: Part) {
   <div class="letter">
     for at, paragraph in named.template.paragraphs key at {
@@ -34,6 +34,7 @@ view Tagged(named: Named, paragraph: Paragraph, ringed: Part?, on.pick: Part) {
           <span
             class="tag tone-{tone(field)}"
             class.ringed={ringed == Part.field(field)}
+            role="presentation"
             on.click={on.pick(:field(field))}
           >
             {named.tag(:field(field))}

@@ -53,7 +53,8 @@ pub view Results() {
   </main>
 }
 
-// The strip has a tick for each reply, in the color of its template.
+// The strip has a tick for each reply, in the color of its template. It only repeats the list, so
+// it's left to the mouse.
 view Overview(sorting: Sorting) {
   leftovers = sorting.leftovers.size
 
@@ -68,6 +69,7 @@ view Overview(sorting: Sorting) {
         class="ticks tone-{tone(index)}"
         class.open={@open_index == index}
         style.--count={named.template.replies.size}
+        role="presentation"
         on.click={open(named)}
       ></div>
     }
@@ -76,6 +78,7 @@ view Overview(sorting: Sorting) {
         class="ticks loose"
         class.open={@open_index is none}
         style.--count={leftovers}
+        role="presentation"
         on.click={@choice = :leftovers}
       ></div>
     }

@@ -4,6 +4,7 @@ import widgets/tabs
 import ../naming/names { Named }
 import ../workspace
 import ./naming_panel { NamingPanel }
+import ./sharing { TemplateButtons }
 import ./values_table { ValuesTable }
 
 table Pane | label: Str {
@@ -27,6 +28,7 @@ pub view TemplatePage(named: Named) {
         value={named.title}
         on.change={workspace.name_template(named.template, names.as_title(value))}
       />
+      <TemplateButtons named={named}/>
       <ul class="facts">
         <li class="success">
           <Icon name={icons.badge_check}/>"Reproduces all {template.replies.size} of its replies"

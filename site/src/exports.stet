@@ -1,0 +1,96 @@
+// Writes what was found in forms that other tools can read.
+import csv
+import json { Json }
+import ./naming/names { Named }
+import ./pile
+import ./rules/sorting { Sorting }
+
+// Writes a template in Mustache, whose tags most help desks and mail merges understand.
+pub fn mustache(named: Named) -> Text {
+  (open, close) = delimiters(named)
+  var text = if open == "\{\{" { "" } else { "\{\{={open} {close}=}}\n" }
+  for at, paragraph in named.template.paragraphs {
+    // Mustache drops a line that has only a section's tag, so an optional paragraph takes its own
+    // blank line with it.
+    section = if paragraph.is_optional() { some(named.tag(:paragraph(at))) } else { none }
+    if section is some(tag) { text.add("{open}#{tag}{close}\n") }
+    if at > 0 { text.add("\n") }
+
+    for piece in paragraph.pieces {
+      match piece {
+        :fixed(fixed) => text.add(fixed)
+        :blank(blank) =>
+          text.add("{open}{named.tag(:field(named.template.fields.field_of[blank]))}{close}")
+      }
+    }
+
+    text.add("\n")
+    if section is some(tag) { text.add("{open}/{tag}{close}\n") }
+  }
+
+  text
+}
+
+// Mustache can't escape a brace, so a template whose fixed text has one switches to other signs.
+fn delimiters(named: Named) -> (Text, Text) {
+  fixed = named.template.paragraphs.map(paragraph => paragraph.fixed_text(" ")).join(" ")
+  if not fixed.has('{') and not fixed.has('}') { return ("\{\{", "}}") }
+
+  var signs = "%"
+  while fixed.contains(signs) { signs.add("%") }
+  ("<{signs}", "{signs}>")
+}
+
+pub fn all_templates(templates: [Named]) -> Text {
+  templates.map(named => "=== {named.title} ===\n\n{mustache(named)}").join("\n\n")
+}
+
+// This is for a spreadsheet, so a value that would run as a formula gets an apostrophe before it.
+pub fn values_csv(named: Named) -> Text {
+  var writer = csv.Writer.for_people(',')
+  writer.write_row([Text("Reply #")] + named.tags.all)
+  for row, reply in named.template.replies { writer.write_row(["{reply + 1}"] + named.cells(row)) }
+  "\u{feff}{writer.take_text()}"
+}
+
+// The result can be pasted back in as a pile of its own.
+pub fn leftovers_text(sorting: Sorting) -> Text {
+  pile.of_replies(sorting.leftovers.map(reply => sorting.replies[reply])).text
+}
+
+data Everything { templates: List<ExportedTemplate>, leftovers: List<ExportedLeftover> }
+data ExportedTemplate { name: Text, mustache: Text, replies: List<ExportedReply> }
+data ExportedReply { number: Int, values: Map<Text, Text>, paragraphs: Map<Text, Bool> }
+data ExportedLeftover { number: Int, text: Text }
+Everything is Json
+
+pub fn everything_json(templates: [Named], sorting: Sorting) -> Text {
+  json.pretty(json.encode(Everything {
+    templates: templates.map(named => {
+      replies = List.filled_by(named.template.replies.size, row => exported_reply(named, row))
+      ExportedTemplate { name: named.title, mustache: mustache(named), replies }
+    }),
+    leftovers: sorting.leftovers.map(at => ExportedLeftover {
+      number: at + 1,
+      text: sorting.replies[at],
+    }),
+  }))
+}
+
+fn exported_reply(named: Named, row: Size) -> ExportedReply {
+  entry = named.template.entry(row)
+  var reply = ExportedReply {
+    number: named.template.replies[row] + 1,
+    values: Map(),
+    paragraphs: Map(),
+  }
+
+  for part in named.parts {
+    match part {
+      :field(field) => reply.values[named.tag(part)] = entry.values[field]
+      :paragraph(at) => reply.paragraphs[named.tag(part)] = entry.included[at]
+    }
+  }
+
+  reply
+}

@@ -1,0 +1,55 @@
+import test_tabs { BrowserTab }
+import ../helpers { open_entry, open_with, rename, small_pile }
+
+with test_tabs
+
+const lost_item = `
+  Hi {{player_name}},
+
+  We found your {{loot}} and put it back in the bag. Have fun, {{player_name}}!
+  {{#with_reply}}
+
+  Please rate this reply.
+  {{/with_reply}}
+
+  `
+
+fn downloaded(tab: BrowserTab) -> List<(Text, Text)> {
+  tab.downloads().map(file => (copy file.name, file.body.utf8_lossy()))
+}
+
+test "a template is copied with the names that it was given" {
+  tab = open_with(small_pile())
+  rename(tab, "field 2", "loot")
+  tab.click("Copy template")
+  expect tab.copied() == lost_item
+  expect tab.is_visible("The template is on the clipboard.")
+}
+
+test "a template's values are downloaded as a sheet" {
+  tab = open_with(small_pile())
+  open_entry(tab, "Your ban of … days")
+  tab.click("Download values")
+  expect downloaded(tab) == [
+    ("your_ban_of_days_values.csv", "\u{feff}Reply #,days\r\n11,3\r\n12,14\r\n13,7\r\n14,3\r\n"),
+  ]
+}
+
+test "the templates, the leftovers and everything can each be exported" {
+  tab = open_with(small_pile())
+  rename(tab, "field 2", "loot")
+  for choice in ["All templates, as text", "The leftovers, as text", "Everything, as JSON"] {
+    tab.click("Export")
+    tab.click(choice)
+  }
+
+  files = downloaded(tab)
+  ban = "Your ban of \{\{days}} days has been reviewed, and it will stay in place.\n"
+  expect files[0]
+    == (
+      "templates.txt",
+      "=== We found your … and put ===\n\n{lost_item}\n\n=== Your ban of … days ===\n\n{ban}",
+    )
+  expect files[1] == ("leftovers.txt", "The chicken can't be tamed.")
+  expect files[2].0 == "templates.json" and files[2].1.contains(`"loot": "Moon Ring"`)
+}
