@@ -65,7 +65,6 @@ mark[class*="tone-"], .tag {
 
 /* The open template, or the leftovers. */
 .page {
-  --background: var(--paper);
   padding: 1.4rem clamp(1.2rem, 2.2vw, 2rem) 2rem;
   background: var(--paper);
   border: 1px solid var(--border);
@@ -82,4 +81,6 @@ mark[class*="tone-"], .tag {
 
 .wide-dialog { width: min(64rem, 100vw - 2rem); max-width: none; background: var(--paper); }
 
+.page tr { --row-background: var(--paper); }
+.page th { background: var(--paper); }
 td.value { padding-inline-end: 0.25rem; color: var(--ink); }

@@ -3,12 +3,14 @@ import icons { Icon }
 import widgets/tabs
 import ../naming/names { Named }
 import ../workspace
+import ./line_up { LineUp }
 import ./naming_panel { NamingPanel }
 import ./sharing { TemplateButtons }
 import ./values_table { ValuesTable }
 
 table Pane | label: Str {
   template | "Template"
+  line_up  | "Line-up"
   values   | "Values"
 }
 
@@ -50,6 +52,7 @@ pub view TemplatePage(named: Named) {
       // What's been sorted, searched for or typed in a pane is about these fields and no others.
       match @pane {
         :template => <NamingPanel named={named}/>
+        :line_up => <LineUp named={named} key={named.tags.all.join(" ")}/>
         :values => <ValuesTable named={named} key={named.tags.all.join(" ")}/>
       }
     </tabs.Panel>
