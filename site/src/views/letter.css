@@ -8,5 +8,5 @@
 small { display: block; color: var(--muted-foreground); font: 0.8rem / 1.6 var(--font-sans); }
 code { padding: 0; background: none; font: 600 1em var(--font-tag); }
 
-.tag { cursor: pointer; }
-.tag:hover, .ringed { outline: 2px solid var(--solid, var(--ring)); outline-offset: -1px; }
+.shortcut-tag { cursor: pointer; }
+.shortcut-tag:hover, .ringed { outline: 2px solid var(--solid, var(--ring)); outline-offset: -1px; }

@@ -32,7 +32,7 @@ view Tagged(named: Named, paragraph: Paragraph, ringed: Part?, on.pick: Part) {
         :blank(blank) => {
           field = named.template.fields.field_of[blank]
           <span
-            class="tag tone-{tone(field)}"
+            class="tag shortcut-tag tone-{tone(field)}"
             class.ringed={ringed == Part.field(field)}
             role="presentation"
             on.click={on.pick(:field(field))}
@@ -45,8 +45,8 @@ view Tagged(named: Named, paragraph: Paragraph, ringed: Part?, on.pick: Part) {
   </p>
 }
 
-// Each blank shows its value.
-pub view FilledLetter(named: Named, entry: Entry) {
+// Each blank shows its value, or its name if its field is one of those that are `missing`.
+pub view FilledLetter(named: Named, entry: Entry, missing: [Size] = []) {
   template = named.template
 
   <div class="letter filled">
@@ -55,10 +55,16 @@ pub view FilledLetter(named: Named, entry: Entry) {
       <p>
         for place, piece in paragraph.pieces key place {
           text = template.piece_text(piece, entry)
-          if piece is :blank(blank) and not text.is_empty() {
-            <mark class="tone-{tone(template.fields.field_of[blank])}">{text}</mark>
-          } else {
-            "{text}"
+          match piece {
+            :fixed(_) => "{text}"
+            :blank(blank) => {
+              field = template.fields.field_of[blank]
+              if missing.has(field) {
+                <span class="tag tone-{tone(field)}">{named.tag(:field(field))}</span>
+              } else if not text.is_empty() {
+                <mark class="tone-{tone(field)}">{text}</mark>
+              }
+            }
           }
         }
       </p>

@@ -3,6 +3,7 @@ import icons { Icon }
 import widgets/tabs
 import ../naming/names { Named }
 import ../workspace
+import ./composer { Composer }
 import ./line_up { LineUp }
 import ./naming_panel { NamingPanel }
 import ./sharing { TemplateButtons }
@@ -12,6 +13,7 @@ table Pane | label: Str {
   template | "Template"
   line_up  | "Line-up"
   values   | "Values"
+  write    | "Write a reply"
 }
 
 // The same pane stays open from one template to the next.
@@ -49,10 +51,11 @@ pub view TemplatePage(named: Named) {
       view label(choice) { "{choice.label}" }
     </tabs.Tabs>
     <tabs.Panel id="panes" class="pane">
-      // What's been sorted, searched for or typed in a pane is about these fields and no others.
+      // What's been sorted or searched for in a pane is about these fields and no others.
       match @pane {
         :template => <NamingPanel named={named}/>
         :line_up => <LineUp named={named} key={named.tags.all.join(" ")}/>
+        :write => <Composer named={named}/>
         :values => <ValuesTable named={named} key={named.tags.all.join(" ")}/>
       }
     </tabs.Panel>
