@@ -1,5 +1,5 @@
-import test_tabs { css, open_tab }
-import ./helpers { headline, open_with, settle, small_pile }
+import test_tabs { css, open_tab, role }
+import ./helpers { headline, open_with, rename, settle, slide, small_pile }
 
 with test_tabs
 
@@ -52,4 +52,61 @@ test "an edit to the pile counts only once it's confirmed" {
   tab.click("Find the templates")
   settle()
   expect headline(tab) == "2 replies: 0 templates and 2 leftovers"
+}
+
+test "a sheet can be opened, and more files added to it" {
+  tab = open_tab("/")
+  tab.add_file("tickets.csv", "text/csv", "id,reply\n1,\"Hi Ann,\n\nDone.\"\n2,So sorry.\n".bytes)
+  tab.add_file("one.txt", "text/plain", "Hi Bo,\n\nDone.\n\nMara".bytes)
+  tab.add_file("photo.png", "image/png", [0xff, 0xfe, 0x80])
+  tab.drop_files(css(".drop-zone"), ["tickets.csv"])
+  expect tab.texts(css(".tally")) == ["2 replies. The first is Hi Ann, Done."]
+
+  tab.drop_files(css(".drop-zone"), ["photo.png", "one.txt"])
+  expect tab.value("Replies")
+    == "Hi Ann,\n\nDone.\n\n---\n\nSo sorry.\n\n---\n\nHi Bo,\n\nDone.\n\nMara"
+  expect tab.has_text(role(:alert), "Couldn't read photo.png.")
+}
+
+test "starting over asks first, and then leaves nothing behind" {
+  tab = open_with(small_pile())
+  rename(tab, "field 2", "loot")
+  slide(tab, "Smallest template", 5)
+  tab.click("Start over")
+  tab.click("Cancel")
+  expect tab.value("Name of field 2") == "loot"
+
+  tab.click("Start over")
+  tab.click("Remove them")
+  expect tab.value("Replies") == ""
+  tab.reload()
+  tab.paste("Replies", small_pile().join("\n---\n"))
+  tab.click("Find the templates")
+  settle()
+  expect tab.value("Name of field 2") == "item" and tab.value("Smallest template") == "4"
+}
+
+test "a pile that there's no room to save is still sorted" {
+  tab = open_tab("/")
+  tab.set_storage_full(true)
+  tab.paste("Replies", small_pile().join("\n---\n"))
+  tab.click("Find the templates")
+  settle()
+  rename(tab, "field 2", "loot")
+  slide(tab, "Smallest template", 5)
+  expect headline(tab) == "15 replies: 1 template and 5 leftovers"
+  expect tab.value("Name of field 2") == "loot"
+}
+
+test "two tabs keep each other's names" {
+  first = open_with(small_pile())
+  second = open_tab("/")
+  settle()
+  first.type("Name of field 1", "who")
+  rename(second, "field 2", "loot")
+  first.press("enter")
+  settle()
+  for tab in [first, second] {
+    expect tab.texts(css(".letter .tag")) == ["who", "loot", "who"]
+  }
 }

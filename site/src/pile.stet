@@ -19,6 +19,20 @@ pub Pile is Json
 
 pub fn Pile.replies(self) -> List<Text> { split(@text, @divider else guess_divider(@text)) }
 
+// Returns the pile with some files' replies added. A file that's opened by itself is taken as if
+// it had been pasted. Among others, one is a single reply unless it's plainly divided.
+pub fn Pile.with_files(self, files: [Text]) -> Pile {
+  if files.is_empty() { return self }
+  if @text.is_blank() and files is [only] { return Pile { text: only } }
+
+  of_replies(
+    @replies() + files.flat_map(file => {
+      guess = guess_divider(file)
+      split(file, if guess is :equals | :sheet { guess } else { :dashes })
+    })
+  )
+}
+
 // Joins replies by a divider that none of them has inside it, if there is one.
 pub fn of_replies(replies: [Text]) -> Pile {
   if replies.any(reply => lines_of(reply).any(line => is_rule(line, '-'))) {

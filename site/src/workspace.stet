@@ -32,6 +32,12 @@ live reply_marks = marks.of_replies(@replies)
 
 pub fn use_pile(pile: Pile) { @saved_pile.set(pile) }
 
+pub fn start_over() {
+  @saved_pile.set(Pile {})
+  @saved_names.set(Names {})
+  reset_sliders()
+}
+
 pub fn slide(slider: Slider, position: Int) {
   @saved_settings.change(it => it.slide(slider, position))
 }

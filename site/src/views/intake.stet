@@ -1,5 +1,6 @@
 // The first screen, where the pile is pasted.
 import icons { Icon }
+import uploads
 import ../pile { Divider, Pile }
 import ../sample
 import ../workspace
@@ -10,6 +11,7 @@ const most_replies = 3000
 pub view Intake(on.done) {
   var text = workspace.pile.text
   var divider = workspace.pile.divider
+  var unreadable = List<Text>()
 
   live guess = pile.guess_divider(@text)
   live replies = pile.split(@text, @divider else @guess)
@@ -18,6 +20,22 @@ pub view Intake(on.done) {
   fn use(chosen: Pile) {
     workspace.use_pile(chosen)
     on.done()
+  }
+
+  action open_files(files: List<File>) {
+    queue if running
+
+    @unreadable = []
+    var texts = List<Text>()
+    for file in files {
+      match await Files.read_text(file) {
+        some(contents) => texts.push(contents)
+        none => @unreadable.push(Files.name(file))
+      }
+    }
+
+    opened = Pile { text: @text, divider: @divider }.with_files(texts)
+    (@text, @divider) = (opened.text, opened.divider)
   }
 
   <main class="intake">
@@ -30,14 +48,21 @@ pub view Intake(on.done) {
       <Illustration/>
     </section>
     <form class="card" on.submit={use(Pile { text: @text, divider: @divider })}>
-      <label>
-        "Replies"
-        <textarea
-          placeholder="Hi Ann,\n\nYour Iron Axe is back in your bag.\n\n---\n\nHi Bo,\n\nYour Moon Ring is back in your bag."
-          spellcheck="false"
-          value={edit @text}
-        ></textarea>
-      </label>
+      <uploads.DropZone on.files={open_files(value)}>
+        <label>
+          "Replies"
+          <textarea
+            placeholder="Hi Ann,\n\nYour Iron Axe is back in your bag.\n\n---\n\nHi Bo,\n\nYour Moon Ring is back in your bag."
+            spellcheck="false"
+            value={edit @text}
+          ></textarea>
+        </label>
+      </uploads.DropZone>
+      if not @unreadable.is_empty() {
+        <p class="alert danger" role="alert">
+          "Couldn't read {@unreadable.join(", ")}. Save replies as plain text or CSV, in UTF-8."
+        </p>
+      }
       <label>
         "What divides one reply from the next"
         <select value={edit @divider}>
@@ -52,6 +77,9 @@ pub view Intake(on.done) {
         <button class="primary" disabled={not 2 <= @replies.size <= most_replies}>
           "Find the templates"
         </button>
+        <uploads.FileButton accept=".txt,.csv,.tsv,.md,text/*" on.files={open_files(value)}>
+          <Icon name={icons.folder_open}/>"Open files"
+        </uploads.FileButton>
         if @has_pile {
           <button type="button" on.click={on.done()}>"Cancel"</button>
         } else if @text.is_blank() {
