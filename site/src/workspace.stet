@@ -3,6 +3,7 @@ import storage
 import worker
 import ./naming/marks
 import ./naming/names { Names, Part }
+import ./naming/separations { Separations }
 import ./pile { Pile }
 import ./rules/template { Template }
 import ./search/discovery { Findings, Study }
@@ -11,6 +12,7 @@ import ./search/settings { Settings, Slider }
 live saved_pile = storage.slot("pile", Pile {})
 live saved_settings = storage.slot("settings", Settings {})
 live saved_names = storage.slot("names", Names {})
+live saved_separations = storage.slot("separations", Separations {})
 
 pub live pile = @saved_pile.value
 pub live settings = @saved_settings.value
@@ -35,6 +37,7 @@ pub fn use_pile(pile: Pile) { @saved_pile.set(pile) }
 pub fn start_over() {
   @saved_pile.set(Pile {})
   @saved_names.set(Names {})
+  @saved_separations.set(Separations {})
   reset_sliders()
 }
 
@@ -54,6 +57,11 @@ pub fn name_part(template: Template, part: Part, tag: Str) {
   @saved_names.change(it => it.pin(places, tag))
 }
 
+pub fn set_apart(template: Template, blanks: [Size], is_apart: Bool) {
+  places = blanks.flat_map(blank => marks.of_blank(template, blank, @reply_marks))
+  @saved_separations.change(it => it.set(places, is_apart))
+}
+
 // The slow part, comparing each reply with every other, is done once and kept in a worker. While a
 // slider is dragged, the search skips to its latest position.
 task sort_pile {
@@ -70,8 +78,8 @@ task sort_pile {
   }
 
   loop {
-    wanted = @settings
-    @findings = await study.run(it => it.findings(wanted))
-    await until @settings != wanted
+    (wanted, apart) = (@settings, @saved_separations.value)
+    @findings = await study.run(it => it.findings(wanted, separations: apart))
+    await until @settings != wanted or @saved_separations.value != apart
   }
 }

@@ -1,5 +1,7 @@
 // Finds the templates in a pile. Replies are grouped by likeness, and each group is then split for
 // as long as some of its replies don't fit the rest.
+import ../naming/marks
+import ../naming/separations { Separations }
 import ../rules/sorting { Sorting }
 import ../rules/template { Template }
 import ./drafting
@@ -49,13 +51,18 @@ const least_fixed_share = 35
 // How much more likeness is asked of a group that gave such a template.
 const likeness_step = 10
 
-pub fn Study.findings(self, settings: Settings) -> Findings {
+pub fn Study.findings(
+  self,
+  settings: Settings,
+  separations: Separations = Separations {},
+) -> Findings {
   everyone = List.filled_by(@replies.size, at => Size(at))
+  reply_marks = marks.of_replies(@replies)
   var pending = @regrouped(everyone, settings.reply_likeness)
   var proposed = List<Template>(), reasons = Map<Size, Reason>()
   while pending.pop() is some(batch) {
     match take @judge(batch, settings) {
-      :fits(template) => proposed.push(template)
+      :fits(template) => proposed.push(separations.applied_to(template, reply_marks))
       :split(batches) => pending.append(batches)
       :weeded(kept, edited) => {
         pending.push(kept)

@@ -18,3 +18,4 @@ input {
 small { display: flex; gap: 0.3em; color: var(--muted-foreground); font-size: 0.78rem; white-space: nowrap; }
 .values { overflow: hidden; text-overflow: ellipsis; }
 .part p { margin: 0; font-size: 0.8rem; overflow-wrap: anywhere; }
+.joining .link { min-height: 0; font-size: inherit; }

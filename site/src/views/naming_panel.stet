@@ -64,6 +64,7 @@ view PartName(named: Named, part: Part, on.focus, on.blur) {
         </span>
       }
     </small>
+    if part is :field(field) { <Joining named={named} field={field}/> }
     if @objection is some(objection) { <p class="danger" role="alert">{objection}</p> }
   </div>
 }
@@ -72,6 +73,36 @@ fn label_of(part: Part) -> Text {
   match part {
     :field(field) => "Name of field {field + 1}"
     :paragraph(at) => "Name of paragraph {at + 1}"
+  }
+}
+
+// Says that a field fills several blanks, and offers to undo that, or to redo it.
+view Joining(named: Named, field: Size) {
+  blanks = named.template.fields.blanks_of(field)
+  tag = named.tag(:field(field))
+
+  if blanks.size > 1 {
+    <small class="joining">
+      "{blanks.size} blanks that always agree."
+      <button
+        class="link"
+        aria-label="Separate {tag}"
+        on.click={workspace.set_apart(named.template, blanks[1..], true)}
+      >
+        "Separate"
+      </button>
+    </small>
+  } else if named.template.fields.blanks[blanks[0]].is_apart {
+    <small class="joining">
+      "Kept as a field of its own."
+      <button
+        class="link"
+        aria-label="Rejoin {tag}"
+        on.click={workspace.set_apart(named.template, blanks, false)}
+      >
+        "Rejoin"
+      </button>
+    </small>
   }
 }
 

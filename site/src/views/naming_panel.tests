@@ -59,3 +59,24 @@ test "pressing a blank goes to its name, and rings the field's blanks" {
   expect tab.is_focused("Name of field 1")
   expect tab.texts(css(".ringed")) == ["player_name", "player_name"]
 }
+
+test "blanks that agree can be separated, stay so as the sliders move, and be rejoined" {
+  tab = open_with(small_pile())
+  rename(tab, "field 1", "who")
+  expect tab.texts(css(".joining")) == ["2 blanks that always agree. Separate"]
+  tab.click("Separate who")
+  slide(tab, "Optional paragraph", 50)
+  expect tab.texts(css(".letter .tag")) == ["who", "item", "fun"]
+
+  rename(tab, "field 3", "who")
+  expect tab.texts(role(:alert)) == ["Something else in this template is already called who."]
+  tab.click("Rejoin fun")
+  settle()
+  expect tab.texts(css(".letter .tag")) == ["who", "item", "who"]
+}
+
+test "one reply that disagrees keeps two blanks as separate fields" {
+  tab = open_with(small_pile().map(it => it.replace("Have fun, Jo", "Have fun, Joanna")))
+  expect tab.texts(css(".letter .tag")) == ["player_name", "item", "fun"]
+  expect tab.count(css(".joining")) == 0
+}
