@@ -4,6 +4,7 @@ import ../naming/marks
 import ../naming/separations { Separations }
 import ../rules/sorting { Sorting }
 import ../rules/template { Template }
+import ./breaks
 import ./drafting
 import ./family_tree { FamilyTree }
 import ./likeness { Percent, Wording }
@@ -91,7 +92,7 @@ fn Study.regrouped(self, replies: [Size], likeness: Percent) -> List<Batch> {
 fn Study.judge(self, batch: Batch, settings: Settings) -> Verdict {
   if batch.replies.size < settings.least_replies { return :left_over(batch.reason) }
 
-  group = batch.replies.map(reply => @letters[reply])
+  group = breaks.evened_out(batch.replies.map(reply => @letters[reply]))
   slots = outline.slots_of(group, settings.paragraph_likeness)
   rare = rare_slots(slots, group.size, settings.optional_share)
   if not rare.is_empty() {

@@ -55,6 +55,14 @@ test "a paragraph is optional if enough replies have it, and otherwise makes a s
   expect too_few.sorting.leftovers == [0, 1, 2, 3] and too_few.reasons[0] == :rare_paragraph
 }
 
+test "a reply that has its paragraph breaks in other places still fits" {
+  usual = List.filled_by(5, row => restored(row, more: "{survey} It only takes a minute."))
+  odd = each(usual[0].replace("\n\n", " "), usual[0].replace("reply. ", "reply.\n\n"))
+  findings = found_in(usual + [odd])
+  expect groups_in(findings) == [[0, 1, 2, 3, 4, 5]]
+  expect sketch(findings.sorting.templates[0]) == sketch(found_in(usual).sorting.templates[0])
+}
+
 test "a personal paragraph in each reply is one blank" {
   notes: List<Text> = ["What a raid.", "Nice hat, too.", "Say hi to the cat.", "I play a bard."]
   findings = found_in(List.filled_by(4, row => restored(row, more: notes[row])))

@@ -54,8 +54,7 @@ fn tokens_of(lines: [Text]) -> List<Token> {
     }
   }
 
-  mark_details(edit tokens)
-  tokens
+  with_details_marked(tokens)
 }
 
 // Takes the punctuation off a word, but leaves "4.99", "don't" and "ann@example.com" whole.
@@ -91,13 +90,15 @@ fn joins_word(chars: [Char], at: Size) -> Bool {
 
 fn is_accent(char: Char) -> Bool { unicode.char_width(char) == 0 }
 
-fn mark_details(edit tokens: List<Token>) {
+pub fn with_details_marked(take tokens: List<Token>) -> List<Token> {
   var starts_sentence = true
   for edit token in tokens {
     is_code = token.is_word() and token.text.chars.any(char => char.is_digit() or char is '_' | '@')
     token.is_detail = is_code or (not starts_sentence and is_name(token.text))
     starts_sentence = token.text is "." | "!" | "?" or (starts_sentence and not token.is_word())
   }
+
+  tokens
 }
 
 fn is_name(word: Str) -> Bool {

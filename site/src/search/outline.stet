@@ -5,8 +5,12 @@ import ./likeness { Percent, Wording }
 pub data Passage { tokens: List<Token>, wording: Wording }
 pub type Letter = List<Passage>
 
+pub fn Passage.of(take tokens: List<Token>) -> Passage {
+  Passage { wording: Wording.of([tokens]), tokens }
+}
+
 pub fn read_letter(reply: Str) -> Letter {
-  letters.paragraphs_of(reply).map(tokens => Passage { tokens, wording: Wording.of([tokens]) })
+  letters.paragraphs_of(reply).map(tokens => Passage.of(tokens))
 }
 
 // Greetings and sign-offs are too short to be told by their words, so they go by their shape.
