@@ -19,8 +19,7 @@ pub fn mustache(named: Named) -> Text {
     for piece in paragraph.pieces {
       match piece {
         :fixed(fixed) => text.add(fixed)
-        :blank(blank) =>
-          text.add("{open}{named.tag(:field(named.template.fields.field_of[blank]))}{close}")
+        :blank(blank) => text.add(blank_tags(named, blank, open, close))
       }
     }
 
@@ -29,6 +28,14 @@ pub fn mustache(named: Named) -> Text {
   }
 
   text
+}
+
+// A section on the field itself leaves its space out when it's empty.
+fn blank_tags(named: Named, blank: Size, open: Str, close: Str) -> Text {
+  tag = named.tag(:field(named.template.fields.field_of[blank]))
+  value = "{open}{tag}{close}"
+  if not named.template.fields.blanks[blank].brings_space { return value }
+  "{open}#{tag}{close} {value}{open}/{tag}{close}"
 }
 
 // Mustache can't escape a brace, so a template whose fixed text has one switches to other signs.

@@ -11,9 +11,11 @@ fn found_in(replies: [Text], settings: Settings = Settings {}) -> (List<Named>, 
 
 // A reader of Mustache that shares no code with the page.
 fn render(template: Str, reply: ExportedReply) -> Text {
-  var open = "\{\{", close = "}}", rest = template, text = "", is_shown = true
+  var open = "\{\{", close = "}}", rest = template, text = ""
+  var sections = List<Bool>()
   loop {
     (before, after) = rest.cut_text(open)
+    is_shown = not sections.has(false)
     if is_shown { text.add(before) }
     (tag, following) = (after else return text).cut_text(close)
     rest = following else panic("a tag is closed")
@@ -21,9 +23,9 @@ fn render(template: Str, reply: ExportedReply) -> Text {
       words = signs.trim_suffix("=").words().list()
       (open, close) = (Text(words[0]), Text(words[1]))
     } else if tag.strip_prefix("#") is some(section) {
-      is_shown = reply.paragraphs[section]
+      sections.push(reply.paragraphs.get(section) else (not reply.values[section].is_empty()))
     } else if tag.starts_with("/") {
-      is_shown = true
+      sections.pop()
     } else if is_shown {
       text.add(reply.values[tag])
     }
@@ -53,6 +55,7 @@ test "the whole sample can be rebuilt from its export alone" {
 table Scrap | text: Str {
   stock     | "We put it back in your bag. "
   name      | " Bo"
+  comma     | ","
   open      | "\{"
   close     | "}"
   percent   | "%"
@@ -73,6 +76,14 @@ test "a placeholder that an agent left in isn't taken for a field" {
     found_in(List.filled_by(4, at => "Hi \{\{name}}, it's 100% back after {at} days."))
   expect mustache(templates[0])
     == "\{\{=<%% %%>=}}\nHi \{\{name}}, it's 100% back after <%%days%%> days.\n"
+}
+
+test "a name that may be missing takes its space with it" {
+  greetings: List<Text> = ["Hi Ann,", "Hi,", "Hi Bo,", "Hi Cy,"]
+  replies = greetings.map(greeting => "{greeting}\n\nWe have put it back in your bag.")
+  expect mustache(found_in(replies).0[0]).lines()[0]
+    == `Hi{{#player_name}} {{player_name}}{{/player_name}},`
+  expect_pile_rebuilt(replies, Settings {})
 }
 
 test "a value can't run as a formula, and commas are quoted" {

@@ -23,7 +23,8 @@ fn Answers.includes(self, named: Named, at: Size) -> Bool {
   @ticked.get(named.tag(:paragraph(at))) else (2 * paragraph.uses() > paragraph.used_by.size)
 }
 
-// The values of a blank such as "Thanks{ again}." carry their own space, which nobody would type.
+// Where a blank may be punctuation or words, as in "Thanks{!}" and "Thanks{ again.}", the words
+// carry their own space, which nobody would type.
 fn spaced_like(typed: Str, past: [Text?]) -> Text {
   value = typed.trim()
   needs_space = past.any(it => it?.starts_with(" ") == true)

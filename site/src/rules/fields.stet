@@ -3,8 +3,9 @@
 // What a blank or a field holds in each reply. It's none where a reply lacks the paragraph.
 pub type Values = List<Text?>
 
-// A blank that `is_apart` has been told to stay a field of its own.
-pub data Blank { values: Values, is_apart: Bool = false }
+// A blank that `brings_space` has one before its value, unless that's empty, as in "Hi Ann," and
+// "Hi,". One that `is_apart` has been told to stay a field of its own.
+pub data Blank { values: Values, brings_space: Bool = false, is_apart: Bool = false }
 
 // Two blanks that are seen together only once may well agree by chance.
 const least_evidence = 2

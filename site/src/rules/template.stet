@@ -41,7 +41,9 @@ pub fn Template.piece_text(self, piece: Piece, entry: Entry) -> Text {
     :fixed(text) => text
     :blank(at) => {
       field = @fields.field_of.get(at) else return ""
-      entry.values.get(field) else ""
+      value = entry.values.get(field) else ""
+      is_spaced = @fields.blanks.get(at)?.brings_space == true and not value.is_empty()
+      if is_spaced { " {value}" } else { value }
     }
   }
 }

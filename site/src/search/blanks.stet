@@ -99,9 +99,9 @@ fn stock_phrases(phrases: [[Token]]) -> Set<Text> {
   if is_usual and different.size <= most_stock_phrases { different } else { Set() }
 }
 
-// Returns the most tokens that fit, and that leave at least one of the `available`.
+// Returns the most tokens that fit, of those that are `available`.
 fn longest_fit(available: Size, fits: fn(Size) -> Bool) -> Size {
-  for size in reverse 1..available {
+  for size in reverse 1..=available {
     if fits(size) { return size }
   }
 

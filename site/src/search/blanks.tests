@@ -9,6 +9,10 @@ test "a name that doesn't look like one is found by the greeting before it" {
   expect lined_up(["Hi Ann,", "Hello Bo,", "Hi moonpie,"]) == "[Hi|Hello|Hi] [Ann|Bo|moonpie],"
 }
 
+test "a greeting with no name leaves the name empty" {
+  expect lined_up(["Hi Ann,", "Hello Bo!", "Hello,"]) == "[Hi|Hello|Hello]_[Ann|Bo|][,|!|,]"
+}
+
 test "words after a detail come off it too" {
   expect lined_up(["Wait 2 days.", "Wait 36 hours."]) == "Wait [2|36] [days|hours]."
   expect lined_up(["Hi Ann,", "Hello Bo!"]) == "[Hi|Hello] [Ann|Bo][,|!]"

@@ -7,7 +7,7 @@ import ./letters { Gap, Token }
 pub type Column = List<[Token]>
 
 // A blank has a value for each version.
-pub type Part = fixed(Text) | blank(List<Text>)
+pub type Part = fixed(Text) | blank(values: List<Text>, brings_space: Bool)
 
 pub fn parts_of(versions: [List<Token>]) -> List<Part> {
   spell(blanks.recut(columns_of(versions), versions))
@@ -33,26 +33,29 @@ fn columns_of(versions: [List<Token>]) -> List<Column> {
   columns.filter(column => column.any(cell => not cell.is_empty()))
 }
 
-// The spacing before a column is fixed text if every version has some there. Otherwise it has to
-// stay in the values, as in "Thanks{ again}." and "Thanks{}."
+// The spacing before a column is fixed text if every version has some there. Otherwise it comes and
+// goes with the values, as in "Thanks again." and "Thanks."
 fn spell(columns: [Column]) -> List<Part> {
   var parts = List<Part>(), ends_in_space = List.filled(columns.first()?.size else 0, false)
   for at, column in columns {
-    if every_version_is_spaced(columns[at..]) {
+    is_spaced = every_version_is_spaced(columns[at..])
+    if is_spaced {
       if at > 0 { add_fixed(edit parts, usual_gap(column).text) }
       ends_in_space.fill(true)
     }
 
+    brings_space = not is_spaced and column.all(cell => cell.first()?.gap != Gap.joined)
     var values = List<Text>()
     for row, cell in column {
-      values.push(if ends_in_space[row] { text_of(cell).trim_start() } else { text_of(cell) })
+      text = text_of(cell)
+      values.push(if brings_space or ends_in_space[row] { text.trim_start() } else { text })
       if not cell.is_empty() { ends_in_space[row] = false }
     }
 
     if values.all(value => value == values[0]) {
       add_fixed(edit parts, values[0])
     } else {
-      parts.push(:blank(values))
+      parts.push(:blank(values, brings_space))
     }
   }
 

@@ -5,12 +5,12 @@ fn parts_in(versions: [Text]) -> List<Part> {
   parts_of(versions.map(version => letters.paragraphs_of(version).flatten()))
 }
 
-// Shows each blank as its values, as in "Hi [Ann|Bo],".
+// Shows each blank as its values, as in "Hi [Ann|Bo],". A space that it brings is an underscore.
 pub fn lined_up(versions: [Text]) -> Text {
   parts_in(versions)
     .map(part => match part {
       :fixed(text) => text
-      :blank(values) => "[{values.join("|")}]"
+      :blank(values, brings_space) => "{if brings_space { "_" } else { "" }}[{values.join("|")}]"
     })
     .join("")
 }
@@ -32,7 +32,7 @@ test "spacing alone doesn't make a blank, and the usual line break is kept" {
 
 test "words that only some versions have are a blank that can be empty" {
   expect lined_up(["So sorry.", "So very sorry."]) == "So [|very] sorry."
-  expect lined_up(["Thanks.", "Thanks again."]) == "Thanks[| again]."
+  expect lined_up(["Thanks.", "Thanks again."]) == "Thanks_[|again]."
   expect lined_up(["It is done, Bo", "It is , Bo"]) == "It is [done|], Bo"
   expect lined_up(["Done.", "Done. Have fun."]) == "Done. [|Have fun.]"
 }
@@ -54,7 +54,8 @@ test "the parts give back every version" (first: List<Scrap>, others: List<List<
   for row, version in versions {
     filled = parts.map(part => match part {
       :fixed(text) => text
-      :blank(values) => values[row]
+      :blank(values, true) if not values[row].is_empty() => " {values[row]}"
+      :blank(values, _) => values[row]
     })
 
     expect unicode.words(filled.join("")) == unicode.words(version)

@@ -21,9 +21,9 @@ pub fn draft(replies: [Size], group: [Letter], slots: [Slot]) -> Template {
     for part in parts {
       match part {
         :fixed(text) => pieces.push(:fixed(text))
-        :blank(values) => {
+        :blank(values, brings_space) => {
           pieces.push(:blank(blanks.size))
-          blanks.push(Blank { values: spread(values, used_by) })
+          blanks.push(Blank { values: spread(values, used_by), brings_space })
         }
       }
     }

@@ -45,6 +45,17 @@ test "a field in a paragraph that's left out isn't asked for" {
   expect tab.texts(css(".answer label")) == ["coins"] and tab.is_disabled("Copy reply")
 }
 
+test "words get a space before them in a blank that could also be punctuation" {
+  endings: List<Text> = ["!", " again", ".", " so much"]
+  tab = open_with(
+    endings.map(ending => "We have put it back in your bag, and we thank you{ending}")
+  )
+  tab.click("Write a reply")
+  (typed, ending) = each(("kindly", "you kindly"), ("!!", "you!!"))
+  tab.type("thank", typed)
+  expect tab.texts(css(".filled p")) == ["We have put it back in your bag, and we thank {ending}"]
+}
+
 test "a blank that some replies left empty may stay so, and is spaced properly either way" {
   endings: List<Text> = ["", " again", "", " so much"]
   tab = open_with(

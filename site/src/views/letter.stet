@@ -31,6 +31,7 @@ view Tagged(named: Named, paragraph: Paragraph, ringed: Part?, on.pick: Part) {
         :fixed(text) => "{text}"
         :blank(blank) => {
           field = named.template.fields.field_of[blank]
+          if named.template.fields.blanks[blank].brings_space { " " }
           <span
             class="tag shortcut-tag tone-{tone(field)}"
             class.ringed={ringed == Part.field(field)}
@@ -59,10 +60,11 @@ pub view FilledLetter(named: Named, entry: Entry, missing: [Size] = []) {
             :fixed(_) => "{text}"
             :blank(blank) => {
               field = template.fields.field_of[blank]
+              if text.starts_with(" ") { " " }
               if missing.has(field) {
                 <span class="tag tone-{tone(field)}">{named.tag(:field(field))}</span>
               } else if not text.is_empty() {
-                <mark class="tone-{tone(field)}">{text}</mark>
+                <mark class="tone-{tone(field)}">{text.trim_start()}</mark>
               }
             }
           }
