@@ -32,7 +32,7 @@ fn is_telling(word: Text) -> Bool {
 }
 
 // A blank's values, and the fixed text on each side of it as far as the next blank.
-data Setting { values: List<Text>, before: Text, after: Text, place: Place }
+data Setting { values: List<Text>, before: Text, after: Text, is_before_blank: Bool, place: Place }
 type Place = greeting | sign_off | whole_paragraph | body
 
 pub fn field_name(template: Template, field: Size) -> Text {
@@ -47,7 +47,7 @@ pub fn field_name(template: Template, field: Size) -> Text {
         "punctuation"
       }
     }
-    :sign_off => if setting.after.starts_with(",") { "sign_off" } else { "agent_name" }
+    :sign_off => if setting.is_before_blank { "sign_off" } else { "agent_name" }
     :whole_paragraph => "personal_note"
     :body => name_by_values(setting) else name_by_words_before(setting)
   }
@@ -62,6 +62,7 @@ fn setting_of(template: Template, blank: Size) -> Setting {
     values: template.fields.blanks[blank].values.filter_map(value => copy value),
     before: if pieces.get(at - 1) is some(:fixed(text)) { text } else { "" },
     after: if pieces.get(at + 1) is some(:fixed(text)) { text } else { "" },
+    is_before_blank: pieces[at + 1..].any(piece => piece is :blank(_)),
     place: place_of(template, index),
   }
 }
@@ -133,7 +134,11 @@ pub fn title(template: Template, all: [Template]) -> Text {
     (words_in(text).size < 6, it.is_optional(), sharers)
   }) else return "Untitled"
 
-  words = unicode.words(paragraph.fixed_text("…").trim_prefix("… ").cut_text(". ").0.cut('(').0)
+  whole = paragraph.fixed_text("…")
+  from_first_word = unicode.split_prefix_where(whole, char => not unicode.is_word_char(char)).1
+  words = unicode.words(from_first_word.cut_text(". ").0.cut('(').0)
+  if words.is_empty() { return "Untitled" }
+
   kept = words.first_items(title_words).map(word => Text(word))
   end = kept.find_last_where(word => words_in(word).any(is_telling)) else kept.size - 1
   start = kept[..end + 1].join(" ").trim_end_chars(ascii_set(".,:;"))

@@ -28,3 +28,9 @@ test "a tag has only lower-case words and underscores" {
   expect as_tag("  Player's \{\{Näme}} #2 ") == "players_näme_2"
   expect as_tag("?!") == ""
 }
+
+test "a template always has a title, even with no words to take one from" {
+  (reply, expected) = each(("***", "Untitled"), ("... and it is done.", "And it is done"))
+  templates = Study.of(List.filled(4, Text(reply))).findings(Settings {}).sorting.templates
+  expect title(templates[0], templates) == expected
+}

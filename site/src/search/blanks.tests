@@ -13,6 +13,11 @@ test "a greeting with no name leaves the name empty" {
   expect lined_up(["Hi Ann,", "Hello Bo!", "Hello,"]) == "[Hi|Hello|Hello]_[Ann|Bo|][,|!|,]"
 }
 
+test "a dash before a signature is a sign-off like any other" {
+  expect lined_up(["Best,\nSam", "- GM Tundra", "Cheers,\nAl"])
+    == "[Best,|-|Cheers,]\n[Sam|GM Tundra|Al]"
+}
+
 test "words after a detail come off it too" {
   expect lined_up(["Wait 2 days.", "Wait 36 hours."]) == "Wait [2|36] [days|hours]."
   expect lined_up(["Hi Ann,", "Hello Bo!"]) == "[Hi|Hello] [Ann|Bo][,|!]"

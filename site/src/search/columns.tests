@@ -1,8 +1,9 @@
 import unicode
 import ./letters
 
+// Each version is read as a paragraph in the middle of a reply.
 fn parts_in(versions: [Text]) -> List<Part> {
-  parts_of(versions.map(version => letters.paragraphs_of(version).flatten()))
+  parts_of(versions.map(version => letters.paragraphs_of("Hi,\n\n{version}")[1..].flatten()))
 }
 
 // Shows each blank as its values, as in "Hi [Ann|Bo],". A space that it brings is an underscore.

@@ -95,7 +95,10 @@ pub fn with_details_marked(take tokens: List<Token>) -> List<Token> {
   for edit token in tokens {
     is_code = token.is_word() and token.text.chars.any(char => char.is_digit() or char is '_' | '@')
     token.is_detail = is_code or (not starts_sentence and is_name(token.text))
-    starts_sentence = token.text is "." | "!" | "?" or (starts_sentence and not token.is_word())
+
+    // What follows a dash is more often a signature or an item than a sentence.
+    is_opening_mark = not token.is_word() and token.text is not "-" | "–" | "—"
+    starts_sentence = token.text is "." | "!" | "?" or (starts_sentence and is_opening_mark)
   }
 
   tokens

@@ -13,7 +13,7 @@ pub data Settings {
   paragraph_likeness: Percent = 45,
   // The share of a template's replies that may be set aside, to spare it a blank for each one's
   // edit.
-  edit_allowance: Percent = 15,
+  edit_allowance: Percent = 25,
   least_replies: GroupSize = 4,
 }
 
