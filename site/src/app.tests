@@ -110,3 +110,24 @@ test "two tabs keep each other's names" {
     expect tab.texts(css(".letter .tag")) == ["who", "loot", "who"]
   }
 }
+
+test "every screen fits a phone" {
+  set_time_limit(120s)
+  tab = open_tab("/")
+  tab.resize(360, 740)
+  expect not tab.overflows_horizontally(css("html"))
+  tab.click("Try a sample pile")
+  settle()
+  for target in ["Line-up", "Values", "Write a reply", "Template", css("nav .loose")] {
+    tab.click(target)
+    expect not tab.overflows_horizontally(css("html"))
+  }
+}
+
+test "clicking and typing at random never breaks the page" {
+  set_time_limit(120s)
+  tab = open_with(small_pile())
+  tab.click(each("Template", "Line-up", "Values", "Write a reply"))
+  tab.run_random_steps(40)
+  expect tab.is_visible("Mail Merge in Reverse")
+}

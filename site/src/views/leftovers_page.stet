@@ -22,7 +22,7 @@ table advice(reason: Reason) -> Str {
   :rare_paragraph => "Lower “Optional paragraph” to let these in."
   :reordered      => "A template has one order, and too few replies have this one."
   :too_few        => "Lower “Smallest template” to make templates of these."
-  :too_loose      => "These are alike, but a template for them would be mostly blanks."
+  :too_loose      => "These were grouped, but a template for them would be mostly blanks."
   :unlike         => "Lower “Separate template” to group these with others."
   :refused        => "The template that was found for these didn't reproduce them, so it was dropped."
 }

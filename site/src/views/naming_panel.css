@@ -1,4 +1,4 @@
-.parts { display: grid; gap: 0.6rem; align-content: start; }
+.parts { display: grid; gap: 0.6rem; align-content: start; outline: none; }
 h3 { margin: 0; color: var(--muted-foreground); font-size: 0.8rem; font-weight: 600; }
 .part + h3 { margin-top: 0.6rem; }
 

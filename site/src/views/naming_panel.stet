@@ -13,7 +13,7 @@ pub view NamingPanel(named: Named) {
 
   <div class="beside">
     <BlankLetter named={named} ringed={@focused} on.pick={Window.focus(id_of(value))}/>
-    <div class="parts">
+    <div class="parts" tabindex="-1">
       <h3>"Name the fields"</h3>
       if named.template.fields.values.is_empty() {
         <p class="muted">"There are none. This text never changes."</p>
@@ -37,6 +37,13 @@ fn id_of(part: Part) -> HtmlName {
 
 view PartName(named: Named, part: Part, on.focus, on.blur) {
   var objection: Text? = none
+
+  // An objection is about one set of replies, and goes when the sliders change that.
+  task drop_objection {
+    restart on named.template.replies
+
+    @objection = none
+  }
 
   fn rename(typed: Str) {
     tag = suggestions.as_tag(typed)

@@ -80,3 +80,11 @@ test "one reply that disagrees keeps two blanks as separate fields" {
   expect tab.texts(css(".letter .tag")) == ["player_name", "item", "fun"]
   expect tab.count(css(".joining")) == 0
 }
+
+test "an objection goes when the template is regrouped" {
+  tab = open_with(small_pile().reversed())
+  rename(tab, "field 2", "player_name")
+  expect tab.count(role(:alert)) == 1
+  slide(tab, "Optional paragraph", 50)
+  expect tab.count(role(:alert)) == 0
+}

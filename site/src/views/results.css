@@ -42,9 +42,8 @@ nav button[aria-current="true"] { background: var(--paper); box-shadow: 0 0 0 1p
 
 @media (width < 56rem) {
   .workbench { grid-template-columns: minmax(0, 1fr); gap: 0.75rem; }
-  nav { position: static; display: flex; overflow-x: auto; }
-  nav button { flex: none; width: auto; max-width: 14rem; }
-  .title { overflow: hidden; text-overflow: ellipsis; white-space: nowrap; }
+  nav { position: static; max-height: 16.5rem; }
+  nav button { padding-block: 0.4rem; }
 }
 
 @media (prefers-reduced-motion: reduce) {

@@ -15,5 +15,6 @@ b { color: var(--foreground); font-variant-numeric: tabular-nums; }
 button { align-self: center; margin-inline-start: -0.75rem; }
 
 @media (width < 56rem) {
-  section { grid-template-columns: repeat(5, 12rem) auto; gap: 1.25rem; overflow-x: auto; }
+  section { grid-template-columns: repeat(auto-fill, minmax(9rem, 1fr)); gap: 0.6rem 1.25rem; }
+  button { margin-inline-start: 0; }
 }

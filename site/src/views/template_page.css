@@ -1,4 +1,4 @@
-header { display: flex; flex-wrap: wrap; gap: 0.3rem 1rem; align-items: center; margin-bottom: 0.75rem; }
+header { display: flex; flex-wrap: wrap; gap: 0.5rem 1rem; align-items: center; margin-bottom: 0.75rem; }
 
 .facts { display: flex; flex: 100%; flex-wrap: wrap; gap: 0.1rem 1.2rem; margin: 0; padding: 0; color: var(--muted-foreground); }
 .facts li { display: flex; gap: 0.3rem; align-items: center; margin: 0; }
@@ -13,7 +13,7 @@ input {
   border-color: transparent;
   background: none;
   box-shadow: none;
-  font: 600 1.55rem var(--font-letter);
+  font: 600 clamp(1.15rem, 4vw, 1.55rem) var(--font-letter);
   text-overflow: ellipsis;
 }
 input:hover, input:focus { border-color: var(--input); }
