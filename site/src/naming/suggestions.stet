@@ -126,12 +126,12 @@ pub fn paragraph_name(paragraph: Paragraph) -> Text {
 
 const title_words = 7
 
-// A title is how the template starts, leaving out short paragraphs and those that others have too.
+// A title is how the template starts, leaving out short paragraphs and those that most others have.
 pub fn title(template: Template, all: [Template]) -> Text {
   paragraph = template.paragraphs.min_by(it => {
     text = it.fixed_text(" ")
     sharers = all.count(other => other.paragraphs.any(theirs => theirs.fixed_text(" ") == text))
-    (words_in(text).size < 6, it.is_optional(), sharers)
+    (words_in(text).size < 6, it.is_optional(), 2 * sharers > max(2, all.size))
   }) else return "Untitled"
 
   whole = paragraph.fixed_text("…")

@@ -34,3 +34,9 @@ test "a template always has a title, even with no words to take one from" {
   templates = Study.of(List.filled(4, Text(reply))).findings(Settings {}).sorting.templates
   expect title(templates[0], templates) == expected
 }
+
+test "templates that were split from one keep its title" {
+  templates =
+    Study.of(sample.replies()).findings(Settings { optional_share: 100 }).sorting.templates
+  expect Set.of(templates.map(it => title(it, templates))).size == 6
+}
