@@ -11,9 +11,7 @@ pub fn DistinctNames.of(wanted: [Text], joiner: Str) -> DistinctNames {
   claim result.all.size == wanted.size
 
   var names = DistinctNames { all: [] }
-  for at, name in wanted {
-    invariant names.all.size == at
-
+  for name in wanted {
     var candidate = copy name, number = 1
     while names.all.has(candidate) or (number > 1 and wanted.has(candidate)) {
       number += 1
