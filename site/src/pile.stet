@@ -33,13 +33,19 @@ pub fn Pile.with_files(self, files: [Text]) -> Pile {
   )
 }
 
-// Joins replies by a divider that none of them has inside it, if there is one.
+// Joins replies by a divider that none of them has inside it.
 pub fn of_replies(replies: [Text]) -> Pile {
-  if replies.any(reply => lines_of(reply).any(line => is_rule(line, '-'))) {
-    Pile { text: replies.join("\n\n===\n\n"), divider: :equals }
-  } else {
-    Pile { text: replies.join("\n\n---\n\n"), divider: :dashes }
+  lines = replies.flat_map(reply => lines_of(reply))
+  if not lines.any(line => is_rule(line, '-')) {
+    return Pile { text: replies.join("\n\n---\n\n"), divider: :dashes }
   }
+
+  if not lines.any(line => is_rule(line, '=')) {
+    return Pile { text: replies.join("\n\n===\n\n"), divider: :equals }
+  }
+
+  rows = replies.map(reply => ",\"{reply.replace("\"", "\"\"")}\"\n")
+  Pile { text: "Note,Reply\n{rows.join("")}", divider: :sheet }
 }
 
 pub fn guess_divider(text: Str) -> Divider {
@@ -83,25 +89,32 @@ fn is_rule(line: Str, sign: u8) -> Bool {
   signs.size >= 3 and signs.bytes.all(byte => byte == sign)
 }
 
-// Prose has commas too, so it takes a heading, or a quoted cell of several lines, to make a sheet.
+// Prose has commas and quotations too. So it takes a heading to make a sheet, or else so many
+// quoted cells of several lines that they can't be quotations.
 fn looks_like_sheet(text: Str) -> Bool {
   rows = sheet_rows(text)
   if rows.size < 2 or rows.any(row => row.size != rows[0].size) { return false }
-  rows.any(row => row.any(cell => cell.has('\n'))) or (rows[0].size > 1 and is_heading(rows[0]))
+
+  has_heading = rows[0].count(cell => not cell.is_empty()) > 1 and is_heading(rows[0])
+  has_heading or 2 * rows.count(row => row.any(cell => cell.has('\n'))) >= rows.size
 }
 
-// Returns no rows if the text isn't a sheet. A column that's copied from a spreadsheet has no
-// separators, and its commas aren't quoted, so tabs are tried if the rows come out uneven.
+// Replies are full of commas and semicolons, so one of those is the separator only if it gives even
+// rows, under a heading or with quoted cells. What's copied from a spreadsheet has tabs.
 fn sheet_rows(text: Str) -> List<List<Text>> {
-  guessed = rows_between(text, csv.guess_separator(text))
-  is_even = guessed.size > 0 and guessed.all(row => row.size == guessed[0].size)
-  if is_even and (is_heading(guessed[0]) or text.has('"')) {
-    guessed
-  } else {
-    rows_between(text, '\t')
+  for separator in separators {
+    rows = rows_between(text, separator)
+    width = rows.first()?.size else 0
+    is_even = width > 1 and rows.all(row => row.size == width)
+    if is_even and (is_heading(rows[0]) or text.has('"')) { return rows }
   }
+
+  rows_between(text, '\t')
 }
 
+const separators: List<csv.Separator> = ['\t', ',', ';']
+
+// Returns no rows if the text can't be read as a sheet.
 fn rows_between(text: Str, separator: csv.Separator) -> List<List<Text>> {
   mended = csv.repair(text, separator, csv.Leniency { quotes: :allow_bare })
   csv.rows(mended, separator) catch _ { [] }

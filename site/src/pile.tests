@@ -31,6 +31,26 @@ test "a column that's copied from a spreadsheet keeps its commas and its first r
   expect replies_in(text) == ["Hi Ann,\n\nDone.", "Hi Bo, sorry, no.", "Hi Cy,\nYes."]
 }
 
+test "neither a quotation of several lines nor a greeting's comma makes a sheet" {
+  quoting: List<Text> = ["You wrote:\n\"I lost\nmy axe\"\nIt's back.", "Done."]
+  expect replies_in(quoting.join("\n---\n")) == quoting
+  expect replies_in("Hi Ann,\nHi Bo,") == ["Hi Ann,", "Hi Bo,"]
+}
+
+table Line | text: Str {
+  prose    | "Hi; \"Bo\",\tok | fine"
+  dashes   | "---"
+  equals   | "==="
+  blank    | ""
+}
+
+test "replies that are joined come apart again, whatever dividers they hold" (
+  middles: List<List<Line>>,
+) {
+  replies = middles.map(lines => "Hi,\n{lines.map(line => Text(line.text)).join("\n")}\nMara")
+  expect of_replies(replies).replies() == replies
+}
+
 type Scrap = word | comma | quote | space | line_break
 
 test "no word is lost or moved by cutting at lines" (scraps: List<Scrap>) {

@@ -101,7 +101,8 @@ pub fn Named.objection(self, part: Part, tag: Str) -> Text? {
   if part is :field(mine) and other is :field(theirs) {
     (a, b) = (@template.fields.values[mine], @template.fields.values[theirs])
     if fields.first_difference(a, b) is some(row) {
-      return "This can't be {tag} too. In reply {@template.replies[row] + 1} this is “{a[row] else ""}”, but {tag} is “{b[row] else ""}”."
+      return "This can't be {tag} too. In reply {@template.replies[row] + 1} "
+        + "this is “{a[row] else ""}”, but {tag} is “{b[row] else ""}”."
     }
   }
 

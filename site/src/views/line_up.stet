@@ -40,6 +40,7 @@ view Versions(named: Named, paragraph: Paragraph, label: Str) {
     @versions.first_items(versions_shown)
   }
 
+  live most_words = room_for_words / paragraph.pieces.count(it => it is :fixed(_)).clamp(1, 4)
   live columns = columns_of(named, paragraph)
   live table = data_table.table(@shown, version => "{version.number}", @columns, is_paged: false)
 
@@ -49,7 +50,7 @@ view Versions(named: Named, paragraph: Paragraph, label: Str) {
         text = version.texts.get(at) else return
         match paragraph.pieces.get(at) {
           some(:blank(_)) if not text.is_empty() => <mark>{text}</mark>
-          else => "{shortened(text, room_for_words / paragraph.pieces.count(it => it is :fixed(_)).clamp(1, 4))}"
+          else => "{shortened(text, @most_words)}"
         }
       } else {
         "{version.uses} ×"
