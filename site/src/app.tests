@@ -71,6 +71,7 @@ test "a sheet can be opened, and more files added to it" {
 test "starting over asks first, and then leaves nothing behind" {
   tab = open_with(small_pile())
   rename(tab, "field 2", "loot")
+  tab.click("Separate player_name")
   slide(tab, "Smallest template", 5)
   tab.click("Start over")
   tab.click("Cancel")
@@ -84,6 +85,7 @@ test "starting over asks first, and then leaves nothing behind" {
   tab.click("Find the templates")
   settle()
   expect tab.value("Name of field 2") == "item" and tab.value("Smallest template") == "4"
+  expect tab.is_visible("2 fields")
 }
 
 test "a pile that there's no room to save is still sorted" {

@@ -47,3 +47,12 @@ test "two fields that differ can't be given one name" {
   expect named.objection(:field(2), "with_sorry") is not none
   expect named.objection(:field(2), each("item", "weapon")) is none
 }
+
+test "when templates with different names become one, the larger one's name wins" {
+  var names = Names {}
+  for template in sorted(pile(), optional_share: 50).templates {
+    names.pin(marks.of_template(template, marks.of_replies(pile())), "Of {template.replies.size}")
+  }
+
+  expect names.applied_to(sorted(pile())).map(it => it.title) == ["Of 6"]
+}

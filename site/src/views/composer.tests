@@ -68,3 +68,10 @@ test "a blank that some replies left empty may stay so, and is spaced properly e
   tab.click("Copy reply")
   expect tab.copied() == "We have put it back in your bag, and we thank you kindly."
 }
+
+test "an optional paragraph that most replies have starts out ticked" {
+  tab = open_with(small_pile().first_items(7))
+  tab.click("Write a reply")
+  expect tab.is_checked("with_reply")
+  expect tab.texts(css(".filled p")).last() == "Please rate this reply."
+}

@@ -48,3 +48,14 @@ test "a pile with no templates opens at its leftovers, which are shown a batch a
   tab.click("Show more (6 to go)")
   expect tab.count(css("article li")) == 30
 }
+
+test "a near miss names the template that it's near" {
+  tab = open_with(
+    small_pile() + ["Your ban of 5 days has been reviewed, and it will stay in place.\n\nOh well."]
+  )
+  open_entry(tab, "Leftovers")
+  expect tab.count(css("article .link")) == 0
+  slide(tab, "Optional paragraph", 25)
+  expect tab.texts(css("article h3")).first() == "A paragraph that too few have 1"
+  expect tab.texts(css("article .link")) == ["Compare with reply 11, in “Your ban of … days”"]
+}

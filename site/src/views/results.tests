@@ -1,5 +1,5 @@
 import test_tabs { css }
-import ../helpers { contents, open_entry, open_with, small_pile }
+import ../helpers { contents, open_entry, open_with, settle, small_pile }
 
 with test_tabs
 
@@ -30,4 +30,14 @@ test "the strip has a tick for each reply" {
   for (ticks, count) in [("tone-0", 10), ("tone-1", 4), ("loose", 1)] {
     expect tab.attribute(css(".ticks.{ticks}"), "style") == "--count: {count};"
   }
+}
+
+test "a new pile opens at its largest template" {
+  tab = open_with(small_pile())
+  open_entry(tab, "Leftovers")
+  tab.click("Edit the pile")
+  tab.paste("Replies", "\n---\nOne more.\n---\n")
+  tab.click("Find the templates")
+  settle()
+  expect tab.texts(css("nav [aria-current=true] .count")) == ["10"]
 }

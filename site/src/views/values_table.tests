@@ -25,6 +25,8 @@ test "replies keep their numbers in the pile, and sort by value" {
   expect lines(tab, 2) == ["11|3", "12|14", "13|7", "14|3"]
   tab.click("days")
   expect lines(tab, 2) == ["11|3", "14|3", "13|7", "12|14"]
+  tab.click("days")
+  expect lines(tab, 2) == ["12|14", "13|7", "14|3", "11|3"]
 }
 
 test "a reply that's searched for can be compared with the filled template" {
