@@ -20,6 +20,23 @@ pub fn small_pile() -> List<Text> {
   lost + bans + ["The chicken can't be tamed."]
 }
 
+pub const four_replies: List<Text> = [
+  "Hi Ann, your Axe is back in your bag.",
+  "Hi Bo, your Cap is back in your bag.",
+  "Hi Cy, your Bow is back in your bag.",
+  "Hi Di, your Orb is back in your bag.",
+]
+
+// The four replies as a help desk exports them, without the heading.
+pub fn ticket_rows(separator: Str = ",") -> Text {
+  List.filled_by(4, at => {
+    cells = ["{101 + at}", "2026-03-0{at + 1}", "\"{four_replies[at]}\""]
+    "{cells.join(separator)}\n"
+  }).join("")
+}
+
+pub fn tickets() -> Text { "Ticket,Date of last update,Reply\n{ticket_rows()}" }
+
 // The search runs in a worker, which takes a moment.
 pub fn settle() { wait(100ms) }
 

@@ -1,3 +1,5 @@
+import ./helpers { four_replies, ticket_rows, tickets }
+
 fn replies_in(text: Str) -> List<Text> { Pile { text }.replies() }
 
 test "each usual way to divide replies is recognized" {
@@ -65,4 +67,35 @@ test "no word is lost or moved by cutting at lines" (scraps: List<Scrap>) {
     .join("")
   divider = each(Divider.dashes, Divider.two_blank_lines, Divider.blank_line, Divider.line_break)
   expect unicode.words(split(text, divider).join(" ")) == unicode.words(text)
+}
+
+fn replies_in_sheet(text: Str) -> List<Text> { Pile { text, divider: :sheet }.replies() }
+
+test "the first row of a sheet is its heading, whatever it says" {
+  separator = each(",", "\t", ";")
+  heading = each("Ticket,Date of last update,Reply", "Ticket No.,Solved?,Reply")
+  text = "{heading.replace(",", separator)}\n{ticket_rows(separator)}"
+  expect replies_in_sheet(text) == four_replies
+  expect replies_in_sheet(ticket_rows(separator)) == four_replies[1..]
+}
+
+test "a sheet needs neither quotation marks nor rows of one length" {
+  expect replies_in_sheet("{tickets()}Total,4\n") == four_replies
+  expect replies_in_sheet("Ticket No.,Reply\n1,Your Axe is back.\n2,Your Cap is back.")
+    == ["Your Axe is back.", "Your Cap is back."]
+  expect replies_in_sheet("Reply,Solved?\nYour Axe is back.\nYour Cap is back.")
+    == ["Your Axe is back.", "Your Cap is back."]
+}
+
+test "a single column isn't cut at its punctuation" {
+  column = each(
+    "Hi Ann, your Axe is back.\nHi Bo, your Cap is back.",
+    "Hi Ann, your \"Axe\" is back.\nHi Bo, your \"Cap\" is back.",
+    "You now have 1,000 gold.\nYou now have 2,500 gold.",
+    "Thanks for writing in to us,\nWe will look into it,",
+    "Hi Ann,your Axe is back.\nHi Bo, your Cap is back.",
+    "Your Axe is back. ;)\nYour Cap is back.",
+    "Your Axe is back.\nYour Cap\tis back.\nYour Bow is back.",
+  )
+  expect replies_in_sheet(column).join("\n") == column
 }
