@@ -1,3 +1,4 @@
+import ./drawn_sheets { Cell, DrawnSheet }
 import ./helpers { four_replies, ticket_rows, tickets }
 
 fn replies_in(text: Str) -> List<Text> { Pile { text }.replies() }
@@ -98,4 +99,17 @@ test "a single column isn't cut at its punctuation" {
     "Your Axe is back.\nYour Cap\tis back.\nYour Bow is back.",
   )
   expect replies_in_sheet(column).join("\n") == column
+}
+
+test "a sheet's replies are the filled cells under the heading of its wordiest column" (
+  drawn: DrawnSheet,
+) {
+  expect replies_in_sheet(drawn.text()) == drawn.replies()
+}
+
+// A spreadsheet only quotes a copied cell that has several lines.
+test "a copied column's replies are its filled cells, whole" (drawn: List<Cell>) {
+  cells = [Cell.commas] + drawn
+  text = cells.map(it => if it.text.has('\n') { "\"{it.text}\"" } else { Text(it.text) }).join("\n")
+  expect replies_in_sheet(text) == cells.filter(it => it != :empty).map(it => Text(it.text.trim()))
 }
