@@ -1,7 +1,7 @@
 // Cuts pasted text into replies.
-import csv
 import json { Json }
 import unicode
+import ./sheet
 
 // What stands between one reply and the next.
 pub table Divider | label: Str {
@@ -49,7 +49,7 @@ pub fn of_replies(replies: [Text]) -> Pile {
 }
 
 pub fn guess_divider(text: Str) -> Divider {
-  if looks_like_sheet(text) { return :sheet }
+  if sheet.looks_like_one(text) { return :sheet }
 
   lines = lines_of(unicode.trim(text))
   dashes = lines.count(line => is_rule(line, '-'))
@@ -68,7 +68,7 @@ pub fn split(text: Str, divider: Divider) -> List<Text> {
     :two_blank_lines => emptied(lines).join("\n").split_text("\n\n\n").map(part => Text(part))
     :blank_line => lines.split_where(is_blank).map(part => part.join("\n"))
     :line_break => lines
-    :sheet => wordiest_column(sheet_rows(text))
+    :sheet => sheet.replies_in(text)
   }
 
   parts.map(part => Text(unicode.trim(part))).filter(reply => not reply.is_empty())
@@ -87,52 +87,4 @@ fn emptied(lines: [Text]) -> List<Text> {
 fn is_rule(line: Str, sign: u8) -> Bool {
   signs = unicode.trim(line)
   signs.size >= 3 and signs.bytes.all(byte => byte == sign)
-}
-
-// Prose has commas and quotations too. So it takes a heading to make a sheet, or else so many
-// quoted cells of several lines that they can't be quotations.
-fn looks_like_sheet(text: Str) -> Bool {
-  rows = sheet_rows(text)
-  if rows.size < 2 or rows.any(row => row.size != rows[0].size) { return false }
-
-  has_heading = rows[0].count(cell => not cell.is_empty()) > 1 and is_heading(rows[0])
-  has_heading or 2 * rows.count(row => row.any(cell => cell.has('\n'))) >= rows.size
-}
-
-// Replies are full of commas and semicolons, so one of those is the separator only if it gives even
-// rows, under a heading or with quoted cells. What's copied from a spreadsheet has tabs.
-fn sheet_rows(text: Str) -> List<List<Text>> {
-  for separator in separators {
-    rows = rows_between(text, separator)
-    width = rows.first()?.size else 0
-    is_even = width > 1 and rows.all(row => row.size == width)
-    if is_even and (is_heading(rows[0]) or text.has('"')) { return rows }
-  }
-
-  rows_between(text, '\t')
-}
-
-const separators: List<csv.Separator> = ['\t', ',', ';']
-
-// Returns no rows if the text can't be read as a sheet.
-fn rows_between(text: Str, separator: csv.Separator) -> List<List<Text>> {
-  mended = csv.repair(text, separator, csv.Leniency { quotes: :allow_bare })
-  csv.rows(mended, separator) catch _ { [] }
-}
-
-fn is_heading(row: [Text]) -> Bool { row.all(is_column_name) }
-
-// In prose, a comma is followed by a space.
-fn is_column_name(cell: Text) -> Bool {
-  is_prose = cell.starts_with(" ") or cell.bytes.any(byte => byte is '.' | '!' | '?' | '\n')
-  not is_prose and cell.words().list().size <= 3
-}
-
-// A help desk's export has ids and dates as well, but the replies are where most of the text is.
-fn wordiest_column(rows: [List<Text>]) -> List<Text> {
-  first = rows.first() else return []
-  body = if is_heading(first) { rows[1..] } else { rows }
-  width = rows.map(row => row.size).max() else 0
-  columns = List.filled_by(width, at => body.map(row => Text(row.get(at) else "")))
-  columns.max_by(cells => cells.sum(cell => cell.size)) else []
 }

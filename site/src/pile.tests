@@ -113,3 +113,19 @@ test "a copied column's replies are its filled cells, whole" (drawn: List<Cell>)
   text = cells.map(it => if it.text.has('\n') { "\"{it.text}\"" } else { Text(it.text) }).join("\n")
   expect replies_in_sheet(text) == cells.filter(it => it != :empty).map(it => Text(it.text.trim()))
 }
+
+test "a heading may be a whole question, or be short of cells itself" {
+  asked = "Ticket,What did the agent say?\n1\n2,Your Axe is back.\n3\n4"
+  expect replies_in_sheet(asked) == ["Your Axe is back."]
+  expect replies_in_sheet("March\n{ticket_rows()}") == four_replies
+}
+
+test "the separator is the one between the cells, whatever is inside them" {
+  text = each(
+    "Amount, in gold;Reply\n1,5;Hi Ann, it's back.\n2,5;Hi Bo, it's back.",
+    "Name,first\tReply\nAnn\tHi Ann, it's back.\nBo\tHi Bo, it's back.",
+    "Ticket,Reply;text\n1,\"Hi Ann, it's back.\"\n2,\"Hi Bo, it's back.\"",
+    "\"Hi Cy, it's back.\",\n\"Hi Ann, it's back.\",\n\"Hi Bo, it's back.\",",
+  )
+  expect replies_in_sheet(text) == ["Hi Ann, it's back.", "Hi Bo, it's back."]
+}
