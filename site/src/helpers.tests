@@ -48,6 +48,12 @@ pub fn open_with(replies: [Text]) -> BrowserTab {
   tab
 }
 
+// Opens files together, given the name and the text of each.
+pub fn open_files(tab: BrowserTab, files: [(Text, Text)]) {
+  for (name, text) in files { tab.add_file(name, "text/plain", text.bytes) }
+  tab.drop_files(css(".drop-zone"), files.map(file => file.0[..]))
+}
+
 // Each entry of the list at the side, with its number of replies.
 pub fn contents(tab: BrowserTab) -> List<Text> {
   (titles, counts) = (tab.texts(css("nav .title")), tab.texts(css("nav .count")))
