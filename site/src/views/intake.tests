@@ -1,4 +1,5 @@
 import test_tabs { BrowserTab, css, open_tab }
+import ../drawn_sheets { DrawnSheet }
 import ../helpers { four_replies, headline, open_files, settle, ticket_rows, tickets }
 import ../pile { Pile }
 
@@ -48,4 +49,33 @@ test "a CSV file is a sheet, whatever shape it has" {
   open_files(tab, [(name, text)])
   expect tally(tab) == "{replies.size} replies. The first is {replies[0]}"
   expect replies_in(tab) == replies
+}
+
+table Ending | text: Str {
+  csv        | ".csv"
+  tsv        | ".tsv"
+  upper_csv  | ".CSV"
+  mixed_tsv  | ".txt.Tsv"
+}
+
+type DrawnFile = sheet(DrawnSheet, Ending) | letter
+type DrawnFiles = List<DrawnFile> where it.size <= 4
+
+const letter: List<Text> = ["Hi Jo,it's back."]
+
+test "each file that's opened adds its own replies, in order" (files: DrawnFiles) {
+  set_time_limit(120s)
+  tab = open_tab("/")
+  var expected = List<Text>()
+  for at, file in files {
+    (name, text, replies) = match file {
+      :sheet(drawn, ending) => ("{at}{ending.text}", drawn.text(), drawn.replies())
+      :letter => ("{at}.csv.txt", letter[0], letter)
+    }
+
+    tab.add_file(name, "text/plain", text.bytes)
+    tab.type(css("input[type=file]"), name)
+    expected.append(replies)
+    expect replies_in(tab) == expected
+  }
 }
