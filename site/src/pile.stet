@@ -19,18 +19,29 @@ pub Pile is Json
 
 pub fn Pile.replies(self) -> List<Text> { split(@text, @divider else guess_divider(@text)) }
 
-// Returns the pile with some files' replies added. A file that's opened by itself is taken as if
-// it had been pasted. Among others, one is a single reply unless it's plainly divided.
-pub fn Pile.with_files(self, files: [Text]) -> Pile {
-  if files.is_empty() { return self }
-  if @text.is_blank() and files is [only] { return Pile { text: only } }
+pub data OpenedFile { name: Text, text: Text }
 
-  of_replies(
-    @replies() + files.flat_map(file => {
-      guess = guess_divider(file)
-      split(file, if guess is :equals | :sheet { guess } else { :dashes })
-    })
-  )
+fn OpenedFile.is_sheet(self) -> Bool {
+  name = @name.lower_ascii()
+  name.ends_with(".csv") or name.ends_with(".tsv")
+}
+
+// A file that's opened by itself is taken as if it had been pasted, unless its name makes it a sheet.
+fn OpenedFile.alone(self) -> Pile {
+  Pile { text: @text, divider: if @is_sheet() { some(:sheet) } else { none } }
+}
+
+// Among others, it's a single reply unless it's plainly divided.
+fn OpenedFile.among_others(self) -> Pile {
+  divider = if @is_sheet() { Divider.sheet } else { guess_divider(@text) }
+  Pile { text: @text, divider: if divider is :equals | :sheet { divider } else { :dashes } }
+}
+
+// Returns the pile with some files' replies added.
+pub fn Pile.with_files(self, files: [OpenedFile]) -> Pile {
+  if files.is_empty() { return self }
+  if @text.is_blank() and files is [only] { return only.alone() }
+  of_replies(@replies() + files.flat_map(file => file.among_others().replies()))
 }
 
 // Joins replies by a divider that none of them has inside it.

@@ -1,7 +1,7 @@
 // The first screen, where the pile is pasted.
 import icons { Icon }
 import uploads
-import ../pile { Divider, Pile }
+import ../pile { Divider, OpenedFile, Pile }
 import ../sample
 import ../workspace
 
@@ -26,15 +26,15 @@ pub view Intake(on.done) {
     queue if running
 
     @unreadable = []
-    var texts = List<Text>()
+    var readable = List<OpenedFile>()
     for file in files {
       match await Files.read_text(file) {
-        some(contents) => texts.push(contents)
+        some(contents) => readable.push(OpenedFile { name: Files.name(file), text: contents })
         none => @unreadable.push(Files.name(file))
       }
     }
 
-    opened = Pile { text: @text, divider: @divider }.with_files(texts)
+    opened = Pile { text: @text, divider: @divider }.with_files(readable)
     (@text, @divider) = (opened.text, opened.divider)
   }
 
