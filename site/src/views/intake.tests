@@ -1,3 +1,4 @@
+import json
 import test_tabs { BrowserTab, css, open_tab }
 import ../drawn_sheets { DrawnSheet }
 import ../helpers { four_replies, headline, open_files, settle, ticket_rows, tickets }
@@ -13,6 +14,10 @@ fn replies_in(tab: BrowserTab) -> List<Text> {
 }
 
 fn tally(tab: BrowserTab) -> Text { tab.texts(css(".tally")).join("|") }
+
+fn notices(tab: BrowserTab) -> List<Text> { tab.texts(css(".notices li")) }
+
+const reply_left_out = "The heading “Reply” was left out."
 
 test "a help desk's export is sorted into one template, and is the same after a reload" {
   tab = open_tab("/")
@@ -49,6 +54,85 @@ test "a CSV file is a sheet, whatever shape it has" {
   open_files(tab, [(name, text)])
   expect tally(tab) == "{replies.size} replies. The first is {replies[0]}"
   expect replies_in(tab) == replies
+}
+
+test "the page says which heading it left out of each file" {
+  tab = open_tab("/")
+  open_files(tab, [("bare.csv", ticket_rows())])
+  bare = "bare.csv: The heading “{four_replies[0]}” was left out."
+  expect notices(tab) == [bare]
+
+  open_files(tab, [("tickets.csv", tickets()), ("MARCH.CSV", tickets()), ("a.txt", "Reply\nDone.")])
+  open_files(tab, [("guessed.txt", "id,Answer\n1,Done."), ("column.tsv", "Thanks Ann\nDone.")])
+  expect notices(tab) == [
+    bare,
+    "tickets.csv: {reply_left_out}",
+    "MARCH.CSV: {reply_left_out}",
+    "guessed.txt: The heading “Answer” was left out.",
+    "column.tsv: The heading “Thanks Ann” was left out.",
+  ]
+}
+
+test "pasted text has a heading only while it's read as a sheet" {
+  tab = open_tab("/")
+  tab.paste("Replies", tickets())
+  tab.type(divider, "Spreadsheet rows (CSV)")
+  expect tally(tab) == "4 replies. The first is {four_replies[0]}"
+  expect notices(tab) == [reply_left_out]
+  tab.type(divider, "One reply on each line")
+  expect notices(tab).is_empty()
+}
+
+test "replies on lines of their own keep their commas, and have no heading" {
+  tab = open_tab("/")
+  tab.paste("Replies", four_replies.join("\n"))
+  if each(false, true) { tab.type(divider, "Spreadsheet rows (CSV)") }
+  expect replies_in(tab) == four_replies and not tab.screen().contains("heading")
+}
+
+test "a sheet that can't be read is reported, alone or among other files" {
+  broken = "Ticket,Reply\n1,Done.\n2,\"Hi Bo, sorry.\n3,Done."
+  report = "broken.csv: No replies were taken. Check the quotation marks and line ending on line 3."
+  tab = open_tab("/")
+  if each(false, true) {
+    open_files(tab, [("broken.csv", broken), ("tickets.csv", tickets())])
+  } else {
+    open_files(tab, [("broken.csv", broken)])
+    expect notices(tab) == [report] and tab.is_disabled("Find the templates")
+    open_files(tab, [("tickets.csv", tickets())])
+  }
+
+  expect notices(tab) == [report, "tickets.csv: {reply_left_out}"]
+  expect replies_in(tab) == four_replies
+}
+
+test "a row with more cells than the heading is reported" {
+  tab = open_tab("/")
+  open_files(tab, [("long.csv", "{tickets()}105,2026-03-05,Hi Ed, sorry.\n106,2026-03-06,Done.,")])
+  expect notices(tab) == [
+    "long.csv: {reply_left_out}",
+    "long.csv: A reply may be cut short or missing in 1 row with more cells than the heading.",
+  ]
+}
+
+test "what's said of files outlasts an edit, but not their text" {
+  tab = open_tab("/")
+  windows = "id,Reply\r\n1,\"Hi Ann,\r\nDone.\"\r\n"
+  open_files(tab, [("a.csv", windows), ("b.csv", windows)])
+  tab.paste("Replies", " Bye.")
+  expect notices(tab) == ["a.csv: {reply_left_out}", "b.csv: {reply_left_out}"]
+  tab.type("Replies", "One.\nTwo.")
+  expect notices(tab).is_empty()
+}
+
+// Such a pile opens at its results, and its first row used to be a reply.
+test "a sheet that an earlier version saved without a heading says what's left out" {
+  tab = open_tab("/")
+  tab.store(:local, "pile", json.encode(Pile { text: ticket_rows(), divider: :sheet }))
+  tab.reload()
+  settle()
+  expect tab.has_text(css("h1"), "3 replies")
+  expect notices(tab) == ["The heading “{four_replies[0]}” was left out."]
 }
 
 table Ending | text: Str {
