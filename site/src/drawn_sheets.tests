@@ -70,7 +70,12 @@ fn DrawnSheet.filled_cells(self, column: Int) -> List<Text> {
   cells
 }
 
+// If there's nothing under the heading, it's the column with the longest name.
 fn DrawnSheet.wordiest(self) -> Int {
+  if @body().all(row => row.all(cell => cell == :empty)) {
+    return @names().find_max_by(name => name.text.trim().size) else 0
+  }
+
   var best = 0
   for column in 0..@names().size {
     if @filled_cells(column).join("").size > @filled_cells(best).join("").size { best = column }
@@ -80,3 +85,5 @@ fn DrawnSheet.wordiest(self) -> Int {
 }
 
 pub fn DrawnSheet.replies(self) -> List<Text> { @filled_cells(@wordiest()) }
+
+pub fn DrawnSheet.heading(self) -> Text { @names()[@wordiest()].text.trim() }

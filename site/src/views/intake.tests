@@ -147,10 +147,12 @@ type DrawnFiles = List<DrawnFile> where it.size <= 4
 
 const letter: List<Text> = ["Hi Jo,it's back."]
 
-test "each file that's opened adds its own replies, in order" (files: DrawnFiles) {
+test "each file that's opened adds its own replies, in order, and shows its heading" (
+  files: DrawnFiles,
+) {
   set_time_limit(120s)
   tab = open_tab("/")
-  var expected = List<Text>()
+  var expected = List<Text>(), told = List<Text>()
   for at, file in files {
     (name, text, replies) = match file {
       :sheet(drawn, ending) => ("{at}{ending.text}", drawn.text(), drawn.replies())
@@ -161,5 +163,36 @@ test "each file that's opened adds its own replies, in order" (files: DrawnFiles
     tab.type(css("input[type=file]"), name)
     expected.append(replies)
     expect replies_in(tab) == expected
+
+    if file is :sheet(drawn, _) {
+      shown = drawn.heading().words().list().join(" ")
+      said = if shown.is_empty() { Text("An empty heading") } else { "The heading “{shown}”" }
+      told.push("{name}: {said} was left out.")
+    }
+
+    expect notices(tab) == told
   }
 }
+
+table Slip        | text: Str {
+  quote           | "\""
+  comma           | ","
+  tab             | "\t"
+  carriage_return | "\r"
+}
+
+test "a slip anywhere in a sheet loses no reply without a warning" (slip: Slip, place: u8) {
+  set_time_limit(120s)
+  text = tickets()
+  at = Int(place) % text.size
+  tab = open_tab("/")
+  tab.paste("Replies", "One.\nTwo.")
+  tab.add_file("a.csv", "text/csv", "{text[..at]}{slip.text}{text[at..]}".bytes)
+  tab.type(css("input[type=file]"), "a.csv")
+
+  kept = letters_of(tab.value("Replies"))
+  is_whole = four_replies.all(reply => kept.contains(letters_of(reply)))
+  expect is_whole or tab.is_visible(css(".notices .warning"))
+}
+
+fn letters_of(text: Str) -> List<u8> { text.bytes.filter(byte => byte is 'A'..='Z' | 'a'..='z') }
