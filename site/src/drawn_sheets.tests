@@ -3,25 +3,25 @@
 
 // A reader can trip on any of these.
 pub table Cell | text: Str {
-  name      | "Reply"
-  empty     | ""
-  id        | "101"
-  amount    | "1,5"
-  stop      | "Ticket No."
-  question  | "Solved?"
-  long_name | "Date of last update"
-  sentence  | "Your Axe is back."
-  commas    | "Hi Ann, your Axe is back, at last."
-  smiley    | "Sorry; it's gone ;)"
-  quotation | "Say \"hi\" to Bo"
-  lines     | "Hi Cy,\n\n\tDone.\n---\nMara"
-  padded    | "  Done.          "
+  name         | "Reply"
+  empty        | ""
+  id           | "101"
+  amount       | "1,5"
+  stop         | "Ticket No."
+  question     | "Solved?"
+  long_name    | "Date of last update"
+  sentence     | "Your Axe is back."
+  commas       | "Hi Ann, your Axe is back, at last."
+  smiley       | "Sorry; it's gone ;)"
+  quotation    | "Say \"hi\" to Bo"
+  lines        | "Hi Cy,\n\n\tDone.\n---\nMara"
+  padded       | "  Done.          "
 }
 
 pub table Separator | text: Str {
-  comma     | ","
-  tab       | "\t"
-  semicolon | ";"
+  comma             | ","
+  tab               | "\t"
+  semicolon         | ";"
 }
 
 pub type Name = Cell where it is :name | :stop | :question | :long_name

@@ -29,10 +29,12 @@ pub const four_replies: List<Text> = [
 
 // The four replies as a help desk exports them, without the heading.
 pub fn ticket_rows(separator: Str = ",") -> Text {
-  List.filled_by(4, at => {
-    cells = ["{101 + at}", "2026-03-0{at + 1}", "\"{four_replies[at]}\""]
-    "{cells.join(separator)}\n"
-  }).join("")
+  List
+    .filled_by(4, at => {
+      cells = ["{101 + at}", "2026-03-0{at + 1}", "\"{four_replies[at]}\""]
+      "{cells.join(separator)}\n"
+    })
+    .join("")
 }
 
 pub fn tickets() -> Text { "Ticket,Date of last update,Reply\n{ticket_rows()}" }

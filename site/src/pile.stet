@@ -1,7 +1,7 @@
 // Cuts pasted text into replies.
 import json { Json }
 import unicode
-import ./sheet
+import ./sheet { Reading }
 
 // What stands between one reply and the next.
 pub table Divider | label: Str {
@@ -17,32 +17,9 @@ pub table Divider | label: Str {
 pub data Pile { text: Text = "", divider: Divider? = none }
 pub Pile is Json
 
-pub fn Pile.replies(self) -> List<Text> { split(@text, @divider else guess_divider(@text)) }
+pub fn Pile.reading(self) -> Reading { read(@text, @divider else guess_divider(@text)) }
 
-pub data OpenedFile { name: Text, text: Text }
-
-fn OpenedFile.is_sheet(self) -> Bool {
-  name = @name.lower_ascii()
-  name.ends_with(".csv") or name.ends_with(".tsv")
-}
-
-// A file that's opened by itself is taken as if it had been pasted, unless its name makes it a sheet.
-fn OpenedFile.alone(self) -> Pile {
-  Pile { text: @text, divider: if @is_sheet() { some(:sheet) } else { none } }
-}
-
-// Among others, it's a single reply unless it's plainly divided.
-fn OpenedFile.among_others(self) -> Pile {
-  divider = if @is_sheet() { Divider.sheet } else { guess_divider(@text) }
-  Pile { text: @text, divider: if divider is :equals | :sheet { divider } else { :dashes } }
-}
-
-// Returns the pile with some files' replies added.
-pub fn Pile.with_files(self, files: [OpenedFile]) -> Pile {
-  if files.is_empty() { return self }
-  if @text.is_blank() and files is [only] { return only.alone() }
-  of_replies(@replies() + files.flat_map(file => file.among_others().replies()))
-}
+pub fn Pile.replies(self) -> List<Text> { @reading().replies }
 
 // Joins replies by a divider that none of them has inside it.
 pub fn of_replies(replies: [Text]) -> Pile {
@@ -67,11 +44,11 @@ pub fn guess_divider(text: Str) -> Divider {
   equals = lines.count(line => is_rule(line, '='))
   if equals > dashes { return :equals }
   if dashes > 0 { return :dashes }
-  if split(text, :two_blank_lines).size > 1 { return :two_blank_lines }
+  if read(text, :two_blank_lines).replies.size > 1 { return :two_blank_lines }
   if lines.any(is_blank) { :blank_line } else { :line_break }
 }
 
-pub fn split(text: Str, divider: Divider) -> List<Text> {
+pub fn read(text: Str, divider: Divider) -> Reading {
   lines = lines_of(text)
   parts = match divider {
     :dashes => lines.split_where(line => is_rule(line, '-')).map(part => part.join("\n"))
@@ -79,10 +56,11 @@ pub fn split(text: Str, divider: Divider) -> List<Text> {
     :two_blank_lines => emptied(lines).join("\n").split_text("\n\n\n").map(part => Text(part))
     :blank_line => lines.split_where(is_blank).map(part => part.join("\n"))
     :line_break => lines
-    :sheet => sheet.replies_in(text)
+    :sheet => return sheet.read(text)
   }
 
-  parts.map(part => Text(unicode.trim(part))).filter(reply => not reply.is_empty())
+  replies = parts.map(part => Text(unicode.trim(part))).filter(reply => not reply.is_empty())
+  Reading { replies }
 }
 
 pub fn lines_of(text: Str) -> List<Text> {

@@ -67,7 +67,7 @@ test "no word is lost or moved by cutting at lines" (scraps: List<Scrap>) {
     })
     .join("")
   divider = each(Divider.dashes, Divider.two_blank_lines, Divider.blank_line, Divider.line_break)
-  expect unicode.words(split(text, divider).join(" ")) == unicode.words(text)
+  expect unicode.words(read(text, divider).replies.join(" ")) == unicode.words(text)
 }
 
 fn replies_in_sheet(text: Str) -> List<Text> { Pile { text, divider: :sheet }.replies() }

@@ -2,27 +2,69 @@
 import csv
 import unicode
 
-pub fn replies_in(text: Str) -> List<Text> {
-  grid = grid_of(text)
-  if grid.fault is not none { return [] }
-  rows = grid.rows.map(row => row.map(cell => Text(unicode.trim(cell))))
-  first = grid.rows.first() else return []
-  has_heading = width_of(rows) > 1 or is_heading(first)
-  body = if has_heading { rows[1..] } else { rows }
-  filled_cells(body, wordiest_column(body))
+pub data Reading { replies: List<Text> = [], omissions: Omissions = Omissions {} }
+
+// All that the lead must be told about what isn't among the replies.
+pub data Omissions {
+  heading: Text? = none,  // Its cell in the replies' column, if one was left out.
+  long_rows: Int = 0,     // These have cells beyond the heading's, so theirs may be out of place.
+  unreadable_line: Size? = none,
 }
 
-fn width_of(rows: [List<Text>]) -> Size { rows.map(row => row.size).max() else 0 }
+pub fn read(text: Str) -> Reading {
+  grid = grid_of(text)
+  if grid.fault is some(fault) {
+    return Reading { omissions: Omissions { unreadable_line: fault.line } }
+  }
 
-fn cell_at(row: [Text], column: Size) -> Text { row.get(column) else "" }
+  first = grid.rows.first() else return Reading {}
+  of_rows(grid.rows.map(row => row.map(cell => Text(unicode.trim(cell)))), is_heading(first))
+}
 
-fn filled_cells(rows: [List<Text>], column: Size) -> List<Text> {
-  rows.map(row => cell_at(row, column)).filter(cell => not cell.is_empty())
+fn of_rows(rows: [List<Text>], starts_with_name: Bool) -> Reading {
+  require not rows.is_empty()
+  spec shown = result.omissions.heading
+  claim (shown is not none) == (starts_with_name or rows.any(row => row.size > 1))
+
+  // No row is left out, unless it's the first and its cell is given as the heading.
+  spec under = if shown is none { rows } else { rows[1..] }
+  claim any column: Size {
+    result.replies == under.map(row => cell_at(row, column)).filter(cell => cell != "")
+      and (shown is none or shown == cell_at(rows[0], column))
+      and every other: Size { text_in(under, other) <= text_in(under, column) }
+  }
+
+  has_heading = starts_with_name or rows.any(row => row.size > 1)
+  body = if has_heading { rows[1..] } else { rows }
+
+  // With nothing under it, the heading is most likely a reply, so the column to show is its own.
+  is_bare = body.all(row => row.all(cell => cell == ""))
+  column = wordiest_column(if is_bare { rows } else { body })
+  Reading {
+    replies: body.map(row => cell_at(row, column)).filter(cell => cell != ""),
+    omissions: Omissions {
+      heading: if has_heading { some(cell_at(rows[0], column)) } else { none },
+      long_rows: body.count(row => row[min(rows[0].size, row.size)..].any(cell => cell != "")),
+    },
+  }
+}
+
+fn cell_at(row: [Text], column: Size) -> Text {
+  claim result == if column < row.size { row[column] } else { "" }
+
+  row.get(column) else ""
+}
+
+spec fn text_in(rows: [List<Text>], column: Size) -> Int {
+  rows.sum(row => if column < row.size { row[column].size } else { 0 })
 }
 
 // A help desk's export has ids and dates as well, but the replies are where most of the text is.
 fn wordiest_column(rows: [List<Text>]) -> Size {
-  amounts = List.filled_by(width_of(rows), column => rows.sum(row => cell_at(row, column).size))
+  claim every other: Size { text_in(rows, other) <= text_in(rows, result) }
+
+  width = rows.map(row => row.size).max() else 0
+  amounts = List.filled_by(width, column => rows.sum(row => cell_at(row, column).size))
   amounts.find_max_by(amount => amount) else 0
 }
 

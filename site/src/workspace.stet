@@ -16,7 +16,8 @@ live saved_separations = storage.slot("separations", Separations {})
 
 pub live pile = @saved_pile.value
 pub live settings = @saved_settings.value
-pub live replies = @pile.replies()
+pub live reading = @pile.reading()
+pub live replies = @reading.replies
 
 // It's none until the pile has been sorted for the first time.
 pub var findings: Findings? = none

@@ -1,20 +1,24 @@
 // The first screen, where the pile is pasted.
 import icons { Icon }
 import uploads
-import ../pile { Divider, OpenedFile, Pile }
+import ../draft { Draft, OpenedFile, Source }
+import ../pile { Divider, Pile }
 import ../sample
 import ../workspace
+import ./notices { Notices }
 
 // Every reply is compared with every other, so time and memory grow with the square of this.
 const most_replies = 3000
 
 pub view Intake(on.done) {
-  var text = workspace.pile.text
-  var divider = workspace.pile.divider
+  var draft = Draft { pile: workspace.pile }
   var unreadable = List<Text>()
 
+  live text = @draft.pile.text
   live guess = pile.guess_divider(@text)
-  live replies = pile.split(@text, @divider else @guess)
+  live reading = pile.read(@text, @draft.pile.divider else @guess)
+  live replies = @reading.replies
+  live source = Source { name: @draft.file_name, omissions: @reading.omissions }
   live has_pile = not workspace.replies.is_empty()
 
   fn use(chosen: Pile) {
@@ -34,8 +38,7 @@ pub view Intake(on.done) {
       }
     }
 
-    opened = Pile { text: @text, divider: @divider }.with_files(readable)
-    (@text, @divider) = (opened.text, opened.divider)
+    @draft.add_files(readable)
   }
 
   <main class="intake">
@@ -47,14 +50,15 @@ pub view Intake(on.done) {
       </p>
       <Illustration/>
     </section>
-    <form class="card" on.submit={use(Pile { text: @text, divider: @divider })}>
+    <form class="card" on.submit={use(@draft.pile)}>
       <uploads.DropZone on.files={open_files(value)}>
         <label>
           "Replies"
           <textarea
             placeholder="Hi Ann,\n\nYour Iron Axe is back in your bag.\n\n---\n\nHi Bo,\n\nYour Moon Ring is back in your bag."
             spellcheck="false"
-            value={edit @text}
+            value={@text}
+            on.input={@draft.set_text(value)}
           ></textarea>
         </label>
       </uploads.DropZone>
@@ -65,7 +69,7 @@ pub view Intake(on.done) {
       }
       <label>
         "What divides one reply from the next"
-        <select value={edit @divider}>
+        <select value={edit @draft.pile.divider}>
           <option value="">
             if @text.is_blank() { "Work it out" } else { "Best guess: {@guess.label}" }
           </option>
@@ -73,6 +77,7 @@ pub view Intake(on.done) {
         </select>
       </label>
       <Tally replies={@replies}/>
+      <Notices sources={@draft.joined + [@source]}/>
       <div class="row">
         <button class="primary" disabled={not 2 <= @replies.size <= most_replies}>
           "Find the templates"

@@ -1,9 +1,11 @@
 // The second screen: what was found, with one template or the leftovers open.
+import ../draft { Source }
 import ../naming/names { Named }
 import ../rules/sorting { Sorting }
 import ../workspace
 import ./leftovers_page { LeftoversPage }
 import ./letter { tone }
+import ./notices { Notices }
 import ./sliders { Sliders }
 import ./template_page { TemplatePage }
 
@@ -63,6 +65,7 @@ view Overview(sorting: Sorting) {
     "{sorting.templates.size.with_noun("template", "templates")} and "
     "{leftovers.with_noun("leftover", "leftovers")}"
   </h1>
+  <Notices sources={[Source { name: "", omissions: workspace.reading.omissions }]}/>
   <div class="strip" aria-hidden="true">
     for index, named in workspace.templates key index {
       <div

@@ -1,0 +1,55 @@
+// A pile while it's being put together from pasted text and files.
+import ./pile { Divider, Pile, guess_divider }
+import ./sheet { Omissions }
+
+pub data OpenedFile { name: Text, text: Text }
+
+fn OpenedFile.is_sheet(self) -> Bool {
+  name = @name.lower_ascii()
+  name.ends_with(".csv") or name.ends_with(".tsv")
+}
+
+// A file that's opened by itself is taken as if it had been pasted, unless its name makes it a
+// sheet.
+fn OpenedFile.alone(self) -> Pile {
+  Pile { text: @text, divider: if @is_sheet() { some(:sheet) } else { none } }
+}
+
+// Among others, it's a single reply unless it's plainly divided.
+fn OpenedFile.among_others(self) -> Pile {
+  divider = if @is_sheet() { Divider.sheet } else { guess_divider(@text) }
+  Pile { text: @text, divider: if divider is :equals | :sheet { divider } else { :dashes } }
+}
+
+// `name` is a file's, and is empty for pasted text.
+pub data Source { name: Text, omissions: Omissions }
+
+// `file_name` is set while the pile is one file's own text. Once there are more, it only has their
+// replies, so `joined` remembers what was left out of each.
+pub data Draft { pile: Pile, file_name: Text = "", joined: List<Source> = [] }
+
+pub fn Draft.add_files(edit self, files: [OpenedFile]) {
+  if files.is_empty() { return }
+  if @pile.text.is_blank() and files is [only] {
+    (@pile, @file_name) = (only.alone(), only.name)
+    return
+  }
+
+  piles = [(@file_name, @pile)] + files.map(file => (file.name, file.among_others()))
+  var replies = List<Text>()
+  for (name, part) in piles {
+    reading = part.reading()
+    replies.extend(reading.replies)
+    @joined.push(Source { name, omissions: reading.omissions })
+  }
+
+  (@pile, @file_name) = (pile.of_replies(replies), "")
+}
+
+// The files are forgotten once most of their text has been replaced.
+pub fn Draft.set_text(edit self, text: Str) {
+  before = @pile.text.replace("\r\n", "\n")  // A browser's field has no CRs.
+  kept = before.common_prefix(text).size + before.common_suffix(text).size
+  if 2 * kept <= before.size { (@file_name, @joined) = ("", []) }
+  @pile.text = text
+}
