@@ -84,6 +84,13 @@ data Grid { separator: csv.Separator, rows: List<List<Text>>, fault: csv.ParseEr
 
 // Nothing says which separator a sheet has, or that it has one, so each is tried.
 fn grid_of(text: Str) -> Grid {
+  // This is read at each keystroke, and an ordinary export leaves no doubt.
+  (first_line, _) = text.cut('\n')
+  if separators.filter(separator => first_line.has(separator)) is [only] {
+    likely = Grid.of(text, only)
+    if likely.is_mostly_divided() { return likely }
+  }
+
   grids = separators.map(separator => Grid.of(text, separator))
 
   // A copied column's commas aren't quoted, so it's cut at tabs, and any that it has are put back.
@@ -108,11 +115,11 @@ fn Grid.of(text: Str, separator: csv.Separator) -> Grid {
 // Whether the separator stands between cells, and isn't just the punctuation of a single `column`.
 fn Grid.has_columns(self, column: Grid) -> Bool {
   first = @rows.first() else return false
-  divided = @divided_rows()
-  if 2 * divided > @rows.size { return true }
+  if @is_mostly_divided() { return true }
 
   // The other rows may be short. But a sentence may have a slip in it, so it needs their support.
   if @divides(first) {
+    divided = @divided_rows()
     is_supported = divided > 1 and 2 * divided > @rows.count(row => row.size > 1)
     if is_supported or not first.any(is_sentence) { return true }
   }
@@ -126,6 +133,8 @@ fn Grid.fit(self) -> (Bool, Int, F64) {
 }
 
 fn Grid.is_even(self) -> Bool { @rows.all(row => row.size == @rows[0].size) }
+
+fn Grid.is_mostly_divided(self) -> Bool { 2 * @divided_rows() > @rows.size }
 
 fn Grid.divided_rows(self) -> Int { @rows.count(row => @divides(row)) }
 

@@ -196,3 +196,11 @@ test "a slip anywhere in a sheet loses no reply without a warning" (slip: Slip, 
 }
 
 fn letters_of(text: Str) -> List<u8> { text.bytes.filter(byte => byte is 'A'..='Z' | 'a'..='z') }
+
+test "a heading doesn't count toward the largest pile" {
+  tab = open_tab("/")
+  tab.add_file("a.csv", "text/csv", "Ticket No.,Solved?,Reply\n{ticket_rows().repeat(750)}".bytes)
+  tab.type(css("input[type=file]"), "a.csv")
+  expect tally(tab) == "3,000 replies. The first is {four_replies[0]}"
+  expect not tab.is_disabled("Find the templates")
+}
