@@ -22,6 +22,9 @@ pub live replies = @reading.replies
 // It's none until the pile has been sorted for the first time.
 pub var findings: Findings? = none
 
+// What's shown was found in the pile as it is now, and not in an earlier one.
+tested claim if @findings is some(found) { found.sorting.replies == @replies }
+
 // Set if the browser wouldn't start the worker that does the sorting.
 pub var has_failed = false
 

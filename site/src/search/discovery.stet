@@ -22,13 +22,15 @@ pub data Findings { sorting: Sorting, reasons: Map<Size, Reason>, near_misses: M
 
 // All that can be worked out about a pile before the settings are known.
 pub type Study {
-  replies: List<Text>,
+  pub readonly replies: List<Text>,
   letters: List<Letter>,
   wordings: List<Wording>,
   tree: FamilyTree,
 }
 
 pub fn Study.of(replies: [Text]) -> Study {
+  claim result.replies == replies
+
   letters = replies.map(reply => outline.read_letter(reply))
   wordings = letters.map(letter => Wording.of(letter.map(passage => passage.tokens)))
   tree = FamilyTree.of(wordings)
@@ -57,6 +59,9 @@ pub fn Study.findings(
   settings: Settings,
   separations: Separations = Separations {},
 ) -> Findings {
+  // A Sorting's rules are about its own replies, so those have to be the whole pile.
+  claim result.sorting.replies == @replies
+
   everyone = List.filled_by(@replies.size, at => Size(at))
   reply_marks = marks.of_replies(@replies)
   var pending = @regrouped(everyone, settings.reply_likeness)
