@@ -1,7 +1,7 @@
 // Blanks can agree by chance, as when the days to wait and the days that are left are the same in
 // every reply so far. These are the ones that the lead has said are different things.
 import json { Json }
-import ../rules/fields { Blank, Fields }
+import ../rules/fields { Blank }
 import ../rules/template { Template }
 import ./marks { Mark }
 
@@ -16,6 +16,13 @@ pub fn Separations.set(edit self, places: [Mark], is_apart: Bool) {
 
 // `replies` has the marks of the whole pile.
 pub fn Separations.applied_to(self, take template: Template, replies: [Mark]) -> Template {
+  // Separating can only change which field a blank is in.
+  claim result.paragraphs == template.paragraphs and result.replies == template.replies
+  claim result.fields.blanks.size == template.fields.blanks.size
+  claim every at, blank in template.fields.blanks {
+    Blank { ..result.fields.blanks[at], is_apart: blank.is_apart } == blank
+  }
+
   if @pinned.size == 0 { return template }
 
   blanks = List.filled_by(template.fields.blanks.size, at => {
@@ -23,5 +30,5 @@ pub fn Separations.applied_to(self, take template: Template, replies: [Mark]) ->
     Blank { ..template.fields.blanks[at], is_apart }
   })
 
-  Template { ..template, fields: Fields.of(blanks) }
+  Template(template.paragraphs, blanks, template.replies)
 }

@@ -32,6 +32,8 @@ pub type Fields {
   claim every at, field in @field_of {
     field < @values.size and covers(@values[field], @blanks[at].values)
   }
+  // Every field fills a blank.
+  claim every field in 0..@values.size { @field_of.has(field) }
   // Two blanks are one field only if they agree in every reply.
   claim every a in 0..@blanks.size {
     every b in 0..@blanks.size {

@@ -1,6 +1,6 @@
 // A template, the replies that were matched to it, and what it means to fill it in.
 import unicode
-import ./fields { Fields }
+import ./fields { Blank, Fields }
 
 // A blank has its place in the template's `fields.blanks`.
 pub type Piece = fixed(Text) | blank(Size)
@@ -18,7 +18,45 @@ pub fn Paragraph.fixed_text(self, stand_in: Str) -> Text {
 }
 
 // `replies` are places in the pile, and a *row* is a place in `replies`.
-pub data Template { paragraphs: List<Paragraph>, fields: Fields, replies: List<Size> }
+pub type Template {
+  pub readonly paragraphs: List<Paragraph>,
+  pub readonly fields: Fields,
+  pub readonly replies: List<Size>,
+}
+  claim is_well_formed(@paragraphs, @fields.blanks, @replies.size)
+
+pub fn Template.new(
+  take paragraphs: List<Paragraph>,
+  blanks: [Blank],
+  take replies: List<Size>,
+) -> Template {
+  proved require is_well_formed(paragraphs, blanks, replies.size)
+  claim result.paragraphs == paragraphs and result.fields.blanks == blanks
+  claim result.replies == replies
+
+  Template { paragraphs, fields: Fields.of(blanks), replies }
+}
+
+// Each paragraph has a cell for each row, and the blanks are just those in the paragraphs.
+pub spec fn is_well_formed(paragraphs: [Paragraph], blanks: [Blank], rows: Int) -> Bool {
+  paragraphs.all(paragraph => paragraph.used_by.size == rows and blanks_fit(paragraph, blanks))
+    and every at in 0..blanks.size { paragraphs.any(it => it.pieces.has(:blank(at))) }
+}
+
+// A paragraph's blanks exist, and have values in just the replies that have the paragraph.
+pub spec fn blanks_fit(paragraph: Paragraph, blanks: [Blank]) -> Bool {
+  every piece in paragraph.pieces {
+    if piece is :blank(at) {
+      at < blanks.size and is_filled_in(blanks[at].values, paragraph.used_by)
+    }
+  }
+}
+
+// The rows that have a value are just those that `used_by` picks.
+pub spec fn is_filled_in(values: [Text?], used_by: [Bool]) -> Bool {
+  values.size == used_by.size
+    and every row in 0..values.size { (values[row] is not none) == used_by[row] }
+}
 
 // What's needed to write one reply: a value for each field, and whether each paragraph goes in.
 pub data Entry { values: List<Text>, included: List<Bool> }

@@ -1,11 +1,13 @@
 // Writes the template for a group whose paragraphs have been matched.
-import ../rules/fields { Blank, Fields }
-import ../rules/template { Paragraph, Piece, Template }
+import ../rules/fields { Blank }
+import ../rules/template { Paragraph, Piece, Template, blanks_fit, is_filled_in }
 import ./columns
 import ./outline { Letter, Slot }
 
 // `group` has the letters of `replies`, and `slots` are in order.
 pub fn draft(replies: [Size], group: [Letter], slots: [Slot]) -> Template {
+  claim result.replies == replies
+
   var blanks = List<Blank>(), paragraphs = List<Paragraph>()
   for slot in slots {
     versions = slot.versions(group)
@@ -15,7 +17,7 @@ pub fn draft(replies: [Size], group: [Letter], slots: [Slot]) -> Template {
       columns.parts_of(versions)
     }
 
-    used_by = slot.places.map(place => place is not none)
+    used_by = List.filled_by(replies.size, row => slot.places[row] is not none)
 
     var pieces = List<Piece>()
     for part in parts {
@@ -31,11 +33,13 @@ pub fn draft(replies: [Size], group: [Letter], slots: [Slot]) -> Template {
     paragraphs.push(Paragraph { pieces, used_by })
   }
 
-  Template { paragraphs, fields: Fields.of(blanks), replies }
+  Template(paragraphs, blanks, replies)
 }
 
 // Deals the values out to the replies that have the paragraph.
 fn spread(values: [Text], used_by: [Bool]) -> List<Text?> {
+  claim is_filled_in(result, used_by)
+
   var dealt = List<Text?>(), next = 0
   for is_used in used_by {
     dealt.push(if is_used { values[next] } else { none })
