@@ -61,20 +61,22 @@ pub spec fn is_filled_in(values: [Text?], used_by: [Bool]) -> Bool {
 // What's needed to write one reply: a value for each field, and whether each paragraph goes in.
 pub data Entry { values: List<Text>, included: List<Bool> }
 
-// Returns the entry that was recovered from a matched reply.
-pub fn Template.entry(self, row: Int) -> Entry {
+// Returns the entry that was recovered from a matched reply. A field that's only in paragraphs that
+// the reply lacks is left empty.
+pub fn Template.entry(self, row: Size) -> Entry {
+  require row < @replies.size
+  claim result.included == @paragraphs.map(paragraph => paragraph.used_by[row])
+  claim result.values == @fields.values.map(values => values[row] else "")
+
   Entry {
-    values: @fields.values.map(values => value_in(values, row)),
-    included: @paragraphs.map(paragraph => paragraph.used_by.get(row) == true),
+    values: @fields.values.map(values => values[row] else ""),
+    included: @paragraphs.map(paragraph => paragraph.used_by[row]),
   }
 }
 
-// A field that's only in paragraphs that the reply lacks is left empty.
-fn value_in(values: [Text?], row: Int) -> Text {
-  if values.get(row) is some(some(value)) { value } else { "" }
-}
-
 pub fn Template.piece_text(self, piece: Piece, entry: Entry) -> Text {
+  claim result.bytes == @piece_with(piece, entry.values)
+
   match piece {
     :fixed(text) => text
     :blank(at) => {
@@ -88,6 +90,8 @@ pub fn Template.piece_text(self, piece: Piece, entry: Entry) -> Text {
 
 // Writes a reply, with a blank line after each paragraph.
 pub fn Template.fill(self, entry: Entry) -> Text {
+  claim result.bytes == @filled_with(entry)
+
   var text = ""
   for at, paragraph in @paragraphs {
     if entry.included.get(at) != true { continue }
@@ -98,11 +102,62 @@ pub fn Template.fill(self, entry: Entry) -> Text {
   text
 }
 
+// What filling means: the paragraphs that are included, in order, and nothing else.
+pub spec fn Template.filled_with(self, entry: Entry) -> [u8] {
+  range_list(0, @paragraphs.size).flat_map(at => {
+    if entry.included.get(at) != true { return [] }
+    @paragraphs[at].pieces.flat_map(piece => @piece_with(piece, entry.values)) + "\n\n".bytes
+  })
+}
+
+// Fixed text is kept as it is, and a blank gets its field's value.
+pub spec fn Template.piece_with(self, piece: Piece, values: [Text]) -> [u8] {
+  match piece {
+    :fixed(text) => text.bytes
+    :blank(at) => if at < @fields.blanks.size and @fields.field_of[at] < values.size {
+      spelled(@fields.blanks[at], values[@fields.field_of[at]])
+    } else {
+      []
+    }
+  }
+}
+
+pub spec fn spelled(blank: Blank, value: Str) -> [u8] {
+  if blank.brings_space and value != "" { " ".bytes + value.bytes } else { value.bytes }
+}
+
+// A matched reply as it was lined up, with each blank's own value. This knows nothing of fields.
+pub spec fn Template.lined_up(self, row: Size) -> [u8] {
+  range_list(0, @paragraphs.size).flat_map(at => {
+    if @paragraphs[at].used_by.get(row) != true { return [] }
+    @paragraphs[at].pieces.flat_map(piece => own_text(piece, @fields.blanks, row)) + "\n\n".bytes
+  })
+}
+
+pub spec fn own_text(piece: Piece, blanks: [Blank], row: Size) -> [u8] {
+  match piece {
+    :fixed(text) => text.bytes
+    :blank(at) => if blanks.get(at) is some(blank) and blank.values.get(row) is some(some(value)) {
+      spelled(blank, value)
+    } else {
+      []
+    }
+  }
+}
+
 // Normalizing spacing makes each run of spaces, tabs and line breaks one space, and drops those at
 // the ends. So two texts are the same apart from that if they split into the same words.
 pub fn is_same_apart_from_spacing(a: Str, b: Str) -> Bool { unicode.words(a) == unicode.words(b) }
 
 // Whether filling in a matched reply's values gives that reply.
-pub fn Template.reproduces(self, row: Int, reply: Str) -> Bool {
-  is_same_apart_from_spacing(@fill(@entry(row)), reply)
+pub fn Template.reproduces(self, row: Size, reply: Str) -> Bool {
+  is_same_apart_from_spacing(@rebuilt(row), reply)
+}
+
+// Joining blanks into fields never puts another blank's value into a reply.
+pub fn Template.rebuilt(self, row: Size) -> Text {
+  require row < @replies.size
+  claim result.bytes == @lined_up(row)
+
+  @fill(@entry(row))
 }
