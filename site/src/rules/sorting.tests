@@ -1,5 +1,5 @@
 import ./fields { Blank }
-import ./template { Entry, Paragraph, is_same_apart_from_spacing }
+import ./template { Entry, Paragraph }
 
 const pile: List<Text> = ["Hi  Ann,\r\nEnjoy the axe!", "Goodbye.", "Hi Bo,", "Hi Bo ,"]
 
@@ -19,11 +19,6 @@ test "a template is filled with each reply's values and paragraphs" {
   expect template.fill(template.entry(0)) == "Hi Ann,\n\nEnjoy the axe!\n\n"
   expect template.fill(template.entry(1)) == "Hi Bo,\n\n"
   expect template.paragraphs.map(it => it.is_optional()) == [false, true]
-}
-
-test "only the kind and amount of spacing may differ" {
-  expect is_same_apart_from_spacing(" a\u{a0}b\t\r\n\nc ", "a b c")
-  expect not is_same_apart_from_spacing("a b", each("ab", "a B", "a b.", "b a", "a"))
 }
 
 test "a template that reproduces its replies takes them from the leftovers" {

@@ -1,6 +1,6 @@
 // A template, the replies that were matched to it, and what it means to fill it in.
-import unicode
 import ./fields { Blank, Fields }
+import ./spacing { is_same_apart_from_spacing, normal_form }
 
 // A blank has its place in the template's `fields.blanks`.
 pub type Piece = fixed(Text) | blank(Size)
@@ -145,12 +145,11 @@ pub spec fn own_text(piece: Piece, blanks: [Blank], row: Size) -> [u8] {
   }
 }
 
-// Normalizing spacing makes each run of spaces, tabs and line breaks one space, and drops those at
-// the ends. So two texts are the same apart from that if they split into the same words.
-pub fn is_same_apart_from_spacing(a: Str, b: Str) -> Bool { unicode.words(a) == unicode.words(b) }
-
 // Whether filling in a matched reply's values gives that reply.
 pub fn Template.reproduces(self, row: Size, reply: Str) -> Bool {
+  require row < @replies.size
+  claim result == (normal_form(@rebuilt(row).char_list()) == normal_form(reply.char_list()))
+
   is_same_apart_from_spacing(@rebuilt(row), reply)
 }
 
