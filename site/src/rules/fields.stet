@@ -16,6 +16,11 @@ pub spec fn never_differ(a: [Text?], b: [Text?]) -> Bool {
     and every row in 0..a.size { a[row] is none or b[row] is none or a[row] == b[row] }
 }
 
+// How many replies have a value in both.
+spec fn seen_together(a: [Text?], b: [Text?]) -> Int {
+  range_list(0, min(a.size, b.size)).count(row => a[row] is not none and b[row] is not none)
+}
+
 // Wherever the blank has a value, the field has the same one.
 pub spec fn covers(field: [Text?], blank: [Text?]) -> Bool {
   field.size == blank.size
@@ -32,8 +37,20 @@ pub type Fields {
   claim every at, field in @field_of {
     field < @values.size and covers(@values[field], @blanks[at].values)
   }
-  // Every field fills a blank.
+  // Every field fills a blank, and has no value that isn't one of its blanks'.
   claim every field in 0..@values.size { @field_of.has(field) }
+  claim every field, column in @values {
+    every row, value in column {
+      value is none
+        or any at, blank in @blanks { @field_of[at] == field and blank.values[row] == value }
+    }
+  }
+  // A blank that's set apart never joins an earlier one.
+  claim every at, blank in @blanks {
+    if blank.is_apart {
+      every earlier in 0..at { @field_of[earlier] != @field_of[at] }
+    }
+  }
   // Two blanks are one field only if they agree in every reply.
   claim every a in 0..@blanks.size {
     every b in 0..@blanks.size {
@@ -52,6 +69,11 @@ pub fn Fields.of(blanks: [Blank]) -> Fields {
 // The blank joins the first field that it agrees with, or else starts a new one.
 fn Fields.add(edit self, blank: Blank) {
   claim @blanks == old @blanks + [blank]
+  spec has_match = any field in old @values {
+    never_differ(field, blank.values) and seen_together(field, blank.values) >= 2
+  }
+
+  claim (@field_of[@field_of.size - 1] < old @values.size) == (has_match and not blank.is_apart)
 
   if not blank.is_apart and @values.find_where(field => can_join(field, blank.values)) is some(at) {
     @values[at] = joined(@values[at], blank.values)
@@ -65,7 +87,7 @@ fn Fields.add(edit self, blank: Blank) {
 }
 
 fn can_join(field: [Text?], blank: [Text?]) -> Bool {
-  claim if result { never_differ(field, blank) }
+  claim result == (never_differ(field, blank) and seen_together(field, blank) >= 2)
 
   field.size == blank.size
     and first_difference(field, blank) is none
@@ -87,6 +109,7 @@ pub fn first_difference(a: [Text?], b: [Text?]) -> Size? {
 
 fn rows_in_common(a: [Text?], b: [Text?]) -> Int {
   require a.size == b.size
+  claim result == seen_together(a, b)
 
   var count = 0
   for row in 0..a.size {
@@ -99,6 +122,7 @@ fn rows_in_common(a: [Text?], b: [Text?]) -> Int {
 fn joined(field: [Text?], blank: [Text?]) -> Values {
   proved require never_differ(field, blank)
   claim covers(result, field) and covers(result, blank)
+  claim every row, value in result { value == field[row] or value == blank[row] }
 
   List.filled_by(field.size, row => if field[row] is none { blank[row] } else { field[row] })
 }

@@ -1,5 +1,6 @@
 // The result of sorting a pile. The search for templates is guesswork, so it only proposes them.
 // Nothing that it proposes reaches the page unless it gets into a Sorting, which keeps the rules.
+import ./spacing { normal_form }
 import ./template { Template }
 
 // `leftovers` are places in `replies`.
@@ -67,4 +68,29 @@ fn without(replies: [Size], taken: [Size]) -> List<Size> {
   claim every reply in result { replies.has(reply) }
 
   replies.filter(reply => not taken.has(reply))
+}
+
+// The rule about fields, said of a reply and not of columns. The reply is its paragraphs with each
+// blank's own value, and any two of those blanks that are one field hold the same text in it.
+pub proof fn fields_agree_in_reply(sorting: Sorting, index: Size, row: Size) {
+  require index < sorting.templates.size and row < sorting.templates[index].replies.size
+
+  spec template = sorting.templates[index]
+  spec fields = template.fields
+  spec reply = sorting.replies[template.replies[row]]
+  claim any text: Text {
+    text.bytes == template.lined_up(row)
+      and normal_form(text.char_list()) == normal_form(reply.char_list())
+  }
+
+  claim every a in 0..fields.blanks.size {
+    every b in 0..fields.blanks.size {
+      if template.has_blank(row, a)
+          and template.has_blank(row, b)
+          and fields.field_of[a] == fields.field_of[b] {
+        fields.blanks[a].values[row] is not none
+          and fields.blanks[a].values[row] == fields.blanks[b].values[row]
+      }
+    }
+  }
 }

@@ -134,6 +134,13 @@ pub spec fn Template.lined_up(self, row: Size) -> [u8] {
   })
 }
 
+// Whether a matched reply has the paragraph that a blank is in.
+pub spec fn Template.has_blank(self, row: Size, blank: Size) -> Bool {
+  @paragraphs.any(
+    paragraph => paragraph.used_by.get(row) == true and paragraph.pieces.has(:blank(blank))
+  )
+}
+
 pub spec fn own_text(piece: Piece, blanks: [Blank], row: Size) -> [u8] {
   match piece {
     :fixed(text) => text.bytes
