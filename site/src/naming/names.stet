@@ -31,14 +31,44 @@ fn Names.at(self, places: [Mark]) -> Text? {
 pub type Part = field(Size) | paragraph(Size)
 
 // `tags` has a name for each of `parts`, which are the fields and then the optional paragraphs.
-pub data Named { template: Template, title: Text, parts: List<Part>, tags: DistinctNames }
+pub type Named {
+  pub readonly template: Template,
+  pub readonly title: Text,
+  pub readonly parts: List<Part>,
+  pub readonly tags: DistinctNames,
+}
+  claim @tags.all.size == @parts.size
+  claim every part: Part { @parts.has(part) == needs_name(@template, part) }
+
+pub spec fn needs_name(template: Template, part: Part) -> Bool {
+  match part {
+    :field(field) => field < template.fields.values.size
+    :paragraph(at) => at < template.paragraphs.size and template.paragraphs[at].used_by.has(false)
+  }
+}
 
 pub fn Named.tag(self, part: Part) -> Text {
+  // It's the name over that part's column, and no other part has it.
+  claim @tags.all.has(result)
+  claim every at, tag in @tags.all {
+    if tag == result { @parts[at] == part }
+  }
+
   @tags.all[@parts.find(part) else panic("only fields and optional paragraphs have names")]
 }
 
 // Returns a matched reply's line in the table of values, with a cell for each of `parts`.
 pub fn Named.cells(self, row: Size) -> List<Text> {
+  require row < @template.replies.size
+  claim result.size == @parts.size
+  claim every column, part in @parts {
+    match part {
+      :field(field) => result[column] == (@template.fields.values[field][row] else "")
+      :paragraph(at) => result[column]
+        == if @template.paragraphs[at].used_by[row] { "yes" } else { "no" }
+    }
+  }
+
   entry = @template.entry(row)
   @parts.map(part => match part {
     :field(field) => entry.values[field]
@@ -47,6 +77,9 @@ pub fn Named.cells(self, row: Size) -> List<Text> {
 }
 
 pub fn Names.applied_to(self, sorting: Sorting) -> List<Named> {
+  // The page shows and exports these, so they have to be the templates that were checked.
+  claim result.map(named => named.template) == sorting.templates
+
   replies = marks.of_replies(sorting.replies)
   wanted = sorting.templates.map(template => {
     @at(marks.of_template(template, replies)) else suggestions.title(template, sorting.templates)
@@ -62,6 +95,8 @@ pub fn Names.applied_to(self, sorting: Sorting) -> List<Named> {
 }
 
 fn parts_of(template: Template) -> List<Part> {
+  claim every part: Part { result.has(part) == needs_name(template, part) }
+
   var parts = List.filled_by(template.fields.values.size, field => Part.field(field))
   for at, paragraph in template.paragraphs {
     if paragraph.is_optional() { parts.push(:paragraph(at)) }
