@@ -1,7 +1,11 @@
 import unicode
+import ./naming/marks
 import ./naming/names { Names }
+import ./naming/separations { Separations }
+import ./naming/suggestions
 import ./sample
 import ./search/discovery { Study }
+import ./search/likeness { Percent }
 import ./search/settings { Settings }
 
 fn found_in(replies: [Text], settings: Settings = Settings {}) -> (List<Named>, Sorting) {
@@ -32,9 +36,51 @@ fn render(template: Str, reply: ExportedReply) -> Text {
   }
 }
 
+// Reads the values back from the sheet. A column whose name is only ever a section is a
+// paragraph's.
+fn replies_in_sheet(sheet: Str, template: Str) -> List<ExportedReply> {
+  rows = csv.rows(sheet, ',').map(row => row.map(cell => csv.unescape_formula(cell)))
+  names = rows[0]
+  rows[1..].map(cells => {
+    expect cells.size == names.size
+    number = cells[0].to_int() else panic("a row starts with its reply's number")
+    var reply = ExportedReply { number, values: Map(), paragraphs: Map() }
+    for at in 1..names.size {
+      if template.contains("\{{names[at]}}") or template.contains("%{names[at]}%") {
+        reply.values[names[at]] = cells[at]
+      } else {
+        expect cells[at] is "yes" | "no"
+        reply.paragraphs[names[at]] = cells[at] == "yes"
+      }
+    }
+
+    reply
+  })
+}
+
 fn expect_pile_rebuilt(replies: [Text], settings: Settings) {
   (templates, sorting) = found_in(replies, settings: settings)
+  expect_exports_rebuild(replies, templates, sorting)
+}
+
+// The pile is rebuilt twice: from the JSON, and from each template with its sheet of values.
+fn expect_exports_rebuild(replies: [Text], templates: [Named], sorting: Sorting) {
   exported = json.decode<Everything>(everything_json(templates, sorting))
+  expect_rebuilt(replies, exported)
+
+  from_sheets = templates.map(named => {
+    text = mustache(named)
+    ExportedTemplate {
+      name: "",
+      mustache: text,
+      replies: replies_in_sheet(values_csv(named), text),
+    }
+  })
+
+  expect_rebuilt(replies, Everything { ..exported, templates: from_sheets })
+}
+
+fn expect_rebuilt(replies: [Text], exported: Everything) {
   var rebuilt = exported.leftovers.map(it => (it.number, copy it.text))
   for template in exported.templates {
     for reply in template.replies {
@@ -69,6 +115,117 @@ test "so can a pile that's full of Mustache's own signs" (
 ) {
   replies = middles.map(middle => (base + middle + base).map(scrap => Text(scrap.text)).join(""))
   expect_pile_rebuilt(replies, Settings { least_replies: 2, reply_likeness: 20 })
+}
+
+// A sheet's writer or reader can trip on any of these.
+table Value | text: Str {
+  ann       | "Ann"
+  bo        | "Bo"
+  nothing   | ""
+  yes       | "yes"
+  formula   | "=A1"
+  escaped   | "'=A1"
+  inner     | "Cy,@Di;-Ed"
+  quoted    | "\"Moon\nRing\""
+  zeros     | "007"
+  tag       | "\{\{item}}"
+}
+
+// The player is named up to three times, so that there are blanks to join and to separate.
+data DrawnReply {
+  player: Value,
+  item: Value,
+  is_late: Bool,
+  is_rated: Bool,
+  signed_to: Value? = none,
+}
+
+fn DrawnReply.text(self) -> Text {
+  var text = "Hi {@player.text},\n\n"
+  if @is_late {
+    text.add("We are sorry, {@player.text}, that this took us so very long.\n\n")
+  }
+
+  text.add("We found your {@item.text} and put it back in the bag. ")
+  text.add("Have fun, {(@signed_to else @player).text}!")
+  if @is_rated { text.add("\n\nPlease rate this reply.") }
+  text
+}
+
+// These make a template, whatever else is drawn.
+const usual_replies: List<DrawnReply> = [
+  DrawnReply { player: :ann, item: :zeros, is_late: true, is_rated: false },
+  DrawnReply { player: :bo, item: :formula, is_late: true, is_rated: true },
+  DrawnReply { player: :bo, item: :quoted, is_late: false, is_rated: false },
+]
+
+table Name | typed: Str {
+  item     | "Item"
+  numbered | "item 2"
+  player   | "Player name"
+  heading  | "Reply #"
+  signs    | "=\{\{/a.b}}, \"c\""
+  cleared  | ""
+}
+
+// A number picks among the first template's parts or fields, and wraps round.
+type Step = rename(u8, Name) | separate(u8) | rejoin(u8) | slide(optional_share: Percent)
+type Steps = List<Step> where it.size <= 6
+type DrawnReplies = List<DrawnReply> where it.size <= 6
+
+// What the page keeps while a pile is worked on.
+data Session {
+  replies: List<Text>,
+  settings: Settings = Settings { least_replies: 2, edit_allowance: 0 },
+  given: Names = Names {},
+  apart: Separations = Separations {},
+}
+
+fn Session.found(self) -> (List<Named>, Sorting) {
+  findings = Study.of(@replies).findings(@settings, separations: @apart)
+  expect not findings.reasons.values().has(:refused)
+  (@given.applied_to(findings.sorting), findings.sorting)
+}
+
+// Takes a step as the page would, and sees that it had its effect.
+fn Session.follow(edit self, step: Step) {
+  if step is :slide(share) { @settings.optional_share = share }
+  (templates, _) = @found()
+  named = templates.first() else return
+  fields = named.template.fields
+  if fields.values.is_empty() { return }
+
+  reply_marks = marks.of_replies(@replies)
+  if step is :rename(pick, name) {
+    (part, tag) = (named.parts[Int(pick) % named.parts.size], suggestions.as_tag(name.typed))
+    if named.objection(part, tag) is not none { return }
+    @given.pin(names.marks_of(named.template, part, reply_marks), tag)
+    expect tag.is_empty() or @found().0[0].tag(part) == tag
+  } else if step is :separate(pick) | :rejoin(pick) {
+    is_apart = step is :separate(_)
+    blanks = fields.blanks_of(Int(pick) % fields.values.size)
+    chosen = if is_apart { blanks[1..] } else { blanks[..] }
+    @apart.set(chosen.flat_map(at => marks.of_blank(named.template, at, reply_marks)), is_apart)
+    after = @found().0[0].template.fields
+    expect chosen.all(at => after.blanks[at].is_apart == is_apart)
+  }
+}
+
+test "a pile can be rebuilt after any renaming, separating and regrouping" (
+  drawn: DrawnReplies,
+  steps: Steps,
+) {
+  set_time_limit(120s)
+  replies = (usual_replies + drawn).map(reply => reply.text())
+  var session = Session { replies }
+  expect not session.found().0.is_empty()
+
+  // The first step separates, so that most of the others find blanks that are apart.
+  for step in [Step.separate(0)] + steps {
+    session.follow(step)
+    (templates, sorting) = session.found()
+    expect_exports_rebuild(replies, templates, sorting)
+  }
 }
 
 test "a placeholder that an agent left in isn't taken for a field" {

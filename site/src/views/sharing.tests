@@ -1,5 +1,5 @@
 import test_tabs { BrowserTab }
-import ../helpers { open_entry, open_with, rename, small_pile }
+import ../helpers { open_entry, open_with, rename, settle, small_pile }
 
 with test_tabs
 
@@ -33,6 +33,21 @@ test "a template's values are downloaded as a sheet" {
   expect downloaded(tab) == [
     ("your_ban_of_days_values.csv", "\u{feff}Reply #,days\r\n11,3\r\n12,14\r\n13,7\r\n14,3\r\n"),
   ]
+}
+
+test "a blank that's been separated and named has its own tag and its own column" {
+  tab = open_with(small_pile())
+  tab.click("Separate player_name")
+  settle()
+  rename(tab, "field 2", "loot")
+  rename(tab, "field 3", "nickname")
+  tab.click("Copy template")
+  expect tab.copied() == lost_item.replace("fun, \{\{player_name}}", "fun, \{\{nickname}}")
+
+  tab.click("Download values")
+  lines = downloaded(tab)[0].1.lines().map(line => Text(line))
+  expect lines[0] == "Reply #,player_name,loot,nickname,with_reply"
+  expect lines[4..6] == ["4,Di,Cap,Di,yes", "5,Ed,Axe,Ed,no"] and lines.size == 11
 }
 
 test "the templates, the leftovers and everything can each be exported" {
