@@ -1,4 +1,4 @@
-import ./drawn_sheets { Cell, DrawnSheet }
+import ./drawn_sheets { Cell, DrawnSheet, Separator }
 import ./helpers { four_replies, ticket_rows, tickets }
 
 fn replies_in(text: Str) -> List<Text> { Pile { text }.replies() }
@@ -128,4 +128,35 @@ test "the separator is the one between the cells, whatever is inside them" {
     "\"Hi Cy, it's back.\",\n\"Hi Ann, it's back.\",\n\"Hi Bo, it's back.\",",
   )
   expect replies_in_sheet(text) == ["Hi Ann, it's back.", "Hi Bo, it's back."]
+}
+
+test "a stray comma is reported even if the row ends in an empty cell" {
+  text = each(
+    "Ticket,Reply,Agent\n1,Your Cap is back.,Mara\n2,Hi Ed, your Axe is back.,\n3,All is well.,",
+    "Name,Reply,Agent\nAnn,Your Cap is back.,Mara\nLee, Bo,It's back.,\nCy,All is well.,",
+    "Ticket,Reply,\n1,Your Cap is back.,\n2,Hi Ed, your Axe is back.,\n3,All is well.,",
+  )
+  expect read(text, :sheet).omissions.long_rows == 1
+}
+
+// The other cells are short, so that the replies' column has the most text wherever it is.
+test "a separator that should have been quoted loses no reply without a warning" (
+  before: List<Bool>,
+  after: List<Bool>,
+  separator: Separator,
+  place: u8,
+) {
+  (left, right) = ([true] + before.first_items(2), after.first_items(2))
+  heading = left.map(_ => Text("Id")) + ["Reply"] + right.map(_ => Text("Agent"))
+  var rows = [heading] + List.filled(4, left.map(code) + ["It is back now."] + right.map(code))
+  column = Int(place) % heading.size
+  rows[2][column] = "Hi{separator.text}{rows[2][column]}"
+
+  reading = read(rows.map(row => row.join(separator.text)).join("\n"), :sheet)
+  is_whole = reading.replies == rows[1..].map(row => row[left.size])
+  expect is_whole or reading.omissions.long_rows == 1
+}
+
+fn code(is_filled: Bool) -> Text {
+  if is_filled { "x" } else { "" }
 }

@@ -44,9 +44,15 @@ fn of_rows(rows: [List<Text>], starts_with_name: Bool) -> Reading {
     replies: body.map(row => cell_at(row, column)).filter(cell => cell != ""),
     omissions: Omissions {
       heading: if has_heading { some(cell_at(rows[0], column)) } else { none },
-      long_rows: body.count(row => row[min(rows[0].size, row.size)..].any(cell => cell != "")),
+      long_rows: body.count(row => is_long(row, rows[0].size, column)),
     },
   }
+}
+
+// A stray separator pushes the rest of its row to the right. The cell that goes past the heading may
+// be an empty one, so anything after the replies' column counts too.
+fn is_long(row: [Text], width: Size, column: Size) -> Bool {
+  row.size > width and row[min(width, column + 1)..].any(cell => cell != "")
 }
 
 fn cell_at(row: [Text], column: Size) -> Text {
