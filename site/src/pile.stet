@@ -17,7 +17,11 @@ pub table Divider | label: Str {
 pub data Pile { text: Text = "", divider: Divider? = none }
 pub Pile is Json
 
-pub fn Pile.reading(self) -> Reading { read(@text, @divider else guess_divider(@text)) }
+pub fn Pile.reading(self) -> Reading {
+  claim if @divider == Divider.sheet { sheet.is_reading_of(result, @text) }
+
+  read(@text, @divider else guess_divider(@text))
+}
 
 pub fn Pile.replies(self) -> List<Text> { @reading().replies }
 
@@ -49,6 +53,8 @@ pub fn guess_divider(text: Str) -> Divider {
 }
 
 pub fn read(text: Str, divider: Divider) -> Reading {
+  claim if divider == :sheet { sheet.is_reading_of(result, text) }
+
   lines = lines_of(text)
   parts = match divider {
     :dashes => lines.split_where(line => is_rule(line, '-')).map(part => part.join("\n"))

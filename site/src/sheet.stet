@@ -12,27 +12,70 @@ pub data Omissions {
 }
 
 pub fn read(text: Str) -> Reading {
+  claim is_reading_of(result, text)
+
   grid = grid_of(text)
   if grid.fault is some(fault) {
     return Reading { omissions: Omissions { unreadable_line: fault.line } }
   }
 
   first = grid.rows.first() else return Reading {}
-  of_rows(grid.rows.map(row => row.map(cell => Text(unicode.trim(cell)))), is_heading(first))
+  of_rows(trimmed(grid.rows), is_heading(first))
+}
+
+// A sheet gives either the line at which it can't be read, or else the replies of all its rows.
+pub spec fn is_reading_of(reading: Reading, text: Str) -> Bool {
+  grid = grid_of(text)
+  if grid.fault is some(fault) {
+    return reading == Reading { omissions: Omissions { unreadable_line: fault.line } }
+  }
+
+  if grid.rows.is_empty() { return reading == Reading {} }
+  has_heading = grid.rows.any(row => row.size > 1) or grid.rows[0].all(reads_like_name)
+  (reading.omissions.heading is not none) == has_heading
+    and reading.omissions.unreadable_line is none
+    and any column: Size { takes_column(reading, trimmed(grid.rows), column) }
+}
+
+// No row is left out, unless it's the first and its cell is given as the heading.
+spec fn takes_column(reading: Reading, rows: [List<Text>], column: Size) -> Bool {
+  if rows.is_empty() { return false }
+  shown = reading.omissions.heading
+  under = if shown is none { rows } else { rows[1..] }
+  reading.replies == under.map(row => cell_at(row, column)).filter(cell => cell != "")
+    and (shown is none or shown == cell_at(rows[0], column))
+    and (every other: Size { text_in(under, other) <= text_in(under, column) })
+    and reading.omissions.long_rows == under.count(row => may_be_shifted(row, rows[0].size, column))
+}
+
+// A row that's wider than the heading is only safe if it has nothing past the heading, and nothing
+// after its reply, which could be the rest of that reply or the reply itself.
+spec fn may_be_shifted(row: [Text], width: Int, column: Int) -> Bool {
+  row.size > width and any at, cell in row { cell != "" and (at >= width or at > column) }
+}
+
+spec fn reads_like_name(cell: Text) -> Bool {
+  cell.bytes.word_list().size <= 3
+    and not cell.starts_with(" ")
+    and every byte in cell.bytes { byte is not '.' | '!' | '?' | '\n' }
+}
+
+fn trimmed(rows: [List<Text>]) -> List<List<Text>> {
+  claim result.size == rows.size
+  claim every at, row in rows {
+    result[at].size == row.size
+      and every column, cell in row { result[at][column] == unicode.trim(cell) }
+  }
+
+  rows.map(row => row.map(cell => Text(unicode.trim(cell))))
 }
 
 fn of_rows(rows: [List<Text>], starts_with_name: Bool) -> Reading {
   require not rows.is_empty()
-  spec shown = result.omissions.heading
-  claim (shown is not none) == (starts_with_name or rows.any(row => row.size > 1))
-
-  // No row is left out, unless it's the first and its cell is given as the heading.
-  spec under = if shown is none { rows } else { rows[1..] }
-  claim any column: Size {
-    result.replies == under.map(row => cell_at(row, column)).filter(cell => cell != "")
-      and (shown is none or shown == cell_at(rows[0], column))
-      and every other: Size { text_in(under, other) <= text_in(under, column) }
-  }
+  claim (result.omissions.heading is not none)
+    == (starts_with_name or rows.any(row => row.size > 1))
+  claim result.omissions.unreadable_line is none
+  claim any column: Size { takes_column(result, rows, column) }
 
   has_heading = starts_with_name or rows.any(row => row.size > 1)
   body = if has_heading { rows[1..] } else { rows }
@@ -49,9 +92,11 @@ fn of_rows(rows: [List<Text>], starts_with_name: Bool) -> Reading {
   }
 }
 
-// A stray separator pushes the rest of its row to the right. The cell that goes past the heading may
-// be an empty one, so anything after the replies' column counts too.
+// A stray separator pushes the rest of its row to the right. The cell that goes past the heading
+// may be an empty one, so anything after the replies' column counts too.
 fn is_long(row: [Text], width: Size, column: Size) -> Bool {
+  claim result == may_be_shifted(row, width, column)
+
   row.size > width and row[min(width, column + 1)..].any(cell => cell != "")
 }
 
@@ -168,6 +213,8 @@ fn is_heading(row: [Text]) -> Bool { row.all(is_column_name) }
 
 // In prose, a comma is followed by a space.
 fn is_column_name(cell: Text) -> Bool {
+  claim result == reads_like_name(cell)
+
   not cell.starts_with(" ") and not has_stop(cell) and is_short(cell)
 }
 
