@@ -135,6 +135,9 @@ data Grid { separator: csv.Separator, rows: List<List<Text>>, fault: csv.ParseEr
 
 // Nothing says which separator a sheet has, or that it has one, so each is tried.
 fn grid_of(text: Str) -> Grid {
+  // Whichever is chosen, it's a cut of the whole text.
+  claim result == Grid.of(text, result.separator) or result == Grid.of(text, '\t').as_column()
+
   // This is read at each keystroke, and an ordinary export leaves no doubt.
   (first_line, _) = text.cut('\n')
   if separators.filter(separator => first_line.has(separator)) is [only] {
@@ -145,15 +148,24 @@ fn grid_of(text: Str) -> Grid {
   grids = separators.map(separator => Grid.of(text, separator))
 
   // A copied column's commas aren't quoted, so it's cut at tabs, and any that it has are put back.
-  column = Grid { ..grids[0], rows: grids[0].rows.map(row => [row.join("\t")]) }
+  column = grids[0].as_column()
   grids.filter(grid => grid.has_columns(column)).max_by(grid => grid.fit()) else column
 }
 
 const separators: List<csv.Separator> = ['\t', ',', ';']
 
 fn Grid.of(text: Str, separator: csv.Separator) -> Grid {
-  mended = csv.repair(text, separator, csv.Leniency { quotes: :allow_bare })
-  var reader = csv.reader(mended, separator), rows = List<List<Text>>()
+  claim result.separator == separator
+
+  // It has a fault only if the text breaks the rules of CSV, and otherwise has every row and cell.
+  spec body = csv.without_bom(mended(text, separator), true)
+  claim (result.fault is none) == csv.is_table(body, separator, Size.largest())
+  claim if result.fault is none {
+    csv.has_same_cells(result.rows, csv.table_of(body, separator))
+  }
+
+  strict = mended(text, separator)
+  var reader = csv.reader(strict, separator), rows = List<List<Text>>()
   {
     while reader.next() { rows.push(reader.row) }
   } catch fault {
@@ -161,6 +173,20 @@ fn Grid.of(text: Str, separator: csv.Separator) -> Grid {
   }
 
   Grid { separator, rows }
+}
+
+// A quotation mark in the middle of a cell is only text.
+fn mended(text: Str, separator: csv.Separator) -> Text {
+  csv.repair(text, separator, csv.Leniency { quotes: :allow_bare })
+}
+
+fn Grid.as_column(self) -> Grid {
+  claim result.fault == @fault and result.rows.size == @rows.size
+  claim every at, row in @rows {
+    result.rows[at].size == 1 and result.rows[at][0] == row.join("\t")
+  }
+
+  Grid { ..self, rows: @rows.map(row => [row.join("\t")]) }
 }
 
 // Whether the separator stands between cells, and isn't just the punctuation of a single `column`.
