@@ -12,11 +12,15 @@ fn OpenedFile.is_sheet(self) -> Bool {
 // A file that's opened by itself is taken as if it had been pasted, unless its name makes it a
 // sheet.
 fn OpenedFile.alone(self) -> Pile {
+  claim result.text == @text and if @is_sheet() { result.divider == Divider.sheet }
+
   Pile { text: @text, divider: if @is_sheet() { some(:sheet) } else { none } }
 }
 
 // Among others, it's a single reply unless it's plainly divided.
 fn OpenedFile.among_others(self) -> Pile {
+  claim result.text == @text and if @is_sheet() { result.divider == Divider.sheet }
+
   divider = if @is_sheet() { Divider.sheet } else { guess_divider(@text) }
   Pile { text: @text, divider: if divider is :equals | :sheet { divider } else { :dashes } }
 }
@@ -29,21 +33,29 @@ pub data Source { name: Text, omissions: Omissions }
 pub data Draft { pile: Pile, file_name: Text = "", joined: List<Source> = [] }
 
 pub fn Draft.add_files(edit self, files: [OpenedFile]) {
+  // When files are joined, all that was left out of each is kept, to be told.
+  spec earlier = (old @joined).size
+  claim (old @joined).is_prefix_of(@joined)
+  claim if files.size > 1 or (files.size == 1 and not (old @pile).text.is_blank()) {
+    @joined.size == earlier + 1 + files.size
+      and @joined[earlier]
+        == Source { name: old @file_name, omissions: (old @pile).reading().omissions }
+      and every at, file in files {
+        @joined[earlier + 1 + at]
+          == Source { name: file.name, omissions: file.among_others().reading().omissions }
+      }
+  }
+
   if files.is_empty() { return }
   if @pile.text.is_blank() and files is [only] {
     (@pile, @file_name) = (only.alone(), only.name)
     return
   }
 
-  piles = [(@file_name, @pile)] + files.map(file => (file.name, file.among_others()))
-  var replies = List<Text>()
-  for (name, part) in piles {
-    reading = part.reading()
-    replies.extend(reading.replies)
-    @joined.push(Source { name, omissions: reading.omissions })
-  }
-
-  (@pile, @file_name) = (pile.of_replies(replies), "")
+  readings =
+    [(@file_name, @pile.reading())] + files.map(file => (file.name, file.among_others().reading()))
+  @joined.append(readings.map(((name, reading)) => Source { name, omissions: reading.omissions }))
+  (@pile, @file_name) = (pile.of_replies(readings.flat_map(it => it.1.replies)), "")
 }
 
 // The files are forgotten once most of their text has been replaced.

@@ -54,6 +54,30 @@ test "replies that are joined come apart again, whatever dividers they hold" (
   expect of_replies(replies).replies() == replies
 }
 
+table Sign  | text: Str {
+  dashes    | "\n---\n"
+  equals    | "\r===\r"
+  quote     | "\""
+  comma     | ","
+  semicolon | ";"
+  tab       | "\t"
+  bracket   | ")"
+  digit     | "7"
+  stop      | "Done."
+  mark      | "\u{feff}"
+}
+
+test "joining keeps each reply's words, whatever it starts or ends with" (drawn: List<List<Sign>>) {
+  replies = drawn
+    .map(signs => Text(unicode.trim(signs.map(sign => Text(sign.text)).join(""))))
+    .filter(reply => not reply.is_empty())
+  reading = of_replies(replies).reading()
+  expect reading.replies.map(spaced) == replies.map(spaced)
+  expect reading.omissions.long_rows == 0 and reading.omissions.unreadable_line is none
+}
+
+fn spaced(reply: Text) -> Text { unicode.words(reply).map(word => Text(word)).join(" ") }
+
 type Scrap = word | comma | quote | space | line_break
 
 test "no word is lost or moved by cutting at lines" (scraps: List<Scrap>) {
