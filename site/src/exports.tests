@@ -249,3 +249,15 @@ test "a value can't run as a formula, and commas are quoted" {
   expect csv.rows(values_csv(templates[0]), ',').map(row => row.join("|"))
     == ["Reply #|sent_to", "1|'=A1", "2|1,000", "3|Bo", "4|Cy"]
 }
+
+test "a mail merge that's given the sheet leaves out the paragraphs that a reply lacks" {
+  replies = List.filled_by(4, at => {
+    "We have put {at} gems back in your bag.{if at < 2 { "\n\nYou get a refund." } else { "" }}"
+  })
+
+  named = found_in(replies).0[0]
+  rows = csv.rows(values_csv(named), ',')
+  values = Map.of([1, 2], column => (rows[0][column], rows[4][column]))
+  merged = render(mustache(named), ExportedReply { number: 4, values, paragraphs: Map() })
+  expect merged.trim() == replies[3]
+}
