@@ -36,24 +36,15 @@ fn render(template: Str, reply: ExportedReply) -> Text {
   }
 }
 
-// Reads the values back from the sheet. A column whose name is only ever a section is a
-// paragraph's.
-fn replies_in_sheet(sheet: Str, template: Str) -> List<ExportedReply> {
+// Reads the values back as a mail merge does, to which every cell is text.
+fn replies_in_sheet(sheet: Str) -> List<ExportedReply> {
   rows = csv.rows(sheet, ',').map(row => row.map(cell => csv.unescape_formula(cell)))
   names = rows[0]
   rows[1..].map(cells => {
     expect cells.size == names.size
     number = cells[0].to_int() else panic("a row starts with its reply's number")
     var reply = ExportedReply { number, values: Map(), paragraphs: Map() }
-    for at in 1..names.size {
-      if template.contains("\{{names[at]}}") or template.contains("%{names[at]}%") {
-        reply.values[names[at]] = cells[at]
-      } else {
-        expect cells[at] is "yes" | "no"
-        reply.paragraphs[names[at]] = cells[at] == "yes"
-      }
-    }
-
+    for at in 1..names.size { reply.values[names[at]] = cells[at] }
     reply
   })
 }
@@ -68,13 +59,10 @@ fn expect_exports_rebuild(replies: [Text], templates: [Named], sorting: Sorting)
   exported = json.decode<Everything>(everything_json(templates, sorting))
   expect_rebuilt(replies, exported)
 
-  from_sheets = templates.map(named => {
-    text = mustache(named)
-    ExportedTemplate {
-      name: "",
-      mustache: text,
-      replies: replies_in_sheet(values_csv(named), text),
-    }
+  from_sheets = templates.map(named => ExportedTemplate {
+    name: "",
+    mustache: mustache(named),
+    replies: replies_in_sheet(values_csv(named)),
   })
 
   expect_rebuilt(replies, Everything { ..exported, templates: from_sheets })
@@ -256,8 +244,5 @@ test "a mail merge that's given the sheet leaves out the paragraphs that a reply
   })
 
   named = found_in(replies).0[0]
-  rows = csv.rows(values_csv(named), ',')
-  values = Map.of([1, 2], column => (rows[0][column], rows[4][column]))
-  merged = render(mustache(named), ExportedReply { number: 4, values, paragraphs: Map() })
-  expect merged.trim() == replies[3]
+  expect render(mustache(named), replies_in_sheet(values_csv(named))[3]).trim() == replies[3]
 }
