@@ -53,10 +53,14 @@ pub fn all_templates(templates: [Named]) -> Text {
 }
 
 // This is for a spreadsheet, so a value that would run as a formula gets an apostrophe before it.
+// A paragraph that's left out has an empty cell, since Mustache takes any text as true, even "no".
 pub fn values_csv(named: Named) -> Text {
   var writer = csv.Writer.for_people(',')
   writer.write_row([Text("Reply #")] + named.tags.all)
-  for row, reply in named.template.replies { writer.write_row(["{reply + 1}"] + named.cells(row)) }
+  for row, reply in named.template.replies {
+    writer.write_row(["{reply + 1}"] + named.cells(row, ""))
+  }
+
   "\u{feff}{writer.take_text()}"
 }
 

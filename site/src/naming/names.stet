@@ -57,22 +57,23 @@ pub fn Named.tag(self, part: Part) -> Text {
   @tags.all[@parts.find(part) else panic("only fields and optional paragraphs have names")]
 }
 
-// Returns a matched reply's line in the table of values, with a cell for each of `parts`.
-pub fn Named.cells(self, row: Size) -> List<Text> {
+// Returns a matched reply's line in the table of values, with a cell for each of `parts`. An
+// optional paragraph's is "yes", or else `left_out`.
+pub fn Named.cells(self, row: Size, left_out: Str) -> List<Text> {
   require row < @template.replies.size
   claim result.size == @parts.size
   claim every column, part in @parts {
     match part {
       :field(field) => result[column] == (@template.fields.values[field][row] else "")
       :paragraph(at) => result[column]
-        == if @template.paragraphs[at].used_by[row] { "yes" } else { "no" }
+        == if @template.paragraphs[at].used_by[row] { "yes" } else { left_out }
     }
   }
 
   entry = @template.entry(row)
   @parts.map(part => match part {
     :field(field) => entry.values[field]
-    :paragraph(at) => if entry.included[at] { "yes" } else { "no" }
+    :paragraph(at) => if entry.included[at] { "yes" } else { left_out }
   })
 }
 

@@ -47,7 +47,7 @@ test "a blank that's been separated and named has its own tag and its own column
   tab.click("Download values")
   lines = downloaded(tab)[0].1.lines().map(line => Text(line))
   expect lines[0] == "Reply #,player_name,loot,nickname,with_reply"
-  expect lines[4..6] == ["4,Di,Cap,Di,yes", "5,Ed,Axe,Ed,no"] and lines.size == 11
+  expect lines[4..6] == ["4,Di,Cap,Di,yes", "5,Ed,Axe,Ed,"] and lines.size == 11
 }
 
 test "the templates, the leftovers and everything can each be exported" {

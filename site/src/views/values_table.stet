@@ -67,7 +67,7 @@ fn column_for(named: Named, at: Size) -> data_table.Column {
 
 fn matching_rows(named: Named, query: Query) -> List<ValuesRow> {
   var rows = List.filled_by(named.template.replies.size, row => {
-    ValuesRow { row, reply: named.template.replies[row] + 1, cells: named.cells(row) }
+    ValuesRow { row, reply: named.template.replies[row] + 1, cells: named.cells(row, "no") }
   })
 
   words = query.search_words()
