@@ -75,3 +75,12 @@ test "an optional paragraph that most replies have starts out ticked" {
   expect tab.is_checked("with_reply")
   expect tab.texts(css(".filled p")).last() == "Please rate this reply."
 }
+
+test "a value that a past reply had is spaced as it was there" {
+  endings: List<Text> = ["!", " (at last)", ".", " again"]
+  stock = "We have put it back in your bag, and we thank you"
+  tab = open_with(endings.map(ending => "{stock}{ending}"))
+  tab.click("Write a reply")
+  tab.type("thank", "(at last)")
+  expect tab.texts(css(".filled p")) == ["{stock} (at last)"]
+}
