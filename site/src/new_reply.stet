@@ -1,6 +1,7 @@
 // Writes a new reply from a template.
 import unicode
 import ./naming/names { Named }
+import ./rules/fields
 import ./rules/template { Entry }
 
 // What's been typed and ticked, by tag. So a name that's typed once serves for every template.
@@ -24,9 +25,14 @@ fn Answers.includes(self, named: Named, at: Size) -> Bool {
 }
 
 // Where a blank may be punctuation or words, as in "Thanks{!}" and "Thanks{ again.}", the words
-// carry their own space, which nobody would type.
+// carry their own space, which nobody would type. A past value gets the spacing that it usually
+// had, and a new one's is a guess.
 fn spaced_like(typed: Str, past: [Text?]) -> Text {
   value = typed.trim()
+  if fields.commonest_first(past).first_where(it => it.trim() == value) is some(known) {
+    return known
+  }
+
   needs_space = past.any(it => it?.starts_with(" ") == true)
   if needs_space and value.first_chars(1).chars.any(unicode.is_word_char) {
     " {value}"
