@@ -75,3 +75,10 @@ pub fn rename(tab: BrowserTab, what: Str, name: Str) {
 }
 
 pub fn headline(tab: BrowserTab) -> Text { tab.texts(css("h1")).join("|") }
+
+pub fn add_reply(tab: BrowserTab, reply: Str) {
+  tab.click("Edit the pile")
+  tab.paste("Replies", "\n---\n{reply}")
+  tab.click("Find the templates")
+  settle()
+}

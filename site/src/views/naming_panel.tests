@@ -1,5 +1,5 @@
 import test_tabs { css, role }
-import ../helpers { contents, open_entry, open_with, rename, settle, slide, small_pile }
+import ../helpers { add_reply, contents, open_entry, open_with, rename, settle, slide, small_pile }
 
 with test_tabs
 
@@ -87,4 +87,19 @@ test "an objection goes when the template is regrouped" {
   expect tab.count(role(:alert)) == 1
   slide(tab, "Optional paragraph", 50)
   expect tab.count(role(:alert)) == 0
+}
+
+test "a name that was given isn't taken by a new field's suggestion" {
+  tab = open_with(List.filled_by(4, at => "We took back your Cap and then we sent out Axe{at}."))
+  rename(tab, "field 1", "item")
+  add_reply(tab, "We took back your Hat and then we sent out Bow.")
+  expect tab.texts(css(".letter p")) == ["We took back your item_2 and then we sent out item."]
+}
+
+test "nor is a template's name taken by a larger one's suggestion" {
+  tab = open_with(small_pile())
+  open_entry(tab, "Your ban of … days")
+  rename(tab, "the template", "We found your … and put")
+  expect contents(tab).first_items(2)
+    == ["We found your … and put 2: 10", "We found your … and put: 4"]
 }
