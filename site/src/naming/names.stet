@@ -2,7 +2,7 @@
 // a name can't be kept on one. It's pinned to the replies instead, and goes wherever they go.
 import json { Json }
 import unicode
-import ../rules/distinct { DistinctNames }
+import ../rules/distinct { DistinctNames, Wish }
 import ../rules/fields
 import ../rules/sorting { Sorting }
 import ../rules/template { Template }
@@ -20,10 +20,10 @@ pub fn Names.pin(edit self, places: [Mark], name: Str) {
 }
 
 // Where replies with different names have come together, the commonest name wins.
-fn Names.at(self, places: [Mark]) -> Text? {
+fn Names.at(self, places: [Mark]) -> Wish? {
   var votes = Map<Text, Int>()
   for mark in places { votes.get_or_insert(@pinned.get(mark) else continue, 0) += 1 }
-  copy votes.keys().max_by(name => votes[name])
+  votes.map((name, count) => Wish { name, votes: count }).max_by(wish => wish.votes)
 }
 
 // Something in a template that has a name. Paragraphs count from the template's first, though only
@@ -83,7 +83,8 @@ pub fn Names.applied_to(self, sorting: Sorting) -> List<Named> {
 
   replies = marks.of_replies(sorting.replies)
   wanted = sorting.templates.map(template => {
-    @at(marks.of_template(template, replies)) else suggestions.title(template, sorting.templates)
+    @at(marks.of_template(template, replies))
+      else Wish { name: suggestions.title(template, sorting.templates) }
   })
 
   titles = DistinctNames.of(wanted, " ")
@@ -107,8 +108,10 @@ fn parts_of(template: Template) -> List<Part> {
 }
 
 fn Names.tags_for(self, template: Template, parts: [Part], replies: [Mark]) -> DistinctNames {
-  wanted =
-    parts.map(part => @at(marks_of(template, part, replies)) else suggestion_for(template, part))
+  wanted = parts.map(part => {
+    @at(marks_of(template, part, replies)) else Wish { name: suggestion_for(template, part) }
+  })
+
   DistinctNames.of(wanted, "_")
 }
 
