@@ -8,30 +8,52 @@ pub type DistinctNames { pub readonly all: List<Text> }
 // `votes` is how many places the lead has given this name to, so a suggestion has none.
 pub data Wish { name: Text, votes: Int = 0 }
 
-// A name that's already been used gets a number, as in "item_2". The number skips any name that's
-// wanted further on.
+// A name goes to the wish with the most votes, or to the first in a tie. The others get a number,
+// as in "item_2", which skips any name that's wished for.
 pub fn DistinctNames.of(wishes: [Wish], joiner: Str) -> DistinctNames {
   claim result.all.size == wishes.size
 
   // A name is only changed if another wish has as good a right to it.
-  claim every at, wish in wishes {
-    result.all[at] == wish.name or any place, rival in wishes {
-      place != at and rival.name == wish.name and rival.votes >= wish.votes
-    }
-  }
+  claim every at, wish in wishes { result.all[at] == wish.name or has_rival(wishes, at) }
 
   var names = DistinctNames { all: [] }
-  for wish in wishes {
-    var candidate = copy wish.name, number = 1
-    while names.all.has(candidate) or (number > 1 and wishes.any(it => it.name == candidate)) {
-      number += 1
-      candidate = "{wish.name}{joiner}{number}"
+  for at, wish in wishes {
+    invariant names.all.size == at
+    invariant every earlier, name in names.all {
+      if name == wishes[earlier].name {
+        wishes.all(it => it.name != name or it.votes <= wishes[earlier].votes)
+      } else {
+        has_rival(wishes, earlier) and not wishes.any(it => it.name == name)
+      }
     }
 
-    names.all.push(candidate)
+    is_outvoted = wishes.any(rival => rival.name == wish.name and rival.votes > wish.votes)
+    if is_outvoted or names.all.has(wish.name) {
+      names.all.push(numbered(wish.name, joiner, names.all, wishes))
+    } else {
+      names.all.push(wish.name)
+    }
   }
 
   names
+}
+
+spec fn has_rival(wishes: [Wish], at: Int) -> Bool {
+  wish = wishes.get(at) else return false
+  any place, rival in wishes {
+    place != at and rival.name == wish.name and rival.votes >= wish.votes
+  }
+}
+
+fn numbered(name: Str, joiner: Str, used: [Text], wishes: [Wish]) -> Text {
+  claim not used.has(result) and not wishes.any(it => it.name == result)
+
+  var number = 2
+  loop {
+    candidate = "{name}{joiner}{number}"
+    if not used.has(candidate) and not wishes.any(it => it.name == candidate) { return candidate }
+    number += 1
+  }
 }
 
 expect DistinctNames.of(["a", "b", "a", "a", "a_2"].map(name => Wish { name }), "_").all
