@@ -1,5 +1,7 @@
-import test_tabs { css, role }
-import ../helpers { add_reply, contents, open_entry, open_with, rename, settle, slide, small_pile }
+import test_tabs { css, open_tab, role }
+import ../helpers {
+  add_reply, contents, open_entry, open_files, open_with, rename, settle, slide, small_pile,
+}
 
 with test_tabs
 
@@ -102,4 +104,45 @@ test "nor is a template's name taken by a larger one's suggestion" {
   rename(tab, "the template", "We found your … and put")
   expect contents(tab).first_items(2)
     == ["We found your … and put 2: 10", "We found your … and put: 4"]
+}
+
+test "a name and a separation stay when a new reply makes their blanks wider" {
+  tab = open_with(
+    ["Moon", "Sun", "Star", "Ice"].map(
+      it => "You lost the {it} Ring, so we sent a {it} Ring today."
+    )
+  )
+  tab.click("Separate item")
+  settle()
+  rename(tab, "field 1", "lost")
+  rename(tab, "field 2", "sent")
+  add_reply(tab, "You lost the Iron Axe, so we sent a Iron Axe today.")
+  expect tab.texts(css(".letter p")) == ["You lost the lost, so we sent a sent today."]
+}
+
+test "a field keeps its name in the replies that lack its first blank" {
+  tab = open_with(List.filled_by(10, at => {
+    apology = if at < 4 { "We are sorry, P{at}, for the long wait.\n\n" } else { "" }
+    "{apology}We found the lost thing and put it back in the bag. Have fun with it, P{at}!"
+  }))
+
+  rename(tab, "field 1", "who")
+  slide(tab, "Optional paragraph", 50)
+  expect tab.texts(css(".letter .tag")) == ["who"]
+}
+
+test "names stay when another file is added to a sheet from Windows" {
+  rows = List.filled_by(4, at => "{at},\"Hi P{at},\r\n\r\nIt is back in your bag.\"\r\n")
+  tab = open_tab("/")
+  open_files(tab, [("march.csv", "Id,Reply\r\n{rows.join("")}")])
+  tab.click("Find the templates")
+  settle()
+  rename(tab, "field 1", "who")
+  rename(tab, "the template", "Found")
+
+  tab.click("Edit the pile")
+  open_files(tab, [("april.csv", "Id,Reply\r\n9,The chicken can't be tamed.")])
+  tab.click("Find the templates")
+  settle()
+  expect contents(tab) == ["Found: 4", "Leftovers: 1"] and tab.value("Name of field 1") == "who"
 }
