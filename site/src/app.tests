@@ -133,3 +133,24 @@ test "clicking and typing at random never breaks the page" {
   tab.run_random_steps(40)
   expect tab.is_visible("Mail Merge in Reverse")
 }
+
+test "names and separations that an earlier version saved are kept, and can be changed" {
+  tab = open_with(small_pile().first_items(5))
+  tab.store(
+    :local,
+    "names",
+    `{"pinned":[[1894364510,"Found"],[3423437658,"nick"],[3443988514,"rating"]]}`,
+  )
+  tab.store(:local, "separations", `{"pinned":[3423437658,2859380015]}`)
+  tab.reload()
+  settle()
+  expect tab.value("Name of the template") == "Found"
+    and tab.value("Name of paragraph 3") == "rating"
+  expect tab.texts(css(".letter .tag")) == ["player_name", "item", "nick"]
+
+  rename(tab, "field 3", "")
+  expect tab.texts(css(".letter .tag")) == ["player_name", "item", "fun"]
+  tab.click("Rejoin fun")
+  settle()
+  expect tab.texts(css(".letter .tag")) == ["player_name", "item", "player_name"]
+}
