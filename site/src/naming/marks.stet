@@ -1,37 +1,93 @@
-// A mark stands for a reply, or for a place in one, however the pile is ordered or grouped.
+// Says where a part of a template is in its replies, in a way that lasts however the pile is
+// ordered, spaced or grouped.
 import crc
 import ../rules/template { Template }
 
 // It's a hash. If two were ever the same, the worst result would be a name in the wrong place.
 pub type Mark = u32
 
-pub fn of_replies(replies: [Text]) -> List<Mark> { replies.map(reply => crc.crc32(0, reply)) }
+// A stretch of one reply, in bytes that aren't spacing. `mark` stands for the reply and the kind of
+// part. `old_mark` is how earlier versions knew this place, and is only for reading what they
+// saved.
+pub data Place { mark: Mark, from: Int, to: Int, old_mark: Mark }
 
-// In these, `replies` has the marks of the whole pile.
-pub fn of_template(template: Template, replies: [Mark]) -> List<Mark> {
-  template.replies.map(reply => replies[reply])
+pub data ReplyMark { mark: Mark, old_mark: Mark }
+
+// A browser's field drops CRs, so a reply is known by its words alone.
+pub fn of_replies(replies: [Text]) -> List<ReplyMark> {
+  replies.map(reply => {
+    var mark: Mark = 0
+    for word in reply.words() { mark = crc.crc32(mark, word) }
+    ReplyMark { mark, old_mark: crc.crc32(0, reply) }
+  })
 }
 
-// A blank is known in a reply by its value, and by how many earlier blanks have that value too.
-pub fn of_blank(template: Template, blank: Size, replies: [Mark]) -> List<Mark> {
+// In these, `replies` has the marks of the whole pile.
+pub fn of_template(template: Template, replies: [ReplyMark]) -> List<Place> {
+  ends = offsets(template, template.paragraphs.size)
+  List.filled_by(template.replies.size, row => {
+    reply = replies[template.replies[row]]
+    Place { mark: reply.mark, from: 0, to: ends[row], old_mark: reply.old_mark }
+  })
+}
+
+pub fn of_blank(template: Template, blank: Size, replies: [ReplyMark]) -> List<Place> {
   blanks = template.fields.blanks
-  var found = List<Mark>()
+  (paragraph, piece) = template.position_of(blank)
+  starts = offsets(template, paragraph, piece: piece)
+  var found = List<Place>()
   for row, reply in template.replies {
     value = blanks[blank].values[row] else continue
     earlier = blanks[..blank].count(other => other.values[row] == value)
-    found.push(crc.crc32(replies[reply], "blank {earlier} {value}"))
+    found.push(Place {
+      mark: crc.crc32(replies[reply].mark, " blank"),
+      from: starts[row],
+      to: starts[row] + printed_size(value),
+      old_mark: crc.crc32(replies[reply].old_mark, "blank {earlier} {value}"),
+    })
   }
 
   found
 }
 
-pub fn of_paragraph(template: Template, paragraph: Size, replies: [Mark]) -> List<Mark> {
-  var found = List<Mark>()
+pub fn of_paragraph(template: Template, paragraph: Size, replies: [ReplyMark]) -> List<Place> {
+  (starts, ends) = (offsets(template, paragraph), offsets(template, paragraph + 1))
+  var found = List<Place>()
   for row, reply in template.replies {
     if not template.paragraphs[paragraph].used_by[row] { continue }
     earlier = template.paragraphs[..paragraph].count(other => other.used_by[row])
-    found.push(crc.crc32(replies[reply], "paragraph {earlier}"))
+    found.push(Place {
+      mark: crc.crc32(replies[reply].mark, " paragraph"),
+      from: starts[row],
+      to: ends[row],
+      old_mark: crc.crc32(replies[reply].old_mark, "paragraph {earlier}"),
+    })
   }
 
   found
 }
+
+// How much of each matched reply comes before a paragraph, or before one of its pieces.
+fn offsets(template: Template, paragraph: Size, piece: Size = 0) -> List<Int> {
+  var sizes = List.filled(template.replies.size, 0)
+  for at, it in template.paragraphs.first_items(paragraph + 1) {
+    for passed in if at < paragraph { it.pieces[..] } else { it.pieces[..piece] } {
+      match passed {
+        :fixed(text) => {
+          size = printed_size(text)
+          for row, is_used in it.used_by {
+            if is_used { sizes[row] += size }
+          }
+        }
+        :blank(blank) => for row, value in template.fields.blanks[blank].values {
+          if value is some(text) { sizes[row] += printed_size(text) }
+        }
+      }
+    }
+  }
+
+  sizes
+}
+
+// The search writes all spacing as spaces and line breaks.
+fn printed_size(text: Str) -> Int { text.bytes.count(byte => byte is not ' ' | '\n') }

@@ -6,23 +6,29 @@ import ../rules/distinct { DistinctNames, Wish }
 import ../rules/fields
 import ../rules/sorting { Sorting }
 import ../rules/template { Template }
-import ./marks { Mark }
+import ./marks { Mark, Place, ReplyMark }
+import ./pins { Pins }
 import ./suggestions
 
-pub data Names { pinned: Map<Mark, Text> = Map() }
+// `pinned` has the names that earlier versions saved, by their old marks.
+pub data Names { pins: Pins = Pins {}, pinned: Map<Mark, Text> = Map() }
 pub Names is Json
 
 // An empty name brings back the suggested one.
-pub fn Names.pin(edit self, places: [Mark], name: Str) {
-  for mark in places {
-    if name.is_empty() { _ = @pinned.swap_remove(mark) } else { @pinned[mark] = name }
-  }
+pub fn Names.pin(edit self, places: [Place], name: Str) {
+  @pins.put(places, name)
+  for place in places { _ = @pinned.swap_remove(place.old_mark) }
 }
 
 // Where replies with different names have come together, the commonest name wins.
-fn Names.at(self, places: [Mark]) -> Wish? {
+fn Names.at(self, places: [Place]) -> Wish? {
+  var given = @pins.labels_at(places)
+  if given.is_empty() {
+    given = places.filter_map(place => copy @pinned.get(place.old_mark))
+  }
+
   var votes = Map<Text, Int>()
-  for mark in places { votes.get_or_insert(@pinned.get(mark) else continue, 0) += 1 }
+  for name in given { votes.get_or_insert(name, 0) += 1 }
   votes.map((name, count) => Wish { name, votes: count }).max_by(wish => wish.votes)
 }
 
@@ -107,7 +113,7 @@ fn parts_of(template: Template) -> List<Part> {
   parts
 }
 
-fn Names.tags_for(self, template: Template, parts: [Part], replies: [Mark]) -> DistinctNames {
+fn Names.tags_for(self, template: Template, parts: [Part], replies: [ReplyMark]) -> DistinctNames {
   wanted = parts.map(part => {
     @at(marks_of(template, part, replies)) else Wish { name: suggestion_for(template, part) }
   })
@@ -122,9 +128,10 @@ fn suggestion_for(template: Template, part: Part) -> Text {
   }
 }
 
-pub fn marks_of(template: Template, part: Part, replies: [Mark]) -> List<Mark> {
+pub fn marks_of(template: Template, part: Part, replies: [ReplyMark]) -> List<Place> {
   match part {
-    :field(field) => marks.of_blank(template, template.fields.blanks_of(field)[0], replies)
+    :field(field) =>
+      template.fields.blanks_of(field).flat_map(blank => marks.of_blank(template, blank, replies))
     :paragraph(at) => marks.of_paragraph(template, at, replies)
   }
 }

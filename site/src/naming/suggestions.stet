@@ -54,10 +54,8 @@ pub fn field_name(template: Template, field: Size) -> Text {
 }
 
 fn setting_of(template: Template, blank: Size) -> Setting {
-  index = template.paragraphs.find_where(it => it.pieces.has(:blank(blank)))
-    else panic("a blank is in a paragraph")
+  (index, at) = template.position_of(blank)
   pieces = template.paragraphs[index].pieces
-  at = pieces.find(:blank(blank)) else panic("it was just found there")
   Setting {
     values: template.fields.blanks[blank].values.filter_map(value => copy value),
     before: if pieces.get(at - 1) is some(:fixed(text)) { text } else { "" },

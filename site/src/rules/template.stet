@@ -58,6 +58,15 @@ pub spec fn is_filled_in(values: [Text?], used_by: [Bool]) -> Bool {
     and every row in 0..values.size { (values[row] is not none) == used_by[row] }
 }
 
+// Returns a blank's paragraph, and its place among that one's pieces.
+pub fn Template.position_of(self, blank: Size) -> (Size, Size) {
+  for at, paragraph in @paragraphs {
+    if paragraph.pieces.find(:blank(blank)) is some(piece) { return (at, piece) }
+  }
+
+  panic("a blank is in a paragraph")
+}
+
 // What's needed to write one reply: a value for each field, and whether each paragraph goes in.
 pub data Entry { values: List<Text>, included: List<Bool> }
 

@@ -68,11 +68,11 @@ test "blanks that agree can be separated, stay so as the sliders move, and be re
   expect tab.texts(css(".joining")) == ["2 blanks that always agree. Separate"]
   tab.click("Separate who")
   slide(tab, "Optional paragraph", 50)
-  expect tab.texts(css(".letter .tag")) == ["who", "item", "fun"]
+  expect tab.texts(css(".letter .tag")) == ["who", "item", "who_2"]
 
   rename(tab, "field 3", "who")
   expect tab.texts(role(:alert)) == ["Something else in this template is already called who."]
-  tab.click("Rejoin fun")
+  tab.click("Rejoin who_2")
   settle()
   expect tab.texts(css(".letter .tag")) == ["who", "item", "who"]
 }
