@@ -1,5 +1,5 @@
 import test_tabs { css, open_tab, role }
-import ./helpers { headline, open_with, rename, settle, slide, small_pile }
+import ./helpers { add_reply, headline, open_with, rename, settle, slide, small_pile }
 
 with test_tabs
 
@@ -153,4 +153,35 @@ test "names and separations that an earlier version saved are kept, and can be c
   tab.click("Rejoin fun")
   settle()
   expect tab.texts(css(".letter .tag")) == ["player_name", "item", "player_name"]
+}
+
+test "replies that are being pasted stay when another tab sorts a pile" {
+  tab = open_tab("/")
+  tab.paste("Replies", "One.\nTwo.")
+  _ = open_with(small_pile())
+  expect tab.is_visible("Replies") and tab.value("Replies") == "One.\nTwo."
+}
+
+test "an edit doesn't replace what another tab has added without asking" {
+  tab = open_with(small_pile())
+  other = open_tab("/")
+  tab.click("Edit the pile")
+  tab.paste("Replies", "\n---\nOne.\n---\nTwo.")
+  add_reply(other, "Three.")
+  tab.click("Find the templates")
+  settle()
+  expect headline(other) == "16 replies: 2 templates and 2 leftovers"
+
+  tab.click("Replace it")
+  settle()
+  for it in [tab, other] {
+    expect headline(it) == "17 replies: 2 templates and 3 leftovers"
+  }
+}
+
+test "the browser asks before replies that haven't been sorted are lost" {
+  tab = open_tab("/")
+  tab.paste("Replies", "One.\nTwo.")
+  tab.reload()
+  expect tab.browser_messages() == ["Leave site?"]
 }
