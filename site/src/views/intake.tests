@@ -1,5 +1,5 @@
 import json
-import test_tabs { BrowserTab, css, open_tab }
+import test_tabs { BrowserTab, css, open_tab, role }
 import ../drawn_sheets { DrawnSheet }
 import ../helpers { four_replies, headline, open_files, settle, ticket_rows, tickets }
 import ../pile { Pile }
@@ -203,4 +203,44 @@ test "a heading doesn't count toward the largest pile" {
   tab.type(css("input[type=file]"), "a.csv")
   expect tally(tab) == "3,000 replies. The first is {four_replies[0]}"
   expect not tab.is_disabled("Find the templates")
+}
+
+type Move = add | confirm | reload
+type Moves = List<(Bool, Move)> where it.size <= 8
+
+test "a reply stays in its tab or in the saved pile, unless the lead was asked" (moves: Moves) {
+  set_time_limit(120s)
+  tabs = [open_tab("/"), open_tab("/")]
+  var saved = List<Text>(), unsaved = [List<Text>(), List<Text>()], is_behind = [false, false]
+  for step, (is_second, move) in moves {
+    (mine, theirs) = if is_second { (1, 0) } else { (0, 1) }
+    tab = tabs[mine]
+    match move {
+      :add => {
+        if tab.count(css("textarea")) == 0 { tab.click("Edit the pile") }
+        tab.paste("Replies", "One {step}.\nTwo {step}.\n")
+        unsaved[mine].append(["One {step}.", "Two {step}."])
+      }
+      :confirm => if not unsaved[mine].is_empty() {
+        tab.click("Find the templates")
+        expect tab.count(role(:button, "Replace it")) == if is_behind[mine] { 1 } else { 0 }
+        if is_behind[mine] {
+          tab.click("Go back")
+        } else {
+          saved.append(replace(edit unsaved[mine], []))
+          is_behind[theirs] = not unsaved[theirs].is_empty()
+        }
+      }
+      :reload => {
+        asked = tab.browser_messages().size
+        tab.reload()
+        expect tab.browser_messages().size == asked + if unsaved[mine].is_empty() { 0 } else { 1 }
+        (unsaved[mine], is_behind[mine]) = ([], false)
+      }
+    }
+
+    settle()
+    expect json.decode<Pile>(tab.stored(:local, "pile") else "\{}").replies() == saved
+    for at, replies in unsaved { expect replies.all(reply => replies_in(tabs[at]).has(reply)) }
+  }
 }
