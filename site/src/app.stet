@@ -41,7 +41,11 @@ view Page() {
         </div>
       }
     </header>
-    if @shows_results { <Results/> } else { <Intake on.done={@is_editing_pile = false}/> }
+    if @shows_results {
+      <Results/>
+    } else {
+      <Intake on.begin={@is_editing_pile = true} on.done={@is_editing_pile = false}/>
+    }
     <dialog.ConfirmDialog/>
     <toasts.ToastList/>
     <tooltips.Tooltips/>

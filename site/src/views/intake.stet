@@ -1,6 +1,8 @@
 // The first screen, where the pile is pasted.
 import icons { Icon }
+import router
 import uploads
+import widgets/dialog
 import ../draft { Draft, OpenedFile, Source }
 import ../pile { Divider, Pile }
 import ../sample
@@ -10,7 +12,10 @@ import ./notices { Notices }
 // Every reply is compared with every other, so time and memory grow with the square of this.
 const most_replies = 3000
 
-pub view Intake(on.done) {
+// After `on.begin` there's work here that's saved nowhere, so the screen has to stay until
+// `on.done`.
+pub view Intake(on.begin, on.done) {
+  var original = workspace.pile
   var draft = Draft { pile: workspace.pile }
   var unreadable = List<Text>()
 
@@ -21,9 +26,19 @@ pub view Intake(on.done) {
   live source = Source { name: @draft.file_name, omissions: @reading.omissions }
   live has_pile = not workspace.replies.is_empty()
 
-  fn use(chosen: Pile) {
+  task guard_draft {
+    run while @text != @original.text
+
+    on.begin()
+    await router.ask_before_leaving("Leave without sorting these replies?")
+  }
+
+  action use(chosen: Pile) {
+    skip if running
+
+    if @has_pile and workspace.pile != @original and not await may_replace_pile() { return }
     workspace.use_pile(chosen)
-    on.done()
+    await on.done()
   }
 
   action open_files(files: List<File>) {
@@ -95,6 +110,16 @@ pub view Intake(on.done) {
       </div>
     </form>
   </main>
+}
+
+fn may_replace_pile() -> Bool {
+  await dialog.confirm(
+    "Replace the other tab's pile?",
+    detail: "Another tab has changed the pile since you began. Its changes aren't among these replies.",
+    accept: "Replace it",
+    decline: "Go back",
+    is_destructive: true,
+  )
 }
 
 // Shows how the text has been cut, so that a wrong divider is noticed before it's used.
