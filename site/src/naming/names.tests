@@ -1,3 +1,4 @@
+import ../rules/template { Paragraph }
 import ../search/discovery { Study }
 import ../search/settings { Settings }
 
@@ -55,4 +56,22 @@ test "when templates with different names become one, the larger one's name wins
   }
 
   expect names.applied_to(sorted(pile())).map(it => it.title) == ["Of 6"]
+}
+
+// Naming runs on the page's own thread, at each change. These next two take a second or so, and
+// overrun a test's time limit if each template's work grows with the number of others.
+test "naming the most templates that a pile can have doesn't hold up the page" {
+  texts = List.filled_by(1500, at => List.filled_by(30, line => "Case {at} is closed. See {line}."))
+  var sorting = Sorting(List.filled_by(3000, at => texts[at / 2].join("\n\n")))
+  for at, lines in texts {
+    paragraphs = lines.map(line => Paragraph { pieces: [:fixed(line)], used_by: [true, true] })
+    expect sorting.adopt(Template(paragraphs, [], [2 * at, 2 * at + 1]))
+  }
+
+  expect Names {}.applied_to(sorting).last()?.title == "Case 1499 is closed"
+}
+
+test "nor does numbering thousands that have one title" {
+  titles = DistinctNames.of(List.filled(5000, Wish { name: "Closed" }), " ")
+  expect titles.all.last() == "Closed 5000"
 }
