@@ -88,9 +88,9 @@ pub fn Names.applied_to(self, sorting: Sorting) -> List<Named> {
   claim result.map(named => named.template) == sorting.templates
 
   replies = marks.of_replies(sorting.replies)
-  wanted = sorting.templates.map(template => {
-    @at(marks.of_template(template, replies))
-      else Wish { name: suggestions.title(template, sorting.templates) }
+  suggested = suggestions.titles(sorting.templates)
+  wanted = List.filled_by(sorting.templates.size, at => {
+    @at(marks.of_template(sorting.templates[at], replies)) else Wish { name: suggested[at] }
   })
 
   titles = DistinctNames.of(wanted, " ")

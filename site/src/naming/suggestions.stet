@@ -124,12 +124,22 @@ pub fn paragraph_name(paragraph: Paragraph) -> Text {
 
 const title_words = 7
 
+pub fn titles(templates: [Template]) -> List<Text> {
+  var sharers = Map<Text, Int>()
+  for template in templates {
+    for text in Set.of(template.paragraphs.map(it => it.fixed_text(" "))) {
+      sharers.get_or_insert(text, 0) += 1
+    }
+  }
+
+  templates.map(template => title(template, text => 2 * sharers[text] > max(2, templates.size)))
+}
+
 // A title is how the template starts, leaving out short paragraphs and those that most others have.
-pub fn title(template: Template, all: [Template]) -> Text {
+fn title(template: Template, is_common: fn(Text) -> Bool) -> Text {
   paragraph = template.paragraphs.min_by(it => {
     text = it.fixed_text(" ")
-    sharers = all.count(other => other.paragraphs.any(theirs => theirs.fixed_text(" ") == text))
-    (words_in(text).size < 6, it.is_optional(), 2 * sharers > max(2, all.size))
+    (words_in(text).size < 6, it.is_optional(), is_common(text))
   }) else return "Untitled"
 
   whole = paragraph.fixed_text("…")

@@ -8,7 +8,7 @@ fn field_names(template: Template) -> Text {
 
 test "the sample's templates get names that can be read" {
   templates = Study.of(sample.replies()).findings(Settings {}).sorting.templates
-  expect templates.map(it => title(it, templates)) == [
+  expect titles(templates) == [
     "I'm sorry that your … went missing",
     "Your refund",
     "Good news: we've confirmed that the account",
@@ -32,11 +32,11 @@ test "a tag has only lower-case words and underscores" {
 test "a template always has a title, even with no words to take one from" {
   (reply, expected) = each(("***", "Untitled"), ("... and it is done.", "And it is done"))
   templates = Study.of(List.filled(4, Text(reply))).findings(Settings {}).sorting.templates
-  expect title(templates[0], templates) == expected
+  expect titles(templates) == [expected]
 }
 
 test "templates that were split from one keep its title" {
   templates =
     Study.of(sample.replies()).findings(Settings { optional_share: 100 }).sorting.templates
-  expect Set.of(templates.map(it => title(it, templates))).size == 6
+  expect Set.of(titles(templates)).size == 6
 }

@@ -48,7 +48,8 @@ spec fn has_rival(wishes: [Wish], at: Int) -> Bool {
 fn numbered(name: Str, joiner: Str, used: [Text], wishes: [Wish]) -> Text {
   claim not used.has(result) and not wishes.any(it => it.name == result)
 
-  var number = 2
+  // All the earlier wishes for this name but one have had a number.
+  var number = max(2, 1 + wishes[..used.size].count(it => it.name == name))
   loop {
     candidate = "{name}{joiner}{number}"
     if not used.has(candidate) and not wishes.any(it => it.name == candidate) { return candidate }
