@@ -25,6 +25,12 @@ test "blanks that are seen together once, or never, stay apart" {
   expect Fields.of([blank("Ann Bo - -"), blank("- - Cy Di")]).field_of == [0, 1]
 }
 
+test "blanks that are only empty together stay apart" {
+  (very, again) =
+    (Blank { values: ["", "", "very", none] }, Blank { values: ["", "", none, "again"] })
+  expect Fields.of([very, again]).field_of == [0, 1]
+}
+
 test "two blanks that disagree aren't joined through a third" {
   fields = Fields.of([blank("Ann Bo -"), blank("Ann Bo Cy"), blank("Ann Bo Di")])
   expect fields.field_of == [0, 0, 1]
