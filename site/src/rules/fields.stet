@@ -21,6 +21,11 @@ spec fn seen_together(a: [Text?], b: [Text?]) -> Int {
   range_list(0, min(a.size, b.size)).count(row => a[row] is not none and b[row] is not none)
 }
 
+// Some reply has the same text in both, and not just nothing.
+spec fn share_text(a: [Text?], b: [Text?]) -> Bool {
+  any row in 0..min(a.size, b.size) { a[row] is not none and a[row] != "" and a[row] == b[row] }
+}
+
 // Wherever the blank has a value, the field has the same one.
 pub spec fn covers(field: [Text?], blank: [Text?]) -> Bool {
   field.size == blank.size
@@ -55,6 +60,12 @@ pub type Fields {
   claim every a in 0..@blanks.size {
     every b in 0..@blanks.size {
       if @field_of[a] == @field_of[b] { never_differ(@blanks[a].values, @blanks[b].values) }
+    }
+  }
+  // Blanks that have never been seen to say the same thing aren't one field.
+  claim every at, blank in @blanks {
+    not @field_of[..at].has(@field_of[at]) or any earlier in 0..at {
+      @field_of[earlier] == @field_of[at] and share_text(@blanks[earlier].values, blank.values)
     }
   }
 
