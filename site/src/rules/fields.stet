@@ -81,7 +81,9 @@ pub fn Fields.of(blanks: [Blank]) -> Fields {
 fn Fields.add(edit self, blank: Blank) {
   claim @blanks == old @blanks + [blank]
   spec has_match = any field in old @values {
-    never_differ(field, blank.values) and seen_together(field, blank.values) >= 2
+    never_differ(field, blank.values)
+      and seen_together(field, blank.values) >= 2
+      and share_text(field, blank.values)
   }
 
   claim (@field_of[@field_of.size - 1] < old @values.size) == (has_match and not blank.is_apart)
@@ -98,11 +100,26 @@ fn Fields.add(edit self, blank: Blank) {
 }
 
 fn can_join(field: [Text?], blank: [Text?]) -> Bool {
-  claim result == (never_differ(field, blank) and seen_together(field, blank) >= 2)
+  claim result
+    == (never_differ(field, blank)
+      and seen_together(field, blank) >= 2
+      and share_text(field, blank))
 
   field.size == blank.size
     and first_difference(field, blank) is none
     and rows_in_common(field, blank) >= least_evidence
+    and any_text_in_common(field, blank)
+}
+
+fn any_text_in_common(a: [Text?], b: [Text?]) -> Bool {
+  require a.size == b.size
+  claim result == share_text(a, b)
+
+  for row, value in a {
+    if value is some(text) and not text.is_empty() and value == b[row] { return true }
+  }
+
+  false
 }
 
 // Returns the first row in which both have a value, and not the same one.
