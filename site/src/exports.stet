@@ -64,7 +64,8 @@ pub fn values_csv(named: Named) -> Text {
   "\u{feff}{writer.take_text()}"
 }
 
-// The result can be pasted back in as a pile of its own.
+// The result can be pasted back in as a pile of its own. If the replies have lines of dashes in
+// them, its divider may have to be chosen by hand.
 pub fn leftovers_text(sorting: Sorting) -> Text {
   pile.of_replies(sorting.leftovers.map(reply => sorting.replies[reply])).text
 }
