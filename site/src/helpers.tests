@@ -82,3 +82,13 @@ pub fn add_reply(tab: BrowserTab, reply: Str) {
   tab.click("Find the templates")
   settle()
 }
+
+// The players' messages are longer than the replies.
+pub const desk = `
+  Ticket,Player message,Reply
+  101,"My axe vanished after the patch and I need it for tonight's raid.","Hi Ann, your Axe is back."
+  102,"I logged in this morning and my cap was not in my bag any more.","Hi Bo, your Cap is back."
+  103,"The server crashed in the middle of a trade and took my bow.","Hi Cy, your Bow is back."
+  104,"Where did my orb go? I only bought it from the shop yesterday.","Hi Di, your Orb is back."
+
+  `

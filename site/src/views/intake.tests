@@ -1,7 +1,7 @@
 import json
 import test_tabs { BrowserTab, css, open_tab, role }
 import ../drawn_sheets { DrawnSheet }
-import ../helpers { four_replies, headline, open_files, settle, ticket_rows, tickets }
+import ../helpers { desk, four_replies, headline, open_files, settle, ticket_rows, tickets }
 import ../pile { Pile }
 
 with test_tabs
@@ -123,6 +123,48 @@ test "what's said of files outlasts an edit, but not their text" {
   expect notices(tab) == ["a.csv: {reply_left_out}", "b.csv: {reply_left_out}"]
   tab.type("Replies", "One.\nTwo.")
   expect notices(tab).is_empty()
+}
+
+const three_letters =
+  "Hi Ann,\n\nYour Axe is back.\n---\nHi Bo,\n\nYour Cap is back.\n---\nHi Cy,\n\nYour Bow is back."
+
+test "new text isn't cut as the last file was" {
+  tab = open_tab("/")
+  open_files(tab, [("desk.csv", desk)])
+  if each(false, true) {
+    tab.click("Find the templates")
+    tab.reload()
+    settle()
+    tab.click("Edit the pile")
+  }
+
+  if each(false, true) { tab.type("Replies", "") }
+  tab.type("Replies", three_letters)
+  expect tally(tab) == "3 replies. The first is Hi Ann, Your Axe is back."
+  expect notices(tab).is_empty()
+}
+
+test "files that leave the box empty don't say how the next text is cut" {
+  tab = open_tab("/")
+  open_files(tab, [("a.csv", "")])
+  if each(false, true) {
+    open_files(tab, [("b.csv", "Id,Reply"), ("c.csv", "Id,Reply")])
+  }
+
+  tab.paste("Replies", three_letters.replace("---", "==="))
+  expect tally(tab) == "3 replies. The first is Hi Ann, Your Axe is back."
+}
+
+test "a divider that's chosen while the box is empty stays for what's pasted next" {
+  tab = open_tab("/")
+  if each(false, true) {
+    open_files(tab, [("desk.csv", desk)])
+    tab.type("Replies", "")
+  }
+
+  tab.type(divider, "One blank line")
+  tab.paste("Replies", three_letters)
+  expect tally(tab) == "4 replies. The first is Hi Ann,"
 }
 
 // Such a pile opens at its results, and its first row used to be a reply.
