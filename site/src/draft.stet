@@ -10,11 +10,15 @@ fn OpenedFile.is_sheet(self) -> Bool {
 }
 
 // A file that's opened by itself is taken as if it had been pasted, unless its name makes it a
-// sheet.
+// sheet. An empty one sets no divider, since that would stay for whatever is pasted next.
 fn OpenedFile.alone(self) -> Pile {
-  claim result.text == @text and if @is_sheet() { result.divider == Divider.sheet }
+  claim result.text == @text
+  claim (result.divider == Divider.sheet) == (@is_sheet() and not @text.is_blank())
 
-  Pile { text: @text, divider: if @is_sheet() { some(:sheet) } else { none } }
+  Pile {
+    text: @text,
+    divider: if @is_sheet() and not @text.is_blank() { some(:sheet) } else { none },
+  }
 }
 
 // Among others, it's a single reply unless it's plainly divided.
@@ -58,10 +62,31 @@ pub fn Draft.add_files(edit self, files: [OpenedFile]) {
   (@pile, @file_name) = (pile.of_replies(readings.flat_map(it => it.1.replies)), "")
 }
 
-// The files are forgotten once most of their text has been replaced.
 pub fn Draft.set_text(edit self, text: Str) {
-  before = @pile.text.replace("\r\n", "\n")  // A browser's field has no CRs.
-  kept = before.common_prefix(text).size + before.common_suffix(text).size
-  if 2 * kept <= before.size { (@file_name, @joined) = ("", []) }
-  @pile.text = text
+  claim @pile.text == text
+
+  // New text keeps nothing of the old, but a divider that was chosen for an empty box is meant for
+  // it.
+  claim if (old @pile).text.is_blank() {
+    self == Draft { pile: Pile { text, divider: (old @pile).divider } }
+  } else if text.is_blank() or is_mostly_replaced((old @pile).text, text) {
+    self == Draft { pile: Pile { text } }
+  } else {
+    @pile.divider == (old @pile).divider
+  }
+
+  if @pile.text.is_blank() {
+    self = Draft { pile: Pile { text, divider: @pile.divider } }
+  } else if text.is_blank() or is_mostly_replaced(@pile.text, text) {
+    self = Draft { pile: Pile { text } }
+  } else {
+    @pile.text = text
+  }
+}
+
+// One edit replaces one stretch of the text, so what it kept is at the two ends.
+fn is_mostly_replaced(before: Str, after: Str) -> Bool {
+  shown = before.replace("\r\n", "\n").replace("\r", "\n")  // A browser's field has no CRs.
+  kept = min(shown.common_prefix(after).size + shown.common_suffix(after).size, after.size)
+  2 * kept < shown.size
 }

@@ -27,6 +27,8 @@ pub fn Pile.replies(self) -> List<Text> { @reading().replies }
 
 // Joins replies by a divider that none of them has inside it.
 pub fn of_replies(replies: [Text]) -> Pile {
+  if replies.is_empty() { return Pile {} }
+
   lines = replies.flat_map(reply => lines_of(reply))
   if not lines.any(line => is_rule(line, '-')) {
     return Pile { text: replies.join("\n\n---\n\n"), divider: :dashes }
