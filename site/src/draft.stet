@@ -1,6 +1,6 @@
 // A pile while it's being put together from pasted text and files.
 import ./pile { Divider, Pile, guess_divider }
-import ./sheet { Omissions }
+import ./sheet { Layout, Omissions }
 
 pub data OpenedFile { name: Text, text: Text }
 
@@ -76,7 +76,7 @@ pub fn Draft.set_text(edit self, text: Str) {
   }
 
   if @pile.text.is_blank() {
-    self = Draft { pile: Pile { text, divider: @pile.divider } }
+    self = Draft { pile: Pile { text, divider: @pile.divider, layout: Layout {} } }
   } else if text.is_blank() or is_mostly_replaced(@pile.text, text) {
     self = Draft { pile: Pile { text } }
   } else {

@@ -1,5 +1,6 @@
 // Sheets for tests to draw, and the replies that each should give. Those are worked out from the
 // cells, and never from the text.
+import ./sheet
 
 // A reader can trip on any of these.
 pub table Cell | text: Str {
@@ -18,10 +19,10 @@ pub table Cell | text: Str {
   padded       | "  Done.          "
 }
 
-pub table Separator | text: Str {
-  comma             | ","
-  tab               | "\t"
-  semicolon         | ";"
+pub table Separator | text: Str | choice: sheet.Separator {
+  comma             | ","       | :commas
+  tab               | "\t"      | :tabs
+  semicolon         | ";"       | :semicolons
 }
 
 pub type Name = Cell where it is :name | :stop | :question | :long_name
@@ -39,7 +40,7 @@ pub data DrawnSheet {
   is_from_windows: Bool,
 }
 
-fn DrawnSheet.names(self) -> List<Cell> {
+pub fn DrawnSheet.names(self) -> List<Cell> {
   match @top {
     :names(first, second, more) => [first, second] + more
     :ticket(more) => [Cell.id, :name] + more
@@ -61,7 +62,7 @@ fn DrawnSheet.written(self, cell: Cell) -> Text {
   if needs_quotes or @quotes_all { "\"{cell.text.replace("\"", "\"\"")}\"" } else { cell.text }
 }
 
-fn DrawnSheet.filled_cells(self, column: Int) -> List<Text> {
+pub fn DrawnSheet.filled_cells(self, column: Int) -> List<Text> {
   var cells = List<Text>()
   for row in @body() {
     if row.get(column) is some(cell) and cell != :empty { cells.push(cell.text.trim()) }

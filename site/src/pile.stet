@@ -1,7 +1,7 @@
 // Cuts pasted text into replies.
 import json { Json }
 import unicode
-import ./sheet { Reading }
+import ./sheet { Layout, Reading }
 
 // What stands between one reply and the next.
 pub table Divider | label: Str {
@@ -13,14 +13,14 @@ pub table Divider | label: Str {
   sheet           | "Spreadsheet rows (CSV)"
 }
 
-// Without a `divider`, one is guessed from the text.
-pub data Pile { text: Text = "", divider: Divider? = none }
+// Without a `divider`, one is guessed from the text. The `layout` only counts in a sheet.
+pub data Pile { text: Text = "", divider: Divider? = none, layout: Layout = Layout {} }
 pub Pile is Json
 
 pub fn Pile.reading(self) -> Reading {
-  claim if @divider == Divider.sheet { sheet.is_reading_of(result, @text) }
+  claim if @divider == Divider.sheet { sheet.is_reading_of(result, @text, @layout) }
 
-  read(@text, @divider else guess_divider(@text))
+  read(@text, @divider else guess_divider(@text), layout: @layout)
 }
 
 pub fn Pile.replies(self) -> List<Text> { @reading().replies }
@@ -54,8 +54,8 @@ pub fn guess_divider(text: Str) -> Divider {
   if lines.any(is_blank) { :blank_line } else { :line_break }
 }
 
-pub fn read(text: Str, divider: Divider) -> Reading {
-  claim if divider == :sheet { sheet.is_reading_of(result, text) }
+pub fn read(text: Str, divider: Divider, layout: Layout = Layout {}) -> Reading {
+  claim if divider == :sheet { sheet.is_reading_of(result, text, layout) }
 
   lines = lines_of(text)
   parts = match divider {
@@ -64,7 +64,7 @@ pub fn read(text: Str, divider: Divider) -> Reading {
     :two_blank_lines => emptied(lines).join("\n").split_text("\n\n\n").map(part => Text(part))
     :blank_line => lines.split_where(is_blank).map(part => part.join("\n"))
     :line_break => lines
-    :sheet => return sheet.read(text)
+    :sheet => return sheet.read(text, layout)
   }
 
   replies = parts.map(part => Text(unicode.trim(part))).filter(reply => not reply.is_empty())

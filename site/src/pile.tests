@@ -1,5 +1,6 @@
+import json
 import ./drawn_sheets { Cell, DrawnSheet, Separator }
-import ./helpers { four_replies, ticket_rows, tickets }
+import ./helpers { desk, four_replies, ticket_rows, tickets }
 
 fn replies_in(text: Str) -> List<Text> { Pile { text }.replies() }
 
@@ -129,6 +130,50 @@ test "a sheet's replies are the filled cells under the heading of its wordiest c
   drawn: DrawnSheet,
 ) {
   expect replies_in_sheet(drawn.text()) == drawn.replies()
+}
+
+test "if a column is chosen, they're that column's, under its heading" (
+  drawn: DrawnSheet,
+  pick: u8,
+) {
+  headings = drawn.names().map(name => Text(name.text.trim()))
+  (separator, column) = (drawn.separator.choice, Int(pick) % headings.size)
+  expect read(drawn.text(), :sheet, layout: Layout { separator, column }) == Reading {
+    replies: drawn.filled_cells(column),
+    omissions: sheet.Omissions { heading: headings[column] },
+    cut: sheet.Cut { separator, column, headings },
+  }
+}
+
+test "choosing what was guessed changes nothing" (signs: List<Sign>) {
+  text = signs.map(sign => Text(sign.text)).join("")
+  guessed = read(text, :sheet)
+  cut = guessed.cut else panic("a sheet has a cut")
+  layout = Layout { separator: cut.separator, column: each(none, some(cut.column)) }
+  expect read(text, :sheet, layout: layout) == guessed
+}
+
+test "a chosen separator is used in place of the guess" {
+  text = "A,B;C\tD\n1,22;333\t4"
+  replies = sheet.Separator.all.map(
+    separator => read(text, :sheet, layout: Layout { separator }).replies.join("|")
+  )
+  expect replies == ["22;333\t4", "333\t4", "1,22;333", "1,22;333\t4"]
+}
+
+test "a long row is reported if it may have shifted the chosen column" {
+  text = "Id,Reply,Agent\n1,Hi Ed, your Axe is back.,"
+  counts = [0, 1, 2].map(column => {
+    read(text, :sheet, layout: Layout { separator: :commas, column }).omissions.long_rows
+  })
+
+  expect counts == [1, 1, 0]
+}
+
+test "a pile that was saved before there were choices reads as it did" {
+  saved = json.decode<Pile>("\{\"text\":{json.encode(Text(desk))},\"divider\":\"sheet\"}")
+  expect saved == Pile { text: desk, divider: :sheet }
+  expect saved.replies().map(reply => Text(reply[..5])) == ["My ax", "I log", "The s", "Where"]
 }
 
 // A spreadsheet only quotes a copied cell that has several lines.

@@ -2,7 +2,22 @@
 import csv
 import unicode
 
-pub data Reading { replies: List<Text> = [], omissions: Omissions = Omissions {} }
+// A copied column's commas aren't quoted, so it's cut at tabs, and any that it has are put back.
+pub table Separator | label: Str        | sign: csv.Separator {
+  commas            | "Commas"          | ','
+  semicolons        | "Semicolons"      | ';'
+  tabs              | "Tabs"            | '\t'
+  single_column     | "A single column" | '\t'
+}
+
+// What the lead has chosen for a sheet. What she hasn't is guessed.
+pub data Layout { separator: Separator? = none, column: Size? = none }
+
+// Only a sheet has a `cut`.
+pub data Reading { replies: List<Text> = [], omissions: Omissions = Omissions {}, cut: Cut? = none }
+
+// The separator and the column that were used. A column that has no heading has an empty one here.
+pub data Cut { separator: Separator, column: Size = 0, headings: List<Text> = [] }
 
 // All that the lead must be told about what isn't among the replies.
 pub data Omissions {
@@ -11,41 +26,60 @@ pub data Omissions {
   unreadable_line: Size? = none,
 }
 
-pub fn read(text: Str) -> Reading {
-  claim is_reading_of(result, text)
+pub fn read(text: Str, layout: Layout) -> Reading {
+  claim is_reading_of(result, text, layout)
 
-  grid = grid_of(text)
-  if grid.fault is some(fault) {
-    return Reading { omissions: Omissions { unreadable_line: fault.line } }
+  grid = grid_of(text, layout.separator)
+  reading = match grid.rows.first() {
+    some(first) => of_rows(trimmed(grid.rows), is_heading(first), grid.separator, layout.column)
+    none => Reading { cut: Cut { separator: grid.separator } }
   }
 
-  first = grid.rows.first() else return Reading {}
-  of_rows(trimmed(grid.rows), is_heading(first))
+  // The columns are still offered while a quoted cell is half typed.
+  fault = grid.fault else return reading
+  Reading { omissions: Omissions { unreadable_line: fault.line }, cut: reading.cut }
 }
 
 // A sheet gives either the line at which it can't be read, or else the replies of all its rows.
-pub spec fn is_reading_of(reading: Reading, text: Str) -> Bool {
-  grid = grid_of(text)
+pub spec fn is_reading_of(reading: Reading, text: Str, layout: Layout) -> Bool {
+  grid = grid_of(text, layout.separator)
+  cut = reading.cut else return false
+  if cut.separator != grid.separator { return false }
   if grid.fault is some(fault) {
-    return reading == Reading { omissions: Omissions { unreadable_line: fault.line } }
+    return reading.replies.is_empty()
+      and reading.omissions == Omissions { unreadable_line: fault.line }
   }
 
-  if grid.rows.is_empty() { return reading == Reading {} }
+  if grid.rows.is_empty() {
+    return reading.replies.is_empty() and reading.omissions == Omissions {}
+  }
+
   has_heading = grid.rows.any(row => row.size > 1) or grid.rows[0].all(reads_like_name)
   (reading.omissions.heading is not none) == has_heading
     and reading.omissions.unreadable_line is none
-    and any column: Size { takes_column(reading, trimmed(grid.rows), column) }
+    and takes_column(reading, trimmed(grid.rows), cut.column, layout.column)
+    and offers_columns(cut.headings, trimmed(grid.rows), has_heading)
 }
 
 // No row is left out, unless it's the first and its cell is given as the heading.
-spec fn takes_column(reading: Reading, rows: [List<Text>], column: Size) -> Bool {
+spec fn takes_column(reading: Reading, rows: [List<Text>], column: Size, chosen: Size?) -> Bool {
   if rows.is_empty() { return false }
   shown = reading.omissions.heading
   under = if shown is none { rows } else { rows[1..] }
   reading.replies == under.map(row => cell_at(row, column)).filter(cell => cell != "")
     and (shown is none or shown == cell_at(rows[0], column))
-    and (every other: Size { text_in(under, other) <= text_in(under, column) })
+    and (chosen is none or chosen == column)
+    and (chosen is not none
+      or every other: Size { text_in(under, other) <= text_in(under, column) })
     and reading.omissions.long_rows == under.count(row => may_be_shifted(row, rows[0].size, column))
+}
+
+// Every cell is in a column that can be chosen, under that column's own heading.
+spec fn offers_columns(headings: [Text], rows: [List<Text>], has_heading: Bool) -> Bool {
+  if rows.is_empty() { return false }
+  (every row in rows { row.size <= headings.size }) and every at, heading in headings {
+    heading == if has_heading { cell_at(rows[0], at) } else { "" }
+  }
 }
 
 // A row that's wider than the heading is only safe if it has nothing past the heading, and nothing
@@ -70,25 +104,36 @@ fn trimmed(rows: [List<Text>]) -> List<List<Text>> {
   rows.map(row => row.map(cell => Text(unicode.trim(cell))))
 }
 
-fn of_rows(rows: [List<Text>], starts_with_name: Bool) -> Reading {
+fn of_rows(
+  rows: [List<Text>],
+  starts_with_name: Bool,
+  separator: Separator,
+  chosen: Size?,
+) -> Reading {
   require not rows.is_empty()
   claim (result.omissions.heading is not none)
     == (starts_with_name or rows.any(row => row.size > 1))
   claim result.omissions.unreadable_line is none
-  claim any column: Size { takes_column(result, rows, column) }
+  claim result.cut is some(cut)
+    and cut.separator == separator
+    and takes_column(result, rows, cut.column, chosen)
+    and offers_columns(cut.headings, rows, result.omissions.heading is not none)
 
   has_heading = starts_with_name or rows.any(row => row.size > 1)
   body = if has_heading { rows[1..] } else { rows }
 
   // With nothing under it, the heading is most likely a reply, so the column to show is its own.
   is_bare = body.all(row => row.all(cell => cell == ""))
-  column = wordiest_column(if is_bare { rows } else { body })
+  column = chosen else wordiest_column(if is_bare { rows } else { body })
+  headings =
+    List.filled_by(width_of(rows), at => if has_heading { cell_at(rows[0], at) } else { "" })
   Reading {
     replies: body.map(row => cell_at(row, column)).filter(cell => cell != ""),
     omissions: Omissions {
       heading: if has_heading { some(cell_at(rows[0], column)) } else { none },
       long_rows: body.count(row => is_long(row, rows[0].size, column)),
     },
+    cut: Cut { separator, column, headings },
   }
 }
 
@@ -114,15 +159,16 @@ spec fn text_in(rows: [List<Text>], column: Size) -> Int {
 fn wordiest_column(rows: [List<Text>]) -> Size {
   claim every other: Size { text_in(rows, other) <= text_in(rows, result) }
 
-  width = rows.map(row => row.size).max() else 0
-  amounts = List.filled_by(width, column => rows.sum(row => cell_at(row, column).size))
+  amounts = List.filled_by(width_of(rows), column => rows.sum(row => cell_at(row, column).size))
   amounts.find_max_by(amount => amount) else 0
 }
+
+fn width_of(rows: [List<Text>]) -> Size { rows.map(row => row.size).max() else 0 }
 
 // Prose has commas and quotations too. So it takes a heading to make a sheet, or else so many
 // quoted cells of several lines that they can't be quotations.
 pub fn looks_like_one(text: Str) -> Bool {
-  grid = grid_of(text)
+  grid = guessed_grid(text)
   rows = grid.rows
   if grid.fault is not none or rows.size < 2 or not grid.is_even() { return false }
 
@@ -131,41 +177,53 @@ pub fn looks_like_one(text: Str) -> Bool {
 }
 
 // A text cut at one separator. If it has a fault, `rows` are the ones before that.
-data Grid { separator: csv.Separator, rows: List<List<Text>>, fault: csv.ParseError? = none }
+data Grid { separator: Separator, rows: List<List<Text>>, fault: csv.ParseError? = none }
+
+fn grid_of(text: Str, chosen: Separator?) -> Grid {
+  claim is_cut_of(result, text) and (chosen is none or chosen == result.separator)
+
+  match chosen {
+    none => guessed_grid(text)
+    some(:single_column) => Grid.of(text, :tabs).as_column()
+    some(separator) => Grid.of(text, separator)
+  }
+}
+
+spec fn is_cut_of(grid: Grid, text: Str) -> Bool {
+  if grid.separator == :single_column { return grid == Grid.of(text, :tabs).as_column() }
+  grid == Grid.of(text, grid.separator)
+}
 
 // Nothing says which separator a sheet has, or that it has one, so each is tried.
-fn grid_of(text: Str) -> Grid {
-  // Whichever is chosen, it's a cut of the whole text.
-  claim result == Grid.of(text, result.separator) or result == Grid.of(text, '\t').as_column()
+fn guessed_grid(text: Str) -> Grid {
+  claim is_cut_of(result, text)
 
   // This is read at each keystroke, and an ordinary export leaves no doubt.
   (first_line, _) = text.cut('\n')
-  if separators.filter(separator => first_line.has(separator)) is [only] {
+  if separators.filter(separator => first_line.has(separator.sign)) is [only] {
     likely = Grid.of(text, only)
     if likely.is_mostly_divided() { return likely }
   }
 
   grids = separators.map(separator => Grid.of(text, separator))
-
-  // A copied column's commas aren't quoted, so it's cut at tabs, and any that it has are put back.
   column = grids[0].as_column()
   grids.filter(grid => grid.has_columns(column)).max_by(grid => grid.fit()) else column
 }
 
-const separators: List<csv.Separator> = ['\t', ',', ';']
+const separators: List<Separator> = [:tabs, :commas, :semicolons]
 
-fn Grid.of(text: Str, separator: csv.Separator) -> Grid {
+fn Grid.of(text: Str, separator: Separator) -> Grid {
   claim result.separator == separator
 
   // It has a fault only if the text breaks the rules of CSV, and otherwise has every row and cell.
-  spec body = csv.without_bom(mended(text, separator), true)
-  claim (result.fault is none) == csv.is_table(body, separator, Size.largest())
+  spec body = csv.without_bom(mended(text, separator.sign), true)
+  claim (result.fault is none) == csv.is_table(body, separator.sign, Size.largest())
   claim if result.fault is none {
-    csv.has_same_cells(result.rows, csv.table_of(body, separator))
+    csv.has_same_cells(result.rows, csv.table_of(body, separator.sign))
   }
 
-  strict = mended(text, separator)
-  var reader = csv.reader(strict, separator), rows = List<List<Text>>()
+  strict = mended(text, separator.sign)
+  var reader = csv.reader(strict, separator.sign), rows = List<List<Text>>()
   {
     while reader.next() { rows.push(reader.row) }
   } catch fault {
@@ -181,12 +239,14 @@ fn mended(text: Str, separator: csv.Separator) -> Text {
 }
 
 fn Grid.as_column(self) -> Grid {
-  claim result.fault == @fault and result.rows.size == @rows.size
+  claim result.separator == :single_column
+    and result.fault == @fault
+    and result.rows.size == @rows.size
   claim every at, row in @rows {
     result.rows[at].size == 1 and result.rows[at][0] == row.join("\t")
   }
 
-  Grid { ..self, rows: @rows.map(row => [row.join("\t")]) }
+  Grid { ..self, separator: :single_column, rows: @rows.map(row => [row.join("\t")]) }
 }
 
 // Whether the separator stands between cells, and isn't just the punctuation of a single `column`.
@@ -217,7 +277,7 @@ fn Grid.divided_rows(self) -> Int { @rows.count(row => @divides(row)) }
 
 fn Grid.divides(self, row: [Text]) -> Bool {
   for at in 1..row.size {
-    if @separator == '\t' or not may_be_punctuation(row[at - 1], row[at]) { return true }
+    if @separator == :tabs or not may_be_punctuation(row[at - 1], row[at]) { return true }
   }
 
   false

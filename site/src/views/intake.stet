@@ -21,7 +21,7 @@ pub view Intake(on.begin, on.done) {
 
   live text = @draft.pile.text
   live guess = pile.guess_divider(@text)
-  live reading = pile.read(@text, @draft.pile.divider else @guess)
+  live reading = pile.read(@text, @draft.pile.divider else @guess, layout: @draft.pile.layout)
   live replies = @reading.replies
   live source = Source { name: @draft.file_name, omissions: @reading.omissions }
   live has_pile = not workspace.replies.is_empty()
