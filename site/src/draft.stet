@@ -72,7 +72,7 @@ pub fn Draft.set_text(edit self, text: Str) {
   } else if text.is_blank() or is_mostly_replaced((old @pile).text, text) {
     self == Draft { pile: Pile { text } }
   } else {
-    @pile.divider == (old @pile).divider
+    @pile.divider == (old @pile).divider and @pile.layout.separator == (old @pile).layout.separator
   }
 
   if @pile.text.is_blank() {
@@ -80,7 +80,7 @@ pub fn Draft.set_text(edit self, text: Str) {
   } else if text.is_blank() or is_mostly_replaced(@pile.text, text) {
     self = Draft { pile: Pile { text } }
   } else {
-    @pile.text = text
+    @pile = Pile { ..@pile, text, layout: @pile.layout.after_edit(@pile.text, text) }
   }
 }
 

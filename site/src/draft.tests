@@ -1,4 +1,6 @@
-import ./helpers { desk }
+import ./helpers { desk, desk_replies }
+import ./pile { Choice }
+import ./sheet
 
 table File | file_name: Str | text: Str {
   desk     | "desk.csv"     | desk
@@ -13,7 +15,27 @@ table File | file_name: Str | text: Str {
 fn File.opened(self) -> OpenedFile { OpenedFile { name: @file_name, text: @text } }
 
 // What the lead can do before she sorts. She only chooses a divider for text that's there.
-type Step = open(List<File>) | divide(Divider) | add_line | paste_over(File) | empty | sort
+type Step =
+  | open(List<File>)
+  | divide(Divider)
+  | choose(DrawnChoice)
+  | add_line
+  | paste_over(File)
+  | empty
+  | sort
+
+// A number picks among the columns, and wraps round.
+type DrawnChoice = separator(sheet.Separator?) | column(u8)
+
+// It's none if the page would offer no such choice.
+fn DrawnChoice.offered_for(self, pile: Pile) -> Choice? {
+  headings = (try pile.reading().cut).headings
+  if pile.text.is_blank() { return none }
+  match self {
+    :separator(separator) => :separator(separator)
+    :column(pick) => if headings.is_empty() { none } else { :column(Int(pick) % headings.size) }
+  }
+}
 
 // A browser's field turns each line ending into an LF.
 fn in_field(text: Str) -> Text { text.replace("\r\n", "\n").replace("\r", "\n") }
@@ -24,6 +46,9 @@ fn drafted(steps: [Step]) -> Draft {
     match step {
       :open(files) => draft.add_files(files.map(file => file.opened()))
       :divide(divider) => if not draft.pile.text.is_blank() { draft.pile.divider = divider }
+      :choose(drawn) => if drawn.offered_for(draft.pile) is some(choice) {
+        draft.pile.choose(choice)
+      }
       :add_line => draft.set_text("{in_field(draft.pile.text)}\nOne more.")
       :paste_over(file) => draft.set_text(in_field(file.text))
       :empty => draft.set_text("")
@@ -52,13 +77,80 @@ test "a divider that's chosen for an empty box stays for the next text" (
   expect draft == Draft { pile: Pile { text: desk, divider } }
 }
 
-test "an edit that leaves half of the text keeps the divider" (steps: List<Step>, place: u8) {
+test "an edit that leaves half of the text keeps the divider and the separator" (
+  steps: List<Step>,
+  place: u8,
+) {
   var draft = drafted(steps)
-  (divider, text) = (draft.pile.divider, in_field(draft.pile.text))
+  (before, text) = (copy draft.pile, in_field(draft.pile.text))
   if text.is_blank() { return }
 
   length = text.size / each(2, 10)
   from = Int(place) % (text.size - length + 1)
   draft.set_text("{text[..from]}{each("", "#")}{text[from + length..]}")
-  expect draft.pile.divider == divider
+  expect draft.pile.divider == before.divider
+    and draft.pile.layout.separator == before.layout.separator
 }
+
+fn pasted(text: Str, column: Size) -> Draft {
+  var draft = Draft { pile: Pile { text } }
+  draft.pile.choose(:column(column))
+  draft
+}
+
+test "a column stays chosen while a row is typed, a key at a time" {
+  var draft = pasted(desk, 2)
+  for key in `105,Help,"Hi Ed, your Elm is back."`.chars {
+    draft.set_text("{draft.pile.text}{key}")
+  }
+
+  expect draft.pile.replies() == desk_replies + ["Hi Ed, your Elm is back."]
+}
+
+test "it outlasts a quotation mark that's typed anywhere, and taken out again" {
+  var draft = pasted(desk, 2)
+  at = each(0..desk.size)
+  draft.set_text("{desk[..at]}\"{desk[at..]}")
+  draft.set_text(desk)
+  expect draft.pile.replies() == desk_replies
+}
+
+test "changing the separator puts the column back to the guess" {
+  var draft = pasted(desk, 2)
+  draft.pile.choose(:separator(each(none, some(sheet.Separator.tabs))))
+  draft.pile.choose(:separator(:commas))
+  expect draft.pile.replies() == Pile { text: desk }.replies()
+}
+
+test "a column that has no heading goes with its last cell" {
+  var draft = pasted("Id,Reply\n1,Your Axe is back.\n2,Done.", 1)
+  draft.set_text("{draft.pile.text},Mara")
+  draft.pile.choose(:column(2))
+  expect draft.pile.replies() == ["Mara"]
+  draft.set_text(draft.pile.text.replace(",Mara", ""))
+  expect draft.pile.replies() == ["Your Axe is back.", "Done."]
+}
+
+test "when a column is removed row by row, the chosen one is kept unless it's that one" {
+  (chosen, removed) = (each(0..4), each(0..4))
+  var rows: List<List<Text>> = [["Id", "Message", "Reply", "Agent"]]
+  for id in 1..=3 {
+    rows.push(["{id}", "I lost {id} of my axes.", "Here are {id}.", "Mara {id}"])
+  }
+
+  wanted = rows[1..].map(row => row[chosen])
+
+  var draft = pasted(text_of(rows), chosen)
+  for at in 0..rows.size {
+    rows[at].remove(removed)
+    draft.set_text(text_of(rows))
+  }
+
+  if chosen == removed {
+    expect draft.pile.layout.column is none
+  } else {
+    expect draft.pile.replies() == wanted
+  }
+}
+
+fn text_of(rows: [List<Text>]) -> Text { rows.map(row => row.join(",")).join("\n") }

@@ -92,3 +92,10 @@ pub const desk = `
   104,"Where did my orb go? I only bought it from the shop yesterday.","Hi Di, your Orb is back."
 
   `
+
+pub const desk_replies: List<Text> = [
+  "Hi Ann, your Axe is back.",
+  "Hi Bo, your Cap is back.",
+  "Hi Cy, your Bow is back.",
+  "Hi Di, your Orb is back.",
+]

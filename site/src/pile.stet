@@ -25,6 +25,25 @@ pub fn Pile.reading(self) -> Reading {
 
 pub fn Pile.replies(self) -> List<Text> { @reading().replies }
 
+// A choice of none goes back to the guess.
+pub type Choice = separator(sheet.Separator?) | column(Size?)
+
+// The guesses that a choice rests on are settled with it, or the next edit could change them.
+pub fn Pile.choose(edit self, choice: Choice) {
+  claim @text == old @text and @divider == Divider.sheet
+  claim match choice {
+    :separator(separator) => @layout == Layout { separator, column: none }
+    :column(column) => @layout.column == column
+      and @layout.separator == sheet.read(@text, old @layout).cut?.separator
+  }
+
+  @divider = :sheet
+  @layout = match choice {
+    :separator(separator) => Layout { separator, column: none }
+    :column(column) => Layout { separator: sheet.read(@text, @layout).cut?.separator, column }
+  }
+}
+
 // Joins replies by a divider that none of them has inside it.
 pub fn of_replies(replies: [Text]) -> Pile {
   if replies.is_empty() { return Pile {} }

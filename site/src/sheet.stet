@@ -1,6 +1,7 @@
 // Reads the replies out of a spreadsheet's rows.
 import csv
 import unicode
+import ./headings { follow }
 
 // A copied column's commas aren't quoted, so it's cut at tabs, and any that it has are put back.
 pub table Separator | label: Str        | sign: csv.Separator {
@@ -164,6 +165,21 @@ fn wordiest_column(rows: [List<Text>]) -> Size {
 }
 
 fn width_of(rows: [List<Text>]) -> Size { rows.map(row => row.size).max() else 0 }
+
+// The choices that are left once a sheet's text has been edited.
+pub fn Layout.after_edit(self, before: Str, after: Str) -> Layout {
+  claim result.separator == @separator and if @column is none { result.column is none }
+
+  var column = @column else return self
+  (was, now) = (grid_of(before, @separator), grid_of(after, @separator))
+  if trimmed(was.rows.first_items(1)) is [old_top] and trimmed(now.rows.first_items(1)) is [top] {
+    column = follow(column, old_top, top) else return Layout { ..self, column: none }
+  }
+
+  // While a quoted cell is half typed, the rows can't show that a column has gone.
+  is_gone = now.fault is none and column >= width_of(now.rows)
+  Layout { ..self, column: if is_gone { none } else { some(column) } }
+}
 
 // Prose has commas and quotations too. So it takes a heading to make a sheet, or else so many
 // quoted cells of several lines that they can't be quotations.
