@@ -1,5 +1,23 @@
 fn cells(row: Str) -> List<Text> { row.split(',').list().map(cell => Text(cell)) }
 
+test "only a heading that's empty or repeated gets its column's number" {
+  expect labels(cells("Text,,Text,Our\nreply"))
+    == ["Text (column 1)", "No heading (column 2)", "Text (column 3)", "Our reply"]
+}
+
+table Heading | text: Str {
+  empty       | ""
+  plain       | "No heading"
+  spaced      | "No \n heading"
+  numbered    | "No heading (column 1)"
+}
+
+test "no two labels look alike" (drawn: List<Heading>) {
+  shown =
+    labels(drawn.map(heading => Text(heading.text))).map(label => label.words().list().join(" "))
+  expect Set.of(shown).size == drawn.size
+}
+
 fn followed(column: Size, before: Str, after: Str) -> Size? {
   follow(column, cells(before), cells(after))
 }

@@ -56,6 +56,10 @@ pub fn open_files(tab: BrowserTab, files: [(Text, Text)]) {
   tab.drop_files(css(".drop-zone"), files.map(file => file.0[..]))
 }
 
+pub fn tally(tab: BrowserTab) -> Text { tab.texts(css(".tally")).join("|") }
+
+pub fn notices(tab: BrowserTab) -> List<Text> { tab.texts(css(".notices li")) }
+
 // Each entry of the list at the side, with its number of replies.
 pub fn contents(tab: BrowserTab) -> List<Text> {
   (titles, counts) = (tab.texts(css("nav .title")), tab.texts(css("nav .count")))

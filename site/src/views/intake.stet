@@ -8,6 +8,7 @@ import ../pile { Divider, Pile }
 import ../sample
 import ../workspace
 import ./notices { Notices }
+import ./sheet_choices { SheetChoices }
 
 // Every reply is compared with every other, so time and memory grow with the square of this.
 const most_replies = 3000
@@ -27,7 +28,7 @@ pub view Intake(on.begin, on.done) {
   live has_pile = not workspace.replies.is_empty()
 
   task guard_draft {
-    run while @text != @original.text
+    run while @text != @original.text or @draft.pile.layout != @original.layout
 
     on.begin()
     await router.ask_before_leaving("Leave without sorting these replies?")
@@ -91,6 +92,13 @@ pub view Intake(on.begin, on.done) {
           for choice in Divider.all { <option value={choice.name}>{choice.label}</option> }
         </select>
       </label>
+      if not @text.is_blank() {
+        <SheetChoices
+          layout={@draft.pile.layout}
+          reading={@reading}
+          on.choose={@draft.pile.choose(value)}
+        />
+      }
       <Tally replies={@replies}/>
       <Notices sources={@draft.joined + [@source]}/>
       <div class="row">

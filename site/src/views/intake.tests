@@ -1,7 +1,9 @@
 import json
 import test_tabs { BrowserTab, css, open_tab, role }
 import ../drawn_sheets { DrawnSheet }
-import ../helpers { desk, four_replies, headline, open_files, settle, ticket_rows, tickets }
+import ../helpers {
+  desk, four_replies, headline, notices, open_files, settle, tally, ticket_rows, tickets,
+}
 import ../pile { Pile }
 
 with test_tabs
@@ -12,10 +14,6 @@ const divider = "What divides one reply from the next"
 fn replies_in(tab: BrowserTab) -> List<Text> {
   Pile { text: tab.value("Replies"), divider: pile.Divider.from_name(tab.value(divider)) }.replies()
 }
-
-fn tally(tab: BrowserTab) -> Text { tab.texts(css(".tally")).join("|") }
-
-fn notices(tab: BrowserTab) -> List<Text> { tab.texts(css(".notices li")) }
 
 const reply_left_out = "The heading “Reply” was left out."
 

@@ -1,0 +1,139 @@
+import json
+import test_tabs { BrowserTab, css, open_tab }
+import ../helpers { desk, desk_replies, headline, notices, open_files, settle, tally }
+import ../pile { Pile }
+
+with test_tabs
+
+const plain = "Id,Reply\n1,Your Elm is back.\n2,Your Fig is back."
+
+fn opened(files: [(Text, Text)]) -> BrowserTab {
+  tab = open_tab("/")
+  open_files(tab, files)
+  tab
+}
+
+fn options(tab: BrowserTab, label: Str) -> List<Text> {
+  tab.texts(css("select[aria-label='{label}'] option"))
+}
+
+// Sorts the pile, and gives the replies that were saved.
+fn sorted_replies(tab: BrowserTab) -> List<Text> {
+  tab.click("Find the templates")
+  settle()
+  json.decode<Pile>(tab.stored(:local, "pile") else "\{}").replies()
+}
+
+test "a sheet starts at the guess, whether it's opened or pasted" {
+  tab = open_tab("/")
+  if each(false, true) { open_files(tab, [("desk.csv", desk)]) } else { tab.paste("Replies", desk) }
+  expect options(tab, "Separator")
+    == ["Best guess: Commas", "Commas", "Semicolons", "Tabs", "A single column"]
+  expect options(tab, "Column")
+    == ["Best guess: Player message", "Ticket", "Player message", "Reply"]
+  expect tab.value("Separator") == "" and tab.value("Column") == ""
+  expect tally(tab)
+    == "4 replies. The first is My axe vanished after the patch … need it for tonight's raid."
+}
+
+test "other text has no separator or column, and nor has an empty box" {
+  tab = opened([("desk.csv", desk)])
+  expect tab.count(css(".sheet-choices")) == 1
+  tab.type("What divides one reply from the next", "One reply on each line")
+  expect tab.count(css(".sheet-choices")) == 0
+  tab.type("Replies", "")
+  tab.type("What divides one reply from the next", "Spreadsheet rows (CSV)")
+  expect tab.count(css(".sheet-choices")) == 0
+}
+
+test "the chosen column is sorted, and is still chosen after a reload" {
+  tab = opened([("desk.csv", desk)])
+  tab.type("Column", "Reply")
+  expect tally(tab) == "4 replies. The first is {desk_replies[0]}"
+  expect notices(tab) == ["desk.csv: The heading “Reply” was left out."]
+  expect sorted_replies(tab) == desk_replies
+  for _ in 0..2 {
+    expect headline(tab) == "4 replies: 1 template and 0 leftovers"
+    expect notices(tab) == ["The heading “Reply” was left out."]
+    tab.click("Copy template")
+    expect tab.copied() == "Hi \{\{player_name}}, your \{\{item}} is back.\n"
+    tab.reload()
+    settle()
+  }
+
+  tab.click("Edit the pile")
+  expect tab.value("Column") == "2" and options(tab, "Column")[3] == "Reply"
+}
+
+test "it outlasts an added row, and its replies outlast an added file" {
+  tab = opened([("desk.csv", desk)])
+  tab.type("Column", "Reply")
+  tab.paste("Replies", `105,Help,"Hi Ed, your Elm is back."`)
+  expect tally(tab) == "5 replies. The first is {desk_replies[0]}"
+  open_files(tab, [("plain.csv", plain)])
+  expect sorted_replies(tab)
+    == desk_replies + ["Hi Ed, your Elm is back.", "Your Elm is back.", "Your Fig is back."]
+}
+
+test "columns with the same heading can be told apart, and an empty one can't be sorted" {
+  twice =
+    "Text,Text,Note\nMy axe is gone again.,Axe restored.,\nMy cap is gone again.,Cap restored.,"
+  tab = opened([("twice.csv", twice)])
+  expect options(tab, "Column")[1..] == ["Text (column 1)", "Text (column 2)", "Note"]
+  tab.type("Column", "Note")
+  expect tab.is_visible("This column has no replies.") and tab.is_disabled("Find the templates")
+  tab.type("Column", "Text (column 2)")
+  expect not tab.is_visible("This column has no replies.")
+  expect sorted_replies(tab) == ["Axe restored.", "Cap restored."]
+}
+
+test "a single column can be chosen, and then has no heading" {
+  lines: List<Text> = [
+    "Hi Ann,your Axe is back",
+    "Hi Bo,your Cap is back",
+    "Hi Cy,your Bow is back",
+  ]
+  tab = opened([("column.csv", lines.join("\n"))])
+  expect notices(tab).size == 1
+  tab.type("Separator", "A single column")
+  expect notices(tab).is_empty() and not tab.screen().contains("heading")
+  expect sorted_replies(tab) == lines
+}
+
+test "commas can be chosen where spaces follow them" {
+  tab = opened([("spaced.csv", "Id, Reply\n1, Your Axe is back.\n2, Your Cap is back.")])
+  expect options(tab, "Separator")[0] == "Best guess: A single column"
+  tab.type("Separator", "Commas")
+  expect sorted_replies(tab) == ["Your Axe is back.", "Your Cap is back."]
+}
+
+test "the warnings follow the choices, and a new separator puts the column back" {
+  tab = opened([("a.csv", "Id,Reply;Agent\n1,Hi Ed, it's back.;Mara\n2,Done.;Jon")])
+  tab.type("Separator", "Commas")
+  tab.type("Column", "Id")
+  expect notices(tab) == [
+    "a.csv: The heading “Id” was left out.",
+    "a.csv: A reply may be cut short or missing in 1 row with more cells than the heading.",
+  ]
+
+  tab.type("Separator", "Semicolons")
+  expect tab.value("Column") == ""
+    and notices(tab) == ["a.csv: The heading “Id,Reply” was left out."]
+}
+
+test "a new sheet that's pasted over the old one starts at the guess" {
+  tab = opened([("desk.csv", desk)])
+  tab.type("Column", "Ticket")
+  tab.type("Replies", plain.replace(",", ";"))
+  expect tab.value("Separator") == "" and tab.value("Column") == ""
+  expect tally(tab) == "2 replies. The first is Your Elm is back."
+}
+
+test "the browser asks before a choice that hasn't been sorted is lost" {
+  tab = opened([("desk.csv", desk)])
+  _ = sorted_replies(tab)
+  tab.click("Edit the pile")
+  tab.type("Column", "Reply")
+  tab.reload()
+  expect tab.browser_messages() == ["Leave site?"]
+}
