@@ -1,5 +1,5 @@
 // A pile while it's being put together from pasted text and files.
-import ./pile { Divider, Pile, guess_divider }
+import ./pile { Choice, Divider, Pile, guess_divider }
 import ./sheet { Layout, Omissions }
 
 pub data OpenedFile { name: Text, text: Text }
@@ -32,38 +32,92 @@ fn OpenedFile.among_others(self) -> Pile {
 // `name` is a file's, and is empty for pasted text.
 pub data Source { name: Text, omissions: Omissions }
 
+// One of the files that have been joined, or the text that they were added to.
+pub data Part { name: Text, pile: Pile }
+
+fn Part.source(self) -> Source { Source { name: @name, omissions: @pile.reading().omissions } }
+
+fn join(parts: [Part]) -> Pile { pile.of_replies(parts.flat_map(part => part.pile.replies())) }
+
 // `file_name` is set while the pile is one file's own text. Once there are more, it only has their
-// replies, so `joined` remembers what was left out of each.
-pub data Draft { pile: Pile, file_name: Text = "", joined: List<Source> = [] }
+// replies, and `joined` has the files. After an edit, `sealed` just has what was left out of each.
+pub type Draft {
+  pub readonly pile: Pile,
+  pub readonly file_name: Text = "",
+  pub readonly joined: List<Part> = [],
+  sealed: List<Source> = [],
+}
+  // A choice writes the text again from `joined`, so nothing else may be in it.
+  claim @joined.is_empty() or @pile.text == join(@joined).text
+
+pub fn Draft.new(take pile: Pile) -> Draft { Draft { pile } }
+
+pub fn Draft.set_divider(edit self, divider: Divider?) { @pile.divider = divider }
+
+// This is for the sheet whose own text is in the box.
+pub fn Draft.choose(edit self, choice: Choice) { @pile.choose(choice) }
+
+// What was left out of each file on its way into the pile.
+pub fn Draft.sources(self) -> List<Source> { @sealed + @joined.map(part => part.source()) }
 
 pub fn Draft.add_files(edit self, files: [OpenedFile]) {
-  // When files are joined, all that was left out of each is kept, to be told.
-  spec earlier = (old @joined).size
-  claim (old @joined).is_prefix_of(@joined)
-  claim if files.size > 1 or (files.size == 1 and not (old @pile).text.is_blank()) {
-    @joined.size == earlier + 1 + files.size
-      and @joined[earlier]
-        == Source { name: old @file_name, omissions: (old @pile).reading().omissions }
-      and every at, file in files {
-        @joined[earlier + 1 + at]
-          == Source { name: file.name, omissions: file.among_others().reading().omissions }
-      }
+  // All that was left out is kept, to be told. So are the replies in the box, and the new files
+  // follow.
+  spec was = old self
+  claim was.sources().is_prefix_of(@sources())
+  claim if files.size > 1 or (files.size == 1 and not was.is_empty()) {
+    @pile == join(@joined)
+      and @joined
+        == was.parts() + files.map(file => Part { name: file.name, pile: file.among_others() })
   }
 
   if files.is_empty() { return }
-  if @pile.text.is_blank() and files is [only] {
+  if @is_empty() and files is [only] {
     (@pile, @file_name) = (only.alone(), only.name)
     return
   }
 
-  readings =
-    [(@file_name, @pile.reading())] + files.map(file => (file.name, file.among_others().reading()))
-  @joined.append(readings.map(((name, reading)) => Source { name, omissions: reading.omissions }))
-  (@pile, @file_name) = (pile.of_replies(readings.flat_map(it => it.1.replies)), "")
+  joined = @parts() + files.map(file => Part { name: file.name, pile: file.among_others() })
+  sealed = if @is_as_joined() { @sealed } else { @sources() }
+  self = Draft { pile: join(joined), file_name: "", sealed, joined }
+}
+
+fn Draft.is_empty(self) -> Bool { @pile.text.is_blank() and @joined.is_empty() }
+
+// Another divider can cut the joined text into replies that its files don't have.
+fn Draft.is_as_joined(self) -> Bool {
+  not @joined.is_empty() and @pile.replies() == join(@joined).replies()
+}
+
+// Where the replies in the box come from.
+fn Draft.parts(self) -> List<Part> {
+  if @is_as_joined() { @joined } else { [Part { name: @file_name, pile: @pile }] }
+}
+
+pub fn Draft.choose_for(edit self, at: Size, choice: Choice) {
+  require at < @joined.size
+  spec was = old self
+  claim @sealed == was.sealed and @joined.size == was.joined.size
+  claim every other, part in was.joined {
+    if other == at { @joined[at].pile.text == part.pile.text } else { @joined[other] == part }
+  }
+
+  claim if was.pile == join(was.joined) { @pile == join(@joined) }
+
+  var joined = @joined
+  joined[at].pile.choose(choice)
+  var rejoined = join(joined)
+
+  // A divider that the lead has chosen for the joined text stays for as long as there's any.
+  if @pile.divider != join(@joined).divider and not rejoined.text.is_empty() {
+    rejoined.divider = @pile.divider
+  }
+
+  self = Draft { ..self, pile: rejoined, joined }
 }
 
 pub fn Draft.set_text(edit self, text: Str) {
-  claim @pile.text == text
+  claim @pile.text == text and @joined.is_empty()
 
   // New text keeps nothing of the old, but a divider that was chosen for an empty box is meant for
   // it.
@@ -72,7 +126,9 @@ pub fn Draft.set_text(edit self, text: Str) {
   } else if text.is_blank() or is_mostly_replaced((old @pile).text, text) {
     self == Draft { pile: Pile { text } }
   } else {
-    @pile.divider == (old @pile).divider and @pile.layout.separator == (old @pile).layout.separator
+    @pile.divider == (old @pile).divider
+      and @pile.layout.separator == (old @pile).layout.separator
+      and @sources() == (old self).sources()
   }
 
   if @pile.text.is_blank() {
@@ -80,7 +136,8 @@ pub fn Draft.set_text(edit self, text: Str) {
   } else if text.is_blank() or is_mostly_replaced(@pile.text, text) {
     self = Draft { pile: Pile { text } }
   } else {
-    @pile = Pile { ..@pile, text, layout: @pile.layout.after_edit(@pile.text, text) }
+    edited = Pile { ..@pile, text, layout: @pile.layout.after_edit(@pile.text, text) }
+    self = Draft { ..self, pile: edited, sealed: @sources(), joined: [] }
   }
 }
 

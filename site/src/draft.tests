@@ -1,3 +1,4 @@
+import ./drawn_sheets { DrawnSheet }
 import ./helpers { desk, desk_replies }
 import ./pile { Choice }
 import ./sheet
@@ -18,13 +19,13 @@ fn File.opened(self) -> OpenedFile { OpenedFile { name: @file_name, text: @text 
 type Step =
   | open(List<File>)
   | divide(Divider)
-  | choose(DrawnChoice)
+  | choose(part: u8, DrawnChoice)
   | add_line
   | paste_over(File)
   | empty
   | sort
 
-// A number picks among the columns, and wraps round.
+// A number picks among the joined files or the columns, and wraps round.
 type DrawnChoice = separator(sheet.Separator?) | column(u8)
 
 // It's none if the page would offer no such choice.
@@ -40,22 +41,26 @@ fn DrawnChoice.offered_for(self, pile: Pile) -> Choice? {
 // A browser's field turns each line ending into an LF.
 fn in_field(text: Str) -> Text { text.replace("\r\n", "\n").replace("\r", "\n") }
 
+fn Draft.take_step(edit self, step: Step) {
+  match step {
+    :open(files) => @add_files(files.map(file => file.opened()))
+    :divide(divider) => if not @pile.text.is_blank() { @set_divider(divider) }
+    :choose(pick, drawn) => if @joined.is_empty() {
+      if drawn.offered_for(@pile) is some(choice) { @choose(choice) }
+    } else {
+      at = Int(pick) % @joined.size
+      if drawn.offered_for(@joined[at].pile) is some(choice) { @choose_for(at, choice) }
+    }
+    :add_line => @set_text("{in_field(@pile.text)}\nOne more.")
+    :paste_over(file) => @set_text(in_field(file.text))
+    :empty => @set_text("")
+    :sort => self = Draft { pile: @pile }
+  }
+}
+
 fn drafted(steps: [Step]) -> Draft {
   var draft = Draft { pile: Pile {} }
-  for step in steps {
-    match step {
-      :open(files) => draft.add_files(files.map(file => file.opened()))
-      :divide(divider) => if not draft.pile.text.is_blank() { draft.pile.divider = divider }
-      :choose(drawn) => if drawn.offered_for(draft.pile) is some(choice) {
-        draft.pile.choose(choice)
-      }
-      :add_line => draft.set_text("{in_field(draft.pile.text)}\nOne more.")
-      :paste_over(file) => draft.set_text(in_field(file.text))
-      :empty => draft.set_text("")
-      :sort => draft = Draft { pile: draft.pile }
-    }
-  }
-
+  for step in steps { draft.take_step(step) }
   draft
 }
 
@@ -72,7 +77,7 @@ test "a divider that's chosen for an empty box stays for the next text" (
   divider: Divider,
 ) {
   var draft = drafted(steps + [:empty])
-  draft.pile.divider = divider
+  draft.set_divider(divider)
   draft.set_text(desk)
   expect draft == Draft { pile: Pile { text: desk, divider } }
 }
@@ -94,7 +99,7 @@ test "an edit that leaves half of the text keeps the divider and the separator" 
 
 fn pasted(text: Str, column: Size) -> Draft {
   var draft = Draft { pile: Pile { text } }
-  draft.pile.choose(:column(column))
+  draft.choose(:column(column))
   draft
 }
 
@@ -117,15 +122,15 @@ test "it outlasts a quotation mark that's typed anywhere, and taken out again" {
 
 test "changing the separator puts the column back to the guess" {
   var draft = pasted(desk, 2)
-  draft.pile.choose(:separator(each(none, some(sheet.Separator.tabs))))
-  draft.pile.choose(:separator(:commas))
+  draft.choose(:separator(each(none, some(sheet.Separator.tabs))))
+  draft.choose(:separator(:commas))
   expect draft.pile.replies() == Pile { text: desk }.replies()
 }
 
 test "a column that has no heading goes with its last cell" {
   var draft = pasted("Id,Reply\n1,Your Axe is back.\n2,Done.", 1)
   draft.set_text("{draft.pile.text},Mara")
-  draft.pile.choose(:column(2))
+  draft.choose(:column(2))
   expect draft.pile.replies() == ["Mara"]
   draft.set_text(draft.pile.text.replace(",Mara", ""))
   expect draft.pile.replies() == ["Your Axe is back.", "Done."]
@@ -154,3 +159,58 @@ test "when a column is removed row by row, the chosen one is kept unless it's th
 }
 
 fn text_of(rows: [List<Text>]) -> Text { rows.map(row => row.join(",")).join("\n") }
+
+test "opening files adds their replies to those in the box, whatever was chosen" (
+  steps: List<Step>,
+) {
+  var draft = drafted(steps)
+  before = draft.pile.replies().map(reply => in_field(reply))
+  draft.take_step(:open([:windows]))
+  expect draft.pile.replies() == before + ["Your Elm is back.", "Your Fig is back."]
+}
+
+test "no choice loses what was typed, before or after files were added" (
+  steps: List<Step>,
+  files: List<File>,
+  choices: List<(u8, DrawnChoice)>,
+) {
+  var draft = drafted(steps + [:add_line, :open(files)])
+  typed = draft.joined.first()?.pile.text else draft.pile.text
+  expect typed.ends_with("One more.")
+  for (pick, drawn) in choices {
+    draft.take_step(:choose(pick, drawn))
+    expect typed == (draft.joined.first()?.pile.text else draft.pile.text)
+  }
+}
+
+type DrawnSheets = List<DrawnSheet> where it.size <= 3
+
+// What's expected is worked out from the cells that were drawn.
+test "each joined sheet gives the column that was last chosen for it" (
+  first: DrawnSheet,
+  more: DrawnSheets,
+  picks: List<(u8, u8)>,
+) {
+  sheets = [first, first] + more
+  var draft = Draft { pile: Pile {} }
+  for drawn in sheets {
+    draft.add_files([OpenedFile { name: "a.csv", text: drawn.text() }])
+  }
+
+  var replies = sheets.map(drawn => drawn.replies()), told = sheets.map(drawn => drawn.heading())
+  for (file, pick) in picks {
+    at = Int(file) % sheets.size
+    column = Int(pick) % sheets[at].names().size
+    draft.choose_for(at, :column(column))
+    (replies[at], told[at]) =
+      (sheets[at].filled_cells(column), Text(sheets[at].names()[column].text.trim()))
+    expect draft.pile.replies() == replies.flat_map(it => it)
+    expect draft.sources().filter_map(source => source.omissions.heading) == told
+  }
+}
+
+test "a choice leaves the divider that the lead gave the joined text" {
+  var draft = drafted([:open([:letter]), :open([:desk]), :divide(:line_break)])
+  draft.choose_for(1, :column(2))
+  expect draft.pile.divider == Divider.line_break and draft.pile.text.ends_with(desk_replies[3])
+}

@@ -17,7 +17,7 @@ const most_replies = 3000
 // `on.done`.
 pub view Intake(on.begin, on.done) {
   var original = workspace.pile
-  var draft = Draft { pile: workspace.pile }
+  var draft = Draft(workspace.pile)
   var unreadable = List<Text>()
 
   live text = @draft.pile.text
@@ -85,22 +85,30 @@ pub view Intake(on.begin, on.done) {
       }
       <label>
         "What divides one reply from the next"
-        <select value={edit @draft.pile.divider}>
+        <select value={@draft.pile.divider} on.change={@draft.set_divider(value)}>
           <option value="">
             if @text.is_blank() { "Work it out" } else { "Best guess: {@guess.label}" }
           </option>
           for choice in Divider.all { <option value={choice.name}>{choice.label}</option> }
         </select>
       </label>
-      if not @text.is_blank() {
+      for at, part in @draft.joined key at {
+        <SheetChoices
+          name={if part.name.is_empty() { "Pasted text" } else { part.name }}
+          layout={part.pile.layout}
+          reading={part.pile.reading()}
+          on.choose={@draft.choose_for(at, value)}
+        />
+      }
+      if @draft.joined.is_empty() and not @text.is_blank() {
         <SheetChoices
           layout={@draft.pile.layout}
           reading={@reading}
-          on.choose={@draft.pile.choose(value)}
+          on.choose={@draft.choose(value)}
         />
       }
       <Tally replies={@replies}/>
-      <Notices sources={@draft.joined + [@source]}/>
+      <Notices sources={@draft.sources() + [@source]}/>
       <div class="row">
         <button class="primary" disabled={not 2 <= @replies.size <= most_replies}>
           "Find the templates"

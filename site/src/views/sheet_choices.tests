@@ -137,3 +137,58 @@ test "the browser asks before a choice that hasn't been sorted is lost" {
   tab.reload()
   expect tab.browser_messages() == ["Leave site?"]
 }
+
+const plain_replies: List<Text> = ["Your Elm is back.", "Your Fig is back."]
+
+fn expect_joined(tab: BrowserTab, replies: [Text]) {
+  expect tab.value("Replies") == replies.join("\n\n---\n\n")
+  expect tally(tab) == "{replies.size} replies. The first is {replies[0]}"
+}
+
+test "files that are joined each have their own choices, until they're sorted" {
+  tab = opened([("desk.csv", desk), ("plain.csv", plain)])
+  tab.type("Column for desk.csv", "Reply")
+  expect_joined(tab, desk_replies + plain_replies)
+  tab.type("Column for plain.csv", "Id")
+  expect_joined(tab, desk_replies + ["1", "2"])
+  expect notices(tab)
+    == ["desk.csv: The heading “Reply” was left out.", "plain.csv: The heading “Id” was left out."]
+
+  expect sorted_replies(tab) == desk_replies + ["1", "2"]
+  tab.click("Edit the pile")
+  expect tab.count(css(".sheet-choices")) == 0
+}
+
+test "a sheet that was edited in the box keeps its edit and its choices when it's joined" {
+  tab = open_tab("/")
+  tab.paste("Replies", desk)
+  tab.type("Column", "Ticket")
+  tab.paste("Replies", "105,Help,Done.")
+  open_files(tab, [("plain.csv", plain), ("letter.txt", "Bye.")])
+  expect tab.texts(css(".sheet-choices strong")) == ["Pasted text", "plain.csv"]
+  expect tab.value("Column for Pasted text") == "0"
+  tab.type("Column for Pasted text", "Reply")
+  expect_joined(tab, desk_replies + ["Done."] + plain_replies + ["Bye."])
+}
+
+test "an edit of the joined text ends its files' choices, and no later choice undoes it" {
+  tab = opened([("desk.csv", desk), ("plain.csv", plain)])
+  tab.type("Column for desk.csv", "Reply")
+  tab.paste("Replies", " Bye.")
+  expect tab.count(css(".sheet-choices")) == 0 and notices(tab).size == 2
+
+  open_files(tab, [("more.csv", plain)])
+  expect tab.texts(css(".sheet-choices strong")) == ["more.csv"]
+  tab.type("Column for more.csv", "Id")
+  expect_joined(tab, desk_replies + ["Your Elm is back.", "Your Fig is back. Bye.", "1", "2"])
+  expect notices(tab).size == 3
+}
+
+test "choices that leave the box empty can be changed, also after another file is opened" {
+  tab = opened([("a.csv", "Reply,Note\nDone.,"), ("b.csv", "Reply,Note\nSorry.,")])
+  for name in ["a.csv", "b.csv"] { tab.type("Column for {name}", "Note") }
+  expect tab.value("Replies") == ""
+  open_files(tab, [("plain.csv", plain)])
+  tab.type("Column for b.csv", "Reply")
+  expect_joined(tab, ["Sorry."] + plain_replies)
+}
