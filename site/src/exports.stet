@@ -64,6 +64,19 @@ pub fn values_csv(named: Named) -> Text {
   "\u{feff}{writer.take_text()}"
 }
 
+// How many values the sheet has changed. It's read back, since only its writer knows the rules.
+pub fn apostrophe_count(named: Named) -> Int {
+  rows = csv.rows(values_csv(named), ',') catch _ { panic("a written sheet can be read") }
+  var count = 0
+  for row, written in rows[1..] {
+    for at, value in named.cells(row, "") {
+      if written[at + 1] != value { count += 1 }
+    }
+  }
+
+  count
+}
+
 // The result can be pasted back in as a pile of its own. If the replies have lines of dashes in
 // them, its divider may have to be chosen by hand.
 pub fn leftovers_text(sorting: Sorting) -> Text {

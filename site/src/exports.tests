@@ -66,6 +66,12 @@ fn expect_exports_rebuild(replies: [Text], templates: [Named], sorting: Sorting)
   })
 
   expect_rebuilt(replies, Everything { ..exported, templates: from_sheets })
+
+  // The lead is told of each value that had to have apostrophes taken off.
+  for named in templates {
+    cells = csv.rows(values_csv(named), ',').flat_map(row => row)
+    expect apostrophe_count(named) == cells.count(cell => csv.unescape_formula(cell) != cell)
+  }
 }
 
 fn expect_rebuilt(replies: [Text], exported: Everything) {
@@ -236,6 +242,14 @@ test "a value can't run as a formula, and commas are quoted" {
   (templates, _) = found_in(values.map(value => "We have now sent it to {value} for you."))
   expect csv.rows(values_csv(templates[0]), ',').map(row => row.join("|"))
     == ["Reply #|sent_to", "1|'=A1", "2|1,000", "3|Bo", "4|Cy"]
+}
+
+test "each value that got an apostrophe is counted once, and one that had its own isn't" {
+  values: List<Text> = ["=A1", "Cy,@Di;-Ed", "O'Hara", "Bo"]
+  named = found_in(values.map(value => "We have now sent it to {value} for you.")).0[0]
+  expect csv.rows(values_csv(named), ',')[1..].map(row => row[1..].join("|"))
+    == ["'=A1", "Cy,'@Di;'-Ed", "O'Hara", "Bo"]
+  expect apostrophe_count(named) == 2
 }
 
 test "a mail merge that's given the sheet leaves out the paragraphs that a reply lacks" {

@@ -23,20 +23,30 @@ fn download(name: Str, content_type: Str, text: Str) {
 }
 
 pub view TemplateButtons(named: Named) {
+  var apostrophes = 0
+
+  fn download_values() {
+    name = suggestions.as_tag("{named.title} values")
+    download("{name}.csv", "text/csv", exports.values_csv(named))
+    @apostrophes = exports.apostrophe_count(named)
+  }
+
   <div class="row">
-    <button
-      on.click={download(
-        "{suggestions.as_tag("{named.title} values")}.csv",
-        "text/csv",
-        exports.values_csv(named),
-      )}
-    >
+    <button on.click={download_values()}>
       <Icon name={icons.sheet}/>"Download values"
     </button>
     <button class="primary" on.click={copy_text(exports.mustache(named), "template")}>
       <Icon name={icons.clipboard_copy}/>"Copy template"
     </button>
   </div>
+
+  // It isn't a toast, which could go while the browser asks where to save the file.
+  if @apostrophes > 0 {
+    <p class="alert warning" role="alert">
+      "In that download, {@apostrophes.with_noun("value", "values")} got an apostrophe, which stops "
+      "a spreadsheet from running a formula. A mail merge would send it too. The JSON export is exact."
+    </p>
+  }
 }
 
 pub view ExportMenu(sorting: Sorting) {

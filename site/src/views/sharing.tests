@@ -1,4 +1,5 @@
-import test_tabs { BrowserTab }
+import csv
+import test_tabs { BrowserTab, role }
 import ../helpers { open_entry, open_with, rename, settle, small_pile }
 
 with test_tabs
@@ -33,6 +34,27 @@ test "a template's values are downloaded as a sheet" {
   expect downloaded(tab) == [
     ("your_ban_of_days_values.csv", "\u{feff}Reply #,days\r\n11,3\r\n12,14\r\n13,7\r\n14,3\r\n"),
   ]
+}
+
+fn letters(player: Str, item: Str) -> List<Text> {
+  values: List<(Text, Text)> = [(player, item), ("Bo", "Cap"), ("Cy", "Bow"), ("Di", "Orb")]
+  values.map(it => "Hi {it.0},\n\nYour {it.1} is back in your bag.")
+}
+
+test "a download says how many values got an apostrophe, and nothing if none did" {
+  tab = open_with(letters("@ann", "+5 Sword"))
+  expect not tab.screen().contains("apostrophe")
+  tab.click("Download values")
+  expect csv.rows(downloaded(tab)[0].1, ',')[1] == ["1", "'@ann", "'+5 Sword"]
+  expect tab.has_text(role(:alert), "In that download, 2 values got an apostrophe")
+  expect tab.has_text(role(:alert), "The JSON export is exact.")
+
+  tab.click("Edit the pile")
+  tab.type("Replies", letters("Ann", "Axe").join("\n---\n"))
+  tab.click("Find the templates")
+  settle()
+  tab.click("Download values")
+  expect downloaded(tab).size == 2 and not tab.screen().contains("apostrophe")
 }
 
 test "a blank that's been separated and named has its own tag and its own column" {

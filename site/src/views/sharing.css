@@ -1,0 +1,1 @@
+.alert { flex: 100%; margin: 0; }
