@@ -97,6 +97,14 @@ test "an edit that leaves half of the text keeps the divider and the separator" 
     and draft.pile.layout.separator == before.layout.separator
 }
 
+test "one that leaves less puts everything back to the guess" {
+  var draft = pasted(desk, 2)
+  (length, from) = (desk.size / 2 + 1, each(0, 40, desk.size - desk.size / 2 - 1))
+  text = "{desk[..from]}#{desk[from + length..]}"
+  draft.set_text(text)
+  expect draft == Draft { pile: Pile { text } }
+}
+
 fn pasted(text: Str, column: Size) -> Draft {
   var draft = Draft { pile: Pile { text } }
   draft.choose(:column(column))

@@ -56,6 +56,13 @@ pub fn open_files(tab: BrowserTab, files: [(Text, Text)]) {
   tab.drop_files(css(".drop-zone"), files.map(file => file.0[..]))
 }
 
+// This is one edit, where `type` would replace it all with the first key.
+pub fn paste_over(tab: BrowserTab, text: Str) {
+  tab.press_in("Replies", "ctrl+a")
+  tab.paste("Replies", text)
+  expect tab.value("Replies") == text
+}
+
 pub fn tally(tab: BrowserTab) -> Text { tab.texts(css(".tally")).join("|") }
 
 pub fn notices(tab: BrowserTab) -> List<Text> { tab.texts(css(".notices li")) }

@@ -2,7 +2,8 @@ import json
 import test_tabs { BrowserTab, css, open_tab, role }
 import ../drawn_sheets { DrawnSheet }
 import ../helpers {
-  desk, four_replies, headline, notices, open_files, settle, tally, ticket_rows, tickets,
+  desk, four_replies, headline, notices, open_files, paste_over, settle, tally, ticket_rows,
+  tickets,
 }
 import ../pile { Pile }
 
@@ -137,7 +138,7 @@ test "new text isn't cut as the last file was" {
   }
 
   if each(false, true) { tab.type("Replies", "") }
-  tab.type("Replies", three_letters)
+  paste_over(tab, three_letters)
   expect tally(tab) == "3 replies. The first is Hi Ann, Your Axe is back."
   expect notices(tab).is_empty()
 }

@@ -1,6 +1,6 @@
 import json
 import test_tabs { BrowserTab, css, open_tab }
-import ../helpers { desk, desk_replies, headline, notices, open_files, settle, tally }
+import ../helpers { desk, desk_replies, headline, notices, open_files, paste_over, settle, tally }
 import ../pile { Pile }
 
 with test_tabs
@@ -121,10 +121,22 @@ test "the warnings follow the choices, and a new separator puts the column back"
     and notices(tab) == ["a.csv: The heading “Id,Reply” was left out."]
 }
 
+test "the column that's shown follows an edit of the heading" {
+  tab = open_tab("/")
+  tab.paste("Replies", desk)
+  tab.type("Column", "Reply")
+  tab.paste("Replies", "Total")
+  expect tab.value("Column") == "2" and tally(tab) == "4 replies. The first is {desk_replies[0]}"
+  paste_over(tab, "{desk}Total".replace("Ticket,", "Ticket,A,"))
+  expect tab.value("Column") == "3"
+  paste_over(tab, "{desk}Total".replace("Ticket,", "Ticket,A,").replace(",Reply", ""))
+  expect tab.value("Column") == "" and tab.value("Separator") == "commas"
+}
+
 test "a new sheet that's pasted over the old one starts at the guess" {
   tab = opened([("desk.csv", desk)])
   tab.type("Column", "Ticket")
-  tab.type("Replies", plain.replace(",", ";"))
+  paste_over(tab, plain.replace(",", ";"))
   expect tab.value("Separator") == "" and tab.value("Column") == ""
   expect tally(tab) == "2 replies. The first is Your Elm is back."
 }
@@ -191,4 +203,13 @@ test "choices that leave the box empty can be changed, also after another file i
   open_files(tab, [("plain.csv", plain)])
   tab.type("Column for b.csv", "Reply")
   expect_joined(tab, ["Sorry."] + plain_replies)
+}
+
+test "the choices fit a phone, however long the names are" {
+  tab = opened([
+    ("{"long".repeat(30)}.csv", "Id,{"Reply ".repeat(40)}\n1,Done."),
+    ("desk.csv", desk),
+  ])
+  tab.resize(360, 740)
+  expect tab.count(css(".sheet-choices")) == 2 and not tab.overflows_horizontally(css("html"))
 }
