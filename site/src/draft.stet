@@ -35,8 +35,6 @@ pub data Source { name: Text, omissions: Omissions }
 // One of the files that have been joined, or the text that they were added to.
 pub data Part { name: Text, pile: Pile }
 
-fn Part.source(self) -> Source { Source { name: @name, omissions: @pile.reading().omissions } }
-
 fn join(parts: [Part]) -> Pile { pile.of_replies(parts.flat_map(part => part.pile.replies())) }
 
 // `file_name` is set while the pile is one file's own text. Once there are more, it only has their
@@ -58,21 +56,29 @@ pub fn Draft.set_divider(edit self, divider: Divider?) { @pile.divider = divider
 pub fn Draft.choose(edit self, choice: Choice) { @pile.choose(choice) }
 
 // What was left out of each file on its way into the pile.
-pub fn Draft.sources(self) -> List<Source> { @sealed + @joined.map(part => part.source()) }
+pub fn Draft.sources(self) -> List<Source> {
+  claim result.size == @sealed.size + @joined.size and @sealed.is_prefix_of(result)
+  claim every at, part in @joined {
+    result[@sealed.size + at]
+      == Source { name: part.name, omissions: part.pile.reading().omissions }
+  }
+
+  @sealed
+    + @joined.map(part => Source { name: part.name, omissions: part.pile.reading().omissions })
+}
 
 pub fn Draft.add_files(edit self, files: [OpenedFile]) {
-  // All that was left out is kept, to be told. So are the replies in the box, and the new files
-  // follow.
+  // When files are joined, all that was left out of each is kept, to be told.
   spec was = old self
   claim was.sources().is_prefix_of(@sources())
-  claim if files.size > 1 or (files.size == 1 and not was.is_empty()) {
+  claim if files.size > 1 or (files.size == 1 and not was.pile.text.is_blank()) {
     @pile == join(@joined)
       and @joined
         == was.parts() + files.map(file => Part { name: file.name, pile: file.among_others() })
   }
 
   if files.is_empty() { return }
-  if @is_empty() and files is [only] {
+  if @pile.text.is_blank() and @joined.is_empty() and files is [only] {
     (@pile, @file_name) = (only.alone(), only.name)
     return
   }
@@ -82,8 +88,6 @@ pub fn Draft.add_files(edit self, files: [OpenedFile]) {
   self = Draft { pile: join(joined), file_name: "", sealed, joined }
 }
 
-fn Draft.is_empty(self) -> Bool { @pile.text.is_blank() and @joined.is_empty() }
-
 // Another divider can cut the joined text into replies that its files don't have.
 fn Draft.is_as_joined(self) -> Bool {
   not @joined.is_empty() and @pile.replies() == join(@joined).replies()
@@ -91,6 +95,9 @@ fn Draft.is_as_joined(self) -> Bool {
 
 // Where the replies in the box come from.
 fn Draft.parts(self) -> List<Part> {
+  claim result == [Part { name: @file_name, pile: @pile }]
+    or (not @joined.is_empty() and result == @joined and join(result).replies() == @pile.replies())
+
   if @is_as_joined() { @joined } else { [Part { name: @file_name, pile: @pile }] }
 }
 
