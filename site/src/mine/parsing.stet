@@ -1,0 +1,182 @@
+// Reads a template's text. It's the part of Mustache that `exports.mustache` writes, with more
+// freedom about where the tags round a paragraph go.
+import unicode
+import ../naming/suggestions
+import ../pile
+import ../rules/spacing { is_spacing }
+import ./pattern { Bit, Block, Pattern }
+
+// The reason is for the lead to read.
+pub data Refusal { reason: Text }
+
+// What a tag starts and ends with.
+pub data Signs { open: Text = "\{\{", close: Text = "}}" }
+
+pub fn Signs.around(self, inside: Str) -> Text { "{@open}{inside}{@close}" }
+
+// Returns the signs that a text uses, and what follows any line that changes them.
+pub fn signs_of(text: Str) -> (Signs, Str) {
+  rest = unicode.trim(text).strip_prefix("\{\{=<") else return (Signs {}, text)
+  percents = unicode.split_prefix_where(rest, char => char == '%').0
+  if not percents.is_empty() and rest.strip_prefix("{percents} {percents}>=}}") is some(body) {
+    return (Signs { open: "<{percents}", close: "{percents}>" }, body)
+  }
+
+  (Signs {}, text)
+}
+
+pub fn parse(text: Str) -> Pattern {
+  (signs, body) = signs_of(text)
+  var reader = Reader { signs }
+  for token in tokens_of(pile.lines_of(body).join("\n"), signs) { reader.read(token) }
+
+  if reader.section is some(tag) {
+    fail Refusal { reason: "{signs.around("#{tag}")} has no {signs.around("/{tag}")} to end it." }
+  }
+
+  if reader.blocks.is_empty() { fail Refusal { reason: "A template needs some text." } }
+
+  pattern = Pattern { blocks: reader.blocks }
+  fields = Set.of(pattern.field_tags())
+  if pattern.section_tags().first_where(tag => fields.has(tag)) is some(tag) {
+    fail Refusal { reason: "{tag} can't be the name of both a field and an optional paragraph." }
+  }
+
+  pattern
+}
+
+type Token = text(Text) | field(tag: Text, brings_space: Bool) | opening(Text) | closing(Text)
+
+// How much of a tag that isn't closed is quoted.
+const quoted_size = 24
+
+fn tokens_of(text: Str, signs: Signs) -> List<Token> {
+  var tokens = List<Token>(), rest = text
+  loop {
+    (before, after) = rest.cut_text(signs.open)
+    if not before.is_empty() { tokens.push(:text(before)) }
+    (inside, following) = (after else return tokens).cut_text(signs.close)
+    if following is some(more) and not inside.contains(signs.open) {
+      tokens.push(tag_of(inside, signs))
+      join_spaced_field(edit tokens)
+      rest = more
+    } else {
+      start = inside.cut('\n').0.first_chars(quoted_size)
+      fail Refusal {
+        reason: "The tag that starts “{signs.open}{start}” has no {signs.close} to end it.",
+      }
+    }
+  }
+}
+
+fn tag_of(inside: Str, signs: Signs) -> Token {
+  tag = unicode.trim(inside)
+  if tag.strip_prefix("#") is some(name) { return :opening(checked_name(name, inside, signs)) }
+  if tag.strip_prefix("/") is some(name) { return :closing(checked_name(name, inside, signs)) }
+  :field(checked_name(tag, inside, signs), false)
+}
+
+fn checked_name(typed: Str, inside: Str, signs: Signs) -> Text {
+  name = unicode.trim(typed)
+  if not name.is_empty() and name.chars.all(char => char == '_' or unicode.is_word_char(char)) {
+    return name
+  }
+
+  tidied = suggestions.as_tag(name)
+  fail Refusal {
+    reason: "{signs.around(inside)} isn't a tag that can be used here. A name has only letters, "
+      + "digits and underscores, as in {if tidied.is_empty() { "player_name" } else { tidied[..] }}.",
+  }
+}
+
+// `{{#name}} {{name}}{{/name}}` is one field, which brings its own space.
+fn join_spaced_field(edit tokens: List<Token>) {
+  [:opening(opened), :text(" "), :field(tag, false), :closing(closed)] =
+    tokens.last_items(4) else return
+  if opened != tag or closed != tag { return }
+
+  field = Token.field(tag, true)
+  tokens.truncate(tokens.size - 4)
+  tokens.push(field)
+}
+
+// Gathers tokens into paragraphs. `gap` is the spacing since the last word or field, and `edge` is
+// the name of a section that began or ended in it.
+data Reader {
+  signs: Signs,
+  blocks: List<Block> = [],
+  gap: Text = "",
+  edge: Text? = none,
+  section: Text? = none,
+}
+
+fn Reader.read(edit self, token: Token) {
+  match token {
+    :text(text) => @read_text(text)
+    :field(tag, brings_space) => @add(:field(tag, brings_space))
+    :opening(tag) => {
+      if @section is some(outer) {
+        fail Refusal {
+          reason: "{@signs.around("#{outer}")} has to end before {@signs.around("#{tag}")} starts.",
+        }
+      }
+
+      (@section, @edge) = (some(tag), some(tag))
+    }
+    :closing(tag) => {
+      if @section != tag {
+        fail Refusal {
+          reason: "{@signs.around("/{tag}")} has no {@signs.around("#{tag}")} to start it.",
+        }
+      }
+
+      if @edge is not none {
+        fail Refusal { reason: "The optional paragraph {tag} has nothing in it." }
+      }
+
+      (@section, @edge) = (none, some(tag))
+    }
+  }
+}
+
+fn Reader.read_text(edit self, text: Str) {
+  var rest = text
+  while not rest.is_empty() {
+    (gap, after_gap) = unicode.split_prefix_where(rest, is_spacing)
+    (word, after_word) = unicode.split_prefix_where(after_gap, char => not is_spacing(char))
+    @gap.add(gap)
+    if not word.is_empty() { @add(:fixed(word)) }
+    rest = after_word
+  }
+}
+
+fn Reader.add(edit self, take bit: Bit) {
+  if @blocks.is_empty() or @gap.count("\n") >= 2 {
+    if @edge is none and @section is some(tag) {
+      fail Refusal {
+        reason: "{@signs.around("#{tag}")} has more than one paragraph in it. Put tags round each.",
+      }
+    }
+
+    @blocks.push(Block { bits: [bit], section: @section })
+  } else if @edge is some(tag) {
+    fail Refusal {
+      reason: "{@signs.around("#{tag}")} and {@signs.around("/{tag}")} have to go round a whole "
+        + "paragraph, with a blank line between it and any other.",
+    }
+  } else {
+    edit bits = @blocks[@blocks.size - 1].bits
+    if not @gap.is_empty() { append(edit bits, :fixed(@gap)) }
+    append(edit bits, bit)
+  }
+
+  (@gap, @edge) = ("", none)
+}
+
+fn append(edit bits: List<Bit>, take bit: Bit) {
+  if bit is :fixed(text) and edit bits.last() is some(:fixed(before)) {
+    before.add(text)
+  } else {
+    bits.push(bit)
+  }
+}
