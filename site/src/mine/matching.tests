@@ -1,0 +1,90 @@
+import ./parsing
+
+// A tilde stands for a blank line.
+fn verdict(text: Str, reply: Str, earlier: Earlier = Earlier {}) -> Verdict {
+  var matcher = Matcher(parsing.parse(text.replace("~", "\n\n")))
+  matcher.fit(Flat.of(reply.replace("~", "\n\n")), earlier: earlier)
+}
+
+fn values(text: Str, reply: Str, had: [Text?] = []) -> Text? {
+  :fits(entry) = verdict(text, reply, earlier: Earlier { values: had }) else return none
+  entry.values.join("|")
+}
+
+fn included(text: Str, reply: Str, had: [Bool?] = []) -> List<Bool>? {
+  :fits(entry) = verdict(text, reply, earlier: Earlier { included: had }) else return none
+  entry.included
+}
+
+test "a reply fits if only its spacing differs" {
+  expect values(`Hi {{a}},~Bye  now.`, " Hi\u{a0}Ann\nLee, Bye~now.\n") == "Ann Lee"
+  expect values(`Hi {{a}}, bye.`, each("HiAnn, bye.", "Hi Ann, bye", "Oh Hi Ann, bye.")) is none
+}
+
+test "a field takes the shortest value that works, and is empty as a last resort" {
+  expect values(`{{item}} to {{player}}.`, "Map to Hell to Cy.") == "Map|Hell to Cy"
+  expect values(`{{sign}}{{amount}}`, "£7.50") == "£|7.50"
+  expect values(`Hi {{a}} {{b}}.`, "Hi Ann.") == "|Ann"
+  expect values(`Hi {{a}} {{b}} there`, "Hi Ann there") == "Ann|"
+}
+
+test "a value has a space at its end only where the reply needs one" {
+  expect values(`Thanks{{a}}`, "Thanks again.") == " again."
+  expect values(`Hi {{a}},`, "Hi Ann ,") == "Ann "
+  expect values(`Hi{{a}},`, "Hi ,") == " "
+  expect values(`Hi {{a}} bye{{a}}!`, "Hi Ann bye Ann !") == " Ann "
+  expect values(`Hi{{#a}} {{a}}{{/a}},`, "Hi Ann,") == "Ann"
+  expect values(`Hi{{#a}} {{a}}{{/a}},`, "Hi,") == ""
+  expect values(`Hi{{#a}} {{a}}{{/a}},`, "High,") is none
+}
+
+test "a tag that's used twice has one value" {
+  expect values(`{{a}} {{b}}, {{a}}!`, "Moon Ring found, Moon Ring!") == "Moon Ring|found"
+  expect values(`{{a}} and {{a}}`, "Elm and Fig") is none
+  expect included(`{{#x}}A{{/x}}~B~{{#x}}C{{/x}}`, "A B C") == [true, true, true]
+  expect included(`{{#x}}A{{/x}}~B~{{#x}}C{{/x}}`, each("A B", "B C")) is none
+}
+
+test "only a value that the reply already had can run across a blank line" {
+  expect values(`Hi {{a}},~Done.`, "Hi Kim,~Sorry,~Done.") is none
+  expect values(`{{a}}: {{a}}`, each("A~B: A B", "A B: A~B")) is none
+  expect values(`Hi {{a}},~Done.`, "Hi Kim,~Sorry,~Done.", had: ["Kim, Sorry"]) == "Kim, Sorry"
+}
+
+test "a field stays as it was if it can, deciding from the top" {
+  reply = "Good morning Ann,"
+  expect values(`{{a}} {{b}},`, reply, had: ["Good morning", "Ann"]) == "Good morning|Ann"
+  expect values(`{{a}} {{b}},`, reply, had: ["", "Ann"]) == "|Good morning Ann"
+  expect values(`{{a}} {{b}},`, reply, had: [each(none, some("Hi")), "Ann"]) == "Good|morning Ann"
+}
+
+test "a paragraph goes in if it can, unless it was out" {
+  expect included(`{{#x}}Sorry.{{/x}}~{{a}}`, "Sorry. Done.") == [true, true]
+  expect included(`{{#x}}Sorry.{{/x}}~{{a}}`, "Sorry. Done.", had: [false]) == [false, true]
+  expect included(`{{#x}}Sorry.{{/x}}~{{a}}`, "Sorry.~Done.", had: [false]) == [true, true]
+}
+
+fn tags(count: Int, between: Str = "") -> Text {
+  List.filled_by(count, at => "\{\{f{at}}}").join(between)
+}
+
+test "many fields or optional paragraphs are no trouble if none is repeated" {
+  reply = "word ".repeat(150)
+  expect verdict("{tags(40, between: each("", " "))}!", "{reply}! more") == :no_fit
+  sections = List.filled_by(60, at => "\{\{#s{at}}}word\{\{/s{at}}}~").join("")
+  expect verdict("{sections}!", "{reply}!") == :no_fit
+  expect verdict(tags(3000, between: " "), "word ".repeat(3000)) is :fits(_)
+}
+
+test "nor are many repeated ones that are easy to tell apart" {
+  words = List.filled_by(30, at => "w{at}").join(" and ")
+  text = tags(30, between: " and ")
+  expect verdict("{text}. {text}.", "{words}. {words}x.") == :no_fit
+}
+
+test "a hopeless search is given up, and an easy reply after it is still matched" {
+  set_time_limit(120s)
+  var matcher = Matcher(parsing.parse("{tags(12)}{tags(12)}"))
+  expect matcher.fit(Flat.of("{"a".repeat(200)}b")) == :too_slow
+  expect matcher.fit(Flat.of("abcdefghijklabcdefghijkl")) is :fits(_)
+}

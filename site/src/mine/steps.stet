@@ -1,0 +1,67 @@
+// A pattern as a flat list of what has to be matched, in order.
+import ../rules/spacing { is_spacing }
+import ./pattern { Bit, Pattern }
+
+// Fields and sections are numbered as the pattern lists their tags. One that `recurs` is used again
+// further down. A blank `is_before_space` if the next step starts with one.
+pub data Blank { field: Size, brings_space: Bool, recurs: Bool, is_before_space: Bool }
+
+// If its paragraph is left out, the next step is `skip_to`.
+pub data Switch { section: Size, skip_to: Size, recurs: Bool }
+
+// Fixed text has a single space for each run of spacing.
+pub type Step = fixed(Text, is_required: Bool) | blank(Blank) | switch(Switch)
+
+pub fn of(pattern: Pattern) -> List<Step> {
+  (fields, sections) = (Set.of(pattern.field_tags()), Set.of(pattern.section_tags()))
+  var uses_left = Map<Text, Int>()
+  for block in pattern.blocks {
+    if block.section is some(tag) { uses_left.increment(tag) }
+    for bit in block.bits {
+      if bit is :field(tag, _) { uses_left.increment(tag) }
+    }
+  }
+
+  var steps = List<Step>()
+  for block in pattern.blocks {
+    bits = block.bits + [Bit.fixed(" ")]
+    if block.section is some(tag) {
+      uses_left[tag] -= 1
+      steps.push(:switch(Switch {
+        section: sections.position(tag) else panic("every section is listed"),
+        skip_to: steps.size + 1 + bits.size,
+        recurs: uses_left[tag] > 0,
+      }))
+    }
+
+    for at, bit in bits {
+      match bit {
+        :fixed(text) => steps.push(:fixed(squeezed(text), block.section is none))
+        :field(tag, brings_space) => {
+          uses_left[tag] -= 1
+          steps.push(:blank(Blank {
+            field: fields.position(tag) else panic("every field is listed"),
+            brings_space,
+            recurs: uses_left[tag] > 0,
+            is_before_space: bits[at + 1] is :fixed(next) and next.first_chars(1).chars.any(is_spacing),
+          }))
+        }
+      }
+    }
+  }
+
+  steps
+}
+
+fn squeezed(text: Str) -> Text {
+  var kept = ""
+  for char in text.chars {
+    if not is_spacing(char) {
+      kept.push_char(char)
+    } else if not kept.ends_with(" ") {
+      kept.push(' ')
+    }
+  }
+
+  kept
+}
