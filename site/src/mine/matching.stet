@@ -192,7 +192,9 @@ fn Search.offer_values(edit self, spot: Spot, blank: Blank) {
   @moves.push(:forget_value(blank.field))
   @moves.push(:add_spaces(spot, blank, empty))
   @moves.push(:fill(spot, blank, empty))
-  @moves.push(:lengthen(spot, blank, empty))
+  if not blank.brings_space or @reply.after_space(spot.at) is not none {
+    @moves.push(:lengthen(spot, blank, empty))
+  }
 
   if @earlier.values.get(blank.field) is some(some(had)) {
     words = had.trim()

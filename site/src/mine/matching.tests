@@ -36,6 +36,7 @@ test "a value has a space at its end only where the reply needs one" {
   expect values(`Hi{{#a}} {{a}}{{/a}},`, "Hi Ann,") == "Ann"
   expect values(`Hi{{#a}} {{a}}{{/a}},`, "Hi,") == ""
   expect values(`Hi{{#a}} {{a}}{{/a}},`, "High,") is none
+  expect values(`{{a}}{{#b}} {{b}}{{/b}},`, "Hi Ann Lee,") == "Hi|Ann Lee"
 }
 
 test "a tag that's used twice has one value" {
