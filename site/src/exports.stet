@@ -12,7 +12,7 @@ pub fn mustache(named: Named) -> Text {
   for at, paragraph in named.template.paragraphs {
     // Mustache drops a line that has only a section's tag, so an optional paragraph takes its own
     // blank line with it.
-    section = if paragraph.is_optional() { some(named.tag(:paragraph(at))) } else { none }
+    section = if paragraph.is_optional() { some(named.tag(named.section(at))) } else { none }
     if section is some(tag) { text.add("{open}#{tag}{close}\n") }
     if at > 0 { text.add("\n") }
 

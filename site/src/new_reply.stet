@@ -21,7 +21,7 @@ pub fn Answers.entry(self, named: Named) -> Entry {
 fn Answers.includes(self, named: Named, at: Size) -> Bool {
   paragraph = named.template.paragraphs[at]
   if not paragraph.is_optional() { return true }
-  @ticked.get(named.tag(:paragraph(at))) else (2 * paragraph.uses() > paragraph.used_by.size)
+  @ticked.get(named.tag(named.section(at))) else (2 * paragraph.uses() > paragraph.used_by.size)
 }
 
 // Where a blank may be punctuation or words, as in "Thanks{!}" and "Thanks{ again.}", the words

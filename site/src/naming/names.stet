@@ -49,7 +49,9 @@ pub type Named {
 pub spec fn needs_name(template: Template, part: Part) -> Bool {
   match part {
     :field(field) => field < template.fields.values.size
-    :paragraph(at) => at < template.paragraphs.size and template.paragraphs[at].used_by.has(false)
+    :paragraph(at) => at < template.paragraphs.size
+      and template.paragraphs[at].is_optional()
+      and template.section_of(at) == at
   }
 }
 
@@ -62,6 +64,9 @@ pub fn Named.tag(self, part: Part) -> Text {
 
   @tags.all[@parts.find(part) else panic("only fields and optional paragraphs have names")]
 }
+
+// Returns the part that decides whether an optional paragraph goes in.
+pub fn Named.section(self, paragraph: Size) -> Part { :paragraph(@template.section_of(paragraph)) }
 
 // Returns a matched reply's line in the table of values, with a cell for each of `parts`. An
 // optional paragraph's is "yes", or else `left_out`.
@@ -107,7 +112,7 @@ fn parts_of(template: Template) -> List<Part> {
 
   var parts = List.filled_by(template.fields.values.size, field => Part.field(field))
   for at, paragraph in template.paragraphs {
-    if paragraph.is_optional() { parts.push(:paragraph(at)) }
+    if paragraph.is_optional() and template.section_of(at) == at { parts.push(:paragraph(at)) }
   }
 
   parts

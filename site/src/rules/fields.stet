@@ -32,11 +32,13 @@ pub spec fn covers(field: [Text?], blank: [Text?]) -> Bool {
     and every row in 0..blank.size { blank[row] is none or field[row] == blank[row] }
 }
 
-// A template's blanks, in the order that they're read, and the fields that fill them.
+// A template's blanks, in the order that they're read, and the fields that fill them. If they
+// `are_given`, the fields weren't worked out from these values.
 pub type Fields {
   pub readonly blanks: List<Blank> = [],
   pub readonly field_of: List<Size> = [],
   pub readonly values: List<Values> = [],
+  pub readonly are_given: Bool = false,
 }
   claim @field_of.size == @blanks.size
   claim every at, field in @field_of {
@@ -62,19 +64,44 @@ pub type Fields {
       if @field_of[a] == @field_of[b] { never_differ(@blanks[a].values, @blanks[b].values) }
     }
   }
-  // Blanks that have never been seen to say the same thing aren't one field.
+  // Blanks that have never been seen to say the same thing aren't taken for one field.
   claim every at, blank in @blanks {
-    not @field_of[..at].has(@field_of[at]) or any earlier in 0..at {
+    @are_given or not @field_of[..at].has(@field_of[at]) or any earlier in 0..at {
       @field_of[earlier] == @field_of[at] and share_text(@blanks[earlier].values, blank.values)
     }
   }
 
 pub fn Fields.of(blanks: [Blank]) -> Fields {
-  claim result.blanks == blanks
+  claim result.blanks == blanks and not result.are_given
 
   var fields = Fields {}
   for blank in blanks { fields.add(blank) }
   fields
+}
+
+// Fields are numbered as they first appear.
+pub fn Fields.given(blanks: [Blank], field_of: [Size]) -> Fields {
+  require field_of.size == blanks.size
+  claim result.blanks == blanks and result.field_of == field_of
+
+  var fields = Fields { are_given: true }
+  for at, blank in blanks { fields.add_to(field_of[at], blank) }
+  fields
+}
+
+fn Fields.add_to(edit self, field: Size, blank: Blank) {
+  require @are_given and field <= @values.size
+
+  if field == @values.size {
+    @values.push(blank.values)
+  } else if not blank.is_apart and first_difference(@values[field], blank.values) is none {
+    @values[field] = joined(@values[field], blank.values)
+  } else {
+    panic("the blanks of a given field agree")
+  }
+
+  @field_of.push(field)
+  @blanks.push(blank)
 }
 
 // The blank joins the first field that it agrees with, or else starts a new one.

@@ -40,3 +40,9 @@ test "a blank that's set apart starts its own field" {
   apart = Blank { ..blank("Ann Bo"), is_apart: true }
   expect Fields.of([blank("Ann Bo"), apart]).field_of == [0, 1]
 }
+
+test "given fields stay as they're given, whatever their values show" {
+  blanks = [blank("Ann Bo -"), blank("Ann Bo -"), blank("- - Cy")]
+  fields = Fields.given(blanks, [0, 1, 0])
+  expect fields.values == [blank("Ann Bo Cy").values, blank("Ann Bo -").values]
+}

@@ -38,3 +38,9 @@ test "a reply can't be matched twice" {
   expect sorting.adopt(gift(0, 4))
   expect not sorting.adopt(gift(0, 2))
 }
+
+test "a template that loses a reply keeps its optional paragraph, though all the rest have it" {
+  template = gift(0, 2).without(Set.of([Size(2)]))
+  expect template.replies == [0] and template.entry(0) == gift(0, 2).entry(0)
+  expect template.paragraphs.map(it => it.is_optional()) == [false, true]
+}

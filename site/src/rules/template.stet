@@ -5,12 +5,13 @@ import ./spacing { is_same_apart_from_spacing, normal_form }
 // A blank has its place in the template's `fields.blanks`.
 pub type Piece = fixed(Text) | blank(Size)
 
-// `used_by` says, for each matched reply, whether it has this paragraph.
-pub data Paragraph { pieces: List<Piece>, used_by: List<Bool> }
+// `used_by` says, for each matched reply, whether it has this paragraph. One that has a `section` is
+// optional even if they all do. That's the first of the paragraphs that go in or stay out with it.
+pub data Paragraph { pieces: List<Piece>, used_by: List<Bool>, section: Size? = none }
 
 pub fn Paragraph.uses(self) -> Int { @used_by.count(is_used => is_used) }
 
-pub fn Paragraph.is_optional(self) -> Bool { @used_by.has(false) }
+pub fn Paragraph.is_optional(self) -> Bool { @section is not none or @used_by.has(false) }
 
 // Returns the paragraph with `stand_in` for each blank.
 pub fn Paragraph.fixed_text(self, stand_in: Str) -> Text {
@@ -35,6 +36,45 @@ pub fn Template.new(
   claim result.replies == replies
 
   Template { paragraphs, fields: Fields.of(blanks), replies }
+}
+
+pub fn Template.with_fields(
+  take paragraphs: List<Paragraph>,
+  blanks: [Blank],
+  field_of: [Size],
+  take replies: List<Size>,
+) -> Template {
+  proved require is_well_formed(paragraphs, blanks, replies.size)
+  claim result.paragraphs == paragraphs and result.fields.blanks == blanks
+  claim result.fields.field_of == field_of and result.replies == replies
+
+  Template { paragraphs, fields: Fields.given(blanks, field_of), replies }
+}
+
+// Returns the template without some of its replies, and with its text and fields as they were.
+pub fn Template.without(self, taken: Set<Size>) -> Template {
+  claim every reply: Size { result.replies.has(reply) == (@replies.has(reply) and not taken.has(reply)) }
+  claim result.fields.field_of == @fields.field_of
+  claim result.paragraphs.size == @paragraphs.size
+  claim every at, paragraph in @paragraphs {
+    result.paragraphs[at].pieces == paragraph.pieces
+      and result.paragraphs[at].is_optional() == paragraph.is_optional()
+  }
+
+  rows = List.filled_by(@replies.size, row => Size(row)).filter(row => not taken.has(@replies[row]))
+  paragraphs = List.filled_by(@paragraphs.size, at => Paragraph {
+    pieces: @paragraphs[at].pieces,
+    used_by: rows.map(row => @paragraphs[at].used_by[row]),
+    section: if @paragraphs[at].is_optional() { @section_of(at) } else { none },
+  })
+
+  blanks = @fields.blanks.map(blank => Blank { ..blank, values: rows.map(row => blank.values[row]) })
+  Template.with_fields(paragraphs, blanks, @fields.field_of, rows.map(row => @replies[row]))
+}
+
+// Returns the paragraph whose name an optional one goes by, which is usually itself.
+pub fn Template.section_of(self, paragraph: Size) -> Size {
+  @paragraphs[paragraph].section else paragraph
 }
 
 // Each paragraph has a cell for each row, and the blanks are just those in the paragraphs.

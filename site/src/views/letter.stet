@@ -10,10 +10,10 @@ pub view BlankLetter(named: Named, ringed: Part?, on.pick: Part) {
   <div class="letter">
     for at, paragraph in named.template.paragraphs key at {
       if paragraph.is_optional() {
-        <div class="optional" class.ringed={ringed == Part.paragraph(at)}>
+        <div class="optional" class.ringed={ringed == named.section(at)}>
           <small>
             "Optional, in {paragraph.uses()} of {paragraph.used_by.size}: "
-            <code>{named.tag(:paragraph(at))}</code>
+            <code>{named.tag(named.section(at))}</code>
           </small>
           <Tagged named={named} paragraph={paragraph} ringed={ringed} on.pick={on.pick(value)}/>
         </div>
