@@ -1,4 +1,6 @@
 // The wording of a template that the lead has written, apart from any replies.
+import ../rules/fields { Blank }
+import ../rules/template { Entry, Paragraph, Piece, Template }
 
 // A field that `brings_space` has one before its value, unless that's empty.
 pub type Bit = fixed(Text) | field(tag: Text, brings_space: Bool)
@@ -22,4 +24,41 @@ pub fn Pattern.field_tags(self) -> List<Text> {
 
 pub fn Pattern.section_tags(self) -> List<Text> {
   Set.of(@blocks.filter_map(block => copy block.section)).keys()
+}
+
+// Returns the template that has these replies, given an entry for each.
+pub fn Pattern.template(self, replies: [Size], entries: [Entry]) -> Template {
+  require entries.size == replies.size
+  claim result.replies == replies
+
+  tags = @field_tags()
+  var paragraphs = List<Paragraph>(), blanks = List<Blank>(), field_of = List<Size>()
+  for at, block in @blocks {
+    used_by = entries.map(entry => entry.included[at])
+    var pieces = List<Piece>()
+    for bit in block.bits {
+      match bit {
+        :fixed(text) => pieces.push(:fixed(text))
+        :field(tag, brings_space) => {
+          field = tags.find(tag) else panic("every field is listed")
+          values = List.filled_by(entries.size, row => {
+            if used_by[row] { some(entries[row].values[field]) } else { none }
+          })
+
+          pieces.push(:blank(blanks.size))
+          blanks.push(Blank { values, brings_space })
+          field_of.push(field)
+        }
+      }
+    }
+
+    paragraphs.push(Paragraph { pieces, used_by, section: @section_of(block) })
+  }
+
+  Template.with_fields(paragraphs, blanks, field_of, replies)
+}
+
+fn Pattern.section_of(self, block: Block) -> Size? {
+  if block.section is none { return none }
+  Size(try @blocks.find_where(other => other.section == block.section))
 }

@@ -1,0 +1,86 @@
+// Shares a pile out among the templates that the lead has written.
+import ../rules/spacing { is_spacing }
+import ../rules/template { Entry, Template }
+import ./flat { Flat }
+import ./matching { Earlier, Matcher }
+import ./own { Basis, Mine, Own }
+import ./pattern { Block, Pattern }
+
+// `unchecked` is how many replies it gave up on matching.
+pub data Share { template: Template, unchecked: Int }
+
+// Returns a share for each template.
+pub fn of(mine: [Own], replies: [Text]) -> List<Share> {
+  if mine.is_empty() { return [] }
+
+  pile = replies.map(reply => Flat.of(reply))
+  fits = mine.map(own => fits_of(own, pile))
+  scores = fits.map(it => it.scores)
+  List.filled_by(mine.size, at => {
+    won = replies_won(scores, at)
+    template = mine[at].pattern.template(won, won.map(reply => fits[at].entries[reply]))
+    Share { template, unchecked: fits[at].unchecked }
+  })
+}
+
+// A reply's score is how many fixed characters the template gives it, or none if it doesn't fit.
+data Fits { scores: List<Int?> = [], entries: Map<Size, Entry> = Map(), unchecked: Int = 0 }
+
+fn fits_of(own: Own, pile: [Flat]) -> Fits {
+  past = own.past.by_reply(own.pattern)
+  sizes = own.pattern.blocks.map(fixed_size)
+  var matcher = Matcher(own.pattern), fits = Fits { scores: List.filled(pile.size, none) }
+  for at, reply in pile {
+    match take matcher.fit(reply, earlier: past.get(reply.key) else Earlier {}) {
+      :fits(entry) => {
+        var score = 0
+        for block, size in sizes {
+          if entry.included[block] { score += size }
+        }
+
+        fits.scores[at] = score
+        fits.entries[at] = entry
+      }
+      :no_fit => {}
+      :too_slow => fits.unchecked += 1
+    }
+  }
+
+  fits
+}
+
+fn fixed_size(block: Block) -> Int {
+  block.bits.sum(bit => {
+    if bit is :fixed(text) { text.char_list().count(char => not is_spacing(char)) } else { 0 }
+  })
+}
+
+// `scores` has a list for each template, in the order that they were made.
+fn replies_won(scores: [List<Int?>], template: Size) -> List<Size> {
+  var won = List<Size>()
+  for reply, score in scores[template] {
+    mine = score else continue
+    is_beaten = scores[..template].any(it => it[reply] is some(theirs) and theirs >= mine)
+      or scores[template + 1..].any(it => it[reply] is some(theirs) and theirs > mine)
+    if not is_beaten { won.push(reply) }
+  }
+
+  won
+}
+
+// What saving a pattern would do to its template's replies.
+pub data Forecast { kept: Int, gained: Int, lost: List<Size> }
+
+// Returns none if the pattern is too slow to match.
+pub fn forecast(take mine: Mine, basis: Basis, pattern: Pattern, replies: [Text]) -> Forecast? {
+  at = mine.save(basis, pattern)
+  share = of(mine.templates, replies)[at]
+  if share.unchecked > 0 { return none }
+
+  (keys, won) = (Set.of(basis.past.keys), Set.of(share.template.replies))
+  had = List
+    .filled_by(replies.size, reply => Size(reply))
+    .filter(reply => keys.has(Flat.of(replies[reply]).key))
+  kept = had.count(reply => won.has(reply))
+  Forecast { kept, gained: won.size - kept, lost: had.filter(reply => not won.has(reply)) }
+}
