@@ -1,11 +1,17 @@
 // The templates that the lead has written, as they're saved.
 import json { Json }
+import ../naming/lineage { Label }
 import ../rules/distinct { DistinctNames, Wish }
 import ./past { Past }
 import ./pattern { Pattern }
 
 // `revision` counts the changes that can move replies or values, which a renaming can't.
 pub data Own { id: Int, revision: Int = 0, title: Text, pattern: Pattern, past: Past }
+
+pub fn Own.label(self) -> Label {
+  tags = @pattern.field_tags() + @pattern.section_tags()
+  Label { id: @id, revision: @revision, title: @title, tags }
+}
 
 // They're in the order that they were made. `made` is the next one's id.
 pub data Mine { templates: List<Own> = [], made: Int = 0 }

@@ -1,4 +1,5 @@
 // Shares a pile out among the templates that the lead has written.
+import ../naming/lineage { Label }
 import ../rules/spacing { is_spacing }
 import ../rules/template { Entry, Template }
 import ./flat { Flat }
@@ -7,7 +8,7 @@ import ./own { Basis, Mine, Own }
 import ./pattern { Block, Pattern }
 
 // `unchecked` is how many replies it gave up on matching.
-pub data Share { template: Template, unchecked: Int }
+pub data Share { template: Template, label: Label, unchecked: Int }
 
 // Returns a share for each template.
 pub fn of(mine: [Own], replies: [Text]) -> List<Share> {
@@ -19,7 +20,7 @@ pub fn of(mine: [Own], replies: [Text]) -> List<Share> {
   List.filled_by(mine.size, at => {
     won = replies_won(scores, at)
     template = mine[at].pattern.template(won, won.map(reply => fits[at].entries[reply]))
-    Share { template, unchecked: fits[at].unchecked }
+    Share { template, label: mine[at].label(), unchecked: fits[at].unchecked }
   })
 }
 

@@ -6,6 +6,7 @@ import ../rules/distinct { DistinctNames, Wish }
 import ../rules/fields
 import ../rules/sorting { Sorting }
 import ../rules/template { Template }
+import ./lineage { Lineage, Origin }
 import ./marks { Mark, Place, ReplyMark }
 import ./pins { Pins }
 import ./suggestions
@@ -39,6 +40,7 @@ pub type Part = field(Size) | paragraph(Size)
 // `tags` has a name for each of `parts`, which are the fields and then the optional paragraphs.
 pub type Named {
   pub readonly template: Template,
+  pub readonly origin: Origin,
   pub readonly title: Text,
   pub readonly parts: List<Part>,
   pub readonly tags: DistinctNames,
@@ -53,6 +55,18 @@ pub spec fn needs_name(template: Template, part: Part) -> Bool {
       and template.paragraphs[at].is_optional()
       and template.section_of(at) == at
   }
+}
+
+// It's none unless the lead wrote this template.
+pub fn Named.own_id(self) -> Int? {
+  if @origin is :own(label, _) { label.id } else { none }
+}
+
+// Returns the template whose replies a found one's names and separations are pinned to.
+pub fn Named.whole(self) -> read Template { whole_of(@template, @origin) }
+
+fn whole_of(template: Template, origin: Origin) -> read Template {
+  if origin is :trimmed(whole) { whole } else { template }
 }
 
 pub fn Named.tag(self, part: Part) -> Text {
@@ -88,23 +102,47 @@ pub fn Named.cells(self, row: Size, left_out: Str) -> List<Text> {
   })
 }
 
-pub fn Names.applied_to(self, sorting: Sorting) -> List<Named> {
+pub fn Names.applied_to(self, sorting: Sorting, lineage: Lineage = Lineage {}) -> List<Named> {
   // The page shows and exports these, so they have to be the templates that were checked.
   claim result.map(named => named.template) == sorting.templates
 
   replies = marks.of_replies(sorting.replies)
-  suggested = suggestions.titles(sorting.templates)
-  wanted = List.filled_by(sorting.templates.size, at => {
-    @at(marks.of_template(sorting.templates[at], replies)) else Wish { name: suggested[at] }
-  })
-
-  titles = DistinctNames.of(wanted, " ")
+  titles = DistinctNames.of(@wanted_titles(sorting.templates, lineage, replies), " ")
 
   List.filled_by(sorting.templates.size, at => {
     template = sorting.templates[at]
-    parts = parts_of(template)
-    Named { template, title: titles.all[at], parts, tags: @tags_for(template, parts, replies) }
+    (origin, parts) = (lineage.origin(at), parts_of(template))
+    tags = if origin is :own(label, _) {
+      DistinctNames.of(List.filled_by(parts.size, part => Wish { name: label.tags[part] }), "_")
+    } else {
+      @tags_for(whole_of(template, origin), parts, replies)
+    }
+
+    Named { template, origin, title: titles.all[at], parts, tags }
   })
+}
+
+// The lead's own templates outvote any other, and don't change what's suggested for those.
+fn Names.wanted_titles(self, templates: [Template], lineage: Lineage, replies: [ReplyMark]) -> List<Wish> {
+  var found = List<Template>()
+  for at, template in templates {
+    if lineage.origin(at) is not :own(..) { found.push(template) }
+  }
+
+  suggested = suggestions.titles(found + lineage.dropped)
+  var wanted = List<Wish>(), next = 0
+  for at, template in templates {
+    origin = lineage.origin(at)
+    if origin is :own(label, _) {
+      wanted.push(Wish { name: label.title, votes: Int.max_value() })
+    } else {
+      places = marks.of_template(whole_of(template, origin), replies)
+      wanted.push(@at(places) else Wish { name: suggested[next] })
+      next += 1
+    }
+  }
+
+  wanted
 }
 
 fn parts_of(template: Template) -> List<Part> {

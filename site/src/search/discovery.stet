@@ -1,5 +1,8 @@
 // Finds the templates in a pile. Replies are grouped by likeness, and each group is then split for
 // as long as some of its replies don't fit the rest.
+import ../mine/own { Own }
+import ../mine/shares { Share }
+import ../naming/lineage { Lineage, Origin }
 import ../naming/marks
 import ../naming/separations { Separations }
 import ../rules/sorting { Sorting }
@@ -14,11 +17,12 @@ import ./outline { Letter, Slot }
 import ./settings { Settings }
 
 // Why a reply is a leftover. `refused` means that the search proposed a template that broke a
-// rule, which would be a bug in the search.
-pub type Reason = one_off_edit | rare_paragraph | reordered | too_few | too_loose | unlike | refused
+// rule, which would be a bug in the search. The first two are for the rest of a found template that
+// has lost replies to the lead's own.
+pub type Reason = most_taken | too_few_left | one_off_edit | rare_paragraph | reordered | too_few | too_loose | unlike | refused
 
 // The largest template comes first.
-pub data Findings { sorting: Sorting, reasons: Map<Size, Reason>, near_misses: Map<Size, NearMiss> }
+pub data Findings { sorting: Sorting, lineage: Lineage, reasons: Map<Size, Reason>, near_misses: Map<Size, NearMiss> }
 
 // All that can be worked out about a pile before the settings are known.
 pub type Study {
@@ -26,6 +30,7 @@ pub type Study {
   letters: List<Letter>,
   wordings: List<Wording>,
   tree: FamilyTree,
+  shares: List<Share> = [],
 }
 
 pub fn Study.of(replies: [Text]) -> Study {
@@ -35,6 +40,12 @@ pub fn Study.of(replies: [Text]) -> Study {
   wordings = letters.map(letter => Wording.of(letter.map(passage => passage.tokens)))
   tree = FamilyTree.of(wordings)
   Study { replies, letters, wordings, tree }
+}
+
+pub fn Study.share_out(edit self, mine: [Own]) {
+  claim @replies == old @replies
+
+  @shares = shares.of(mine, @replies)
 }
 
 // Replies that may be one template. They were grouped at `likeness`, and if there turn out to be
@@ -78,13 +89,39 @@ pub fn Study.findings(
     }
   }
 
-  var sorting = Sorting(@replies)
-  for template in proposed.sorted_by(it => (-it.replies.size, it.replies[0])) {
-    if sorting.adopt(template) { continue }
-    for reply in template.replies { reasons[reply] = :refused }
+  // The pile has been grouped as if the lead had no templates, and hers now take their replies.
+  taken = Set.of(@shares.flat_map(share => share.template.replies))
+  var lineage = Lineage {}
+  var standing = @shares.map(share => (copy share.template, Origin.own(share.label, share.unchecked)))
+  for template in take proposed {
+    lost = template.replies.count(reply => taken.has(reply))
+    if lost == 0 {
+      standing.push((template, :found))
+    } else if reason_to_drop(template.replies.size, lost, settings) is some(reason) {
+      for reply in template.replies { reasons[reply] = reason }
+      lineage.dropped.push(template)
+    } else {
+      standing.push((template.without(taken), :trimmed(template)))
+    }
   }
 
-  Findings { near_misses: near_misses.find(sorting, @letters, @wordings), sorting, reasons }
+  var sorting = Sorting(@replies)
+  standing.sort_by(((it, _)) => (-it.replies.size, it.replies.first() else 0))
+  for (template, origin) in take standing {
+    if sorting.adopt(template) {
+      lineage.origins.push(origin)
+    } else {
+      for reply in template.replies { reasons[reply] = :refused }
+    }
+  }
+
+  near = near_misses.find(sorting, lineage.dropped, @letters, @wordings)
+  Findings { sorting, lineage, reasons, near_misses: near }
+}
+
+fn reason_to_drop(had: Int, lost: Int, settings: Settings) -> Reason? {
+  if 2 * lost > had { return :most_taken }
+  if had - lost < settings.least_replies { :too_few_left } else { none }
 }
 
 fn Study.regrouped(self, replies: [Size], likeness: Percent) -> List<Batch> {

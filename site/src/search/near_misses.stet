@@ -1,5 +1,6 @@
 // Finds the template that each leftover came closest to, and the words that kept it out.
 import ../rules/sorting { Sorting }
+import ../rules/template { Template }
 import ./letters { Token }
 import ./likeness { Wording }
 import ./outline { Letter }
@@ -12,17 +13,30 @@ pub data NearMiss { template: Size, reply: Size, paragraphs: List<List<Stretch>>
 
 const least_likeness = 50
 
-// `pile` and `wordings` have an item for each of the sorting's replies.
-pub fn find(sorting: Sorting, pile: [Letter], wordings: [Wording]) -> Map<Size, NearMiss> {
+// `pile` and `wordings` have an item for each of the sorting's replies. What's left of a template that
+// was `dropped` is compared with the replies that were taken from it, however unlike they are.
+pub fn find(sorting: Sorting, dropped: [Template], pile: [Letter], wordings: [Wording]) -> Map<Size, NearMiss> {
   var matched = List<(Size, Size)>()
   for at, template in sorting.templates {
     matched.append(template.replies.map(reply => (at, reply)))
   }
 
+  var dropped_from = Map<Size, Size>()
+  for at, template in dropped {
+    for reply in template.replies { dropped_from[reply] = at }
+  }
+
+  taken = List.filled_by(dropped.size, at => matched.filter(it => dropped_from.get(it.1) == at))
+
   var found = Map<Size, NearMiss>(), vocabularies = Map<Size, Set<Text>>()
   for leftover in sorting.leftovers {
-    (template, reply) = matched.max_by(it => wordings[leftover].likeness(wordings[it.1])) else break
-    if wordings[leftover].likeness(wordings[reply]) < least_likeness { continue }
+    (rivals, least) = match dropped_from.get(leftover) {
+      some(at) => (taken[at][..], 0)
+      none => (matched[..], least_likeness)
+    }
+
+    (template, reply) = rivals.max_by(it => wordings[leftover].likeness(wordings[it.1])) else continue
+    if wordings[leftover].likeness(wordings[reply]) < least { continue }
 
     if not vocabularies.has(template) {
       vocabularies[template] = vocabulary(sorting.templates[template].replies, pile)

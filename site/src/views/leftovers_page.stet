@@ -8,6 +8,8 @@ import ../search/near_misses { NearMiss }
 import ../workspace
 
 table heading(reason: Reason) -> Str {
+  :most_taken     => "Yours took most of their template"
+  :too_few_left   => "Yours left too few for their template"
   :one_off_edit   => "A one-off edit"
   :rare_paragraph => "A paragraph that too few have"
   :reordered      => "Paragraphs in another order"
@@ -18,6 +20,8 @@ table heading(reason: Reason) -> Str {
 }
 
 table advice(reason: Reason) -> Str {
+  :most_taken     => "Their template lost more than half of its replies to yours, and these don't fit your wording."
+  :too_few_left   => "Their template lost replies to yours, and was left with fewer than “Smallest template”."
   :one_off_edit   => "Lower “One-off edits” to let these in, with a blank for each edit."
   :rare_paragraph => "Lower “Optional paragraph” to let these in."
   :reordered      => "A template has one order, and too few replies have this one."
