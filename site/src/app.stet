@@ -2,6 +2,7 @@ import icons { Icon }
 import widgets/dialog
 import widgets/toasts
 import widgets/tooltips
+import ./views/editor { Editor }
 import ./views/intake { Intake }
 import ./views/results { Results }
 import ./views/sharing { ExportMenu }
@@ -14,7 +15,7 @@ live shows_results = not workspace.replies.is_empty() and not @is_editing_pile
 action start_over() {
   skip if running
 
-  detail = "This removes the replies from this browser, along with the names that you've given."
+  detail = "This removes the replies from this browser, along with your own templates and the names that you've given."
   if await dialog.confirm(
     "Start over?",
     detail: detail,
@@ -46,6 +47,7 @@ view Page() {
     } else {
       <Intake on.begin={@is_editing_pile = true} on.done={@is_editing_pile = false}/>
     }
+    <Editor/>
     <dialog.ConfirmDialog/>
     <toasts.ToastList/>
     <tooltips.Tooltips/>

@@ -110,3 +110,62 @@ pub const desk_replies: List<Text> = [
   "Hi Cy, your Bow is back.",
   "Hi Di, your Orb is back.",
 ]
+
+// The ticket's six replies, of which the last two say "I've".
+pub fn the_six() -> List<Text> {
+  names = [("Ann", "Axe"), ("Bo", "Cap"), ("Cy", "Bow"), ("Di", "Orb"), ("Ed", "Elm"), ("Flo", "Fig")]
+  List.filled_by(6, at => {
+    "Hi {names[at].0}, {if at < 4 { "I have" } else { "I've" }} restored your {names[at].1} to your bag."
+  })
+}
+
+pub const six_found = `Hi {{player_name}}, {{wording}} restored your {{item}} to your bag.`
+pub const six_edited = `Hi {{player_name}}, I have restored your {{item}} to your bag.`
+
+pub const editor = "Text of the template"
+
+// Replaces the text in the open editor, and waits for it to be checked.
+pub fn write(tab: BrowserTab, text: Str) {
+  tab.type(editor, "")
+  if not text.is_empty() { tab.paste(editor, text) }
+  settle()
+  settle()
+}
+
+pub fn save(tab: BrowserTab) {
+  settle()
+  tab.click("Save")
+  settle()
+  expect not tab.is_visible(editor)
+}
+
+// Saves the open template with this text.
+pub fn save_as(tab: BrowserTab, text: Str) {
+  tab.click("Edit template")
+  write(tab, text)
+  save(tab)
+}
+
+pub fn remove_template(tab: BrowserTab) {
+  tab.click("Remove template")
+  tab.click("Remove it")
+  settle()
+}
+
+pub fn forecast(tab: BrowserTab) -> Text { tab.texts(css(".forecast")).join("|") }
+
+pub fn facts(tab: BrowserTab) -> Text { tab.texts(css(".facts li")).join(" · ") }
+
+pub fn counts(tab: BrowserTab) -> Text { tab.texts(css("nav .count")).join(" ") }
+
+pub fn copied_template(tab: BrowserTab) -> Text {
+  tab.click("Copy template")
+  (tab.copied() else panic("it's copied")).trim_end()
+}
+
+// Returns the lines of the open template's CSV.
+pub fn values(tab: BrowserTab) -> List<Text> {
+  tab.click("Download values")
+  file = tab.downloads().last() else panic("it's downloaded")
+  file.body.utf8_lossy().trim_prefix("\u{feff}").lines().map(line => Text(line))
+}

@@ -1,6 +1,8 @@
 // The page's state: what the lead has given, which is saved, and what was found in it.
 import storage
 import worker
+import ./mine/own { Basis, Mine }
+import ./mine/pattern { Pattern }
 import ./naming/marks
 import ./naming/names { Names, Part }
 import ./naming/separations { Separations }
@@ -13,9 +15,11 @@ live saved_pile = storage.slot("pile", Pile {})
 live saved_settings = storage.slot("settings", Settings {})
 live saved_names = storage.slot("names", Names {})
 live saved_separations = storage.slot("separations", Separations {})
+live saved_mine = storage.slot("mine", Mine {})
 
 pub live pile = @saved_pile.value
 pub live settings = @saved_settings.value
+pub live mine = @saved_mine.value
 pub live reading = @pile.reading()
 pub live replies = @reading.replies
 
@@ -25,11 +29,17 @@ pub var findings: Findings? = none
 // What's shown was found in the pile as it is now, and not in an earlier one.
 tested claim if @findings is some(found) { found.sorting.replies == @replies }
 
+// The lead's own templates, as `findings` has them.
+var sorted_with = List<(Int, Int)>()
+
+// It's false for a moment after one of those is changed.
+pub live is_current = @findings is none or @sorted_with == @mine.revisions()
+
 // Set if the browser wouldn't start the worker that does the sorting.
 pub var has_failed = false
 
 pub live templates = if @findings is some(found) {
-  @saved_names.value.applied_to(found.sorting)
+  @saved_names.value.applied_to(found.sorting, lineage: found.lineage)
 } else {
   []
 }
@@ -42,6 +52,7 @@ pub fn start_over() {
   @saved_pile.set(Pile {})
   @saved_names.set(Names {})
   @saved_separations.set(Separations {})
+  @saved_mine.set(Mine {})
   reset_sliders()
 }
 
@@ -50,6 +61,16 @@ pub fn slide(slider: Slider, position: Int) {
 }
 
 pub fn reset_sliders() { @saved_settings.set(Settings {}) }
+
+// Returns the template's id.
+pub fn save_own(basis: Basis, pattern: Pattern) -> Int {
+  @saved_mine.change(it => {
+    at = it.save(basis, pattern)
+    it.templates[at].id
+  })
+}
+
+pub fn remove_own(id: Int) { @saved_mine.change(it => it.remove(id)) }
 
 pub fn name_template(template: Template, title: Str) {
   places = marks.of_template(template, @reply_marks)
@@ -81,9 +102,16 @@ task sort_pile {
     return
   }
 
+  var shared_out = Mine {}
   loop {
-    (wanted, apart) = (@settings, @saved_separations.value)
+    (wanted, apart, written) = (@settings, @saved_separations.value, @mine)
+    if written != shared_out {
+      await study.run(it => it.share_out(written.templates))
+      shared_out = written
+    }
+
     @findings = await study.run(it => it.findings(wanted, separations: apart))
-    await until @settings != wanted or @saved_separations.value != apart
+    @sorted_with = written.revisions()
+    await until @settings != wanted or @saved_separations.value != apart or @mine != written
   }
 }

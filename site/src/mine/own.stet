@@ -19,6 +19,8 @@ pub Mine is Json
 
 pub fn Mine.get(self, id: Int) -> read Own? { @templates.first_where(own => own.id == id) }
 
+pub fn Mine.revisions(self) -> List<(Int, Int)> { @templates.map(own => (own.id, own.revision)) }
+
 // What editing started from. It has an `id` if that was one of the lead's own.
 pub data Basis { id: Int? = none, title: Text, past: Past = Past {} }
 

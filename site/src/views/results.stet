@@ -10,15 +10,16 @@ import ./sliders { Sliders }
 import ./template_page { TemplatePage }
 
 // A template is remembered by its replies, so that it stays open while the sliders reshape it.
-type Choice = template(Set<Size>) | leftovers
+// One of the lead's own has an id, and is remembered by that for as long as it's there.
+type Choice = template(Set<Size>, own_id: Int?) | leftovers
 
-var choice = Choice.template(Set())
+var choice = Choice.template(Set(), none)
 
 // It's none while the leftovers are open.
 live open_index = match @choice {
-  :template(replies) => workspace.templates.find_max_by(
-    named => named.template.replies.count(reply => replies.has(reply))
-  )
+  :template(replies, id) => workspace.templates.find_max_by(named => {
+    (id is not none and named.own_id() == id, named.template.replies.count(reply => replies.has(reply)))
+  })
   :leftovers => none
 }
 
@@ -26,10 +27,14 @@ live open_index = match @choice {
 task forget_choice {
   restart on workspace.replies
 
-  @choice = :template(Set())
+  @choice = :template(Set(), none)
 }
 
-fn open(named: Named) { @choice = :template(Set.of(named.template.replies)) }
+pub fn open(named: Named) { @choice = :template(Set.of(named.template.replies), named.own_id()) }
+
+pub fn open_own(id: Int) {
+  @choice = :template(if @choice is :template(replies, _) { replies } else { Set() }, id)
+}
 
 pub view Results() {
   <main class="results">
@@ -41,7 +46,7 @@ pub view Results() {
       <div class="workbench">
         <Contents leftovers={findings.sorting.leftovers.size}/>
         if @open_index is some(index) and workspace.templates.get(index) is some(named) {
-          <TemplatePage named={named} key={named.template.replies.first()}/>
+          <TemplatePage named={named} key={key_of(named)}/>
         } else {
           <LeftoversPage findings={findings}/>
         }
@@ -53,6 +58,10 @@ pub view Results() {
       </p>
     }
   </main>
+}
+
+fn key_of(named: Named) -> Text {
+  if named.own_id() is some(id) { "own {id}" } else { "found {named.template.replies[0]}" }
 }
 
 // The strip has a tick for each reply, in the color of its template. It only repeats the list, so
@@ -96,7 +105,10 @@ view Contents(leftovers: Int) {
         aria-current={@open_index == index}
         on.click={open(named)}
       >
-        <span class="title">{named.title}</span>
+        <span>
+          <span class="title">{named.title}</span>
+          if named.own_id() is not none { " " <span class="badge primary">"Mine"</span> }
+        </span>
         <span class="count">{named.template.replies.size}</span>
       </button>
     }

@@ -22,7 +22,8 @@ fn download(name: Str, content_type: Str, text: Str) {
   Files.download(Files.from_bytes(name, content_type, text))
 }
 
-pub view TemplateButtons(named: Named) {
+// The `children` are more buttons, which come first.
+pub view TemplateButtons(named: Named, children: view()) {
   var apostrophes = 0
 
   fn download_values() {
@@ -32,6 +33,7 @@ pub view TemplateButtons(named: Named) {
   }
 
   <div class="row">
+    children()
     <button on.click={download_values()}>
       <Icon name={icons.sheet}/>"Download values"
     </button>

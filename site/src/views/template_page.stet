@@ -1,11 +1,14 @@
 // One template.
 import icons { Icon }
+import widgets/dialog
 import widgets/tabs
 import ../naming/names { Named }
 import ../workspace
 import ./composer { Composer }
+import ./editor
 import ./line_up { LineUp }
 import ./naming_panel { NamingPanel }
+import ./results
 import ./sharing { TemplateButtons }
 import ./values_table { ValuesTable }
 
@@ -19,9 +22,25 @@ table Pane | label: Str {
 // The same pane stays open from one template to the next.
 var pane = Pane.template
 
+action remove(named: Named) {
+  skip if running
+
+  id = named.own_id() else return
+  if await dialog.confirm(
+    "Remove “{named.title}”?",
+    detail: "Your wording goes for good, and its replies go where they'd be without it.",
+    accept: "Remove it",
+    is_destructive: true,
+  ) {
+    results.open(named)
+    workspace.remove_own(id)
+  }
+}
+
 pub view TemplatePage(named: Named) {
   template = named.template
   optional = template.paragraphs.count(paragraph => paragraph.is_optional())
+  is_own = named.own_id() is not none
 
   <article class="page" aria-label={named.title}>
     <header>
@@ -32,11 +51,29 @@ pub view TemplatePage(named: Named) {
         value={named.title}
         on.change={workspace.name_template(named.template, names.as_title(value))}
       />
-      <TemplateButtons named={named}/>
+      <TemplateButtons named={named}>
+        if is_own {
+          <button class="ghost" on.click={remove(named)}>
+            <Icon name={icons.trash_2}/>"Remove template"
+          </button>
+        }
+        <button
+          aria-haspopup="dialog"
+          disabled={not workspace.is_current}
+          on.click={editor.edit_template(named)}
+        >
+          <Icon name={icons.square_pen}/>"Edit template"
+        </button>
+      </TemplateButtons>
       <ul class="facts">
-        <li class="success">
-          <Icon name={icons.badge_check}/>"Reproduces all {template.replies.size} of its replies"
-        </li>
+        if is_own { <li><span class="badge primary">"Mine"</span></li> }
+        match template.replies.size {
+          0 => <li>"It has no replies"</li>
+          1 => <li class="success"><Icon name={icons.badge_check}/>"Reproduces its one reply"</li>
+          else => <li class="success">
+            <Icon name={icons.badge_check}/>"Reproduces all {template.replies.size} of its replies"
+          </li>
+        }
         <li>{template.fields.values.size.with_noun("field", "fields")}</li>
         <li>{optional.with_noun("optional paragraph", "optional paragraphs")}</li>
       </ul>
