@@ -1,3 +1,4 @@
+import csv
 import test_tabs { BrowserTab, css, open_tab, wait }
 
 const players: List<Text> = ["Ann", "Bo", "Cy", "Di", "Ed", "Flo", "Gus", "Hal", "Ivy", "Jo"]
@@ -119,6 +120,12 @@ pub fn the_six() -> List<Text> {
   })
 }
 
+// Returns a reply for each of the first four, with its name and item in place of NAME and ITEM.
+pub fn for_four(text: Str) -> List<Text> {
+  [("Ann", "Axe"), ("Bo", "Cap"), ("Cy", "Bow"), ("Di", "Orb")]
+    .map(((name, item)) => text.replace("NAME", name).replace("ITEM", item))
+}
+
 pub const six_found = `Hi {{player_name}}, {{wording}} restored your {{item}} to your bag.`
 pub const six_edited = `Hi {{player_name}}, I have restored your {{item}} to your bag.`
 
@@ -163,9 +170,9 @@ pub fn copied_template(tab: BrowserTab) -> Text {
   (tab.copied() else panic("it's copied")).trim_end()
 }
 
-// Returns the lines of the open template's CSV.
+// Returns the rows of the open template's CSV, without any quotation marks.
 pub fn values(tab: BrowserTab) -> List<Text> {
   tab.click("Download values")
   file = tab.downloads().last() else panic("it's downloaded")
-  file.body.utf8_lossy().trim_prefix("\u{feff}").lines().map(line => Text(line))
+  csv.rows(file.body.utf8_lossy(), ',').map(row => row.join(","))
 }

@@ -2,10 +2,12 @@
 import storage
 import worker
 import ./mine/own { Basis, Mine }
+import ./mine/past { Past }
 import ./mine/pattern { Pattern }
 import ./naming/marks
-import ./naming/names { Names, Part }
+import ./naming/names { Named, Names, Part }
 import ./naming/separations { Separations }
+import ./naming/suggestions
 import ./pile { Pile }
 import ./rules/template { Template }
 import ./search/discovery { Findings, Study }
@@ -39,7 +41,7 @@ pub live is_current = @findings is none or @sorted_with == @mine.revisions()
 pub var has_failed = false
 
 pub live templates = if @findings is some(found) {
-  @saved_names.value.applied_to(found.sorting, lineage: found.lineage)
+  @saved_names.value.applied_to(found.sorting, lineage: @mine.with_newest_names(found.lineage))
 } else {
   []
 }
@@ -72,17 +74,41 @@ pub fn save_own(basis: Basis, pattern: Pattern) -> Int {
 
 pub fn remove_own(id: Int) { @saved_mine.change(it => it.remove(id)) }
 
-pub fn name_template(template: Template, title: Str) {
-  places = marks.of_template(template, @reply_marks)
-  @saved_names.change(it => it.pin(places, title))
+// In these two, an empty name brings back the suggested one.
+pub fn name_template(named: Named, title: Str) {
+  if named.own_id() is some(id) {
+    wanted = if title.is_empty() { suggestions.titles([named.template])[0] } else { Text(title) }
+    @saved_mine.change(it => it.rename(id, wanted))
+  } else {
+    places = marks.of_template(named.whole(), @reply_marks)
+    @saved_names.change(it => it.pin(places, title))
+  }
 }
 
-pub fn name_part(template: Template, part: Part, tag: Str) {
-  places = names.marks_of(template, part, @reply_marks)
-  @saved_names.change(it => it.pin(places, tag))
+pub fn name_part(named: Named, part: Part, tag: Str) {
+  if named.own_id() is some(id) {
+    wanted = if tag.is_empty() { names.suggestion_for(named.template, part) } else { Text(tag) }
+    @saved_mine.change(it => it.retag(id, named.tag(part), wanted))
+  } else {
+    places = names.marks_of(named.whole(), part, @reply_marks)
+    @saved_names.change(it => it.pin(places, tag))
+  }
 }
 
-pub fn set_apart(template: Template, blanks: [Size], is_apart: Bool) {
+pub fn separate(named: Named, field: Size) {
+  if named.origin is :own(label, _) {
+    past = Past.of(named, @replies)
+    @saved_mine.change(it => it.separate(label, named.tag(:field(field)), past))
+  } else {
+    set_apart(named.whole(), named.template.fields.blanks_of(field)[1..], true)
+  }
+}
+
+pub fn rejoin(named: Named, field: Size) {
+  set_apart(named.whole(), named.template.fields.blanks_of(field), false)
+}
+
+fn set_apart(template: Template, blanks: [Size], is_apart: Bool) {
   places = blanks.flat_map(blank => marks.of_blank(template, blank, @reply_marks))
   @saved_separations.change(it => it.set(places, is_apart))
 }

@@ -1,7 +1,7 @@
 // The templates that the lead has written, as they're saved.
 import json { Json }
-import ../naming/lineage { Label }
-import ../rules/distinct { DistinctNames, Wish }
+import ../naming/lineage { Label, Lineage }
+import ../rules/distinct
 import ./past { Past }
 import ./pattern { Pattern }
 
@@ -9,8 +9,7 @@ import ./pattern { Pattern }
 pub data Own { id: Int, revision: Int = 0, title: Text, pattern: Pattern, past: Past }
 
 pub fn Own.label(self) -> Label {
-  tags = @pattern.field_tags() + @pattern.section_tags()
-  Label { id: @id, revision: @revision, title: @title, tags }
+  Label { id: @id, revision: @revision, title: @title, tags: @pattern.tags() }
 }
 
 // They're in the order that they were made. `made` is the next one's id.
@@ -32,7 +31,7 @@ pub fn Mine.save(edit self, basis: Basis, pattern: Pattern) -> Size {
     return at
   }
 
-  title = unused(basis.title, @templates.map(own => own.title), " ")
+  title = distinct.unused(basis.title, @templates.map(own => own.title), " ")
   @templates.push(Own { id: @made, title, pattern, past })
   @made += 1
   @templates.size - 1
@@ -40,8 +39,37 @@ pub fn Mine.save(edit self, basis: Basis, pattern: Pattern) -> Size {
 
 pub fn Mine.remove(edit self, id: Int) { @templates.retain(own => own.id != id) }
 
-// Returns the name, with a number if it's taken.
-pub fn unused(name: Str, taken: [Text], joiner: Str) -> Text {
-  wishes = taken.map(other => Wish { name: other, votes: 1 }) + [Wish { name }]
-  DistinctNames.of(wishes, joiner).all[taken.size]
+// A name that another of them has gets a number, so that the other keeps it.
+pub fn Mine.rename(edit self, id: Int, title: Str) {
+  others = @templates.filter(own => own.id != id).map(own => own.title)
+  edit own = @templates.first_where(it => it.id == id) else return
+  own.title = distinct.unused(title, others, " ")
+}
+
+// So does a tag, or two fields would become one.
+pub fn Mine.retag(edit self, id: Int, from: Str, wanted: Str) {
+  edit own = @templates.first_where(it => it.id == id) else return
+  to = distinct.unused(wanted, own.pattern.tags().filter(tag => tag != from), "_")
+  own.pattern.retag(from, to)
+  own.past.retag(from, to)
+}
+
+// This is an edit, in which each of the field's blanks keeps the value that it has in `past`. It
+// does nothing if the template has changed since `shown`.
+pub fn Mine.separate(edit self, shown: Label, field: Str, take past: Past) {
+  edit own = @templates.first_where(it => it.label() == shown) else return
+  for tag in own.pattern.separate(field) { past.values[tag] = copy past.values[field] }
+  own.past = past
+  own.revision += 1
+}
+
+// A renaming needn't wait for the pile to be sorted again.
+pub fn Mine.with_newest_names(self, take lineage: Lineage) -> Lineage {
+  for edit origin in lineage.origins {
+    if edit origin is :own(label, _) and @get(label.id) is some(own) and own.revision == label.revision {
+      label = own.label()
+    }
+  }
+
+  lineage
 }

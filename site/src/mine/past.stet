@@ -36,6 +36,11 @@ pub fn Past.within(self, pattern: Pattern) -> Past {
   }
 }
 
+pub fn Past.retag(edit self, from: Str, to: Str) {
+  if @values.swap_remove(from) is some(column) { @values[to] = column }
+  if @included.swap_remove(from) is some(column) { @included[to] = column }
+}
+
 pub fn Past.by_reply(self, pattern: Pattern) -> Map<Key, Earlier> {
   (fields, sections) = (pattern.field_tags(), pattern.section_tags())
   var found = Map<Key, Earlier>()

@@ -1,4 +1,5 @@
 // The wording of a template that the lead has written, apart from any replies.
+import ../rules/distinct
 import ../rules/fields { Blank }
 import ../rules/template { Entry, Paragraph, Piece, Template }
 
@@ -24,6 +25,36 @@ pub fn Pattern.field_tags(self) -> List<Text> {
 
 pub fn Pattern.section_tags(self) -> List<Text> {
   Set.of(@blocks.filter_map(block => copy block.section)).keys()
+}
+
+pub fn Pattern.tags(self) -> List<Text> { @field_tags() + @section_tags() }
+
+pub fn Pattern.retag(edit self, from: Str, to: Str) {
+  for edit block in @blocks {
+    if block.section == from { block.section = to }
+    for edit bit in block.bits {
+      if edit bit is :field(tag, _) and tag == from { tag = to }
+    }
+  }
+}
+
+// Gives each of a field's blanks but the first a tag of its own, and returns those.
+pub fn Pattern.separate(edit self, field: Str) -> List<Text> {
+  var taken = @tags(), added = List<Text>(), is_first = true
+  for edit block in @blocks {
+    for edit bit in block.bits {
+      if edit bit is :field(tag, _) and tag == field {
+        if not is_first {
+          tag = distinct.unused(field, taken + added, "_")
+          added.push(tag)
+        }
+
+        is_first = false
+      }
+    }
+  }
+
+  added
 }
 
 // Returns the template that has these replies, given an entry for each.

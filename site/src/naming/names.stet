@@ -164,7 +164,7 @@ fn Names.tags_for(self, template: Template, parts: [Part], replies: [ReplyMark])
   DistinctNames.of(wanted, "_")
 }
 
-fn suggestion_for(template: Template, part: Part) -> Text {
+pub fn suggestion_for(template: Template, part: Part) -> Text {
   match part {
     :field(field) => suggestions.field_name(template, field)
     :paragraph(at) => suggestions.paragraph_name(template.paragraphs[at])

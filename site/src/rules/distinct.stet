@@ -45,6 +45,14 @@ spec fn has_rival(wishes: [Wish], at: Int) -> Bool {
   }
 }
 
+// Returns the name, with a number if it's taken.
+pub fn unused(name: Str, taken: [Text], joiner: Str) -> Text {
+  claim not taken.has(result) and (result == name or taken.has(name))
+
+  if not taken.has(name) { return name }
+  numbered(name, joiner, taken, taken.map(other => Wish { name: other }))
+}
+
 fn numbered(name: Str, joiner: Str, used: [Text], wishes: [Wish]) -> Text {
   claim not used.has(result) and not wishes.any(it => it.name == result)
 

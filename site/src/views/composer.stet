@@ -76,7 +76,7 @@ view Answer(named: Named, field: Size) {
     <label class="tag tone-{tone(field)}" for="answer-{field}">{@tag}</label>
     <combobox.Combobox
       id="answer-{field}"
-      placeholder="e.g. {@past.first() else ""}"
+      placeholder={@past.first().map(value => "e.g. {value}")}
       text={@typed}
       options={@options}
       on.input={@answers.typed[@tag] = value}

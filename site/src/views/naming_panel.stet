@@ -48,7 +48,7 @@ view PartName(named: Named, part: Part, on.focus, on.blur) {
   fn rename(typed: Str) {
     tag = suggestions.as_tag(typed)
     @objection = named.objection(part, tag)
-    if @objection is none { workspace.name_part(named.template, part, tag) }
+    if @objection is none { workspace.name_part(named, part, tag) }
   }
 
   <div class={if part is :field(field) { "part tone-{tone(field)}" } else { "part" }}>
@@ -91,22 +91,14 @@ view Joining(named: Named, field: Size) {
   if blanks.size > 1 {
     <small class="joining">
       "{blanks.size} blanks that always agree."
-      <button
-        class="link"
-        aria-label="Separate {tag}"
-        on.click={workspace.set_apart(named.template, blanks[1..], true)}
-      >
+      <button class="link" aria-label="Separate {tag}" on.click={workspace.separate(named, field)}>
         "Separate"
       </button>
     </small>
   } else if named.template.fields.blanks[blanks[0]].is_apart {
     <small class="joining">
       "Kept as a field of its own."
-      <button
-        class="link"
-        aria-label="Rejoin {tag}"
-        on.click={workspace.set_apart(named.template, blanks, false)}
-      >
+      <button class="link" aria-label="Rejoin {tag}" on.click={workspace.rejoin(named, field)}>
         "Rejoin"
       </button>
     </small>

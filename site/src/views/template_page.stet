@@ -49,7 +49,7 @@ pub view TemplatePage(named: Named) {
         data-tip="Rename this template"
         autocomplete="off"
         value={named.title}
-        on.change={workspace.name_template(named.template, names.as_title(value))}
+        on.change={workspace.name_template(named, names.as_title(value))}
       />
       <TemplateButtons named={named}>
         if is_own {
