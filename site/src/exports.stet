@@ -7,8 +7,8 @@ import ./rules/sorting { Sorting }
 
 // Writes a template in Mustache, whose tags most help desks and mail merges understand.
 pub fn mustache(named: Named) -> Text {
-  (open, close) = delimiters(named)
-  var text = if open == "\{\{" { "" } else { "\{\{={open} {close}=}}\n" }
+  (open, close) = delimiters(named.template.paragraphs.map(it => it.fixed_text(" ")).join(" "))
+  var text = first_line(open, close)
   for at, paragraph in named.template.paragraphs {
     // Mustache drops a line that has only a section's tag, so an optional paragraph takes its own
     // blank line with it.
@@ -39,13 +39,22 @@ fn blank_tags(named: Named, blank: Size, open: Str, close: Str) -> Text {
 }
 
 // Mustache can't escape a brace, so a template whose fixed text has one switches to other signs.
-fn delimiters(named: Named) -> (Text, Text) {
-  fixed = named.template.paragraphs.map(paragraph => paragraph.fixed_text(" ")).join(" ")
+fn delimiters(fixed: Str) -> (Text, Text) {
   if not fixed.has('{') and not fixed.has('}') { return ("\{\{", "}}") }
 
   var signs = "%"
   while fixed.contains(signs) { signs.add("%") }
   ("<{signs}", "{signs}>")
+}
+
+fn first_line(open: Str, close: Str) -> Text {
+  if open == "\{\{" { "" } else { "\{\{={open} {close}=}}\n" }
+}
+
+// Writes a template that's all fixed text.
+pub fn mustache_of_reply(reply: Str) -> Text {
+  (open, close) = delimiters(reply)
+  first_line(open, close) + pile.lines_of(reply).join("\n")
 }
 
 pub fn all_templates(templates: [Named]) -> Text {

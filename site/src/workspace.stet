@@ -9,6 +9,7 @@ import ./naming/names { Named, Names, Part }
 import ./naming/separations { Separations }
 import ./naming/suggestions
 import ./pile { Pile }
+import ./rules/distinct
 import ./rules/template { Template }
 import ./search/discovery { Findings, Study }
 import ./search/settings { Settings, Slider }
@@ -65,7 +66,12 @@ pub fn slide(slider: Slider, position: Int) {
 pub fn reset_sliders() { @saved_settings.set(Settings {}) }
 
 // Returns the template's id.
-pub fn save_own(basis: Basis, pattern: Pattern) -> Int {
+pub fn save_own(take basis: Basis, pattern: Pattern) -> Int {
+  if basis.title.is_empty() {
+    suggested = suggestions.titles([pattern.template([], [])])[0]
+    basis.title = distinct.unused(suggested, @templates.map(named => named.title), " ")
+  }
+
   @saved_mine.change(it => {
     at = it.save(basis, pattern)
     it.templates[at].id

@@ -20,7 +20,8 @@ pub fn Mine.get(self, id: Int) -> read Own? { @templates.first_where(own => own.
 
 pub fn Mine.revisions(self) -> List<(Int, Int)> { @templates.map(own => (own.id, own.revision)) }
 
-// What editing started from. It has an `id` if that was one of the lead's own.
+// What editing started from. It has an `id` if that was one of the lead's own, and no title if it
+// was a leftover.
 pub data Basis { id: Int? = none, title: Text, past: Past = Past {} }
 
 // Returns the template's place. It's made anew if another tab has removed it.

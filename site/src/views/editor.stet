@@ -27,6 +27,10 @@ pub fn edit_template(named: Named) {
   }
 }
 
+pub fn start_from(reply: Str) {
+  @start = Start { basis: Basis { title: "" }, text: exports.mustache_of_reply(reply) }
+}
+
 fn saved_pattern(id: Int?) -> Pattern? { copy workspace.mine.get(try id)?.pattern }
 
 pub view Editor() {
@@ -81,7 +85,7 @@ view Form(start: Start, on.close) {
   }
 
   <dialog.AlertDialog class="wide-dialog" aria-label="Template editor" on.close={escape()}>
-    <h2>"Edit “{start.basis.title}”"</h2>
+    <h2>if start.basis.title.is_empty() { "A new template" } else { "Edit “{start.basis.title}”" }</h2>
     <form on.submit={save()}>
       <div class="columns">
         <div class="wide writing">

@@ -25,5 +25,6 @@ li {
 
 .letter { flex: 1; gap: 0.6em; font-size: 0.95rem; line-height: 1.45; }
 li > .link { align-self: start; height: auto; font-size: 0.8rem; text-align: start; white-space: normal; }
+li > .small { align-self: start; }
 
 .differences { margin-block: 1rem; font: 1.05rem / 1.6 var(--font-letter); }

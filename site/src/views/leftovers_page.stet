@@ -2,10 +2,13 @@
 import extra/diff_view
 import extra/prose_diff
 import widgets/dialog
+import ../naming/names { Named }
 import ../pile
+import ../rules/template { Entry }
 import ../search/discovery { Findings, Reason }
 import ../search/near_misses { NearMiss }
 import ../workspace
+import ./editor
 
 table heading(reason: Reason) -> Str {
   :most_taken     => "Yours took most of their template"
@@ -69,6 +72,7 @@ view Shelf(findings: Findings, reason: Reason, replies: [Size]) {
           replies={findings.sorting.replies}
           reply={reply}
           near_miss={findings.near_misses.get(reply)}
+          is_displaced={reason is :most_taken | :too_few_left}
         />
       }
     </ul>
@@ -78,12 +82,13 @@ view Shelf(findings: Findings, reason: Reason, replies: [Size]) {
   </section>
 }
 
-view Card(replies: [Text], reply: Size, near_miss: read NearMiss?) {
+// One that `is_displaced` is left over because of the lead's own template, which is its near miss.
+view Card(replies: [Text], reply: Size, near_miss: read NearMiss?, is_displaced: Bool) {
   var is_comparing = false
 
   <li>
     <h4>"Reply {reply + 1}"</h4>
-    if near_miss is some(near) {
+    if near_miss is some(near) and workspace.templates.get(near.template) is some(named) {
       <div class="letter">
         for at, stretches in near.paragraphs key at {
           <p>
@@ -97,30 +102,47 @@ view Card(replies: [Text], reply: Size, near_miss: read NearMiss?) {
           </p>
         }
       </div>
+      other = if is_displaced { "your wording" } else { "reply {near.reply + 1}" }
       <button class="link" aria-haspopup="dialog" on.click={@is_comparing = true}>
-        "Compare with reply {near.reply + 1}, in “{workspace.templates.get(near.template)?.title else ""}”"
+        "Compare with {other}, in “{named.title}”"
       </button>
       if @is_comparing {
         <Differences
-          replies={replies}
-          from={near.reply}
-          to={reply}
+          title="From {other}{if is_displaced { "" } else { ", which fits," }} to reply {reply + 1}"
+          before={if is_displaced { wording_for(named, near.reply) } else { replies[near.reply] }}
+          after={replies[reply]}
           on.close={@is_comparing = false}
         />
       }
     } else {
       <div class="letter"><p>{replies[reply]}</p></div>
     }
+    <button
+      class="small"
+      aria-haspopup="dialog"
+      aria-label="Start a template from reply {reply + 1}"
+      on.click={editor.start_from(replies[reply])}
+    >
+      "Start a template"
+    </button>
   </li>
 }
 
-view Differences(replies: [Text], from: Size, to: Size, on.close) {
+// Returns a template's wording, with the paragraphs that one of its replies has.
+fn wording_for(named: Named, reply: Size) -> Text {
+  template = named.template
+  row = template.replies.find(reply) else panic("a near miss's reply is in its template")
+  tags = List.filled_by(template.fields.values.size, at => "\{\{{named.tag(:field(at))}}}")
+  template.fill(Entry { ..template.entry(row), values: tags })
+}
+
+view Differences(title: Str, before: Str, after: Str, on.close) {
   <dialog.Dialog class="wide-dialog" aria-label="Differences" on.close={on.close()}>
-    <h2>"From reply {from + 1}, which fits, to reply {to + 1}"</h2>
+    <h2>{title}</h2>
     <diff_view.Prose
       class="differences"
-      before={prose_of(replies[from])}
-      after={prose_of(replies[to])}
+      before={prose_of(before)}
+      after={prose_of(after)}
       whole_text={true}
     />
     <footer class="row"><button class="end" on.click={on.close()}>"Close"</button></footer>

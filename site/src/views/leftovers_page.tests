@@ -1,5 +1,8 @@
 import test_tabs { css, role }
-import ../helpers { open_entry, open_with, slide, small_pile }
+import ../helpers {
+  contents, copied_template, counts, editor, forecast, open_entry, open_with, remove_template, save,
+  save_as, six_edited, six_found, slide, small_pile, the_six, values, write,
+}
 
 with test_tabs
 
@@ -58,4 +61,53 @@ test "a near miss names the template that it's near" {
   slide(tab, "Optional paragraph", 25)
   expect tab.texts(css("article h3")).first() == "A paragraph that too few have 1"
   expect tab.texts(css("article .link")) == ["Compare with reply 11, in “Your ban of … days”"]
+}
+
+test "what's left of a found template says why, and can be compared with my wording" {
+  tab = open_with(the_six())
+  tab.type("Name of the template", "Restored")
+  save_as(tab, six_edited)
+  open_entry(tab, "Leftovers")
+  expect tab.texts(css("article h3")) == ["Yours took most of their template 2"]
+  expect tab.texts(css("mark")) == ["I've", "I've"]
+  tab.click(css("article li:first-child .link", text: "Compare with your wording, in “Restored”"))
+  expect tab.is_visible("From your wording to reply 5")
+  expect tab.texts(css("dialog del")).join(" ").contains("I have")
+  expect tab.texts(css("dialog del")).join(" ").contains("player_name")
+  expect tab.texts(css("dialog ins")).join(" ").contains("I've")
+  tab.press("escape")
+
+  open_entry(tab, "Restored")
+  save_as(tab, six_edited.replace("I have", "I've"))
+  expect counts(tab) == "4 2 0"
+  slide(tab, "Smallest template", 5)
+  open_entry(tab, "Leftovers")
+  expect tab.texts(css("article h3")) == ["Yours left too few for their template 4"]
+}
+
+test "a leftover can start a template, which gets the replies that no other of mine fits better" {
+  tab = open_with(the_six())
+  tab.type("Name of the template", "First")
+  save_as(tab, six_edited)
+  open_entry(tab, "Leftovers")
+  tab.click("Start a template from reply 5")
+  expect tab.value(editor) == the_six()[4]
+  write(tab, six_found)
+  expect forecast(tab) == "It would keep 0, gain 2 and lose 0."
+  save(tab)
+  expect contents(tab) == ["First: 4", "Hi …, … restored: 2", "Leftovers: 0"]
+  expect values(tab)[1..] == ["5,Ed,I've,Elm", "6,Flo,I've,Fig"]
+
+  open_entry(tab, "First")
+  remove_template(tab)
+  expect contents(tab) == ["Hi …, … restored: 6", "Leftovers: 0"]
+  expect values(tab)[..2] == ["Reply #,player_name,wording,item", "1,Ann,I have,Axe"]
+}
+
+test "a leftover's own braces stay fixed text" {
+  tab = open_with([`Type {{help}} or {{#more`, "Bye."])
+  tab.click("Start a template from reply 1")
+  save(tab)
+  expect counts(tab) == "1 1" and tab.is_visible("0 fields")
+  expect copied_template(tab) == "\{\{=<% %>=}}\nType \{\{help}} or \{\{#more"
 }
