@@ -54,13 +54,15 @@ pub fn of(pattern: Pattern) -> List<Step> {
 }
 
 fn squeezed(text: Str) -> Text {
-  var kept = ""
+  var kept = "", is_after_space = false
   for char in text.chars {
     if not is_spacing(char) {
       kept.push_char(char)
-    } else if not kept.ends_with(" ") {
+    } else if not is_after_space {
       kept.push(' ')
     }
+
+    is_after_space = is_spacing(char)
   }
 
   kept

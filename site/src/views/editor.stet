@@ -85,10 +85,12 @@ view Form(start: Start, on.close) {
   }
 
   <dialog.AlertDialog class="wide-dialog" aria-label="Template editor" on.close={escape()}>
-    <h2>if start.basis.title.is_empty() { "A new template" } else { "Edit “{start.basis.title}”" }</h2>
+    <h2>
+      if start.basis.title.is_empty() { "A new template" } else { "Edit “{start.basis.title}”" }
+    </h2>
     <form on.submit={save()}>
-      <div class="columns">
-        <div class="wide writing">
+      <div class="halves">
+        <div class="writing">
           <label for="template-text">"Text of the template"</label>
           <textarea
             id="template-text"

@@ -142,3 +142,40 @@ test "the replies that would be lost are shown a batch at a time" {
   tab.click("Show more (6 to go)")
   expect tab.count(css(".losses p")) == 30
 }
+
+// It fits any reply that's one thing said twice, and has a great many ways to try.
+fn twelve_twice() -> Text { List.filled_by(12, at => "\{\{f{at}}}").join("").repeat(2) }
+
+test "a text that's too slow is refused, and can still be changed" {
+  set_time_limit(120s)
+  tab = open_with(the_six())
+  tab.click("Edit template")
+  write(tab, twelve_twice())
+  tab.click("Save")
+  expect tab.has_text(role(:alert), "too slow to match") and tab.value(editor) == twelve_twice()
+  write(tab, six_edited)
+  save(tab)
+  expect counts(tab) == "4 2"
+}
+
+test "the page says so if a saved one is too slow for a reply that's added later" {
+  set_time_limit(120s)
+  tab = open_with(["aa", "b"])
+  tab.click("Start a template from reply 1")
+  write(tab, twelve_twice())
+  save(tab)
+  expect counts(tab) == "1 1" and tab.count(role(:alert)) == 0
+  add_reply(tab, gus)
+  expect counts(tab) == "1 2" and tab.has_text(role(:alert), "was too slow to match with 1 reply,")
+}
+
+test "the editor and a template of mine fit a phone" {
+  set_time_limit(120s)
+  tab = open_with(the_six())
+  tab.resize(360, 740)
+  tab.click("Edit template")
+  write(tab, six_edited)
+  expect not tab.overflows_horizontally(css("dialog"))
+  save(tab)
+  expect not tab.overflows_horizontally(css("html"))
+}

@@ -2,6 +2,8 @@
 
 h1 { margin-block: 1.1rem 0.5rem; font: 600 1.15rem var(--font-letter); }
 
+.alert { margin-block: 0.5rem; overflow-wrap: anywhere; }
+
 .strip { display: flex; gap: min(5px, 0.4vw); align-items: end; height: 1.9rem; }
 
 .ticks {

@@ -75,6 +75,14 @@ view Overview(sorting: Sorting) {
     "{leftovers.with_noun("leftover", "leftovers")}"
   </h1>
   <Notices sources={[Source { name: "", omissions: workspace.reading.omissions }]}/>
+  for index, named in workspace.templates key index {
+    if named.origin is :own(_, unchecked) and unchecked > 0 {
+      <p class="alert warning" role="alert">
+        "“{named.title}” was too slow to match with {unchecked.with_noun("reply", "replies")}, so it "
+        "may lack some that fit. Put more fixed text between its fields, or repeat fewer tags."
+      </p>
+    }
+  }
   <div class="strip" aria-hidden="true">
     for index, named in workspace.templates key index {
       <div

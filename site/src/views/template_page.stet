@@ -52,11 +52,6 @@ pub view TemplatePage(named: Named) {
         on.change={workspace.name_template(named, names.as_title(value))}
       />
       <TemplateButtons named={named}>
-        if is_own {
-          <button class="ghost" on.click={remove(named)}>
-            <Icon name={icons.trash_2}/>"Remove template"
-          </button>
-        }
         <button
           aria-haspopup="dialog"
           disabled={not workspace.is_current}
@@ -77,6 +72,11 @@ pub view TemplatePage(named: Named) {
         <li>{template.fields.values.size.with_noun("field", "fields")}</li>
         <li>{optional.with_noun("optional paragraph", "optional paragraphs")}</li>
       </ul>
+      if is_own {
+        <button class="ghost small" on.click={remove(named)}>
+          <Icon name={icons.trash_2}/>"Remove template"
+        </button>
+      }
     </header>
     <tabs.Tabs
       id="panes"
