@@ -1,4 +1,7 @@
+import random
 import unicode
+import ./mine/own { Basis, Mine }
+import ./mine/slow_matching { drawn_pattern, drawn_reply }
 import ./naming/marks
 import ./naming/names { Names }
 import ./naming/separations { Separations }
@@ -219,6 +222,27 @@ test "a pile can be rebuilt after any renaming, separating and regrouping" (
     session.follow(step)
     (templates, sorting) = session.found()
     expect_exports_rebuild(replies, templates, sorting)
+  }
+}
+
+test "so can a pile that's shared between found templates and drawn ones of mine" {
+  set_time_limit(120s)
+  var rng = random.new(3)
+  for _ in 0..50 {
+    var mine = Mine {}, replies = usual_replies.map(reply => reply.text())
+    for _ in 0..2 {
+      pattern = drawn_pattern(edit rng)
+      for _ in 0..4 { replies.push(drawn_reply(edit rng, pattern)) }
+      _ = mine.save(Basis { title: "Mine" }, pattern)
+    }
+
+    var study = Study.of(replies)
+    study.share_out(mine.templates)
+    findings = study.findings(Settings { least_replies: 2, reply_likeness: 20 })
+    templates = Names {}.applied_to(findings.sorting, lineage: findings.lineage)
+    expect templates.count(named => named.own_id() is not none) == 2
+    expect not findings.reasons.values().has(:refused)
+    expect_exports_rebuild(replies, templates, findings.sorting)
   }
 }
 

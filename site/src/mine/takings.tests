@@ -94,7 +94,14 @@ fn expect_unchanged_by_saving(edit study: Study, settings: Settings) {
 test "saving any of the sample's templates unchanged loses no reply, and changes no value" {
   set_time_limit(240s)
   var study = Study.of(sample.replies())
-  expect_unchanged_by_saving(edit study, Settings { edit_allowance: each(0, 25) })
+  loose = Settings { reply_likeness: 0, optional_share: 0, edit_allowance: 0, least_replies: 2 }
+  expect_unchanged_by_saving(
+    edit study,
+    each(Settings {}, Settings { edit_allowance: 0 }, loose, Settings {
+      ..loose,
+      paragraph_likeness: 10,
+    }),
+  )
 }
 
 table Scrap | text: Str {
