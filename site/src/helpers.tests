@@ -114,7 +114,9 @@ pub const desk_replies: List<Text> = [
 
 // The ticket's six replies, of which the last two say "I've".
 pub fn the_six() -> List<Text> {
-  names = [("Ann", "Axe"), ("Bo", "Cap"), ("Cy", "Bow"), ("Di", "Orb"), ("Ed", "Elm"), ("Flo", "Fig")]
+  names = [
+    ("Ann", "Axe"), ("Bo", "Cap"), ("Cy", "Bow"), ("Di", "Orb"), ("Ed", "Elm"), ("Flo", "Fig"),
+  ]
   List.filled_by(6, at => {
     "Hi {names[at].0}, {if at < 4 { "I have" } else { "I've" }} restored your {names[at].1} to your bag."
   })
@@ -122,8 +124,9 @@ pub fn the_six() -> List<Text> {
 
 // Returns a reply for each of the first four, with its name and item in place of NAME and ITEM.
 pub fn for_four(text: Str) -> List<Text> {
-  [("Ann", "Axe"), ("Bo", "Cap"), ("Cy", "Bow"), ("Di", "Orb")]
-    .map(((name, item)) => text.replace("NAME", name).replace("ITEM", item))
+  [("Ann", "Axe"), ("Bo", "Cap"), ("Cy", "Bow"), ("Di", "Orb")].map(
+    ((name, item)) => text.replace("NAME", name).replace("ITEM", item)
+  )
 }
 
 pub const six_found = `Hi {{player_name}}, {{wording}} restored your {{item}} to your bag.`

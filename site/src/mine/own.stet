@@ -26,6 +26,18 @@ pub data Basis { id: Int? = none, title: Text, past: Past = Past {} }
 
 // Returns the template's place. It's made anew if another tab has removed it.
 pub fn Mine.save(edit self, basis: Basis, pattern: Pattern) -> Size {
+  claim result < @templates.size and @templates[result].pattern == pattern
+  claim @templates.size == max(old @templates.size, result + 1)
+
+  // No other changes, and one that's saved again keeps its name and its turn.
+  claim every at, own in old @templates {
+    if at == result {
+      own.id == basis.id and @templates[at].id == own.id and @templates[at].title == own.title
+    } else {
+      @templates[at] == own
+    }
+  }
+
   past = basis.past.within(pattern)
   if @templates.find_where(own => own.id == basis.id) is some(at) {
     @templates[at] = Own { ..@templates[at], revision: @templates[at].revision + 1, pattern, past }
@@ -38,7 +50,11 @@ pub fn Mine.save(edit self, basis: Basis, pattern: Pattern) -> Size {
   @templates.size - 1
 }
 
-pub fn Mine.remove(edit self, id: Int) { @templates.retain(own => own.id != id) }
+pub fn Mine.remove(edit self, id: Int) {
+  claim @templates == (old @templates).filter(own => own.id != id)
+
+  @templates.retain(own => own.id != id)
+}
 
 // A name that another of them has gets a number, so that the other keeps it.
 pub fn Mine.rename(edit self, id: Int, title: Str) {
@@ -67,7 +83,9 @@ pub fn Mine.separate(edit self, shown: Label, field: Str, take past: Past) {
 // A renaming needn't wait for the pile to be sorted again.
 pub fn Mine.with_newest_names(self, take lineage: Lineage) -> Lineage {
   for edit origin in lineage.origins {
-    if edit origin is :own(label, _) and @get(label.id) is some(own) and own.revision == label.revision {
+    if edit origin is :own(label, _)
+        and @get(label.id) is some(own)
+        and own.revision == label.revision {
       label = own.label()
     }
   }

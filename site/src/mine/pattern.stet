@@ -1,5 +1,4 @@
 // The wording of a template that the lead has written, apart from any replies.
-import ../rules/distinct
 import ../rules/fields { Blank }
 import ../rules/template { Entry, Paragraph, Piece, Template }
 
@@ -40,16 +39,18 @@ pub fn Pattern.retag(edit self, from: Str, to: Str) {
 
 // Gives each of a field's blanks but the first a tag of its own, and returns those.
 pub fn Pattern.separate(edit self, field: Str) -> List<Text> {
-  var taken = @tags(), added = List<Text>(), is_first = true
+  taken = Set.of(@tags())
+  var added = List<Text>(), number = 1
   for edit block in @blocks {
     for edit bit in block.bits {
       if edit bit is :field(tag, _) and tag == field {
-        if not is_first {
-          tag = distinct.unused(field, taken + added, "_")
+        if number > 1 {
+          while taken.has("{field}_{number}") { number += 1 }
+          tag = "{field}_{number}"
           added.push(tag)
         }
 
-        is_first = false
+        number += 1
       }
     }
   }
@@ -62,12 +63,38 @@ pub fn Pattern.template(self, replies: [Size], entries: [Entry]) -> Template {
   require entries.size == replies.size
   claim result.replies == replies
 
+  // It has this wording, and each blank is in its own tag's field.
+  claim result.paragraphs.size == @blocks.size
+  claim every at, block in @blocks {
+    says_same(
+      result.paragraphs[at],
+      block,
+      result.fields.blanks,
+      result.fields.field_of,
+      @field_tags(),
+    )
+  }
+
   tags = @field_tags()
   var paragraphs = List<Paragraph>(), blanks = List<Blank>(), field_of = List<Size>()
   for at, block in @blocks {
+    invariant paragraphs.size == at and field_of.size == blanks.size
+    invariant every done, paragraph in paragraphs {
+      says_same(paragraph, @blocks[done], blanks, field_of, tags)
+    }
+
     used_by = entries.map(entry => entry.included[at])
     var pieces = List<Piece>()
-    for bit in block.bits {
+    for place, bit in block.bits {
+      invariant pieces.size == place and field_of.size == blanks.size
+      invariant every done, paragraph in paragraphs {
+        says_same(paragraph, @blocks[done], blanks, field_of, tags)
+      }
+
+      invariant every done, piece in pieces {
+        stands_for(piece, block.bits[done], blanks, field_of, tags)
+      }
+
       match bit {
         :fixed(text) => pieces.push(:fixed(text))
         :field(tag, brings_space) => {
@@ -89,7 +116,37 @@ pub fn Pattern.template(self, replies: [Size], entries: [Entry]) -> Template {
   Template.with_fields(paragraphs, blanks, field_of, replies)
 }
 
+spec fn says_same(
+  paragraph: Paragraph,
+  block: Block,
+  blanks: [Blank],
+  field_of: [Size],
+  tags: [Text],
+) -> Bool {
+  (paragraph.section is none) == (block.section is none)
+    and paragraph.pieces.size == block.bits.size
+    and every at, bit in block.bits {
+      stands_for(paragraph.pieces[at], bit, blanks, field_of, tags)
+    }
+}
+
+spec fn stands_for(
+  piece: Piece,
+  bit: Bit,
+  blanks: [Blank],
+  field_of: [Size],
+  tags: [Text],
+) -> Bool {
+  match bit {
+    :fixed(text) => piece == :fixed(text)
+    :field(tag, brings_space) => piece is :blank(at)
+      and at < min(blanks.size, field_of.size)
+      and blanks[at].brings_space == brings_space
+      and tags.find(tag) == field_of[at]
+  }
+}
+
 fn Pattern.section_of(self, block: Block) -> Size? {
   if block.section is none { return none }
-  Size(try @blocks.find_where(other => other.section == block.section))
+  Size(@blocks.find_where(other => other.section == block.section) else panic("it's one of these"))
 }

@@ -56,8 +56,45 @@ fn fixed_size(block: Block) -> Int {
   })
 }
 
-// `scores` has a list for each template, in the order that they were made.
+// `scores` has a list for each template, in the order that they were made. A template wins a reply
+// that fits it, unless another gives that more fixed characters, or as many and was made first.
+spec fn wins(scores: [List<Int?>], template: Size, reply: Size) -> Bool {
+  some(some(mine)) = scores.get(template)?.get(reply) else return false
+  every other, list in scores {
+    if list.get(reply) is some(some(theirs)) {
+      theirs < mine or (theirs == mine and other >= template)
+    }
+  }
+}
+
+// No reply is won twice, and none that fits a template is left out because of the others.
+pub proof fn has_one_winner(scores: [List<Int?>], reply: Size, a: Size, b: Size) {
+  claim if wins(scores, a, reply) and wins(scores, b, reply) { a == b }
+  claim if scores.get(a)?.get(reply) is some(some(_)) {
+    any template in 0..scores.size { wins(scores, template, reply) }
+  }
+
+  // The last template either beats the winner among the others, or leaves it the winner.
+  if a >= scores.size { return }
+  last = scores.size - 1
+  if wins(scores, last, reply) { return }
+  prove every other in 0..last {
+    if scores[other].get(reply) is some(some(_)) {
+      any it in 0..last { wins(scores[..last], it, reply) }
+    }
+  } by {
+    has_one_winner(scores[..last], reply, other, other)
+  }
+
+  prove every it in 0..last {
+    if wins(scores[..last], it, reply) { wins(scores, it, reply) }
+  }
+}
+
 fn replies_won(scores: [List<Int?>], template: Size) -> List<Size> {
+  require template < scores.size and scores.all(list => list.size == scores[template].size)
+  claim every reply: Size { result.has(reply) == wins(scores, template, reply) }
+
   var won = List<Size>()
   for reply, score in scores[template] {
     mine = score else continue

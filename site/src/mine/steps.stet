@@ -43,7 +43,8 @@ pub fn of(pattern: Pattern) -> List<Step> {
             field: fields.position(tag) else panic("every field is listed"),
             brings_space,
             recurs: uses_left[tag] > 0,
-            is_before_space: bits[at + 1] is :fixed(next) and next.first_chars(1).chars.any(is_spacing),
+            is_before_space: bits[at + 1] is :fixed(next)
+              and next.first_chars(1).chars.any(is_spacing),
           }))
         }
       }
@@ -56,11 +57,7 @@ pub fn of(pattern: Pattern) -> List<Step> {
 fn squeezed(text: Str) -> Text {
   var kept = "", is_after_space = false
   for char in text.chars {
-    if not is_spacing(char) {
-      kept.push_char(char)
-    } else if not is_after_space {
-      kept.push(' ')
-    }
+    if not is_spacing(char) { kept.push_char(char) } else if not is_after_space { kept.push(' ') }
 
     is_after_space = is_spacing(char)
   }

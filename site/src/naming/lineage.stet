@@ -1,7 +1,8 @@
 // Says where each of a sorting's templates came from, which decides where its names are kept.
 import ../rules/template { Template }
 
-// The names that one of the lead's own templates has. `tags` are its fields' and then its sections'.
+// The names that one of the lead's own templates has. `tags` are its fields' and then its
+// sections'.
 pub data Label { id: Int, revision: Int, title: Text, tags: List<Text> }
 
 // One that's `trimmed` was found, and then lost some replies to the lead's own. Its names stay

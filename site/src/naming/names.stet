@@ -123,7 +123,12 @@ pub fn Names.applied_to(self, sorting: Sorting, lineage: Lineage = Lineage {}) -
 }
 
 // The lead's own templates outvote any other, and don't change what's suggested for those.
-fn Names.wanted_titles(self, templates: [Template], lineage: Lineage, replies: [ReplyMark]) -> List<Wish> {
+fn Names.wanted_titles(
+  self,
+  templates: [Template],
+  lineage: Lineage,
+  replies: [ReplyMark],
+) -> List<Wish> {
   var found = List<Template>()
   for at, template in templates {
     if lineage.origin(at) is not :own(..) { found.push(template) }

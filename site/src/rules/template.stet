@@ -5,8 +5,9 @@ import ./spacing { is_same_apart_from_spacing, normal_form }
 // A blank has its place in the template's `fields.blanks`.
 pub type Piece = fixed(Text) | blank(Size)
 
-// `used_by` says, for each matched reply, whether it has this paragraph. One that has a `section` is
-// optional even if they all do. That's the first of the paragraphs that go in or stay out with it.
+// `used_by` says, for each matched reply, whether it has this paragraph. One that has a `section`
+// is optional even if they all do. That's the first of the paragraphs that go in or stay out with
+// it.
 pub data Paragraph { pieces: List<Piece>, used_by: List<Bool>, section: Size? = none }
 
 pub fn Paragraph.uses(self) -> Int { @used_by.count(is_used => is_used) }
@@ -53,7 +54,10 @@ pub fn Template.with_fields(
 
 // Returns the template without some of its replies, and with its text and fields as they were.
 pub fn Template.without(self, taken: Set<Size>) -> Template {
-  claim every reply: Size { result.replies.has(reply) == (@replies.has(reply) and not taken.has(reply)) }
+  claim every reply: Size {
+    result.replies.has(reply) == (@replies.has(reply) and not taken.has(reply))
+  }
+
   claim result.fields.field_of == @fields.field_of
   claim result.paragraphs.size == @paragraphs.size
   claim every at, paragraph in @paragraphs {
@@ -68,7 +72,8 @@ pub fn Template.without(self, taken: Set<Size>) -> Template {
     section: if @paragraphs[at].is_optional() { @section_of(at) } else { none },
   })
 
-  blanks = @fields.blanks.map(blank => Blank { ..blank, values: rows.map(row => blank.values[row]) })
+  blanks =
+    @fields.blanks.map(blank => Blank { ..blank, values: rows.map(row => blank.values[row]) })
   Template.with_fields(paragraphs, blanks, @fields.field_of, rows.map(row => @replies[row]))
 }
 

@@ -19,10 +19,24 @@ import ./settings { Settings }
 // Why a reply is a leftover. `refused` means that the search proposed a template that broke a
 // rule, which would be a bug in the search. The first two are for the rest of a found template that
 // has lost replies to the lead's own.
-pub type Reason = most_taken | too_few_left | one_off_edit | rare_paragraph | reordered | too_few | too_loose | unlike | refused
+pub type Reason =
+  | most_taken
+  | too_few_left
+  | one_off_edit
+  | rare_paragraph
+  | reordered
+  | too_few
+  | too_loose
+  | unlike
+  | refused
 
 // The largest template comes first.
-pub data Findings { sorting: Sorting, lineage: Lineage, reasons: Map<Size, Reason>, near_misses: Map<Size, NearMiss> }
+pub data Findings {
+  sorting: Sorting,
+  lineage: Lineage,
+  reasons: Map<Size, Reason>,
+  near_misses: Map<Size, NearMiss>,
+}
 
 // All that can be worked out about a pile before the settings are known.
 pub type Study {
@@ -92,7 +106,8 @@ pub fn Study.findings(
   // The pile has been grouped as if the lead had no templates, and hers now take their replies.
   taken = Set.of(@shares.flat_map(share => share.template.replies))
   var lineage = Lineage {}
-  var standing = @shares.map(share => (copy share.template, Origin.own(share.label, share.unchecked)))
+  var standing =
+    @shares.map(share => (copy share.template, Origin.own(share.label, share.unchecked)))
   for template in take proposed {
     lost = template.replies.count(reply => taken.has(reply))
     if lost == 0 {

@@ -13,9 +13,14 @@ pub data NearMiss { template: Size, reply: Size, paragraphs: List<List<Stretch>>
 
 const least_likeness = 50
 
-// `pile` and `wordings` have an item for each of the sorting's replies. What's left of a template that
-// was `dropped` is compared with the replies that were taken from it, however unlike they are.
-pub fn find(sorting: Sorting, dropped: [Template], pile: [Letter], wordings: [Wording]) -> Map<Size, NearMiss> {
+// `pile` and `wordings` have an item for each of the sorting's replies. What's left of a template
+// that was `dropped` is compared with the replies that were taken from it, however unlike they are.
+pub fn find(
+  sorting: Sorting,
+  dropped: [Template],
+  pile: [Letter],
+  wordings: [Wording],
+) -> Map<Size, NearMiss> {
   var matched = List<(Size, Size)>()
   for at, template in sorting.templates {
     matched.append(template.replies.map(reply => (at, reply)))
@@ -35,7 +40,8 @@ pub fn find(sorting: Sorting, dropped: [Template], pile: [Letter], wordings: [Wo
       none => (matched[..], least_likeness)
     }
 
-    (template, reply) = rivals.max_by(it => wordings[leftover].likeness(wordings[it.1])) else continue
+    (template, reply) =
+      rivals.max_by(it => wordings[leftover].likeness(wordings[it.1])) else continue
     if wordings[leftover].likeness(wordings[reply]) < least { continue }
 
     if not vocabularies.has(template) {

@@ -18,7 +18,10 @@ var choice = Choice.template(Set(), none)
 // It's none while the leftovers are open.
 live open_index = match @choice {
   :template(replies, id) => workspace.templates.find_max_by(named => {
-    (id is not none and named.own_id() == id, named.template.replies.count(reply => replies.has(reply)))
+    (
+      id is not none and named.own_id() == id,
+      named.template.replies.count(reply => replies.has(reply)),
+    )
   })
   :leftovers => none
 }
@@ -30,7 +33,9 @@ task forget_choice {
   @choice = :template(Set(), none)
 }
 
-pub fn open(named: Named) { @choice = :template(Set.of(named.template.replies), named.own_id()) }
+pub fn open(named: Named) {
+  @choice = :template(Set.of(named.template.replies), named.own_id())
+}
 
 pub fn open_own(id: Int) {
   @choice = :template(if @choice is :template(replies, _) { replies } else { Set() }, id)
