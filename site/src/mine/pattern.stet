@@ -79,9 +79,6 @@ pub fn Pattern.template(self, replies: [Size], entries: [Entry]) -> Template {
   var paragraphs = List<Paragraph>(), blanks = List<Blank>(), field_of = List<Size>()
   for at, block in @blocks {
     invariant paragraphs.size == at and field_of.size == blanks.size
-    invariant every done, paragraph in paragraphs {
-      says_same(paragraph, @blocks[done], blanks, field_of, tags)
-    }
 
     used_by = entries.map(entry => entry.included[at])
     var pieces = List<Piece>()

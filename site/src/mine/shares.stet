@@ -85,10 +85,6 @@ pub proof fn has_one_winner(scores: [List<Int?>], reply: Size, a: Size, b: Size)
   } by {
     has_one_winner(scores[..last], reply, other, other)
   }
-
-  prove every it in 0..last {
-    if wins(scores[..last], it, reply) { wins(scores, it, reply) }
-  }
 }
 
 fn replies_won(scores: [List<Int?>], template: Size) -> List<Size> {
