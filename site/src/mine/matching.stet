@@ -5,8 +5,9 @@ import ./flat { Flat }
 import ./pattern { Pattern }
 import ./steps { Blank, Step, Switch }
 
-// What each field and section was in a reply that the template already had, by their numbers.
-pub data Earlier { values: List<Text?> = [], included: List<Bool?> = [] }
+// What each field and section was in a reply that the template already had, by their numbers. A
+// field that's `pinned` has to have its value here, in a paragraph that goes in.
+pub data Earlier { values: List<Text?> = [], included: List<Bool?> = [], pinned: Size? = none }
 
 pub type Verdict = fits(Entry) | no_fit | too_slow
 
@@ -43,6 +44,7 @@ pub fn Matcher.fit(edit self, reply: Flat, earlier: Earlier = Earlier {}) -> Ver
     latest,
     reply,
     earlier,
+    last_pinned: @steps.find_last_where(step => step is :blank(it) and it.field == earlier.pinned),
     values: List.filled(@field_count, none),
     included: List.filled(@section_count, none),
     wants_space: List.filled(@field_count, false),
@@ -96,11 +98,13 @@ type Move =
 
 // The last of `moves` is tried first. A field `wants_space` once its value has met a space in the
 // reply that nothing else supplies. `seen` has the context that each place was last reached in.
+// `last_pinned` is the step of the pinned field's last blank.
 data Search {
   steps: [Step],
   latest: List<Size>,
   reply: read Flat,
   earlier: read Earlier,
+  last_pinned: Size?,
   values: List<Value?>,
   included: List<Bool?>,
   wants_space: List<Bool>,
@@ -190,10 +194,12 @@ fn Search.offer_values(edit self, spot: Spot, blank: Blank) {
   start = if @reply.has_space_at(spot.at) { spot.at + 1 } else { spot.at }
   empty = Value { from: start, to: start }
   @moves.push(:forget_value(blank.field))
-  @moves.push(:add_spaces(spot, blank, empty))
-  @moves.push(:fill(spot, blank, empty))
-  if not blank.brings_space or @reply.after_space(spot.at) is not none {
-    @moves.push(:lengthen(spot, blank, empty))
+  if blank.field != @earlier.pinned {
+    @moves.push(:add_spaces(spot, blank, empty))
+    @moves.push(:fill(spot, blank, empty))
+    if not blank.brings_space or @reply.after_space(spot.at) is not none {
+      @moves.push(:lengthen(spot, blank, empty))
+    }
   }
 
   if @earlier.values.get(blank.field) is some(some(had)) {
@@ -233,7 +239,14 @@ fn Search.offer_spaced(edit self, spot: Spot, blank: Blank, value: Value) {
 
 // Each of these goes on to the next step, if the reply has what this one writes.
 fn Search.pass_switch(edit self, spot: Spot, switch: Switch, is_in: Bool) {
-  @moves.push(:arrive(Spot { ..spot, step: if is_in { spot.step + 1 } else { switch.skip_to } }))
+  step = if is_in { spot.step + 1 } else { switch.skip_to }
+
+  // This can't wait for the end, or `seen` would rule out later steps that a real fit needs.
+  if @earlier.pinned is some(field) and @last_pinned is some(last) {
+    if last < step and @values[field] is none { return }
+  }
+
+  @moves.push(:arrive(Spot { ..spot, step }))
 }
 
 fn Search.pass_fixed(edit self, spot: Spot, text: Str) {

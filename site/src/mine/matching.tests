@@ -65,6 +65,27 @@ test "a paragraph goes in if it can, unless it was out" {
   expect included(`{{#x}}Sorry.{{/x}}~{{a}}`, "Sorry.~Done.", had: [false]) == [true, true]
 }
 
+test "a pinned field has its value, whatever those above it were" {
+  had = Earlier { values: ["Map", each("Cy", "Bo")], pinned: 1 }
+  expect verdict(`{{a}} to {{b}}.`, "Map to Hell to Cy.", earlier: had)
+    == if had.values[1] == "Cy" {
+      :fits(Entry { values: ["Map to Hell", "Cy"], included: [true] })
+    } else {
+      :no_fit
+    }
+}
+
+test "a pinned field can't be got round by leaving its paragraph out" {
+  text = `{{#x}}Sorry {{a}}.{{/x}}~{{b}}`
+  expect verdict(text, "Sorry Ann. Done.", earlier: Earlier { values: ["Bo"], pinned: 0 })
+    == :no_fit
+
+  // Both ways reach the last field at the same place.
+  had = Earlier { values: [""], included: [false], pinned: 0 }
+  expect verdict(`{{#x}}{{a}}{{/x}}~{{b}}`, "Done.", earlier: had)
+    == :fits(Entry { values: ["", "Done."], included: [true, true] })
+}
+
 fn tags(count: Int, between: Str = "") -> Text {
   List.filled_by(count, at => "\{\{f{at}}}").join(between)
 }

@@ -7,8 +7,12 @@ import ./flat { Flat }
 import ./matching { Earlier, Matcher, Verdict }
 import ./pattern { Bit, Block, Pattern }
 
-// What the tags are, or were.
-pub data Choices { values: Map<Text, Text> = Map(), included: Map<Text, Bool> = Map() }
+// What the tags are, or were. The value of the tag that's `typed` is a correction.
+pub data Choices {
+  values: Map<Text, Text> = Map(),
+  included: Map<Text, Bool> = Map(),
+  typed: Text? = none,
+}
 
 // Decides the first tag that's still open, in the order that the ticket prefers.
 pub fn best_fit(
@@ -40,6 +44,7 @@ pub fn best_fit(
           value = chosen.values.get(tag) else {
             if not spaced(reply).starts_with(spaced(text)) { return none }
             for choice in candidates(reply, had.values.get(tag)) {
+              if had.typed == tag and choice != had.values[tag] { continue }
               var more = copy chosen
               more.values[tag] = choice
               if best_fit(pattern, reply, had, chosen: more) is some(fit) { return fit }
@@ -58,6 +63,7 @@ pub fn best_fit(
     text.add("\n\n")
   }
 
+  if had.typed is some(tag) and not chosen.values.has(tag) { return none }
   crosses = new_values.any(it => blank_lines(reply).any(at => it.0 < at < it.1))
   if spaced(text) == spaced(reply) and not crosses { chosen } else { none }
 }
@@ -158,6 +164,7 @@ pub fn drawn_reply(edit rng: Rng, pattern: Pattern) -> Text {
 test "the matcher finds the fit that the ticket prefers, and finds one whenever there is one" {
   set_time_limit(120s)
   var rng = random.new(each(1, 2, 3)), fits = 0, misses = 0
+  is_corrected = each(false, true)
   for _ in 0..1000 {
     pattern = drawn_pattern(edit rng)
     var had = drawn_choices(edit rng)
@@ -168,6 +175,10 @@ test "the matcher finds the fit that the ticket prefers, and finds one whenever 
     had.included.retain((_, _) => rng.below(3) == 0)
     for tag in had.values.keys() {
       had.values[tag] = spaced("<{had.values[tag]}>").replace("<", "").replace(">", "")
+    }
+
+    if is_corrected {
+      had.typed = pattern.field_tags().first_where(tag => had.values.has(tag))
     }
 
     expected = if best_fit(pattern, reply, had) is some(fit) {
@@ -185,6 +196,7 @@ test "the matcher finds the fit that the ticket prefers, and finds one whenever 
     verdict = matcher.fit(Flat.of(reply), earlier: Earlier {
       values: pattern.field_tags().map(tag => copy had.values.get(tag)),
       included: pattern.section_tags().map(tag => copy had.included.get(tag)),
+      pinned: pattern.field_tags().find_where(tag => tag == had.typed),
     })
 
     expect (pattern, reply, had, verdict) == (pattern, reply, had, expected)
