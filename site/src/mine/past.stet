@@ -1,11 +1,11 @@
-// The replies that a template had when it was edited, and what each tag was in them. These stay as
-// they were if they can, so they're saved with the template.
+// The replies that a template had when it was edited, or that have been corrected since, and what
+// each tag was in them. These stay as they were if they can, so they're saved with the template.
 import ../naming/names { Named }
 import ./flat { Flat, Key }
 import ./matching { Earlier }
 import ./pattern { Pattern }
 
-// Each tag has a column, with a row for each of `keys`.
+// Each tag has a column, with a row for each of `keys`. Of a reply's copies, the last row counts.
 pub data Past {
   keys: List<Key> = [],
   values: Map<Text, List<Text?>> = Map(),
@@ -46,10 +46,33 @@ pub fn Past.by_reply(self, pattern: Pattern) -> Map<Key, Earlier> {
   var found = Map<Key, Earlier>()
   for row, key in @keys {
     found[key] = Earlier {
-      values: fields.map(tag => copy (try @values.get(tag))[row]),
-      included: sections.map(tag => (try @included.get(tag))[row]),
+      values: fields.map(tag => @value(row, tag)),
+      included: sections.map(tag => some(@prefers_in(row, tag))),
     }
   }
 
   found
+}
+
+// A tag that the last edit added may have no column. Such a field had no value, and such a
+// paragraph goes in if it can.
+pub fn Past.value(self, row: Size, tag: Str) -> Text? { copy try (try @values.get(tag)).get(row) }
+
+pub fn Past.prefers_in(self, row: Size, tag: Str) -> Bool { @included.get(tag)?.get(row) != false }
+
+// Records what each tag is in one reply and its copies.
+pub fn Past.put(edit self, key: Key, pattern: Pattern, earlier: Earlier) {
+  if not @keys.has(key) { @keys.push(key) }
+  row = @keys.find_last_where(it => it == key) else panic("it's been added")
+  for at, tag in pattern.field_tags() {
+    edit column = @values.get_or_insert(tag, [])
+    column.grow_by(@keys.size - column.size, none)
+    column[row] = earlier.values[at]
+  }
+
+  for at, tag in pattern.section_tags() {
+    edit column = @included.get_or_insert(tag, [])
+    column.grow_by(@keys.size - column.size, true)
+    column[row] = earlier.included[at] != false
+  }
 }

@@ -1,0 +1,172 @@
+import json
+import random
+import unicode
+import ./own { Basis }
+import ./parsing
+import ./slow_matching { Choices, best_fit, drawn_pattern, drawn_reply }
+
+// A tilde stands for a blank line.
+fn lined(text: Str) -> Text { text.replace("~", "\n\n") }
+
+fn written(texts: [Text]) -> Mine {
+  var mine = Mine {}
+  for text in texts {
+    _ = mine.save(Basis { title: "Mine" }, parsing.parse(lined(text)))
+  }
+
+  mine
+}
+
+fn with_value(mine: Mine, reply: Str, tag: Str, typed: Str) -> Mine {
+  corrected(mine, Correction { id: 0, reply: lined(reply), tag, typed })
+}
+
+// Returns a reply's values in the first template, with a dash for each that it lacks.
+fn cells(mine: Mine, reply: Str) -> Text {
+  template = shares.of(mine.templates, [lined(reply)])[0].template
+  expect template.reproduces(0, lined(reply))
+  template.fields.values.map(column => column[0] else "-").join("|")
+}
+
+fn after(text: Str, reply: Str, tag: Str, typed: Str) -> Text {
+  cells(with_value(written([text]), reply, tag, typed), reply)
+}
+
+test "spacing in what's typed is normalized" {
+  typed = each("Map to Hell", " \u{a0}Map  to\u{a0}Hell\t")
+  expect after(`{{a}} to {{b}}.`, "Map to Hell to Cy.", "a", typed) == "Map to Hell|Cy"
+}
+
+test "a value that can't reproduce the reply is refused" {
+  typed = each("Sword", "map", "", "Map to", "Map to Hell to Cy.", "Cy")
+  expect after(`{{a}} to {{b}}.`, "Map to Hell to Cy.", "a", typed) fails Refusal.no_fit
+}
+
+test "a value only gets a space at an end if no other field can supply it" {
+  expect after(`{{a}}{{b}}`, "Moon Ring", "b", "Ring") == "Moon |Ring"
+  expect after(`Thanks{{a}} {{b}}`, "Thanks so much Ann", "a", "so much") == " so much|Ann"
+}
+
+test "a tag that's used twice is corrected in both places, or not at all" {
+  text = `{{a}} {{b}}, {{a}} {{c}}`
+  expect after(text, "Moon Ring lost, Moon Ring sent", "a", "Moon Ring") == "Moon Ring|lost|sent"
+  expect after(text, "Moon Ring lost, Moon Axe sent", "a", "Moon Ring") fails Refusal.no_fit
+}
+
+test "what's typed may run across a blank line, but a value that's worked out may not" {
+  expect after(`{{a}}~{{b}}`, "Hi~Ann Lee", "a", "Hi Ann") == "Hi Ann|Lee"
+  expect after(`{{a}}~{{b}}`, "Hi~Ann Lee", "b", "Lee") fails Refusal.no_fit
+}
+
+test "an earlier correction is kept from the top, like any other value" {
+  reply = "1 2 2 3"
+  first = with_value(written([`{{a}} {{b}} {{c}}`]), reply, "c", "3")
+  expect cells(first, reply) == "1|2 2|3"
+  expect cells(with_value(first, reply, "b", "2"), reply) == "1|2|2 3"
+}
+
+const apology = `{{#sorry}}Sorry {{who}}.{{/sorry}}~{{rest}}`
+
+test "a paragraph can go out and come back, and its field then takes a new value" {
+  reply = "Sorry Ann. Done."
+  out = with_value(written([apology]), reply, "rest", reply)
+  expect cells(out, reply) == "-|Sorry Ann. Done."
+  expect cells(with_value(out, reply, "rest", "Done."), reply) == "Ann|Done."
+  expect with_value(out, reply, "who", "Ann") fails Refusal.outdated
+}
+
+test "a correction that would hand the reply to another template is refused" {
+  reply = "Sorry Ann. Done."
+  mine = written([apology, `{{start}} Done.`])
+  expect cells(mine, reply) == "Ann|Done."
+  expect with_value(mine, reply, "rest", reply) fails Refusal.won_by("Mine 2")
+}
+
+test "so is one whose template, tag or reply has gone" {
+  expect with_value(written([]), "Hi Ann", "a", "Ann") fails Refusal.outdated
+  expect with_value(written([`Hi {{b}}`]), "Hi Ann", "a", "Ann") fails Refusal.outdated
+  expect with_value(written([`Bye {{a}}`]), "Hi Ann", "a", "Ann") fails Refusal.outdated
+  expect with_value(written([`{{a}}`, `Hi {{a}}`]), "Hi Ann", "a", "Hi Ann") fails Refusal.outdated
+}
+
+test "and one that's too slow to try" {
+  set_time_limit(120s)
+  twelve = List.filled_by(12, at => "\{\{f{at}}}").join("")
+  mine = written(["{twelve}{twelve}\{\{end}}"])
+  expect with_value(mine, "a".repeat(200), "end", "b") fails Refusal.too_slow
+}
+
+test "the same words on other lines aren't a copy" {
+  mine = with_value(written([`{{a}} to {{b}}.`]), "Map to Hell to Cy.", "b", "Cy")
+  expect cells(mine, " Map  to Hell to Cy.\n") == "Map to Hell|Cy"
+  expect cells(mine, "Map to Hell\nto Cy.") == "Map|Hell to Cy"
+}
+
+// Returns each reply's row, which is none if it doesn't fit.
+fn rows_in(mine: Mine, replies: [Text]) -> List<Choices?> {
+  (pattern, template) = (mine.templates[0].pattern, shares.of(mine.templates, replies)[0].template)
+  List.filled_by(replies.size, reply => {
+    row = try template.replies.find(reply)
+    var choices = Choices {}
+    for field, tag in pattern.field_tags() {
+      if template.fields.values[field][row] is some(value) { choices.values[tag] = value }
+    }
+
+    for at, block in pattern.blocks {
+      if block.section is some(tag) { choices.included[tag] = template.paragraphs[at].used_by[row] }
+    }
+
+    choices
+  })
+}
+
+fn slowly_corrected(pattern: Pattern, correction: Correction, take had: Choices) -> Choices? {
+  words = unicode.words(correction.typed).join(" ")
+  had.typed = correction.tag
+  for (lead, trail) in [("", ""), (" ", ""), ("", " "), (" ", " ")] {
+    had.values[correction.tag] = "{lead}{words}{trail}"
+    if best_fit(pattern, correction.reply, had) is some(fit) { return fit }
+  }
+
+  none
+}
+
+test "drawn corrections give the rows that the slow matcher does, and change no other reply" {
+  set_time_limit(120s)
+  var rng = random.new(each(1, 2, 3)), moved = 0, refused = 0
+  for _ in 0..300 {
+    pattern = drawn_pattern(edit rng)
+    var mine = Mine {}, replies = List<Text>()
+    _ = mine.save(Basis { title: "Mine" }, pattern)
+    for _ in 0..3 { replies.push(drawn_reply(edit rng, pattern)) }
+    replies.push(" {replies[0]} ")
+
+    for _ in 0..6 {
+      (before, at) = (rows_in(mine, replies), rng.below(replies.size))
+      had = before[at] else continue
+      if had.values.is_empty() { continue }
+
+      // What's typed is a few characters of the reply.
+      chars = replies[at].char_list()
+      typed = chars[rng.below(chars.size + 1)..].first_items(rng.below(5)).map(char => "{char}")
+      tag = had.values.keys()[rng.below(had.values.size)]
+      correction = Correction { id: 0, reply: replies[at], tag, typed: typed.join("") }
+      expected = slowly_corrected(pattern, correction, had) else {
+        expect corrected(mine, correction) fails Refusal.no_fit
+        refused += 1
+        continue
+      }
+
+      mine = json.decode<Mine>(json.encode(corrected(mine, correction)))
+      expect mine.templates[0].pattern == pattern
+      for reply, row in rows_in(mine, replies) {
+        is_copy = Flat.of(replies[reply]).key == Flat.of(replies[at]).key
+        expect row == if is_copy { some(expected) } else { before[reply] }
+      }
+
+      if expected != had { moved += 1 }
+    }
+  }
+
+  expect moved > 50 and refused > 50
+}
