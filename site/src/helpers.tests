@@ -162,6 +162,34 @@ pub fn remove_template(tab: BrowserTab) {
   settle()
 }
 
+pub fn the_refunds() -> List<Text> {
+  [
+    "$4.99 for Axe to Ann",
+    "£7.50 for Cap to Bo",
+    "$9.99 for Map to Hell to Cy",
+    "£2.50 for Orb to Di",
+  ].map(middle => "We have refunded {middle} today.")
+}
+
+pub const refund_text = `We have refunded {{price}} for {{item}} to {{player}} today.`
+
+// Returns the rows that the table of values shows.
+pub fn shown_rows(tab: BrowserTab) -> List<Text> {
+  width = tab.count(css("thead th"))
+  tab.texts(css("tbody td, tbody th")).chunks(width).list().map(cells => cells.join(","))
+}
+
+pub fn press_cell(tab: BrowserTab, reply: Int, tag: Str) {
+  tab.click(css("button[aria-label^='Correct {tag} of reply {reply}:']"))
+}
+
+pub fn correct(tab: BrowserTab, reply: Int, tag: Str, typed: Str) {
+  press_cell(tab, reply, tag)
+  tab.type("New {tag} of reply {reply}", typed)
+  tab.press("enter")
+  settle()
+}
+
 pub fn forecast(tab: BrowserTab) -> Text { tab.texts(css(".forecast")).join("|") }
 
 pub fn facts(tab: BrowserTab) -> Text { tab.texts(css(".facts li")).join(" · ") }

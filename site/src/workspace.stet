@@ -1,6 +1,7 @@
 // The page's state: what the lead has given, which is saved, and what was found in it.
 import storage
 import worker
+import ./mine/corrections { Correction }
 import ./mine/own { Basis, Mine }
 import ./mine/past { Past }
 import ./mine/pattern { Pattern }
@@ -79,6 +80,10 @@ pub fn save_own(take basis: Basis, pattern: Pattern) -> Int {
 }
 
 pub fn remove_own(id: Int) { @saved_mine.change(it => it.remove(id)) }
+
+pub fn correct(correction: Correction) {
+  @saved_mine.change(it => { it = corrections.corrected(it, correction) })
+}
 
 // In these two, an empty name brings back the suggested one.
 pub fn name_template(named: Named, title: Str) {

@@ -2,7 +2,8 @@
 import test_tabs { BrowserTab, css, role }
 import ../helpers {
   contents, copied_template, counts, editor, facts, for_four, forecast, open_entry, open_with,
-  remove_template, rename, save, save_as, settle, six_edited, small_pile, the_six, values, write,
+  remove_template, rename, save, save_as, settle, six_edited, small_pile, the_refunds, the_six,
+  values, write,
 }
 
 with test_tabs
@@ -19,14 +20,7 @@ fn reload(tab: BrowserTab) {
 }
 
 test "fields can be cut afresh, and each takes the shortest value that works" {
-  tab = open_with(
-    [
-      "$4.99 for Axe to Ann",
-      "£7.50 for Cap to Bo",
-      "$9.99 for Map to Hell to Cy",
-      "£2.50 for Orb to Di",
-    ].map(middle => "We have refunded {middle} today.")
-  )
+  tab = open_with(the_refunds())
   save_as(tab, `We have refunded {{price}} for {{item}} to {{player}} today.`)
   expect values(tab) == [
     "Reply #,price,item,player",

@@ -8,6 +8,7 @@ import widgets/dialog
 import ../naming/names { Named }
 import ../workspace
 import ./letter { FilledLetter, tone }
+import ./value_cell { ValueCell }
 
 data ValuesRow { row: Int, reply: Int, cells: List<Text> }
 ValuesRow is fields.Fields
@@ -28,9 +29,17 @@ pub view ValuesTable(named: Named) {
     @query,
     default_sort: "reply",
     server_total: @found.total,
+    is_loading: not workspace.is_current,
     on.query: @query = value,
   )
 
+  <p class="hint muted">
+    if named.own_id() is none {
+      "To correct a value, save the template as mine first: press Edit template, and then Save."
+    } else {
+      "Press a value to correct it. Enter makes the correction, and Escape drops it."
+    }
+  </p>
   <data_table.DataTable table={@table} label="Values" cards={false} class="pin-first">
     view buttons() {
       <small class="muted wide-only">
@@ -39,7 +48,17 @@ pub view ValuesTable(named: Named) {
     }
     view cell(record, field) {
       if field.to_int() is some(at) {
-        "{record.cells.get(at) else ""}"
+        value = record.cells.get(at) else ""
+        if named.own_id() is some(id) and has_value(named, record.row, at) {
+          <ValueCell
+            template_id={id}
+            reply={record.reply - 1}
+            tag={named.tags.all[at]}
+            value={value}
+          />
+        } else {
+          "{value}"
+        }
       } else {
         <button
           class="link"
@@ -63,6 +82,12 @@ fn column_for(named: Named, at: Size) -> data_table.Column {
       data_table.column("{at}", named.tags.all[at], cell_class: "value tone-{tone(field)}")
     :paragraph(_) => data_table.column("{at}", named.tags.all[at])
   }
+}
+
+// Whether a cell is a field's, and the reply has a paragraph with that field.
+fn has_value(named: Named, row: Int, at: Int) -> Bool {
+  named.parts.get(at) is some(:field(field))
+    and named.template.fields.values[field].get(row) is some(some(_))
 }
 
 fn matching_rows(named: Named, query: Query) -> List<ValuesRow> {

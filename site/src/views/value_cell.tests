@@ -1,0 +1,185 @@
+import test_tabs { BrowserTab, css, role }
+import ../helpers {
+  add_reply, copied_template, correct, for_four, open_with, paste_over, press_cell, refund_text,
+  remove_template, rename, save, save_as, settle, shown_rows, slide, the_refunds, values,
+}
+
+with test_tabs
+
+fn open_values(replies: [Text], text: Str) -> BrowserTab {
+  tab = open_with(replies)
+  save_as(tab, text)
+  tab.click("Values")
+  tab
+}
+
+fn open_refunds() -> BrowserTab { open_values(the_refunds(), refund_text) }
+
+fn reload(tab: BrowserTab) {
+  tab.reload()
+  settle()
+  tab.click("Values")
+}
+
+// Returns the table's rows, which have to be the CSV's too.
+fn rows(tab: BrowserTab) -> List<Text> {
+  expect shown_rows(tab) == values(tab)[1..]
+  shown_rows(tab)
+}
+
+const uncorrected = "3,$9.99,Map,Hell to Cy"
+const as_corrected = "3,$9.99,Map to Hell,Cy"
+
+test "a correction changes its own row, wherever that's shown, and not the wording" {
+  tab = open_refunds()
+  correct(tab, 3, "item", "Map to Hell")
+  expect rows(tab) == ["1,$4.99,Axe,Ann", "2,£7.50,Cap,Bo", as_corrected, "4,£2.50,Orb,Di"]
+  expect copied_template(tab) == refund_text
+
+  tab.click("Export")
+  tab.click("Everything, as JSON")
+  exported = (tab.downloads().last() else panic("it's downloaded")).body.utf8_lossy()
+  expect exported.words()
+    .list()
+    .join(" ")
+    .contains(`"number": 3, "values": { "price": "$9.99", "item": "Map to Hell", "player": "Cy" }`)
+
+  tab.click("Compare reply 3")
+  expect tab.texts(css(".filled mark")) == ["$9.99", "Map to Hell", "Cy"]
+  tab.click("Close")
+  tab.click("Line-up")
+  expect tab.texts(css(".versions mark"))[6..9] == ["$9.99", "Map to Hell", "Cy"]
+}
+
+test "spaces at the ends are dropped, and the search stays" {
+  tab = open_refunds()
+  tab.type("Search", "Hell")
+  correct(tab, 3, "player", " Cy ")
+  expect shown_rows(tab) == [as_corrected] and tab.value("Search") == "Hell"
+  expect values(tab)[3] == as_corrected
+}
+
+test "a correction outlasts a slider, a reload, a renaming, an edit and a new reply" {
+  tab = open_refunds()
+  correct(tab, 3, "item", "Map to Hell")
+  slide(tab, "Smallest template", 20)
+  tab.reload()
+  settle()
+  rename(tab, "field 2", "thing")
+  tab.click("Edit template")
+  save(tab)
+  tab.click("Edit the pile")
+  paste_over(
+    tab,
+    "We have refunded $1.99 for Key to Town to Ed today.\n---\n{tab.value("Replies")}",
+  )
+  tab.click("Find the templates")
+  settle()
+  tab.click("Values")
+  expect (rows(tab)[0], rows(tab)[3]) == ("1,$1.99,Key,Town to Ed", "4,$9.99,Map to Hell,Cy")
+}
+
+test "copies are corrected together, whether they came before the template was saved or after" {
+  is_early = each(false, true)
+  tab = open_values(the_refunds() + the_refunds()[2..if is_early { 3 } else { 2 }], refund_text)
+  if not is_early { add_reply(tab, the_refunds()[2]) }
+  correct(tab, each(3, 5), "item", "Map to Hell")
+  expect rows(tab)[2..] == [as_corrected, "4,£2.50,Orb,Di", "5,$9.99,Map to Hell,Cy"]
+}
+
+fn open_greetings(text: Str, added: Str) -> BrowserTab {
+  tab = open_values(for_four("Hi NAME, your ITEM is back."), text)
+  add_reply(tab, added)
+  tab
+}
+
+test "the newest correction comes first" {
+  tab = open_greetings(
+    `{{greeting}} {{player}}, your {{item}} is back.`,
+    "Good morning Mary Jane, your Elm is back.",
+  )
+  expect rows(tab)[4] == "5,Good,morning Mary Jane,Elm"
+  correct(tab, 5, "greeting", "Good morning Mary")
+  expect rows(tab)[4] == "5,Good morning Mary,Jane,Elm"
+  correct(tab, 5, "player", "Mary Jane")
+  expect rows(tab)[4] == "5,Good morning,Mary Jane,Elm"
+}
+
+test "a cell can be emptied, and filled again" {
+  tab = open_greetings(
+    `Hi {{title}} {{player}}, your {{item}} is back.`,
+    "Hi Mary Jane, your Elm is back.",
+  )
+  expect rows(tab)[4] == "5,Mary,Jane,Elm"
+  correct(tab, 5, "title", "")
+  expect rows(tab)[4] == "5,,Mary Jane,Elm"
+  reload(tab)
+  expect rows(tab)[4] == "5,,Mary Jane,Elm"
+  correct(tab, 5, "title", "Mary")
+  expect rows(tab)[4] == "5,Mary,Jane,Elm"
+}
+
+test "Escape drops a correction, and a found template's cells can't be typed in" {
+  tab = open_refunds()
+  press_cell(tab, 3, "item")
+  tab.type("New item of reply 3", "Map to Hell")
+  tab.press("escape")
+  settle()
+  expect tab.is_focused("Correct item of reply 3: Map") and rows(tab)[2] == uncorrected
+  expect tab.count(css("td.value button")) == 12 and not tab.has_text(css(".hint"), "as mine first")
+
+  remove_template(tab)
+  expect tab.count(css("td.value")) > 0 and tab.count(css("td.value button, td input")) == 0
+  expect tab.has_text(css(".hint"), "save the template as mine first")
+}
+
+test "so does leaving the cell" {
+  tab = open_refunds()
+  press_cell(tab, 3, "item")
+  tab.type("New item of reply 3", "Map to Hell")
+  press_cell(tab, 1, "price")
+  expect tab.count(css("td input")) == 1 and rows(tab)[2] == uncorrected
+  press_cell(tab, 3, "item")
+  expect tab.value("New item of reply 3") == "Map"
+}
+
+test "the keyboard is enough, and what's typed replaces the value" {
+  tab = open_refunds()
+  tab.focus("Compare reply 3")
+  for key in ["tab", "tab", "tab", "enter", "shift+c", "y", "enter"] { tab.press(key) }
+  settle()
+  expect tab.is_focused("Correct player of reply 3: Cy") and rows(tab)[2] == as_corrected
+}
+
+test "a value that the reply doesn't have is refused, and can be typed again" {
+  tab = open_refunds()
+  saved = tab.stored(:local, "mine")
+  correct(tab, 3, "item", "Map to Heck")
+  expect tab.has_text(role(:alert), "can't reproduce this reply")
+  expect tab.value("New item of reply 3") == "Map to Heck" and tab.stored(:local, "mine") == saved
+  tab.type("New item of reply 3", "Map to Hell")
+  expect tab.count(role(:alert)) == 0
+  tab.press("enter")
+  settle()
+  expect rows(tab)[2] == as_corrected
+}
+
+test "a paragraph's cell can't be typed in, and nor can the fields of one that's left out" {
+  tab = open_values(
+    for_four("Hi NAME, your ITEM is back.") + ["Hi Ed, your Elm is back.\n\nBye Ed, from Mo."],
+    "Hi \{\{who}}, your \{\{item}} is back.\n\n\{\{#bye}}Bye \{\{who}}, from \{\{agent}}.\{\{/bye}}",
+  )
+  expect shown_rows(tab)[3..] == ["4,Di,Orb,,no", "5,Ed,Elm,Mo,yes"]
+  expect tab.texts(css("tbody tr:nth-child(4) button")) == ["4", "Di", "Orb"]
+  expect tab.texts(css("tbody tr:nth-child(5) button")) == ["5", "Ed", "Elm", "Mo"]
+}
+
+test "the table keeps its order and its page" {
+  replies = List.filled_by(30, at => "We have refunded ${at + 1} for Map to Hell to Cy today.")
+  tab = open_values(replies, refund_text)
+  for _ in 0..2 { tab.click("price") }
+  tab.click("Next page")
+  correct(tab, 4, "player", "Cy")
+  expect shown_rows(tab).size == 5
+  expect shown_rows(tab)[..2] == ["5,$5,Map,Hell to Cy", "4,$4,Map to Hell,Cy"]
+}
