@@ -21,8 +21,22 @@ pub fn Mine.get(self, id: Int) -> read Own? { @templates.first_where(own => own.
 pub fn Mine.revisions(self) -> List<(Int, Int)> { @templates.map(own => (own.id, own.revision)) }
 
 // What editing started from. It has an `id` if that was one of the lead's own, and no title if it
-// was a leftover.
-pub data Basis { id: Int? = none, title: Text, past: Past = Past {} }
+// was a leftover. `saved` is that template of hers, as it was saved then.
+pub data Basis { id: Int? = none, title: Text, past: Past = Past {}, saved: Own? = none }
+
+// Returns the past with any rows that another tab has corrected since. If that tab has changed the
+// wording, the lead is asked before its work is replaced.
+fn Basis.past_beside(self, now: Own) -> Past {
+  var past = @past
+  if @saved is some(saved) and saved.pattern == now.pattern {
+    before = saved.past.by_reply(now.pattern)
+    for key, row in now.past.by_reply(now.pattern) {
+      if before.get(key) != row { past.put(key, now.pattern, row) }
+    }
+  }
+
+  past
+}
 
 // Returns the template's place. It's made anew if another tab has removed it.
 pub fn Mine.save(edit self, basis: Basis, pattern: Pattern) -> Size {
@@ -38,14 +52,14 @@ pub fn Mine.save(edit self, basis: Basis, pattern: Pattern) -> Size {
     }
   }
 
-  past = basis.past.within(pattern)
   if @templates.find_where(own => own.id == basis.id) is some(at) {
+    past = basis.past_beside(@templates[at]).within(pattern)
     @templates[at] = Own { ..@templates[at], revision: @templates[at].revision + 1, pattern, past }
     return at
   }
 
   title = distinct.unused(basis.title, @templates.map(own => own.title), " ")
-  @templates.push(Own { id: @made, title, pattern, past })
+  @templates.push(Own { id: @made, title, pattern, past: basis.past.within(pattern) })
   @made += 1
   @templates.size - 1
 }

@@ -3,7 +3,7 @@ import router
 import worker
 import widgets/dialog
 import ../exports
-import ../mine/own { Basis }
+import ../mine/own { Basis, Own }
 import ../mine/parsing { Signs }
 import ../mine/past { Past }
 import ../mine/pattern { Pattern }
@@ -12,8 +12,7 @@ import ../naming/names { Named }
 import ../workspace
 import ./results
 
-// `saved` is what one of the lead's own templates said when the editing began.
-data Start { basis: Basis, text: Text, saved: Pattern? = none }
+data Start { basis: Basis, text: Text }
 
 // This is kept outside the results, which go while another tab changes the pile.
 var start: Start? = none
@@ -21,9 +20,13 @@ var start: Start? = none
 pub fn edit_template(named: Named) {
   id = named.own_id()
   @start = Start {
-    basis: Basis { id, title: named.title, past: Past.of(named, workspace.replies) },
+    basis: Basis {
+      id,
+      title: named.title,
+      past: Past.of(named, workspace.replies),
+      saved: saved_own(id),
+    },
     text: exports.mustache(named),
-    saved: saved_pattern(id),
   }
 }
 
@@ -31,7 +34,7 @@ pub fn start_from(reply: Str) {
   @start = Start { basis: Basis { title: "" }, text: exports.mustache_of_reply(reply) }
 }
 
-fn saved_pattern(id: Int?) -> Pattern? { copy workspace.mine.get(try id)?.pattern }
+fn saved_own(id: Int?) -> Own? { copy workspace.mine.get(try id) }
 
 pub view Editor() {
   if @start is some(start) { <Form start={start} on.close={@start = none}/> }
@@ -69,7 +72,8 @@ view Form(start: Start, on.close) {
     skip if running
 
     :passed(pattern, _) = copy @check else return Window.focus("template-text")
-    is_outdated = saved_pattern(start.basis.id) is some(saved) and saved != start.saved
+    is_outdated =
+      saved_own(start.basis.id) is some(now) and now.pattern != start.basis.saved?.pattern
     if is_outdated and not await may_replace() { return }
 
     @is_saved = true

@@ -34,7 +34,7 @@ pub view TemplateButtons(named: Named, children: view()) {
 
   <div class="row">
     children()
-    <button on.click={download_values()}>
+    <button disabled={not workspace.is_current} on.click={download_values()}>
       <Icon name={icons.sheet}/>"Download values"
     </button>
     <button class="primary" on.click={copy_text(exports.mustache(named), "template")}>
@@ -67,6 +67,7 @@ pub view ExportMenu(sorting: Sorting) {
       "The leftovers, as text"
     </menus.MenuItem>
     <menus.MenuItem
+      disabled={not workspace.is_current}
       on.click={download(
         "templates.json",
         "application/json",

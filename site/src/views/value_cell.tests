@@ -1,7 +1,7 @@
-import test_tabs { BrowserTab, css, role }
+import test_tabs { BrowserTab, css, open_tab, role }
 import ../helpers {
   add_reply, copied_template, correct, for_four, open_with, paste_over, press_cell, refund_text,
-  remove_template, rename, save, save_as, settle, shown_rows, slide, the_refunds, values,
+  remove_template, rename, save, save_as, settle, shown_rows, slide, the_refunds, values, write,
 }
 
 with test_tabs
@@ -182,4 +182,55 @@ test "the table keeps its order and its page" {
   correct(tab, 4, "player", "Cy")
   expect shown_rows(tab).size == 5
   expect shown_rows(tab)[..2] == ["5,$5,Map,Hell to Cy", "4,$4,Map to Hell,Cy"]
+}
+
+const to_ed: Text = "We have refunded $1 for Key to Town to Ed today."
+
+test "an edit keeps what another tab has corrected since it began" {
+  tab = open_values(the_refunds() + [to_ed], refund_text)
+  correct(tab, 5, "player", "Ed")
+  tab.click("Edit template")
+  write(tab, refund_text.replace("today", `{{when}}`))
+
+  other = open_tab("/")
+  settle()
+  other.click("Values")
+  correct(other, 3, "player", "Cy")
+  settle()
+  save(tab)
+  for it in [tab, other] {
+    expect rows(it)[2..]
+      == ["{as_corrected},today", "4,£2.50,Orb,Di,today", "5,$1,Key to Town,Ed,today"]
+  }
+}
+
+test "two tabs keep each other's corrections" {
+  tab = open_values(the_refunds() + [to_ed], refund_text)
+  other = open_tab("/")
+  settle()
+  other.click("Values")
+  press_cell(tab, 3, "player")
+  tab.type("New player of reply 3", "Cy")
+  correct(other, 5, "player", "Ed")
+  tab.press("enter")
+  settle()
+  for it in [tab, other] {
+    expect rows(it)[2..] == [as_corrected, "4,£2.50,Orb,Di", "5,$1,Key to Town,Ed"]
+  }
+}
+
+test "while a correction is on its way, the old values can't be downloaded, and another can be made" {
+  tab = open_values(the_refunds() + [to_ed], refund_text)
+  for (reply, player) in [(3, "Cy"), (5, "Ed")] {
+    press_cell(tab, reply, "player")
+    tab.type("New player of reply {reply}", player)
+    tab.press("enter")
+  }
+
+  tab.click("Export")
+  expect shown_rows(tab)[2] == uncorrected
+  expect tab.is_disabled("Download values") and tab.is_disabled("Everything, as JSON")
+  tab.press("escape")
+  settle()
+  expect rows(tab)[2..] == [as_corrected, "4,£2.50,Orb,Di", "5,$1,Key to Town,Ed"]
 }
