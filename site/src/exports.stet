@@ -112,6 +112,15 @@ pub fn everything_json(templates: [Named], sorting: Sorting) -> Text {
 }
 
 fn exported_reply(named: Named, row: Size) -> ExportedReply {
+  require row < named.template.replies.size
+
+  // Under each field's tag is what the table has in that column.
+  claim every column, part in named.parts {
+    if part is :field(_) {
+      result.values.get(named.tag(part)) == named.cells(row, "no")[column]
+    }
+  }
+
   entry = named.template.entry(row)
   var reply = ExportedReply {
     number: named.template.replies[row] + 1,

@@ -70,6 +70,19 @@ fn expect_exports_rebuild(replies: [Text], templates: [Named], sorting: Sorting)
 
   expect_rebuilt(replies, Everything { ..exported, templates: from_sheets })
 
+  // Both give each reply the values that the table does.
+  for at, named in templates {
+    for row in 0..named.template.replies.size {
+      (in_json, in_sheet) = (exported.templates[at].replies[row], from_sheets[at].replies[row])
+      for column, cell in named.cells(row, "") {
+        tag = named.tags.all[column]
+        expect in_sheet.values[tag] == cell
+        expect cell
+          == (in_json.values.get(tag) else if in_json.paragraphs[tag] { "yes" } else { "" })
+      }
+    }
+  }
+
   // The lead is told of each value that had to have apostrophes taken off.
   for named in templates {
     cells = csv.rows(values_csv(named), ',').flat_map(row => row)

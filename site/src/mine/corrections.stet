@@ -3,7 +3,7 @@
 import ../rules/template { Entry }
 import ./flat { Flat }
 import ./matching { Earlier, Matcher }
-import ./own { Mine }
+import ./own { Mine, Own }
 import ./pattern { Pattern }
 import ./shares
 
@@ -16,6 +16,23 @@ pub type Refusal = no_fit | too_slow | won_by(title: Text) | outdated
 // The row is worked out from what's saved, and not from the table, which lags behind in a large
 // pile.
 pub fn corrected(mine: Mine, correction: Correction) -> Mine {
+  // No template's wording, name or turn changes, and only one reply's saved values do.
+  claim if succeeds {
+    result.made == mine.made and result.templates.size == mine.templates.size
+  }
+
+  claim if succeeds {
+    every at, own in mine.templates {
+      now = result.templates[at]
+      if own.id == correction.id {
+        now == Own { ..own, revision: now.revision, past: now.past }
+          and now.past.is_same_but_for(own.past, Flat.of(correction.reply).key)
+      } else {
+        now == own
+      }
+    }
+  }
+
   at = mine.templates.find_where(own => own.id == correction.id) else fail Refusal.outdated
   (winner, entry) = match_of(mine, correction.reply) else fail Refusal.outdated
   pattern = mine.templates[at].pattern

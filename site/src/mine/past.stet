@@ -42,16 +42,25 @@ pub fn Past.retag(edit self, from: Str, to: Str) {
 }
 
 pub fn Past.by_reply(self, pattern: Pattern) -> Map<Key, Earlier> {
-  (fields, sections) = (pattern.field_tags(), pattern.section_tags())
-  var found = Map<Key, Earlier>()
-  for row, key in @keys {
-    found[key] = Earlier {
-      values: fields.map(tag => @value(row, tag)),
-      included: sections.map(tag => some(@prefers_in(row, tag))),
+  claim every key: Key {
+    if @keys.find_last_where(it => it == key) is some(row) {
+      result.get(key) == @earlier(row, pattern.field_tags(), pattern.section_tags())
+    } else {
+      not result.has(key)
     }
   }
 
+  (fields, sections) = (pattern.field_tags(), pattern.section_tags())
+  var found = Map<Key, Earlier>()
+  for row, key in @keys { found[key] = @earlier(row, fields, sections) }
   found
+}
+
+pub fn Past.earlier(self, row: Size, fields: [Text], sections: [Text]) -> Earlier {
+  Earlier {
+    values: fields.map(tag => @value(row, tag)),
+    included: sections.map(tag => some(@prefers_in(row, tag))),
+  }
 }
 
 // A tag that the last edit added may have no column. Such a field had no value, and such a
@@ -60,8 +69,28 @@ pub fn Past.value(self, row: Size, tag: Str) -> Text? { copy try (try @values.ge
 
 pub fn Past.prefers_in(self, row: Size, tag: Str) -> Bool { @included.get(tag)?.get(row) != false }
 
+// No reply but the one with this key has gained a row, lost one or had one changed.
+pub spec fn Past.is_same_but_for(self, before: Past, key: Key) -> Bool {
+  (@keys == before.keys or @keys == before.keys + [key]) and every row, other in before.keys {
+    other == key or every tag: Text {
+      @value(row, tag) == before.value(row, tag)
+        and @prefers_in(row, tag) == before.prefers_in(row, tag)
+    }
+  }
+}
+
+// So the matcher is told just what it was before about any other reply.
+pub proof fn others_are_recalled_alike(after: Past, before: Past, key: Key, pattern: Pattern) {
+  require after.is_same_but_for(before, key)
+  claim every other: Key {
+    other == key or after.by_reply(pattern).get(other) == before.by_reply(pattern).get(other)
+  }
+}
+
 // Records what each tag is in one reply and its copies.
 pub fn Past.put(edit self, key: Key, pattern: Pattern, earlier: Earlier) {
+  claim @is_same_but_for(old self, key)
+
   if not @keys.has(key) { @keys.push(key) }
   row = @keys.find_last_where(it => it == key) else panic("it's been added")
   for at, tag in pattern.field_tags() {
