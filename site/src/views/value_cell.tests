@@ -234,3 +234,36 @@ test "while a correction is on its way, the old values can't be downloaded, and 
   settle()
   expect rows(tab)[2..] == [as_corrected, "4,£2.50,Orb,Di", "5,$1,Key to Town,Ed"]
 }
+
+test "a correction outlasts Separate, but gives way to a wording that has no room for it" {
+  tab = open_values(
+    for_four("We sent Old ITEM to NAME. Enjoy Old ITEM, NAME!"),
+    `We sent {{kind}} {{item}} to {{player}}. Enjoy {{again}}, {{player}}!`,
+  )
+  correct(tab, 1, "kind", "")
+  tab.click("Template")
+  tab.click("Separate player")
+  reload(tab)
+  expect rows(tab)[..2] == ["1,,Old Axe,Ann,Old Axe,Ann", "2,Old,Cap,Bo,Old Cap,Bo"]
+
+  save_as(tab, `We sent Old {{item}} to {{player}}. {{rest}}`)
+  expect rows(tab)[0] == "1,Axe,Ann,Enjoy Old Axe, Ann!"
+}
+
+test "corrections that there's no room to save are still made" {
+  tab = open_values(the_refunds() + [to_ed], refund_text)
+  tab.set_storage_full(true)
+  correct(tab, 3, "player", "Cy")
+  correct(tab, 5, "player", "Ed")
+  expect shown_rows(tab)[2..] == [as_corrected, "4,£2.50,Orb,Di", "5,$1,Key to Town,Ed"]
+}
+
+test "an open cell fits a phone, and random steps from there never break the page" {
+  set_time_limit(120s)
+  tab = open_refunds()
+  tab.resize(360, 740)
+  correct(tab, 3, "player", "Cy, and a good deal more than there's room for")
+  expect tab.count(role(:alert)) == 1 and not tab.overflows_horizontally(css("html"))
+  tab.run_random_steps(20)
+  expect tab.is_visible("Mail Merge in Reverse")
+}
