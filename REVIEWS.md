@@ -72,3 +72,64 @@ Each of these was seen, and follows README.md.
    they're opened again.
 8. **Two replies are enough to join unrelated fields.** If the only two with both paragraphs have "3 gems"
    and "3 days", the template says "Please wait {{gems}} days".
+
+## 2027-01-09, second review, at c252cfd
+
+The first review looked mostly at corrections, so I tried what's round them, in the built page in
+headless Chromium: saved templates as the pile grows; names as the sliders move, and odd ones; 15 odd
+sheets and text files; 1,000 files at once; and replies with HTML, quoted threads, long footers or a
+4,000-line log. I also took about 2,700 random steps on piles of damaged sample letters, moving sliders,
+naming, separating, editing, removing and reloading. None crashed, no unchanged save changed a value,
+the counts before saving were right, and each time that I rebuilt the replies from the JSON they were
+all there once, and exact. I found one bug. The code hasn't changed since the first review, so its bug
+is still open too.
+
+### Bug: once a found template is saved, new replies have their names cut after the first letter
+
+1. Sort four letters like this one, with the sliders at their defaults. They start "Hi Ann,", "Hi Bo!",
+   "Hi Cy," and "Hi Di!", and are about an Axe, a Cap, a Bow and an Orb.
+
+       Hi Ann,
+
+       We found your Axe and have put it back in your bag.
+
+   The page finds `Hi {{player_name}}{{punctuation}}`, and the values are right.
+2. Press *Edit template*, and save the text unchanged.
+3. Add a fifth letter, which starts "Hi Gustav," and is about a Gem.
+
+**The right answer:** `player_name` is "Gustav" and `punctuation` is ",", like the other four. The found
+template gives that too, if step 2 is left out.
+
+**What it did:** `player_name` is "G" and `punctuation` is "ustav,", with no warning. The CSV has
+`5,G,"ustav,",Gem`. An old reply goes the same way once it's touched: change Ann's "Axe" to "Iron Axe" in
+the pile, and she becomes "A" and "nn,".
+
+It happened with each pair of touching fields that I tried. "Iron Sword." became "I" and "ron Sword.", and
+"14.99€" became the amount "1" and "4.99€". One agent's habit is enough. I gave Dev's greetings in the
+sample a "!", sorted the first 160 letters, saved the six templates unchanged, and added the other 80. Of
+the 71 that fitted, 53 had a player's name of one letter.
+
+"A field takes the shortest value that works" allows this to the letter, and the owner wrote that rule, so
+the fix needs it reworded. I count it because the page wrote the template, had these values right before
+it was saved, and now gets every new reply wrong. Each can be corrected, but only by hand, one at a time.
+
+### For the owner to decide
+
+Each of these was seen.
+
+1. **A pile that's too big to save goes at a reload, and the browser doesn't ask.** A 6 MB export has only
+   1,200 replies, but its other columns are saved too. The page sorts it and says "Your changes couldn't be
+   saved on this device", without saying why. A reload brings back the pile before it. README.md gives the
+   limit of 3,000 replies, but not that the whole sheet has to fit in the browser's 5 MB.
+2. **Renaming two templates while a slider has joined them replaces both names.** With *Separate
+   template* at 90, I named two "Bag" and "Bank". At 30 they were one, which I renamed "Returns". Back at
+   90 they were "Returns" and "Returns 2".
+3. **Opening a file takes an unreadable sheet out of the box.** Paste a sheet with an unclosed quotation
+   mark, choose *Spreadsheet rows (CSV)*, and open another file. The box then has only that file's replies,
+   and Ctrl+Z doesn't bring the sheet back, though the page still says to check its line 3.
+4. **A second file of replies can become one reply.** A file of 60 letters with two blank lines between them
+   gives 60. Opening another like it gives 61, and only that count shows it. This follows README.md.
+5. **Cancelling an edit of the pile drops what was typed, without asking,** though a reload would ask.
+6. **The values of four ordinary Japanese letters didn't download.** Their suggested name was a whole
+   paragraph of 109 characters, which is too long for a file. So is a typed name of 240 letters. A plain link
+   with so long a name failed too, so a browser with a window may shorten it or ask.
