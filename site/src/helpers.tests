@@ -156,6 +156,15 @@ pub fn save_as(tab: BrowserTab, text: Str) {
   save(tab)
 }
 
+// Sorts a pile that's all leftovers, and saves this text as a template that the first one starts.
+pub fn start_with(replies: [Text], text: Str) -> BrowserTab {
+  tab = open_with(replies)
+  tab.click("Start a template from reply 1")
+  write(tab, text)
+  save(tab)
+  tab
+}
+
 pub fn remove_template(tab: BrowserTab) {
   tab.click("Remove template")
   tab.click("Remove it")
