@@ -28,6 +28,41 @@ test "a field takes the shortest value that works, and is empty as a last resort
   expect values(`Hi {{a}} {{b}} there`, "Hi Ann there") == "Ann|"
 }
 
+table Word  | text: Str {
+  name      | "Gustav"
+  two_names | "Mary Jane"
+  hyphened  | "Jo-Ann"
+  accented  | "Zoe\u{308}"
+  irish     | "O’Neil"
+  amount    | "14.99"
+  address   | "ann@example.com"
+  wide      | "田中"
+}
+
+table Sign | text: Str {
+  comma    | ","
+  stop     | "."
+  cheer    | "!!"
+  euro     | "€"
+  heart    | "❤\u{fe0f}"
+}
+
+type Pair = word_first(Word, Sign) | sign_first(Sign, Word) | word_alone(Word)
+type Pairs = List<Pair> where 1 <= it.size <= 4
+
+test "touching fields give back the words and the signs that they were filled with" (pairs: Pairs) {
+  filled = pairs.map(pair => match pair {
+    :word_first(word, sign) => [word.text, sign.text]
+    :sign_first(sign, word) => [sign.text, word.text]
+    :word_alone(word) => [word.text, ""]
+  })
+
+  between = each(" and ", "~")
+  text = List.filled_by(pairs.size, at => "\{\{a{at}}}\{\{b{at}}}").join(between)
+  reply = filled.map(pair => pair.join("")).join(between)
+  expect values(text, reply) == filled.map(pair => pair.join("|")).join("|")
+}
+
 test "a value has a space at its end only where the reply needs one" {
   expect values(`Thanks{{a}}`, "Thanks again.") == " again."
   expect values(`Hi {{a}},`, "Hi Ann ,") == "Ann "

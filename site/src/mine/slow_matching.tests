@@ -1,4 +1,4 @@
-// A slow matcher that's written from the ticket's words, and shares no code with the real one. It
+// A slow matcher that's written from the tickets' words, and shares no code with the real one. It
 // tries every value for every tag, fills the template in, and compares that with the reply.
 import random { Rng }
 import unicode
@@ -14,48 +14,114 @@ pub data Choices {
   typed: Text? = none,
 }
 
-// Decides the first tag that's still open, in the order that the ticket prefers.
-pub fn best_fit(
-  pattern: Pattern,
-  reply: Str,
-  had: Choices,
-  chosen: Choices = Choices {},
-) -> Choices? {
-  var text = "", new_values = List<(Int, Int)>()
+// Where a blank's value starts and ends, by how many printed characters come before. It `touches`
+// if it comes straight after another blank.
+data Span { tag: Text, from: Int, to: Int, touches: Bool }
+
+// `decided` has the tags from the top, each with the place of its choice among those that it had.
+data Fit { choices: Choices = Choices {}, decided: List<(Text, Int)> = [], spans: List<Span> = [] }
+
+pub fn best_fit(pattern: Pattern, reply: Str, had: Choices) -> Choices? {
+  fits = all_fits(pattern, reply, had, Fit {})
+
+  // No tag is changed just to avoid a last resort.
+  plain = (try fits.first()).choices
+  values = had.values.filter((tag, value) => plain.values.get(tag) == value)
+  included = had.included.filter((tag, is_in) => plain.included.get(tag) == is_in)
+  keeping = fits.filter(fit => {
+    values.all((tag, value) => fit.choices.values.get(tag) == value)
+      and included.all((tag, is_in) => fit.choices.included.get(tag) == is_in)
+  })
+
+  best = try keeping.min_by(fit => {
+    (
+      last_resorts(fit, reply),
+      fit.decided.map(((tag, place)) => (rank(fit, tag, reply, had), place)),
+    )
+  })
+
+  copy best.choices
+}
+
+fn last_resorts(fit: Fit, reply: Str) -> Int {
+  fit.spans.count(span => {
+    span.touches and span.from < span.to and sides(reply, span.from) == (true, true)
+  })
+}
+
+// An old value comes first. Where two fields touch, a new one that ends where a word meets a sign
+// is next, and then one that leaves the others empty.
+fn rank(fit: Fit, tag: Text, reply: Str, had: Choices) -> Int {
+  at = fit.spans.find_where(span => span.tag == tag) else return 0
+  if had.values.get(tag) == fit.choices.values[tag] { return 0 }
+
+  (span, after) = (fit.spans[at], fit.spans[at + 1..])
+  touching = after[..after.find_where(it => not it.touches) else after.size]
+  if touching.is_empty() or span.from == span.to { return 3 }
+  if sides(reply, span.to) is some((before, behind)) and before != behind { return 1 }
+  if touching.all(it => fit.choices.values[it.tag] == "") { 2 } else { 3 }
+}
+
+// Says whether the characters on each side of a place are part of a word, unless there's spacing
+// there. Among `scraps` the only sign is a comma, and one that's between letters is in their word.
+fn sides(reply: Str, place: Int) -> (Bool, Bool)? {
+  var start = 0
+  for word in unicode.words(reply) {
+    is_letter = word.char_list().map(char => char != ',')
+    is_in_word = List.filled_by(is_letter.size, at => {
+      is_letter[at] or (0 < at < is_letter.size - 1 and is_letter[at - 1] and is_letter[at + 1])
+    })
+
+    at = place - start
+    if 0 < at < is_in_word.size { return (is_in_word[at - 1], is_in_word[at]) }
+    start += is_in_word.size
+  }
+
+  none
+}
+
+// Decides the first tag that's still open in every way: as it was, and then with a paragraph going
+// in, or a value from the shortest up.
+fn all_fits(pattern: Pattern, reply: Str, had: Choices, take fit: Fit) -> List<Fit> {
+  var text = "", spans = List<Span>(), found = List<Fit>()
   for block in pattern.blocks {
     if block.section is some(tag) {
-      is_in = chosen.included.get(tag) else {
-        for choice in [had.included.get(tag) else true, true, false] {
-          var more = copy chosen
-          more.included[tag] = choice
-          if best_fit(pattern, reply, had, chosen: more) is some(fit) { return fit }
+      is_in = fit.choices.included.get(tag) else {
+        first = had.included.get(tag) else true
+        for place, choice in [first, not first] {
+          var more = copy fit
+          more.choices.included[tag] = choice
+          more.decided.push((tag, place))
+          found.append(all_fits(pattern, reply, had, more))
         }
 
-        return none
+        return found
       }
 
       if not is_in { continue }
     }
 
-    for bit in block.bits {
+    for at, bit in block.bits {
       match bit {
         :fixed(fixed) => text.add(fixed)
         :field(tag, brings_space) => {
-          value = chosen.values.get(tag) else {
-            if not spaced(reply).starts_with(spaced(text)) { return none }
-            for choice in candidates(reply, had.values.get(tag)) {
+          from = printed_size(text)
+          value = fit.choices.values.get(tag) else {
+            if not spaced(reply).starts_with(spaced(text)) { return [] }
+            for place, choice in candidates(reply, from, had.values.get(tag)) {
               if had.typed == tag and choice != had.values[tag] { continue }
-              var more = copy chosen
-              more.values[tag] = choice
-              if best_fit(pattern, reply, had, chosen: more) is some(fit) { return fit }
+              var more = copy fit
+              more.choices.values[tag] = choice
+              more.decided.push((tag, place))
+              found.append(all_fits(pattern, reply, had, more))
             }
 
-            return none
+            return found
           }
 
-          start = printed_size(text)
           text.add(if brings_space and value != "" { " {value}" } else { value })
-          if had.values.get(tag) != value { new_values.push((start, printed_size(text))) }
+          touches = at > 0 and block.bits[at - 1] is :field(..) and not brings_space
+          spans.push(Span { tag, from, to: printed_size(text), touches })
         }
       }
     }
@@ -63,9 +129,13 @@ pub fn best_fit(
     text.add("\n\n")
   }
 
-  if had.typed is some(tag) and not chosen.values.has(tag) { return none }
-  crosses = new_values.any(it => blank_lines(reply).any(at => it.0 < at < it.1))
-  if spaced(text) == spaced(reply) and not crosses { chosen } else { none }
+  if had.typed is some(tag) and not fit.choices.values.has(tag) { return [] }
+  crosses = spans.any(span => {
+    had.values.get(span.tag) != fit.choices.values[span.tag]
+      and blank_lines(reply).any(at => span.from < at < span.to)
+  })
+
+  if spaced(text) == spaced(reply) and not crosses { [Fit { ..fit, spans }] } else { [] }
 }
 
 fn spaced(text: Str) -> Text { unicode.words(text).join(" ") }
@@ -78,19 +148,21 @@ fn blank_lines(reply: Str) -> List<Int> {
   List.filled_by(paragraphs.size, at => paragraphs[..at].sum(printed_size))
 }
 
-fn candidates(reply: Str, had: read Text?) -> List<Text> {
-  chars = spaced(reply).char_list()
-  var found = Set<Text>()
+// Returns the values that could come after so many printed characters.
+fn candidates(reply: Str, skipped: Int, had: read Text?) -> List<Text> {
+  var found = Set<Text>(), passed = 0, words = ""
   if had is some(value) { found.add(value) }
-  for size in 1..=chars.size {
-    for from in 0..=chars.size - size {
-      words = chars[from..from + size].map(char => "{char}").join("")
-      if words != words.trim() { continue }
-      for value in [copy words, " {words}", "{words} ", " {words} "] { found.add(value) }
-    }
+  for char in spaced(reply).chars {
+    if char != ' ' { passed += 1 }
+    if passed <= skipped { continue }
+    words.push_char(char)
+    if char == ' ' { continue }
+    for value in [copy words, " {words}", "{words} ", " {words} "] { found.add(value) }
   }
 
-  found.keys() + ["", " "]
+  found.add("")
+  found.add(" ")
+  found.keys()
 }
 
 // There are few of each thing, so that a reply often fits in several ways.
