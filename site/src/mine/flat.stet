@@ -2,13 +2,20 @@
 import crc
 import unicode
 import ../pile
+import ./seams { Seams }
 
 // Replies have the same key if they have the same words on the same lines, and are then always
 // lined up alike. It's saved, so it has to be worked out the same way in every version.
 pub type Key = Text
 
 // `marked` is `text` with a line break, in place of the space, wherever the reply has a blank line.
-pub type Flat { pub readonly text: Text, pub readonly marked: Text, pub readonly key: Key }
+// `lined` also has a CR for each other line break.
+pub type Flat {
+  pub readonly text: Text,
+  pub readonly marked: Text,
+  pub readonly key: Key,
+  lined: Text,
+}
 
 pub fn Flat.of(reply: Str) -> Flat {
   var lined = "", gap = ""
@@ -26,8 +33,10 @@ pub fn Flat.of(reply: Str) -> Flat {
 
   marked = lined.replace("\r", " ")
   key = "{crc.crc32(0, lined).hex(8)}{crc.crc32c(0, lined).hex(8)}"
-  Flat { text: marked.replace("\n", " "), marked, key }
+  Flat { text: marked.replace("\n", " "), marked, key, lined }
 }
+
+pub fn Flat.seams(self) -> Seams { Seams.of(@lined.replace("\n", "\n\n")) }
 
 pub fn Flat.has_space_at(self, at: Size) -> Bool { @text.get(at) == ' ' }
 

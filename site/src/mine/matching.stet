@@ -3,6 +3,7 @@
 import ../rules/template { Entry }
 import ./flat { Flat }
 import ./pattern { Pattern }
+import ./seams { Seams }
 import ./steps { Blank, Step, Switch }
 
 // What each field and section was in a reply that the template already had, by their numbers. A
@@ -15,6 +16,10 @@ pub type Verdict = fits(Entry) | no_fit | too_slow
 // for its size, and there's a reserve for the few that need more.
 const work_per_byte = 12
 const reserve = 2_000_000
+
+// Looking for a neater fit is rationed apart, so it can't cost this reply or another its place.
+const neat_work_per_byte = 200
+const least_neat_work = 20_000
 
 // `section_of` has an item for each paragraph.
 pub type Matcher {
@@ -39,21 +44,75 @@ pub fn Matcher.fit(edit self, reply: Flat, earlier: Earlier = Earlier {}) -> Ver
   @work_left = @work_left.clamp(0, reserve) + work_per_byte * reply.text.size
   latest = latest_starts(@steps, reply.text) else return :no_fit
 
-  var search = Search {
-    steps: @steps,
-    latest,
-    reply,
-    earlier,
-    last_pinned: @steps.find_last_where(step => step is :blank(it) and it.field == earlier.pinned),
-    values: List.filled(@field_count, none),
-    included: List.filled(@section_count, none),
-    wants_space: List.filled(@field_count, false),
-    work_left: @work_left,
+  wishes = Wishes.of(earlier, @field_count, @section_count)
+  var search = Search.new(@steps, latest, reply, wishes, @work_left)
+  outcome = search.run(0)
+  @work_left = search.work_left
+  match take outcome {
+    :fits(row) => :fits(@entry(@neatest(row, latest, reply, wishes)))
+    :no_fit => :no_fit
+    :too_slow => :too_slow
+  }
+}
+
+// `plain` has the shortest values. Where fields touch, this looks again at all that's new in it,
+// for the fit that cuts the fewest words.
+fn Matcher.neatest(self, take plain: Row, latest: [Size], reply: Flat, take wishes: Wishes) -> Row {
+  if not @steps.any(step => step is :blank(blank) and blank.touches_next) { return plain }
+  if not wishes.hold_granted(plain) { return plain }
+
+  seams = reply.seams()
+  var work_left = least_neat_work + neat_work_per_byte * reply.text.size, lapses = 0
+  loop {
+    var search = Search.new(@steps, latest, reply, wishes, work_left, seams: seams)
+    match take search.run(lapses) {
+      :fits(row) => return row
+      :no_fit => (work_left, lapses) = (search.work_left, lapses + 1)
+      :too_slow => return plain
+    }
+  }
+}
+
+fn Matcher.entry(self, row: Row) -> Entry {
+  Entry {
+    values: row.values.map(value => value else ""),
+    included: @section_of.map(section => row.included[section else return true]),
+  }
+}
+
+// A field that's only in paragraphs that are left out has no value.
+data Row { values: List<Text?>, included: List<Bool> }
+
+// A tag's `choice` is tried first, and if it `is_held`, nothing else is. A field that's held has to
+// be in a paragraph that goes in.
+data Wish<T> { choice: T?, is_held: Bool = false }
+
+data Wishes { values: List<Wish<Text>>, included: List<Wish<Bool>> }
+
+fn Wishes.of(earlier: Earlier, field_count: Size, section_count: Size) -> Wishes {
+  Wishes {
+    values: List.filled_by(field_count, field => {
+      Wish { choice: copy earlier.values.get(field) else none, is_held: field == earlier.pinned }
+    }),
+    included: List.filled_by(section_count, at => Wish {
+      choice: earlier.included.get(at) else none,
+    }),
+  }
+}
+
+// Holds each tag that has its wish in a row, and returns whether there's any other.
+fn Wishes.hold_granted(edit self, row: Row) -> Bool {
+  var has_other = false
+  for at, value in row.values {
+    if value is none { continue }
+    if @values[at].choice == value { @values[at].is_held = true } else { has_other = true }
   }
 
-  verdict = search.run(@section_of)
-  @work_left = search.work_left
-  verdict
+  for at, is_in in row.included {
+    if @included[at].choice == is_in { @included[at].is_held = true } else { has_other = true }
+  }
+
+  has_other
 }
 
 // Returns how late each step can start, and leave room for the fixed text that has to follow. Most
@@ -82,9 +141,14 @@ data Value {
   is_old: Bool = false,
 }
 
+// How a blank is to be cut from those that touch it. Once one has been cut `at_end`, that has
+// `passed`, and the others stay empty.
+type Cut = anywhere | at_sign | at_end | passed
+
 // The steps before `step` have given the reply up to `at`. `context` changes with each choice for a
 // tag that recurs, so the rest of the search goes the same way from any two spots that are equal.
-data Spot { step: Size, at: Size, context: Int }
+// `lapses` is how many more words may be cut.
+data Spot { step: Size, at: Size, context: Int, lapses: Int, cut: Cut = :anywhere }
 
 // Something that's still to be tried.
 type Move =
@@ -98,13 +162,13 @@ type Move =
 
 // The last of `moves` is tried first. A field `wants_space` once its value has met a space in the
 // reply that nothing else supplies. `seen` has the context that each place was last reached in.
-// `last_pinned` is the step of the pinned field's last blank.
+// Without `seams`, it cuts anywhere.
 data Search {
   steps: [Step],
-  latest: List<Size>,
+  latest: [Size],
   reply: read Flat,
-  earlier: read Earlier,
-  last_pinned: Size?,
+  seams: read Seams?,
+  wishes: read Wishes,
   values: List<Value?>,
   included: List<Bool?>,
   wants_space: List<Bool>,
@@ -114,15 +178,38 @@ data Search {
   contexts: Int = 0,
 }
 
-fn Search.run(edit self, section_of: [Size?]) -> Verdict {
-  @moves.push(:arrive(Spot { step: 0, at: 0, context: 0 }))
+fn Search.new(
+  steps: [Step],
+  latest: [Size],
+  reply: Flat,
+  wishes: Wishes,
+  work_left: Int,
+  seams: read Seams? = none,
+) -> Search {
+  Search {
+    steps,
+    latest,
+    reply,
+    seams,
+    wishes,
+    values: List.filled(wishes.values.size, none),
+    included: List.filled(wishes.included.size, none),
+    wants_space: List.filled(wishes.values.size, false),
+    work_left,
+  }
+}
+
+type Outcome = fits(Row) | no_fit | too_slow
+
+fn Search.run(edit self, lapses: Int) -> Outcome {
+  @moves.push(:arrive(Spot { step: 0, at: 0, context: 0, lapses }))
   while @moves.pop() is some(move) {
     @work_left -= 1
     if @work_left < 0 { return :too_slow }
 
     match move {
       :arrive(spot) if spot.step < @steps.size => @arrive(spot)
-      :arrive(spot) => if spot.at == @reply.text.size { return :fits(@entry(section_of)) }
+      :arrive(spot) => if spot.at == @reply.text.size { return :fits(@row()) }
       :choose(spot, switch, is_in) => {
         @included[switch.section] = is_in
         @pass_switch(@after_choice(spot, switch.recurs), switch, is_in)
@@ -144,10 +231,10 @@ fn Search.run(edit self, section_of: [Size?]) -> Verdict {
   :no_fit
 }
 
-fn Search.entry(self, section_of: [Size?]) -> Entry {
-  Entry {
-    values: @values.map(value => if value is some(it) { text_of(it, @reply) } else { "" }),
-    included: section_of.map(section => @included[section else return true] == true),
+fn Search.row(self) -> Row {
+  Row {
+    values: @values.map(value => text_of(try value, @reply)),
+    included: @included.map(is_in => is_in == true),
   }
 }
 
@@ -166,8 +253,10 @@ fn Search.after_choice(edit self, spot: Spot, recurs: Bool) -> Spot {
 // The search ends at the first fit, so whatever it has tried before has failed. It keeps track of
 // where each step has started, and of where its value has ended.
 fn Search.is_first_try(edit self, spot: Spot, is_end: Bool) -> Bool {
-  place = 2 * (spot.step * (@reply.text.size + 1) + spot.at) + if is_end { 1 } else { 0 }
-  @seen.put(place, spot.context) != spot.context
+  // A record as the key would take twice as long.
+  terms = spot.lapses * Cut.all.size + Int(spot.cut)
+  place = (terms * @steps.size + spot.step) * (@reply.text.size + 1) + spot.at
+  @seen.put(2 * place + if is_end { 1 } else { 0 }, spot.context) != spot.context
 }
 
 fn Search.arrive(edit self, spot: Spot) {
@@ -181,28 +270,35 @@ fn Search.arrive(edit self, spot: Spot) {
     :switch(switch) => if @included[switch.section] is some(is_in) {
       @pass_switch(spot, switch, is_in)
     } else if @is_first_try(spot, false) {
-      was_out = @earlier.included.get(switch.section) == some(some(false))
+      wish = @wishes.included[switch.section]
+      first = wish.choice else true
       @moves.push(:forget_choice(switch.section))
-      @moves.push(:choose(spot, switch, was_out))
-      @moves.push(:choose(spot, switch, not was_out))
+      if not wish.is_held { @moves.push(:choose(spot, switch, not first)) }
+      @moves.push(:choose(spot, switch, first))
     }
   }
 }
 
 // The value that it had comes first, then new ones from the shortest up, and last of all nothing.
+// If it touches the next, new ones that end at a sign come before those that leave that empty, and
+// both before the rest.
 fn Search.offer_values(edit self, spot: Spot, blank: Blank) {
   start = if @reply.has_space_at(spot.at) { spot.at + 1 } else { spot.at }
   empty = Value { from: start, to: start }
   @moves.push(:forget_value(blank.field))
-  if blank.field != @earlier.pinned {
+  if not @wishes.values[blank.field].is_held {
     @moves.push(:add_spaces(spot, blank, empty))
     @moves.push(:fill(spot, blank, empty))
     if not blank.brings_space or @reply.after_space(spot.at) is not none {
       @moves.push(:lengthen(spot, blank, empty))
+      if blank.touches_next and @seams is not none and spot.cut != :passed {
+        @moves.push(:lengthen(Spot { ..spot, cut: :at_end }, blank, empty))
+        @moves.push(:lengthen(Spot { ..spot, cut: :at_sign }, blank, empty))
+      }
     }
   }
 
-  if @earlier.values.get(blank.field) is some(some(had)) {
+  if @wishes.values[blank.field].choice is some(had) {
     words = had.trim()
     if not @reply.text[start..].starts_with(words) { return }
     @moves.push(:fill(spot, blank, Value {
@@ -221,11 +317,20 @@ fn Search.offer_longer(edit self, spot: Spot, blank: Blank, shorter: Value) {
   if value.to > @latest[spot.step] { return }
 
   // Unless the value is needed again, only its end matters, and every later end has been tried too.
-  if not blank.recurs and not @is_first_try(Spot { ..spot, at: value.to }, true) { return }
+  begun = @before_words(spot, blank) else return
+  if not blank.recurs and not @is_first_try(Spot { ..begun, at: value.to }, true) { return }
 
   @moves.push(:lengthen(spot, blank, value))
+  if spot.cut == :at_sign and @seams?.at(value.to) != :word_and_sign { return }
   @moves.push(:add_spaces(spot, blank, value))
   @moves.push(:fill(spot, blank, value))
+}
+
+// Returns the spot once a blank has begun a value that isn't empty, if it may.
+fn Search.before_words(self, spot: Spot, blank: Blank) -> Spot? {
+  if spot.cut == :passed { return none }
+  if not blank.touches_last or @seams?.at(spot.at) != :in_word { return spot }
+  if spot.lapses > 0 { Spot { ..spot, lapses: spot.lapses - 1 } } else { none }
 }
 
 fn Search.offer_spaced(edit self, spot: Spot, blank: Blank, value: Value) {
@@ -242,8 +347,10 @@ fn Search.pass_switch(edit self, spot: Spot, switch: Switch, is_in: Bool) {
   step = if is_in { spot.step + 1 } else { switch.skip_to }
 
   // This can't wait for the end, or `seen` would rule out later steps that a real fit needs.
-  if @earlier.pinned is some(field) and @last_pinned is some(last) {
-    if last < step and @values[field] is none { return }
+  for skipped in @steps[spot.step + 1..step] {
+    :blank(blank) = skipped else continue
+    is_lost = not blank.recurs and @values[blank.field] is none
+    if is_lost and @wishes.values[blank.field].is_held { return }
   }
 
   @moves.push(:arrive(Spot { ..spot, step }))
@@ -267,6 +374,7 @@ fn Search.pass_fixed(edit self, spot: Spot, text: Str) {
 
 fn Search.pass_blank(edit self, spot: Spot, blank: Blank, value: Value) {
   has_words = value.from < value.to
+  begun = if has_words or value.has_lead { @before_words(spot, blank) else return } else { spot }
   var at = spot.at
   if value.has_lead or (blank.brings_space and has_words) {
     at = @reply.after_space(at) else return
@@ -292,5 +400,6 @@ fn Search.pass_blank(edit self, spot: Spot, blank: Blank, value: Value) {
     @wants_space[blank.field] = true
   }
 
-  @moves.push(:arrive(Spot { ..spot, step: spot.step + 1, at }))
+  cut: Cut = if blank.touches_next and spot.cut is :at_end | :passed { :passed } else { :anywhere }
+  @moves.push(:arrive(Spot { ..begun, step: spot.step + 1, at, cut }))
 }

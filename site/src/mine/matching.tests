@@ -57,10 +57,30 @@ test "touching fields give back the words and the signs that they were filled wi
     :word_alone(word) => [word.text, ""]
   })
 
-  between = each(" and ", "~")
+  between = each(" and ", "~And ")
   text = List.filled_by(pairs.size, at => "\{\{a{at}}}\{\{b{at}}}").join(between)
   reply = filled.map(pair => pair.join("")).join(between)
   expect values(text, reply) == filled.map(pair => pair.join("|")).join("|")
+}
+
+test "fields that touch are cut at the first sign that works, or else the others are empty" {
+  expect values(`Hi {{a}}{{b}}`, "Hi Dr. Who,") == "Dr|. Who,"
+  expect values(`{{a}}{{b}} {{b}}`, "Dr. Who, ,") == "Dr. Who|,"
+  expect values(`{{a}}{{b}}{{c}}`, "£7.50!") == "£|7.50|!"
+  expect values(`{{a}}{{b}}{{c}}`, "Mary Jane") == "Mary Jane||"
+  expect values(`{{a}}{{b}}{{#c}} {{c}}{{/c}}`, "Mary Jane") == "Mary||Jane"
+  expect values(`{{a}}{{#b}} {{b}}{{/b}}{{c}}`, "Hi Ann,") == "Hi|Ann|,"
+}
+
+test "no word is cut that a choice further up would spare, and no more are than have to be" {
+  text = `{{x}} {{end}}: {{stem}}{{end}}.`
+  expect values(text, "a b c: ab c.") == "a b|c|ab "
+  expect values("{text} \{\{c}}\{\{d}}: \{\{d}}", "a b c: ab c. Gems: s") == "a b|c|ab |Gem|s"
+}
+
+test "but an old value isn't changed to spare a word" {
+  expect values(`{{x}} {{end}}: {{stem}}{{end}}.`, "a b c: ab c.", had: ["a"]) == "a|b c|a"
+  expect values(`Hi {{a}}{{b}}`, "Hi Gustav,", had: ["G", "ustav,"]) == "G|ustav,"
 }
 
 test "a value has a space at its end only where the reply needs one" {
@@ -144,4 +164,11 @@ test "a hopeless search is given up, and an easy reply after it is still matched
   var matcher = Matcher(parsing.parse("{tags(12)}{tags(12)}"))
   expect matcher.fit(Flat.of("{"a".repeat(200)}b")) == :too_slow
   expect matcher.fit(Flat.of("abcdefghijklabcdefghijkl")) is :fits(_)
+}
+
+test "a reply still fits if the search for a neater fit is hopeless" {
+  set_time_limit(120s)
+  words = "a,".repeat(6)
+  expect verdict("{tags(12)}{tags(12)}\{\{end}}!", "{words.repeat(2)}{"a, ".repeat(40)}!")
+    is :fits(_)
 }

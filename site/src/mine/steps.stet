@@ -3,8 +3,16 @@ import ../rules/spacing { is_spacing }
 import ./pattern { Bit, Pattern }
 
 // Fields and sections are numbered as the pattern lists their tags. One that `recurs` is used again
-// further down. A blank `is_before_space` if the next step starts with one.
-pub data Blank { field: Size, brings_space: Bool, recurs: Bool, is_before_space: Bool }
+// further down. A blank `is_before_space` if the next step starts with one. Two blanks touch if
+// there's no fixed text between them, and the second brings no space.
+pub data Blank {
+  field: Size,
+  brings_space: Bool,
+  recurs: Bool,
+  is_before_space: Bool,
+  touches_last: Bool,
+  touches_next: Bool,
+}
 
 // If its paragraph is left out, the next step is `skip_to`.
 pub data Switch { section: Size, skip_to: Size, recurs: Bool }
@@ -45,6 +53,8 @@ pub fn of(pattern: Pattern) -> List<Step> {
             recurs: uses_left[tag] > 0,
             is_before_space: bits[at + 1] is :fixed(next)
               and next.first_chars(1).chars.any(is_spacing),
+            touches_last: at > 0 and bits[at - 1] is :field(..) and not brings_space,
+            touches_next: bits[at + 1] is :field(_, false),
           }))
         }
       }
