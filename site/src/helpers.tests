@@ -210,6 +210,13 @@ pub fn copied_template(tab: BrowserTab) -> Text {
   (tab.copied() else panic("it's copied")).trim_end()
 }
 
+// Returns the JSON with one space for each run of spacing.
+pub fn exported_json(tab: BrowserTab) -> Text {
+  tab.click("Export")
+  tab.click("Everything, as JSON")
+  (tab.downloads().last() else panic("it's downloaded")).body.utf8_lossy().words().list().join(" ")
+}
+
 // Returns the rows of the open template's CSV, without any quotation marks.
 pub fn values(tab: BrowserTab) -> List<Text> {
   tab.click("Download values")

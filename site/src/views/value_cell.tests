@@ -1,7 +1,8 @@
 import test_tabs { BrowserTab, css, open_tab, role }
 import ../helpers {
-  add_reply, copied_template, correct, for_four, open_with, paste_over, press_cell, refund_text,
-  remove_template, rename, save, save_as, settle, shown_rows, slide, the_refunds, values, write,
+  add_reply, copied_template, correct, exported_json, for_four, open_with, paste_over, press_cell,
+  refund_text, remove_template, rename, save, save_as, settle, shown_rows, slide, the_refunds,
+  values, write,
 }
 
 with test_tabs
@@ -36,12 +37,7 @@ test "a correction changes its own row, wherever that's shown, and not the wordi
   expect rows(tab) == ["1,$4.99,Axe,Ann", "2,£7.50,Cap,Bo", as_corrected, "4,£2.50,Orb,Di"]
   expect copied_template(tab) == refund_text
 
-  tab.click("Export")
-  tab.click("Everything, as JSON")
-  exported = (tab.downloads().last() else panic("it's downloaded")).body.utf8_lossy()
-  expect exported.words()
-    .list()
-    .join(" ")
+  expect exported_json(tab)
     .contains(`"number": 3, "values": { "price": "$9.99", "item": "Map to Hell", "player": "Cy" }`)
 
   tab.click("Compare reply 3")
