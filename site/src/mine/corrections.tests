@@ -3,6 +3,7 @@ import random
 import unicode
 import ./own { Basis }
 import ./parsing
+import ./past { Past }
 import ./slow_matching { Choices, best_fit, drawn_pattern, drawn_reply }
 
 // A tilde stands for a blank line.
@@ -169,4 +170,42 @@ test "drawn corrections give the rows that the slow matcher does, and change no 
   }
 
   expect moved > 50 and refused > 50
+}
+
+table Note | text: Str {
+  absent   | ""
+  word     | "Enjoy!"
+  sentence | "Have fun out there."
+}
+
+data Letter { has_long_item: Bool, note: Note, has_long_sign_off: Bool }
+type Letters = List<Letter> where 1 <= it.size <= 3
+
+fn Letter.cells(self) -> List<Text> {
+  [
+    if @has_long_item { "Iron Axe." } else { "Cap." },
+    @note.text,
+    if @has_long_sign_off { "Best regards" } else { "Cheers" },
+  ]
+}
+
+test "a paragraph with no fixed text is marked as in just the letters that have it" (
+  letters: Letters,
+) {
+  // Some agents leave no blank lines.
+  between = each("\n\n", "\n")
+  replies = List.filled_by(letters.size, at => {
+    "Found {at}: {letters[at].cells().filter(cell => cell != "").join(between)},\nMara"
+  })
+
+  // The replies are new, or the paragraph is, and one of them may have been corrected since.
+  var past = Past {}, mine = Mine {}
+  if each(false, true) { past.keys = replies.map(reply => Flat.of(reply).key) }
+  text = lined(`Found {{number}}: {{item}}~{{#extra}}{{note}}{{/extra}}~{{sign_off}}, Mara`)
+  _ = mine.save(Basis { title: "Mine", past }, parsing.parse(text))
+  if each(false, true) { mine = with_value(mine, replies[0], "number", "0") }
+
+  for at, row in rows_in(mine, replies) {
+    expect row?.included.get("extra") == (letters[at].note != :absent)
+  }
 }

@@ -19,7 +19,13 @@ pub data Choices {
 data Span { tag: Text, from: Int, to: Int, touches: Bool }
 
 // `decided` has the tags from the top, each with the place of its choice among those that it had.
-data Fit { choices: Choices = Choices {}, decided: List<(Text, Int)> = [], spans: List<Span> = [] }
+// `bare` has the start and the end of each optional paragraph that went in, and has no fixed text.
+data Fit {
+  choices: Choices = Choices {},
+  decided: List<(Text, Int)> = [],
+  spans: List<Span> = [],
+  bare: List<(Int, Int)> = [],
+}
 
 pub fn best_fit(pattern: Pattern, reply: Str, had: Choices) -> Choices? {
   fits = all_fits(pattern, reply, had, Fit {})
@@ -29,7 +35,7 @@ pub fn best_fit(pattern: Pattern, reply: Str, had: Choices) -> Choices? {
   values = had.values.filter((tag, value) => plain.values.get(tag) == value)
   included = had.included.filter((tag, is_in) => plain.included.get(tag) == is_in)
   keeping = fits.filter(fit => {
-    values.all((tag, value) => fit.choices.values.get(tag) == value)
+    values.all((tag, value) => gives(pattern, fit.choices, tag, value))
       and included.all((tag, is_in) => fit.choices.included.get(tag) == is_in)
   })
 
@@ -40,13 +46,46 @@ pub fn best_fit(pattern: Pattern, reply: Str, had: Choices) -> Choices? {
     )
   })
 
-  copy best.choices
+  without_empty_paragraphs(pattern, best.choices)
+}
+
+fn is_bare(block: Block) -> Bool {
+  block.section is not none and block.bits.all(bit => bit is :field(..) or bit == :fixed(" "))
+}
+
+fn has_field(block: Block, tag: Str) -> Bool {
+  block.bits.any(bit => bit is :field(it, _) and it == tag)
+}
+
+// A paragraph with no fixed text is left out when it's empty, so its fields count as empty then.
+fn gives(pattern: Pattern, choices: Choices, tag: Str, value: Str) -> Bool {
+  if choices.values.get(tag) is some(given) { return given == value }
+  value == "" and pattern.blocks.any(block => is_bare(block) and has_field(block, tag))
+}
+
+fn without_empty_paragraphs(pattern: Pattern, take choices: Choices) -> Choices {
+  for tag in choices.included.keys() {
+    is_empty = pattern.blocks.filter(block => block.section == tag).all(block => {
+      is_bare(block)
+        and choices.values.all((field, value) => value.is_blank() or not has_field(block, field))
+    })
+
+    if is_empty { choices.included[tag] = false }
+  }
+
+  shown = pattern.blocks.filter(block => choices.included[block.section else return true])
+  choices.values.retain((tag, _) => shown.any(block => has_field(block, tag)))
+  choices
 }
 
 fn last_resorts(fit: Fit, reply: Str) -> Int {
-  fit.spans.count(span => {
+  cut_words = fit.spans.count(span => {
     span.touches and span.from < span.to and sides(reply, span.from) == (true, true)
   })
+
+  edges = Set.of(blank_lines(reply) + [printed_size(reply)]).keys()
+  paragraphs = List.filled_by(edges.size - 1, at => (edges[at], edges[at + 1]))
+  cut_words + fit.bare.count(span => not paragraphs.has(span))
 }
 
 // An old value comes first. Where two fields touch, a new one that ends where a word meets a sign
@@ -83,7 +122,7 @@ fn sides(reply: Str, place: Int) -> (Bool, Bool)? {
 // Decides the first tag that's still open in every way: as it was, and then with a paragraph going
 // in, or a value from the shortest up.
 fn all_fits(pattern: Pattern, reply: Str, had: Choices, take fit: Fit) -> List<Fit> {
-  var text = "", spans = List<Span>(), found = List<Fit>()
+  var text = "", spans = List<Span>(), bare = List<(Int, Int)>(), found = List<Fit>()
   for block in pattern.blocks {
     if block.section is some(tag) {
       is_in = fit.choices.included.get(tag) else {
@@ -101,6 +140,7 @@ fn all_fits(pattern: Pattern, reply: Str, had: Choices, take fit: Fit) -> List<F
       if not is_in { continue }
     }
 
+    start = printed_size(text)
     for at, bit in block.bits {
       match bit {
         :fixed(fixed) => text.add(fixed)
@@ -126,16 +166,17 @@ fn all_fits(pattern: Pattern, reply: Str, had: Choices, take fit: Fit) -> List<F
       }
     }
 
+    if is_bare(block) { bare.push((start, printed_size(text))) }
     text.add("\n\n")
   }
 
-  if had.typed is some(tag) and not fit.choices.values.has(tag) { return [] }
+  if had.typed is some(tag) and not gives(pattern, fit.choices, tag, had.values[tag]) { return [] }
   crosses = spans.any(span => {
     had.values.get(span.tag) != fit.choices.values[span.tag]
       and blank_lines(reply).any(at => span.from < at < span.to)
   })
 
-  if spaced(text) == spaced(reply) and not crosses { [Fit { ..fit, spans }] } else { [] }
+  if spaced(text) == spaced(reply) and not crosses { [Fit { ..fit, spans, bare }] } else { [] }
 }
 
 fn spaced(text: Str) -> Text { unicode.words(text).join(" ") }
@@ -265,12 +306,14 @@ test "the matcher finds the fit that the ticket prefers, and finds one whenever 
     }
 
     var matcher = Matcher(pattern)
-    verdict = matcher.fit(Flat.of(reply), earlier: Earlier {
+    var verdict = matcher.fit(Flat.of(reply), earlier: Earlier {
       values: pattern.field_tags().map(tag => copy had.values.get(tag)),
       included: pattern.section_tags().map(tag => copy had.included.get(tag)),
       pinned: pattern.field_tags().find_where(tag => tag == had.typed),
     })
 
+    // A template drops the values of paragraphs that are left out.
+    if edit verdict is :fits(entry) { entry = pattern.template([0], [entry]).entry(0) }
     expect (pattern, reply, had, verdict) == (pattern, reply, had, expected)
   }
 
