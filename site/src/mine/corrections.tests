@@ -192,8 +192,8 @@ fn Letter.cells(self) -> List<Text> {
 test "a paragraph with no fixed text is marked as in just the letters that have it" (
   letters: Letters,
 ) {
-  // Some agents leave no blank lines.
-  between = each("\n\n", "\n")
+  // Some agents leave no blank lines, and it then takes fixed text to show where the item ends.
+  (between, stop) = each(("\n\n", ""), ("\n", "."))
   replies = List.filled_by(letters.size, at => {
     "Found {at}: {letters[at].cells().filter(cell => cell != "").join(between)},\nMara"
   })
@@ -201,7 +201,8 @@ test "a paragraph with no fixed text is marked as in just the letters that have 
   // The replies are new, or the paragraph is, and one of them may have been corrected since.
   var past = Past {}, mine = Mine {}
   if each(false, true) { past.keys = replies.map(reply => Flat.of(reply).key) }
-  text = lined(`Found {{number}}: {{item}}~{{#extra}}{{note}}{{/extra}}~{{sign_off}}, Mara`)
+  text =
+    lined(`Found {{number}}: {{item}}` + stop + `~{{#extra}}{{note}}{{/extra}}~{{sign_off}}, Mara`)
   _ = mine.save(Basis { title: "Mine", past }, parsing.parse(text))
   if each(false, true) { mine = with_value(mine, replies[0], "number", "0") }
 

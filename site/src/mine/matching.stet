@@ -55,10 +55,11 @@ pub fn Matcher.fit(edit self, reply: Flat, earlier: Earlier = Earlier {}) -> Ver
   }
 }
 
-// `plain` has the shortest values. Where fields touch, this looks again at all that's new in it,
-// for the fit that cuts the fewest words.
+// `plain` has the shortest values, and each paragraph that can go in. This looks again at all
+// that's new in it, for the fit with the fewest *lapses*. One is a cut inside a word, between two
+// fields, or a bare paragraph that goes in where it isn't a whole one of the reply.
 fn Matcher.neatest(self, take plain: Row, latest: [Size], reply: Flat, take wishes: Wishes) -> Row {
-  if not @steps.any(step => step is :blank(blank) and blank.touches_next) { return plain }
+  if not @steps.any(may_lapse) { return plain }
   if not wishes.hold_granted(plain) { return plain }
 
   seams = reply.seams()
@@ -73,18 +74,34 @@ fn Matcher.neatest(self, take plain: Row, latest: [Size], reply: Flat, take wish
   }
 }
 
+fn may_lapse(step: Step) -> Bool {
+  (step is :blank(blank) and blank.touches_next) or (step is :switch(switch) and switch.is_bare)
+}
+
+// A section is left out if it writes nothing.
 fn Matcher.entry(self, row: Row) -> Entry {
-  Entry {
-    values: row.values.map(value => value else ""),
-    included: @section_of.map(section => row.included[section else return true]),
+  values = row.values.map(value => Text(value else ""))
+  var writes = List.filled(@section_count, false)
+  for at, step in @steps {
+    :switch(switch) = step else continue
+    inside = @steps[at..switch.skip_to]
+    has_words = inside.any(it => it is :blank(blank) and not values[blank.field].is_blank())
+    if has_words or not switch.is_bare { writes[switch.section] = true }
   }
+
+  included = @section_of.map(it => {
+    section = it else return true
+    row.included[section] and writes[section]
+  })
+
+  Entry { values, included }
 }
 
 // A field that's only in paragraphs that are left out has no value.
 data Row { values: List<Text?>, included: List<Bool> }
 
 // A tag's `choice` is tried first, and if it `is_held`, nothing else is. A field that's held has to
-// be in a paragraph that goes in.
+// be in a paragraph that goes in, unless it's empty and `may_vanish`.
 data Wish<T> { choice: T?, is_held: Bool = false }
 
 data Wishes { values: List<Wish<Text>>, included: List<Wish<Bool>> }
@@ -147,8 +164,20 @@ type Cut = anywhere | at_sign | at_end | passed
 
 // The steps before `step` have given the reply up to `at`. `context` changes with each choice for a
 // tag that recurs, so the rest of the search goes the same way from any two spots that are equal.
-// `lapses` is how many more words may be cut.
-data Spot { step: Size, at: Size, context: Int, lapses: Int, cut: Cut = :anywhere }
+// `lapses` is how many more are allowed. A bare paragraph that has started where one of the reply's
+// does is whole if it `ends_at` that one's end.
+data Spot {
+  step: Size,
+  at: Size,
+  context: Int,
+  lapses: Int,
+  cut: Cut = :anywhere,
+  ends_at: Size? = none,
+}
+
+fn Spot.lapsed(self) -> Spot? {
+  if @lapses > 0 { Spot { ..self, lapses: @lapses - 1 } } else { none }
+}
 
 // Something that's still to be tried.
 type Move =
@@ -162,7 +191,7 @@ type Move =
 
 // The last of `moves` is tried first. A field `wants_space` once its value has met a space in the
 // reply that nothing else supplies. `seen` has the context that each place was last reached in.
-// Without `seams`, it cuts anywhere.
+// Without `seams`, nothing counts as a lapse.
 data Search {
   steps: [Step],
   latest: [Size],
@@ -254,14 +283,16 @@ fn Search.after_choice(edit self, spot: Spot, recurs: Bool) -> Spot {
 // where each step has started, and of where its value has ended.
 fn Search.is_first_try(edit self, spot: Spot, is_end: Bool) -> Bool {
   // A record as the key would take twice as long.
-  terms = spot.lapses * Cut.all.size + Int(spot.cut)
-  place = (terms * @steps.size + spot.step) * (@reply.text.size + 1) + spot.at
+  places = @reply.text.size + 1
+  terms = (spot.lapses * Cut.all.size + Int(spot.cut)) * places + (spot.ends_at else 0)
+  place = (terms * @steps.size + spot.step) * places + spot.at
   @seen.put(2 * place + if is_end { 1 } else { 0 }, spot.context) != spot.context
 }
 
 fn Search.arrive(edit self, spot: Spot) {
   match @steps[spot.step] {
     :fixed(text, _) => @pass_fixed(spot, text)
+    :end => @pass_end(spot)
     :blank(blank) => if @values[blank.field] is some(value) {
       @pass_blank(spot, blank, value)
     } else if @is_first_try(spot, false) {
@@ -329,8 +360,7 @@ fn Search.offer_longer(edit self, spot: Spot, blank: Blank, shorter: Value) {
 // Returns the spot once a blank has begun a value that isn't empty, if it may.
 fn Search.before_words(self, spot: Spot, blank: Blank) -> Spot? {
   if spot.cut == :passed { return none }
-  if not blank.touches_last or @seams?.at(spot.at) != :in_word { return spot }
-  if spot.lapses > 0 { Spot { ..spot, lapses: spot.lapses - 1 } } else { none }
+  if blank.touches_last and @seams?.at(spot.at) == :in_word { spot.lapsed() } else { spot }
 }
 
 fn Search.offer_spaced(edit self, spot: Spot, blank: Blank, value: Value) {
@@ -349,11 +379,25 @@ fn Search.pass_switch(edit self, spot: Spot, switch: Switch, is_in: Bool) {
   // This can't wait for the end, or `seen` would rule out later steps that a real fit needs.
   for skipped in @steps[spot.step + 1..step] {
     :blank(blank) = skipped else continue
-    is_lost = not blank.recurs and @values[blank.field] is none
-    if is_lost and @wishes.values[blank.field].is_held { return }
+    wish = @wishes.values[blank.field]
+    is_lost = wish.is_held and not blank.recurs and @values[blank.field] is none
+    if is_lost and not (blank.may_vanish and wish.choice == "") { return }
   }
 
-  @moves.push(:arrive(Spot { ..spot, step }))
+  var next = Spot { ..spot, step }
+  if is_in and switch.is_bare and @seams is some(seams) {
+    next.ends_at = seams.after_paragraph(spot.at)
+    if next.ends_at is none { next = next.lapsed() else return }
+  }
+
+  @moves.push(:arrive(next))
+}
+
+fn Search.pass_end(edit self, spot: Spot) {
+  at = @reply.after_space(spot.at) else return
+  var next = Spot { ..spot, step: spot.step + 1, at, ends_at: none }
+  if spot.ends_at is some(end) and end != at { next = next.lapsed() else return }
+  @moves.push(:arrive(next))
 }
 
 fn Search.pass_fixed(edit self, spot: Spot, text: Str) {

@@ -136,9 +136,25 @@ test "a pinned field can't be got round by leaving its paragraph out" {
     == :no_fit
 
   // Both ways reach the last field at the same place.
-  had = Earlier { values: [""], included: [false], pinned: 0 }
+  had = Earlier { values: ["Hi"], included: [false, true], pinned: 0 }
+  expect verdict(`{{#x}}{{a}}{{/x}}~{{#y}}Hi{{/y}}~{{b}}`, "Hi Ann.", earlier: had)
+    == :fits(Entry { values: ["Hi", "Ann."], included: [true, false, true] })
+}
+
+test "a paragraph that's empty is left out, even if it was in or its field is pinned" {
+  had = Earlier { values: [""], included: [each(false, true)], pinned: each(none, some(0)) }
   expect verdict(`{{#x}}{{a}}{{/x}}~{{b}}`, "Done.", earlier: had)
-    == :fits(Entry { values: ["", "Done."], included: [true, true] })
+    == :fits(Entry { values: ["", "Done."], included: [false, true] })
+}
+
+test "unless it shares its tag with one that the reply needs" {
+  expect included(`{{#x}}{{a}}{{/x}}~B~{{#x}}C{{/x}}`, "B C") == [true, true, true]
+}
+
+test "a paragraph with no fixed text is part of one only where it has to be, or already was" {
+  expect values(`{{#x}}{{a}}{{/x}}~{{b}}:~{{#y}}{{c}}{{/y}}~Bye`, "Iron Axe: Enjoy Bye")
+    == "|Iron Axe|Enjoy"
+  expect values(`{{#x}}{{a}}{{/x}}~{{b}}`, "Hi there Ann", had: ["Hi there"]) == "Hi there|Ann"
 }
 
 fn tags(count: Int, between: Str = "") -> Text {

@@ -9,7 +9,7 @@ import ./pattern { Pattern }
 pub data Past {
   keys: List<Key> = [],
   values: Map<Text, List<Text?>> = Map(),
-  included: Map<Text, List<Bool>> = Map(),
+  included: Map<Text, List<Bool?>> = Map(),
 }
 
 // `replies` is the whole pile.
@@ -19,7 +19,8 @@ pub fn Past.of(named: Named, replies: [Text]) -> Past {
   for part in named.parts {
     match part {
       :field(field) => past.values[named.tag(part)] = template.fields.values[field]
-      :paragraph(at) => past.included[named.tag(part)] = template.paragraphs[at].used_by
+      :paragraph(at) =>
+        past.included[named.tag(part)] = template.paragraphs[at].used_by.map(is_in => some(is_in))
     }
   }
 
@@ -59,22 +60,20 @@ pub fn Past.by_reply(self, pattern: Pattern) -> Map<Key, Earlier> {
 pub fn Past.earlier(self, row: Size, fields: [Text], sections: [Text]) -> Earlier {
   Earlier {
     values: fields.map(tag => @value(row, tag)),
-    included: sections.map(tag => some(@prefers_in(row, tag))),
+    included: sections.map(tag => @was_in(row, tag)),
   }
 }
 
-// A tag that the last edit added may have no column. Such a field had no value, and such a
-// paragraph goes in if it can.
+// A tag that the last edit added may have no column, and is then new to the reply.
 pub fn Past.value(self, row: Size, tag: Str) -> Text? { copy try (try @values.get(tag)).get(row) }
 
-pub fn Past.prefers_in(self, row: Size, tag: Str) -> Bool { @included.get(tag)?.get(row) != false }
+pub fn Past.was_in(self, row: Size, tag: Str) -> Bool? { try (try @included.get(tag)).get(row) }
 
 // No reply but the one with this key has gained a row, lost one or had one changed.
 pub spec fn Past.is_same_but_for(self, before: Past, key: Key) -> Bool {
   (@keys == before.keys or @keys == before.keys + [key]) and every row, other in before.keys {
     other == key or every tag: Text {
-      @value(row, tag) == before.value(row, tag)
-        and @prefers_in(row, tag) == before.prefers_in(row, tag)
+      @value(row, tag) == before.value(row, tag) and @was_in(row, tag) == before.was_in(row, tag)
     }
   }
 }
@@ -101,7 +100,7 @@ pub fn Past.put(edit self, key: Key, pattern: Pattern, earlier: Earlier) {
 
   for at, tag in pattern.section_tags() {
     edit column = @included.get_or_insert(tag, [])
-    column.grow_by(@keys.size - column.size, true)
-    column[row] = earlier.included[at] != false
+    column.grow_by(@keys.size - column.size, none)
+    column[row] = earlier.included[at]
   }
 }

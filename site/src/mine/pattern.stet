@@ -1,5 +1,6 @@
 // The wording of a template that the lead has written, apart from any replies.
 import ../rules/fields { Blank }
+import ../rules/spacing { is_spacing }
 import ../rules/template { Entry, Paragraph, Piece, Template }
 
 // A field that `brings_space` has one before its value, unless that's empty.
@@ -7,6 +8,12 @@ pub type Bit = fixed(Text) | field(tag: Text, brings_space: Bool)
 
 // One paragraph. If it's optional, `section` is its tag.
 pub data Block { bits: List<Bit>, section: Text? = none }
+
+// Whether it's optional and has no fixed text, so that only its values show that it's there.
+pub fn Block.is_bare(self) -> Bool {
+  @section is not none
+    and @bits.all(bit => if bit is :fixed(text) { text.chars.all(is_spacing) } else { true })
+}
 
 pub data Pattern { blocks: List<Block> }
 

@@ -4,7 +4,8 @@ import ./pattern { Bit, Pattern }
 
 // Fields and sections are numbered as the pattern lists their tags. One that `recurs` is used again
 // further down. A blank `is_before_space` if the next step starts with one. Two blanks touch if
-// there's no fixed text between them, and the second brings no space.
+// there's no fixed text between them, and the second brings no space. One that `may_vanish` has a
+// field that's in a bare paragraph somewhere, which is left out when it's empty.
 pub data Blank {
   field: Size,
   brings_space: Bool,
@@ -12,53 +13,61 @@ pub data Blank {
   is_before_space: Bool,
   touches_last: Bool,
   touches_next: Bool,
+  may_vanish: Bool,
 }
 
 // If its paragraph is left out, the next step is `skip_to`.
-pub data Switch { section: Size, skip_to: Size, recurs: Bool }
+pub data Switch { section: Size, skip_to: Size, recurs: Bool, is_bare: Bool }
 
-// Fixed text has a single space for each run of spacing.
-pub type Step = fixed(Text, is_required: Bool) | blank(Blank) | switch(Switch)
+// Fixed text has a single space for each run of spacing. Each paragraph has an `end`, which writes
+// one.
+pub type Step = fixed(Text, is_required: Bool) | blank(Blank) | switch(Switch) | end
 
 pub fn of(pattern: Pattern) -> List<Step> {
   (fields, sections) = (Set.of(pattern.field_tags()), Set.of(pattern.section_tags()))
-  var uses_left = Map<Text, Int>()
+  var uses_left = Map<Text, Int>(), in_bare = Set<Text>()
   for block in pattern.blocks {
     if block.section is some(tag) { uses_left.increment(tag) }
+    is_bare = block.is_bare()
     for bit in block.bits {
-      if bit is :field(tag, _) { uses_left.increment(tag) }
+      :field(tag, _) = bit else continue
+      uses_left.increment(tag)
+      if is_bare { in_bare.add(tag) }
     }
   }
 
   var steps = List<Step>()
   for block in pattern.blocks {
-    bits = block.bits + [Bit.fixed(" ")]
     if block.section is some(tag) {
       uses_left[tag] -= 1
       steps.push(:switch(Switch {
         section: sections.position(tag) else panic("every section is listed"),
-        skip_to: steps.size + 1 + bits.size,
+        skip_to: steps.size + block.bits.size + 2,
         recurs: uses_left[tag] > 0,
+        is_bare: block.is_bare(),
       }))
     }
 
-    for at, bit in bits {
+    for at, bit in block.bits {
       match bit {
         :fixed(text) => steps.push(:fixed(squeezed(text), block.section is none))
         :field(tag, brings_space) => {
           uses_left[tag] -= 1
+          next = block.bits.get(at + 1) else Bit.fixed(" ")
           steps.push(:blank(Blank {
             field: fields.position(tag) else panic("every field is listed"),
             brings_space,
             recurs: uses_left[tag] > 0,
-            is_before_space: bits[at + 1] is :fixed(next)
-              and next.first_chars(1).chars.any(is_spacing),
-            touches_last: at > 0 and bits[at - 1] is :field(..) and not brings_space,
-            touches_next: bits[at + 1] is :field(_, false),
+            is_before_space: next is :fixed(after) and after.first_chars(1).chars.any(is_spacing),
+            touches_last: at > 0 and block.bits[at - 1] is :field(..) and not brings_space,
+            touches_next: next is :field(_, false),
+            may_vanish: in_bare.has(tag),
           }))
         }
       }
     }
+
+    steps.push(:end)
   }
 
   steps
