@@ -1,8 +1,8 @@
 import test_tabs { BrowserTab, css, open_tab, role }
 import ../helpers {
   add_reply, copied_template, correct, exported_json, for_four, open_with, paste_over, press_cell,
-  refund_text, remove_template, rename, save, save_as, settle, shown_rows, slide, the_refunds,
-  values, write,
+  refund_text, remove_template, rename, save, save_as, settle, shown_rows, slide, start_with,
+  the_refunds, values, write,
 }
 
 with test_tabs
@@ -244,6 +244,80 @@ test "a correction outlasts Separate, but gives way to a wording that has no roo
 
   save_as(tab, `We sent Old {{item}} to {{player}}. {{rest}}`)
   expect rows(tab)[0] == "1,Axe,Ann,Enjoy Old Axe, Ann!"
+}
+
+fn use_pile(tab: BrowserTab, replies: [Text]) {
+  tab.click("Edit the pile")
+  paste_over(tab, replies.join("\n---\n"))
+  tab.click("Find the templates")
+  settle()
+}
+
+// The first of these makes the template lose every reply, and the second just reply 3.
+fn mistype_and_mend(tab: BrowserTab) {
+  save_as(tab, refund_text.replace("today", "tody"))
+  tab.reload()
+  settle()
+  tab.click(css("nav .badge"))
+  save_as(tab, refund_text)
+}
+
+fn save_without_reply_3(tab: BrowserTab) {
+  use_pile(tab, the_refunds().filter(reply => not reply.contains("Cy")))
+  tab.click("Edit template")
+  save(tab)
+  use_pile(tab, the_refunds())
+}
+
+fn reply_3(tab: BrowserTab) -> Text { values(tab)[3] }
+
+test "a correction outlasts a typo, its reply's absence and the retyping of another tag" {
+  tab = open_refunds()
+  correct(tab, 3, "player", "Cy")
+  for step in each([0, 1, 2][..], [1][..], [2][..]) {
+    match step {
+      0 => mistype_and_mend(tab)
+      1 => save_without_reply_3(tab)
+      else => save_as(tab, refund_text.replace("item", "thing"))
+    }
+
+    expect reply_3(tab) == as_corrected
+  }
+}
+
+test "a second correction keeps the first if both fit, and otherwise ends it" {
+  tab = start_with(
+    ["Sent A to B to C to D to E.", "Sent F to G to H."],
+    `Sent {{a}} to {{b}} to {{c}}.`,
+  )
+  tab.click("Values")
+  correct(tab, 1, "c", "E")
+  reload(tab)
+  correct(tab, 1, "a", "A to B")
+  expect rows(tab)[0] == "1,A to B,C to D,E"
+  correct(tab, 1, "b", "C")
+  expect rows(tab)[0] == "1,A to B,C,D to E"
+  correct(tab, 1, "a", "A")
+  expect rows(tab)[0] == "1,A,B,C to D to E"
+}
+
+// It has the refunds' template, with reply 3 corrected, but doesn't say which value was typed.
+const saved_earlier = `{"templates":[{"id":0,"revision":1,"title":"Refunds","pattern":{"blocks":[`
+  + `{"bits":[{"fixed":"We have refunded "},{"field":["price",false]},{"fixed":" for "},`
+  + `{"field":["item",false]},{"fixed":" to "},{"field":["player",false]},{"fixed":" today."}]}]},`
+  + `"past":{"keys":["da3b0f553b8e8e0d","2afb21cd9a210d52","a172b67ca98cabb6","b459550af52fb9ea"],`
+  + `"values":{"price":[null,null,"$9.99",null],"item":[null,null,"Map to Hell",null],`
+  + `"player":[null,null,"Cy",null]},"included":{}}}],"made":1}`
+
+test "a correction that an earlier version saved opens, and outlasts a typo and an absence" {
+  tab = open_with(the_refunds())
+  tab.store(:local, "mine", saved_earlier)
+  reload(tab)
+  expect reply_3(tab) == as_corrected
+  mistype_and_mend(tab)
+  expect reply_3(tab) == as_corrected
+  save_without_reply_3(tab)
+  expect reply_3(tab) == as_corrected
 }
 
 test "corrections that there's no room to save are still made" {
