@@ -1,11 +1,12 @@
-// Corrects a value in one of the lead's own templates. The reply's new row is put in the template's
-// past, and it fits, so from then on it stays as any value does.
+// Corrects a value in one of the lead's own templates. What she typed is saved, and the rest of the
+// reply's new row is put in the template's past, where it stays as any value does.
 import ../rules/template { Entry }
-import ./flat { Flat }
+import ./flat { Flat, Key }
 import ./matching { Earlier, Matcher }
 import ./own { Mine, Own }
 import ./pattern { Pattern }
 import ./shares
+import ./typed { Typed }
 
 // `id` is the template's, and `reply` is the reply's whole text.
 pub data Correction { id: Int, reply: Text, tag: Text, typed: Text }
@@ -25,8 +26,10 @@ pub fn corrected(mine: Mine, correction: Correction) -> Mine {
     every at, own in mine.templates {
       now = result.templates[at]
       if own.id == correction.id {
-        now == Own { ..own, revision: now.revision, past: now.past }
-          and now.past.is_same_but_for(own.past, Flat.of(correction.reply).key)
+        key = Flat.of(correction.reply).key
+        now == Own { ..own, revision: now.revision, past: now.past, typed: now.typed }
+          and now.past.is_same_but_for(own.past, key)
+          and every other: Key { other == key or now.typed.of(other) == own.typed.of(other) }
       } else {
         now == own
       }
@@ -37,13 +40,19 @@ pub fn corrected(mine: Mine, correction: Correction) -> Mine {
   (winner, entry) = match_of(mine, correction.reply) else fail Refusal.outdated
   pattern = mine.templates[at].pattern
   field = pattern.field_tags().find(correction.tag) else fail Refusal.outdated
-  before = row_of(pattern, entry)
+  var before = row_of(pattern, entry)
   if winner != at or before.values[field] is none { fail Refusal.outdated }
 
   reply = Flat.of(correction.reply)
-  after = row_of(pattern, fit_round(pattern, reply, before, field, Flat.of(correction.typed).text))
+  newest = Typed { tag: correction.tag, words: Flat.of(correction.typed).text }
+  var matcher = Matcher(pattern)
+  typed = with_newest(matcher, reply, before, mine.templates[at].typed.of(reply.key), newest)
+  before.values[field] = newest.words
+  :fits(after) = matcher.fit(reply, earlier: before, typed: typed) else fail Refusal.too_slow
+
   var changed = copy mine
-  changed.templates[at].past.put(reply.key, pattern, after)
+  changed.templates[at].typed.by_reply[reply.key] = typed
+  changed.templates[at].past.put(reply.key, pattern, row_of(pattern, after))
   changed.templates[at].revision += 1
 
   // A paragraph that's now left out takes its fixed characters with it.
@@ -69,19 +78,18 @@ fn row_of(pattern: Pattern, entry: Entry) -> Earlier {
   }
 }
 
-// The words only get a space at an end if nothing fits without one. The table doesn't show such a
-// space, so nobody would know to type it.
-fn fit_round(pattern: Pattern, reply: Flat, take row: Earlier, field: Size, words: Str) -> Entry {
-  var matcher = Matcher(pattern)
-  row.pinned = field
-  for value in [Text(words), " {words}", "{words} ", " {words} "] {
-    row.values[field] = value
-    match take matcher.fit(reply, earlier: row) {
-      :fits(entry) => return entry
-      :no_fit => {}
-      :too_slow => fail Refusal.too_slow
-    }
-  }
-
-  fail Refusal.no_fit
+// Returns a reply's typed values once it has another. That only ends those that it pushes out of
+// the row, so one that's waiting for a wording that it fits goes on waiting.
+fn with_newest(
+  matcher: Matcher,
+  reply: Flat,
+  row: Earlier,
+  older: [Typed],
+  newest: Typed,
+) -> List<Typed> {
+  wanted = [newest] + older.filter(it => it.tag != newest.tag)
+  was_shown = matcher.fitting(reply, row, older) else fail Refusal.too_slow
+  shown = matcher.fitting(reply, row, wanted) else fail Refusal.too_slow
+  if not shown.has(newest) { fail Refusal.no_fit }
+  wanted.filter(it => shown.has(it) or not was_shown.has(it))
 }

@@ -4,7 +4,7 @@ import unicode
 import ./own { Basis }
 import ./parsing
 import ./past { Past }
-import ./slow_matching { Choices, best_fit, drawn_pattern, drawn_reply }
+import ./slow_matching { Choices, best_fit, drawn_pattern, drawn_reply, with_typed }
 
 // A tilde stands for a blank line.
 fn lined(text: Str) -> Text { text.replace("~", "\n\n") }
@@ -59,11 +59,11 @@ test "what's typed may run across a blank line, but a value that's worked out ma
   expect after(`{{a}}~{{b}}`, "Hi~Ann Lee", "b", "Lee") fails Refusal.no_fit
 }
 
-test "an earlier correction is kept from the top, like any other value" {
+test "an earlier correction is kept ahead of the values above it that weren't typed" {
   reply = "1 2 2 3"
   first = with_value(written([`{{a}} {{b}} {{c}}`]), reply, "c", "3")
   expect cells(first, reply) == "1|2 2|3"
-  expect cells(with_value(first, reply, "b", "2"), reply) == "1|2|2 3"
+  expect cells(with_value(first, reply, "b", "2"), reply) == "1 2|2|3"
 }
 
 const apology = `{{#sorry}}Sorry {{who}}.{{/sorry}}~{{rest}}`
@@ -121,15 +121,17 @@ fn rows_in(mine: Mine, replies: [Text]) -> List<Choices?> {
   })
 }
 
-fn slowly_corrected(pattern: Pattern, correction: Correction, take had: Choices) -> Choices? {
-  words = unicode.words(correction.typed).join(" ")
-  had.typed = correction.tag
-  for (lead, trail) in [("", ""), (" ", ""), ("", " "), (" ", " ")] {
-    had.values[correction.tag] = "{lead}{words}{trail}"
-    if best_fit(pattern, correction.reply, had) is some(fit) { return fit }
-  }
-
-  none
+// Returns the reply's typed values afterwards, or none if the correction is refused.
+fn slowly_typed(
+  pattern: Pattern,
+  correction: Correction,
+  had: Choices,
+  older: [Typed],
+) -> List<Typed>? {
+  newest = Typed { tag: correction.tag, words: unicode.words(correction.typed).join(" ") }
+  wanted = [newest] + older.filter(it => it.tag != newest.tag)
+  shown = with_typed(pattern, correction.reply, had, wanted).1
+  if shown.has(newest) { shown } else { none }
 }
 
 test "drawn corrections give the rows that the slow matcher does, and change no other reply" {
@@ -142,6 +144,7 @@ test "drawn corrections give the rows that the slow matcher does, and change no 
     for _ in 0..3 { replies.push(drawn_reply(edit rng, pattern)) }
     replies.push(" {replies[0]} ")
 
+    var history = Map<Key, List<Typed>>()
     for _ in 0..6 {
       (before, at) = (rows_in(mine, replies), rng.below(replies.size))
       had = before[at] else continue
@@ -152,12 +155,16 @@ test "drawn corrections give the rows that the slow matcher does, and change no 
       typed = chars[rng.below(chars.size + 1)..].first_items(rng.below(5)).map(char => "{char}")
       tag = had.values.keys()[rng.below(had.values.size)]
       correction = Correction { id: 0, reply: replies[at], tag, typed: typed.join("") }
-      expected = slowly_corrected(pattern, correction, had) else {
+      edit values = history.get_or_insert(Flat.of(replies[at]).key, [])
+      values = slowly_typed(pattern, correction, had, values) else {
         expect corrected(mine, correction) fails Refusal.no_fit
         refused += 1
         continue
       }
 
+      var rest = copy had
+      _ = rest.values.swap_remove(tag)
+      expected = best_fit(pattern, replies[at], rest, typed: values) else panic("it fits")
       mine = json.decode<Mine>(json.encode(corrected(mine, correction)))
       expect mine.templates[0].pattern == pattern
       for reply, row in rows_in(mine, replies) {

@@ -10,6 +10,8 @@ import ./corrections { Correction, Refusal }
 import ./own { Basis, Mine }
 import ./parsing
 import ./past { Past }
+import ./pattern { Pattern }
+import ./slow_matching { drawn_pattern, drawn_reply }
 
 const runs: List<List<Text>> = [["A", "B", "C", "D", "E", "Z"], ["F", "G", "H", "I", "Z"]]
 
@@ -69,16 +71,28 @@ fn World.pile(self) -> List<Text> {
   @replies.filter(reply => reply.is_in_pile).map(reply => reply_of(reply.run)) + ["Bye."]
 }
 
-fn World.shown(self) -> Named {
-  var study = Study.of(@pile())
-  study.share_out(@mine.templates)
+fn shown(mine: Mine, pile: [Text]) -> Named {
+  var study = Study.of(pile)
+  study.share_out(mine.templates)
   found = study.findings(Settings {})
-  Names {}.applied_to(found.sorting, lineage: found.lineage)[0]
+  Names {}.applied_to(found.sorting, lineage: found.lineage).first_where(it => it.own_id() == 0)
+    else panic("it's listed")
+}
+
+fn save_as(edit mine: Mine, pile: [Text], pattern: Pattern) {
+  basis = Basis {
+    id: 0,
+    title: "",
+    past: Past.of(shown(mine, pile), pile),
+    saved: mine.templates[0],
+  }
+
+  _ = mine.save(basis, pattern)
 }
 
 fn World.save(edit self, wording: Wording) {
-  basis = Basis { id: 0, title: "", past: Past.of(@shown(), @pile()), saved: @mine.templates[0] }
-  _ = @mine.save(basis, parsing.parse(wording.text()))
+  pile = @pile()
+  save_as(edit @mine, pile, parsing.parse(wording.text()))
 
   before = copy @wording
   for edit reply in @replies {
@@ -150,10 +164,57 @@ test "a value that was typed is shown whenever it fits, newest first, until it's
       }
 
       world.mine = json.decode<Mine>(json.encode(world.mine))
-      named = world.shown()
+      named = shown(world.mine, world.pile())
       expected = world.replies.filter(reply => reply.is_in_pile and not world.wording.has_typo)
       expect List.filled_by(named.template.replies.size, row => named.cells(row, ""))
         == expected.map(reply => reply.row(world.wording).0)
     }
+  }
+}
+
+// The fields are numbered afresh by Separate, so this has each blank's value.
+fn blanks_in(mine: Mine, pile: [Text], replies: [Size]) -> List<List<Text?>> {
+  template = shown(mine, pile).template
+  replies.map(reply => {
+    row = template.replies.find(reply) else panic("reply {reply} is lost")
+    template.fields.blanks.map(blank => copy blank.values[row])
+  })
+}
+
+test "in any wording, corrected rows outlast an unchanged save, an absence and Separate" {
+  set_time_limit(120s)
+  var rng = random.new(each(1, 2, 3))
+  for _ in 0..100 {
+    pattern = drawn_pattern(edit rng)
+    var mine = Mine {}, pile = List<Text>(), corrected = List<Size>()
+    _ = mine.save(Basis { title: "Mine" }, pattern)
+    for _ in 0..3 { pile.push(drawn_reply(edit rng, pattern)) }
+    tags = pattern.field_tags()
+    if tags.is_empty() { continue }
+
+    for _ in 0..12 {
+      at = Size(rng.below(pile.size))
+      chars = pile[at].char_list()
+      typed = chars[rng.below(chars.size + 1)..].first_items(rng.below(4)).map(char => "{char}")
+      correction = Correction {
+        id: 0,
+        reply: pile[at],
+        tag: tags[rng.below(tags.size)],
+        typed: typed.join(""),
+      }
+
+      mine = corrections.corrected(mine, correction) catch _ { continue }
+      corrected.push(at)
+    }
+
+    before = blanks_in(mine, pile, corrected)
+    for present in [pile.size, 1] {
+      save_as(edit mine, pile[..present], pattern)
+      expect (pattern, blanks_in(mine, pile, corrected)) == (pattern, before)
+    }
+
+    named = shown(mine, pile[..2])
+    mine.separate(mine.templates[0].label(), tags[rng.below(tags.size)], Past.of(named, pile))
+    expect (pattern, blanks_in(mine, pile, corrected)) == (pattern, before)
   }
 }

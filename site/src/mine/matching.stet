@@ -5,15 +5,16 @@ import ./flat { Flat }
 import ./pattern { Pattern }
 import ./seams { Seams }
 import ./steps { Blank, Step, Switch }
+import ./typed { Typed }
 
-// What each field and section was in a reply that the template already had, by their numbers. A
-// field that's `pinned` has to have its value here, in a paragraph that goes in.
-pub data Earlier { values: List<Text?> = [], included: List<Bool?> = [], pinned: Size? = none }
+// What each field and section was in a reply that the template already had, by their numbers.
+pub data Earlier { values: List<Text?> = [], included: List<Bool?> = [] }
 
 pub type Verdict = fits(Entry) | no_fit | too_slow
 
 // Repeated tags can take any amount of work to match, so it's rationed. Each reply has an allowance
-// for its size, and there's a reserve for the few that need more.
+// for its size, and there's a reserve for the few that need more. A reply that's been corrected
+// takes several searches, so it has a reserve of its own.
 const work_per_byte = 12
 const reserve = 2_000_000
 
@@ -24,7 +25,7 @@ const least_neat_work = 20_000
 // `section_of` has an item for each paragraph.
 pub type Matcher {
   steps: List<Step>,
-  field_count: Size,
+  fields: List<Text>,
   section_count: Size,
   section_of: List<Size?>,
   work_left: Int = reserve,
@@ -34,44 +35,97 @@ pub fn Matcher.new(pattern: Pattern) -> Matcher {
   sections = pattern.section_tags()
   Matcher {
     steps: steps.of(pattern),
-    field_count: pattern.field_tags().size,
+    fields: pattern.field_tags(),
     section_count: sections.size,
     section_of: pattern.blocks.map(block => Size.of(try sections.find(try block.section))),
   }
 }
 
-pub fn Matcher.fit(edit self, reply: Flat, earlier: Earlier = Earlier {}) -> Verdict {
+// `typed` has the newest value first.
+pub fn Matcher.fit(
+  edit self,
+  reply: Flat,
+  earlier: Earlier = Earlier {},
+  typed: [Typed] = [],
+) -> Verdict {
   @work_left = @work_left.clamp(0, reserve) + work_per_byte * reply.text.size
-  latest = latest_starts(@steps, reply.text) else return :no_fit
+  var search = Search.of(@steps, reply, @wishes(earlier)) else return :no_fit
+  if typed.is_empty() { search.work_left = @work_left }
+  _ = search.hold_typed(typed, @fields)
+  plain = search.run()
+  if typed.is_empty() { @work_left = search.work_left }
+  if search.has_given_up { return :too_slow }
+  :fits(@entry(search.neatest(plain else return :no_fit)))
+}
 
-  wishes = Wishes.of(earlier, @field_count, @section_count)
-  var search = Search.new(@steps, latest, reply, wishes, @work_left)
-  outcome = search.run(0)
-  @work_left = search.work_left
-  match take outcome {
-    :fits(row) => :fits(@entry(@neatest(row, latest, reply, wishes)))
-    :no_fit => :no_fit
-    :too_slow => :too_slow
+// Returns those of the typed values that `fit` would give the reply, or none if that's too slow.
+pub fn Matcher.fitting(self, reply: Flat, earlier: Earlier, typed: [Typed]) -> List<Typed>? {
+  var search = Search.of(@steps, reply, @wishes(earlier)) else return []
+  held = search.hold_typed(typed, @fields)
+  if search.has_given_up { none } else { held }
+}
+
+fn Matcher.wishes(self, earlier: Earlier) -> Wishes {
+  Wishes {
+    values: List.filled_by(@fields.size, at => wish_for(copy earlier.values.get(at) else none)),
+    included: List.filled_by(@section_count, at => wish_for(earlier.included.get(at) else none)),
   }
+}
+
+// Holds each value that fits with the newer ones, and returns those.
+fn Search.hold_typed(edit self, typed: [Typed], tags: [Text]) -> List<Typed> {
+  fields = typed.map(it => tags.find(it.tag) else panic("a value is forgotten with its tag"))
+  had = fields.map(field => copy @wishes.values[field].choices)
+
+  // An older one may be needed for a newer one to fit, since it can run across a blank line.
+  for at, field in fields {
+    @wishes.values[field].choices.append(spacings(typed[at].words))
+  }
+
+  var held = List<Size>()
+  for at, field in fields {
+    if @try_holding(field, spacings(typed[at].words)) { held.push(at) }
+  }
+
+  // Each then keeps the spaces that it had, if it can.
+  for at in held {
+    words = typed[at].words
+    for value in had[at].filter(it => it.trim() == words) + spacings(words) {
+      if @try_holding(fields[at], [value]) { break }
+    }
+  }
+
+  held.map(at => typed[at])
+}
+
+// Typed words only get a space at an end if nothing fits without one. The table doesn't show such a
+// space, so nobody would know to type it.
+fn spacings(words: Str) -> List<Text> { [Text(words), " {words}", "{words} ", " {words} "] }
+
+// Holds a field to these values, and returns true, if the reply then still fits.
+fn Search.try_holding(edit self, field: Size, take choices: List<Text>) -> Bool {
+  before = replace(edit @wishes.values[field], Wish { choices, is_held: true })
+  if @run() is not none { return true }
+  @wishes.values[field] = before
+  false
 }
 
 // `plain` has the shortest values, and each paragraph that can go in. This looks again at all
 // that's new in it, for the fit with the fewest *lapses*. One is a cut inside a word, between two
 // fields, or a bare paragraph that goes in where it isn't a whole one of the reply.
-fn Matcher.neatest(self, take plain: Row, latest: [Size], reply: Flat, take wishes: Wishes) -> Row {
+fn Search.neatest(edit self, take plain: Row) -> Row {
   if not @steps.any(may_lapse) { return plain }
-  if not wishes.hold_granted(plain) { return plain }
+  if not @wishes.hold_granted(plain) { return plain }
 
-  seams = reply.seams()
-  var work_left = least_neat_work + neat_work_per_byte * reply.text.size, lapses = 0
-  loop {
-    var search = Search.new(@steps, latest, reply, wishes, work_left, seams: seams)
-    match take search.run(lapses) {
-      :fits(row) => return row
-      :no_fit => (work_left, lapses) = (search.work_left, lapses + 1)
-      :too_slow => return plain
-    }
+  @seams = @reply.seams()
+  @work_left = least_neat_work + neat_work_per_byte * @reply.text.size
+  var lapses = 0
+  while not @has_given_up {
+    if @run(lapses: lapses) is some(row) { return row }
+    lapses += 1
   }
+
+  plain
 }
 
 fn may_lapse(step: Step) -> Bool {
@@ -100,33 +154,26 @@ fn Matcher.entry(self, row: Row) -> Entry {
 // A field that's only in paragraphs that are left out has no value.
 data Row { values: List<Text?>, included: List<Bool> }
 
-// A tag's `choice` is tried first, and if it `is_held`, nothing else is. A field that's held has to
-// be in a paragraph that goes in, unless it's empty and `may_vanish`.
-data Wish<T> { choice: T?, is_held: Bool = false }
+// A tag's `choices` are tried first, and if it `is_held`, nothing else is. A field that's held has
+// to be in a paragraph that goes in, unless it can be empty and `may_vanish`.
+data Wish<T> { choices: List<T>, is_held: Bool = false }
+
+fn wish_for<T>(take had: T?) -> Wish<T> {
+  Wish { choices: if take had is some(it) { [it] } else { [] } }
+}
 
 data Wishes { values: List<Wish<Text>>, included: List<Wish<Bool>> }
-
-fn Wishes.of(earlier: Earlier, field_count: Size, section_count: Size) -> Wishes {
-  Wishes {
-    values: List.filled_by(field_count, field => {
-      Wish { choice: copy earlier.values.get(field) else none, is_held: field == earlier.pinned }
-    }),
-    included: List.filled_by(section_count, at => Wish {
-      choice: earlier.included.get(at) else none,
-    }),
-  }
-}
 
 // Holds each tag that has its wish in a row, and returns whether there's any other.
 fn Wishes.hold_granted(edit self, row: Row) -> Bool {
   var has_other = false
-  for at, value in row.values {
-    if value is none { continue }
-    if @values[at].choice == value { @values[at].is_held = true } else { has_other = true }
+  for at, given in row.values {
+    value = given else continue
+    if @values[at].choices.has(value) { @values[at].is_held = true } else { has_other = true }
   }
 
   for at, is_in in row.included {
-    if @included[at].choice == is_in { @included[at].is_held = true } else { has_other = true }
+    if @included[at].choices.has(is_in) { @included[at].is_held = true } else { has_other = true }
   }
 
   has_other
@@ -194,51 +241,42 @@ type Move =
 // Without `seams`, nothing counts as a lapse.
 data Search {
   steps: [Step],
-  latest: [Size],
+  latest: List<Size>,
   reply: read Flat,
-  seams: read Seams?,
-  wishes: read Wishes,
-  values: List<Value?>,
-  included: List<Bool?>,
-  wants_space: List<Bool>,
+  wishes: Wishes,
   work_left: Int,
+  has_given_up: Bool = false,
+  seams: Seams? = none,
+  values: List<Value?> = [],
+  included: List<Bool?> = [],
+  wants_space: List<Bool> = [],
   moves: List<Move> = [],
   seen: Map<Int, Int> = Map(),
   contexts: Int = 0,
 }
 
-fn Search.new(
-  steps: [Step],
-  latest: [Size],
-  reply: Flat,
-  wishes: Wishes,
-  work_left: Int,
-  seams: read Seams? = none,
-) -> Search {
-  Search {
-    steps,
-    latest,
-    reply,
-    seams,
-    wishes,
-    values: List.filled(wishes.values.size, none),
-    included: List.filled(wishes.included.size, none),
-    wants_space: List.filled(wishes.values.size, false),
-    work_left,
-  }
+// It's none if the reply lacks some of the fixed text.
+fn Search.of(steps: [Step], reply: Flat, take wishes: Wishes) -> Search? {
+  latest = try latest_starts(steps, reply.text)
+  Search { steps, latest, reply, wishes, work_left: reserve + work_per_byte * reply.text.size }
 }
 
-type Outcome = fits(Row) | no_fit | too_slow
-
-fn Search.run(edit self, lapses: Int) -> Outcome {
-  @moves.push(:arrive(Spot { step: 0, at: 0, context: 0, lapses }))
+fn Search.run(edit self, lapses: Int = 0) -> Row? {
+  @values = List.filled(@wishes.values.size, none)
+  @included = List.filled(@wishes.included.size, none)
+  @wants_space = List.filled(@wishes.values.size, false)
+  @seen.clear()
+  @moves = [:arrive(Spot { step: 0, at: 0, context: 0, lapses })]
   while @moves.pop() is some(move) {
     @work_left -= 1
-    if @work_left < 0 { return :too_slow }
+    if @work_left < 0 {
+      @has_given_up = true
+      return none
+    }
 
     match move {
       :arrive(spot) if spot.step < @steps.size => @arrive(spot)
-      :arrive(spot) => if spot.at == @reply.text.size { return :fits(@row()) }
+      :arrive(spot) => if spot.at == @reply.text.size { return @row() }
       :choose(spot, switch, is_in) => {
         @included[switch.section] = is_in
         @pass_switch(@after_choice(spot, switch.recurs), switch, is_in)
@@ -257,7 +295,7 @@ fn Search.run(edit self, lapses: Int) -> Outcome {
     }
   }
 
-  :no_fit
+  none
 }
 
 fn Search.row(self) -> Row {
@@ -302,7 +340,7 @@ fn Search.arrive(edit self, spot: Spot) {
       @pass_switch(spot, switch, is_in)
     } else if @is_first_try(spot, false) {
       wish = @wishes.included[switch.section]
-      first = wish.choice else true
+      first = wish.choices.first() else true
       @moves.push(:forget_choice(switch.section))
       if not wish.is_held { @moves.push(:choose(spot, switch, not first)) }
       @moves.push(:choose(spot, switch, first))
@@ -310,9 +348,9 @@ fn Search.arrive(edit self, spot: Spot) {
   }
 }
 
-// The value that it had comes first, then new ones from the shortest up, and last of all nothing.
-// If it touches the next, new ones that end at a sign come before those that leave that empty, and
-// both before the rest.
+// The values that are wished for come first, then new ones from the shortest up, and last of all
+// nothing. If it touches the next, new ones that end at a sign come before those that leave that
+// empty, and both before the rest.
 fn Search.offer_values(edit self, spot: Spot, blank: Blank) {
   start = if @reply.has_space_at(spot.at) { spot.at + 1 } else { spot.at }
   empty = Value { from: start, to: start }
@@ -329,9 +367,9 @@ fn Search.offer_values(edit self, spot: Spot, blank: Blank) {
     }
   }
 
-  if @wishes.values[blank.field].choice is some(had) {
+  for had in reverse @wishes.values[blank.field].choices {
     words = had.trim()
-    if not @reply.text[start..].starts_with(words) { return }
+    if not @reply.text[start..].starts_with(words) { continue }
     @moves.push(:fill(spot, blank, Value {
       from: start,
       to: start + words.size,
@@ -381,7 +419,7 @@ fn Search.pass_switch(edit self, spot: Spot, switch: Switch, is_in: Bool) {
     :blank(blank) = skipped else continue
     wish = @wishes.values[blank.field]
     is_lost = wish.is_held and not blank.recurs and @values[blank.field] is none
-    if is_lost and not (blank.may_vanish and wish.choice == "") { return }
+    if is_lost and not (blank.may_vanish and wish.choices.has("")) { return }
   }
 
   var next = Spot { ..spot, step }

@@ -1,9 +1,9 @@
 import ./parsing
 
 // A tilde stands for a blank line.
-fn verdict(text: Str, reply: Str, earlier: Earlier = Earlier {}) -> Verdict {
+fn verdict(text: Str, reply: Str, earlier: Earlier = Earlier {}, typed: [Typed] = []) -> Verdict {
   var matcher = Matcher(parsing.parse(text.replace("~", "\n\n")))
-  matcher.fit(Flat.of(reply.replace("~", "\n\n")), earlier: earlier)
+  matcher.fit(Flat.of(reply.replace("~", "\n\n")), earlier: earlier, typed: typed)
 }
 
 fn values(text: Str, reply: Str, had: [Text?] = []) -> Text? {
@@ -120,30 +120,48 @@ test "a paragraph goes in if it can, unless it was out" {
   expect included(`{{#x}}Sorry.{{/x}}~{{a}}`, "Sorry.~Done.", had: [false]) == [true, true]
 }
 
-test "a pinned field has its value, whatever those above it were" {
-  had = Earlier { values: ["Map", each("Cy", "Bo")], pinned: 1 }
-  expect verdict(`{{a}} to {{b}}.`, "Map to Hell to Cy.", earlier: had)
-    == if had.values[1] == "Cy" {
-      :fits(Entry { values: ["Map to Hell", "Cy"], included: [true] })
-    } else {
-      :no_fit
-    }
+test "a typed value that fits comes first, whatever those above it were" {
+  (had, words) = (Earlier { values: ["Map"] }, each("Cy", "Bo"))
+  expect verdict(`{{a}} to {{b}}.`, "Map to Hell to Cy.", earlier: had, typed: [
+    Typed { tag: "b", words },
+  ])
+    == :fits(Entry {
+      values: if words == "Cy" { ["Map to Hell", "Cy"] } else { ["Map", "Hell to Cy"] },
+      included: [true],
+    })
 }
 
-test "a pinned field can't be got round by leaving its paragraph out" {
-  text = `{{#x}}Sorry {{a}}.{{/x}}~{{b}}`
-  expect verdict(text, "Sorry Ann. Done.", earlier: Earlier { values: ["Bo"], pinned: 0 })
-    == :no_fit
+test "a typed value can't be got round by leaving its paragraph out" {
+  matcher = Matcher(parsing.parse("\{\{#x}}Sorry \{\{a}}.\{\{/x}}\n\n\{\{b}}"))
+  typed = [Typed { tag: "a", words: each("Bo", "") }]
+  expect matcher.fitting(Flat.of("Sorry Ann. Done."), Earlier {}, typed) == some([])
 
   // Both ways reach the last field at the same place.
-  had = Earlier { values: ["Hi"], included: [false, true], pinned: 0 }
-  expect verdict(`{{#x}}{{a}}{{/x}}~{{#y}}Hi{{/y}}~{{b}}`, "Hi Ann.", earlier: had)
-    == :fits(Entry { values: ["Hi", "Ann."], included: [true, false, true] })
+  had = Earlier { included: [false, true] }
+  expect verdict(`{{#x}}{{a}}{{/x}}~{{#y}}Hi{{/y}}~{{b}}`, "Hi Ann.", earlier: had, typed: [
+    Typed { tag: "a", words: "Hi" },
+  ]) == :fits(Entry { values: ["Hi", "Ann."], included: [true, false, true] })
 }
 
-test "a paragraph that's empty is left out, even if it was in or its field is pinned" {
-  had = Earlier { values: [""], included: [each(false, true)], pinned: each(none, some(0)) }
-  expect verdict(`{{#x}}{{a}}{{/x}}~{{b}}`, "Done.", earlier: had)
+test "a newer value takes a space, or the help of an older one, if both then fit" {
+  typed = [Typed { tag: "b", words: "y" }, Typed { tag: "c", words: "w" }]
+  expect verdict(`{{a}}-{{b}}-{{c}}`, "x-y-z- y-w", typed: typed)
+    == :fits(Entry { values: ["x-y-z", " y", "w"], included: [true] })
+  across = [Typed { tag: "a", words: "A B" }, Typed { tag: "b", words: "C D" }]
+  expect verdict(`{{a}}: {{b}}`, "A~B: C~D", typed: across) is :fits(_)
+}
+
+test "a typed value keeps a space that it had, though it no longer needs it" {
+  had = Earlier { values: ["Moon", " Ring"] }
+  expect verdict(`{{a}}{{b}}`, "Moon Ring", earlier: had, typed: [
+    Typed { tag: "b", words: "Ring" },
+  ]) == :fits(Entry { values: ["Moon", " Ring"], included: [true] })
+}
+
+test "a paragraph that's empty is left out, even if it was in or its value was typed" {
+  had = Earlier { values: [""], included: [each(false, true)] }
+  typed = [Typed { tag: "a", words: "" }].first_items(each(0, 1))
+  expect verdict(`{{#x}}{{a}}{{/x}}~{{b}}`, "Done.", earlier: had, typed: typed)
     == :fits(Entry { values: ["", "Done."], included: [false, true] })
 }
 

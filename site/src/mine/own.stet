@@ -2,11 +2,33 @@
 import json { Json }
 import ../naming/lineage { Label, Lineage }
 import ../rules/distinct
+import ./flat { Key }
 import ./past { Past }
 import ./pattern { Pattern }
+import ./typed { Typings }
 
 // `revision` counts the changes that can move replies or values, which a renaming can't.
-pub data Own { id: Int, revision: Int = 0, title: Text, pattern: Pattern, past: Past }
+pub data Own {
+  id: Int,
+  revision: Int = 0,
+  title: Text,
+  pattern: Pattern,
+  past: Past,
+  typed: Typings = Typings {},
+}
+
+// Gives it a new wording, and the `past` of the replies that it has now. Those that have been
+// corrected keep their rows even while they're away.
+fn Own.reword(edit self, pattern: Pattern, take past: Past) {
+  @typed = @typed.within(pattern.field_tags(), @past.keys)
+  present = Set.of(past.keys)
+  for key, row in @past.by_reply(@pattern) {
+    if @typed.by_reply.has(key) and not present.has(key) { past.put(key, @pattern, row) }
+  }
+
+  (@pattern, @past) = (pattern, past.within(pattern))
+  @revision += 1
+}
 
 pub fn Own.label(self) -> Label {
   Label { id: @id, revision: @revision, title: @title, tags: @pattern.tags() }
@@ -52,14 +74,29 @@ pub fn Mine.save(edit self, basis: Basis, pattern: Pattern) -> Size {
     }
   }
 
+  // It only forgets a typed value if the text lacks its tag.
+  claim if (old @templates).get(result) is some(own) {
+    every key: Key {
+      @templates[result].typed.of(key)
+        == own.typed.of(key).filter(it => pattern.field_tags().has(it.tag))
+    }
+  }
+
   if @templates.find_where(own => own.id == basis.id) is some(at) {
-    past = basis.past_beside(@templates[at]).within(pattern)
-    @templates[at] = Own { ..@templates[at], revision: @templates[at].revision + 1, pattern, past }
+    past = basis.past_beside(@templates[at])
+    @templates[at].reword(pattern, past)
     return at
   }
 
   title = distinct.unused(basis.title, @templates.map(own => own.title), " ")
-  @templates.push(Own { id: @made, title, pattern, past: basis.past.within(pattern) })
+  @templates.push(Own {
+    id: @made,
+    title,
+    pattern,
+    past: basis.past.within(pattern),
+    typed: Typings { is_complete: true },
+  })
+
   @made += 1
   @templates.size - 1
 }
@@ -83,15 +120,23 @@ pub fn Mine.retag(edit self, id: Int, from: Str, wanted: Str) {
   to = distinct.unused(wanted, own.pattern.tags().filter(tag => tag != from), "_")
   own.pattern.retag(from, to)
   own.past.retag(from, to)
+  own.typed.retag(from, _ => [to])
 }
 
 // This is an edit, in which each of the field's blanks keeps the value that it has in `past`. It
 // does nothing if the template has changed since `shown`.
 pub fn Mine.separate(edit self, shown: Label, field: Str, take past: Past) {
   edit own = @templates.first_where(it => it.label() == shown) else return
-  for tag in own.pattern.separate(field) { past.values[tag] = copy past.values[field] }
-  own.past = past
-  own.revision += 1
+  own.reword(copy own.pattern, past)
+  added = own.pattern.separate(field)
+  for tag in added { own.past.values[tag] = copy own.past.values[field] }
+
+  // A typed value would bring in a paragraph that its reply lacks, so it only goes to the others.
+  (pattern, rows) = (own.pattern, own.past)
+  own.typed.retag(field, key => {
+    present = ([Text(field)] + added).filter(tag => rows.has_blank(key, pattern, tag))
+    if present.is_empty() { [Text(field)] } else { present }
+  })
 }
 
 // A renaming needn't wait for the pile to be sorted again.

@@ -69,6 +69,15 @@ pub fn Past.value(self, row: Size, tag: Str) -> Text? { copy try (try @values.ge
 
 pub fn Past.was_in(self, row: Size, tag: Str) -> Bool? { try (try @included.get(tag)).get(row) }
 
+// Whether a reply had a paragraph with this field in it.
+pub fn Past.has_blank(self, key: Key, pattern: Pattern, field: Str) -> Bool {
+  row = @keys.find_last_where(it => it == key) else return false
+  pattern.blocks.any(block => {
+    block.bits.any(bit => bit is :field(tag, _) and tag == field)
+      and @was_in(row, block.section else return true) != false
+  })
+}
+
 // No reply but the one with this key has gained a row, lost one or had one changed.
 pub spec fn Past.is_same_but_for(self, before: Past, key: Key) -> Bool {
   (@keys == before.keys or @keys == before.keys + [key]) and every row, other in before.keys {

@@ -32,7 +32,8 @@ fn fits_of(own: Own, pile: [Flat]) -> Fits {
   sizes = own.pattern.blocks.map(fixed_size)
   var matcher = Matcher(own.pattern), fits = Fits { scores: List.filled(pile.size, none) }
   for at, reply in pile {
-    match take matcher.fit(reply, earlier: past.get(reply.key) else Earlier {}) {
+    earlier = past.get(reply.key) else Earlier {}
+    match take matcher.fit(reply, earlier: earlier, typed: own.typed.of(reply.key)) {
       :fits(entry) => {
         var score = 0
         for block, size in sizes {

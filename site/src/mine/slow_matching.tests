@@ -6,29 +6,35 @@ import ../rules/template { Entry }
 import ./flat { Flat }
 import ./matching { Earlier, Matcher, Verdict }
 import ./pattern { Bit, Block, Pattern }
+import ./typed { Typed }
 
-// What the tags are, or were. The value of the tag that's `typed` is a correction.
-pub data Choices {
-  values: Map<Text, Text> = Map(),
-  included: Map<Text, Bool> = Map(),
-  typed: Text? = none,
-}
+// What the tags are, or were.
+pub data Choices { values: Map<Text, Text> = Map(), included: Map<Text, Bool> = Map() }
 
 // Where a blank's value starts and ends, by how many printed characters come before. It `touches`
 // if it comes straight after another blank.
-data Span { tag: Text, from: Int, to: Int, touches: Bool }
+pub data Span { tag: Text, from: Int, to: Int, touches: Bool }
 
 // `decided` has the tags from the top, each with the place of its choice among those that it had.
 // `bare` has the start and the end of each optional paragraph that went in, and has no fixed text.
-data Fit {
+pub data Fit {
   choices: Choices = Choices {},
   decided: List<(Text, Int)> = [],
   spans: List<Span> = [],
   bare: List<(Int, Int)> = [],
 }
 
-pub fn best_fit(pattern: Pattern, reply: Str, had: Choices) -> Choices? {
-  fits = all_fits(pattern, reply, had, Fit {})
+// `typed` has the newest value first.
+pub fn best_fit(pattern: Pattern, reply: Str, take had: Choices, typed: [Typed] = []) -> Choices? {
+  var (fits, shown) = with_typed(pattern, reply, had, typed)
+  for it in shown {
+    kept = spacings(it).filter(value => value == had.values.get(it.tag))
+    value = try (kept + spacings(it)).first_where(
+      value => fits.any(fit => gives(pattern, fit.choices, it.tag, value))
+    )
+    fits.retain(fit => gives(pattern, fit.choices, it.tag, value))
+    had.values[it.tag] = value
+  }
 
   // No tag is changed just to avoid a last resort.
   plain = (try fits.first()).choices
@@ -47,6 +53,35 @@ pub fn best_fit(pattern: Pattern, reply: Str, had: Choices) -> Choices? {
   })
 
   without_empty_paragraphs(pattern, best.choices)
+}
+
+// Returns the typed values that fit with the newer ones, after the fits that have them all.
+pub fn with_typed(
+  pattern: Pattern,
+  reply: Str,
+  had: Choices,
+  typed: [Typed],
+) -> (List<Fit>, List<Typed>) {
+  var known = had.values.map((tag, value) => (copy tag, copy value))
+  for it in typed {
+    known.append(spacings(it).map(value => (copy it.tag, copy value)))
+  }
+
+  var fits = all_fits(pattern, reply, Known { values: known, included: had.included }, Fit {})
+  var shown = List<Typed>()
+  for it in typed {
+    with_it =
+      fits.filter(fit => spacings(it).any(value => gives(pattern, fit.choices, it.tag, value)))
+    if with_it.is_empty() { continue }
+    fits = with_it
+    shown.push(it)
+  }
+
+  (fits, shown)
+}
+
+fn spacings(typed: Typed) -> List<Text> {
+  [("", ""), (" ", ""), ("", " "), (" ", " ")].map(((lead, trail)) => "{lead}{typed.words}{trail}")
 }
 
 fn is_bare(block: Block) -> Bool {
@@ -119,9 +154,12 @@ fn sides(reply: Str, place: Int) -> (Bool, Bool)? {
   none
 }
 
+// The values that aren't new, with their tags, and what the paragraphs were.
+data Known { values: List<(Text, Text)>, included: Map<Text, Bool> }
+
 // Decides the first tag that's still open in every way: as it was, and then with a paragraph going
 // in, or a value from the shortest up.
-fn all_fits(pattern: Pattern, reply: Str, had: Choices, take fit: Fit) -> List<Fit> {
+fn all_fits(pattern: Pattern, reply: Str, had: Known, take fit: Fit) -> List<Fit> {
   var text = "", spans = List<Span>(), bare = List<(Int, Int)>(), found = List<Fit>()
   for block in pattern.blocks {
     if block.section is some(tag) {
@@ -148,8 +186,8 @@ fn all_fits(pattern: Pattern, reply: Str, had: Choices, take fit: Fit) -> List<F
           from = printed_size(text)
           value = fit.choices.values.get(tag) else {
             if not spaced(reply).starts_with(spaced(text)) { return [] }
-            for place, choice in candidates(reply, from, had.values.get(tag)) {
-              if had.typed == tag and choice != had.values[tag] { continue }
+            known = had.values.filter(it => it.0 == tag).map(it => copy it.1)
+            for place, choice in candidates(reply, from, known) {
               var more = copy fit
               more.choices.values[tag] = choice
               more.decided.push((tag, place))
@@ -170,9 +208,8 @@ fn all_fits(pattern: Pattern, reply: Str, had: Choices, take fit: Fit) -> List<F
     text.add("\n\n")
   }
 
-  if had.typed is some(tag) and not gives(pattern, fit.choices, tag, had.values[tag]) { return [] }
   crosses = spans.any(span => {
-    had.values.get(span.tag) != fit.choices.values[span.tag]
+    not had.values.has((copy span.tag, copy fit.choices.values[span.tag]))
       and blank_lines(reply).any(at => span.from < at < span.to)
   })
 
@@ -190,9 +227,8 @@ fn blank_lines(reply: Str) -> List<Int> {
 }
 
 // Returns the values that could come after so many printed characters.
-fn candidates(reply: Str, skipped: Int, had: read Text?) -> List<Text> {
-  var found = Set<Text>(), passed = 0, words = ""
-  if had is some(value) { found.add(value) }
+fn candidates(reply: Str, skipped: Int, known: [Text]) -> List<Text> {
+  var found = Set.of(known), passed = 0, words = ""
   for char in spaced(reply).chars {
     if char != ' ' { passed += 1 }
     if passed <= skipped { continue }
@@ -283,6 +319,17 @@ test "the matcher finds the fit that the ticket prefers, and finds one whenever 
     var had = drawn_choices(edit rng)
     reply = filled(edit rng, pattern, had)
 
+    // What's typed is what the reply was filled with, or something else.
+    var typed = List<Typed>()
+    if is_corrected {
+      for tag in pattern.field_tags() {
+        value = if rng.below(2) == 0 { drawn_text(edit rng, 2) } else { copy had.values[tag] }
+        if rng.below(3) > 0 { typed.push(Typed { tag, words: spaced(value) }) }
+      }
+
+      rng.shuffle(edit typed)
+    }
+
     // It had some of those values, or none. A past value has its spacing normalized.
     had.values.retain((_, _) => rng.below(3) == 0)
     had.included.retain((_, _) => rng.below(3) == 0)
@@ -290,11 +337,7 @@ test "the matcher finds the fit that the ticket prefers, and finds one whenever 
       had.values[tag] = spaced("<{had.values[tag]}>").replace("<", "").replace(">", "")
     }
 
-    if is_corrected {
-      had.typed = pattern.field_tags().first_where(tag => had.values.has(tag))
-    }
-
-    expected = if best_fit(pattern, reply, had) is some(fit) {
+    expected = if best_fit(pattern, reply, had, typed: typed) is some(fit) {
       fits += 1
       Verdict.fits(Entry {
         values: pattern.field_tags().map(tag => Text(fit.values.get(tag) else "")),
@@ -306,15 +349,18 @@ test "the matcher finds the fit that the ticket prefers, and finds one whenever 
     }
 
     var matcher = Matcher(pattern)
-    var verdict = matcher.fit(Flat.of(reply), earlier: Earlier {
-      values: pattern.field_tags().map(tag => copy had.values.get(tag)),
-      included: pattern.section_tags().map(tag => copy had.included.get(tag)),
-      pinned: pattern.field_tags().find_where(tag => tag == had.typed),
-    })
+    var verdict = matcher.fit(
+      Flat.of(reply),
+      earlier: Earlier {
+        values: pattern.field_tags().map(tag => copy had.values.get(tag)),
+        included: pattern.section_tags().map(tag => copy had.included.get(tag)),
+      },
+      typed: typed,
+    )
 
     // A template drops the values of paragraphs that are left out.
     if edit verdict is :fits(entry) { entry = pattern.template([0], [entry]).entry(0) }
-    expect (pattern, reply, had, verdict) == (pattern, reply, had, expected)
+    expect (pattern, reply, had, typed, verdict) == (pattern, reply, had, typed, expected)
   }
 
   expect fits > 300 and misses > 50
