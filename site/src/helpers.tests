@@ -95,6 +95,13 @@ pub fn add_reply(tab: BrowserTab, reply: Str) {
   settle()
 }
 
+pub fn use_pile(tab: BrowserTab, replies: [Text]) {
+  tab.click("Edit the pile")
+  paste_over(tab, replies.join("\n---\n"))
+  tab.click("Find the templates")
+  settle()
+}
+
 // The players' messages are longer than the replies.
 pub const desk = `
   Ticket,Player message,Reply

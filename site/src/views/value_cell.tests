@@ -2,7 +2,7 @@ import test_tabs { BrowserTab, css, open_tab, role }
 import ../helpers {
   add_reply, copied_template, correct, exported_json, for_four, open_with, paste_over, press_cell,
   refund_text, remove_template, rename, save, save_as, settle, shown_rows, slide, start_with,
-  the_refunds, values, write,
+  the_refunds, use_pile, values, write,
 }
 
 with test_tabs
@@ -244,13 +244,6 @@ test "a correction outlasts Separate, but gives way to a wording that has no roo
 
   save_as(tab, `We sent Old {{item}} to {{player}}. {{rest}}`)
   expect rows(tab)[0] == "1,Axe,Ann,Enjoy Old Axe, Ann!"
-}
-
-fn use_pile(tab: BrowserTab, replies: [Text]) {
-  tab.click("Edit the pile")
-  paste_over(tab, replies.join("\n---\n"))
-  tab.click("Find the templates")
-  settle()
 }
 
 // The first of these makes the template lose every reply, and the second just reply 3.
