@@ -1,6 +1,9 @@
 // What happens when the browser has no room for the lead's work.
-import test_tabs { BrowserTab, role }
-import ../helpers { headline, open_with, settle, slide, small_pile, the_refunds, the_six, use_pile }
+import test_tabs { BrowserTab, css, role }
+import ../helpers {
+  add_reply, headline, open_with, rename, save, settle, slide, small_pile, the_refunds, the_six,
+  use_pile,
+}
 
 with test_tabs
 
@@ -42,4 +45,47 @@ test "a pile that there's room for ends the warning" {
   expect not warns(tab) and not reload(tab)
   expect headline(tab) == "6 replies: 1 template and 0 leftovers"
   expect tab.value("Smallest template") == "5"
+}
+
+// There's one for each thing that the page saves.
+type Work = add_reply | slide | rename | separate | save_template | start_over
+
+fn Work.do(self, tab: BrowserTab, step: Int) {
+  match self {
+    :add_reply => add_reply(tab, "Reply {step}.")
+    :slide => slide(tab, "Optional paragraph", 11 + step)
+    :rename => rename(tab, "field 2", "name_{step}")
+    :separate => tab.click("Separate player_name")
+    :save_template => {
+      tab.click("Edit template")
+      save(tab)
+    }
+    :start_over => {
+      tab.click("Start over")
+      tab.click("Remove them")
+      tab.paste("Replies", small_pile().join("\n---\n"))
+      tab.click("Find the templates")
+    }
+  }
+}
+
+fn work_shown(tab: BrowserTab) -> List<Text> {
+  tab.texts(css("h1, .facts li, .letter .tag")) + [tab.value("Optional paragraph")]
+}
+
+test "the page warns, and the browser asks, just when a reload would lose work" {
+  set_time_limit(240s)
+  tab = open_with(small_pile())
+  tab.set_storage_full(true)
+  each(Work.all).do(tab, 0)
+  settle()
+
+  // More work follows, with or without room for it.
+  tab.set_storage_full(each(true, false))
+  each(Work.add_reply, Work.slide).do(tab, 1)
+  settle()
+
+  (before, warned) = (work_shown(tab), warns(tab))
+  asked = reload(tab)
+  expect (warned, asked) == (work_shown(tab) != before, work_shown(tab) != before)
 }
