@@ -17,6 +17,10 @@ body { background: var(--desk); }
 .desk { display: flex; flex-direction: column; min-height: 100dvh; }
 .desk::before { content: ""; height: 6px; background: var(--airmail); }
 
+/* How much of the window's top the warning about unsaved work takes. */
+.desk { --covered: 0rem; }
+.desk:has(> .unsaved) { --covered: 3.25rem; }
+
 .masthead {
   display: flex;
   flex-wrap: wrap;

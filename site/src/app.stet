@@ -6,6 +6,7 @@ import ./views/editor { Editor }
 import ./views/intake { Intake }
 import ./views/results { Results }
 import ./views/sharing { ExportMenu }
+import ./views/unsaved { UnsavedWarning }
 import ./workspace
 
 var is_editing_pile = false
@@ -42,6 +43,7 @@ view Page() {
         </div>
       }
     </header>
+    if workspace.has_unsaved_work { <UnsavedWarning/> }
     if @shows_results {
       <Results/>
     } else {

@@ -15,11 +15,39 @@ import ./rules/template { Template }
 import ./search/discovery { Findings, Study }
 import ./search/settings { Settings, Slider }
 
-live saved_pile = storage.slot("pile", Pile {})
-live saved_settings = storage.slot("settings", Settings {})
-live saved_names = storage.slot("names", Names {})
-live saved_separations = storage.slot("separations", Separations {})
-live saved_mine = storage.slot("mine", Mine {})
+live saved_pile = storage.slot("pile", Pile {}, shows_notice: false)
+live saved_settings = storage.slot("settings", Settings {}, shows_notice: false)
+live saved_names = storage.slot("names", Names {}, shows_notice: false)
+live saved_separations = storage.slot("separations", Separations {}, shows_notice: false)
+live saved_mine = storage.slot("mine", Mine {}, shows_notice: false)
+
+// Whether each of those has a change that couldn't be saved.
+live failures = [
+  @saved_pile.has_failed,
+  @saved_settings.has_failed,
+  @saved_names.has_failed,
+  @saved_separations.has_failed,
+  @saved_mine.has_failed,
+]
+
+pub live has_unsaved_work = @failures.has(true)
+
+// A slider that's being dragged needn't write a large pile at each step.
+const retry_pause = 50ms
+
+// A change to one may have made room for the others. An empty change saves a slot again, unless
+// another tab has saved it meanwhile, where `set` would replace that tab's work.
+task save_again {
+  run while @has_unsaved_work
+  restart on @failures, @pile, @settings, @saved_names.value, @saved_separations.value, @mine
+
+  await sleep(retry_pause)
+  if @saved_mine.has_failed { @saved_mine.change(_ => {}) }
+  if @saved_names.has_failed { @saved_names.change(_ => {}) }
+  if @saved_separations.has_failed { @saved_separations.change(_ => {}) }
+  if @saved_settings.has_failed { @saved_settings.change(_ => {}) }
+  if @saved_pile.has_failed { @saved_pile.change(_ => {}) }
+}
 
 pub live pile = @saved_pile.value
 pub live settings = @saved_settings.value

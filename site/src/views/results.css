@@ -24,7 +24,15 @@ h1 { margin-block: 1.1rem 0.5rem; font: 600 1.15rem var(--font-letter); }
   margin-top: 1.25rem;
 }
 
-nav { position: sticky; top: 1rem; display: grid; gap: 2px; max-height: calc(100dvh - 2rem); padding: 2px; overflow-y: auto; }
+nav {
+  position: sticky;
+  top: calc(1rem + var(--covered));
+  display: grid;
+  gap: 2px;
+  max-height: calc(100dvh - 2rem - var(--covered));
+  padding: 2px;
+  overflow-y: auto;
+}
 
 nav button {
   display: grid;

@@ -1,5 +1,5 @@
 // What happens when the browser has no room for the lead's work.
-import test_tabs { BrowserTab, css, role }
+import test_tabs { BrowserTab, css, open_tab, role }
 import ../helpers {
   add_reply, headline, open_with, rename, save, settle, slide, small_pile, the_refunds, the_six,
   use_pile,
@@ -45,6 +45,17 @@ test "a pile that there's room for ends the warning" {
   expect not warns(tab) and not reload(tab)
   expect headline(tab) == "6 replies: 1 template and 0 leftovers"
   expect tab.value("Smallest template") == "5"
+}
+
+test "saving again doesn't replace a pile that another tab has saved meanwhile" {
+  tab = open_unsaved()
+  tab.set_storage_full(false)
+  other = open_tab("/")
+  settle()
+  use_pile(other, the_six())
+  slide(tab, "Smallest template", 5)
+  expect headline(other).starts_with("6 replies") and not warns(other)
+  expect headline(tab).starts_with("15 replies") and warns(tab) and reload(tab)
 }
 
 // There's one for each thing that the page saves.
