@@ -39,6 +39,23 @@ test "two exports that are opened together give the replies of each" {
   expect replies_in(tab) == four_replies + four_replies
 }
 
+fn from_excel(sign: Str) -> Text {
+  rows = [
+    ["Id", "Agent", "Reply"],
+    ["1", "Mara", "\"Hi Ann, your Axe is back.\""],
+    ["2", "Dev", "\"Hi Bo, your Cap is back.\""],
+  ]
+  "sep={sign}\n{rows.map(row => row.join(sign)).join("\n")}"
+}
+
+test "Excel's sep= line is neither the heading nor a reply" {
+  tab = open_tab("/")
+  signs = each([","][..], [";"][..], [",", ";"][..])
+  open_files(tab, List.filled_by(signs.size, at => ("{at}.csv", from_excel(signs[at]))))
+  expect tally(tab) == "{2 * signs.size} replies. The first is Hi Ann, your Axe is back."
+  expect notices(tab) == List.filled_by(signs.size, at => "{at}.csv: {reply_left_out}")
+}
+
 test "a CSV file is a sheet, whatever shape it has" {
   quoted = four_replies.map(reply => "\"{reply}\"\n").join("")
   short = "Ticket No.,Reply\n1,Your Axe is back.\n2,Your Cap is back."
