@@ -161,6 +161,28 @@ test "a chosen separator is used in place of the guess" {
   expect replies == ["22;333\t4", "333\t4", "1,22;333", "1,22;333\t4"]
 }
 
+test "any text after a sep= line is read as it is at that separator, until another is chosen" (
+  signs: List<Sign>,
+  named: Separator,
+  chosen: sheet.Separator?,
+  has_mark: Bool,
+) {
+  rest = "{each("\n", "\r\n", "\r")}{signs.map(sign => Text(sign.text)).join("")}"
+  text = "{if has_mark { "\u{feff}" } else { "" }}sep={named.text}{rest}"
+  expect Pile { text, layout: Layout { separator: chosen } }.reading()
+    == read(rest, :sheet, layout: Layout { separator: chosen else named.choice })
+}
+
+test "a line only names the separator if that's all it says, and it's a sheet's first" {
+  expect replies_in_sheet(each("sep=,", "sep=\t\n")).is_empty()
+  first = each("sep=", "sep=|", "sep=,,", "sep=;x")
+  alone = Layout { separator: :single_column }
+  expect read("{first}\nDone.", :sheet, layout: alone).omissions.heading == first
+  expect read("Reply\nsep=,", :sheet, layout: alone).replies == ["sep=,"]
+  expect read("sep=,\nDone.", :line_break).replies == ["sep=,", "Done."]
+  expect read("sep=,\nId,Reply\n1,\"Hi", :sheet).omissions.unreadable_line == 3
+}
+
 test "a long row is reported if it may have shifted the chosen column" {
   text = "Id,Reply,Agent\n1,Hi Ed, your Axe is back.,"
   counts = [0, 1, 2].map(column => {
