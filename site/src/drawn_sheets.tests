@@ -54,7 +54,8 @@ fn DrawnSheet.body(self) -> List<List<Cell>> {
 }
 
 pub fn DrawnSheet.text(self) -> Text {
-  var lines = ([@names()] + @body()).map(row => row.map(cell => @written(cell)).join(@separator.text))
+  var lines =
+    ([@names()] + @body()).map(row => row.map(cell => @written(cell)).join(@separator.text))
   if @names_separator { lines.insert(0, "sep={@separator.text}") }
   lines.join(if @is_from_windows { "\r\n" } else { "\n" })
 }

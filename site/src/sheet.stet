@@ -181,9 +181,11 @@ pub fn Layout.after_edit(self, before: Str, after: Str) -> Layout {
   Layout { ..self, column: if is_gone { none } else { some(column) } }
 }
 
-// Prose has commas and quotations too. So it takes a heading to make a sheet, or else so many
-// quoted cells of several lines that they can't be quotations.
+// Prose has commas and quotations too. So it takes a sep= line or a heading to make a sheet, or
+// else so many quoted cells of several lines that they can't be quotations.
 pub fn looks_like_one(text: Str) -> Bool {
+  if without_sep_line(text).0 is not none { return true }
+
   grid = guessed_grid(text)
   rows = grid.rows
   if grid.fault is not none or rows.size < 2 or not grid.is_even() { return false }
@@ -196,13 +198,42 @@ pub fn looks_like_one(text: Str) -> Bool {
 data Grid { separator: Separator, rows: List<List<Text>>, fault: csv.ParseError? = none }
 
 fn grid_of(text: Str, chosen: Separator?) -> Grid {
-  claim is_cut_of(result, text) and (chosen is none or chosen == result.separator)
-
-  match chosen {
-    none => guessed_grid(text)
-    some(:single_column) => Grid.of(text, :tabs).as_column()
-    some(separator) => Grid.of(text, separator)
+  claim is_cut_of(result, without_sep_line(text).1)
+  claim if chosen is some(separator) {
+    result.separator == separator
+  } else if without_sep_line(text).0 is some(named) {
+    result.separator == named
   }
+
+  (named, rest) = without_sep_line(text)
+  match if chosen is none { named } else { chosen } {
+    none => guessed_grid(rest)
+    some(:single_column) => Grid.of(rest, :tabs).as_column()
+    some(separator) => Grid.of(rest, separator)
+  }
+}
+
+// Returns the separator that a first line such as Excel's "sep=;" names, and the text without that.
+// The line's ending stays, so that the others keep their numbers.
+fn without_sep_line(text: Str) -> (Separator?, Str) {
+  claim if result.0 is some(named) {
+    is_sep_line_before(result.1.bytes, text.bytes, named)
+  } else {
+    result.1 == text
+      and every named: Separator, rest: [u8] { not is_sep_line_before(rest, text.bytes, named) }
+  }
+
+  unmarked = text.strip_prefix("\u{feff}") else text
+  after = unmarked.strip_prefix("sep=") else return (none, text)
+  named = separators.first_where(it => after.bytes.first() == it.sign) else return (none, text)
+  if after.bytes.get(1) is none | some('\r' | '\n') { (named, after[1..]) } else { (none, text) }
+}
+
+spec fn is_sep_line_before(rest: [u8], text: [u8], named: Separator) -> Bool {
+  line = "sep=".bytes + [named.sign]
+  named != :single_column
+    and (text == line + rest or text == "\u{feff}".bytes + line + rest)
+    and (rest.is_empty() or rest[0] is '\r' | '\n')
 }
 
 spec fn is_cut_of(grid: Grid, text: Str) -> Bool {
@@ -210,7 +241,7 @@ spec fn is_cut_of(grid: Grid, text: Str) -> Bool {
   grid == Grid.of(text, grid.separator)
 }
 
-// Nothing says which separator a sheet has, or that it has one, so each is tried.
+// Nothing says which separator this sheet has, or that it has one, so each is tried.
 fn guessed_grid(text: Str) -> Grid {
   claim is_cut_of(result, text)
 

@@ -42,11 +42,25 @@ task save_again {
   restart on @failures, @pile, @settings, @saved_names.value, @saved_separations.value, @mine
 
   await sleep(retry_pause)
-  if @saved_mine.has_failed { @saved_mine.change(_ => {}) }
-  if @saved_names.has_failed { @saved_names.change(_ => {}) }
-  if @saved_separations.has_failed { @saved_separations.change(_ => {}) }
-  if @saved_settings.has_failed { @saved_settings.change(_ => {}) }
-  if @saved_pile.has_failed { @saved_pile.change(_ => {}) }
+  if @saved_mine.has_failed {
+    @saved_mine.change(_ => {})
+  }
+
+  if @saved_names.has_failed {
+    @saved_names.change(_ => {})
+  }
+
+  if @saved_separations.has_failed {
+    @saved_separations.change(_ => {})
+  }
+
+  if @saved_settings.has_failed {
+    @saved_settings.change(_ => {})
+  }
+
+  if @saved_pile.has_failed {
+    @saved_pile.change(_ => {})
+  }
 }
 
 pub live pile = @saved_pile.value
