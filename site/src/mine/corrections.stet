@@ -47,6 +47,8 @@ pub fn corrected(mine: Mine, correction: Correction) -> Mine {
   newest = Typed { tag: correction.tag, words: Flat.of(correction.typed).text }
   var matcher = Matcher(pattern)
   typed = with_newest(matcher, reply, before, mine.templates[at].typed.of(reply.key), newest)
+
+  // It doesn't keep any spaces that the cell had at its ends.
   before.values[field] = newest.words
   :fits(after) = matcher.fit(reply, earlier: before, typed: typed) else fail Refusal.too_slow
 

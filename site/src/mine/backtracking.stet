@@ -1,0 +1,325 @@
+// Finds a way to fill a pattern that gives a reply. It tries each tag's choices from the top, in
+// the order that they're preferred, and goes back when it's stuck, so the first fit is the best.
+//
+// A *lapse* is a cut inside a word, between two fields that touch, or a bare paragraph that goes in
+// where it isn't a whole one of the reply.
+import ./flat { Flat }
+import ./seams { Seams }
+import ./steps { Blank, Step, Switch }
+
+// A field that's only in paragraphs that are left out has no value.
+pub data Row { values: List<Text?>, included: List<Bool> }
+
+// A tag's `choices` are tried first, and if it `is_held`, nothing else is. A field that's held has
+// to be in a paragraph that goes in, unless it can be empty and `may_vanish`.
+pub data Wish<T> { choices: List<T>, is_held: Bool = false }
+
+pub data Wishes { values: List<Wish<Text>>, included: List<Wish<Bool>> }
+
+// Returns how late each step can start, and leave room for the fixed text that has to follow. Most
+// replies lack some of that, and are ruled out here.
+fn latest_starts(steps: [Step], reply: Str) -> List<Size>? {
+  var rest = reply, latest = List<Size>()
+  for step in reverse steps {
+    if step is :fixed(text, true) and not text.is_blank() {
+      (before, some(_)) = rest.cut_last_text(text.trim()) else return none
+      rest = before
+    }
+
+    latest.push(rest.size)
+  }
+
+  latest.reversed()
+}
+
+// A stretch of the reply that has no space at either end, and any spaces that are put round it. One
+// that `is_old` may run across a blank line.
+data Value {
+  from: Size,
+  to: Size,
+  has_lead: Bool = false,
+  has_trail: Bool = false,
+  is_old: Bool = false,
+}
+
+// How a blank is to be cut from those that touch it. Once one has been cut `at_end`, that has
+// `passed`, and the others stay empty.
+type Cut = anywhere | at_sign | at_end | passed
+
+// The steps before `step` have given the reply up to `at`. `context` changes with each choice for a
+// tag that recurs, so the rest of the search goes the same way from any two spots that are equal.
+// `lapses` is how many more are allowed. A bare paragraph that has started where one of the reply's
+// does is whole if it `ends_at` that one's end.
+data Spot {
+  step: Size,
+  at: Size,
+  context: Int,
+  lapses: Int,
+  cut: Cut = :anywhere,
+  ends_at: Size? = none,
+}
+
+fn Spot.lapsed(self) -> Spot? {
+  if @lapses > 0 { Spot { ..self, lapses: @lapses - 1 } } else { none }
+}
+
+// Something that's still to be tried.
+type Move =
+  | arrive(Spot)
+  | choose(Spot, Switch, is_in: Bool)
+  | fill(Spot, Blank, Value)
+  | lengthen(Spot, Blank, Value)
+  | add_spaces(Spot, Blank, Value)
+  | forget_value(field: Size)
+  | forget_choice(section: Size)
+
+// The last of `moves` is tried first. A field `wants_space` once its value has met a space in the
+// reply that nothing else supplies. `seen` has the context that each place was last reached in.
+// Without `seams`, nothing counts as a lapse.
+pub type Search {
+  pub readonly steps: [Step],
+  latest: List<Size>,
+  pub readonly reply: read Flat,
+  pub wishes: Wishes,
+  pub work_left: Int,
+  pub readonly has_given_up: Bool = false,
+  pub seams: Seams? = none,
+  values: List<Value?> = [],
+  included: List<Bool?> = [],
+  wants_space: List<Bool> = [],
+  moves: List<Move> = [],
+  seen: Map<Int, Int> = Map(),
+  contexts: Int = 0,
+}
+
+// It's none if the reply lacks some of the fixed text.
+pub fn Search.of(steps: [Step], reply: Flat, take wishes: Wishes, work_left: Int) -> Search? {
+  latest = try latest_starts(steps, reply.text)
+  Search { steps, latest, reply, wishes, work_left }
+}
+
+// Returns the first fit that has no more than so many lapses, unless the work runs out.
+pub fn Search.run(edit self, lapses: Int = 0) -> Row? {
+  @values = List.filled(@wishes.values.size, none)
+  @included = List.filled(@wishes.included.size, none)
+  @wants_space = List.filled(@wishes.values.size, false)
+  @seen.clear()
+  @moves = [:arrive(Spot { step: 0, at: 0, context: 0, lapses })]
+  while @moves.pop() is some(move) {
+    @work_left -= 1
+    if @work_left < 0 {
+      @has_given_up = true
+      return none
+    }
+
+    match move {
+      :arrive(spot) if spot.step < @steps.size => @arrive(spot)
+      :arrive(spot) => if spot.at == @reply.text.size { return @row() }
+      :choose(spot, switch, is_in) => {
+        @included[switch.section] = is_in
+        @pass_switch(@after_choice(spot, switch.recurs), switch, is_in)
+      }
+      :fill(spot, blank, value) => {
+        @values[blank.field] = value
+        @wants_space[blank.field] = false
+        @pass_blank(@after_choice(spot, blank.recurs), blank, value)
+      }
+      :lengthen(spot, blank, value) => @offer_longer(spot, blank, value)
+      :add_spaces(spot, blank, value) => if @wants_space[blank.field] {
+        @offer_spaced(spot, blank, value)
+      }
+      :forget_value(field) => @values[field] = none
+      :forget_choice(section) => @included[section] = none
+    }
+  }
+
+  none
+}
+
+fn Search.row(self) -> Row {
+  Row {
+    values: @values.map(value => text_of(try value, @reply)),
+    included: @included.map(is_in => is_in == true),
+  }
+}
+
+fn text_of(value: Value, reply: Flat) -> Text {
+  lead = if value.has_lead { " " } else { "" }
+  trail = if value.has_trail { " " } else { "" }
+  "{lead}{reply.text[value.from..value.to]}{trail}"
+}
+
+fn Search.after_choice(edit self, spot: Spot, recurs: Bool) -> Spot {
+  if not recurs { return spot }
+  @contexts += 1
+  Spot { ..spot, context: @contexts }
+}
+
+// The search ends at the first fit, so whatever it has tried before has failed. It keeps track of
+// where each step has started, and of where its value has ended.
+fn Search.is_first_try(edit self, spot: Spot, is_end: Bool) -> Bool {
+  // A record as the key would take twice as long.
+  places = @reply.text.size + 1
+  terms = (spot.lapses * Cut.all.size + Int(spot.cut)) * places + (spot.ends_at else 0)
+  place = (terms * @steps.size + spot.step) * places + spot.at
+  @seen.put(2 * place + if is_end { 1 } else { 0 }, spot.context) != spot.context
+}
+
+fn Search.arrive(edit self, spot: Spot) {
+  match @steps[spot.step] {
+    :fixed(text, _) => @pass_fixed(spot, text)
+    :end => @pass_end(spot)
+    :blank(blank) => if @values[blank.field] is some(value) {
+      @pass_blank(spot, blank, value)
+    } else if @is_first_try(spot, false) {
+      @offer_values(spot, blank)
+    }
+    :switch(switch) => if @included[switch.section] is some(is_in) {
+      @pass_switch(spot, switch, is_in)
+    } else if @is_first_try(spot, false) {
+      wish = @wishes.included[switch.section]
+      first = wish.choices.first() else true
+      @moves.push(:forget_choice(switch.section))
+      if not wish.is_held { @moves.push(:choose(spot, switch, not first)) }
+      @moves.push(:choose(spot, switch, first))
+    }
+  }
+}
+
+// The values that are wished for come first, then new ones from the shortest up, and last of all
+// nothing. If it touches the next, new ones that end at a sign come before those that leave that
+// empty, and both before the rest.
+fn Search.offer_values(edit self, spot: Spot, blank: Blank) {
+  start = if @reply.has_space_at(spot.at) { spot.at + 1 } else { spot.at }
+  empty = Value { from: start, to: start }
+  @moves.push(:forget_value(blank.field))
+  if not @wishes.values[blank.field].is_held {
+    @moves.push(:add_spaces(spot, blank, empty))
+    @moves.push(:fill(spot, blank, empty))
+    if not blank.brings_space or @reply.after_space(spot.at) is not none {
+      @moves.push(:lengthen(spot, blank, empty))
+      if blank.touches_next and @seams is not none and spot.cut != :passed {
+        @moves.push(:lengthen(Spot { ..spot, cut: :at_end }, blank, empty))
+        @moves.push(:lengthen(Spot { ..spot, cut: :at_sign }, blank, empty))
+      }
+    }
+  }
+
+  for had in reverse @wishes.values[blank.field].choices {
+    words = had.trim()
+    if not @reply.text[start..].starts_with(words) { continue }
+    @moves.push(:fill(spot, blank, Value {
+      from: start,
+      to: start + words.size,
+      has_lead: had.starts_with(" "),
+      has_trail: had.ends_with(" ") and not words.is_empty(),
+      is_old: true,
+    }))
+  }
+}
+
+fn Search.offer_longer(edit self, spot: Spot, blank: Blank, shorter: Value) {
+  if @reply.has_blank_line_at(shorter.to) { return }
+  value = Value { ..shorter, to: @reply.next_end(shorter.to) else return }
+  if value.to > @latest[spot.step] { return }
+
+  // Unless the value is needed again, only its end matters, and every later end has been tried too.
+  begun = @before_words(spot, blank) else return
+  if not blank.recurs and not @is_first_try(Spot { ..begun, at: value.to }, true) { return }
+
+  @moves.push(:lengthen(spot, blank, value))
+  if spot.cut == :at_sign and @seams?.at(value.to) != :word_and_sign { return }
+  @moves.push(:add_spaces(spot, blank, value))
+  @moves.push(:fill(spot, blank, value))
+}
+
+// Returns the spot once a blank has begun a value that isn't empty, if it may.
+fn Search.before_words(self, spot: Spot, blank: Blank) -> Spot? {
+  if spot.cut == :passed { return none }
+  if blank.touches_last and @seams?.at(spot.at) == :in_word { spot.lapsed() } else { spot }
+}
+
+fn Search.offer_spaced(edit self, spot: Spot, blank: Blank, value: Value) {
+  if value.from < value.to {
+    @moves.push(:fill(spot, blank, Value { ..value, has_lead: true, has_trail: true }))
+    @moves.push(:fill(spot, blank, Value { ..value, has_trail: true }))
+  }
+
+  @moves.push(:fill(spot, blank, Value { ..value, has_lead: true }))
+}
+
+// Each of these goes on to the next step, if the reply has what this one writes.
+fn Search.pass_switch(edit self, spot: Spot, switch: Switch, is_in: Bool) {
+  step = if is_in { spot.step + 1 } else { switch.skip_to }
+
+  // This can't wait for the end, or `seen` would rule out later steps that a real fit needs.
+  for skipped in @steps[spot.step + 1..step] {
+    :blank(blank) = skipped else continue
+    wish = @wishes.values[blank.field]
+    is_lost = wish.is_held and not blank.recurs and @values[blank.field] is none
+    if is_lost and not (blank.may_vanish and wish.choices.has("")) { return }
+  }
+
+  var next = Spot { ..spot, step }
+  if is_in and switch.is_bare and @seams is some(seams) {
+    next.ends_at = seams.after_paragraph(spot.at)
+    if next.ends_at is none { next = next.lapsed() else return }
+  }
+
+  @moves.push(:arrive(next))
+}
+
+fn Search.pass_end(edit self, spot: Spot) {
+  at = @reply.after_space(spot.at) else return
+  var next = Spot { ..spot, step: spot.step + 1, at, ends_at: none }
+  if spot.ends_at is some(end) and end != at { next = next.lapsed() else return }
+  @moves.push(:arrive(next))
+}
+
+fn Search.pass_fixed(edit self, spot: Spot, text: Str) {
+  var at = spot.at
+  for byte in text.bytes {
+    if byte == ' ' {
+      at = @reply.after_space(at) else return
+    } else if @reply.text.get(at) == byte {
+      at += 1
+      @work_left -= 1
+    } else {
+      return
+    }
+  }
+
+  @moves.push(:arrive(Spot { ..spot, step: spot.step + 1, at }))
+}
+
+fn Search.pass_blank(edit self, spot: Spot, blank: Blank, value: Value) {
+  has_words = value.from < value.to
+  begun = if has_words or value.has_lead { @before_words(spot, blank) else return } else { spot }
+  var at = spot.at
+  if value.has_lead or (blank.brings_space and has_words) {
+    at = @reply.after_space(at) else return
+  } else if has_words and @reply.has_space_at(at) {
+    @wants_space[blank.field] = true
+  }
+
+  // A new value has no blank line in it, so it only equals marked text that has none either.
+  text = if value.is_old { @reply.text.bytes } else { @reply.marked.bytes }
+  if at == value.from {
+    at = value.to
+  } else {
+    for byte in text[value.from..value.to] {
+      if text.get(at) != byte { return }
+      at += 1
+      @work_left -= 1
+    }
+  }
+
+  if value.has_trail {
+    at = @reply.after_space(at) else return
+  } else if @reply.has_space_at(at) and not blank.is_before_space {
+    @wants_space[blank.field] = true
+  }
+
+  cut: Cut = if blank.touches_next and spot.cut is :at_end | :passed { :passed } else { :anywhere }
+  @moves.push(:arrive(Spot { ..begun, step: spot.step + 1, at, cut }))
+}
