@@ -48,6 +48,19 @@ test "a value only gets a space at an end if no other field can supply it" {
   expect after(`Thanks{{a}} {{b}}`, "Thanks so much Ann", "a", "so much") == " so much|Ann"
 }
 
+test "the guesses that README.md warns of can be corrected" {
+  note = `Hi.~{{#extra}}{{note}}{{/extra}}~{{sign_off}}`
+  cases = [
+    (`Hi {{a}}{{b}}`, "Hi Dr. Who,", "Dr|. Who,", "a", "Dr. Who", "Dr. Who|,"),
+    (`{{sign}}{{amount}}`, "120", "120|", "sign", "", "|120"),
+    (`{{amount}}{{unit}}`, "5kg", "5kg|", "unit", "kg", "5|kg"),
+    (note, "Hi.~Best regards", "Best regards|", "note", "", "-|Best regards"),
+  ]
+  for (text, reply, guessed, tag, typed, mended) in cases {
+    expect (cells(written([text]), reply), after(text, reply, tag, typed)) == (guessed, mended)
+  }
+}
+
 test "a tag that's used twice is corrected in both places, or not at all" {
   text = `{{a}} {{b}}, {{a}} {{c}}`
   expect after(text, "Moon Ring lost, Moon Ring sent", "a", "Moon Ring") == "Moon Ring|lost|sent"
