@@ -1,6 +1,8 @@
 import csv
 import test_tabs { BrowserTab, role }
-import ../helpers { open_entry, open_with, rename, settle, small_pile }
+import ../helpers {
+  open_entry, open_with, rename, save_as, settle, six_edited, small_pile, the_six,
+}
 
 with test_tabs
 
@@ -89,4 +91,21 @@ test "the templates, the leftovers and everything can each be exported" {
     )
   expect files[1] == ("leftovers.txt", "The chicken can't be tamed.")
   expect files[2].0 == "templates.json" and files[2].1.contains(`"loot": "Moon Ring"`)
+}
+
+test "a template of mine is exported under its name, and the replies that it lost as leftovers" {
+  tab = open_with(the_six())
+  save_as(tab, six_edited)
+  rename(tab, "the template", "Restored")
+  for choice in ["All templates, as text", "The leftovers, as text"] {
+    tab.click("Export")
+    tab.click(choice)
+  }
+
+  (ed, flo) =
+    ("Hi Ed, I've restored your Elm to your bag.", "Hi Flo, I've restored your Fig to your bag.")
+  expect downloaded(tab) == [
+    ("templates.txt", "=== Restored ===\n\n{six_edited}\n"),
+    ("leftovers.txt", "{ed}\n\n---\n\n{flo}"),
+  ]
 }

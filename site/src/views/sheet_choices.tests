@@ -100,6 +100,27 @@ test "a single column can be chosen, and then has no heading" {
   expect sorted_replies(tab) == lines
 }
 
+test "a sep= line gives the guess, and stays out of the replies when a single column is chosen" {
+  lines: List<Text> = [
+    "sep=;",
+    "Id;Reply",
+    "1;Hi Ann, your Axe is back.",
+    "2;Hi Bo, your Cap is back.",
+  ]
+  tab = open_tab("/")
+  tab.paste("Replies", lines.join("\n"))
+  expect options(tab, "Separator")[0] == "Best guess: Semicolons"
+  expect tally(tab) == "2 replies. The first is Hi Ann, your Axe is back."
+
+  tab.type("Separator", "A single column")
+  tab.click("Find the templates")
+  tab.reload()
+  settle()
+  expect headline(tab) == "2 replies: 0 templates and 2 leftovers"
+  expect tab.texts(css("article .letter p")) == lines[2..]
+  expect notices(tab) == ["The heading “Id;Reply” was left out."]
+}
+
 test "commas can be chosen where spaces follow them" {
   tab = opened([("spaced.csv", "Id, Reply\n1, Your Axe is back.\n2, Your Cap is back.")])
   expect options(tab, "Separator")[0] == "Best guess: A single column"

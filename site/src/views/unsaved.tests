@@ -1,8 +1,8 @@
 // What happens when the browser has no room for the lead's work.
 import test_tabs { BrowserTab, css, open_tab, role }
 import ../helpers {
-  add_reply, headline, open_with, rename, save, settle, slide, small_pile, the_refunds, the_six,
-  use_pile,
+  add_reply, correct, headline, open_with, refund_text, rename, save, save_as, settle, shown_rows,
+  slide, small_pile, the_refunds, the_six, use_pile,
 }
 
 with test_tabs
@@ -45,6 +45,21 @@ test "a pile that there's room for ends the warning" {
   expect not warns(tab) and not reload(tab)
   expect headline(tab) == "6 replies: 1 template and 0 leftovers"
   expect tab.value("Smallest template") == "5"
+}
+
+test "a correction that there was no room for is saved at the next change, once there is" {
+  tab = open_with(the_refunds())
+  save_as(tab, refund_text)
+  tab.click("Values")
+  tab.set_storage_full(true)
+  correct(tab, 3, "player", "Cy")
+  expect shown_rows(tab)[2] == "3,$9.99,Map to Hell,Cy" and warns(tab)
+
+  tab.set_storage_full(false)
+  slide(tab, "Smallest template", 3)
+  expect not warns(tab) and not reload(tab)
+  tab.click("Values")
+  expect shown_rows(tab)[2] == "3,$9.99,Map to Hell,Cy"
 }
 
 test "saving again doesn't replace a pile that another tab has saved meanwhile" {

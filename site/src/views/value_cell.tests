@@ -1,8 +1,8 @@
 import test_tabs { BrowserTab, css, open_tab, role }
 import ../helpers {
-  add_reply, copied_template, correct, exported_json, for_four, open_with, paste_over, press_cell,
-  refund_text, remove_template, rename, save, save_as, settle, shown_rows, slide, start_with,
-  the_refunds, use_pile, values, write,
+  add_reply, copied_template, correct, counts, exported_json, for_four, open_entry, open_with,
+  paste_over, press_cell, refund_text, remove_template, rename, save, save_as, settle, shown_rows,
+  slide, start_with, the_refunds, use_pile, values, write,
 }
 
 with test_tabs
@@ -292,6 +292,66 @@ test "a second correction keeps the first if both fit, and otherwise ends it" {
   expect rows(tab)[0] == "1,A to B,C,D to E"
   correct(tab, 1, "a", "A")
   expect rows(tab)[0] == "1,A,B,C to D to E"
+}
+
+test "a correction goes with its template, and isn't there when the same text is saved again" {
+  tab = open_refunds()
+  correct(tab, 3, "player", "Cy")
+  expect reply_3(tab) == as_corrected
+  remove_template(tab)
+  save_as(tab, refund_text)
+  expect rows(tab)[2] == uncorrected
+}
+
+test "a reply whose words change loses its correction, and has it again when they're changed back" {
+  tab = open_refunds()
+  correct(tab, 3, "player", "Cy")
+  use_pile(tab, the_refunds().map(reply => reply.replace("$9.99", "$8.99")))
+  expect rows(tab)[2] == "3,$8.99,Map,Hell to Cy"
+  use_pile(tab, the_refunds())
+  expect rows(tab)[2] == as_corrected
+}
+
+test "a correction follows its field's new name, and is forgotten with a text that lacks that" {
+  tab = open_refunds()
+  correct(tab, 3, "player", "Cy")
+  tab.click("Template")
+  rename(tab, "field 3", "who")
+  tab.click("Values")
+  save_as(tab, `We have refunded {{price}} for {{thing}} to {{who}} today.`)
+  expect rows(tab)[2] == as_corrected
+  save_as(tab, refund_text)
+  expect rows(tab)[2] == uncorrected
+}
+
+test "a corrected value is offered for a new reply, in place of the one that it replaced" {
+  tab = open_refunds()
+  correct(tab, 3, "player", "Cy")
+  tab.click("Write a reply")
+  tab.type("price", "$1")
+  tab.type("item", "Map")
+  expect tab.texts(role(:option)) == ["Map to Hell"]
+  tab.click(role(:option, "Map to Hell"))
+  tab.type("player", "Zed")
+  tab.click("Copy reply")
+  expect tab.copied() == "We have refunded $1 for Map to Hell to Zed today."
+}
+
+test "a correction that would hand the reply to another template of mine names that template" {
+  tab = start_with(["Sorry Ann. Done.", "Bye."], `{{start}} Done.`)
+  rename(tab, "the template", "Short")
+  open_entry(tab, "Leftovers")
+  tab.click("Start a template from reply 2")
+  write(tab, "\{\{#sorry}}Sorry \{\{who}}.\{\{/sorry}}\n\n\{\{rest}}")
+  save(tab)
+  expect counts(tab) == "2 0 0"
+
+  tab.click("Values")
+  correct(tab, 1, "rest", "Sorry Ann. Done.")
+  expect tab.texts(role(:alert))
+    == ["That value would leave a paragraph out, and the reply would go to “Short”."]
+  tab.press("escape")
+  expect shown_rows(tab)[0] == "1,Ann,Done.,yes"
 }
 
 // It has the refunds' template, with reply 3 corrected, but doesn't say which value was typed.
