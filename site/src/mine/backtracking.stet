@@ -1,20 +1,20 @@
 // Finds a way to fill a pattern that gives a reply. It tries each tag's choices from the top, in
 // the order that they're preferred, and goes back when it's stuck, so the first fit is the best.
 //
-// A *lapse* is a cut inside a word, between two fields that touch, or a bare paragraph that goes in
-// where it isn't a whole one of the reply.
+// A *last resort* is a cut inside a word, between two fields that touch, or a bare paragraph that
+// goes in where it isn't a whole one of the reply.
 import ./flat { Flat }
 import ./seams { Seams }
-import ./steps { Blank, Step, Switch }
+import ./steps { BlankStep, Step, SwitchStep }
 
 // A field that's only in paragraphs that are left out has no value.
 pub data Row { values: List<Text?>, included: List<Bool> }
 
 // A tag's `choices` are tried first, and if it `is_held`, nothing else is. A field that's held has
 // to be in a paragraph that goes in, unless it can be empty and `may_vanish`.
-pub data Wish<T> { choices: List<T>, is_held: Bool = false }
+pub data Preference<T> { choices: List<T>, is_held: Bool = false }
 
-pub data Wishes { values: List<Wish<Text>>, included: List<Wish<Bool>> }
+pub data Preferences { values: List<Preference<Text>>, included: List<Preference<Bool>> }
 
 // Returns how late each step can start, and leave room for the fixed text that has to follow. Most
 // replies lack some of that, and are ruled out here.
@@ -44,43 +44,43 @@ data Value {
 
 // How a blank is to be cut from those that touch it. Once one has been cut `at_end`, that has
 // `passed`, and the others stay empty.
-type Cut = anywhere | at_sign | at_end | passed
+type Boundary = anywhere | at_sign | at_end | passed
 
 // The steps before `step` have given the reply up to `at`. `context` changes with each choice for a
 // tag that recurs, so the rest of the search goes the same way from any two spots that are equal.
-// `lapses` is how many more are allowed. A bare paragraph that has started where one of the reply's
+// `last_resorts` is how many more are allowed. A bare paragraph that has started where one of the reply's
 // does is whole if it `ends_at` that one's end.
 data Spot {
   step: Size,
   at: Size,
   context: Int,
-  lapses: Int,
-  cut: Cut = :anywhere,
+  last_resorts: Int,
+  boundary: Boundary = :anywhere,
   ends_at: Size? = none,
 }
 
-fn Spot.lapsed(self) -> Spot? {
-  if @lapses > 0 { Spot { ..self, lapses: @lapses - 1 } } else { none }
+fn Spot.after_last_resort(self) -> Spot? {
+  if @last_resorts > 0 { Spot { ..self, last_resorts: @last_resorts - 1 } } else { none }
 }
 
 // Something that's still to be tried.
 type Move =
   | arrive(Spot)
-  | choose(Spot, Switch, is_in: Bool)
-  | fill(Spot, Blank, Value)
-  | lengthen(Spot, Blank, Value)
-  | add_spaces(Spot, Blank, Value)
+  | choose(Spot, SwitchStep, is_in: Bool)
+  | fill(Spot, BlankStep, Value)
+  | lengthen(Spot, BlankStep, Value)
+  | add_spaces(Spot, BlankStep, Value)
   | forget_value(field: Size)
   | forget_choice(section: Size)
 
 // The last of `moves` is tried first. A field `wants_space` once its value has met a space in the
 // reply that nothing else supplies. `seen` has the context that each place was last reached in.
-// Without `seams`, nothing counts as a lapse.
+// Without `seams`, nothing counts as a last resort.
 pub type Search {
   pub readonly steps: [Step],
   latest: List<Size>,
   pub readonly reply: read Flat,
-  pub wishes: Wishes,
+  pub preferences: Preferences,
   pub work_left: Int,
   pub readonly has_given_up: Bool = false,
   pub seams: Seams? = none,
@@ -93,18 +93,18 @@ pub type Search {
 }
 
 // It's none if the reply lacks some of the fixed text.
-pub fn Search.of(steps: [Step], reply: Flat, take wishes: Wishes, work_left: Int) -> Search? {
+pub fn Search.of(steps: [Step], reply: Flat, take preferences: Preferences, work_left: Int) -> Search? {
   latest = try latest_starts(steps, reply.text)
-  Search { steps, latest, reply, wishes, work_left }
+  Search { steps, latest, reply, preferences, work_left }
 }
 
-// Returns the first fit that has no more than so many lapses, unless the work runs out.
-pub fn Search.run(edit self, lapses: Int = 0) -> Row? {
-  @values = List.filled(@wishes.values.size, none)
-  @included = List.filled(@wishes.included.size, none)
-  @wants_space = List.filled(@wishes.values.size, false)
+// Returns the first fit that has no more than so many last resorts, unless the work runs out.
+pub fn Search.run(edit self, last_resorts: Int = 0) -> Row? {
+  @values = List.filled(@preferences.values.size, none)
+  @included = List.filled(@preferences.included.size, none)
+  @wants_space = List.filled(@preferences.values.size, false)
   @seen.clear()
-  @moves = [:arrive(Spot { step: 0, at: 0, context: 0, lapses })]
+  @moves = [:arrive(Spot { step: 0, at: 0, context: 0, last_resorts })]
   while @moves.pop() is some(move) {
     @work_left -= 1
     if @work_left < 0 {
@@ -160,7 +160,7 @@ fn Search.after_choice(edit self, spot: Spot, recurs: Bool) -> Spot {
 fn Search.is_first_try(edit self, spot: Spot, is_end: Bool) -> Bool {
   // A record as the key would take twice as long.
   places = @reply.text.size + 1
-  terms = (spot.lapses * Cut.all.size + Int(spot.cut)) * places + (spot.ends_at else 0)
+  terms = (spot.last_resorts * Boundary.all.size + Int(spot.boundary)) * places + (spot.ends_at else 0)
   place = (terms * @steps.size + spot.step) * places + spot.at
   @seen.put(2 * place + if is_end { 1 } else { 0 }, spot.context) != spot.context
 }
@@ -177,35 +177,35 @@ fn Search.arrive(edit self, spot: Spot) {
     :switch(switch) => if @included[switch.section] is some(is_in) {
       @pass_switch(spot, switch, is_in)
     } else if @is_first_try(spot, false) {
-      wish = @wishes.included[switch.section]
-      first = wish.choices.first() else true
+      preference = @preferences.included[switch.section]
+      first = preference.choices.first() else true
       @moves.push(:forget_choice(switch.section))
-      if not wish.is_held { @moves.push(:choose(spot, switch, not first)) }
+      if not preference.is_held { @moves.push(:choose(spot, switch, not first)) }
       @moves.push(:choose(spot, switch, first))
     }
   }
 }
 
-// The values that are wished for come first, then new ones from the shortest up, and last of all
+// The values that are preferred come first, then new ones from the shortest up, and last of all
 // nothing. If it touches the next, new ones that end at a sign come before those that leave that
 // empty, and both before the rest.
-fn Search.offer_values(edit self, spot: Spot, blank: Blank) {
+fn Search.offer_values(edit self, spot: Spot, blank: BlankStep) {
   start = if @reply.has_space_at(spot.at) { spot.at + 1 } else { spot.at }
   empty = Value { from: start, to: start }
   @moves.push(:forget_value(blank.field))
-  if not @wishes.values[blank.field].is_held {
+  if not @preferences.values[blank.field].is_held {
     @moves.push(:add_spaces(spot, blank, empty))
     @moves.push(:fill(spot, blank, empty))
     if not blank.brings_space or @reply.after_space(spot.at) is not none {
       @moves.push(:lengthen(spot, blank, empty))
-      if blank.touches_next and @seams is not none and spot.cut != :passed {
-        @moves.push(:lengthen(Spot { ..spot, cut: :at_end }, blank, empty))
-        @moves.push(:lengthen(Spot { ..spot, cut: :at_sign }, blank, empty))
+      if blank.touches_next and @seams is not none and spot.boundary != :passed {
+        @moves.push(:lengthen(Spot { ..spot, boundary: :at_end }, blank, empty))
+        @moves.push(:lengthen(Spot { ..spot, boundary: :at_sign }, blank, empty))
       }
     }
   }
 
-  for had in reverse @wishes.values[blank.field].choices {
+  for had in reverse @preferences.values[blank.field].choices {
     words = had.trim()
     if not @reply.text[start..].starts_with(words) { continue }
     @moves.push(:fill(spot, blank, Value {
@@ -218,7 +218,7 @@ fn Search.offer_values(edit self, spot: Spot, blank: Blank) {
   }
 }
 
-fn Search.offer_longer(edit self, spot: Spot, blank: Blank, shorter: Value) {
+fn Search.offer_longer(edit self, spot: Spot, blank: BlankStep, shorter: Value) {
   if @reply.has_blank_line_at(shorter.to) { return }
   value = Value { ..shorter, to: @reply.next_end(shorter.to) else return }
   if value.to > @latest[spot.step] { return }
@@ -228,18 +228,18 @@ fn Search.offer_longer(edit self, spot: Spot, blank: Blank, shorter: Value) {
   if not blank.recurs and not @is_first_try(Spot { ..begun, at: value.to }, true) { return }
 
   @moves.push(:lengthen(spot, blank, value))
-  if spot.cut == :at_sign and @seams?.at(value.to) != :word_and_sign { return }
+  if spot.boundary == :at_sign and @seams?.at(value.to) != :word_and_sign { return }
   @moves.push(:add_spaces(spot, blank, value))
   @moves.push(:fill(spot, blank, value))
 }
 
 // Returns the spot once a blank has begun a value that isn't empty, if it may.
-fn Search.before_words(self, spot: Spot, blank: Blank) -> Spot? {
-  if spot.cut == :passed { return none }
-  if blank.touches_last and @seams?.at(spot.at) == :in_word { spot.lapsed() } else { spot }
+fn Search.before_words(self, spot: Spot, blank: BlankStep) -> Spot? {
+  if spot.boundary == :passed { return none }
+  if blank.touches_last and @seams?.at(spot.at) == :in_word { spot.after_last_resort() } else { spot }
 }
 
-fn Search.offer_spaced(edit self, spot: Spot, blank: Blank, value: Value) {
+fn Search.offer_spaced(edit self, spot: Spot, blank: BlankStep, value: Value) {
   if value.from < value.to {
     @moves.push(:fill(spot, blank, Value { ..value, has_lead: true, has_trail: true }))
     @moves.push(:fill(spot, blank, Value { ..value, has_trail: true }))
@@ -249,21 +249,21 @@ fn Search.offer_spaced(edit self, spot: Spot, blank: Blank, value: Value) {
 }
 
 // Each of these goes on to the next step, if the reply has what this one writes.
-fn Search.pass_switch(edit self, spot: Spot, switch: Switch, is_in: Bool) {
+fn Search.pass_switch(edit self, spot: Spot, switch: SwitchStep, is_in: Bool) {
   step = if is_in { spot.step + 1 } else { switch.skip_to }
 
   // This can't wait for the end, or `seen` would rule out later steps that a real fit needs.
   for skipped in @steps[spot.step + 1..step] {
     :blank(blank) = skipped else continue
-    wish = @wishes.values[blank.field]
-    is_lost = wish.is_held and not blank.recurs and @values[blank.field] is none
-    if is_lost and not (blank.may_vanish and wish.choices.has("")) { return }
+    preference = @preferences.values[blank.field]
+    is_lost = preference.is_held and not blank.recurs and @values[blank.field] is none
+    if is_lost and not (blank.may_vanish and preference.choices.has("")) { return }
   }
 
   var next = Spot { ..spot, step }
   if is_in and switch.is_bare and @seams is some(seams) {
     next.ends_at = seams.after_paragraph(spot.at)
-    if next.ends_at is none { next = next.lapsed() else return }
+    if next.ends_at is none { next = next.after_last_resort() else return }
   }
 
   @moves.push(:arrive(next))
@@ -272,7 +272,7 @@ fn Search.pass_switch(edit self, spot: Spot, switch: Switch, is_in: Bool) {
 fn Search.pass_end(edit self, spot: Spot) {
   at = @reply.after_space(spot.at) else return
   var next = Spot { ..spot, step: spot.step + 1, at, ends_at: none }
-  if spot.ends_at is some(end) and end != at { next = next.lapsed() else return }
+  if spot.ends_at is some(end) and end != at { next = next.after_last_resort() else return }
   @moves.push(:arrive(next))
 }
 
@@ -292,7 +292,7 @@ fn Search.pass_fixed(edit self, spot: Spot, text: Str) {
   @moves.push(:arrive(Spot { ..spot, step: spot.step + 1, at }))
 }
 
-fn Search.pass_blank(edit self, spot: Spot, blank: Blank, value: Value) {
+fn Search.pass_blank(edit self, spot: Spot, blank: BlankStep, value: Value) {
   has_words = value.from < value.to
   begun = if has_words or value.has_lead { @before_words(spot, blank) else return } else { spot }
   var at = spot.at
@@ -320,6 +320,6 @@ fn Search.pass_blank(edit self, spot: Spot, blank: Blank, value: Value) {
     @wants_space[blank.field] = true
   }
 
-  cut: Cut = if blank.touches_next and spot.cut is :at_end | :passed { :passed } else { :anywhere }
-  @moves.push(:arrive(Spot { ..begun, step: spot.step + 1, at, cut }))
+  boundary: Boundary = if blank.touches_next and spot.boundary is :at_end | :passed { :passed } else { :anywhere }
+  @moves.push(:arrive(Spot { ..begun, step: spot.step + 1, at, boundary }))
 }

@@ -1,7 +1,7 @@
 // Picks how a pattern is filled to give a reply. What the lead typed comes first, then what each
 // tag was, and then the neatest new values.
 import ../rules/template { Entry }
-import ./backtracking { Row, Search, Wish, Wishes }
+import ./backtracking { Row, Search, Preference, Preferences }
 import ./flat { Flat }
 import ./pattern { Pattern }
 import ./steps { Step }
@@ -50,7 +50,7 @@ pub fn Matcher.fit(
 ) -> Verdict {
   @work_left = @work_left.clamp(0, reserve) + work_per_byte * reply.text.size
   work = if typed.is_empty() { @work_left } else { own_ration(reply) }
-  var search = Search.of(@steps, reply, @wishes(earlier), work) else return :no_fit
+  var search = Search.of(@steps, reply, @preferences(earlier), work) else return :no_fit
   _ = hold_typed(edit search, typed, @fields)
   plain = search.run()
   if typed.is_empty() { @work_left = search.work_left }
@@ -60,22 +60,28 @@ pub fn Matcher.fit(
 
 // Returns those of the typed values that `fit` would give the reply, or none if that's too slow.
 pub fn Matcher.fitting(self, reply: Flat, earlier: Earlier, typed: [Typed]) -> List<Typed>? {
-  var search = Search.of(@steps, reply, @wishes(earlier), own_ration(reply)) else return []
+  var search = Search.of(@steps, reply, @preferences(earlier), own_ration(reply)) else return []
   held = hold_typed(edit search, typed, @fields)
   if search.has_given_up { none } else { held }
 }
 
 fn own_ration(reply: Flat) -> Int { reserve + work_per_byte * reply.text.size }
 
-fn Matcher.wishes(self, earlier: Earlier) -> Wishes {
-  Wishes {
-    values: List.filled_by(@fields.size, at => wish_for(copy earlier.values.get(at) else none)),
-    included: List.filled_by(@section_count, at => wish_for(earlier.included.get(at) else none)),
+fn Matcher.preferences(self, earlier: Earlier) -> Preferences {
+  Preferences {
+    values: List.filled_by(
+      @fields.size,
+      at => preference_for(copy earlier.values.get(at) else none),
+    ),
+    included: List.filled_by(
+      @section_count,
+      at => preference_for(earlier.included.get(at) else none),
+    ),
   }
 }
 
-fn wish_for<T>(take had: T?) -> Wish<T> {
-  Wish { choices: if take had is some(it) { [it] } else { [] } }
+fn preference_for<T>(take had: T?) -> Preference<T> {
+  Preference { choices: if take had is some(it) { [it] } else { [] } }
 }
 
 // A section is left out if it writes nothing.
@@ -100,11 +106,11 @@ fn Matcher.entry(self, row: Row) -> Entry {
 // Holds each value that fits with the newer ones, and returns those.
 fn hold_typed(edit search: Search, typed: [Typed], tags: [Text]) -> List<Typed> {
   fields = typed.map(it => tags.find(it.tag) else panic("a value is forgotten with its tag"))
-  had = fields.map(field => copy search.wishes.values[field].choices)
+  had = fields.map(field => copy search.preferences.values[field].choices)
 
   // An older one may be needed for a newer one to fit, since it can run across a blank line.
   for at, field in fields {
-    search.wishes.values[field].choices.append(spacings(typed[at].words))
+    search.preferences.values[field].choices.append(spacings(typed[at].words))
   }
 
   var held = List<Size>()
@@ -129,48 +135,48 @@ fn spacings(words: Str) -> List<Text> { [Text(words), " {words}", "{words} ", " 
 
 // Holds a field to these values, and returns true, if the reply then still fits.
 fn try_holding(edit search: Search, field: Size, take choices: List<Text>) -> Bool {
-  before = replace(edit search.wishes.values[field], Wish { choices, is_held: true })
+  before = replace(edit search.preferences.values[field], Preference { choices, is_held: true })
   if search.run() is not none { return true }
-  search.wishes.values[field] = before
+  search.preferences.values[field] = before
   false
 }
 
 // `plain` has the shortest values, and each paragraph that can go in. This looks again at all
-// that's new in it, for the fit with the fewest lapses.
+// that's new in it, for the fit with the fewest last resorts.
 fn neatest(edit search: Search, take plain: Row) -> Row {
-  if not search.steps.any(may_lapse) { return plain }
-  if not hold_granted(edit search.wishes, plain) { return plain }
+  if not search.steps.any(may_need_last_resort) { return plain }
+  if not hold_granted(edit search.preferences, plain) { return plain }
 
   search.seams = search.reply.seams()
   search.work_left = least_neat_work + neat_work_per_byte * search.reply.text.size
-  var lapses = 0
+  var last_resorts = 0
   while not search.has_given_up {
-    if search.run(lapses: lapses) is some(row) { return row }
-    lapses += 1
+    if search.run(last_resorts: last_resorts) is some(row) { return row }
+    last_resorts += 1
   }
 
   plain
 }
 
-fn may_lapse(step: Step) -> Bool {
+fn may_need_last_resort(step: Step) -> Bool {
   (step is :blank(blank) and blank.touches_next) or (step is :switch(switch) and switch.is_bare)
 }
 
-// Holds each tag that has its wish in a row, and returns whether there's any other.
-fn hold_granted(edit wishes: Wishes, row: Row) -> Bool {
+// Holds each tag that has its preference in a row, and returns whether there's any other.
+fn hold_granted(edit preferences: Preferences, row: Row) -> Bool {
   var has_other = false
   for at, given in row.values {
     value = given else continue
-    if wishes.values[at].choices.has(value) {
-      wishes.values[at].is_held = true
+    if preferences.values[at].choices.has(value) {
+      preferences.values[at].is_held = true
     } else {
       has_other = true
     }
   }
 
   for at, is_in in row.included {
-    if wishes.included[at].choices.has(is_in) {
-      wishes.included[at].is_held = true
+    if preferences.included[at].choices.has(is_in) {
+      preferences.included[at].is_held = true
     } else {
       has_other = true
     }

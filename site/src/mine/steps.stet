@@ -6,7 +6,7 @@ import ./pattern { Bit, Pattern }
 // further down. A blank `is_before_space` if the next step starts with one. Two blanks touch if
 // there's no fixed text between them, and the second brings no space. One that `may_vanish` has a
 // field that's in a bare paragraph somewhere, which is left out when it's empty.
-pub data Blank {
+pub data BlankStep {
   field: Size,
   brings_space: Bool,
   recurs: Bool,
@@ -17,11 +17,11 @@ pub data Blank {
 }
 
 // If its paragraph is left out, the next step is `skip_to`.
-pub data Switch { section: Size, skip_to: Size, recurs: Bool, is_bare: Bool }
+pub data SwitchStep { section: Size, skip_to: Size, recurs: Bool, is_bare: Bool }
 
 // Fixed text has a single space for each run of spacing. Each paragraph has an `end`, which writes
 // one.
-pub type Step = fixed(Text, is_required: Bool) | blank(Blank) | switch(Switch) | end
+pub type Step = fixed(Text, is_required: Bool) | blank(BlankStep) | switch(SwitchStep) | end
 
 pub fn of(pattern: Pattern) -> List<Step> {
   (fields, sections) = (Set.of(pattern.field_tags()), Set.of(pattern.section_tags()))
@@ -40,7 +40,7 @@ pub fn of(pattern: Pattern) -> List<Step> {
   for block in pattern.blocks {
     if block.section is some(tag) {
       uses_left[tag] -= 1
-      steps.push(:switch(Switch {
+      steps.push(:switch(SwitchStep {
         section: sections.position(tag) else panic("every section is listed"),
         skip_to: steps.size + block.bits.size + 2,
         recurs: uses_left[tag] > 0,
@@ -54,7 +54,7 @@ pub fn of(pattern: Pattern) -> List<Step> {
         :field(tag, brings_space) => {
           uses_left[tag] -= 1
           next = block.bits.get(at + 1) else Bit.fixed(" ")
-          steps.push(:blank(Blank {
+          steps.push(:blank(BlankStep {
             field: fields.position(tag) else panic("every field is listed"),
             brings_space,
             recurs: uses_left[tag] > 0,
