@@ -1,10 +1,8 @@
 // Finds a way to fill a pattern that gives a reply. It tries each tag's choices from the top, in
 // the order that they're preferred, and goes back when it's stuck, so the first fit is the best.
-//
-// A *last resort* is a cut inside a word, between two fields that touch, or a bare paragraph that
-// goes in where it isn't a whole one of the reply.
 import ./flat { Flat }
-import ./seams { Seams }
+import ./ration { Ration }
+import ./seams { Seam, Seams }
 import ./steps { BlankStep, Step, SwitchStep }
 
 // A field that's only in paragraphs that are left out has no value.
@@ -15,6 +13,47 @@ pub data Row { values: List<Text?>, included: List<Bool> }
 pub data Preference<T> { choices: List<T>, is_held: Bool = false }
 
 pub data Preferences { values: List<Preference<Text>>, included: List<Preference<Bool>> }
+
+// A `plain` search knows nothing of words or paragraphs. A `neat` one goes by the reply's seams,
+// and takes no more than so many *last resorts*. One of those is a cut inside a word, between two
+// fields that touch, or a bare paragraph that goes in where it isn't a whole one of the reply.
+pub type Standard = plain | neat(seams: read Seams, last_resorts: Int)
+
+fn Standard.sees(self, seam: Seam, place: Size) -> Bool {
+  self is :neat(seams, _) and seams.at(place) == seam
+}
+
+// A pattern's steps, and a reply that they may fit.
+pub type Puzzle { steps: [Step], pub readonly reply: read Flat, latest: List<Size> }
+
+// It's none if the reply lacks some of the fixed text.
+pub fn Puzzle.of(steps: [Step], reply: Flat) -> Puzzle? {
+  latest = try latest_starts(steps, reply.text)
+  Puzzle { steps, reply, latest }
+}
+
+// Returns the first fit that meets the standard, and fails if the ration runs out first.
+pub fn Puzzle.solve(
+  self,
+  preferences: Preferences,
+  standard: Standard,
+  edit ration: Ration,
+) -> Row? {
+  last_resorts = if standard is :neat(_, most) { most } else { 0 }
+  var search = Search {
+    steps: @steps,
+    reply: @reply,
+    latest: @latest,
+    preferences,
+    standard,
+    values: List.filled(preferences.values.size, none),
+    included: List.filled(preferences.included.size, none),
+    wants_space: List.filled(preferences.values.size, false),
+    moves: [:arrive(Spot { step: 0, at: 0, context: 0, last_resorts })],
+  }
+
+  search.run(edit ration)
+}
 
 // Returns how late each step can start, and leave room for the fixed text that has to follow. Most
 // replies lack some of that, and are ruled out here.
@@ -48,8 +87,8 @@ type Boundary = anywhere | at_sign | at_end | passed
 
 // The steps before `step` have given the reply up to `at`. `context` changes with each choice for a
 // tag that recurs, so the rest of the search goes the same way from any two spots that are equal.
-// `last_resorts` is how many more are allowed. A bare paragraph that has started where one of the reply's
-// does is whole if it `ends_at` that one's end.
+// `last_resorts` is how many more are allowed. A bare paragraph that has started where one of the
+// reply's does is whole if it `ends_at` that one's end.
 data Spot {
   step: Size,
   at: Size,
@@ -75,45 +114,25 @@ type Move =
 
 // The last of `moves` is tried first. A field `wants_space` once its value has met a space in the
 // reply that nothing else supplies. `seen` has the context that each place was last reached in.
-// Without `seams`, nothing counts as a last resort.
-pub type Search {
-  pub readonly steps: [Step],
-  latest: List<Size>,
-  pub readonly reply: read Flat,
-  pub preferences: Preferences,
-  pub work_left: Int,
-  pub readonly has_given_up: Bool = false,
-  pub seams: Seams? = none,
-  values: List<Value?> = [],
-  included: List<Bool?> = [],
-  wants_space: List<Bool> = [],
-  moves: List<Move> = [],
+type Search {
+  steps: [Step],
+  reply: read Flat,
+  latest: [Size],
+  preferences: read Preferences,
+  standard: Standard,
+  values: List<Value?>,
+  included: List<Bool?>,
+  wants_space: List<Bool>,
+  moves: List<Move>,
   seen: Map<Int, Int> = Map(),
   contexts: Int = 0,
 }
 
-// It's none if the reply lacks some of the fixed text.
-pub fn Search.of(steps: [Step], reply: Flat, take preferences: Preferences, work_left: Int) -> Search? {
-  latest = try latest_starts(steps, reply.text)
-  Search { steps, latest, reply, preferences, work_left }
-}
-
-// Returns the first fit that has no more than so many last resorts, unless the work runs out.
-pub fn Search.run(edit self, last_resorts: Int = 0) -> Row? {
-  @values = List.filled(@preferences.values.size, none)
-  @included = List.filled(@preferences.included.size, none)
-  @wants_space = List.filled(@preferences.values.size, false)
-  @seen.clear()
-  @moves = [:arrive(Spot { step: 0, at: 0, context: 0, last_resorts })]
+fn Search.run(edit self, edit ration: Ration) -> Row? {
   while @moves.pop() is some(move) {
-    @work_left -= 1
-    if @work_left < 0 {
-      @has_given_up = true
-      return none
-    }
-
+    ration.spend_on_move()
     match move {
-      :arrive(spot) if spot.step < @steps.size => @arrive(spot)
+      :arrive(spot) if spot.step < @steps.size => @arrive(spot, edit ration)
       :arrive(spot) => if spot.at == @reply.text.size { return @row() }
       :choose(spot, switch, is_in) => {
         @included[switch.section] = is_in
@@ -122,7 +141,7 @@ pub fn Search.run(edit self, last_resorts: Int = 0) -> Row? {
       :fill(spot, blank, value) => {
         @values[blank.field] = value
         @wants_space[blank.field] = false
-        @pass_blank(@after_choice(spot, blank.recurs), blank, value)
+        @pass_blank(@after_choice(spot, blank.recurs), blank, value, edit ration)
       }
       :lengthen(spot, blank, value) => @offer_longer(spot, blank, value)
       :add_spaces(spot, blank, value) => if @wants_space[blank.field] {
@@ -160,17 +179,18 @@ fn Search.after_choice(edit self, spot: Spot, recurs: Bool) -> Spot {
 fn Search.is_first_try(edit self, spot: Spot, is_end: Bool) -> Bool {
   // A record as the key would take twice as long.
   places = @reply.text.size + 1
-  terms = (spot.last_resorts * Boundary.all.size + Int(spot.boundary)) * places + (spot.ends_at else 0)
+  terms =
+    (spot.last_resorts * Boundary.all.size + Int(spot.boundary)) * places + (spot.ends_at else 0)
   place = (terms * @steps.size + spot.step) * places + spot.at
   @seen.put(2 * place + if is_end { 1 } else { 0 }, spot.context) != spot.context
 }
 
-fn Search.arrive(edit self, spot: Spot) {
+fn Search.arrive(edit self, spot: Spot, edit ration: Ration) {
   match @steps[spot.step] {
-    :fixed(text, _) => @pass_fixed(spot, text)
+    :fixed(text, _) => @pass_fixed(spot, text, edit ration)
     :end => @pass_end(spot)
     :blank(blank) => if @values[blank.field] is some(value) {
-      @pass_blank(spot, blank, value)
+      @pass_blank(spot, blank, value, edit ration)
     } else if @is_first_try(spot, false) {
       @offer_values(spot, blank)
     }
@@ -187,8 +207,8 @@ fn Search.arrive(edit self, spot: Spot) {
 }
 
 // The values that are preferred come first, then new ones from the shortest up, and last of all
-// nothing. If it touches the next, new ones that end at a sign come before those that leave that
-// empty, and both before the rest.
+// nothing. If it touches the next, a neat search tries new ones that end at a sign, then those that
+// leave the next empty, and then the rest.
 fn Search.offer_values(edit self, spot: Spot, blank: BlankStep) {
   start = if @reply.has_space_at(spot.at) { spot.at + 1 } else { spot.at }
   empty = Value { from: start, to: start }
@@ -198,7 +218,7 @@ fn Search.offer_values(edit self, spot: Spot, blank: BlankStep) {
     @moves.push(:fill(spot, blank, empty))
     if not blank.brings_space or @reply.after_space(spot.at) is not none {
       @moves.push(:lengthen(spot, blank, empty))
-      if blank.touches_next and @seams is not none and spot.boundary != :passed {
+      if blank.touches_next and @standard is :neat(..) and spot.boundary != :passed {
         @moves.push(:lengthen(Spot { ..spot, boundary: :at_end }, blank, empty))
         @moves.push(:lengthen(Spot { ..spot, boundary: :at_sign }, blank, empty))
       }
@@ -228,7 +248,7 @@ fn Search.offer_longer(edit self, spot: Spot, blank: BlankStep, shorter: Value) 
   if not blank.recurs and not @is_first_try(Spot { ..begun, at: value.to }, true) { return }
 
   @moves.push(:lengthen(spot, blank, value))
-  if spot.boundary == :at_sign and @seams?.at(value.to) != :word_and_sign { return }
+  if spot.boundary == :at_sign and not @standard.sees(:word_and_sign, value.to) { return }
   @moves.push(:add_spaces(spot, blank, value))
   @moves.push(:fill(spot, blank, value))
 }
@@ -236,7 +256,11 @@ fn Search.offer_longer(edit self, spot: Spot, blank: BlankStep, shorter: Value) 
 // Returns the spot once a blank has begun a value that isn't empty, if it may.
 fn Search.before_words(self, spot: Spot, blank: BlankStep) -> Spot? {
   if spot.boundary == :passed { return none }
-  if blank.touches_last and @seams?.at(spot.at) == :in_word { spot.after_last_resort() } else { spot }
+  if blank.touches_last and @standard.sees(:in_word, spot.at) {
+    spot.after_last_resort()
+  } else {
+    spot
+  }
 }
 
 fn Search.offer_spaced(edit self, spot: Spot, blank: BlankStep, value: Value) {
@@ -261,7 +285,7 @@ fn Search.pass_switch(edit self, spot: Spot, switch: SwitchStep, is_in: Bool) {
   }
 
   var next = Spot { ..spot, step }
-  if is_in and switch.is_bare and @seams is some(seams) {
+  if is_in and switch.is_bare and @standard is :neat(seams, _) {
     next.ends_at = seams.after_paragraph(spot.at)
     if next.ends_at is none { next = next.after_last_resort() else return }
   }
@@ -276,14 +300,14 @@ fn Search.pass_end(edit self, spot: Spot) {
   @moves.push(:arrive(next))
 }
 
-fn Search.pass_fixed(edit self, spot: Spot, text: Str) {
+fn Search.pass_fixed(edit self, spot: Spot, text: Str, edit ration: Ration) {
   var at = spot.at
   for byte in text.bytes {
     if byte == ' ' {
       at = @reply.after_space(at) else return
     } else if @reply.text.get(at) == byte {
       at += 1
-      @work_left -= 1
+      ration.spend_on_byte()
     } else {
       return
     }
@@ -292,7 +316,7 @@ fn Search.pass_fixed(edit self, spot: Spot, text: Str) {
   @moves.push(:arrive(Spot { ..spot, step: spot.step + 1, at }))
 }
 
-fn Search.pass_blank(edit self, spot: Spot, blank: BlankStep, value: Value) {
+fn Search.pass_blank(edit self, spot: Spot, blank: BlankStep, value: Value, edit ration: Ration) {
   has_words = value.from < value.to
   begun = if has_words or value.has_lead { @before_words(spot, blank) else return } else { spot }
   var at = spot.at
@@ -310,7 +334,7 @@ fn Search.pass_blank(edit self, spot: Spot, blank: BlankStep, value: Value) {
     for byte in text[value.from..value.to] {
       if text.get(at) != byte { return }
       at += 1
-      @work_left -= 1
+      ration.spend_on_byte()
     }
   }
 
@@ -320,6 +344,11 @@ fn Search.pass_blank(edit self, spot: Spot, blank: BlankStep, value: Value) {
     @wants_space[blank.field] = true
   }
 
-  boundary: Boundary = if blank.touches_next and spot.boundary is :at_end | :passed { :passed } else { :anywhere }
+  boundary: Boundary = if blank.touches_next and spot.boundary is :at_end | :passed {
+    :passed
+  } else {
+    :anywhere
+  }
+
   @moves.push(:arrive(Spot { ..begun, step: spot.step + 1, at, boundary }))
 }

@@ -5,6 +5,7 @@ import ./flat { Flat, Key }
 import ./matching { Earlier, Matcher }
 import ./own { Mine, Own }
 import ./pattern { Pattern }
+import ./ration { Ration }
 import ./shares
 import ./typed { Typed }
 
@@ -45,12 +46,13 @@ pub fn corrected(mine: Mine, correction: Correction) -> Mine {
 
   reply = Flat.of(correction.reply)
   newest = Typed { tag: correction.tag, words: Flat.of(correction.typed).text }
-  var matcher = Matcher(pattern)
+  matcher = Matcher(pattern)
   typed = with_newest(matcher, reply, before, mine.templates[at].typed.of(reply.key), newest)
 
   // It doesn't keep any spaces that the cell had at its ends.
   before.values[field] = newest.words
-  :fits(after) = matcher.fit(reply, earlier: before, typed: typed) else fail Refusal.too_slow
+  var ration = Ration.for_one(reply)
+  :fits(after) = matcher.fit(reply, before, typed, edit ration) else fail Refusal.too_slow
 
   var changed = copy mine
   changed.templates[at].typed.by_reply[reply.key] = typed

@@ -1,9 +1,10 @@
 // Picks how a pattern is filled to give a reply. What the lead typed comes first, then what each
 // tag was, and then the neatest new values.
 import ../rules/template { Entry }
-import ./backtracking { Row, Search, Preference, Preferences }
+import ./backtracking { Preference, Preferences, Puzzle, Row }
 import ./flat { Flat }
 import ./pattern { Pattern }
+import ./ration { Ration }
 import ./steps { Step }
 import ./typed { Typed }
 
@@ -12,23 +13,12 @@ pub data Earlier { values: List<Text?> = [], included: List<Bool?> = [] }
 
 pub type Verdict = fits(Entry) | no_fit | too_slow
 
-// Repeated tags can take any amount of work to match, so it's rationed. Each reply has an allowance
-// for its size, and there's a reserve for the few that need more. A reply that's been corrected
-// takes several searches, so it has a reserve of its own.
-const work_per_byte = 12
-const reserve = 2_000_000
-
-// Looking for a neater fit is rationed apart, so it can't cost this reply or another its place.
-const neat_work_per_byte = 200
-const least_neat_work = 20_000
-
 // `section_of` has an item for each paragraph.
 pub type Matcher {
   steps: List<Step>,
   fields: List<Text>,
   section_count: Size,
   section_of: List<Size?>,
-  work_left: Int = reserve,
 }
 
 pub fn Matcher.new(pattern: Pattern) -> Matcher {
@@ -43,41 +33,40 @@ pub fn Matcher.new(pattern: Pattern) -> Matcher {
 
 // `typed` has the newest value first.
 pub fn Matcher.fit(
-  edit self,
+  self,
   reply: Flat,
-  earlier: Earlier = Earlier {},
-  typed: [Typed] = [],
+  earlier: Earlier,
+  typed: [Typed],
+  edit ration: Ration,
 ) -> Verdict {
-  @work_left = @work_left.clamp(0, reserve) + work_per_byte * reply.text.size
-  work = if typed.is_empty() { @work_left } else { own_ration(reply) }
-  var search = Search.of(@steps, reply, @preferences(earlier), work) else return :no_fit
-  _ = hold_typed(edit search, typed, @fields)
-  plain = search.run()
-  if typed.is_empty() { @work_left = search.work_left }
-  if search.has_given_up { return :too_slow }
-  :fits(@entry(neatest(edit search, plain else return :no_fit)))
+  puzzle = Puzzle.of(@steps, reply) else return :no_fit
+  {
+    preferences = @holding(puzzle, earlier, typed, edit ration).preferences
+    plain = puzzle.solve(preferences, :plain, edit ration) else return :no_fit
+    :fits(@entry(@neatest(puzzle, preferences, plain)))
+  } catch _ {
+    :too_slow
+  }
 }
 
 // Returns those of the typed values that `fit` would give the reply, or none if that's too slow.
 pub fn Matcher.fitting(self, reply: Flat, earlier: Earlier, typed: [Typed]) -> List<Typed>? {
-  var search = Search.of(@steps, reply, @preferences(earlier), own_ration(reply)) else return []
-  held = hold_typed(edit search, typed, @fields)
-  if search.has_given_up { none } else { held }
+  puzzle = Puzzle.of(@steps, reply) else return []
+  var ration = Ration.for_one(reply)
+  holding = @holding(puzzle, earlier, typed, edit ration) catch _ { return none }
+  holding.typed
 }
 
-fn own_ration(reply: Flat) -> Int { reserve + work_per_byte * reply.text.size }
+// Each tag prefers what it was. A field is offered its typed value too, since that can run across a
+// blank line, and a newer one may not fit without it.
+fn Matcher.preferences(self, earlier: Earlier, typed: [Typed]) -> Preferences {
+  var values =
+    List.filled_by(@fields.size, at => preference_for(copy earlier.values.get(at) else none))
+  for it in typed { values[@field_of(it.tag)].choices.append(spacings(it.words)) }
 
-fn Matcher.preferences(self, earlier: Earlier) -> Preferences {
-  Preferences {
-    values: List.filled_by(
-      @fields.size,
-      at => preference_for(copy earlier.values.get(at) else none),
-    ),
-    included: List.filled_by(
-      @section_count,
-      at => preference_for(earlier.included.get(at) else none),
-    ),
-  }
+  included =
+    List.filled_by(@section_count, at => preference_for(earlier.included.get(at) else none))
+  Preferences { values, included }
 }
 
 fn preference_for<T>(take had: T?) -> Preference<T> {
@@ -103,84 +92,100 @@ fn Matcher.entry(self, row: Row) -> Entry {
   Entry { values, included }
 }
 
-// Holds each value that fits with the newer ones, and returns those.
-fn hold_typed(edit search: Search, typed: [Typed], tags: [Text]) -> List<Typed> {
-  fields = typed.map(it => tags.find(it.tag) else panic("a value is forgotten with its tag"))
-  had = fields.map(field => copy search.preferences.values[field].choices)
+// The typed values that fit a reply, and the preferences that hold its fields to them.
+data Holding { typed: List<Typed>, preferences: Preferences }
 
-  // An older one may be needed for a newer one to fit, since it can run across a blank line.
-  for at, field in fields {
-    search.preferences.values[field].choices.append(spacings(typed[at].words))
-  }
-
-  var held = List<Size>()
-  for at, field in fields {
-    if try_holding(edit search, field, spacings(typed[at].words)) { held.push(at) }
-  }
-
-  // Each then keeps the spaces that it had, if it can.
-  for at in held {
-    words = typed[at].words
-    for value in had[at].filter(it => it.trim() == words) + spacings(words) {
-      if try_holding(edit search, fields[at], [value]) { break }
+// A typed value is held if it fits with the newer ones.
+fn Matcher.holding(
+  self,
+  puzzle: Puzzle,
+  earlier: Earlier,
+  typed: [Typed],
+  edit ration: Ration,
+) -> Holding {
+  var preferences = @preferences(earlier, typed), held = List<Typed>()
+  for it in typed {
+    if @try_holding(puzzle, edit preferences, it.tag, spacings(it.words), edit ration) {
+      held.push(it)
     }
   }
 
-  held.map(at => typed[at])
+  // Spaces are only settled now, or a newer value's could keep an older one out.
+  for it in held {
+    for value in @spacings_after(earlier, it) {
+      if @try_holding(puzzle, edit preferences, it.tag, [value], edit ration) { break }
+    }
+  }
+
+  Holding { typed: held, preferences }
+}
+
+// Holds a field to these values, and returns true, if the reply then still fits.
+fn Matcher.try_holding(
+  self,
+  puzzle: Puzzle,
+  edit preferences: Preferences,
+  tag: Str,
+  take choices: List<Text>,
+  edit ration: Ration,
+) -> Bool {
+  field = @field_of(tag)
+  before = replace(edit preferences.values[field], Preference { choices, is_held: true })
+  if puzzle.solve(preferences, :plain, edit ration) is not none { return true }
+  preferences.values[field] = before
+  false
+}
+
+fn Matcher.field_of(self, tag: Str) -> Size {
+  Size(@fields.find(tag) else panic("a value is forgotten with its tag"))
+}
+
+// A typed value keeps the spaces that it had, if it can.
+fn Matcher.spacings_after(self, earlier: Earlier, typed: Typed) -> List<Text> {
+  var values = spacings(typed.words)
+  if earlier.values.get(@field_of(typed.tag)) is some(some(had)) and had.trim() == typed.words {
+    values.insert(0, had)
+  }
+
+  values
 }
 
 // Typed words only get a space at an end if nothing fits without one. The table doesn't show such a
 // space, so nobody would know to type it.
 fn spacings(words: Str) -> List<Text> { [Text(words), " {words}", "{words} ", " {words} "] }
 
-// Holds a field to these values, and returns true, if the reply then still fits.
-fn try_holding(edit search: Search, field: Size, take choices: List<Text>) -> Bool {
-  before = replace(edit search.preferences.values[field], Preference { choices, is_held: true })
-  if search.run() is not none { return true }
-  search.preferences.values[field] = before
-  false
-}
-
 // `plain` has the shortest values, and each paragraph that can go in. This looks again at all
 // that's new in it, for the fit with the fewest last resorts.
-fn neatest(edit search: Search, take plain: Row) -> Row {
-  if not search.steps.any(may_need_last_resort) { return plain }
-  if not hold_granted(edit search.preferences, plain) { return plain }
+fn Matcher.neatest(self, puzzle: Puzzle, take preferences: Preferences, take plain: Row) -> Row {
+  if not @steps.any(may_need_last_resort) { return plain }
+  held = holding_granted(preferences, plain) else return plain
 
-  search.seams = search.reply.seams()
-  search.work_left = least_neat_work + neat_work_per_byte * search.reply.text.size
-  var last_resorts = 0
-  while not search.has_given_up {
-    if search.run(last_resorts: last_resorts) is some(row) { return row }
+  seams = puzzle.reply.seams()
+  var ration = Ration.for_neatness(puzzle.reply), last_resorts = 0
+  loop {
+    found = puzzle.solve(held, :neat(seams, last_resorts), edit ration) catch _ { return plain }
+    if take found is some(row) { return row }
     last_resorts += 1
   }
-
-  plain
 }
 
 fn may_need_last_resort(step: Step) -> Bool {
   (step is :blank(blank) and blank.touches_next) or (step is :switch(switch) and switch.is_bare)
 }
 
-// Holds each tag that has its preference in a row, and returns whether there's any other.
-fn hold_granted(edit preferences: Preferences, row: Row) -> Bool {
+// Holds each tag that a row gives one of its choices. It's none if that leaves nothing to decide.
+fn holding_granted(take preferences: Preferences, row: Row) -> Preferences? {
   var has_other = false
   for at, given in row.values {
     value = given else continue
-    if preferences.values[at].choices.has(value) {
-      preferences.values[at].is_held = true
-    } else {
-      has_other = true
-    }
+    edit preference = preferences.values[at]
+    if preference.choices.has(value) { preference.is_held = true } else { has_other = true }
   }
 
   for at, is_in in row.included {
-    if preferences.included[at].choices.has(is_in) {
-      preferences.included[at].is_held = true
-    } else {
-      has_other = true
-    }
+    edit preference = preferences.included[at]
+    if preference.choices.has(is_in) { preference.is_held = true } else { has_other = true }
   }
 
-  has_other
+  if has_other { preferences } else { none }
 }

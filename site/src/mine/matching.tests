@@ -2,8 +2,9 @@ import ./parsing
 
 // A tilde stands for a blank line.
 fn verdict(text: Str, reply: Str, earlier: Earlier = Earlier {}, typed: [Typed] = []) -> Verdict {
-  var matcher = Matcher(parsing.parse(text.replace("~", "\n\n")))
-  matcher.fit(Flat.of(reply.replace("~", "\n\n")), earlier: earlier, typed: typed)
+  flat = Flat.of(reply.replace("~", "\n\n"))
+  var ration = Ration.for_one(flat)
+  Matcher(parsing.parse(text.replace("~", "\n\n"))).fit(flat, earlier, typed, edit ration)
 }
 
 fn values(text: Str, reply: Str, had: [Text?] = []) -> Text? {
@@ -193,11 +194,9 @@ test "nor are many repeated ones that are easy to tell apart" {
   expect verdict("{text}. {text}.", "{words}. {words}x.") == :no_fit
 }
 
-test "a hopeless search is given up, and an easy reply after it is still matched" {
+test "a hopeless search is given up" {
   set_time_limit(120s)
-  var matcher = Matcher(parsing.parse("{tags(12)}{tags(12)}"))
-  expect matcher.fit(Flat.of("{"a".repeat(200)}b")) == :too_slow
-  expect matcher.fit(Flat.of("abcdefghijklabcdefghijkl")) is :fits(_)
+  expect verdict("{tags(12)}{tags(12)}", "{"a".repeat(200)}b") == :too_slow
 }
 
 test "a reply still fits if the search for a neater fit is hopeless" {

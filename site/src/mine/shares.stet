@@ -6,6 +6,7 @@ import ./flat { Flat }
 import ./matching { Earlier, Matcher }
 import ./own { Basis, Mine, Own }
 import ./pattern { Block, Pattern }
+import ./ration { Ration }
 
 // `unchecked` is how many replies it gave up on matching.
 pub data Share { template: Template, label: Label, unchecked: Int }
@@ -30,10 +31,17 @@ data Fits { scores: List<Int?> = [], entries: Map<Size, Entry> = Map(), unchecke
 fn fits_of(own: Own, pile: [Flat]) -> Fits {
   past = own.past.by_reply(own.pattern)
   sizes = own.pattern.blocks.map(fixed_size)
-  var matcher = Matcher(own.pattern), fits = Fits { scores: List.filled(pile.size, none) }
+  matcher = Matcher(own.pattern)
+  var shared = Ration.for_pile(), fits = Fits { scores: List.filled(pile.size, none) }
   for at, reply in pile {
     earlier = past.get(reply.key) else Earlier {}
-    match take matcher.fit(reply, earlier: earlier, typed: own.typed.of(reply.key)) {
+    typed = own.typed.of(reply.key)
+
+    // A corrected reply takes several searches, so it leaves the shared ration to the others.
+    shared.top_up(reply)
+    var its_own = Ration.for_one(reply)
+    edit ration = if typed.is_empty() { shared } else { its_own }
+    match take matcher.fit(reply, earlier, typed, edit ration) {
       :fits(entry) => {
         var score = 0
         for block, size in sizes {

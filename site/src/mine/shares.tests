@@ -27,6 +27,14 @@ test "spacing, a character's bytes and a paragraph that's left out add nothing" 
     == [[0], [1]]
 }
 
+test "a hopeless reply is counted as unchecked, and an easy one after it is still matched" {
+  set_time_limit(120s)
+  twelve = List.filled_by(12, at => "\{\{f{at}}}").join("")
+  replies: List<Text> = ["{"a".repeat(200)}b", "abcdefghijklabcdefghijkl"]
+  share = of(written([twelve.repeat(2)]).templates, replies)[0]
+  expect share.unchecked == 1 and share.template.replies == [1]
+}
+
 test "a template that's saved again keeps its name and its turn" {
   var mine = written([`{{a}}`, `ab {{a}}`])
   _ = mine.save(Basis { id: 0, title: "Other" }, parsing.parse(`{{a}} cd`))

@@ -6,6 +6,7 @@ import ../rules/template { Entry }
 import ./flat { Flat }
 import ./matching { Earlier, Matcher, Verdict }
 import ./pattern { Bit, Block, Pattern }
+import ./ration { Ration }
 import ./typed { Typed }
 
 // What the tags are, or were.
@@ -348,15 +349,14 @@ test "the matcher finds the fit that the ticket prefers, and finds one whenever 
       Verdict.no_fit
     }
 
-    var matcher = Matcher(pattern)
-    var verdict = matcher.fit(
-      Flat.of(reply),
-      earlier: Earlier {
-        values: pattern.field_tags().map(tag => copy had.values.get(tag)),
-        included: pattern.section_tags().map(tag => copy had.included.get(tag)),
-      },
-      typed: typed,
-    )
+    earlier = Earlier {
+      values: pattern.field_tags().map(tag => copy had.values.get(tag)),
+      included: pattern.section_tags().map(tag => copy had.included.get(tag)),
+    }
+
+    flat = Flat.of(reply)
+    var ration = Ration.for_one(flat)
+    var verdict = Matcher(pattern).fit(flat, earlier, typed, edit ration)
 
     // A template drops the values of paragraphs that are left out.
     if edit verdict is :fits(entry) { entry = pattern.template([0], [entry]).entry(0) }
