@@ -3,6 +3,7 @@
 import ./flat { Flat }
 import ./ration { Ration }
 import ./seams { Seam, Seams }
+import ./spots { Boundary, Spot, Visits }
 import ./steps { BlankStep, Step, SwitchStep }
 
 // A field that's only in paragraphs that are left out has no value.
@@ -50,6 +51,7 @@ pub fn Puzzle.solve(
     included: List.filled(preferences.included.size, none),
     wants_space: List.filled(preferences.values.size, false),
     moves: [:arrive(Spot { step: 0, at: 0, context: 0, last_resorts })],
+    visits: Visits(@steps.size, @reply.text.size),
   }
 
   search.run(edit ration)
@@ -81,27 +83,6 @@ data Value {
   is_old: Bool = false,
 }
 
-// How a blank is to be cut from those that touch it. Once one has been cut `at_end`, that has
-// `passed`, and the others stay empty.
-type Boundary = anywhere | at_sign | at_end | passed
-
-// The steps before `step` have given the reply up to `at`. `context` changes with each choice for a
-// tag that recurs, so the rest of the search goes the same way from any two spots that are equal.
-// `last_resorts` is how many more are allowed. A bare paragraph that has started where one of the
-// reply's does is whole if it `ends_at` that one's end.
-data Spot {
-  step: Size,
-  at: Size,
-  context: Int,
-  last_resorts: Int,
-  boundary: Boundary = :anywhere,
-  ends_at: Size? = none,
-}
-
-fn Spot.after_last_resort(self) -> Spot? {
-  if @last_resorts > 0 { Spot { ..self, last_resorts: @last_resorts - 1 } } else { none }
-}
-
 // Something that's still to be tried.
 type Move =
   | arrive(Spot)
@@ -113,7 +94,7 @@ type Move =
   | forget_choice(section: Size)
 
 // The last of `moves` is tried first. A field `wants_space` once its value has met a space in the
-// reply that nothing else supplies. `seen` has the context that each place was last reached in.
+// reply that nothing else supplies.
 type Search {
   steps: [Step],
   reply: read Flat,
@@ -124,7 +105,7 @@ type Search {
   included: List<Bool?>,
   wants_space: List<Bool>,
   moves: List<Move>,
-  seen: Map<Int, Int> = Map(),
+  visits: Visits,
   contexts: Int = 0,
 }
 
@@ -174,29 +155,18 @@ fn Search.after_choice(edit self, spot: Spot, recurs: Bool) -> Spot {
   Spot { ..spot, context: @contexts }
 }
 
-// The search ends at the first fit, so whatever it has tried before has failed. It keeps track of
-// where each step has started, and of where its value has ended.
-fn Search.is_first_try(edit self, spot: Spot, is_end: Bool) -> Bool {
-  // A record as the key would take twice as long.
-  places = @reply.text.size + 1
-  terms =
-    (spot.last_resorts * Boundary.all.size + Int(spot.boundary)) * places + (spot.ends_at else 0)
-  place = (terms * @steps.size + spot.step) * places + spot.at
-  @seen.put(2 * place + if is_end { 1 } else { 0 }, spot.context) != spot.context
-}
-
 fn Search.arrive(edit self, spot: Spot, edit ration: Ration) {
   match @steps[spot.step] {
     :fixed(text, _) => @pass_fixed(spot, text, edit ration)
     :end => @pass_end(spot)
     :blank(blank) => if @values[blank.field] is some(value) {
       @pass_blank(spot, blank, value, edit ration)
-    } else if @is_first_try(spot, false) {
+    } else if @visits.record(spot, :start) == :first {
       @offer_values(spot, blank)
     }
     :switch(switch) => if @included[switch.section] is some(is_in) {
       @pass_switch(spot, switch, is_in)
-    } else if @is_first_try(spot, false) {
+    } else if @visits.record(spot, :start) == :first {
       preference = @preferences.included[switch.section]
       first = preference.choices.first() else true
       @moves.push(:forget_choice(switch.section))
@@ -245,7 +215,7 @@ fn Search.offer_longer(edit self, spot: Spot, blank: BlankStep, shorter: Value) 
 
   // Unless the value is needed again, only its end matters, and every later end has been tried too.
   begun = @before_words(spot, blank) else return
-  if not blank.recurs and not @is_first_try(Spot { ..begun, at: value.to }, true) { return }
+  if not blank.recurs and @visits.record(Spot { ..begun, at: value.to }, :end) == :repeat { return }
 
   @moves.push(:lengthen(spot, blank, value))
   if spot.boundary == :at_sign and not @standard.sees(:word_and_sign, value.to) { return }
@@ -276,7 +246,7 @@ fn Search.offer_spaced(edit self, spot: Spot, blank: BlankStep, value: Value) {
 fn Search.pass_switch(edit self, spot: Spot, switch: SwitchStep, is_in: Bool) {
   step = if is_in { spot.step + 1 } else { switch.skip_to }
 
-  // This can't wait for the end, or `seen` would rule out later steps that a real fit needs.
+  // This can't wait for the end, or `visits` would rule out later steps that a real fit needs.
   for skipped in @steps[spot.step + 1..step] {
     :blank(blank) = skipped else continue
     preference = @preferences.values[blank.field]
