@@ -9,9 +9,9 @@ import ./steps { BlankStep, Step, SwitchStep }
 // A field that's only in paragraphs that are left out has no value.
 pub data Row { values: List<Text?>, included: List<Bool> }
 
-// A tag's `choices` are tried first, and if it `is_held`, nothing else is. A field that's held has
-// to be in a paragraph that goes in, unless it can be empty and `may_vanish`.
-pub data Preference<T> { choices: List<T>, is_held: Bool = false }
+// A tag's `choices` are tried first, and if it `is_held`, nothing else is. A field that
+// `must_appear` has to be in a paragraph that goes in.
+pub data Preference<T> { choices: List<T>, is_held: Bool = false, must_appear: Bool = false }
 
 pub data Preferences { values: List<Preference<Text>>, included: List<Preference<Bool>> }
 
@@ -249,9 +249,8 @@ fn Search.pass_switch(edit self, spot: Spot, switch: SwitchStep, is_in: Bool) {
   // This can't wait for the end, or `visits` would rule out later steps that a real fit needs.
   for skipped in @steps[spot.step + 1..step] {
     :blank(blank) = skipped else continue
-    preference = @preferences.values[blank.field]
-    is_lost = preference.is_held and not blank.recurs and @values[blank.field] is none
-    if is_lost and not (blank.may_vanish and preference.choices.has("")) { return }
+    is_absent = not blank.recurs and @values[blank.field] is none
+    if is_absent and @preferences.values[blank.field].must_appear { return }
   }
 
   var next = Spot { ..spot, step }

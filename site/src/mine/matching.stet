@@ -2,6 +2,7 @@
 // tag was, and then the neatest new values.
 import ../rules/template { Entry }
 import ./backtracking { Preference, Preferences, Puzzle, Row }
+import ./empty_paragraphs { EmptyParagraphs }
 import ./flat { Flat }
 import ./pattern { Pattern }
 import ./ration { Ration }
@@ -19,15 +20,16 @@ pub type Matcher {
   fields: List<Text>,
   section_count: Size,
   section_of: List<Size?>,
+  empty_paragraphs: EmptyParagraphs,
 }
 
 pub fn Matcher.new(pattern: Pattern) -> Matcher {
-  sections = pattern.section_tags()
   Matcher {
     steps: steps.of(pattern),
     fields: pattern.field_tags(),
-    section_count: sections.size,
-    section_of: pattern.blocks.map(block => Size.of(try sections.find(try block.section))),
+    section_count: pattern.section_tags().size,
+    section_of: pattern.section_numbers(),
+    empty_paragraphs: EmptyParagraphs.of(pattern),
   }
 }
 
@@ -43,7 +45,7 @@ pub fn Matcher.fit(
   {
     preferences = @holding(puzzle, earlier, typed, edit ration).preferences
     plain = puzzle.solve(preferences, :plain, edit ration) else return :no_fit
-    :fits(@entry(@neatest(puzzle, preferences, plain)))
+    :fits(@entry(@empty_paragraphs.left_out_of(@neatest(puzzle, preferences, plain))))
   } catch _ {
     :too_slow
   }
@@ -73,23 +75,11 @@ fn preference_for<T>(take had: T?) -> Preference<T> {
   Preference { choices: if take had is some(it) { [it] } else { [] } }
 }
 
-// A section is left out if it writes nothing.
 fn Matcher.entry(self, row: Row) -> Entry {
-  values = row.values.map(value => Text(value else ""))
-  var writes = List.filled(@section_count, false)
-  for at, step in @steps {
-    :switch(switch) = step else continue
-    inside = @steps[at..switch.skip_to]
-    has_words = inside.any(it => it is :blank(blank) and not values[blank.field].is_blank())
-    if has_words or not switch.is_bare { writes[switch.section] = true }
+  Entry {
+    values: row.values.map(value => Text(value else "")),
+    included: @section_of.map(section => row.included[section else return true]),
   }
-
-  included = @section_of.map(it => {
-    section = it else return true
-    row.included[section] and writes[section]
-  })
-
-  Entry { values, included }
 }
 
 // The typed values that fit a reply, and the preferences that hold its fields to them.
@@ -130,10 +120,15 @@ fn Matcher.try_holding(
   edit ration: Ration,
 ) -> Bool {
   field = @field_of(tag)
-  before = replace(edit preferences.values[field], Preference { choices, is_held: true })
+  before = replace(edit preferences.values[field], @held_to(field, choices))
   if puzzle.solve(preferences, :plain, edit ration) is not none { return true }
   preferences.values[field] = before
   false
+}
+
+fn Matcher.held_to(self, field: Size, take choices: List<Text>) -> Preference<Text> {
+  must_appear = not @empty_paragraphs.excuse_absence(field, choices)
+  Preference { choices, is_held: true, must_appear }
 }
 
 fn Matcher.field_of(self, tag: Str) -> Size {
@@ -158,7 +153,7 @@ fn spacings(words: Str) -> List<Text> { [Text(words), " {words}", "{words} ", " 
 // that's new in it, for the fit with the fewest last resorts.
 fn Matcher.neatest(self, puzzle: Puzzle, take preferences: Preferences, take plain: Row) -> Row {
   if not @steps.any(may_need_last_resort) { return plain }
-  held = holding_granted(preferences, plain) else return plain
+  held = @holding_granted(preferences, plain) else return plain
 
   seams = puzzle.reply.seams()
   var ration = Ration.for_neatness(puzzle.reply), last_resorts = 0
@@ -174,12 +169,16 @@ fn may_need_last_resort(step: Step) -> Bool {
 }
 
 // Holds each tag that a row gives one of its choices. It's none if that leaves nothing to decide.
-fn holding_granted(take preferences: Preferences, row: Row) -> Preferences? {
+fn Matcher.holding_granted(self, take preferences: Preferences, row: Row) -> Preferences? {
   var has_other = false
   for at, given in row.values {
     value = given else continue
     edit preference = preferences.values[at]
-    if preference.choices.has(value) { preference.is_held = true } else { has_other = true }
+    if preference.choices.has(value) {
+      preference = @held_to(at, preference.choices)
+    } else {
+      has_other = true
+    }
   }
 
   for at, is_in in row.included {

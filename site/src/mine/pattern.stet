@@ -15,6 +15,10 @@ pub fn Block.is_bare(self) -> Bool {
     and @bits.all(bit => if bit is :fixed(text) { text.chars.all(is_spacing) } else { true })
 }
 
+pub fn Block.field_tags(self) -> List<Text> {
+  @bits.filter_map(bit => if bit is :field(tag, _) { some(copy tag) } else { none })
+}
+
 pub data Pattern { blocks: List<Block> }
 
 // These list each tag once, from the top.
@@ -31,6 +35,12 @@ pub fn Pattern.field_tags(self) -> List<Text> {
 
 pub fn Pattern.section_tags(self) -> List<Text> {
   Set.of(@blocks.filter_map(block => copy block.section)).keys()
+}
+
+// Returns each paragraph's place in `section_tags`, if it's optional.
+pub fn Pattern.section_numbers(self) -> List<Size?> {
+  sections = Set.of(@section_tags())
+  @blocks.map(block => sections.position(try block.section))
 }
 
 pub fn Pattern.tags(self) -> List<Text> { @field_tags() + @section_tags() }

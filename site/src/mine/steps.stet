@@ -4,8 +4,7 @@ import ./pattern { Bit, Pattern }
 
 // Fields and sections are numbered as the pattern lists their tags. One that `recurs` is used again
 // further down. A blank `is_before_space` if the next step starts with one. Two blanks touch if
-// there's no fixed text between them, and the second brings no space. One that `may_vanish` has a
-// field that's in a bare paragraph somewhere, which is left out when it's empty.
+// there's no fixed text between them, and the second brings no space.
 pub data BlankStep {
   field: Size,
   brings_space: Bool,
@@ -13,7 +12,6 @@ pub data BlankStep {
   is_before_space: Bool,
   touches_last: Bool,
   touches_next: Bool,
-  may_vanish: Bool,
 }
 
 // If its paragraph is left out, the next step is `skip_to`.
@@ -25,15 +23,10 @@ pub type Step = fixed(Text, is_required: Bool) | blank(BlankStep) | switch(Switc
 
 pub fn of(pattern: Pattern) -> List<Step> {
   (fields, sections) = (Set.of(pattern.field_tags()), Set.of(pattern.section_tags()))
-  var uses_left = Map<Text, Int>(), in_bare = Set<Text>()
+  var uses_left = Map<Text, Int>()
   for block in pattern.blocks {
     if block.section is some(tag) { uses_left.increment(tag) }
-    is_bare = block.is_bare()
-    for bit in block.bits {
-      :field(tag, _) = bit else continue
-      uses_left.increment(tag)
-      if is_bare { in_bare.add(tag) }
-    }
+    for tag in block.field_tags() { uses_left.increment(tag) }
   }
 
   var steps = List<Step>()
@@ -61,7 +54,6 @@ pub fn of(pattern: Pattern) -> List<Step> {
             is_before_space: next is :fixed(after) and after.first_chars(1).chars.any(is_spacing),
             touches_last: at > 0 and block.bits[at - 1] is :field(..) and not brings_space,
             touches_next: next is :field(_, false),
-            may_vanish: in_bare.has(tag),
           }))
         }
       }
