@@ -2,12 +2,10 @@
 // the order that they're preferred, and goes back when it's stuck, so the first fit is the best.
 import ./flat { Flat }
 import ./ration { Ration }
+import ./row { Row }
 import ./seams { Seam, Seams }
 import ./spots { Boundary, Spot, Visits }
 import ./steps { BlankStep, Step, SwitchStep }
-
-// A field that's only in paragraphs that are left out has no value.
-pub data Row { values: List<Text?>, included: List<Bool> }
 
 // A tag's `choices` are tried first, and if it `is_held`, nothing else is. A field that
 // `must_appear` has to be in a paragraph that goes in.
@@ -137,10 +135,7 @@ fn Search.run(edit self, edit ration: Ration) -> Row? {
 }
 
 fn Search.row(self) -> Row {
-  Row {
-    values: @values.map(value => text_of(try value, @reply)),
-    included: @included.map(is_in => is_in == true),
-  }
+  Row { values: @values.map(value => text_of(try value, @reply)), included: @included }
 }
 
 fn text_of(value: Value, reply: Flat) -> Text {

@@ -1,11 +1,10 @@
 // Corrects a value in one of the lead's own templates. What she typed is saved, and the rest of the
 // reply's new row is put in the template's past, where it stays as any value does.
-import ../rules/template { Entry }
 import ./flat { Flat, Key }
-import ./matching { Earlier, Matcher }
+import ./matching { Matcher }
 import ./own { Mine, Own }
-import ./pattern { Pattern }
 import ./ration { Ration }
+import ./row { Row }
 import ./shares
 import ./typed { Typed }
 
@@ -38,13 +37,13 @@ pub fn corrected(mine: Mine, correction: Correction) -> Mine {
   }
 
   at = mine.templates.find_where(own => own.id == correction.id) else fail Refusal.outdated
-  (winner, entry) = match_of(mine, correction.reply) else fail Refusal.outdated
+  reply = Flat.of(correction.reply)
+  winner = shares.winner_of(mine.templates, reply) else fail Refusal.outdated
   pattern = mine.templates[at].pattern
   field = pattern.field_tags().find(correction.tag) else fail Refusal.outdated
-  var before = row_of(pattern, entry)
-  if winner != at or before.values[field] is none { fail Refusal.outdated }
+  var before = winner.row
+  if winner.place != at or before.values[field] is none { fail Refusal.outdated }
 
-  reply = Flat.of(correction.reply)
   newest = Typed { tag: correction.tag, words: Flat.of(correction.typed).text }
   matcher = Matcher(pattern)
   typed = with_newest(matcher, reply, before, mine.templates[at].typed.of(reply.key), newest)
@@ -56,30 +55,13 @@ pub fn corrected(mine: Mine, correction: Correction) -> Mine {
 
   var changed = copy mine
   changed.templates[at].typed.by_reply[reply.key] = typed
-  changed.templates[at].past.put(reply.key, pattern, row_of(pattern, after))
+  changed.templates[at].past.put(reply.key, pattern, after)
   changed.templates[at].revision += 1
 
   // A paragraph that's now left out takes its fixed characters with it.
-  (new_winner, _) = match_of(changed, correction.reply) else fail Refusal.too_slow
-  if new_winner != at { fail Refusal.won_by(mine.templates[new_winner].title) }
+  new_winner = shares.winner_of(changed.templates, reply) else fail Refusal.too_slow
+  if new_winner.place != at { fail Refusal.won_by(mine.templates[new_winner.place].title) }
   changed
-}
-
-// Returns the place of the template that wins a reply, and the reply's entry in it.
-fn match_of(mine: Mine, reply: Text) -> (Size, Entry)? {
-  found = shares.of(mine.templates, [reply])
-  winner = try found.find_where(share => not share.template.replies.is_empty())
-  (winner, found[winner].template.entry(0))
-}
-
-// A field that's only in paragraphs that are left out has no value, not even an empty one.
-fn row_of(pattern: Pattern, entry: Entry) -> Earlier {
-  Earlier {
-    values: pattern.template([0], [entry]).fields.values.map(column => copy column[0]),
-    included: pattern.section_tags().map(tag => {
-      entry.included[try pattern.blocks.find_where(block => block.section == tag)]
-    }),
-  }
 }
 
 // Returns a reply's typed values once it has another. That only ends those that it pushes out of
@@ -87,7 +69,7 @@ fn row_of(pattern: Pattern, entry: Entry) -> Earlier {
 fn with_newest(
   matcher: Matcher,
   reply: Flat,
-  row: Earlier,
+  row: Row,
   older: [Typed],
   newest: Typed,
 ) -> List<Typed> {

@@ -4,6 +4,7 @@ import unicode
 import ./own { Basis }
 import ./parsing
 import ./past { Past }
+import ./pattern { Pattern }
 import ./slow_matching { Choices, best_fit, drawn_pattern, drawn_reply, with_typed }
 
 // A tilde stands for a blank line.

@@ -1,8 +1,8 @@
 // The rule that an optional paragraph is "no" if it's empty, unless another with its tag isn't.
 // Only a bare one can be empty. A search puts such a paragraph in like any other, and it's left out
 // here.
-import ./backtracking { Row }
 import ./pattern { Pattern }
+import ./row { Row }
 
 // One of a pattern's paragraphs, with its section and its fields by their numbers.
 data Shape { section: Size?, fields: List<Size>, is_bare: Bool }
@@ -37,7 +37,7 @@ pub fn EmptyParagraphs.left_out_of(self, take row: Row) -> Row {
 
   var is_used = List.filled(row.values.size, false)
   for shape in @shapes {
-    if shape.section is some(section) and not row.included[section] { continue }
+    if not row.has_paragraph(shape.section) { continue }
     for field in shape.fields { is_used[field] = true }
   }
 

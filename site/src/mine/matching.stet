@@ -1,25 +1,20 @@
 // Picks how a pattern is filled to give a reply. What the lead typed comes first, then what each
 // tag was, and then the neatest new values.
-import ../rules/template { Entry }
-import ./backtracking { Preference, Preferences, Puzzle, Row }
+import ./backtracking { Preference, Preferences, Puzzle }
 import ./empty_paragraphs { EmptyParagraphs }
 import ./flat { Flat }
 import ./pattern { Pattern }
 import ./ration { Ration }
+import ./row { Row }
 import ./steps { Step }
 import ./typed { Typed }
 
-// What each field and section was in a reply that the template already had, by their numbers.
-pub data Earlier { values: List<Text?> = [], included: List<Bool?> = [] }
+pub type Verdict = fits(Row) | no_fit | too_slow
 
-pub type Verdict = fits(Entry) | no_fit | too_slow
-
-// `section_of` has an item for each paragraph.
 pub type Matcher {
   steps: List<Step>,
   fields: List<Text>,
   section_count: Size,
-  section_of: List<Size?>,
   empty_paragraphs: EmptyParagraphs,
 }
 
@@ -28,16 +23,15 @@ pub fn Matcher.new(pattern: Pattern) -> Matcher {
     steps: steps.of(pattern),
     fields: pattern.field_tags(),
     section_count: pattern.section_tags().size,
-    section_of: pattern.section_numbers(),
     empty_paragraphs: EmptyParagraphs.of(pattern),
   }
 }
 
-// `typed` has the newest value first.
+// `earlier` is the row that the reply had, and `typed` has the newest value first.
 pub fn Matcher.fit(
   self,
   reply: Flat,
-  earlier: Earlier,
+  earlier: Row,
   typed: [Typed],
   edit ration: Ration,
 ) -> Verdict {
@@ -45,14 +39,14 @@ pub fn Matcher.fit(
   {
     preferences = @holding(puzzle, earlier, typed, edit ration).preferences
     plain = puzzle.solve(preferences, :plain, edit ration) else return :no_fit
-    :fits(@entry(@empty_paragraphs.left_out_of(@neatest(puzzle, preferences, plain))))
+    :fits(@empty_paragraphs.left_out_of(@neatest(puzzle, preferences, plain)))
   } catch _ {
     :too_slow
   }
 }
 
 // Returns those of the typed values that `fit` would give the reply, or none if that's too slow.
-pub fn Matcher.fitting(self, reply: Flat, earlier: Earlier, typed: [Typed]) -> List<Typed>? {
+pub fn Matcher.fitting(self, reply: Flat, earlier: Row, typed: [Typed]) -> List<Typed>? {
   puzzle = Puzzle.of(@steps, reply) else return []
   var ration = Ration.for_one(reply)
   holding = @holding(puzzle, earlier, typed, edit ration) catch _ { return none }
@@ -61,25 +55,16 @@ pub fn Matcher.fitting(self, reply: Flat, earlier: Earlier, typed: [Typed]) -> L
 
 // Each tag prefers what it was. A field is offered its typed value too, since that can run across a
 // blank line, and a newer one may not fit without it.
-fn Matcher.preferences(self, earlier: Earlier, typed: [Typed]) -> Preferences {
-  var values =
-    List.filled_by(@fields.size, at => preference_for(copy earlier.values.get(at) else none))
+fn Matcher.preferences(self, earlier: Row, typed: [Typed]) -> Preferences {
+  var values = List.filled_by(@fields.size, at => preference_for(earlier.value(at)))
   for it in typed { values[@field_of(it.tag)].choices.append(spacings(it.words)) }
 
-  included =
-    List.filled_by(@section_count, at => preference_for(earlier.included.get(at) else none))
+  included = List.filled_by(@section_count, at => preference_for(earlier.is_in(at)))
   Preferences { values, included }
 }
 
 fn preference_for<T>(take had: T?) -> Preference<T> {
   Preference { choices: if take had is some(it) { [it] } else { [] } }
-}
-
-fn Matcher.entry(self, row: Row) -> Entry {
-  Entry {
-    values: row.values.map(value => Text(value else "")),
-    included: @section_of.map(section => row.included[section else return true]),
-  }
 }
 
 // The typed values that fit a reply, and the preferences that hold its fields to them.
@@ -89,7 +74,7 @@ data Holding { typed: List<Typed>, preferences: Preferences }
 fn Matcher.holding(
   self,
   puzzle: Puzzle,
-  earlier: Earlier,
+  earlier: Row,
   typed: [Typed],
   edit ration: Ration,
 ) -> Holding {
@@ -136,9 +121,9 @@ fn Matcher.field_of(self, tag: Str) -> Size {
 }
 
 // A typed value keeps the spaces that it had, if it can.
-fn Matcher.spacings_after(self, earlier: Earlier, typed: Typed) -> List<Text> {
+fn Matcher.spacings_after(self, earlier: Row, typed: Typed) -> List<Text> {
   var values = spacings(typed.words)
-  if earlier.values.get(@field_of(typed.tag)) is some(some(had)) and had.trim() == typed.words {
+  if earlier.value(@field_of(typed.tag)) is some(had) and had.trim() == typed.words {
     values.insert(0, had)
   }
 
@@ -181,7 +166,8 @@ fn Matcher.holding_granted(self, take preferences: Preferences, row: Row) -> Pre
     }
   }
 
-  for at, is_in in row.included {
+  for at, given in row.included {
+    is_in = given else continue
     edit preference = preferences.included[at]
     if preference.choices.has(is_in) { preference.is_held = true } else { has_other = true }
   }

@@ -1,20 +1,22 @@
 import ./parsing
 
 // A tilde stands for a blank line.
-fn verdict(text: Str, reply: Str, earlier: Earlier = Earlier {}, typed: [Typed] = []) -> Verdict {
+fn verdict(text: Str, reply: Str, earlier: Row = Row {}, typed: [Typed] = []) -> Verdict {
   flat = Flat.of(reply.replace("~", "\n\n"))
   var ration = Ration.for_one(flat)
   Matcher(parsing.parse(text.replace("~", "\n\n"))).fit(flat, earlier, typed, edit ration)
 }
 
+// A dash stands for a field that has no value.
 fn values(text: Str, reply: Str, had: [Text?] = []) -> Text? {
-  :fits(entry) = verdict(text, reply, earlier: Earlier { values: had }) else return none
-  entry.values.join("|")
+  :fits(row) = verdict(text, reply, earlier: Row { values: had }) else return none
+  row.values.map(value => value else "-").join("|")
 }
 
+// Says whether each paragraph is in.
 fn included(text: Str, reply: Str, had: [Bool?] = []) -> List<Bool>? {
-  :fits(entry) = verdict(text, reply, earlier: Earlier { included: had }) else return none
-  entry.included
+  :fits(row) = verdict(text, reply, earlier: Row { included: had }) else return none
+  parsing.parse(text.replace("~", "\n\n")).section_numbers().map(it => row.has_paragraph(it))
 }
 
 test "a reply fits if only its spacing differs" {
@@ -122,48 +124,47 @@ test "a paragraph goes in if it can, unless it was out" {
 }
 
 test "a typed value that fits comes first, whatever those above it were" {
-  (had, words) = (Earlier { values: ["Map"] }, each("Cy", "Bo"))
+  (had, words) = (Row { values: ["Map"] }, each("Cy", "Bo"))
   expect verdict(`{{a}} to {{b}}.`, "Map to Hell to Cy.", earlier: had, typed: [
     Typed { tag: "b", words },
   ])
-    == :fits(Entry {
+    == :fits(Row {
       values: if words == "Cy" { ["Map to Hell", "Cy"] } else { ["Map", "Hell to Cy"] },
-      included: [true],
     })
 }
 
 test "a typed value can't be got round by leaving its paragraph out" {
   matcher = Matcher(parsing.parse("\{\{#x}}Sorry \{\{a}}.\{\{/x}}\n\n\{\{b}}"))
   typed = [Typed { tag: "a", words: each("Bo", "") }]
-  expect matcher.fitting(Flat.of("Sorry Ann. Done."), Earlier {}, typed) == some([])
+  expect matcher.fitting(Flat.of("Sorry Ann. Done."), Row {}, typed) == some([])
 
   // Both ways reach the last field at the same place.
-  had = Earlier { included: [false, true] }
+  had = Row { included: [false, true] }
   expect verdict(`{{#x}}{{a}}{{/x}}~{{#y}}Hi{{/y}}~{{b}}`, "Hi Ann.", earlier: had, typed: [
     Typed { tag: "a", words: "Hi" },
-  ]) == :fits(Entry { values: ["Hi", "Ann."], included: [true, false, true] })
+  ]) == :fits(Row { values: ["Hi", "Ann."], included: [true, false] })
 }
 
 test "a newer value takes a space, or the help of an older one, if both then fit" {
   typed = [Typed { tag: "b", words: "y" }, Typed { tag: "c", words: "w" }]
   expect verdict(`{{a}}-{{b}}-{{c}}`, "x-y-z- y-w", typed: typed)
-    == :fits(Entry { values: ["x-y-z", " y", "w"], included: [true] })
+    == :fits(Row { values: ["x-y-z", " y", "w"] })
   across = [Typed { tag: "a", words: "A B" }, Typed { tag: "b", words: "C D" }]
   expect verdict(`{{a}}: {{b}}`, "A~B: C~D", typed: across) is :fits(_)
 }
 
 test "a typed value keeps a space that it had, though it no longer needs it" {
-  had = Earlier { values: ["Moon", " Ring"] }
+  had = Row { values: ["Moon", " Ring"] }
   expect verdict(`{{a}}{{b}}`, "Moon Ring", earlier: had, typed: [
     Typed { tag: "b", words: "Ring" },
-  ]) == :fits(Entry { values: ["Moon", " Ring"], included: [true] })
+  ]) == :fits(Row { values: ["Moon", " Ring"] })
 }
 
 test "a paragraph that's empty is left out, even if it was in or its value was typed" {
-  had = Earlier { values: [""], included: [each(false, true)] }
+  had = Row { values: [""], included: [each(false, true)] }
   typed = [Typed { tag: "a", words: "" }].first_items(each(0, 1))
   expect verdict(`{{#x}}{{a}}{{/x}}~{{b}}`, "Done.", earlier: had, typed: typed)
-    == :fits(Entry { values: ["", "Done."], included: [false, true] })
+    == :fits(Row { values: [none, "Done."], included: [false] })
 }
 
 test "unless it shares its tag with one that the reply needs" {
@@ -172,7 +173,7 @@ test "unless it shares its tag with one that the reply needs" {
 
 test "a paragraph with no fixed text is part of one only where it has to be, or already was" {
   expect values(`{{#x}}{{a}}{{/x}}~{{b}}:~{{#y}}{{c}}{{/y}}~Bye`, "Iron Axe: Enjoy Bye")
-    == "|Iron Axe|Enjoy"
+    == "-|Iron Axe|Enjoy"
   expect values(`{{#x}}{{a}}{{/x}}~{{b}}`, "Hi there Ann", had: ["Hi there"]) == "Hi there|Ann"
 }
 

@@ -2,8 +2,8 @@
 // each tag was in them. These stay as they were if they can, so they're saved with the template.
 import ../naming/names { Named }
 import ./flat { Flat, Key }
-import ./matching { Earlier }
 import ./pattern { Pattern }
+import ./row { Row }
 
 // Each tag has a column, with a row for each of `keys`. Of a reply's copies, the last row counts.
 pub data Past {
@@ -42,23 +42,23 @@ pub fn Past.retag(edit self, from: Str, to: Str) {
   if @included.swap_remove(from) is some(column) { @included[to] = column }
 }
 
-pub fn Past.by_reply(self, pattern: Pattern) -> Map<Key, Earlier> {
+pub fn Past.by_reply(self, pattern: Pattern) -> Map<Key, Row> {
   claim every key: Key {
     if @keys.find_last_where(it => it == key) is some(row) {
-      result.get(key) == @earlier(row, pattern.field_tags(), pattern.section_tags())
+      result.get(key) == @row_at(row, pattern.field_tags(), pattern.section_tags())
     } else {
       not result.has(key)
     }
   }
 
   (fields, sections) = (pattern.field_tags(), pattern.section_tags())
-  var found = Map<Key, Earlier>()
-  for row, key in @keys { found[key] = @earlier(row, fields, sections) }
+  var found = Map<Key, Row>()
+  for row, key in @keys { found[key] = @row_at(row, fields, sections) }
   found
 }
 
-pub fn Past.earlier(self, row: Size, fields: [Text], sections: [Text]) -> Earlier {
-  Earlier {
+pub fn Past.row_at(self, row: Size, fields: [Text], sections: [Text]) -> Row {
+  Row {
     values: fields.map(tag => @value(row, tag)),
     included: sections.map(tag => @was_in(row, tag)),
   }
@@ -96,7 +96,7 @@ pub proof fn others_are_recalled_alike(after: Past, before: Past, key: Key, patt
 }
 
 // Records what each tag is in one reply and its copies.
-pub fn Past.put(edit self, key: Key, pattern: Pattern, earlier: Earlier) {
+pub fn Past.put(edit self, key: Key, pattern: Pattern, given: Row) {
   claim @is_same_but_for(old self, key)
 
   if not @keys.has(key) { @keys.push(key) }
@@ -104,12 +104,12 @@ pub fn Past.put(edit self, key: Key, pattern: Pattern, earlier: Earlier) {
   for at, tag in pattern.field_tags() {
     edit column = @values.get_or_insert(tag, [])
     column.grow_by(@keys.size - column.size, none)
-    column[row] = earlier.values[at]
+    column[row] = given.values[at]
   }
 
   for at, tag in pattern.section_tags() {
     edit column = @included.get_or_insert(tag, [])
     column.grow_by(@keys.size - column.size, none)
-    column[row] = earlier.included[at]
+    column[row] = given.included[at]
   }
 }

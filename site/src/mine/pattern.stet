@@ -1,7 +1,8 @@
 // The wording of a template that the lead has written, apart from any replies.
 import ../rules/fields { Blank }
 import ../rules/spacing { is_spacing }
-import ../rules/template { Entry, Paragraph, Piece, Template }
+import ../rules/template { Paragraph, Piece, Template }
+import ./row { Row }
 
 // A field that `brings_space` has one before its value, unless that's empty.
 pub type Bit = fixed(Text) | field(tag: Text, brings_space: Bool)
@@ -75,9 +76,9 @@ pub fn Pattern.separate(edit self, field: Str) -> List<Text> {
   added
 }
 
-// Returns the template that has these replies, given an entry for each.
-pub fn Pattern.template(self, replies: [Size], entries: [Entry]) -> Template {
-  require entries.size == replies.size
+// Returns the template that has these replies, given the row that each fits with.
+pub fn Pattern.template(self, replies: [Size], rows: [Row]) -> Template {
+  require rows.size == replies.size
   claim result.replies == replies
 
   // It has this wording, and each blank is in its own tag's field.
@@ -92,12 +93,12 @@ pub fn Pattern.template(self, replies: [Size], entries: [Entry]) -> Template {
     )
   }
 
-  tags = @field_tags()
+  (tags, sections) = (@field_tags(), @section_numbers())
   var paragraphs = List<Paragraph>(), blanks = List<Blank>(), field_of = List<Size>()
   for at, block in @blocks {
     invariant paragraphs.size == at and field_of.size == blanks.size
 
-    used_by = entries.map(entry => entry.included[at])
+    used_by = rows.map(row => row.has_paragraph(sections[at]))
     var pieces = List<Piece>()
     for place, bit in block.bits {
       invariant pieces.size == place and field_of.size == blanks.size
@@ -113,8 +114,9 @@ pub fn Pattern.template(self, replies: [Size], entries: [Entry]) -> Template {
         :fixed(text) => pieces.push(:fixed(text))
         :field(tag, brings_space) => {
           field = tags.find(tag) else panic("every field is listed")
-          values = List.filled_by(entries.size, row => {
-            if used_by[row] { some(entries[row].values[field]) } else { none }
+          values = List.filled_by(rows.size, row => {
+            if not used_by[row] { return none }
+            some(rows[row].value(field) else panic("a paragraph that's in has its values"))
           })
 
           pieces.push(:blank(blanks.size))

@@ -1,12 +1,13 @@
 // Shares a pile out among the templates that the lead has written.
 import ../naming/lineage { Label }
 import ../rules/spacing { is_spacing }
-import ../rules/template { Entry, Template }
+import ../rules/template { Template }
 import ./flat { Flat }
-import ./matching { Earlier, Matcher }
+import ./matching { Matcher }
 import ./own { Basis, Mine, Own }
 import ./pattern { Block, Pattern }
 import ./ration { Ration }
+import ./row { Row }
 
 // `unchecked` is how many replies it gave up on matching.
 pub data Share { template: Template, label: Label, unchecked: Int }
@@ -20,21 +21,35 @@ pub fn of(mine: [Own], replies: [Text]) -> List<Share> {
   scores = fits.map(it => it.scores)
   List.filled_by(mine.size, at => {
     won = replies_won(scores, at)
-    template = mine[at].pattern.template(won, won.map(reply => fits[at].entries[reply]))
+    template = mine[at].pattern.template(won, won.map(reply => fits[at].rows[reply]))
     Share { template, label: mine[at].label(), unchecked: fits[at].unchecked }
   })
 }
 
+// `place` is the template's among the lead's own, and `row` is the reply's in that template.
+pub data Winner { place: Size, row: Row }
+
+// It's none if the reply fits none of them.
+pub fn winner_of(mine: [Own], reply: Flat) -> Winner? {
+  fits = mine.map(own => fits_of(own, [reply]))
+  scores = fits.map(it => it.scores)
+  for place, it in fits {
+    if not replies_won(scores, place).is_empty() { return Winner { place, row: it.rows[0] } }
+  }
+
+  none
+}
+
 // A reply's score is how many fixed characters the template gives it, or none if it doesn't fit.
-data Fits { scores: List<Int?> = [], entries: Map<Size, Entry> = Map(), unchecked: Int = 0 }
+data Fits { scores: List<Int?> = [], rows: Map<Size, Row> = Map(), unchecked: Int = 0 }
 
 fn fits_of(own: Own, pile: [Flat]) -> Fits {
   past = own.past.by_reply(own.pattern)
-  sizes = own.pattern.blocks.map(fixed_size)
+  (sections, sizes) = (own.pattern.section_numbers(), own.pattern.blocks.map(fixed_size))
   matcher = Matcher(own.pattern)
   var shared = Ration.for_pile(), fits = Fits { scores: List.filled(pile.size, none) }
   for at, reply in pile {
-    earlier = past.get(reply.key) else Earlier {}
+    earlier = past.get(reply.key) else Row {}
     typed = own.typed.of(reply.key)
 
     // A corrected reply takes several searches, so it leaves the shared ration to the others.
@@ -42,14 +57,14 @@ fn fits_of(own: Own, pile: [Flat]) -> Fits {
     var its_own = Ration.for_one(reply)
     edit ration = if typed.is_empty() { shared } else { its_own }
     match take matcher.fit(reply, earlier, typed, edit ration) {
-      :fits(entry) => {
+      :fits(row) => {
         var score = 0
         for block, size in sizes {
-          if entry.included[block] { score += size }
+          if row.has_paragraph(sections[block]) { score += size }
         }
 
         fits.scores[at] = score
-        fits.entries[at] = entry
+        fits.rows[at] = row
       }
       :no_fit => {}
       :too_slow => fits.unchecked += 1

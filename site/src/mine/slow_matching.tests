@@ -2,11 +2,11 @@
 // tries every value for every tag, fills the template in, and compares that with the reply.
 import random { Rng }
 import unicode
-import ../rules/template { Entry }
 import ./flat { Flat }
-import ./matching { Earlier, Matcher, Verdict }
+import ./matching { Matcher, Verdict }
 import ./pattern { Bit, Block, Pattern }
 import ./ration { Ration }
+import ./row { Row }
 import ./typed { Typed }
 
 // What the tags are, or were.
@@ -311,6 +311,13 @@ pub fn drawn_reply(edit rng: Rng, pattern: Pattern) -> Text {
   filled(edit rng, pattern, choices)
 }
 
+fn Choices.row_in(self, pattern: Pattern) -> Row {
+  Row {
+    values: pattern.field_tags().map(tag => copy @values.get(tag)),
+    included: pattern.section_tags().map(tag => copy @included.get(tag)),
+  }
+}
+
 test "the matcher finds the fit that the ticket prefers, and finds one whenever there is one" {
   set_time_limit(120s)
   var rng = random.new(each(1, 2, 3)), fits = 0, misses = 0
@@ -340,26 +347,15 @@ test "the matcher finds the fit that the ticket prefers, and finds one whenever 
 
     expected = if best_fit(pattern, reply, had, typed: typed) is some(fit) {
       fits += 1
-      Verdict.fits(Entry {
-        values: pattern.field_tags().map(tag => Text(fit.values.get(tag) else "")),
-        included: pattern.blocks.map(block => fit.included[block.section else return true]),
-      })
+      Verdict.fits(fit.row_in(pattern))
     } else {
       misses += 1
       Verdict.no_fit
     }
 
-    earlier = Earlier {
-      values: pattern.field_tags().map(tag => copy had.values.get(tag)),
-      included: pattern.section_tags().map(tag => copy had.included.get(tag)),
-    }
-
     flat = Flat.of(reply)
     var ration = Ration.for_one(flat)
-    var verdict = Matcher(pattern).fit(flat, earlier, typed, edit ration)
-
-    // A template drops the values of paragraphs that are left out.
-    if edit verdict is :fits(entry) { entry = pattern.template([0], [entry]).entry(0) }
+    verdict = Matcher(pattern).fit(flat, had.row_in(pattern), typed, edit ration)
     expect (pattern, reply, had, typed, verdict) == (pattern, reply, had, typed, expected)
   }
 
