@@ -1,6 +1,7 @@
 // The templates that the lead has written, as they're saved.
 import json { Json }
 import ../naming/lineage { Label, Lineage }
+import ../old_saves/old_corrections
 import ../rules/distinct
 import ./flat { Key }
 import ./past { Past }
@@ -20,10 +21,14 @@ pub data Own {
 // Gives it a new wording, and the `past` of the replies that it has now. Those that have been
 // corrected keep their rows even while they're away.
 fn Own.reword(edit self, pattern: Pattern, take past: Past) {
-  @typed = @typed.within(pattern.field_tags(), @past.keys)
+  maybe_corrected = old_corrections.replies_of(self)
+  @typed = @typed.within(pattern.field_tags())
+  corrected = Set.of(@typed.by_reply.keys() + maybe_corrected)
+  old_corrections.note(edit @typed, maybe_corrected)
+
   present = Set.of(past.keys)
   for key, row in @past.by_reply(@pattern) {
-    if @typed.by_reply.has(key) and not present.has(key) { past.put(key, @pattern, row) }
+    if corrected.has(key) and not present.has(key) { past.put(key, @pattern, row) }
   }
 
   (@pattern, @past) = (pattern, past.within(pattern))
@@ -94,7 +99,7 @@ pub fn Mine.save(edit self, basis: Basis, pattern: Pattern) -> Size {
     title,
     pattern,
     past: basis.past.within(pattern),
-    typed: Typings { is_complete: true },
+    typed: Typings(),
   })
 
   @made += 1

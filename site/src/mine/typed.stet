@@ -5,28 +5,25 @@ import ./flat { Key }
 // The words have their spacing normalized, and no space at either end.
 pub data Typed { tag: Text, words: Text }
 
-// Each corrected reply has its values, with the newest first. An earlier version didn't record
-// them, so the list of a template that it saved isn't complete.
+// Each corrected reply has its values, with the newest first. `is_complete` is only read by
+// old_saves/old_corrections.stet, and its default is for saves that lack it.
 pub data Typings { by_reply: Map<Key, List<Typed>> = Map(), is_complete: Bool = false }
+
+pub fn Typings.new() -> Typings { Typings { is_complete: true } }
 
 pub fn Typings.of(self, key: Key) -> [Typed] { @by_reply.get(key) else [] }
 
-// Forgets the values of other tags. If the list isn't complete, any of the `saved` replies may have
-// been corrected, so each is listed from now on, with no values.
-pub fn Typings.within(self, tags: [Text], saved: [Key]) -> Typings {
+// Forgets the values of other tags, and any reply that's then left with none.
+pub fn Typings.within(self, tags: [Text]) -> Typings {
   claim every key: Key { result.of(key) == @of(key).filter(it => tags.has(it.tag)) }
 
-  var by_reply = Map<Key, List<Typed>>()
+  var typings = Typings()
   for key, values in @by_reply {
     kept = values.filter(it => tags.has(it.tag))
-    if values.is_empty() or not kept.is_empty() { by_reply[key] = kept }
+    if not kept.is_empty() { typings.by_reply[key] = kept }
   }
 
-  if not @is_complete {
-    for key in saved { _ = by_reply.get_or_insert(key, []) }
-  }
-
-  Typings { by_reply, is_complete: true }
+  typings
 }
 
 // Gives each value that was typed under one tag the tags that `to` returns for its reply.
