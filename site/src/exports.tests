@@ -2,7 +2,7 @@ import random
 import unicode
 import ./mine/own { Basis, Mine }
 import ./mine/slow_matching { drawn_pattern, drawn_reply }
-import ./naming/marks
+import ./naming/anchors { Anchors }
 import ./naming/names { Names }
 import ./naming/separations { Separations }
 import ./naming/suggestions
@@ -205,17 +205,17 @@ fn Session.follow(edit self, step: Step) {
   fields = named.template.fields
   if fields.values.is_empty() { return }
 
-  reply_marks = marks.of_replies(@replies)
+  anchors = Anchors.of(@replies)
   if step is :rename(pick, name) {
     (part, tag) = (named.parts[Int(pick) % named.parts.size], suggestions.as_tag(name.typed))
     if named.objection(part, tag) is not none { return }
-    @given.pin(names.marks_of(named.template, part, reply_marks), tag)
+    @given.pin(names.anchor_of(named.template, part, anchors), tag)
     expect tag.is_empty() or @found().0[0].tag(part) == tag
   } else if step is :separate(pick) | :rejoin(pick) {
     is_apart = step is :separate(_)
     blanks = fields.blanks_of(Int(pick) % fields.values.size)
     chosen = if is_apart { blanks[1..] } else { blanks[..] }
-    @apart.set(chosen.flat_map(at => marks.of_blank(named.template, at, reply_marks)), is_apart)
+    @apart.set(anchors.for_blanks(named.template, chosen), is_apart)
     after = @found().0[0].template.fields
     expect chosen.all(at => after.blanks[at].is_apart == is_apart)
   }

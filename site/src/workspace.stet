@@ -5,7 +5,7 @@ import ./mine/corrections { Correction }
 import ./mine/own { Basis, Mine }
 import ./mine/past { Past }
 import ./mine/pattern { Pattern }
-import ./naming/marks
+import ./naming/anchors { Anchors }
 import ./naming/names { Named, Names, Part }
 import ./naming/separations { Separations }
 import ./naming/suggestions
@@ -90,7 +90,7 @@ pub live templates = if @findings is some(found) {
   []
 }
 
-live reply_marks = marks.of_replies(@replies)
+live anchors = Anchors.of(@replies)
 
 pub fn use_pile(pile: Pile) { @saved_pile.set(pile) }
 
@@ -133,8 +133,8 @@ pub fn name_template(named: Named, title: Str) {
     wanted = if title.is_empty() { suggestions.titles([named.template])[0] } else { Text(title) }
     @saved_mine.change(it => it.rename(id, wanted))
   } else {
-    places = marks.of_template(named.whole(), @reply_marks)
-    @saved_names.change(it => it.pin(places, title))
+    anchor = @anchors.for_template(named.whole())
+    @saved_names.change(it => it.pin(anchor, title))
   }
 }
 
@@ -143,8 +143,8 @@ pub fn name_part(named: Named, part: Part, tag: Str) {
     wanted = if tag.is_empty() { names.suggestion_for(named.template, part) } else { Text(tag) }
     @saved_mine.change(it => it.retag(id, named.tag(part), wanted))
   } else {
-    places = names.marks_of(named.whole(), part, @reply_marks)
-    @saved_names.change(it => it.pin(places, tag))
+    anchor = names.anchor_of(named.whole(), part, @anchors)
+    @saved_names.change(it => it.pin(anchor, tag))
   }
 }
 
@@ -162,8 +162,8 @@ pub fn rejoin(named: Named, field: Size) {
 }
 
 fn set_apart(template: Template, blanks: [Size], is_apart: Bool) {
-  places = blanks.flat_map(blank => marks.of_blank(template, blank, @reply_marks))
-  @saved_separations.change(it => it.set(places, is_apart))
+  anchor = @anchors.for_blanks(template, blanks)
+  @saved_separations.change(it => it.set(anchor, is_apart))
 }
 
 // The slow part, comparing each reply with every other, is done once and kept in a worker. While a

@@ -6,6 +6,10 @@ import ./seams { Seams }
 
 // Replies have the same key if they have the same words on the same lines, and are then always
 // lined up alike. It's saved, so it has to be worked out the same way in every version.
+//
+// Values are kept by this, and names by the `Mark` in naming/marks.stet. A mark won't do here,
+// since the lines decide where a value can end, and two replies with one key get each other's
+// corrections.
 pub type Key = Text
 
 // `marked` is `text` with a line break, in place of the space, wherever the reply has a blank line.

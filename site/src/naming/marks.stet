@@ -3,64 +3,57 @@
 import crc
 import ../rules/template { Template }
 
-// It's a hash. If two were ever the same, the worst result would be a name in the wrong place.
+// It's a hash of a reply's words. A name has to outlast any change of spacing, so this ignores the
+// lines, where the `Key` in mine/flat.stet can't. It's also shorter, since thousands are saved, and
+// if two were ever the same, the worst result would be a name in the wrong place.
 pub type Mark = u32
 
 // A stretch of one reply, in bytes that aren't spacing. `mark` stands for the reply and the kind of
-// part. `old_mark` is how earlier versions knew this place, and is only for reading what they
-// saved.
-pub data Place { mark: Mark, from: Int, to: Int, old_mark: Mark }
-
-pub data ReplyMark { mark: Mark, old_mark: Mark }
+// part.
+pub data Place { mark: Mark, from: Int, to: Int }
 
 // A browser's field drops CRs, so a reply is known by its words alone.
-pub fn of_replies(replies: [Text]) -> List<ReplyMark> {
+pub fn of_replies(replies: [Text]) -> List<Mark> {
   replies.map(reply => {
     var mark: Mark = 0
     for word in reply.words() { mark = crc.crc32(mark, word) }
-    ReplyMark { mark, old_mark: crc.crc32(0, reply) }
+    mark
   })
 }
 
 // In these, `replies` has the marks of the whole pile.
-pub fn of_template(template: Template, replies: [ReplyMark]) -> List<Place> {
+pub fn of_template(template: Template, replies: [Mark]) -> List<Place> {
   ends = offsets(template, template.paragraphs.size)
   List.filled_by(template.replies.size, row => {
-    reply = replies[template.replies[row]]
-    Place { mark: reply.mark, from: 0, to: ends[row], old_mark: reply.old_mark }
+    Place { mark: replies[template.replies[row]], from: 0, to: ends[row] }
   })
 }
 
-pub fn of_blank(template: Template, blank: Size, replies: [ReplyMark]) -> List<Place> {
-  blanks = template.fields.blanks
+pub fn of_blank(template: Template, blank: Size, replies: [Mark]) -> List<Place> {
   (paragraph, piece) = template.position_of(blank)
   starts = offsets(template, paragraph, piece: piece)
   var found = List<Place>()
   for row, reply in template.replies {
-    value = blanks[blank].values[row] else continue
-    earlier = blanks[..blank].count(other => other.values[row] == value)
+    value = template.fields.blanks[blank].values[row] else continue
     found.push(Place {
-      mark: crc.crc32(replies[reply].mark, " blank"),
+      mark: crc.crc32(replies[reply], " blank"),
       from: starts[row],
       to: starts[row] + printed_size(value),
-      old_mark: crc.crc32(replies[reply].old_mark, "blank {earlier} {value}"),
     })
   }
 
   found
 }
 
-pub fn of_paragraph(template: Template, paragraph: Size, replies: [ReplyMark]) -> List<Place> {
+pub fn of_paragraph(template: Template, paragraph: Size, replies: [Mark]) -> List<Place> {
   (starts, ends) = (offsets(template, paragraph), offsets(template, paragraph + 1))
   var found = List<Place>()
   for row, reply in template.replies {
     if not template.paragraphs[paragraph].used_by[row] { continue }
-    earlier = template.paragraphs[..paragraph].count(other => other.used_by[row])
     found.push(Place {
-      mark: crc.crc32(replies[reply].mark, " paragraph"),
+      mark: crc.crc32(replies[reply], " paragraph"),
       from: starts[row],
       to: ends[row],
-      old_mark: crc.crc32(replies[reply].old_mark, "paragraph {earlier}"),
     })
   }
 

@@ -2,6 +2,7 @@ import ../rules/sorting { Sorting }
 import ../search/discovery { Study }
 import ../search/likeness { Percent }
 import ../search/settings { Settings }
+import ./anchors { Anchors }
 import ./names { Names, Part }
 import ./separations { Separations }
 
@@ -83,7 +84,7 @@ test "a name goes to just the parts that have words which it was given to" (
   for named in Names {}.applied_to(sorted(replies, first_share)) {
     for part in named.parts {
       words = words_of(named.template, part)
-      given.pin(names.marks_of(named.template, part, of_replies(replies)), name_for(words[0].1))
+      given.pin(names.anchor_of(named.template, part, Anchors.of(replies)), name_for(words[0].1))
       named_words.append(words)
     }
   }
@@ -114,6 +115,6 @@ test "blanks that were separated stay so, whatever is added" (
   expect template.fields.field_of == [0, 0]
 
   var separations = Separations {}
-  separations.set(of_blank(template, 1, of_replies(replies)), true)
+  separations.set(Anchors.of(replies).for_blanks(template, [1]), true)
   expect sorted(grown, 0, separations: separations).templates[0].fields.field_of == [0, 1]
 }

@@ -2,31 +2,31 @@
 // a name can't be kept on one. It's pinned to the replies instead, and goes wherever they go.
 import json { Json }
 import unicode
+import ../old_saves/old_marks
 import ../rules/distinct { DistinctNames, Wish }
 import ../rules/fields
 import ../rules/sorting { Sorting }
 import ../rules/template { Template }
+import ./anchors { Anchor, Anchors }
 import ./lineage { Lineage, Origin }
-import ./marks { Mark, Place, ReplyMark }
+import ./marks { Mark }
 import ./pins { Pins }
 import ./suggestions
 
-// `pinned` has the names that earlier versions saved, by their old marks.
+// `pinned` is only for old_saves/old_marks.stet.
 pub data Names { pins: Pins = Pins {}, pinned: Map<Mark, Text> = Map() }
 pub Names is Json
 
 // An empty name brings back the suggested one.
-pub fn Names.pin(edit self, places: [Place], name: Str) {
-  @pins.put(places, name)
-  for place in places { _ = @pinned.swap_remove(place.old_mark) }
+pub fn Names.pin(edit self, anchor: Anchor, name: Str) {
+  @pins.put(anchor.places, name)
+  old_marks.drop_names(edit self, anchor.old_marks)
 }
 
 // Where replies with different names have come together, the commonest name wins.
-fn Names.at(self, places: [Place]) -> Wish? {
-  var given = @pins.labels_at(places)
-  if given.is_empty() {
-    given = places.filter_map(place => copy @pinned.get(place.old_mark))
-  }
+fn Names.at(self, anchor: Anchor) -> Wish? {
+  var given = @pins.labels_at(anchor.places)
+  if given.is_empty() { given = old_marks.names_at(self, anchor.old_marks) }
 
   var votes = Map<Text, Int>()
   for name in given { votes.get_or_insert(name, 0) += 1 }
@@ -106,8 +106,8 @@ pub fn Names.applied_to(self, sorting: Sorting, lineage: Lineage = Lineage {}) -
   // The page shows and exports these, so they have to be the templates that were checked.
   claim result.map(named => named.template) == sorting.templates
 
-  replies = marks.of_replies(sorting.replies)
-  titles = DistinctNames.of(@wanted_titles(sorting.templates, lineage, replies), " ")
+  anchors = Anchors.of(sorting.replies)
+  titles = DistinctNames.of(@wanted_titles(sorting.templates, lineage, anchors), " ")
 
   List.filled_by(sorting.templates.size, at => {
     template = sorting.templates[at]
@@ -115,7 +115,7 @@ pub fn Names.applied_to(self, sorting: Sorting, lineage: Lineage = Lineage {}) -
     tags = if origin is :own(label, _) {
       DistinctNames.of(List.filled_by(parts.size, part => Wish { name: label.tags[part] }), "_")
     } else {
-      @tags_for(whole_of(template, origin), parts, replies)
+      @tags_for(whole_of(template, origin), parts, anchors)
     }
 
     Named { template, origin, title: titles.all[at], parts, tags }
@@ -127,7 +127,7 @@ fn Names.wanted_titles(
   self,
   templates: [Template],
   lineage: Lineage,
-  replies: [ReplyMark],
+  anchors: Anchors,
 ) -> List<Wish> {
   var found = List<Template>()
   for at, template in templates {
@@ -141,8 +141,8 @@ fn Names.wanted_titles(
     if origin is :own(label, _) {
       wanted.push(Wish { name: label.title, votes: Int.max_value() })
     } else {
-      places = marks.of_template(whole_of(template, origin), replies)
-      wanted.push(@at(places) else Wish { name: suggested[next] })
+      anchor = anchors.for_template(whole_of(template, origin))
+      wanted.push(@at(anchor) else Wish { name: suggested[next] })
       next += 1
     }
   }
@@ -161,9 +161,9 @@ fn parts_of(template: Template) -> List<Part> {
   parts
 }
 
-fn Names.tags_for(self, template: Template, parts: [Part], replies: [ReplyMark]) -> DistinctNames {
+fn Names.tags_for(self, template: Template, parts: [Part], anchors: Anchors) -> DistinctNames {
   wanted = parts.map(part => {
-    @at(marks_of(template, part, replies)) else Wish { name: suggestion_for(template, part) }
+    @at(anchor_of(template, part, anchors)) else Wish { name: suggestion_for(template, part) }
   })
 
   DistinctNames.of(wanted, "_")
@@ -176,11 +176,10 @@ pub fn suggestion_for(template: Template, part: Part) -> Text {
   }
 }
 
-pub fn marks_of(template: Template, part: Part, replies: [ReplyMark]) -> List<Place> {
+pub fn anchor_of(template: Template, part: Part, anchors: Anchors) -> Anchor {
   match part {
-    :field(field) =>
-      template.fields.blanks_of(field).flat_map(blank => marks.of_blank(template, blank, replies))
-    :paragraph(at) => marks.of_paragraph(template, at, replies)
+    :field(field) => anchors.for_blanks(template, template.fields.blanks_of(field))
+    :paragraph(at) => anchors.for_paragraph(template, at)
   }
 }
 

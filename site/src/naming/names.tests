@@ -17,9 +17,9 @@ fn sorted(replies: [Text], optional_share: Int = 10) -> Sorting {
 fn with_item_named(name: Str) -> Names {
   var names = Names {}
   template = sorted(pile()).templates[0]
-  replies = marks.of_replies(pile())
-  names.pin(marks_of(template, :field(2), replies), name)
-  names.pin(marks.of_template(template, replies), "Lost")
+  anchors = Anchors.of(pile())
+  names.pin(anchor_of(template, :field(2), anchors), name)
+  names.pin(anchors.for_template(template), "Lost")
   names
 }
 
@@ -52,7 +52,7 @@ test "two fields that differ can't be given one name" {
 test "when templates with different names become one, the larger one's name wins" {
   var names = Names {}
   for template in sorted(pile(), optional_share: 50).templates {
-    names.pin(marks.of_template(template, marks.of_replies(pile())), "Of {template.replies.size}")
+    names.pin(Anchors.of(pile()).for_template(template), "Of {template.replies.size}")
   }
 
   expect names.applied_to(sorted(pile())).map(it => it.title) == ["Of 6"]

@@ -1,5 +1,6 @@
-// An earlier version saved a corrected reply's row, but not which value had been typed. So any reply
-// that it saved with a template may have been corrected, and has to keep its row while it's away.
+// An earlier version saved a corrected reply's row, but not which value had been typed. So any
+// reply that it saved with a template may have been corrected, and has to keep its row while it's
+// away.
 //
 // Such a template's typings aren't marked `is_complete`. Its first edit replaces its rows, so the
 // replies are noted then, each by an empty list of typed values. Nothing else has an empty list.

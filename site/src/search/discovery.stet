@@ -2,8 +2,8 @@
 // as long as some of its replies don't fit the rest.
 import ../mine/own { Own }
 import ../mine/shares { Share }
+import ../naming/anchors { Anchors }
 import ../naming/lineage { Lineage, Origin }
-import ../naming/marks
 import ../naming/separations { Separations }
 import ../rules/sorting { Sorting }
 import ../rules/template { Template }
@@ -88,12 +88,12 @@ pub fn Study.findings(
   claim result.sorting.replies == @replies
 
   everyone = List.filled_by(@replies.size, at => Size(at))
-  reply_marks = marks.of_replies(@replies)
+  anchors = Anchors.of(@replies)
   var pending = @regrouped(everyone, settings.reply_likeness)
   var proposed = List<Template>(), reasons = Map<Size, Reason>()
   while pending.pop() is some(batch) {
     match take @judge(batch, settings) {
-      :fits(template) => proposed.push(separations.applied_to(template, reply_marks))
+      :fits(template) => proposed.push(separations.applied_to(template, anchors))
       :split(batches) => pending.append(batches)
       :weeded(kept, edited) => {
         pending.push(kept)
