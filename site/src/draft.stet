@@ -1,6 +1,7 @@
 // A pile while it's being put together from pasted text and files.
 import ./pile { Choice, Divider, Pile, guess_divider }
-import ./sheet { Layout, Omissions }
+import ./sheets/edits
+import ./sheets/sheet { Layout, Omissions }
 
 pub data OpenedFile { name: Text, text: Text }
 
@@ -143,7 +144,7 @@ pub fn Draft.set_text(edit self, text: Str) {
   } else if text.is_blank() or is_mostly_replaced(@pile.text, text) {
     self = Draft { pile: Pile { text } }
   } else {
-    edited = Pile { ..@pile, text, layout: @pile.layout.after_edit(@pile.text, text) }
+    edited = Pile { ..@pile, text, layout: edits.layout_after(@pile.layout, @pile.text, text) }
     self = Draft { ..self, pile: edited, sealed: @sources(), joined: [] }
   }
 }

@@ -1,7 +1,7 @@
-import ./drawn_sheets { DrawnSheet }
+import ./sheets/drawn_sheets { DrawnSheet }
 import ./helpers { desk, desk_replies }
 import ./pile { Choice }
-import ./sheet
+import ./sheets/grid
 
 table File | file_name: Str | text: Str {
   desk     | "desk.csv"     | desk
@@ -26,7 +26,7 @@ type Step =
   | sort
 
 // A number picks among the joined files or the columns, and wraps round.
-type DrawnChoice = separator(sheet.Separator?) | column(u8)
+type DrawnChoice = separator(grid.Separator?) | column(u8)
 
 // It's none if the page would offer no such choice.
 fn DrawnChoice.offered_for(self, pile: Pile) -> Choice? {
@@ -130,7 +130,7 @@ test "it outlasts a quotation mark that's typed anywhere, and taken out again" {
 
 test "changing the separator puts the column back to the guess" {
   var draft = pasted(desk, 2)
-  draft.choose(:separator(each(none, some(sheet.Separator.tabs))))
+  draft.choose(:separator(each(none, some(grid.Separator.tabs))))
   draft.choose(:separator(:commas))
   expect draft.pile.replies() == Pile { text: desk }.replies()
 }

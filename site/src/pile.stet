@@ -1,7 +1,9 @@
 // Cuts pasted text into replies.
 import json { Json }
 import unicode
-import ./sheet { Layout, Reading }
+import ./sheets/grid { Separator }
+import ./sheets/guesses
+import ./sheets/sheet { Layout, Reading }
 
 // What stands between one reply and the next.
 pub table Divider | label: Str {
@@ -26,7 +28,7 @@ pub fn Pile.reading(self) -> Reading {
 pub fn Pile.replies(self) -> List<Text> { @reading().replies }
 
 // A choice of none goes back to the guess.
-pub type Choice = separator(sheet.Separator?) | column(Size?)
+pub type Choice = separator(Separator?) | column(Size?)
 
 // The guesses that a choice rests on are settled with it, or the next edit could change them.
 pub fn Pile.choose(edit self, choice: Choice) {
@@ -62,7 +64,7 @@ pub fn of_replies(replies: [Text]) -> Pile {
 }
 
 pub fn guess_divider(text: Str) -> Divider {
-  if sheet.looks_like_one(text) { return :sheet }
+  if guesses.looks_like_sheet(text) { return :sheet }
 
   lines = lines_of(unicode.trim(text))
   dashes = lines.count(line => is_rule(line, '-'))

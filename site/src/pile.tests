@@ -1,5 +1,5 @@
 import json
-import ./drawn_sheets { Cell, DrawnSheet, Separator }
+import ./sheets/drawn_sheets { Cell, DrawnSheet, DrawnSeparator }
 import ./helpers { desk, four_replies, ticket_rows, tickets }
 
 fn replies_in(text: Str) -> List<Text> { Pile { text }.replies() }
@@ -155,7 +155,7 @@ test "choosing what was guessed changes nothing" (signs: List<Sign>) {
 
 test "a chosen separator is used in place of the guess" {
   text = "A,B;C\tD\n1,22;333\t4"
-  replies = sheet.Separator.all.map(
+  replies = Separator.all.map(
     separator => read(text, :sheet, layout: Layout { separator }).replies.join("|")
   )
   expect replies == ["22;333\t4", "333\t4", "1,22;333", "1,22;333\t4"]
@@ -163,8 +163,8 @@ test "a chosen separator is used in place of the guess" {
 
 test "any text after a sep= line is read as it is at that separator, until another is chosen" (
   signs: List<Sign>,
-  named: Separator,
-  chosen: sheet.Separator?,
+  named: DrawnSeparator,
+  chosen: Separator?,
   has_mark: Bool,
 ) {
   rest = "{each("\n", "\r\n", "\r")}{signs.map(sign => Text(sign.text)).join("")}"
@@ -234,7 +234,7 @@ test "a stray comma is reported even if the row ends in an empty cell" {
 test "a separator that should have been quoted loses no reply without a warning" (
   before: List<Bool>,
   after: List<Bool>,
-  separator: Separator,
+  separator: DrawnSeparator,
   place: u8,
 ) {
   (left, right) = ([true] + before.first_items(2), after.first_items(2))

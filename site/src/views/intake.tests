@@ -1,6 +1,6 @@
 import json
 import test_tabs { BrowserTab, css, open_tab, role }
-import ../drawn_sheets { DrawnSheet }
+import ../sheets/drawn_sheets { DrawnSheet }
 import ../helpers {
   desk, four_replies, headline, notices, open_files, paste_over, settle, tally, ticket_rows,
   tickets,

@@ -1,7 +1,8 @@
 // Lets the lead say how a sheet is cut, and which column has the replies.
-import ../headings
+import ../sheets/grid { Separator }
+import ../sheets/headings
 import ../pile { Choice }
-import ../sheet { Layout, Reading, Separator }
+import ../sheets/sheet { Layout, Reading }
 
 // A `name` tells a sheet from the others that it's joined to. It draws nothing for other text.
 pub view SheetChoices(layout: Layout, reading: Reading, name: Str? = none, on.choose: Choice) {

@@ -1,6 +1,6 @@
 // Sheets for tests to draw, and the replies that each should give. Those are worked out from the
 // cells, and never from the text.
-import ./sheet
+import ./grid
 
 // A reader can trip on any of these.
 pub table Cell | text: Str {
@@ -19,10 +19,10 @@ pub table Cell | text: Str {
   padded       | "  Done.          "
 }
 
-pub table Separator | text: Str | choice: sheet.Separator {
-  comma             | ","       | :commas
-  tab               | "\t"      | :tabs
-  semicolon         | ";"       | :semicolons
+pub table DrawnSeparator | text: Str | choice: grid.Separator {
+  comma                  | ","       | :commas
+  tab                    | "\t"      | :tabs
+  semicolon              | ";"       | :semicolons
 }
 
 pub type Name = Cell where it is :name | :stop | :question | :long_name
@@ -35,7 +35,7 @@ pub type Top = names(Name, Name, List<Name>) | ticket(List<Cell>)
 pub data DrawnSheet {
   top: Top,
   drawn_rows: List<List<Cell>>,
-  separator: Separator,
+  separator: DrawnSeparator,
   quotes_all: Bool,
   is_from_windows: Bool,
   names_separator: Bool,
