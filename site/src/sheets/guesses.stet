@@ -17,6 +17,7 @@ pub fn looks_like_sheet(text: Str) -> Bool {
 
 // Nothing says which separator this sheet has, or that it has one, so each is tried.
 pub fn likeliest_grid(text: Str) -> Grid {
+  // Whichever is picked, the rows are the true ones for it. The proofs need no more.
   claim is_cut_of(result, text)
 
   // This is read at each keystroke, and an ordinary export leaves no doubt.
@@ -28,37 +29,59 @@ pub fn likeliest_grid(text: Str) -> Grid {
 
   grids = separators.map(separator => Grid.of(text, separator))
   column = grids[0].as_column()
-  grids.filter(grid => has_columns(grid, column)).max_by(grid => fit(grid)) else column
+  grids.filter(grid => has_columns(grid, column)).max_by(grid => Merit.of(grid)) else column
 }
 
 // Whether the separator stands between cells, and isn't just the punctuation of a single `column`.
+// A sheet can show that in any of three ways.
 fn has_columns(grid: Grid, column: Grid) -> Bool {
-  first = grid.rows.first() else return false
-  if is_mostly_divided(grid) { return true }
-
-  // The other rows may be short. But a sentence may have a slip in it, so it needs their support.
-  if divides(grid, first) {
-    divided = divided_rows(grid)
-    is_supported = divided > 1 and 2 * divided > grid.rows.count(row => row.size > 1)
-    if is_supported or not first.any(is_sentence) { return true }
-  }
-
-  first.size > 1
-    and is_even(grid)
-    and (is_heading(first) or quotes_left(grid) < quotes_left(column))
+  if grid.rows.is_empty() { return false }
+  is_mostly_divided(grid) or has_divided_top(grid) or is_regular_table(grid, column)
 }
 
-// Of two separators that both give columns, the one with the larger fit is used.
-fn fit(grid: Grid) -> (Bool, Int, F64) {
-  (grid.rows[0].size > 1, -quotes_left(grid), F64(divided_rows(grid)) / F64(grid.rows.size))
+fn is_mostly_divided(grid: Grid) -> Bool { 2 * divided_rows(grid) > grid.rows.size }
+
+// The rows under a heading may be short. But a sentence may have a slip in it, so it needs their
+// support.
+fn has_divided_top(grid: Grid) -> Bool {
+  top = grid.rows[0]
+  if not divides(grid, top) { return false }
+
+  divided = divided_rows(grid)
+  is_supported = divided > 1 and 2 * divided > grid.rows.count(row => row.size > 1)
+  is_supported or not top.any(is_sentence)
+}
+
+// Every separator may look like punctuation, as between two numbers. Rows of one width are then
+// enough, if the first is a heading or their quotation marks go round their cells.
+fn is_regular_table(grid: Grid, column: Grid) -> Bool {
+  top = grid.rows[0]
+  top.size > 1 and is_even(grid) and (is_heading(top) or quotes_left(grid) < quotes_left(column))
+}
+
+// Of two separators that both give columns, the one with more merit is used. Each field only breaks
+// a tie in those above it.
+data Merit {
+  cuts_top_row: Bool,
+  tidiness: Int,  // This falls with each quotation mark that's left in a cell.
+  share_divided: F64,
+}
+
+Merit is Ordered
+
+fn Merit.of(grid: Grid) -> Merit {
+  Merit {
+    cuts_top_row: grid.rows[0].size > 1,
+    tidiness: -quotes_left(grid),
+    share_divided: F64(divided_rows(grid)) / F64(grid.rows.size),
+  }
 }
 
 fn is_even(grid: Grid) -> Bool { grid.rows.all(row => row.size == grid.rows[0].size) }
 
-fn is_mostly_divided(grid: Grid) -> Bool { 2 * divided_rows(grid) > grid.rows.size }
-
 fn divided_rows(grid: Grid) -> Int { grid.rows.count(row => divides(grid, row)) }
 
+// Whether any separator in a row can't be punctuation.
 fn divides(grid: Grid, row: [Text]) -> Bool {
   for at in 1..row.size {
     if grid.separator == :tabs or not may_be_punctuation(row[at - 1], row[at]) { return true }
