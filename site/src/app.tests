@@ -1,13 +1,13 @@
 import test_tabs { css, open_tab, role }
-import ./helpers { add_reply, headline, open_with, rename, settle, slide, small_pile }
+import ./testing/page_steps { add_reply, headline, open_with, reload, rename, settle, slide }
+import ./testing/piles { small_pile }
 
 with test_tabs
 
 test "a pasted pile is sorted, and is still there after a reload" {
   tab = open_with(small_pile())
   expect headline(tab) == "15 replies: 2 templates and 1 leftover"
-  tab.reload()
-  settle()
+  reload(tab)
   expect headline(tab) == "15 replies: 2 templates and 1 leftover"
 }
 
@@ -142,8 +142,7 @@ test "names and separations that an earlier version saved are kept, and can be c
     `{"pinned":[[1894364510,"Found"],[3423437658,"nick"],[3443988514,"rating"]]}`,
   )
   tab.store(:local, "separations", `{"pinned":[3423437658,2859380015]}`)
-  tab.reload()
-  settle()
+  reload(tab)
   expect tab.value("Name of the template") == "Found"
     and tab.value("Name of paragraph 3") == "rating"
   expect tab.texts(css(".letter .tag")) == ["player_name", "item", "nick"]

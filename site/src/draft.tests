@@ -1,7 +1,7 @@
-import ./sheets/drawn_sheets { DrawnSheet }
-import ./helpers { desk, desk_replies }
 import ./pile { Choice }
+import ./sheets/drawn_sheets { DrawnSheet }
 import ./sheets/grid
+import ./testing/piles { desk, four_replies }
 
 table File | file_name: Str | text: Str {
   desk     | "desk.csv"     | desk
@@ -117,7 +117,7 @@ test "a column stays chosen while a row is typed, a key at a time" {
     draft.set_text("{draft.pile.text}{key}")
   }
 
-  expect draft.pile.replies() == desk_replies + ["Hi Ed, your Elm is back."]
+  expect draft.pile.replies() == four_replies + ["Hi Ed, your Elm is back."]
 }
 
 test "it outlasts a quotation mark that's typed anywhere, and taken out again" {
@@ -125,7 +125,7 @@ test "it outlasts a quotation mark that's typed anywhere, and taken out again" {
   at = each(0..desk.size)
   draft.set_text("{desk[..at]}\"{desk[at..]}")
   draft.set_text(desk)
-  expect draft.pile.replies() == desk_replies
+  expect draft.pile.replies() == four_replies
 }
 
 test "changing the separator puts the column back to the guess" {
@@ -220,5 +220,5 @@ test "each joined sheet gives the column that was last chosen for it" (
 test "a choice leaves the divider that the lead gave the joined text" {
   var draft = drafted([:open([:letter]), :open([:desk]), :divide(:line_break)])
   draft.choose_for(1, :column(2))
-  expect draft.pile.divider == Divider.line_break and draft.pile.text.ends_with(desk_replies[3])
+  expect draft.pile.divider == Divider.line_break and draft.pile.text.ends_with(four_replies[3])
 }

@@ -1,6 +1,6 @@
 import json
-import ./sheets/drawn_sheets { Cell, DrawnSheet, DrawnSeparator }
-import ./helpers { desk, four_replies, ticket_rows, tickets }
+import ./sheets/drawn_sheets { Cell, DrawnSeparator, DrawnSheet }
+import ./testing/piles { desk, four_replies, ticket_rows, tickets }
 
 fn replies_in(text: Str) -> List<Text> { Pile { text }.replies() }
 

@@ -1,5 +1,6 @@
 import test_tabs { css, role }
-import ../helpers { open_with, slide, small_pile }
+import ../testing/page_steps { open_with, slide }
+import ../testing/piles { small_pile }
 
 with test_tabs
 

@@ -1,8 +1,9 @@
 import test_tabs { css, open_tab, role }
-import ../helpers {
-  add_reply, contents, copied_template, counts, editor, facts, forecast, headline, open_with,
-  remove_template, save, save_as, settle, six_edited, six_found, slide, the_six, values, write,
+import ../testing/page_steps {
+  add_reply, contents, copied_template, counts, editor, facts, forecast, open_with, reload,
+  remove_template, save, save_as, settle, slide, values, write,
 }
+import ../testing/piles { six_edited, six_found, the_six }
 
 with test_tabs
 
@@ -25,8 +26,7 @@ test "an edit is forecast, outlasts the sliders, a reload and the pile, and can 
       expect contents(tab) == ["{title}: 4", "Leftovers: 2"]
       expect facts(tab)
         == "Mine · Reproduces all 4 of its replies · 2 fields · 0 optional paragraphs"
-      tab.reload()
-      settle()
+      reload(tab)
     }
   }
 
@@ -87,13 +87,11 @@ test "cancelling changes nothing, and Escape and the browser ask before an edit 
   tab.click("Go back")
   expect tab.value(editor) == six_edited
   tab.click("Cancel")
-  tab.reload()
-  settle()
+  reload(tab)
   expect counts(tab) == "6 0" and tab.stored(:local, "mine") is none
 
   save_as(tab, six_edited)
-  tab.reload()
-  settle()
+  reload(tab)
   expect tab.browser_messages().is_empty()
   tab.click("Edit template")
   write(tab, six_found)

@@ -1,11 +1,9 @@
 import json
 import test_tabs { BrowserTab, css, open_tab, role }
-import ../sheets/drawn_sheets { DrawnSheet }
-import ../helpers {
-  desk, four_replies, headline, notices, open_files, paste_over, settle, tally, ticket_rows,
-  tickets,
-}
 import ../pile { Pile }
+import ../sheets/drawn_sheets { DrawnSheet }
+import ../testing/page_steps { headline, notices, open_files, paste_over, reload, settle, tally }
+import ../testing/piles { desk, four_replies, ticket_rows, tickets }
 
 with test_tabs
 
@@ -27,7 +25,7 @@ test "a help desk's export is sorted into one template, and is the same after a 
     settle()
     expect headline(tab) == "4 replies: 1 template and 0 leftovers"
     tab.click("Copy template")
-    expect tab.copied() == "Hi \{\{player_name}}, your \{\{item}} is back in your bag.\n"
+    expect tab.copied() == "Hi \{\{player_name}}, your \{\{item}} is back.\n"
     tab.reload()
   }
 }
@@ -149,8 +147,7 @@ test "new text isn't cut as the last file was" {
   open_files(tab, [("desk.csv", desk)])
   if each(false, true) {
     tab.click("Find the templates")
-    tab.reload()
-    settle()
+    reload(tab)
     tab.click("Edit the pile")
   }
 
@@ -187,8 +184,7 @@ test "a divider that's chosen while the box is empty stays for what's pasted nex
 test "a sheet that an earlier version saved without a heading says what's left out" {
   tab = open_tab("/")
   tab.store(:local, "pile", json.encode(Pile { text: ticket_rows(), divider: :sheet }))
-  tab.reload()
-  settle()
+  reload(tab)
   expect tab.has_text(css("h1"), "3 replies")
   expect notices(tab) == ["The heading “{four_replies[0]}” was left out."]
 }

@@ -1,8 +1,9 @@
 import test_tabs { css, role }
-import ../helpers {
+import ../testing/page_steps {
   contents, copied_template, counts, editor, forecast, open_entry, open_with, remove_template, save,
-  save_as, six_edited, six_found, slide, small_pile, the_six, values, write,
+  save_as, slide, values, write,
 }
+import ../testing/piles { six_edited, six_found, small_pile, the_six }
 
 with test_tabs
 

@@ -1,5 +1,6 @@
 import test_tabs { css }
-import ../helpers { open_entry, open_with, small_pile }
+import ../testing/page_steps { open_entry, open_with }
+import ../testing/piles { small_pile }
 
 with test_tabs
 

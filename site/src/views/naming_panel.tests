@@ -1,7 +1,8 @@
 import test_tabs { css, open_tab, role }
-import ../helpers {
-  add_reply, contents, open_entry, open_files, open_with, rename, settle, slide, small_pile,
+import ../testing/page_steps {
+  add_reply, contents, open_entry, open_files, open_with, reload, rename, settle, slide,
 }
+import ../testing/piles { small_pile }
 
 with test_tabs
 
@@ -28,8 +29,7 @@ test "names outlast the sliders and a reload" {
   rename(tab, "field 2", "loot")
   rename(tab, "the template", "  Lost   item ")
   slide(tab, "Optional paragraph", 50)
-  tab.reload()
-  settle()
+  reload(tab)
   expect contents(tab).first_items(2) == ["Lost item: 6", "Lost item 2: 4"]
   open_entry(tab, "Lost item 2")
   expect tab.value("Name of field 2") == "loot"

@@ -1,10 +1,10 @@
 // What a template of mine does once it's saved.
 import test_tabs { BrowserTab, css, role }
-import ../helpers {
-  contents, copied_template, counts, editor, facts, for_four, forecast, open_entry, open_with,
-  remove_template, rename, save, save_as, settle, six_edited, small_pile, the_refunds, the_six,
-  values, write,
+import ../testing/page_steps {
+  contents, copied_template, counts, editor, facts, forecast, open_entry, open_with, reload,
+  remove_template, rename, save, save_as, settle, values, write,
 }
+import ../testing/piles { for_four, small_pile, the_refunds }
 
 with test_tabs
 
@@ -12,11 +12,6 @@ fn replace_in_text(tab: BrowserTab, part: Str, by: Str) {
   tab.click("Edit template")
   expect tab.value(editor).contains(part)
   write(tab, tab.value(editor).replace(part, by))
-}
-
-fn reload(tab: BrowserTab) {
-  tab.reload()
-  settle()
 }
 
 test "fields can be cut afresh, and each takes the shortest value that works" {

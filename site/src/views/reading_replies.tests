@@ -1,6 +1,6 @@
 // How a template of mine reads a reply that's new to it.
 import test_tabs { BrowserTab }
-import ../helpers {
+import ../testing/page_steps {
   add_reply, copied_template, correct, exported_json, open_with, paste_over, save, settle,
   shown_rows, start_with, values,
 }

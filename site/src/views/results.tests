@@ -1,5 +1,6 @@
 import test_tabs { css }
-import ../helpers { contents, open_entry, open_with, settle, small_pile }
+import ../testing/page_steps { contents, open_entry, open_with, settle }
+import ../testing/piles { small_pile }
 
 with test_tabs
 

@@ -1,8 +1,7 @@
 import csv
 import test_tabs { BrowserTab, role }
-import ../helpers {
-  open_entry, open_with, rename, save_as, settle, six_edited, small_pile, the_six,
-}
+import ../testing/page_steps { open_entry, open_with, rename, save_as, settle }
+import ../testing/piles { six_edited, small_pile, the_six }
 
 with test_tabs
 

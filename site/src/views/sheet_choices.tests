@@ -1,7 +1,8 @@
 import json
 import test_tabs { BrowserTab, css, open_tab }
-import ../helpers { desk, desk_replies, headline, notices, open_files, paste_over, settle, tally }
 import ../pile { Pile }
+import ../testing/page_steps { headline, notices, open_files, paste_over, reload, settle, tally }
+import ../testing/piles { desk, four_replies }
 
 with test_tabs
 
@@ -49,16 +50,15 @@ test "other text has no separator or column, and nor has an empty box" {
 test "the chosen column is sorted, and is still chosen after a reload" {
   tab = opened([("desk.csv", desk)])
   tab.type("Column", "Reply")
-  expect tally(tab) == "4 replies. The first is {desk_replies[0]}"
+  expect tally(tab) == "4 replies. The first is {four_replies[0]}"
   expect notices(tab) == ["desk.csv: The heading “Reply” was left out."]
-  expect sorted_replies(tab) == desk_replies
+  expect sorted_replies(tab) == four_replies
   for _ in 0..2 {
     expect headline(tab) == "4 replies: 1 template and 0 leftovers"
     expect notices(tab) == ["The heading “Reply” was left out."]
     tab.click("Copy template")
     expect tab.copied() == "Hi \{\{player_name}}, your \{\{item}} is back.\n"
-    tab.reload()
-    settle()
+    reload(tab)
   }
 
   tab.click("Edit the pile")
@@ -69,10 +69,10 @@ test "it outlasts an added row, and its replies outlast an added file" {
   tab = opened([("desk.csv", desk)])
   tab.type("Column", "Reply")
   tab.paste("Replies", `105,Help,"Hi Ed, your Elm is back."`)
-  expect tally(tab) == "5 replies. The first is {desk_replies[0]}"
+  expect tally(tab) == "5 replies. The first is {four_replies[0]}"
   open_files(tab, [("plain.csv", plain)])
   expect sorted_replies(tab)
-    == desk_replies + ["Hi Ed, your Elm is back.", "Your Elm is back.", "Your Fig is back."]
+    == four_replies + ["Hi Ed, your Elm is back.", "Your Elm is back.", "Your Fig is back."]
 }
 
 test "columns with the same heading can be told apart, and an empty one can't be sorted" {
@@ -114,8 +114,7 @@ test "a sep= line gives the guess, and stays out of the replies when a single co
 
   tab.type("Separator", "A single column")
   tab.click("Find the templates")
-  tab.reload()
-  settle()
+  reload(tab)
   expect headline(tab) == "2 replies: 0 templates and 2 leftovers"
   expect tab.texts(css("article .letter p")) == lines[2..]
   expect notices(tab) == ["The heading “Id;Reply” was left out."]
@@ -147,7 +146,7 @@ test "the column that's shown follows an edit of the heading" {
   tab.paste("Replies", desk)
   tab.type("Column", "Reply")
   tab.paste("Replies", "Total")
-  expect tab.value("Column") == "2" and tally(tab) == "4 replies. The first is {desk_replies[0]}"
+  expect tab.value("Column") == "2" and tally(tab) == "4 replies. The first is {four_replies[0]}"
   paste_over(tab, "{desk}Total".replace("Ticket,", "Ticket,A,"))
   expect tab.value("Column") == "3"
   paste_over(tab, "{desk}Total".replace("Ticket,", "Ticket,A,").replace(",Reply", ""))
@@ -181,13 +180,13 @@ fn expect_joined(tab: BrowserTab, replies: [Text]) {
 test "files that are joined each have their own choices, until they're sorted" {
   tab = opened([("desk.csv", desk), ("plain.csv", plain)])
   tab.type("Column for desk.csv", "Reply")
-  expect_joined(tab, desk_replies + plain_replies)
+  expect_joined(tab, four_replies + plain_replies)
   tab.type("Column for plain.csv", "Id")
-  expect_joined(tab, desk_replies + ["1", "2"])
+  expect_joined(tab, four_replies + ["1", "2"])
   expect notices(tab)
     == ["desk.csv: The heading “Reply” was left out.", "plain.csv: The heading “Id” was left out."]
 
-  expect sorted_replies(tab) == desk_replies + ["1", "2"]
+  expect sorted_replies(tab) == four_replies + ["1", "2"]
   tab.click("Edit the pile")
   expect tab.count(css(".sheet-choices")) == 0
 }
@@ -201,7 +200,7 @@ test "a sheet that was edited in the box keeps its edit and its choices when it'
   expect tab.texts(css(".sheet-choices strong")) == ["Pasted text", "plain.csv"]
   expect tab.value("Column for Pasted text") == "0"
   tab.type("Column for Pasted text", "Reply")
-  expect_joined(tab, desk_replies + ["Done."] + plain_replies + ["Bye."])
+  expect_joined(tab, four_replies + ["Done."] + plain_replies + ["Bye."])
 }
 
 test "an edit of the joined text ends its files' choices, and no later choice undoes it" {
@@ -213,7 +212,7 @@ test "an edit of the joined text ends its files' choices, and no later choice un
   open_files(tab, [("more.csv", plain)])
   expect tab.texts(css(".sheet-choices strong")) == ["more.csv"]
   tab.type("Column for more.csv", "Id")
-  expect_joined(tab, desk_replies + ["Your Elm is back.", "Your Fig is back. Bye.", "1", "2"])
+  expect_joined(tab, four_replies + ["Your Elm is back.", "Your Fig is back. Bye.", "1", "2"])
   expect notices(tab).size == 3
 }
 

@@ -1,23 +1,22 @@
-import test_tabs { BrowserTab, css }
-import ../helpers { headline, open_entry, open_with, settle, slide, small_pile }
+import test_tabs { css }
+import ../testing/page_steps { counts, headline, open_entry, open_with, reload, settle, slide }
+import ../testing/piles { small_pile }
 
 with test_tabs
-
-fn sizes(tab: BrowserTab) -> Text { tab.texts(css("nav .count")).join(" ") }
 
 test "a paragraph that 40% have is optional up to 40%, and then makes a separate template" {
   tab = open_with(small_pile())
   slide(tab, "Optional paragraph", 40)
-  expect sizes(tab) == "10 4 1" and tab.count(css(".optional")) == 1
+  expect counts(tab) == "10 4 1" and tab.count(css(".optional")) == 1
   slide(tab, "Optional paragraph", 41)
-  expect sizes(tab) == "6 4 4 1" and tab.count(css(".optional")) == 0
+  expect counts(tab) == "6 4 4 1" and tab.count(css(".optional")) == 0
   expect tab.is_visible("Optional if 41% of replies have it. If fewer do, they split off.")
 }
 
 test "asking for more likeness also turns the optional paragraph into a separate template" {
   tab = open_with(small_pile())
   slide(tab, "Separate template", 95)
-  expect sizes(tab) == "6 4 4 1"
+  expect counts(tab) == "6 4 4 1"
 }
 
 test "a reworded paragraph is one with blanks, or two optional ones" {
@@ -41,8 +40,7 @@ test "a group that's too small is left over, until the sliders are reset" {
   tab = open_with(small_pile())
   expect tab.is_disabled("Reset the sliders")
   slide(tab, "Smallest template", 5)
-  tab.reload()
-  settle()
+  reload(tab)
   expect headline(tab) == "15 replies: 1 template and 5 leftovers"
   tab.click("Reset the sliders")
   settle()

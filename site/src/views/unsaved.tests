@@ -1,9 +1,10 @@
 // What happens when the browser has no room for the lead's work.
 import test_tabs { BrowserTab, css, open_tab, role }
-import ../helpers {
-  add_reply, correct, headline, open_with, refund_text, rename, save, save_as, settle, shown_rows,
-  slide, small_pile, the_refunds, the_six, use_pile,
+import ../testing/page_steps {
+  add_reply, correct, headline, open_with, reload, rename, save, save_as, settle, shown_rows, slide,
+  use_pile,
 }
+import ../testing/piles { refund_text, small_pile, the_refunds, the_six }
 
 with test_tabs
 
@@ -12,11 +13,10 @@ fn warns(tab: BrowserTab) -> Bool {
     .any(it => it.contains("isn't saved") and it.contains("may be out of room"))
 }
 
-// Returns whether the browser asked first. The tab always agrees to go.
-fn reload(tab: BrowserTab) -> Bool {
+// Reloads, and returns whether the browser asked first.
+fn reload_asks(tab: BrowserTab) -> Bool {
   before = tab.browser_messages().size
-  tab.reload()
-  settle()
+  reload(tab)
   tab.browser_messages().size > before
 }
 
@@ -32,7 +32,7 @@ fn open_unsaved() -> BrowserTab {
 test "the browser asks before a pile that isn't saved is lost" {
   tab = open_unsaved()
   slide(tab, "Smallest template", 5)
-  expect (warns(tab), reload(tab)) == (true, true)
+  expect (warns(tab), reload_asks(tab)) == (true, true)
   expect headline(tab).starts_with("4 replies") and not warns(tab)
 }
 
@@ -42,7 +42,7 @@ test "a pile that there's room for ends the warning" {
   slide(tab, "Smallest template", 5)
   tab.set_storage_full(false)
   use_pile(tab, the_six())
-  expect not warns(tab) and not reload(tab)
+  expect not warns(tab) and not reload_asks(tab)
   expect headline(tab) == "6 replies: 1 template and 0 leftovers"
   expect tab.value("Smallest template") == "5"
 }
@@ -57,7 +57,7 @@ test "a correction that there was no room for is saved at the next change, once 
 
   tab.set_storage_full(false)
   slide(tab, "Smallest template", 3)
-  expect not warns(tab) and not reload(tab)
+  expect not warns(tab) and not reload_asks(tab)
   tab.click("Values")
   expect shown_rows(tab)[2] == "3,$9.99,Map to Hell,Cy"
 }
@@ -70,7 +70,7 @@ test "saving again doesn't replace a pile that another tab has saved meanwhile" 
   use_pile(other, the_six())
   slide(tab, "Smallest template", 5)
   expect headline(other).starts_with("6 replies") and not warns(other)
-  expect headline(tab).starts_with("15 replies") and warns(tab) and reload(tab)
+  expect headline(tab).starts_with("15 replies") and warns(tab) and reload_asks(tab)
 }
 
 // There's one for each thing that the page saves.
@@ -112,6 +112,6 @@ test "the page warns, and the browser asks, just when a reload would lose work" 
   settle()
 
   (before, warned) = (work_shown(tab), warns(tab))
-  asked = reload(tab)
+  asked = reload_asks(tab)
   expect (warned, asked) == (work_shown(tab) != before, work_shown(tab) != before)
 }

@@ -1,9 +1,10 @@
 import test_tabs { BrowserTab, css, open_tab, role }
-import ../helpers {
-  add_reply, copied_template, correct, counts, exported_json, for_four, open_entry, open_with,
-  paste_over, press_cell, refund_text, remove_template, rename, save, save_as, settle, shown_rows,
-  slide, start_with, the_refunds, use_pile, values, write,
+import ../testing/page_steps {
+  add_reply, copied_template, correct, counts, exported_json, open_entry, open_with, paste_over,
+  press_cell, reload, remove_template, rename, save, save_as, settle, shown_rows, slide, start_with,
+  use_pile, values, write,
 }
+import ../testing/piles { for_four, refund_text, the_refunds }
 
 with test_tabs
 
@@ -16,9 +17,8 @@ fn open_values(replies: [Text], text: Str) -> BrowserTab {
 
 fn open_refunds() -> BrowserTab { open_values(the_refunds(), refund_text) }
 
-fn reload(tab: BrowserTab) {
-  tab.reload()
-  settle()
+fn reload_at_values(tab: BrowserTab) {
+  reload(tab)
   tab.click("Values")
 }
 
@@ -59,8 +59,7 @@ test "a correction outlasts a slider, a reload, a renaming, an edit and a new re
   tab = open_refunds()
   correct(tab, 3, "item", "Map to Hell")
   slide(tab, "Smallest template", 20)
-  tab.reload()
-  settle()
+  reload(tab)
   rename(tab, "field 2", "thing")
   tab.click("Edit template")
   save(tab)
@@ -109,7 +108,7 @@ test "a cell can be emptied, and filled again" {
   expect rows(tab)[4] == "5,Mary,Jane,Elm"
   correct(tab, 5, "title", "")
   expect rows(tab)[4] == "5,,Mary Jane,Elm"
-  reload(tab)
+  reload_at_values(tab)
   expect rows(tab)[4] == "5,,Mary Jane,Elm"
   correct(tab, 5, "title", "Mary")
   expect rows(tab)[4] == "5,Mary,Jane,Elm"
@@ -239,22 +238,22 @@ test "a correction outlasts Separate, but gives way to a wording that has no roo
   correct(tab, 1, "kind", "")
   tab.click("Template")
   tab.click("Separate player")
-  reload(tab)
+  reload_at_values(tab)
   expect rows(tab)[..2] == ["1,,Old Axe,Ann,Old Axe,Ann", "2,Old,Cap,Bo,Old Cap,Bo"]
 
   save_as(tab, `We sent Old {{item}} to {{player}}. {{rest}}`)
   expect rows(tab)[0] == "1,Axe,Ann,Enjoy Old Axe, Ann!"
 }
 
-// The first of these makes the template lose every reply, and the second just reply 3.
+// The template has no replies while its text has the typo.
 fn mistype_and_mend(tab: BrowserTab) {
   save_as(tab, refund_text.replace("today", "tody"))
-  tab.reload()
-  settle()
+  reload(tab)
   tab.click(css("nav .badge"))
   save_as(tab, refund_text)
 }
 
+// Reply 3 is out of the pile while the text is saved unchanged.
 fn save_without_reply_3(tab: BrowserTab) {
   use_pile(tab, the_refunds().filter(reply => not reply.contains("Cy")))
   tab.click("Edit template")
@@ -285,7 +284,7 @@ test "a second correction keeps the first if both fit, and otherwise ends it" {
   )
   tab.click("Values")
   correct(tab, 1, "c", "E")
-  reload(tab)
+  reload_at_values(tab)
   correct(tab, 1, "a", "A to B")
   expect rows(tab)[0] == "1,A to B,C to D,E"
   correct(tab, 1, "b", "C")
@@ -365,7 +364,7 @@ const saved_earlier = `{"templates":[{"id":0,"revision":1,"title":"Refunds","pat
 test "a correction that an earlier version saved opens, and outlasts a typo and an absence" {
   tab = open_with(the_refunds())
   tab.store(:local, "mine", saved_earlier)
-  reload(tab)
+  reload_at_values(tab)
   expect reply_3(tab) == as_corrected
   mistype_and_mend(tab)
   expect reply_3(tab) == as_corrected

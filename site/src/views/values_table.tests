@@ -1,5 +1,6 @@
 import test_tabs { BrowserTab, css, role }
-import ../helpers { open_entry, open_with, rename, slide, small_pile }
+import ../testing/page_steps { open_entry, open_with, rename, slide }
+import ../testing/piles { small_pile }
 
 with test_tabs
 

@@ -1,47 +1,15 @@
+// What the lead can do on the page, and ways to read back what it shows.
 import csv
 import test_tabs { BrowserTab, css, open_tab, wait }
 
-const players: List<Text> = ["Ann", "Bo", "Cy", "Di", "Ed", "Flo", "Gus", "Hal", "Ivy", "Jo"]
-
-const items: List<Text> = [
-  "Axe", "Moon Ring", "Axe", "Cap", "Axe", "Moon Ring", "Bow", "Elm", "Orb", "Axe",
-]
-
-// Replies 1 to 10 are about a lost item, and the first four of those ask for a rating. Replies 11
-// to 14 are about a ban, and 15 is like no other.
-pub fn small_pile() -> List<Text> {
-  lost = List.filled_by(10, row => {
-    rating = if row < 4 { "\n\nPlease rate this reply." } else { "" }
-    "Hi {players[row]},\n\nWe found your {items[row]} and put it back in the bag. Have fun, {players[row]}!{rating}"
-  })
-
-  bans = [3, 14, 7, 3].map(
-    days => "Your ban of {days} days has been reviewed, and it will stay in place."
-  )
-  lost + bans + ["The chicken can't be tamed."]
-}
-
-pub const four_replies: List<Text> = [
-  "Hi Ann, your Axe is back in your bag.",
-  "Hi Bo, your Cap is back in your bag.",
-  "Hi Cy, your Bow is back in your bag.",
-  "Hi Di, your Orb is back in your bag.",
-]
-
-// The four replies as a help desk exports them, without the heading.
-pub fn ticket_rows(separator: Str = ",") -> Text {
-  List
-    .filled_by(4, at => {
-      cells = ["{101 + at}", "2026-03-0{at + 1}", "\"{four_replies[at]}\""]
-      "{cells.join(separator)}\n"
-    })
-    .join("")
-}
-
-pub fn tickets() -> Text { "Ticket,Date of last update,Reply\n{ticket_rows()}" }
-
 // The search runs in a worker, which takes a moment.
 pub fn settle() { wait(100ms) }
+
+// If the browser asks first, the tab agrees to go.
+pub fn reload(tab: BrowserTab) {
+  tab.reload()
+  settle()
+}
 
 pub fn open_with(replies: [Text]) -> BrowserTab {
   tab = open_tab("/")
@@ -102,43 +70,6 @@ pub fn use_pile(tab: BrowserTab, replies: [Text]) {
   settle()
 }
 
-// The players' messages are longer than the replies.
-pub const desk = `
-  Ticket,Player message,Reply
-  101,"My axe vanished after the patch and I need it for tonight's raid.","Hi Ann, your Axe is back."
-  102,"I logged in this morning and my cap was not in my bag any more.","Hi Bo, your Cap is back."
-  103,"The server crashed in the middle of a trade and took my bow.","Hi Cy, your Bow is back."
-  104,"Where did my orb go? I only bought it from the shop yesterday.","Hi Di, your Orb is back."
-
-  `
-
-pub const desk_replies: List<Text> = [
-  "Hi Ann, your Axe is back.",
-  "Hi Bo, your Cap is back.",
-  "Hi Cy, your Bow is back.",
-  "Hi Di, your Orb is back.",
-]
-
-// The ticket's six replies, of which the last two say "I've".
-pub fn the_six() -> List<Text> {
-  names = [
-    ("Ann", "Axe"), ("Bo", "Cap"), ("Cy", "Bow"), ("Di", "Orb"), ("Ed", "Elm"), ("Flo", "Fig"),
-  ]
-  List.filled_by(6, at => {
-    "Hi {names[at].0}, {if at < 4 { "I have" } else { "I've" }} restored your {names[at].1} to your bag."
-  })
-}
-
-// Returns a reply for each of the first four, with its name and item in place of NAME and ITEM.
-pub fn for_four(text: Str) -> List<Text> {
-  [("Ann", "Axe"), ("Bo", "Cap"), ("Cy", "Bow"), ("Di", "Orb")].map(
-    ((name, item)) => text.replace("NAME", name).replace("ITEM", item)
-  )
-}
-
-pub const six_found = `Hi {{player_name}}, {{wording}} restored your {{item}} to your bag.`
-pub const six_edited = `Hi {{player_name}}, I have restored your {{item}} to your bag.`
-
 pub const editor = "Text of the template"
 
 // Replaces the text in the open editor, and waits for it to be checked.
@@ -177,17 +108,6 @@ pub fn remove_template(tab: BrowserTab) {
   tab.click("Remove it")
   settle()
 }
-
-pub fn the_refunds() -> List<Text> {
-  [
-    "$4.99 for Axe to Ann",
-    "£7.50 for Cap to Bo",
-    "$9.99 for Map to Hell to Cy",
-    "£2.50 for Orb to Di",
-  ].map(middle => "We have refunded {middle} today.")
-}
-
-pub const refund_text = `We have refunded {{price}} for {{item}} to {{player}} today.`
 
 // Returns the rows that the table of values shows.
 pub fn shown_rows(tab: BrowserTab) -> List<Text> {
