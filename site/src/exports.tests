@@ -7,14 +7,9 @@ import ./naming/names { Names }
 import ./naming/separations { Separations }
 import ./naming/suggestions
 import ./sample
-import ./search/discovery { Study }
 import ./search/likeness { Percent }
 import ./search/settings { Settings }
-
-fn found_in(replies: [Text], settings: Settings = Settings {}) -> (List<Named>, Sorting) {
-  sorting = Study.of(replies).findings(settings).sorting
-  (Names {}.applied_to(sorting), sorting)
-}
+import ./testing/sorted_piles { Sorted, sorted }
 
 // A reader of Mustache that shares no code with the page.
 fn render(template: Str, reply: ExportedReply) -> Text {
@@ -53,13 +48,13 @@ fn replies_in_sheet(sheet: Str) -> List<ExportedReply> {
 }
 
 fn expect_pile_rebuilt(replies: [Text], settings: Settings) {
-  (templates, sorting) = found_in(replies, settings: settings)
-  expect_exports_rebuild(replies, templates, sorting)
+  expect_exports_rebuild(replies, sorted(replies, settings: settings))
 }
 
 // The pile is rebuilt twice: from the JSON, and from each template with its sheet of values.
-fn expect_exports_rebuild(replies: [Text], templates: [Named], sorting: Sorting) {
-  exported = json.decode<Everything>(everything_json(templates, sorting))
+fn expect_exports_rebuild(replies: [Text], found: Sorted) {
+  templates = found.templates
+  exported = json.decode<Everything>(everything_json(templates, found.sorting))
   expect_rebuilt(replies, exported)
 
   from_sheets = templates.map(named => ExportedTemplate {
@@ -191,16 +186,14 @@ data Session {
   apart: Separations = Separations {},
 }
 
-fn Session.found(self) -> (List<Named>, Sorting) {
-  findings = Study.of(@replies).findings(@settings, separations: @apart)
-  expect not findings.reasons.values().has(:refused)
-  (@given.applied_to(findings.sorting), findings.sorting)
+fn Session.found(self) -> Sorted {
+  sorted(@replies, settings: @settings, given: @given, apart: @apart)
 }
 
 // Takes a step as the page would, and sees that it had its effect.
 fn Session.follow(edit self, step: Step) {
   if step is :slide(share) { @settings.optional_share = share }
-  (templates, _) = @found()
+  templates = @found().templates
   named = templates.first() else return
   fields = named.template.fields
   if fields.values.is_empty() { return }
@@ -210,13 +203,13 @@ fn Session.follow(edit self, step: Step) {
     (part, tag) = (named.parts[Int(pick) % named.parts.size], suggestions.as_tag(name.typed))
     if named.objection(part, tag) is not none { return }
     @given.pin(names.anchor_of(named.template, part, anchors), tag)
-    expect tag.is_empty() or @found().0[0].tag(part) == tag
+    expect tag.is_empty() or @found().templates[0].tag(part) == tag
   } else if step is :separate(pick) | :rejoin(pick) {
     is_apart = step is :separate(_)
     blanks = fields.blanks_of(Int(pick) % fields.values.size)
     chosen = if is_apart { blanks[1..] } else { blanks[..] }
     @apart.set(anchors.for_blanks(named.template, chosen), is_apart)
-    after = @found().0[0].template.fields
+    after = @found().templates[0].template.fields
     expect chosen.all(at => after.blanks[at].is_apart == is_apart)
   }
 }
@@ -228,13 +221,12 @@ test "a pile can be rebuilt after any renaming, separating and regrouping" (
   set_time_limit(120s)
   replies = (usual_replies + drawn).map(reply => reply.text())
   var session = Session { replies }
-  expect not session.found().0.is_empty()
+  expect not session.found().templates.is_empty()
 
   // The first step separates, so that most of the others find blanks that are apart.
   for step in [Step.separate(0)] + steps {
     session.follow(step)
-    (templates, sorting) = session.found()
-    expect_exports_rebuild(replies, templates, sorting)
+    expect_exports_rebuild(replies, session.found())
   }
 }
 
@@ -249,41 +241,36 @@ test "so can a pile that's shared between found templates and drawn ones of mine
       _ = mine.save(Basis { title: "Mine" }, pattern)
     }
 
-    var study = Study.of(replies)
-    study.share_out(mine.templates)
-    findings = study.findings(Settings { least_replies: 2, reply_likeness: 20 })
-    templates = Names {}.applied_to(findings.sorting, lineage: findings.lineage)
-    expect templates.count(named => named.own_id() is not none) == 2
-    expect not findings.reasons.values().has(:refused)
-    expect_exports_rebuild(replies, templates, findings.sorting)
+    found = sorted(replies, settings: Settings { least_replies: 2, reply_likeness: 20 }, mine: mine)
+    expect found.templates.count(named => named.own_id() is not none) == 2
+    expect_exports_rebuild(replies, found)
   }
 }
 
 test "a placeholder that an agent left in isn't taken for a field" {
-  (templates, _) =
-    found_in(List.filled_by(4, at => "Hi \{\{name}}, it's 100% back after {at} days."))
-  expect mustache(templates[0])
+  replies = List.filled_by(4, at => "Hi \{\{name}}, it's 100% back after {at} days.")
+  expect mustache(sorted(replies).templates[0])
     == "\{\{=<%% %%>=}}\nHi \{\{name}}, it's 100% back after <%%days%%> days.\n"
 }
 
 test "a name that may be missing takes its space with it" {
   greetings: List<Text> = ["Hi Ann,", "Hi,", "Hi Bo,", "Hi Cy,"]
   replies = greetings.map(greeting => "{greeting}\n\nWe have put it back in your bag.")
-  expect mustache(found_in(replies).0[0]).lines()[0]
+  expect mustache(sorted(replies).templates[0]).lines()[0]
     == `Hi{{#player_name}} {{player_name}}{{/player_name}},`
   expect_pile_rebuilt(replies, Settings {})
 }
 
 test "a value can't run as a formula, and commas are quoted" {
   values: List<Text> = ["=A1", "1,000", "Bo", "Cy"]
-  (templates, _) = found_in(values.map(value => "We have now sent it to {value} for you."))
-  expect csv.rows(values_csv(templates[0]), ',').map(row => row.join("|"))
+  named = sorted(values.map(value => "We have now sent it to {value} for you.")).templates[0]
+  expect csv.rows(values_csv(named), ',').map(row => row.join("|"))
     == ["Reply #|sent_to", "1|'=A1", "2|1,000", "3|Bo", "4|Cy"]
 }
 
 test "each value that got an apostrophe is counted once, and one that had its own isn't" {
   values: List<Text> = ["=A1", "Cy,@Di;-Ed", "O'Hara", "Bo"]
-  named = found_in(values.map(value => "We have now sent it to {value} for you.")).0[0]
+  named = sorted(values.map(value => "We have now sent it to {value} for you.")).templates[0]
   expect csv.rows(values_csv(named), ',')[1..].map(row => row[1..].join("|"))
     == ["'=A1", "Cy,'@Di;'-Ed", "O'Hara", "Bo"]
   expect apostrophe_count(named) == 2
@@ -294,6 +281,6 @@ test "a mail merge that's given the sheet leaves out the paragraphs that a reply
     "We have put {at} gems back in your bag.{if at < 2 { "\n\nYou get a refund." } else { "" }}"
   })
 
-  named = found_in(replies).0[0]
+  named = sorted(replies).templates[0]
   expect render(mustache(named), replies_in_sheet(values_csv(named))[3]).trim() == replies[3]
 }

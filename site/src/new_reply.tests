@@ -1,6 +1,5 @@
-import ./naming/names { Names }
-import ./search/discovery { Study }
 import ./search/settings { Settings }
+import ./testing/sorted_piles { sorted }
 
 // Words and signs, with a space before them and without.
 table Ending | text: Str {
@@ -22,7 +21,7 @@ test "typing a matched reply's values, as they're offered, writes that reply" (e
   })
 
   settings = Settings { least_replies: 2, edit_allowance: 0 }
-  for named in Names {}.applied_to(Study.of(replies).findings(settings).sorting) {
+  for named in sorted(replies, settings: settings).templates {
     for row, reply in named.template.replies {
       var answers = Answers {}
       for field, value in named.template.entry(row).values {

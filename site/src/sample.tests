@@ -1,8 +1,9 @@
 import ./search/discovery { Study, sketch }
 import ./search/settings { Settings }
+import ./testing/sorted_piles { sorted, sorted_again }
 
 test "the sample's six stock replies are recovered, without the replies that were edited" {
-  findings = Study.of(pile().replies()).findings(Settings {})
+  findings = sorted(pile().replies())
   templates = findings.sorting.templates
 
   // Seven of the stock replies' 62, 48, 40, 34, 28 and 18 copies were edited.
@@ -23,12 +24,12 @@ test "the sample's six stock replies are recovered, without the replies that wer
 
 test "no setting makes the search propose a template that breaks a rule" {
   set_time_limit(120s)
-  study = Study.of(replies())
+  var study = Study.of(replies())
   for settings in [
     Settings { reply_likeness: 0, optional_share: 0, paragraph_likeness: 0, least_replies: 2 },
     Settings { reply_likeness: 10, optional_share: 5, edit_allowance: 0 },
     Settings { reply_likeness: 100, optional_share: 100, paragraph_likeness: 100 },
   ] {
-    expect not study.findings(settings).reasons.values().has(:refused)
+    expect not sorted_again(edit study, settings: settings).reasons.values().has(:refused)
   }
 }

@@ -1,23 +1,12 @@
 import json
 import random
 import unicode
+import ../testing/writing { lined, twelve_twice, written }
 import ./own { Basis }
 import ./parsing
 import ./past { Past }
 import ./pattern { Pattern }
 import ./slow_matching { Choices, best_fit, drawn_pattern, drawn_reply, with_typed }
-
-// A tilde stands for a blank line.
-fn lined(text: Str) -> Text { text.replace("~", "\n\n") }
-
-fn written(texts: [Text]) -> Mine {
-  var mine = Mine {}
-  for text in texts {
-    _ = mine.save(Basis { title: "Mine" }, parsing.parse(lined(text)))
-  }
-
-  mine
-}
 
 fn with_value(mine: Mine, reply: Str, tag: Str, typed: Str) -> Mine {
   corrected(mine, Correction { id: 0, reply: lined(reply), tag, typed })
@@ -106,8 +95,7 @@ test "so is one whose template, tag or reply has gone" {
 
 test "and one that's too slow to try" {
   set_time_limit(120s)
-  twelve = List.filled_by(12, at => "\{\{f{at}}}").join("")
-  mine = written(["{twelve}{twelve}\{\{end}}"])
+  mine = written(["{twelve_twice()}\{\{end}}"])
   expect with_value(mine, "a".repeat(200), "end", "b") fails Refusal.too_slow
 }
 

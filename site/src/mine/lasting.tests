@@ -3,9 +3,8 @@
 // and the model needs no matcher.
 import json
 import random
-import ../naming/names { Named, Names }
-import ../search/discovery { Study }
-import ../search/settings { Settings }
+import ../testing/sorted_piles { sorted }
+import ../testing/writing { written }
 import ./corrections { Correction, Refusal }
 import ./own { Basis, Mine }
 import ./parsing
@@ -71,19 +70,11 @@ fn World.pile(self) -> List<Text> {
   @replies.filter(reply => reply.is_in_pile).map(reply => reply_of(reply.run)) + ["Bye."]
 }
 
-fn shown(mine: Mine, pile: [Text]) -> Named {
-  var study = Study.of(pile)
-  study.share_out(mine.templates)
-  found = study.findings(Settings {})
-  Names {}.applied_to(found.sorting, lineage: found.lineage).first_where(it => it.own_id() == 0)
-    else panic("it's listed")
-}
-
 fn save_as(edit mine: Mine, pile: [Text], pattern: Pattern) {
   basis = Basis {
     id: 0,
     title: "",
-    past: Past.of(shown(mine, pile), pile),
+    past: Past.of(sorted(pile, mine: mine).first_of_mine(), pile),
     saved: mine.templates[0],
   }
 
@@ -140,8 +131,11 @@ test "a value that was typed is shown whenever it fits, newest first, until it's
   var rng = random.new(each(1, 2, 3))
   for _ in 0..40 {
     wording = Wording { tags: ["a", "b", "c"] }
-    var world = World { mine: Mine {}, wording, replies: runs.map(run => Reply { run }) }
-    _ = world.mine.save(Basis { title: "Mine" }, parsing.parse(wording.text()))
+    var world = World {
+      mine: written([wording.text()]),
+      wording,
+      replies: runs.map(run => Reply { run }),
+    }
 
     for step in 0..30 {
       (at, field) = (rng.below(runs.size), rng.below(3))
@@ -164,7 +158,7 @@ test "a value that was typed is shown whenever it fits, newest first, until it's
       }
 
       world.mine = json.decode<Mine>(json.encode(world.mine))
-      named = shown(world.mine, world.pile())
+      named = sorted(world.pile(), mine: world.mine).first_of_mine()
       expected = world.replies.filter(reply => reply.is_in_pile and not world.wording.has_typo)
       expect List.filled_by(named.template.replies.size, row => named.cells(row, ""))
         == expected.map(reply => reply.row(world.wording).0)
@@ -174,7 +168,7 @@ test "a value that was typed is shown whenever it fits, newest first, until it's
 
 // The fields are numbered afresh by Separate, so this has each blank's value.
 fn blanks_in(mine: Mine, pile: [Text], replies: [Size]) -> List<List<Text?>> {
-  template = shown(mine, pile).template
+  template = sorted(pile, mine: mine).first_of_mine().template
   replies.map(reply => {
     row = template.replies.find(reply) else panic("reply {reply} is lost")
     template.fields.blanks.map(blank => copy blank.values[row])
@@ -213,7 +207,7 @@ test "in any wording, corrected rows outlast an unchanged save, an absence and S
       expect (pattern, blanks_in(mine, pile, corrected)) == (pattern, before)
     }
 
-    named = shown(mine, pile[..2])
+    named = sorted(pile[..2], mine: mine).first_of_mine()
     mine.separate(mine.templates[0].label(), tags[rng.below(tags.size)], Past.of(named, pile))
     expect (pattern, blanks_in(mine, pile, corrected)) == (pattern, before)
   }

@@ -1,10 +1,11 @@
+import ../testing/writing { lined, many_fields, twelve_twice }
 import ./parsing
 
-// A tilde stands for a blank line.
+// The text and the reply are `lined`.
 fn verdict(text: Str, reply: Str, earlier: Row = Row {}, typed: [Typed] = []) -> Verdict {
-  flat = Flat.of(reply.replace("~", "\n\n"))
+  flat = Flat.of(lined(reply))
   var ration = Ration.for_one(flat)
-  Matcher(parsing.parse(text.replace("~", "\n\n"))).fit(flat, earlier, typed, edit ration)
+  Matcher(parsing.parse(lined(text))).fit(flat, earlier, typed, edit ration)
 }
 
 // A dash stands for a field that has no value.
@@ -16,7 +17,7 @@ fn values(text: Str, reply: Str, had: [Text?] = []) -> Text? {
 // Says whether each paragraph is in.
 fn included(text: Str, reply: Str, had: [Bool?] = []) -> List<Bool>? {
   :fits(row) = verdict(text, reply, earlier: Row { included: had }) else return none
-  parsing.parse(text.replace("~", "\n\n")).section_numbers().map(it => row.has_paragraph(it))
+  parsing.parse(lined(text)).section_numbers().map(it => row.has_paragraph(it))
 }
 
 test "a reply fits if only its spacing differs" {
@@ -177,32 +178,27 @@ test "a paragraph with no fixed text is part of one only where it has to be, or 
   expect values(`{{#x}}{{a}}{{/x}}~{{b}}`, "Hi there Ann", had: ["Hi there"]) == "Hi there|Ann"
 }
 
-fn tags(count: Int, between: Str = "") -> Text {
-  List.filled_by(count, at => "\{\{f{at}}}").join(between)
-}
-
 test "many fields or optional paragraphs are no trouble if none is repeated" {
   reply = "word ".repeat(150)
-  expect verdict("{tags(40, between: each("", " "))}!", "{reply}! more") == :no_fit
+  expect verdict("{many_fields(40, between: each("", " "))}!", "{reply}! more") == :no_fit
   sections = List.filled_by(60, at => "\{\{#s{at}}}word\{\{/s{at}}}~").join("")
   expect verdict("{sections}!", "{reply}!") == :no_fit
-  expect verdict(tags(3000, between: " "), "word ".repeat(3000)) is :fits(_)
+  expect verdict(many_fields(3000, between: " "), "word ".repeat(3000)) is :fits(_)
 }
 
 test "nor are many repeated ones that are easy to tell apart" {
   words = List.filled_by(30, at => "w{at}").join(" and ")
-  text = tags(30, between: " and ")
+  text = many_fields(30, between: " and ")
   expect verdict("{text}. {text}.", "{words}. {words}x.") == :no_fit
 }
 
 test "a hopeless search is given up" {
   set_time_limit(120s)
-  expect verdict("{tags(12)}{tags(12)}", "{"a".repeat(200)}b") == :too_slow
+  expect verdict(twelve_twice(), "{"a".repeat(200)}b") == :too_slow
 }
 
 test "a reply still fits if the search for a neater fit is hopeless" {
   set_time_limit(120s)
   words = "a,".repeat(6)
-  expect verdict("{tags(12)}{tags(12)}\{\{end}}!", "{words.repeat(2)}{"a, ".repeat(40)}!")
-    is :fits(_)
+  expect verdict("{twelve_twice()}\{\{end}}!", "{words.repeat(2)}{"a, ".repeat(40)}!") is :fits(_)
 }

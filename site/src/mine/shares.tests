@@ -1,14 +1,9 @@
 import random
+import ../testing/writing { twelve_twice, written }
 import ./flat { Flat }
 import ./parsing
 import ./past { Past }
 import ./slow_matching { Choices, best_fit, drawn_pattern, drawn_reply, printed_size }
-
-fn written(texts: [Text]) -> Mine {
-  var mine = Mine {}
-  for text in texts { _ = mine.save(Basis { title: "Mine" }, parsing.parse(text)) }
-  mine
-}
 
 fn won(texts: [Text], replies: [Text]) -> List<List<Size>> {
   of(written(texts).templates, replies).map(share => share.template.replies)
@@ -29,9 +24,8 @@ test "spacing, a character's bytes and a paragraph that's left out add nothing" 
 
 test "a hopeless reply is counted as unchecked, and an easy one after it is still matched" {
   set_time_limit(120s)
-  twelve = List.filled_by(12, at => "\{\{f{at}}}").join("")
   replies: List<Text> = ["{"a".repeat(200)}b", "abcdefghijklabcdefghijkl"]
-  share = of(written([twelve.repeat(2)]).templates, replies)[0]
+  share = of(written([twelve_twice()]).templates, replies)[0]
   expect share.unchecked == 1 and share.template.replies == [1]
 }
 

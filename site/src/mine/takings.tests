@@ -1,29 +1,13 @@
 // What becomes of the found templates once the lead's own have taken their replies.
 import ../exports
-import ../naming/names { Named, Names }
 import ../sample
-import ../search/discovery { Findings, Reason, Study }
+import ../search/discovery { Reason, Study }
 import ../search/settings { Settings }
+import ../testing/sorted_piles { sorted, sorted_again }
+import ../testing/writing { written }
 import ./own { Basis, Mine }
 import ./parsing
 import ./past { Past }
-
-fn sorted(
-  edit study: Study,
-  mine: Mine,
-  settings: Settings = Settings {},
-) -> (List<Named>, Findings) {
-  study.share_out(mine.templates)
-  findings = study.findings(settings)
-  expect not findings.reasons.values().has(:refused)
-  (Names {}.applied_to(findings.sorting, lineage: findings.lineage), findings)
-}
-
-fn with_one(text: Str, title: Str = "Mine") -> Mine {
-  var mine = Mine {}
-  _ = mine.save(Basis { title }, parsing.parse(text))
-  mine
-}
 
 // The first few are about an axe.
 fn pile(axes: Int, others: Int) -> List<Text> {
@@ -39,9 +23,10 @@ test "a found template goes if it loses more than half, or is left with too few"
     (5, 5, none), (6, 5, :most_taken), (1, 4, none), (3, 3, :too_few_left), (4, 1, :most_taken),
   ]
   for (axes, others, reason) in cases {
-    var study = Study.of(pile(axes, others))
-    (templates, findings) = sorted(edit study, with_one(axe))
-    sizes = templates.map(named => (named.own_id() is not none, Int(named.template.replies.size)))
+    findings = sorted(pile(axes, others), mine: written([axe]))
+    sizes = findings.templates.map(
+      named => (named.own_id() is not none, Int(named.template.replies.size))
+    )
     expect sizes.sorted()
       == if reason is none { [(false, others), (true, axes)] } else { [(true, axes)] }
     expect findings.sorting.leftovers.size == if reason is none { 0 } else { others }
@@ -52,36 +37,35 @@ test "a found template goes if it loses more than half, or is left with too few"
 }
 
 test "one that stays keeps its text, though its fields now agree and nobody has its paragraph" {
-  var study = Study.of(List.filled_by(8, at => {
+  replies = List.filled_by(8, at => {
     ending = if at < 3 { "Z{at}.\n\nPlease rate reply R{at} for us." } else { "A{at}." }
     "We are sorry that you lost your A{at}, and we have sent you a new {ending}"
-  }))
+  })
 
-  before = sorted(edit study, Mine {}).0[0]
-  after = sorted(edit study, with_one(`{{start}} Please rate {{end}}`)).0[0]
+  before = sorted(replies).templates[0]
+  after = sorted(replies, mine: written([`{{start}} Please rate {{end}}`])).templates[0]
   expect after.template.replies == [3, 4, 5, 6, 7] and before.parts.size == 4
   expect (after.title, exports.mustache(after)) == (before.title, exports.mustache(before))
 }
 
 test "a template with no replies comes last, and keeps a name that a found one wants" {
-  var study = Study.of(pile(0, 4))
-  title = sorted(edit study, Mine {}).0[0].title
-  templates = sorted(edit study, with_one(axe, title: title)).0
+  title = sorted(pile(0, 4)).templates[0].title
+  templates = sorted(pile(0, 4), mine: written([axe], title: title)).templates
   expect templates.map(named => named.title) == ["{title} 2", title]
   expect exports.mustache(templates[1]) == "{axe}\n"
 }
 
-fn expect_unchanged_by_saving(edit study: Study, settings: Settings) {
-  for before in sorted(edit study, Mine {}, settings: settings).0 {
+fn expect_unchanged_by_saving(replies: [Text], settings: Settings) {
+  var study = Study.of(replies)
+  for before in sorted_again(edit study, settings: settings).templates {
     text = exports.mustache(before)
     var mine = Mine {}
     _ = mine.save(
-      Basis { title: before.title, past: Past.of(before, study.replies) },
+      Basis { title: before.title, past: Past.of(before, replies) },
       parsing.parse(text),
     )
 
-    after = sorted(edit study, mine, settings: settings).0.first_where(it => it.own_id() == 0)
-      else panic("it's listed")
+    after = sorted_again(edit study, settings: settings, mine: mine).first_of_mine()
     expect (after.title, exports.mustache(after)) == (before.title, text)
     expect after.origin is :own(_, 0)
     for row, reply in before.template.replies {
@@ -93,10 +77,9 @@ fn expect_unchanged_by_saving(edit study: Study, settings: Settings) {
 
 test "saving any of the sample's templates unchanged loses no reply, and changes no value" {
   set_time_limit(240s)
-  var study = Study.of(sample.replies())
   loose = Settings { reply_likeness: 0, optional_share: 0, edit_allowance: 0, least_replies: 2 }
   expect_unchanged_by_saving(
-    edit study,
+    sample.replies(),
     each(Settings {}, Settings { edit_allowance: 0 }, loose, Settings {
       ..loose,
       paragraph_likeness: 10,
@@ -121,9 +104,9 @@ type Middles = List<Scraps> where it.size <= 6
 
 test "nor does saving any template of a drawn pile" (start: Scraps, middles: Middles, end: Scraps) {
   set_time_limit(120s)
-  var study = Study.of(middles.map(middle => {
+  replies = middles.map(middle => {
     ([Scrap.stock] + start + middle + end + middle).map(scrap => Text(scrap.text)).join("")
-  }))
+  })
 
-  expect_unchanged_by_saving(edit study, Settings { least_replies: 2, reply_likeness: 20 })
+  expect_unchanged_by_saving(replies, Settings { least_replies: 2, reply_likeness: 20 })
 }

@@ -1,7 +1,6 @@
-import ../rules/sorting { Sorting }
-import ../search/discovery { Study }
 import ../search/likeness { Percent }
 import ../search/settings { Settings }
+import ../testing/sorted_piles { sorted }
 import ./anchors { Anchors }
 import ./names { Names, Part }
 import ./separations { Separations }
@@ -30,13 +29,9 @@ fn DrawnReply.text(self, line_break: Str) -> Text {
   paragraphs.join(line_break.repeat(2))
 }
 
-fn sorted(
-  replies: [Text],
-  optional_share: Percent,
-  separations: Separations = Separations {},
-) -> Sorting {
-  settings = Settings { reply_likeness: 30, optional_share, edit_allowance: 0, least_replies: 2 }
-  Study.of(replies).findings(settings, separations: separations).sorting
+// These let two replies make a template.
+fn lenient(optional_share: Percent) -> Settings {
+  Settings { reply_likeness: 30, optional_share, edit_allowance: 0, least_replies: 2 }
 }
 
 // The words that a part has, each with its reply. This knows nothing of marks.
@@ -81,7 +76,7 @@ test "a name goes to just the parts that have words which it was given to" (
   set_time_limit(120s)
   replies = (first_replies + drawn).map(it => it.text(if is_respaced { "\r\n" } else { "\n" }))
   var given = Names {}, named_words = List<(Size, Text)>()
-  for named in Names {}.applied_to(sorted(replies, first_share)) {
+  for named in sorted(replies, settings: lenient(first_share)).templates {
     for part in named.parts {
       words = words_of(named.template, part)
       given.pin(names.anchor_of(named.template, part, Anchors.of(replies)), name_for(words[0].1))
@@ -90,7 +85,7 @@ test "a name goes to just the parts that have words which it was given to" (
   }
 
   grown = (first_replies + drawn + added).map(it => it.text("\n"))
-  for named in given.applied_to(sorted(grown, later_share)) {
+  for named in sorted(grown, settings: lenient(later_share), given: given).templates {
     for part in named.parts {
       words = words_of(named.template, part)
       shown = named.tag(part).cut('_').0
@@ -111,10 +106,11 @@ test "blanks that were separated stay so, whatever is added" (
   grown =
     items.map(it => "You lost the {it.text} in a raid.\nWe have sent you a new {it.text} today.")
   replies = grown[..2].map(it => it.replace("\n", if is_respaced { "\r\n" } else { "\n" }))
-  template = sorted(replies, 0).templates[0]
+  template = sorted(replies, settings: lenient(0)).sorting.templates[0]
   expect template.fields.field_of == [0, 0]
 
   var separations = Separations {}
   separations.set(Anchors.of(replies).for_blanks(template, [1]), true)
-  expect sorted(grown, 0, separations: separations).templates[0].fields.field_of == [0, 1]
+  later = sorted(grown, settings: lenient(0), apart: separations).sorting.templates[0]
+  expect later.fields.field_of == [0, 1]
 }

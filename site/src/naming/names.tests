@@ -1,6 +1,6 @@
 import ../rules/template { Paragraph }
-import ../search/discovery { Study }
 import ../search/settings { Settings }
+import ../testing/sorted_piles { sorted }
 
 // The first four have a paragraph, with a blank in it, that comes before the item.
 fn pile() -> List<Text> {
@@ -10,13 +10,12 @@ fn pile() -> List<Text> {
   })
 }
 
-fn sorted(replies: [Text], optional_share: Int = 10) -> Sorting {
-  Study.of(replies).findings(Settings { optional_share }).sorting
-}
+// The first four then make a template of their own.
+const splitting = Settings { optional_share: 50 }
 
 fn with_item_named(name: Str) -> Names {
   var names = Names {}
-  template = sorted(pile()).templates[0]
+  template = sorted(pile()).sorting.templates[0]
   anchors = Anchors.of(pile())
   names.pin(anchor_of(template, :field(2), anchors), name)
   names.pin(anchors.for_template(template), "Lost")
@@ -24,7 +23,7 @@ fn with_item_named(name: Str) -> Names {
 }
 
 test "a name stays with its field when a template is split, and the fields are renumbered" {
-  named = with_item_named("weapon").applied_to(sorted(pile(), optional_share: 50))
+  named = sorted(pile(), settings: splitting, given: with_item_named("weapon")).templates
   expect named.map(it => it.title) == ["Lost", "Lost 2"]
   expect named[0].tags.all == ["player_name", "weapon"]
   expect named[1].tags.all == ["player_name", "days", "weapon"]
@@ -33,16 +32,16 @@ test "a name stays with its field when a template is split, and the fields are r
 test "a name stays when the pile is reordered and added to" {
   more =
     pile().reversed() + ["Hi Q,\n\nWe found your Cap and put it back in the bag where it belongs."]
-  named = with_item_named("weapon").applied_to(sorted(more))
+  named = sorted(more, given: with_item_named("weapon")).templates
   expect named[0].tags.all == ["player_name", "days", "weapon", "with_sorry"]
 }
 
 test "an empty name leaves the suggestion" {
-  expect with_item_named("").applied_to(sorted(pile()))[0].tag(:field(2)) == "item"
+  expect sorted(pile(), given: with_item_named("")).templates[0].tag(:field(2)) == "item"
 }
 
 test "two fields that differ can't be given one name" {
-  named = Names {}.applied_to(sorted(pile()))[0]
+  named = sorted(pile()).templates[0]
   expect named.objection(:field(2), "player_name")
     == "This can't be player_name too. In reply 1 this is “Axe0”, but player_name is “P0”."
   expect named.objection(:field(2), "with_sorry") is not none
@@ -51,11 +50,11 @@ test "two fields that differ can't be given one name" {
 
 test "when templates with different names become one, the larger one's name wins" {
   var names = Names {}
-  for template in sorted(pile(), optional_share: 50).templates {
+  for template in sorted(pile(), settings: splitting).sorting.templates {
     names.pin(Anchors.of(pile()).for_template(template), "Of {template.replies.size}")
   }
 
-  expect names.applied_to(sorted(pile())).map(it => it.title) == ["Of 6"]
+  expect sorted(pile(), given: names).templates.map(it => it.title) == ["Of 6"]
 }
 
 // Naming runs on the page's own thread, at each change. These next two take a second or so, and

@@ -1,13 +1,13 @@
 import ../sample
-import ../search/discovery { Study }
 import ../search/settings { Settings }
+import ../testing/sorted_piles { sorted }
 
 fn field_names(template: Template) -> Text {
   List.filled_by(template.fields.values.size, field => field_name(template, field)).join(" ")
 }
 
 test "the sample's templates get names that can be read" {
-  templates = Study.of(sample.replies()).findings(Settings {}).sorting.templates
+  templates = sorted(sample.replies()).sorting.templates
   expect titles(templates) == [
     "I'm sorry that your … went missing",
     "Your refund",
@@ -31,12 +31,11 @@ test "a tag has only lower-case words and underscores" {
 
 test "a template always has a title, even with no words to take one from" {
   (reply, expected) = each(("***", "Untitled"), ("... and it is done.", "And it is done"))
-  templates = Study.of(List.filled(4, Text(reply))).findings(Settings {}).sorting.templates
+  templates = sorted(List.filled(4, Text(reply))).sorting.templates
   expect titles(templates) == [expected]
 }
 
 test "templates that were split from one keep its title" {
-  templates =
-    Study.of(sample.replies()).findings(Settings { optional_share: 100 }).sorting.templates
+  templates = sorted(sample.replies(), settings: Settings { optional_share: 100 }).sorting.templates
   expect Set.of(titles(templates)).size == 6
 }

@@ -1,4 +1,5 @@
 import unicode
+import ../testing/sorted_piles { Sorted, sorted }
 
 const names: List<Text> = ["Ann", "Bo", "Cy", "Di", "Ed", "Flo", "Gus", "Hal", "Ivy", "Jo"]
 const survey = "Please rate this reply."
@@ -11,11 +12,7 @@ fn banned(row: Int) -> Text {
   "Your ban of {row} days has been reviewed, and it will stay in place."
 }
 
-fn found_in(replies: [Text], settings: Settings = Settings {}) -> Findings {
-  Study.of(replies).findings(settings)
-}
-
-fn groups_in(findings: Findings) -> List<List<Size>> {
+fn groups_in(findings: Sorted) -> List<List<Size>> {
   findings.sorting.templates.map(it => it.replies)
 }
 
@@ -33,9 +30,8 @@ pub fn sketch(template: Template) -> List<Text> {
 }
 
 test "a pile is sorted into templates, largest first, and leftovers" {
-  findings = found_in(
-    List.filled_by(4, banned) + ["Happy birthday!"] + List.filled_by(5, it => restored(it))
-  )
+  findings =
+    sorted(List.filled_by(4, banned) + ["Happy birthday!"] + List.filled_by(5, it => restored(it)))
   expect groups_in(findings) == [[5, 6, 7, 8, 9], [0, 1, 2, 3]]
   expect sketch(findings.sorting.templates[0])
     == ["Hi <0>,", "We found your lost item <1> and put it back in your bag, <0>."]
@@ -44,63 +40,63 @@ test "a pile is sorted into templates, largest first, and leftovers" {
 
 test "a paragraph is optional if enough replies have it, and otherwise makes a separate template" {
   replies = List.filled_by(10, row => restored(row, more: if row < 4 { survey } else { "" }))
-  together = found_in(replies, settings: Settings { optional_share: 40 })
+  together = sorted(replies, settings: Settings { optional_share: 40 })
   expect sketch(together.sorting.templates[0]).last() == "[{survey}]"
 
-  apart = found_in(replies, settings: Settings { optional_share: 41 })
+  apart = sorted(replies, settings: Settings { optional_share: 41 })
   expect groups_in(apart) == [[4, 5, 6, 7, 8, 9], [0, 1, 2, 3]]
   expect sketch(apart.sorting.templates[1]).last() == survey
 
-  too_few = found_in(replies, settings: Settings { optional_share: 41, least_replies: 5 })
+  too_few = sorted(replies, settings: Settings { optional_share: 41, least_replies: 5 })
   expect too_few.sorting.leftovers == [0, 1, 2, 3] and too_few.reasons[0] == :rare_paragraph
 }
 
 test "a reply that has its paragraph breaks in other places still fits" {
   usual = List.filled_by(5, row => restored(row, more: "{survey} It only takes a minute."))
   odd = each(usual[0].replace("\n\n", " "), usual[0].replace("reply. ", "reply.\n\n"))
-  findings = found_in(usual + [odd])
+  findings = sorted(usual + [odd])
   expect groups_in(findings) == [[0, 1, 2, 3, 4, 5]]
-  expect sketch(findings.sorting.templates[0]) == sketch(found_in(usual).sorting.templates[0])
+  expect sketch(findings.sorting.templates[0]) == sketch(sorted(usual).sorting.templates[0])
 }
 
 test "a personal paragraph in each reply is one blank" {
   notes: List<Text> = ["What a raid.", "Nice hat, too.", "Say hi to the cat.", "I play a bard."]
-  findings = found_in(List.filled_by(4, row => restored(row, more: notes[row])))
+  findings = sorted(List.filled_by(4, row => restored(row, more: notes[row])))
   expect sketch(findings.sorting.templates[0]).last() == "<2>"
 }
 
 test "a reply whose paragraphs are in another order is left over" {
   swapped = "Hi Jo,\n\n{survey}\n\nWe found your lost item 9 and put it back in your bag, Jo."
-  findings = found_in(List.filled_by(4, row => restored(row, more: survey)) + [swapped])
+  findings = sorted(List.filled_by(4, row => restored(row, more: survey)) + [swapped])
   expect findings.sorting.leftovers == [4] and findings.reasons[4] == :reordered
 }
 
 test "a one-off edit is left over, or becomes a blank if there's no allowance for it" {
   edited = banned(9).replace("reviewed", each("looked at", "carefully reviewed", "", "reviewed "))
   replies = List.filled_by(9, banned) + [edited]
-  weeded = found_in(replies, settings: Settings { edit_allowance: 10 })
+  weeded = sorted(replies, settings: Settings { edit_allowance: 10 })
   expect weeded.sorting.leftovers == [9] and weeded.reasons[9] == :one_off_edit
   expect weeded.sorting.templates[0].fields.values.size == 1
 
-  kept = found_in(replies, settings: Settings { edit_allowance: 9 })
+  kept = sorted(replies, settings: Settings { edit_allowance: 9 })
   expect kept.sorting.leftovers.is_empty() and kept.sorting.templates[0].fields.values.size == 2
 }
 
 test "a name or a number that seldom changes is still a blank" {
-  findings = found_in(List.filled(19, banned(7)) + [banned(30)])
+  findings = sorted(List.filled(19, banned(7)) + [banned(30)])
   expect findings.sorting.leftovers.is_empty()
 }
 
 test "replies with next to nothing in common make no template, however low the sliders" {
   replies: List<Text> = ["Red fox runs far.", "A blue whale sings.", "Owls hunt at night."]
   findings =
-    found_in(replies, settings: Settings { reply_likeness: 0, optional_share: 0, least_replies: 2 })
+    sorted(replies, settings: Settings { reply_likeness: 0, optional_share: 0, least_replies: 2 })
   expect findings.sorting.leftovers == [0, 1, 2] and findings.reasons[0] == :too_loose
 }
 
 test "identical replies make a template with no fields, and an empty pile makes none" {
-  expect sketch(found_in(List.filled(4, Text("Thanks!"))).sorting.templates[0]) == ["Thanks!"]
-  expect groups_in(found_in([])).is_empty()
+  expect sketch(sorted(List.filled(4, Text("Thanks!"))).sorting.templates[0]) == ["Thanks!"]
+  expect groups_in(sorted([])).is_empty()
 }
 
 table Scrap   | text: Str {
@@ -127,7 +123,7 @@ test "the search never proposes a template that breaks a rule, and explains ever
     scraps.map(scrap => Text(scrap.text)).join("")
   })
 
-  findings = found_in(replies, settings: Settings { ..settings, least_replies: each(2, 3) })
+  findings = sorted(replies, settings: Settings { ..settings, least_replies: each(2, 3) })
   expect findings.reasons.keys().sorted() == findings.sorting.leftovers
   expect not findings.reasons.values().has(:refused)
 

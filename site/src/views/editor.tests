@@ -4,6 +4,7 @@ import ../testing/page_steps {
   remove_template, save, save_as, settle, slide, values, write,
 }
 import ../testing/piles { six_edited, six_found, the_six }
+import ../testing/writing { twelve_twice }
 
 with test_tabs
 
@@ -140,9 +141,6 @@ test "the replies that would be lost are shown a batch at a time" {
   tab.click("Show more (6 to go)")
   expect tab.count(css(".losses p")) == 30
 }
-
-// It fits any reply that's one thing said twice, and has a great many ways to try.
-fn twelve_twice() -> Text { List.filled_by(12, at => "\{\{f{at}}}").join("").repeat(2) }
 
 test "a text that's too slow is refused, and can still be changed" {
   set_time_limit(120s)
