@@ -1,7 +1,7 @@
 import random
 import unicode
+import ./mine/drawn_patterns { drawn_pattern, drawn_reply }
 import ./mine/own { Basis, Mine }
-import ./mine/slow_matching { drawn_pattern, drawn_reply }
 import ./naming/anchors { Anchors }
 import ./naming/names { Names }
 import ./naming/separations { Separations }

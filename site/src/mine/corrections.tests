@@ -2,11 +2,12 @@ import json
 import random
 import unicode
 import ../testing/writing { lined, twelve_twice, written }
+import ./drawn_patterns { drawn_pattern, drawn_reply }
 import ./own { Basis }
 import ./parsing
 import ./past { Past }
 import ./pattern { Pattern }
-import ./slow_matching { Choices, best_fit, drawn_pattern, drawn_reply, with_typed }
+import ./slow_matching { Choices, best_fit, with_typed }
 
 fn with_value(mine: Mine, reply: Str, tag: Str, typed: Str) -> Mine {
   corrected(mine, Correction { id: 0, reply: lined(reply), tag, typed })

@@ -6,11 +6,11 @@ import random
 import ../testing/sorted_piles { sorted }
 import ../testing/writing { written }
 import ./corrections { Correction, Refusal }
+import ./drawn_patterns { drawn_pattern, drawn_reply }
 import ./own { Basis, Mine }
 import ./parsing
 import ./past { Past }
 import ./pattern { Pattern }
-import ./slow_matching { drawn_pattern, drawn_reply }
 
 const runs: List<List<Text>> = [["A", "B", "C", "D", "E", "Z"], ["F", "G", "H", "I", "Z"]]
 

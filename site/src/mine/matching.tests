@@ -1,5 +1,8 @@
+import random
 import ../testing/writing { lined, many_fields, twelve_twice }
+import ./drawn_patterns { drawn_choices, drawn_pattern, drawn_text, filled }
 import ./parsing
+import ./slow_matching { Choices, best_fit, spaced }
 
 // The text and the reply are `lined`.
 fn verdict(text: Str, reply: Str, earlier: Row = Row {}, typed: [Typed] = []) -> Verdict {
@@ -201,4 +204,55 @@ test "a reply still fits if the search for a neater fit is hopeless" {
   set_time_limit(120s)
   words = "a,".repeat(6)
   expect verdict("{twelve_twice()}\{\{end}}!", "{words.repeat(2)}{"a, ".repeat(40)}!") is :fits(_)
+}
+
+fn row_of(choices: Choices, pattern: Pattern) -> Row {
+  Row {
+    values: pattern.field_tags().map(tag => copy choices.values.get(tag)),
+    included: pattern.section_tags().map(tag => copy choices.included.get(tag)),
+  }
+}
+
+test "the matcher finds the fit that the slow one does, and finds one whenever there is one" {
+  set_time_limit(120s)
+  var rng = random.new(each(1, 2, 3)), fits = 0, misses = 0
+  is_corrected = each(false, true)
+  for _ in 0..1000 {
+    pattern = drawn_pattern(edit rng)
+    var had = drawn_choices(edit rng)
+    reply = filled(edit rng, pattern, had)
+
+    // What's typed is what the reply was filled with, or something else.
+    var typed = List<Typed>()
+    if is_corrected {
+      for tag in pattern.field_tags() {
+        value = if rng.below(2) == 0 { drawn_text(edit rng, 2) } else { copy had.values[tag] }
+        if rng.below(3) > 0 { typed.push(Typed { tag, words: spaced(value) }) }
+      }
+
+      rng.shuffle(edit typed)
+    }
+
+    // It had some of those values, or none. A past value has its spacing normalized.
+    had.values.retain((_, _) => rng.below(3) == 0)
+    had.included.retain((_, _) => rng.below(3) == 0)
+    for tag in had.values.keys() {
+      had.values[tag] = spaced("<{had.values[tag]}>").replace("<", "").replace(">", "")
+    }
+
+    expected = if best_fit(pattern, reply, had, typed: typed) is some(fit) {
+      fits += 1
+      Verdict.fits(row_of(fit, pattern))
+    } else {
+      misses += 1
+      Verdict.no_fit
+    }
+
+    flat = Flat.of(reply)
+    var ration = Ration.for_one(flat)
+    verdict = Matcher(pattern).fit(flat, row_of(had, pattern), typed, edit ration)
+    expect (pattern, reply, had, typed, verdict) == (pattern, reply, had, typed, expected)
+  }
+
+  expect fits > 300 and misses > 50
 }

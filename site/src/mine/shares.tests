@@ -1,9 +1,10 @@
 import random
 import ../testing/writing { twelve_twice, written }
+import ./drawn_patterns { drawn_pattern, drawn_reply }
 import ./flat { Flat }
 import ./parsing
 import ./past { Past }
-import ./slow_matching { Choices, best_fit, drawn_pattern, drawn_reply, printed_size }
+import ./slow_matching { Choices, best_fit, printed_size }
 
 fn won(texts: [Text], replies: [Text]) -> List<List<Size>> {
   of(written(texts).templates, replies).map(share => share.template.replies)

@@ -1,12 +1,7 @@
-// A slow matcher that's written from the tickets' words, and shares no code with the real one. It
-// tries every value for every tag, fills the template in, and compares that with the reply.
-import random { Rng }
+// A slow matcher that follows "Which replies fit" in README.md, and shares no code with the real
+// one. It tries every value for every tag, fills the template in, and compares that with the reply.
 import unicode
-import ./flat { Flat }
-import ./matching { Matcher, Verdict }
-import ./pattern { Bit, Block, Pattern }
-import ./ration { Ration }
-import ./row { Row }
+import ./pattern { Block, Pattern }
 import ./typed { Typed }
 
 // What the tags are, or were.
@@ -138,7 +133,8 @@ fn rank(fit: Fit, tag: Text, reply: Str, had: Choices) -> Int {
 }
 
 // Says whether the characters on each side of a place are part of a word, unless there's spacing
-// there. Among `scraps` the only sign is a comma, and one that's between letters is in their word.
+// there. In a drawn reply the only sign is a comma, and one that's between letters is in their
+// word.
 fn sides(reply: Str, place: Int) -> (Bool, Bool)? {
   var start = 0
   for word in unicode.words(reply) {
@@ -217,7 +213,7 @@ fn all_fits(pattern: Pattern, reply: Str, had: Known, take fit: Fit) -> List<Fit
   if spaced(text) == spaced(reply) and not crosses { [Fit { ..fit, spans, bare }] } else { [] }
 }
 
-fn spaced(text: Str) -> Text { unicode.words(text).join(" ") }
+pub fn spaced(text: Str) -> Text { unicode.words(text).join(" ") }
 
 pub fn printed_size(text: Str) -> Int { unicode.words(text).sum(word => word.char_count()) }
 
@@ -241,123 +237,4 @@ fn candidates(reply: Str, skipped: Int, known: [Text]) -> List<Text> {
   found.add("")
   found.add(" ")
   found.keys()
-}
-
-// There are few of each thing, so that a reply often fits in several ways.
-const scraps: List<Text> = ["a", "a", "é", ",", " ", " ", "\n\n"]
-const fields: List<Text> = ["x", "y", "z"]
-const sections: List<Text> = ["p", "q"]
-
-fn one_of(edit rng: Rng, choices: [Text]) -> Text { choices[rng.below(choices.size)] }
-
-fn drawn_text(edit rng: Rng, most: Int) -> Text {
-  var text = ""
-  for _ in 0..rng.below(most + 1) { text.add(one_of(edit rng, scraps)) }
-  text
-}
-
-pub fn drawn_pattern(edit rng: Rng) -> Pattern {
-  var pattern = Pattern { blocks: [] }
-  for _ in 0..=rng.below(3) {
-    var block = Block { bits: [] }
-    if rng.below(3) == 0 { block.section = one_of(edit rng, sections) }
-    for _ in 0..=rng.below(3) {
-      block.bits.push(
-        if rng.below(2) == 0 {
-          :field(one_of(edit rng, fields), rng.below(4) == 0)
-        } else {
-          :fixed(one_of(edit rng, scraps[..6]))
-        }
-      )
-    }
-
-    pattern.blocks.push(block)
-  }
-
-  pattern
-}
-
-fn drawn_choices(edit rng: Rng) -> Choices {
-  var choices = Choices {}
-  for tag in fields { choices.values[tag] = drawn_text(edit rng, 3) }
-  for tag in sections { choices.included[tag] = rng.below(2) == 0 }
-  choices
-}
-
-// Fills the pattern in, and now and then slips.
-fn filled(edit rng: Rng, pattern: Pattern, choices: Choices) -> Text {
-  var text = ""
-  for block in pattern.blocks {
-    if block.section is some(tag) and not choices.included[tag] { continue }
-    for bit in block.bits {
-      if rng.below(12) == 0 { text.add(drawn_text(edit rng, 2)) }
-      match bit {
-        :fixed(fixed) => text.add(fixed)
-        :field(tag, brings_space) => {
-          if brings_space and choices.values[tag] != "" { text.add(" ") }
-          text.add(choices.values[tag])
-        }
-      }
-    }
-
-    text.add(if rng.below(2) == 0 { " " } else { "\n\n" })
-  }
-
-  text
-}
-
-pub fn drawn_reply(edit rng: Rng, pattern: Pattern) -> Text {
-  choices = drawn_choices(edit rng)
-  filled(edit rng, pattern, choices)
-}
-
-fn Choices.row_in(self, pattern: Pattern) -> Row {
-  Row {
-    values: pattern.field_tags().map(tag => copy @values.get(tag)),
-    included: pattern.section_tags().map(tag => copy @included.get(tag)),
-  }
-}
-
-test "the matcher finds the fit that the ticket prefers, and finds one whenever there is one" {
-  set_time_limit(120s)
-  var rng = random.new(each(1, 2, 3)), fits = 0, misses = 0
-  is_corrected = each(false, true)
-  for _ in 0..1000 {
-    pattern = drawn_pattern(edit rng)
-    var had = drawn_choices(edit rng)
-    reply = filled(edit rng, pattern, had)
-
-    // What's typed is what the reply was filled with, or something else.
-    var typed = List<Typed>()
-    if is_corrected {
-      for tag in pattern.field_tags() {
-        value = if rng.below(2) == 0 { drawn_text(edit rng, 2) } else { copy had.values[tag] }
-        if rng.below(3) > 0 { typed.push(Typed { tag, words: spaced(value) }) }
-      }
-
-      rng.shuffle(edit typed)
-    }
-
-    // It had some of those values, or none. A past value has its spacing normalized.
-    had.values.retain((_, _) => rng.below(3) == 0)
-    had.included.retain((_, _) => rng.below(3) == 0)
-    for tag in had.values.keys() {
-      had.values[tag] = spaced("<{had.values[tag]}>").replace("<", "").replace(">", "")
-    }
-
-    expected = if best_fit(pattern, reply, had, typed: typed) is some(fit) {
-      fits += 1
-      Verdict.fits(fit.row_in(pattern))
-    } else {
-      misses += 1
-      Verdict.no_fit
-    }
-
-    flat = Flat.of(reply)
-    var ration = Ration.for_one(flat)
-    verdict = Matcher(pattern).fit(flat, had.row_in(pattern), typed, edit ration)
-    expect (pattern, reply, had, typed, verdict) == (pattern, reply, had, typed, expected)
-  }
-
-  expect fits > 300 and misses > 50
 }
