@@ -97,7 +97,7 @@ test "an edit that leaves half of the text keeps the divider and the separator" 
     and draft.pile.layout.separator == before.layout.separator
 }
 
-test "one that leaves less puts everything back to the guess" {
+test "an edit that leaves less than half of the text puts everything back to the guess" {
   var draft = pasted(desk, 2)
   (length, from) = (desk.size / 2 + 1, each(0, 40, desk.size - desk.size / 2 - 1))
   text = "{desk[..from]}#{desk[from + length..]}"
@@ -120,7 +120,7 @@ test "a column stays chosen while a row is typed, a key at a time" {
   expect draft.pile.replies() == four_replies + ["Hi Ed, your Elm is back."]
 }
 
-test "it outlasts a quotation mark that's typed anywhere, and taken out again" {
+test "a chosen column outlasts a quotation mark that's typed anywhere, and taken out again" {
   var draft = pasted(desk, 2)
   at = each(0..desk.size)
   draft.set_text("{desk[..at]}\"{desk[at..]}")

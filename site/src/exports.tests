@@ -114,7 +114,7 @@ table Scrap | text: Str {
   paragraph | "\n\n"
 }
 
-test "so can a pile that's full of Mustache's own signs" (
+test "a pile that's full of Mustache's own signs can be rebuilt from its export" (
   base: List<Scrap>,
   middles: List<List<Scrap>>,
 ) {
@@ -230,7 +230,7 @@ test "a pile can be rebuilt after any renaming, separating and regrouping" (
   }
 }
 
-test "so can a pile that's shared between found templates and drawn ones of mine" {
+test "a pile that's shared between found templates and drawn ones of mine can be rebuilt" {
   set_time_limit(120s)
   var rng = random.new(3)
   for _ in 0..50 {

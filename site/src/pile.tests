@@ -132,7 +132,7 @@ test "a sheet's replies are the filled cells under the heading of its wordiest c
   expect replies_in_sheet(drawn.text()) == drawn.replies()
 }
 
-test "if a column is chosen, they're that column's, under its heading" (
+test "a chosen column's replies are its filled cells, under its heading" (
   drawn: DrawnSheet,
   pick: u8,
 ) {

@@ -87,14 +87,14 @@ test "a correction that would hand the reply to another template is refused" {
   expect with_value(mine, reply, "rest", reply) fails Refusal.won_by("Mine 2")
 }
 
-test "so is one whose template, tag or reply has gone" {
+test "a correction whose template, tag or reply has gone is refused" {
   expect with_value(written([]), "Hi Ann", "a", "Ann") fails Refusal.outdated
   expect with_value(written([`Hi {{b}}`]), "Hi Ann", "a", "Ann") fails Refusal.outdated
   expect with_value(written([`Bye {{a}}`]), "Hi Ann", "a", "Ann") fails Refusal.outdated
   expect with_value(written([`{{a}}`, `Hi {{a}}`]), "Hi Ann", "a", "Hi Ann") fails Refusal.outdated
 }
 
-test "and one that's too slow to try" {
+test "a correction that's too slow to try is refused" {
   set_time_limit(120s)
   mine = written(["{twelve_twice()}\{\{end}}"])
   expect with_value(mine, "a".repeat(200), "end", "b") fails Refusal.too_slow

@@ -28,7 +28,7 @@ test "a reply fits if only its spacing differs" {
   expect values(`Hi {{a}}, bye.`, each("HiAnn, bye.", "Hi Ann, bye", "Oh Hi Ann, bye.")) is none
 }
 
-test "a field takes the shortest value that works, and is empty as a last resort" {
+test "a field takes the shortest value that works, and is only empty if nothing else does" {
   expect values(`{{item}} to {{player}}.`, "Map to Hell to Cy.") == "Map|Hell to Cy"
   expect values(`{{sign}}{{amount}}`, "£7.50") == "£|7.50"
   expect values(`Hi {{a}} {{b}}.`, "Hi Ann.") == "|Ann"
@@ -85,7 +85,7 @@ test "no word is cut that a choice further up would spare, and no more are than 
   expect values("{text} \{\{c}}\{\{d}}: \{\{d}}", "a b c: ab c. Gems: s") == "a b|c|ab |Gem|s"
 }
 
-test "but an old value isn't changed to spare a word" {
+test "an old value isn't changed to spare a word from being cut" {
   expect values(`{{x}} {{end}}: {{stem}}{{end}}.`, "a b c: ab c.", had: ["a"]) == "a|b c|a"
   expect values(`Hi {{a}}{{b}}`, "Hi Gustav,", had: ["G", "ustav,"]) == "G|ustav,"
 }
@@ -149,7 +149,7 @@ test "a typed value can't be got round by leaving its paragraph out" {
   ]) == :fits(Row { values: ["Hi", "Ann."], included: [true, false] })
 }
 
-test "a newer value takes a space, or the help of an older one, if both then fit" {
+test "a newer typed value takes a space, or the help of an older one, if both then fit" {
   typed = [Typed { tag: "b", words: "y" }, Typed { tag: "c", words: "w" }]
   expect verdict(`{{a}}-{{b}}-{{c}}`, "x-y-z- y-w", typed: typed)
     == :fits(Row { values: ["x-y-z", " y", "w"] })
@@ -171,7 +171,7 @@ test "a paragraph that's empty is left out, even if it was in or its value was t
     == :fits(Row { values: [none, "Done."], included: [false] })
 }
 
-test "unless it shares its tag with one that the reply needs" {
+test "an empty paragraph stays in if it shares its tag with one that the reply needs" {
   expect included(`{{#x}}{{a}}{{/x}}~B~{{#x}}C{{/x}}`, "B C") == [true, true, true]
 }
 
@@ -189,7 +189,7 @@ test "many fields or optional paragraphs are no trouble if none is repeated" {
   expect verdict(many_fields(3000, between: " "), "word ".repeat(3000)) is :fits(_)
 }
 
-test "nor are many repeated ones that are easy to tell apart" {
+test "many repeated fields are no trouble if they're easy to tell apart" {
   words = List.filled_by(30, at => "w{at}").join(" and ")
   text = many_fields(30, between: " and ")
   expect verdict("{text}. {text}.", "{words}. {words}x.") == :no_fit

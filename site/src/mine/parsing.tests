@@ -47,7 +47,7 @@ test "a first line can change the signs, and braces are then fixed text" {
   expect lines(`{{=<% %>=}}~<%#a%>Hi`) == "<%#a%> has no <%/a%> to end it."
 }
 
-test "anything else is refused with its reason" {
+test "a text that's empty, or has a tag out of place, is refused with its reason" {
   for (text, reason) in [
     ("", `A template needs some text.`),
     (` ~ `, `A template needs some text.`),
@@ -76,7 +76,7 @@ test "only a whole paragraph can be optional" {
   expect lines(text).starts_with(`{{#a}} and {{/a}} have to go round a whole paragraph`)
 }
 
-test "the rest of Mustache is refused, and so is a name that a mail merge couldn't use" {
+test "Mustache's other tags are refused, and so is a name that a mail merge couldn't use" {
   tag = each("", `#`, `^a`, `>a`, `!a`, `&a`, `{a}`, `a.b`, `.`, `=[ ]=`, `=<% %%>=`, `a~b`)
   expect lines("\{\{{tag}}} Hi").contains("isn't a tag that can be used here.")
   expect lines(`Hi {{Player name}}`).ends_with("as in player_name.")

@@ -16,7 +16,7 @@ test "a reply goes to the template that gives it the most fixed characters, or e
   expect won([`{{a}} cd`, `ab {{a}}`], ["ab cd"]) == [[0], []]
 }
 
-test "spacing, a character's bytes and a paragraph that's left out add nothing" {
+test "spacing, a character's bytes and a paragraph that's left out add no fixed characters" {
   expect won([`{{a}} xyz`, each(`a  b  c {{a}}`, `{{a}} ééé {{b}}`)], ["a b c ééé xyz"])
     == [[0], []]
   expect won([`Hi {{a}}`, "Hi \{\{a}}\n\n\{\{#b}}Bye\{\{/b}}"], ["Hi Ann", "Hi Ann Bye"])

@@ -36,7 +36,7 @@ test "a found template goes if it loses more than half, or is left with too few"
   }
 }
 
-test "one that stays keeps its text, though its fields now agree and nobody has its paragraph" {
+test "a found template that stays keeps its text, though its fields agree and none has its paragraph" {
   replies = List.filled_by(8, at => {
     ending = if at < 3 { "Z{at}.\n\nPlease rate reply R{at} for us." } else { "A{at}." }
     "We are sorry that you lost your A{at}, and we have sent you a new {ending}"
@@ -102,7 +102,11 @@ table Scrap | text: Str {
 type Scraps = List<Scrap> where it.size <= 6
 type Middles = List<Scraps> where it.size <= 6
 
-test "nor does saving any template of a drawn pile" (start: Scraps, middles: Middles, end: Scraps) {
+test "saving any template of a drawn pile unchanged loses no reply, and changes no value" (
+  start: Scraps,
+  middles: Middles,
+  end: Scraps,
+) {
   set_time_limit(120s)
   replies = middles.map(middle => {
     ([Scrap.stock] + start + middle + end + middle).map(scrap => Text(scrap.text)).join("")

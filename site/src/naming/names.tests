@@ -70,7 +70,7 @@ test "naming the most templates that a pile can have doesn't hold up the page" {
   expect Names {}.applied_to(sorting).last()?.title == "Case 1499 is closed"
 }
 
-test "nor does numbering thousands that have one title" {
+test "numbering thousands of templates that have one title doesn't hold up the page" {
   titles = DistinctNames.of(List.filled(5000, Wish { name: "Closed" }), " ")
   expect titles.all.last() == "Closed 5000"
 }

@@ -18,7 +18,7 @@ test "a dash before a signature is a sign-off like any other" {
     == "[Best,|-|Cheers,]\n[Sam|GM Tundra|Al]"
 }
 
-test "words after a detail come off it too" {
+test "stock words after a detail are a blank of their own" {
   expect lined_up(["Wait 2 days.", "Wait 36 hours."]) == "Wait [2|36] [days|hours]."
   expect lined_up(["Hi Ann,", "Hello Bo!"]) == "[Hi|Hello] [Ann|Bo][,|!]"
 }

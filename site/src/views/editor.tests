@@ -100,7 +100,7 @@ test "cancelling changes nothing, and Escape and the browser ask before an edit 
   expect tab.browser_messages() == ["Leave site?"]
 }
 
-test "starting over removes them all" {
+test "starting over removes my templates" {
   tab = open_with(the_six())
   save_as(tab, six_edited)
   tab.click("Start over")

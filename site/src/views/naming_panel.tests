@@ -98,7 +98,7 @@ test "a name that was given isn't taken by a new field's suggestion" {
   expect tab.texts(css(".letter p")) == ["We took back your item_2 and then we sent out item."]
 }
 
-test "nor is a template's name taken by a larger one's suggestion" {
+test "a name that was given to a template isn't taken by a larger one's suggestion" {
   tab = open_with(small_pile())
   open_entry(tab, "Your ban of … days")
   rename(tab, "the template", "We found your … and put")

@@ -102,7 +102,7 @@ test "a template with braces of its own can be saved unchanged" {
   expect (copied_template(tab), values(tab)) == (text, rows)
 }
 
-test "so can one of the sample's, and no other template changes" {
+test "one of the sample's templates can be saved unchanged, and no other template changes" {
   set_time_limit(120s)
   tab = test_tabs.open_tab("/")
   tab.click("Try a sample pile")
@@ -114,7 +114,7 @@ test "so can one of the sample's, and no other template changes" {
   expect rows.all(row => values(tab).has(row)) and contents(tab)[1..6] == listed[1..6]
 }
 
-test "renaming changes its tags and its name, and can't make two fields one" {
+test "renaming changes the tags and the name of a template of mine, and can't make two fields one" {
   tab = open_with(small_pile())
   tab.click("Edit template")
   save(tab)

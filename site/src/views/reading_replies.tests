@@ -37,7 +37,7 @@ test "a name is cut from the punctuation that touches it" {
   expect values(tab)[5..] == ["5,Gustav,,,Gem", "6,Mary Jane,!,Gem", "7,Jo-Ann,!!,Gem", "8,Ed,,Gem"]
 }
 
-test "so is an amount from its sign" {
+test "an amount is cut from the sign that touches it" {
   tab = start_with(
     ["We sent 14.99€ back.", "We sent 120£ back."],
     `We sent {{amount}}{{sign}} back.`,
@@ -87,13 +87,13 @@ test "a reply with no note isn't said to have one" {
     .contains(`"item": "Gem", "personal_note": "" }, "paragraphs": { "with_note": false }`)
 }
 
-test "nor is a sign-off's first word taken for a note" {
+test "a sign-off's first word isn't taken for a note" {
   tab = open_notes(sign_offs)
   expect shown_rows(tab)[6..]
     == ["7,Gus,Gem,,Best regards,no", "8,Hal,Hat,Have fun out there.,Best regards,yes"]
 }
 
-test "nor an item's last word" {
+test "an item's last word isn't taken for a note" {
   tab = start_with(
     ["Found: Iron Axe\n\nBye.", "Found: Cap\n\nHave fun.\n\nBye."],
     "Found: \{\{item}}\n\n\{\{#extra}}\{\{note}}\{\{/extra}}\n\nBye.",

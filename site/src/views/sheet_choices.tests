@@ -37,7 +37,7 @@ test "a sheet starts at the guess, whether it's opened or pasted" {
     == "4 replies. The first is My axe vanished after the patch … need it for tonight's raid."
 }
 
-test "other text has no separator or column, and nor has an empty box" {
+test "text that isn't a sheet has no separator or column, and nor has an empty box" {
   tab = opened([("desk.csv", desk)])
   expect tab.count(css(".sheet-choices")) == 1
   tab.type("What divides one reply from the next", "One reply on each line")
@@ -65,7 +65,7 @@ test "the chosen column is sorted, and is still chosen after a reload" {
   expect tab.value("Column") == "2" and options(tab, "Column")[3] == "Reply"
 }
 
-test "it outlasts an added row, and its replies outlast an added file" {
+test "a chosen column outlasts an added row, and its replies outlast an added file" {
   tab = opened([("desk.csv", desk)])
   tab.type("Column", "Reply")
   tab.paste("Replies", `105,Help,"Hi Ed, your Elm is back."`)
@@ -225,7 +225,7 @@ test "choices that leave the box empty can be changed, also after another file i
   expect_joined(tab, ["Sorry."] + plain_replies)
 }
 
-test "the choices fit a phone, however long the names are" {
+test "a sheet's choices fit a phone, however long the names are" {
   tab = opened([
     ("{"long".repeat(30)}.csv", "Id,{"Reply ".repeat(40)}\n1,Done."),
     ("desk.csv", desk),

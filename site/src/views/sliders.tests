@@ -13,7 +13,7 @@ test "a paragraph that 40% have is optional up to 40%, and then makes a separate
   expect tab.is_visible("Optional if 41% of replies have it. If fewer do, they split off.")
 }
 
-test "asking for more likeness also turns the optional paragraph into a separate template" {
+test "asking for more likeness turns an optional paragraph into a separate template" {
   tab = open_with(small_pile())
   slide(tab, "Separate template", 95)
   expect counts(tab) == "6 4 4 1"

@@ -47,7 +47,7 @@ test "a correction changes its own row, wherever that's shown, and not the wordi
   expect tab.texts(css(".versions mark"))[6..9] == ["$9.99", "Map to Hell", "Cy"]
 }
 
-test "spaces at the ends are dropped, and the search stays" {
+test "a correction loses the spaces at its ends, and the table keeps its search" {
   tab = open_refunds()
   tab.type("Search", "Hell")
   correct(tab, 3, "player", " Cy ")
@@ -128,7 +128,7 @@ test "Escape drops a correction, and a found template's cells can't be typed in"
   expect tab.has_text(css(".hint"), "save the template as mine first")
 }
 
-test "so does leaving the cell" {
+test "leaving a cell drops its correction" {
   tab = open_refunds()
   press_cell(tab, 3, "item")
   tab.type("New item of reply 3", "Map to Hell")
@@ -138,7 +138,7 @@ test "so does leaving the cell" {
   expect tab.value("New item of reply 3") == "Map"
 }
 
-test "the keyboard is enough, and what's typed replaces the value" {
+test "a correction can be made by the keyboard alone, and what's typed replaces the value" {
   tab = open_refunds()
   tab.focus("Compare reply 3")
   for key in ["tab", "tab", "tab", "enter", "shift+c", "y", "enter"] { tab.press(key) }
@@ -169,7 +169,7 @@ test "a paragraph's cell can't be typed in, and nor can the fields of one that's
   expect tab.texts(css("tbody tr:nth-child(5) button")) == ["5", "Ed", "Elm", "Mo"]
 }
 
-test "the table keeps its order and its page" {
+test "the table keeps its order and its page through a correction" {
   replies = List.filled_by(30, at => "We have refunded ${at + 1} for Map to Hell to Cy today.")
   tab = open_values(replies, refund_text)
   for _ in 0..2 { tab.click("price") }
