@@ -1,5 +1,6 @@
-import ./search/discovery { Study, sketch }
+import ./search/discovery { sketch }
 import ./search/settings { Settings }
+import ./sorter { Sorter }
 import ./testing/sorted_piles { sorted, sorted_again }
 
 test "the sample's six stock replies are recovered, without the replies that were edited" {
@@ -24,12 +25,12 @@ test "the sample's six stock replies are recovered, without the replies that wer
 
 test "no setting makes the search propose a template that breaks a rule" {
   set_time_limit(120s)
-  var study = Study.of(replies())
+  var sorter = Sorter.of(replies())
   for settings in [
     Settings { reply_likeness: 0, optional_share: 0, paragraph_likeness: 0, least_replies: 2 },
     Settings { reply_likeness: 10, optional_share: 5, edit_allowance: 0 },
     Settings { reply_likeness: 100, optional_share: 100, paragraph_likeness: 100 },
   ] {
-    expect not sorted_again(edit study, settings: settings).reasons.values().has(:refused)
+    expect not sorted_again(edit sorter, settings: settings).reasons.values().has(:refused)
   }
 }

@@ -12,8 +12,8 @@ import ./naming/suggestions
 import ./pile { Pile }
 import ./rules/distinct
 import ./rules/template { Template }
-import ./search/discovery { Findings, Study }
 import ./search/settings { Settings, Slider }
+import ./sorter { Findings, Sorter }
 
 live saved_pile = storage.slot("pile", Pile {}, shows_notice: false)
 live saved_settings = storage.slot("settings", Settings {}, shows_notice: false)
@@ -85,7 +85,7 @@ pub live is_current = @findings is none or @sorted_with == @mine.revisions()
 pub var has_failed = false
 
 pub live templates = if @findings is some(found) {
-  @saved_names.value.applied_to(found.sorting, lineage: @mine.with_newest_names(found.lineage))
+  @saved_names.value.applied_to(found.sorting, @mine.with_newest_names(found.lineage))
 } else {
   []
 }
@@ -176,7 +176,7 @@ task sort_pile {
   texts = @replies
   if texts.is_empty() { return }
 
-  var study = await worker.keep(() => Study.of(texts)) else {
+  var sorter = await worker.keep(() => Sorter.of(texts)) else {
     @has_failed = true
     return
   }
@@ -185,11 +185,11 @@ task sort_pile {
   loop {
     (wanted, apart, written) = (@settings, @saved_separations.value, @mine)
     if written != shared_out {
-      await study.run(it => it.share_out(written.templates))
+      await sorter.run(it => it.share_out(written.templates))
       shared_out = written
     }
 
-    @findings = await study.run(it => it.findings(wanted, separations: apart))
+    @findings = await sorter.run(it => it.findings(wanted, apart))
     @sorted_with = written.revisions()
     await until @settings != wanted or @saved_separations.value != apart or @mine != written
   }

@@ -1,8 +1,7 @@
-// What becomes of the found templates once the lead's own have taken their replies.
 import ../exports
 import ../sample
-import ../search/discovery { Reason, Study }
 import ../search/settings { Settings }
+import ../sorter { Sorter }
 import ../testing/sorted_piles { sorted, sorted_again }
 import ../testing/writing { written }
 import ./own { Basis, Mine }
@@ -56,8 +55,8 @@ test "a template with no replies comes last, and keeps a name that a found one w
 }
 
 fn expect_unchanged_by_saving(replies: [Text], settings: Settings) {
-  var study = Study.of(replies)
-  for before in sorted_again(edit study, settings: settings).templates {
+  var sorter = Sorter.of(replies)
+  for before in sorted_again(edit sorter, settings: settings).templates {
     text = exports.mustache(before)
     var mine = Mine {}
     _ = mine.save(
@@ -65,7 +64,7 @@ fn expect_unchanged_by_saving(replies: [Text], settings: Settings) {
       parsing.parse(text),
     )
 
-    after = sorted_again(edit study, settings: settings, mine: mine).first_of_mine()
+    after = sorted_again(edit sorter, settings: settings, mine: mine).first_of_mine()
     expect (after.title, exports.mustache(after)) == (before.title, text)
     expect after.origin is :own(_, 0)
     for row, reply in before.template.replies {

@@ -9,10 +9,5 @@ pub data Label { id: Int, revision: Int, title: Text, tags: List<Text> }
 // pinned to all that it had, so that they're the same if those come back.
 pub type Origin = found | trimmed(whole: Template) | own(Label, unchecked: Int)
 
-// `origins` has an item for each template, unless all are as they were found. Those that were
-// `dropped` lost too many replies.
-pub data Lineage { origins: List<Origin> = [], dropped: List<Template> = [] }
-
-pub fn Lineage.origin(self, template: Size) -> Origin {
-  if @origins.is_empty() { :found } else { @origins[template] }
-}
+// `origins` has an item for each template. Those that were `dropped` lost too many replies.
+pub data Lineage { origins: List<Origin>, dropped: List<Template> }

@@ -102,7 +102,7 @@ pub fn Named.cells(self, row: Size, left_out: Str) -> List<Text> {
   })
 }
 
-pub fn Names.applied_to(self, sorting: Sorting, lineage: Lineage = Lineage {}) -> List<Named> {
+pub fn Names.applied_to(self, sorting: Sorting, lineage: Lineage) -> List<Named> {
   // The page shows and exports these, so they have to be the templates that were checked.
   claim result.map(named => named.template) == sorting.templates
 
@@ -111,7 +111,7 @@ pub fn Names.applied_to(self, sorting: Sorting, lineage: Lineage = Lineage {}) -
 
   List.filled_by(sorting.templates.size, at => {
     template = sorting.templates[at]
-    (origin, parts) = (lineage.origin(at), parts_of(template))
+    (origin, parts) = (lineage.origins[at], parts_of(template))
     tags = if origin is :own(label, _) {
       DistinctNames.of(List.filled_by(parts.size, part => Wish { name: label.tags[part] }), "_")
     } else {
@@ -131,13 +131,13 @@ fn Names.wanted_titles(
 ) -> List<Wish> {
   var found = List<Template>()
   for at, template in templates {
-    if lineage.origin(at) is not :own(..) { found.push(template) }
+    if lineage.origins[at] is not :own(..) { found.push(template) }
   }
 
   suggested = suggestions.titles(found + lineage.dropped)
   var wanted = List<Wish>(), next = 0
   for at, template in templates {
-    origin = lineage.origin(at)
+    origin = lineage.origins[at]
     if origin is :own(label, _) {
       wanted.push(Wish { name: label.title, votes: Int.max_value() })
     } else {

@@ -67,7 +67,8 @@ test "naming the most templates that a pile can have doesn't hold up the page" {
     expect sorting.adopt(Template(paragraphs, [], [2 * at, 2 * at + 1]))
   }
 
-  expect Names {}.applied_to(sorting).last()?.title == "Case 1499 is closed"
+  lineage = Lineage { origins: List.filled(1500, :found), dropped: [] }
+  expect Names {}.applied_to(sorting, lineage).last()?.title == "Case 1499 is closed"
 }
 
 test "numbering thousands of templates that have one title doesn't hold up the page" {

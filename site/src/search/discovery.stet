@@ -1,50 +1,21 @@
-// Finds the templates in a pile. Replies are grouped by likeness, and each group is then split for
+// Proposes templates for a pile. Replies are grouped by likeness, and each group is then split for
 // as long as some of its replies don't fit the rest.
-import ../mine/own { Own }
-import ../mine/shares { Share }
-import ../naming/anchors { Anchors }
-import ../naming/lineage { Lineage, Origin }
-import ../naming/separations { Separations }
-import ../rules/sorting { Sorting }
+import ../reasons { Reason }
 import ../rules/template { Template }
 import ./breaks
 import ./drafting
 import ./family_tree { FamilyTree }
 import ./likeness { Percent, Wording }
-import ./near_misses { NearMiss }
 import ./one_offs
 import ./outline { Letter, Slot }
 import ./settings { Settings }
 
-// Why a reply is a leftover. `refused` means that the search proposed a template that broke a
-// rule, which would be a bug in the search. The first two are for the rest of a found template that
-// has lost replies to the lead's own.
-pub type Reason =
-  | most_taken
-  | too_few_left
-  | one_off_edit
-  | rare_paragraph
-  | reordered
-  | too_few
-  | too_loose
-  | unlike
-  | refused
-
-// The largest template comes first.
-pub data Findings {
-  sorting: Sorting,
-  lineage: Lineage,
-  reasons: Map<Size, Reason>,
-  near_misses: Map<Size, NearMiss>,
-}
-
 // All that can be worked out about a pile before the settings are known.
 pub type Study {
   pub readonly replies: List<Text>,
-  letters: List<Letter>,
-  wordings: List<Wording>,
+  pub readonly letters: List<Letter>,
+  pub readonly wordings: List<Wording>,
   tree: FamilyTree,
-  shares: List<Share> = [],
 }
 
 pub fn Study.of(replies: [Text]) -> Study {
@@ -54,12 +25,6 @@ pub fn Study.of(replies: [Text]) -> Study {
   wordings = letters.map(letter => Wording.of(letter.map(passage => passage.tokens)))
   tree = FamilyTree.of(wordings)
   Study { replies, letters, wordings, tree }
-}
-
-pub fn Study.share_out(edit self, mine: [Own]) {
-  claim @replies == old @replies
-
-  @shares = shares.of(mine, @replies)
 }
 
 // Replies that may be one template. They were grouped at `likeness`, and if there turn out to be
@@ -79,64 +44,25 @@ const least_fixed_share = 35
 // How much more likeness is asked of a group that gave such a template.
 const likeness_step = 10
 
-pub fn Study.findings(
-  self,
-  settings: Settings,
-  separations: Separations = Separations {},
-) -> Findings {
-  // A Sorting's rules are about its own replies, so those have to be the whole pile.
-  claim result.sorting.replies == @replies
+// `reasons` has each reply that's in none of the templates.
+pub data Proposal { templates: List<Template> = [], reasons: Map<Size, Reason> = Map() }
 
+pub fn Study.proposal(self, settings: Settings) -> Proposal {
   everyone = List.filled_by(@replies.size, at => Size(at))
-  anchors = Anchors.of(@replies)
-  var pending = @regrouped(everyone, settings.reply_likeness)
-  var proposed = List<Template>(), reasons = Map<Size, Reason>()
+  var pending = @regrouped(everyone, settings.reply_likeness), proposal = Proposal {}
   while pending.pop() is some(batch) {
     match take @judge(batch, settings) {
-      :fits(template) => proposed.push(separations.applied_to(template, anchors))
+      :fits(template) => proposal.templates.push(template)
       :split(batches) => pending.append(batches)
       :weeded(kept, edited) => {
         pending.push(kept)
-        for reply in edited { reasons[reply] = :one_off_edit }
+        for reply in edited { proposal.reasons[reply] = :one_off_edit }
       }
-      :left_over(reason) => for reply in batch.replies { reasons[reply] = reason }
+      :left_over(reason) => for reply in batch.replies { proposal.reasons[reply] = reason }
     }
   }
 
-  // The pile has been grouped as if the lead had no templates, and hers now take their replies.
-  taken = Set.of(@shares.flat_map(share => share.template.replies))
-  var lineage = Lineage {}
-  var standing =
-    @shares.map(share => (copy share.template, Origin.own(share.label, share.unchecked)))
-  for template in take proposed {
-    lost = template.replies.count(reply => taken.has(reply))
-    if lost == 0 {
-      standing.push((template, :found))
-    } else if reason_to_drop(template.replies.size, lost, settings) is some(reason) {
-      for reply in template.replies { reasons[reply] = reason }
-      lineage.dropped.push(template)
-    } else {
-      standing.push((template.without(taken), :trimmed(template)))
-    }
-  }
-
-  var sorting = Sorting(@replies)
-  standing.sort_by(((it, _)) => (-it.replies.size, it.replies.first() else 0))
-  for (template, origin) in take standing {
-    if sorting.adopt(template) {
-      lineage.origins.push(origin)
-    } else {
-      for reply in template.replies { reasons[reply] = :refused }
-    }
-  }
-
-  near = near_misses.find(sorting, lineage.dropped, @letters, @wordings)
-  Findings { sorting, lineage, reasons, near_misses: near }
-}
-
-fn reason_to_drop(had: Int, lost: Int, settings: Settings) -> Reason? {
-  if 2 * lost > had { return :most_taken }
-  if had - lost < settings.least_replies { :too_few_left } else { none }
+  proposal
 }
 
 fn Study.regrouped(self, replies: [Size], likeness: Percent) -> List<Batch> {

@@ -2,10 +2,11 @@
 import ../mine/own { Mine }
 import ../naming/names { Named, Names }
 import ../naming/separations { Separations }
+import ../reasons { Reason }
 import ../rules/sorting { Sorting }
-import ../search/discovery { Reason, Study }
 import ../search/near_misses { NearMiss }
 import ../search/settings { Settings }
+import ../sorter { Sorter }
 
 // `templates` are the sorting's, with their names.
 pub data Sorted {
@@ -22,23 +23,23 @@ pub fn sorted(
   given: Names = Names {},
   apart: Separations = Separations {},
 ) -> Sorted {
-  var study = Study.of(replies)
-  sorted_again(edit study, settings: settings, mine: mine, given: given, apart: apart)
+  var sorter = Sorter.of(replies)
+  sorted_again(edit sorter, settings: settings, mine: mine, given: given, apart: apart)
 }
 
 // This saves comparing a large pile's replies again. No template may ever fail the check.
 pub fn sorted_again(
-  edit study: Study,
+  edit sorter: Sorter,
   settings: Settings = Settings {},
   mine: Mine = Mine {},
   given: Names = Names {},
   apart: Separations = Separations {},
 ) -> Sorted {
-  study.share_out(mine.templates)
-  found = study.findings(settings, separations: apart)
+  sorter.share_out(mine.templates)
+  found = sorter.findings(settings, apart)
   expect not found.reasons.values().has(:refused)
   Sorted {
-    templates: given.applied_to(found.sorting, lineage: found.lineage),
+    templates: given.applied_to(found.sorting, found.lineage),
     sorting: found.sorting,
     reasons: found.reasons,
     near_misses: found.near_misses,

@@ -4,9 +4,10 @@ import extra/prose_diff
 import widgets/dialog
 import ../naming/names { Named }
 import ../pile
+import ../reasons { Reason }
 import ../rules/template { Entry }
-import ../search/discovery { Findings, Reason }
 import ../search/near_misses { NearMiss }
+import ../sorter { Findings }
 import ../workspace
 import ./editor
 
