@@ -34,16 +34,18 @@ fn OpenedFile.among_others(self) -> Pile {
 pub data Source { name: Text, omissions: Omissions }
 
 // One of the files that have been joined, or the text that they were added to.
-pub data Part { name: Text, pile: Pile }
+pub data JoinedFile { name: Text, pile: Pile }
 
-fn join(parts: [Part]) -> Pile { pile.of_replies(parts.flat_map(part => part.pile.replies())) }
+fn join(files: [JoinedFile]) -> Pile {
+  pile.of_replies(files.flat_map(file => file.pile.replies()))
+}
 
 // `file_name` is set while the pile is one file's own text. Once there are more, it only has their
 // replies, and `joined` has the files. After an edit, `sealed` just has what was left out of each.
 pub type Draft {
   pub readonly pile: Pile,
   pub readonly file_name: Text = "",
-  pub readonly joined: List<Part> = [],
+  pub readonly joined: List<JoinedFile> = [],
   sealed: List<Source> = [],
 }
   // A choice writes the text again from `joined`, so nothing else may be in it.
@@ -59,13 +61,13 @@ pub fn Draft.choose(edit self, choice: Choice) { @pile.choose(choice) }
 // What was left out of each file on its way into the pile.
 pub fn Draft.sources(self) -> List<Source> {
   claim result.size == @sealed.size + @joined.size and @sealed.is_prefix_of(result)
-  claim every at, part in @joined {
+  claim every at, file in @joined {
     result[@sealed.size + at]
-      == Source { name: part.name, omissions: part.pile.reading().omissions }
+      == Source { name: file.name, omissions: file.pile.reading().omissions }
   }
 
   @sealed
-    + @joined.map(part => Source { name: part.name, omissions: part.pile.reading().omissions })
+    + @joined.map(file => Source { name: file.name, omissions: file.pile.reading().omissions })
 }
 
 pub fn Draft.add_files(edit self, files: [OpenedFile]) {
@@ -75,7 +77,8 @@ pub fn Draft.add_files(edit self, files: [OpenedFile]) {
   claim if files.size > 1 or (files.size == 1 and not was.pile.text.is_blank()) {
     @pile == join(@joined)
       and @joined
-        == was.parts() + files.map(file => Part { name: file.name, pile: file.among_others() })
+        == was.files_in_box()
+          + files.map(file => JoinedFile { name: file.name, pile: file.among_others() })
   }
 
   if files.is_empty() { return }
@@ -84,7 +87,8 @@ pub fn Draft.add_files(edit self, files: [OpenedFile]) {
     return
   }
 
-  joined = @parts() + files.map(file => Part { name: file.name, pile: file.among_others() })
+  joined =
+    @files_in_box() + files.map(file => JoinedFile { name: file.name, pile: file.among_others() })
   sealed = if @is_as_joined() { @sealed } else { @sources() }
   self = Draft { pile: join(joined), file_name: "", sealed, joined }
 }
@@ -95,19 +99,19 @@ fn Draft.is_as_joined(self) -> Bool {
 }
 
 // Where the replies in the box come from.
-fn Draft.parts(self) -> List<Part> {
-  claim result == [Part { name: @file_name, pile: @pile }]
+fn Draft.files_in_box(self) -> List<JoinedFile> {
+  claim result == [JoinedFile { name: @file_name, pile: @pile }]
     or (not @joined.is_empty() and result == @joined and join(result).replies() == @pile.replies())
 
-  if @is_as_joined() { @joined } else { [Part { name: @file_name, pile: @pile }] }
+  if @is_as_joined() { @joined } else { [JoinedFile { name: @file_name, pile: @pile }] }
 }
 
 pub fn Draft.choose_for(edit self, at: Size, choice: Choice) {
   require at < @joined.size
   spec was = old self
   claim @sealed == was.sealed and @joined.size == was.joined.size
-  claim every other, part in was.joined {
-    if other == at { @joined[at].pile.text == part.pile.text } else { @joined[other] == part }
+  claim every other, file in was.joined {
+    if other == at { @joined[at].pile.text == file.pile.text } else { @joined[other] == file }
   }
 
   claim if was.pile == join(was.joined) { @pile == join(@joined) }

@@ -7,7 +7,7 @@ import ../rules/spacing { is_spacing }
 import ./pattern { Bit, Block, Pattern }
 
 // The reason is for the lead to read.
-pub data Refusal { reason: Text }
+pub data BadText { reason: Text }
 
 // What a tag starts and ends with.
 pub data Signs { open: Text = "\{\{", close: Text = "}}" }
@@ -28,48 +28,48 @@ pub fn signs_of(text: Str) -> (Signs, Str) {
 pub fn parse(text: Str) -> Pattern {
   (signs, body) = signs_of(text)
   var reader = Reader { signs }
-  for token in tokens_of(pile.lines_of(body).join("\n"), signs) { reader.read(token) }
+  for lexeme in lexemes_of(pile.lines_of(body).join("\n"), signs) { reader.read(lexeme) }
 
   if reader.section is some(tag) {
-    fail Refusal { reason: "{signs.around("#{tag}")} has no {signs.around("/{tag}")} to end it." }
+    fail BadText { reason: "{signs.around("#{tag}")} has no {signs.around("/{tag}")} to end it." }
   }
 
-  if reader.blocks.is_empty() { fail Refusal { reason: "A template needs some text." } }
+  if reader.blocks.is_empty() { fail BadText { reason: "A template needs some text." } }
 
   pattern = Pattern { blocks: reader.blocks }
   fields = Set.of(pattern.field_tags())
   if pattern.section_tags().first_where(tag => fields.has(tag)) is some(tag) {
-    fail Refusal { reason: "{tag} can't be the name of both a field and an optional paragraph." }
+    fail BadText { reason: "{tag} can't be the name of both a field and an optional paragraph." }
   }
 
   pattern
 }
 
-type Token = text(Text) | field(tag: Text, brings_space: Bool) | opening(Text) | closing(Text)
+type Lexeme = text(Text) | field(tag: Text, brings_space: Bool) | opening(Text) | closing(Text)
 
 // How much of a tag that isn't closed is quoted.
 const quoted_size = 24
 
-fn tokens_of(text: Str, signs: Signs) -> List<Token> {
-  var tokens = List<Token>(), rest = text
+fn lexemes_of(text: Str, signs: Signs) -> List<Lexeme> {
+  var lexemes = List<Lexeme>(), rest = text
   loop {
     (before, after) = rest.cut_text(signs.open)
-    if not before.is_empty() { tokens.push(:text(before)) }
-    (inside, following) = (after else return tokens).cut_text(signs.close)
+    if not before.is_empty() { lexemes.push(:text(before)) }
+    (inside, following) = (after else return lexemes).cut_text(signs.close)
     if following is some(more) and not inside.contains(signs.open) {
-      tokens.push(tag_of(inside, signs))
-      join_spaced_field(edit tokens)
+      lexemes.push(tag_of(inside, signs))
+      join_spaced_field(edit lexemes)
       rest = more
     } else {
       start = inside.cut('\n').0.first_chars(quoted_size)
-      fail Refusal {
+      fail BadText {
         reason: "The tag that starts “{signs.open}{start}” has no {signs.close} to end it.",
       }
     }
   }
 }
 
-fn tag_of(inside: Str, signs: Signs) -> Token {
+fn tag_of(inside: Str, signs: Signs) -> Lexeme {
   tag = unicode.trim(inside)
   if tag.strip_prefix("#") is some(name) { return :opening(checked_name(name, inside, signs)) }
   if tag.strip_prefix("/") is some(name) { return :closing(checked_name(name, inside, signs)) }
@@ -83,24 +83,24 @@ fn checked_name(typed: Str, inside: Str, signs: Signs) -> Text {
   }
 
   tidied = suggestions.as_tag(name)
-  fail Refusal {
+  fail BadText {
     reason: "{signs.around(inside)} isn't a tag that can be used here. A name has only letters, "
       + "digits and underscores, as in {if tidied.is_empty() { "player_name" } else { tidied[..] }}.",
   }
 }
 
 // `{{#name}} {{name}}{{/name}}` is one field, which brings its own space.
-fn join_spaced_field(edit tokens: List<Token>) {
+fn join_spaced_field(edit lexemes: List<Lexeme>) {
   [:opening(opened), :text(" "), :field(tag, false), :closing(closed)] =
-    tokens.last_items(4) else return
+    lexemes.last_items(4) else return
   if opened != tag or closed != tag { return }
 
-  field = Token.field(tag, true)
-  tokens.truncate(tokens.size - 4)
-  tokens.push(field)
+  field = Lexeme.field(tag, true)
+  lexemes.truncate(lexemes.size - 4)
+  lexemes.push(field)
 }
 
-// Gathers tokens into paragraphs. `gap` is the spacing since the last word or field, and `edge` is
+// Gathers lexemes into paragraphs. `gap` is the spacing since the last word or field, and `edge` is
 // the name of a section that began or ended in it.
 data Reader {
   signs: Signs,
@@ -110,13 +110,13 @@ data Reader {
   section: Text? = none,
 }
 
-fn Reader.read(edit self, token: Token) {
-  match token {
+fn Reader.read(edit self, lexeme: Lexeme) {
+  match lexeme {
     :text(text) => @read_text(text)
     :field(tag, brings_space) => @add(:field(tag, brings_space))
     :opening(tag) => {
       if @section is some(outer) {
-        fail Refusal {
+        fail BadText {
           reason: "{@signs.around("#{outer}")} has to end before {@signs.around("#{tag}")} starts.",
         }
       }
@@ -125,13 +125,13 @@ fn Reader.read(edit self, token: Token) {
     }
     :closing(tag) => {
       if @section != tag {
-        fail Refusal {
+        fail BadText {
           reason: "{@signs.around("/{tag}")} has no {@signs.around("#{tag}")} to start it.",
         }
       }
 
       if @edge is not none {
-        fail Refusal { reason: "The optional paragraph {tag} has nothing in it." }
+        fail BadText { reason: "The optional paragraph {tag} has nothing in it." }
       }
 
       (@section, @edge) = (none, some(tag))
@@ -153,14 +153,14 @@ fn Reader.read_text(edit self, text: Str) {
 fn Reader.add(edit self, take bit: Bit) {
   if @blocks.is_empty() or @gap.count("\n") >= 2 {
     if @edge is none and @section is some(tag) {
-      fail Refusal {
+      fail BadText {
         reason: "{@signs.around("#{tag}")} has more than one paragraph in it. Put tags round each.",
       }
     }
 
     @blocks.push(Block { bits: [bit], section: @section })
   } else if @edge is some(tag) {
-    fail Refusal {
+    fail BadText {
       reason: "{@signs.around("#{tag}")} and {@signs.around("/{tag}")} have to go round a whole "
         + "paragraph, with a blank line between it and any other.",
     }

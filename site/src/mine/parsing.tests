@@ -1,6 +1,6 @@
 // Paragraphs are divided by bars. A field is in brackets, with a plus if it brings its space.
 fn outline(text: Str) -> Text {
-  pattern = parse(text) catch refusal { return refusal.reason }
+  pattern = parse(text) catch bad { return bad.reason }
   pattern.blocks
     .map(block => {
       bits = block.bits.map(bit => match bit {

@@ -32,12 +32,12 @@ fn is_telling(word: Text) -> Bool {
 }
 
 // A blank's values, and the fixed text on each side of it as far as the next blank.
-data Setting { values: List<Text>, before: Text, after: Text, is_before_blank: Bool, place: Place }
-type Place = greeting | sign_off | whole_paragraph | body
+data Setting { values: List<Text>, before: Text, after: Text, is_before_blank: Bool, role: Role }
+type Role = greeting | sign_off | whole_paragraph | body
 
 pub fn field_name(template: Template, field: Size) -> Text {
   setting = setting_of(template, template.fields.blanks_of(field)[0])
-  match setting.place {
+  match setting.role {
     :greeting => {
       if most_have_word(setting, greetings) {
         "greeting"
@@ -61,11 +61,11 @@ fn setting_of(template: Template, blank: Size) -> Setting {
     before: if pieces.get(at - 1) is some(:fixed(text)) { text } else { "" },
     after: if pieces.get(at + 1) is some(:fixed(text)) { text } else { "" },
     is_before_blank: pieces[at + 1..].any(piece => piece is :blank(_)),
-    place: place_of(template, index),
+    role: role_of(template, index),
   }
 }
 
-fn place_of(template: Template, index: Size) -> Place {
+fn role_of(template: Template, index: Size) -> Role {
   paragraph = template.paragraphs[index]
   text = paragraph.fixed_text("")
   is_short = template.paragraphs.size > 1 and words_in(text).size <= 5 and not text.ends_with(".")

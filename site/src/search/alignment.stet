@@ -30,7 +30,7 @@ fn most_typical(versions: [List<Token>]) -> List<Token> {
 }
 
 // A part of the typical version, and the part of another that's still to be compared with it.
-data Stretch { from: Size, to: Size, other_from: Size, other_to: Size }
+data Region { from: Size, to: Size, other_from: Size, other_to: Size }
 
 // The same tokens, in a row, in both.
 data Run { at: Size, other_at: Size, size: Size }
@@ -42,18 +42,14 @@ fn places_in(version: [Token], typical: [Token]) -> List<Size?> {
   for at, token in version { positions.get_or_insert(token.text, []).push(at) }
 
   var places = List<Size?>.filled(typical.size, none)
-  var pending: List<Stretch> = [
-    Stretch { from: 0, to: typical.size, other_from: 0, other_to: version.size },
+  var pending: List<Region> = [
+    Region { from: 0, to: typical.size, other_from: 0, other_to: version.size },
   ]
-  while pending.pop() is some(stretch) {
-    run = longest_run(typical, version, positions, stretch) else continue
+  while pending.pop() is some(region) {
+    run = longest_run(typical, version, positions, region) else continue
     for step in 0..run.size { places[run.at + step] = run.other_at + step }
-    pending.push(Stretch { ..stretch, to: run.at, other_to: run.other_at })
-    pending.push(Stretch {
-      ..stretch,
-      from: run.at + run.size,
-      other_from: run.other_at + run.size,
-    })
+    pending.push(Region { ..region, to: run.at, other_to: run.other_at })
+    pending.push(Region { ..region, from: run.at + run.size, other_from: run.other_at + run.size })
   }
 
   places
@@ -63,7 +59,7 @@ fn longest_run(
   typical: [Token],
   version: [Token],
   positions: Map<Text, List<Size>>,
-  within: Stretch,
+  within: Region,
 ) -> Run? {
   var best: Run? = none
   for at in within.from..within.to {

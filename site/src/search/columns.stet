@@ -7,14 +7,16 @@ import ./letters { Gap, Token }
 pub type Column = List<[Token]>
 
 // A blank has a value for each version.
-pub type Part = fixed(Text) | blank(values: List<Text>, brings_space: Bool)
+pub type Segment = fixed(Text) | blank(values: List<Text>, brings_space: Bool)
 
-pub fn parts_of(versions: [List<Token>]) -> List<Part> {
+pub fn segments_of(versions: [List<Token>]) -> List<Segment> {
   spell(blanks.recut(columns_of(versions), versions))
 }
 
 // A paragraph that's written afresh each time is one blank, whatever words its versions share.
-pub fn as_one_blank(versions: [List<Token>]) -> List<Part> { spell([versions.map(it => it[..])]) }
+pub fn as_one_blank(versions: [List<Token>]) -> List<Segment> {
+  spell([versions.map(it => it[..])])
+}
 
 // Each token that all the versions have is a column, and so is whatever lies between two of those.
 fn columns_of(versions: [List<Token>]) -> List<Column> {
@@ -35,12 +37,12 @@ fn columns_of(versions: [List<Token>]) -> List<Column> {
 
 // The spacing before a column is fixed text if every version has some there. Otherwise it comes and
 // goes with the values, as in "Thanks again." and "Thanks."
-fn spell(columns: [Column]) -> List<Part> {
-  var parts = List<Part>(), ends_in_space = List.filled(columns.first()?.size else 0, false)
+fn spell(columns: [Column]) -> List<Segment> {
+  var segments = List<Segment>(), ends_in_space = List.filled(columns.first()?.size else 0, false)
   for at, column in columns {
     is_spaced = every_version_is_spaced(columns[at..])
     if is_spaced {
-      if at > 0 { add_fixed(edit parts, usual_gap(column).text) }
+      if at > 0 { add_fixed(edit segments, usual_gap(column).text) }
       ends_in_space.fill(true)
     }
 
@@ -53,13 +55,13 @@ fn spell(columns: [Column]) -> List<Part> {
     }
 
     if values.all(value => value == values[0]) {
-      add_fixed(edit parts, values[0])
+      add_fixed(edit segments, values[0])
     } else {
-      parts.push(:blank(values, brings_space))
+      segments.push(:blank(values, brings_space))
     }
   }
 
-  parts
+  segments
 }
 
 // The end of the paragraph counts as spacing.
@@ -82,10 +84,10 @@ pub fn text_of(cell: [Token]) -> Text {
   cell.map(token => if token.gap == :joined { token.text } else { " {token.text}" }).join("")
 }
 
-fn add_fixed(edit parts: List<Part>, text: Str) {
-  if edit parts.last() is some(:fixed(before)) {
+fn add_fixed(edit segments: List<Segment>, text: Str) {
+  if edit segments.last() is some(:fixed(before)) {
     before.add(text)
   } else {
-    parts.push(:fixed(text))
+    segments.push(:fixed(text))
   }
 }

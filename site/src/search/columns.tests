@@ -2,14 +2,14 @@ import unicode
 import ./letters
 
 // Each version is read as a paragraph in the middle of a reply.
-fn parts_in(versions: [Text]) -> List<Part> {
-  parts_of(versions.map(version => letters.paragraphs_of("Hi,\n\n{version}")[1..].flatten()))
+fn segments_in(versions: [Text]) -> List<Segment> {
+  segments_of(versions.map(version => letters.paragraphs_of("Hi,\n\n{version}")[1..].flatten()))
 }
 
 // Shows each blank as its values, as in "Hi [Ann|Bo],". A space that it brings is an underscore.
 pub fn lined_up(versions: [Text]) -> Text {
-  parts_in(versions)
-    .map(part => match part {
+  segments_in(versions)
+    .map(segment => match segment {
       :fixed(text) => text
       :blank(values, brings_space) => "{if brings_space { "_" } else { "" }}[{values.join("|")}]"
     })
@@ -49,11 +49,11 @@ table Scrap  | text: Str {
   space      | " "
 }
 
-test "the parts give back every version" (first: List<Scrap>, others: List<List<Scrap>>) {
+test "the segments give back every version" (first: List<Scrap>, others: List<List<Scrap>>) {
   versions = ([first] + others).map(scraps => scraps.map(scrap => Text(scrap.text)).join(""))
-  parts = parts_in(versions)
+  segments = segments_in(versions)
   for row, version in versions {
-    filled = parts.map(part => match part {
+    filled = segments.map(segment => match segment {
       :fixed(text) => text
       :blank(values, true) if not values[row].is_empty() => " {values[row]}"
       :blank(values, _) => values[row]

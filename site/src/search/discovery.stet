@@ -32,7 +32,7 @@ pub fn Study.of(replies: [Text]) -> Study {
 // one-off edits.
 data Batch { replies: List<Size>, likeness: Percent, reason: Reason, is_weeded: Bool = false }
 
-type Verdict =
+type Judgment =
   | fits(Template)
   | split(List<Batch>)
   | weeded(kept: Batch, edited: List<Size>)
@@ -72,7 +72,7 @@ fn Study.regrouped(self, replies: [Size], likeness: Percent) -> List<Batch> {
 }
 
 // Each split gives smaller batches or asks for more likeness, so the search always ends.
-fn Study.judge(self, batch: Batch, settings: Settings) -> Verdict {
+fn Study.judge(self, batch: Batch, settings: Settings) -> Judgment {
   if batch.replies.size < settings.least_replies { return :left_over(batch.reason) }
 
   group = breaks.evened_out(batch.replies.map(reply => @letters[reply]))
@@ -93,8 +93,8 @@ fn Study.judge(self, batch: Batch, settings: Settings) -> Verdict {
 
   allowance = min(group.size * settings.edit_allowance / 100, group.size - settings.least_replies)
   if not batch.is_weeded
-      and weeded(batch, one_offs.rows_to_set_aside(group, ordered, allowance)) is some(verdict) {
-    return verdict
+      and weeded(batch, one_offs.rows_to_set_aside(group, ordered, allowance)) is some(judgment) {
+    return judgment
   }
 
   template = drafting.draft(batch.replies, group, ordered)
@@ -104,7 +104,7 @@ fn Study.judge(self, batch: Batch, settings: Settings) -> Verdict {
   :split(@regrouped(batch.replies, stricter).map(it => Batch { ..it, reason: :too_loose }))
 }
 
-fn weeded(batch: Batch, rows: Set<Size>) -> Verdict? {
+fn weeded(batch: Batch, rows: Set<Size>) -> Judgment? {
   if rows.is_empty() { return none }
 
   var kept = Batch { ..batch, replies: [], is_weeded: true }, edited = List<Size>()
@@ -129,7 +129,7 @@ fn rare_slots(slots: [Slot], replies: Int, least: Percent) -> List<Slot> {
 }
 
 // Replies with the same fault stay together, since they may make a template of their own.
-fn split(batch: Batch, reason: Reason, fault_of: fn(Size) -> Size?) -> Verdict {
+fn split(batch: Batch, reason: Reason, fault_of: fn(Size) -> Size?) -> Judgment {
   var by_fault = Map<Size?, List<Size>>()
   for row, reply in batch.replies { by_fault.get_or_insert(fault_of(row), []).push(reply) }
   if by_fault.size == 1 { return :left_over(reason) }

@@ -11,17 +11,17 @@ pub fn draft(replies: [Size], group: [Letter], slots: [Slot]) -> Template {
   var blanks = List<Blank>(), paragraphs = List<Paragraph>()
   for slot in slots {
     versions = slot.versions(group)
-    parts = if slot.kind is :own_words(_) {
+    segments = if slot.kind is :own_words(_) {
       columns.as_one_blank(versions)
     } else {
-      columns.parts_of(versions)
+      columns.segments_of(versions)
     }
 
     used_by = List.filled_by(replies.size, row => slot.places[row] is not none)
 
     var pieces = List<Piece>()
-    for part in parts {
-      match part {
+    for segment in segments {
+      match segment {
         :fixed(text) => pieces.push(:fixed(text))
         :blank(values, brings_space) => {
           pieces.push(:blank(blanks.size))

@@ -117,7 +117,7 @@ view Form(start: Start, on.close) {
 }
 
 fn checked(text: Str, basis: Basis) -> Check {
-  pattern = parsing.parse(text) catch refusal { return :refused(refusal.reason) }
+  pattern = parsing.parse(text) catch bad { return :refused(bad.reason) }
   (mine, replies) = (workspace.mine, workspace.replies)
   match await worker.run(() => shares.forecast(mine, basis, pattern, replies)) {
     some(some(forecast)) => :passed(pattern, forecast)

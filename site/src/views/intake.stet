@@ -92,11 +92,11 @@ pub view Intake(on.begin, on.done) {
           for choice in Divider.all { <option value={choice.name}>{choice.label}</option> }
         </select>
       </label>
-      for at, part in @draft.joined key at {
+      for at, file in @draft.joined key at {
         <SheetChoices
-          name={if part.name.is_empty() { "Pasted text" } else { part.name }}
-          layout={part.pile.layout}
-          reading={part.pile.reading()}
+          name={if file.name.is_empty() { "Pasted text" } else { file.name }}
+          layout={file.pile.layout}
+          reading={file.pile.reading()}
           on.choose={@draft.choose_for(at, value)}
         />
       }

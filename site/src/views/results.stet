@@ -11,12 +11,12 @@ import ./template_page { TemplatePage }
 
 // A template is remembered by its replies, so that it stays open while the sliders reshape it.
 // One of the lead's own has an id, and is remembered by that for as long as it's there.
-type Choice = template(Set<Size>, own_id: Int?) | leftovers
+type Selection = template(Set<Size>, own_id: Int?) | leftovers
 
-var choice = Choice.template(Set(), none)
+var selection = Selection.template(Set(), none)
 
 // It's none while the leftovers are open.
-live open_index = match @choice {
+live open_index = match @selection {
   :template(replies, id) => workspace.templates.find_max_by(named => {
     (
       id is not none and named.own_id() == id,
@@ -27,18 +27,18 @@ live open_index = match @choice {
 }
 
 // A new pile has other replies, so it starts at its largest template.
-task forget_choice {
+task forget_selection {
   restart on workspace.replies
 
-  @choice = :template(Set(), none)
+  @selection = :template(Set(), none)
 }
 
 pub fn open(named: Named) {
-  @choice = :template(Set.of(named.template.replies), named.own_id())
+  @selection = :template(Set.of(named.template.replies), named.own_id())
 }
 
 pub fn open_own(id: Int) {
-  @choice = :template(if @choice is :template(replies, _) { replies } else { Set() }, id)
+  @selection = :template(if @selection is :template(replies, _) { replies } else { Set() }, id)
 }
 
 pub view Results() {
@@ -104,7 +104,7 @@ view Overview(sorting: Sorting) {
         class.open={@open_index is none}
         style.--count={leftovers}
         role="presentation"
-        on.click={@choice = :leftovers}
+        on.click={@selection = :leftovers}
       ></div>
     }
   </div>
@@ -125,7 +125,11 @@ view Contents(leftovers: Int) {
         <span class="count">{named.template.replies.size}</span>
       </button>
     }
-    <button class="plain loose" aria-current={@open_index is none} on.click={@choice = :leftovers}>
+    <button
+      class="plain loose"
+      aria-current={@open_index is none}
+      on.click={@selection = :leftovers}
+    >
       <span class="title">"Leftovers"</span>
       <span class="count">{leftovers}</span>
     </button>
