@@ -4,57 +4,45 @@ import json { Json }
 import ./naming/names { Named }
 import ./pile
 import ./rules/sorting { Sorting }
+import ./signs { Signs }
 
 // Writes a template in Mustache, whose tags most help desks and mail merges understand.
 pub fn mustache(named: Named) -> Text {
-  (open, close) = delimiters(named.template.paragraphs.map(it => it.fixed_text(" ")).join(" "))
-  var text = first_line(open, close)
+  signs = Signs.apart_from(named.template.paragraphs.map(it => it.fixed_text(" ")).join(" "))
+  var text = signs.first_line()
   for at, paragraph in named.template.paragraphs {
     // Mustache drops a line that has only a section's tag, so an optional paragraph takes its own
     // blank line with it.
     section = if paragraph.is_optional() { some(named.tag(named.section(at))) } else { none }
-    if section is some(tag) { text.add("{open}#{tag}{close}\n") }
+    if section is some(tag) { text.add(signs.around("#{tag}") + "\n") }
     if at > 0 { text.add("\n") }
 
     for piece in paragraph.pieces {
       match piece {
         :fixed(fixed) => text.add(fixed)
-        :blank(blank) => text.add(blank_tags(named, blank, open, close))
+        :blank(blank) => text.add(blank_tags(named, blank, signs))
       }
     }
 
     text.add("\n")
-    if section is some(tag) { text.add("{open}/{tag}{close}\n") }
+    if section is some(tag) { text.add(signs.around("/{tag}") + "\n") }
   }
 
   text
 }
 
 // A section on the field itself leaves its space out when it's empty.
-fn blank_tags(named: Named, blank: Size, open: Str, close: Str) -> Text {
+fn blank_tags(named: Named, blank: Size, signs: Signs) -> Text {
   tag = named.tag(:field(named.template.fields.field_of[blank]))
-  value = "{open}{tag}{close}"
+  value = signs.around(tag)
   if not named.template.fields.blanks[blank].brings_space { return value }
-  "{open}#{tag}{close} {value}{open}/{tag}{close}"
-}
-
-// Mustache can't escape a brace, so a template whose fixed text has one switches to other signs.
-fn delimiters(fixed: Str) -> (Text, Text) {
-  if not fixed.has('{') and not fixed.has('}') { return ("\{\{", "}}") }
-
-  var signs = "%"
-  while fixed.contains(signs) { signs.add("%") }
-  ("<{signs}", "{signs}>")
-}
-
-fn first_line(open: Str, close: Str) -> Text {
-  if open == "\{\{" { "" } else { "\{\{={open} {close}=}}\n" }
+  "{signs.around("#{tag}")} {value}{signs.around("/{tag}")}"
 }
 
 // Writes a template that's all fixed text.
 pub fn mustache_of_reply(reply: Str) -> Text {
-  (open, close) = delimiters(reply)
-  first_line(open, close) + pile.lines_of(reply).join("\n")
+  signs = Signs.apart_from(reply)
+  signs.first_line() + pile.lines_of(reply).join("\n")
 }
 
 pub fn all_templates(templates: [Named]) -> Text {

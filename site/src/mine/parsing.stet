@@ -4,29 +4,14 @@ import unicode
 import ../naming/suggestions
 import ../pile
 import ../rules/spacing { is_spacing }
+import ../signs { Signs }
 import ./pattern { Bit, Block, Pattern }
 
 // The reason is for the lead to read.
 pub data BadText { reason: Text }
 
-// What a tag starts and ends with.
-pub data Signs { open: Text = "\{\{", close: Text = "}}" }
-
-pub fn Signs.around(self, inside: Str) -> Text { "{@open}{inside}{@close}" }
-
-// Returns the signs that a text uses, and what follows any line that changes them.
-pub fn signs_of(text: Str) -> (Signs, Str) {
-  rest = unicode.trim(text).strip_prefix("\{\{=<") else return (Signs {}, text)
-  percents = unicode.split_prefix_where(rest, char => char == '%').0
-  if not percents.is_empty() and rest.strip_prefix("{percents} {percents}>=}}") is some(body) {
-    return (Signs { open: "<{percents}", close: "{percents}>" }, body)
-  }
-
-  (Signs {}, text)
-}
-
 pub fn parse(text: Str) -> Pattern {
-  (signs, body) = signs_of(text)
+  (signs, body) = Signs.read_from(text)
   var reader = Reader { signs }
   for lexeme in lexemes_of(pile.lines_of(body).join("\n"), signs) { reader.read(lexeme) }
 

@@ -4,11 +4,12 @@ import worker
 import widgets/dialog
 import ../exports
 import ../mine/own { Basis, Own }
-import ../mine/parsing { Signs }
+import ../mine/parsing
 import ../mine/past { Past }
 import ../mine/pattern { Pattern }
 import ../mine/shares { Forecast }
 import ../naming/names { Named }
+import ../signs { Signs }
 import ../workspace
 import ./results
 
@@ -104,7 +105,7 @@ view Form(start: Start, on.close) {
             readonly={@is_saved}
             value={edit @text}
           ></textarea>
-          <Hint signs={parsing.signs_of(@text).0}/>
+          <Hint signs={Signs.read_from(@text).0}/>
         </div>
         <section aria-label="What saving would do"><Outlook check={@check}/></section>
       </div>

@@ -7,6 +7,7 @@ import ../pile
 import ../reasons { Reason }
 import ../rules/template { Entry }
 import ../search/near_misses { NearMiss }
+import ../signs { Signs }
 import ../sorter { Findings }
 import ../workspace
 import ./editor
@@ -133,7 +134,7 @@ view Card(replies: [Text], reply: Size, near_miss: read NearMiss?, is_displaced:
 fn wording_for(named: Named, reply: Size) -> Text {
   template = named.template
   row = template.replies.find(reply) else panic("a near miss's reply is in its template")
-  tags = List.filled_by(template.fields.values.size, at => "\{\{{named.tag(:field(at))}}}")
+  tags = List.filled_by(template.fields.values.size, at => Signs {}.around(named.tag(:field(at))))
   template.fill(Entry { ..template.entry(row), values: tags })
 }
 
