@@ -10,7 +10,7 @@ section > p { margin: 0; overflow-wrap: anywhere; }
 .forecast { font-weight: 600; }
 
 .losses { max-height: min(22rem, 42vh); padding: 0.8rem 1rem; border: 1px solid var(--border); border-radius: var(--radius); overflow-y: auto; }
-.losses button { margin-top: 1rem; }
+.losses :global(button) { margin-top: 1rem; }
 h3 { margin: 1.1rem 0 0.2rem; color: var(--muted-foreground); font-size: 0.8rem; }
 h3:first-child { margin-top: 0; }
 .letter { font-size: 0.95rem; line-height: 1.45; }

@@ -12,6 +12,7 @@ import ../naming/names { Named }
 import ../signs { Signs }
 import ../workspace
 import ./results
+import ./show_more { ShowMore, batch_size }
 
 data Start { basis: Basis, text: Text }
 
@@ -174,9 +175,6 @@ view Outlook(check: Check) {
   }
 }
 
-// It can lose thousands, so more are drawn on request.
-const batch_size = 24
-
 view Losses(replies: [Size]) {
   var limit = batch_size
 
@@ -185,10 +183,6 @@ view Losses(replies: [Size]) {
       <h3>"It would lose reply {reply + 1}"</h3>
       <div class="letter"><p>{workspace.replies.get(reply) else ""}</p></div>
     }
-    if replies.size > @limit {
-      <button type="button" on.click={@limit += batch_size}>
-        "Show more ({replies.size - @limit} to go)"
-      </button>
-    }
+    <ShowMore limit={edit @limit} total={replies.size}/>
   </div>
 }

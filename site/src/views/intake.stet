@@ -9,6 +9,7 @@ import ../sample
 import ../workspace
 import ./notices { Notices }
 import ./sheet_choices { SheetChoices }
+import ./shortening { Room, shortened }
 
 // Every reply is compared with every other, so time and memory grow with the square of this.
 const most_replies = 3000
@@ -138,6 +139,9 @@ fn may_replace_pile() -> Bool {
   )
 }
 
+// Both ends are kept, since those show whether the cuts are in the right places.
+const room_for_reply = Room { most: 12, at_start: 6, at_end: 5 }
+
 // Shows how the text has been cut, so that a wrong divider is noticed before it's used.
 view Tally(replies: [Text]) {
   <p class="tally" role="status">
@@ -154,18 +158,11 @@ view Tally(replies: [Text]) {
         } else {
           <strong>"{replies.size.with_commas()} replies."</strong>
           " The first is "
-          <q>{shortened(first)}</q>
+          <q>{shortened(first, room_for_reply)}</q>
         }
       }
     }
   </p>
-}
-
-// Both ends are kept, since those show whether the cuts are in the right places.
-fn shortened(reply: Str) -> Text {
-  words = reply.words().list().map(word => Text(word))
-  if words.size <= 12 { return words.join(" ") }
-  "{words.first_items(6).join(" ")} … {words.last_items(5).join(" ")}"
 }
 
 view Illustration() {

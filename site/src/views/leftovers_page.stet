@@ -11,6 +11,7 @@ import ../signs { Signs }
 import ../sorter { Findings }
 import ../workspace
 import ./editor
+import ./show_more { ShowMore, batch_size }
 
 table heading(reason: Reason) -> Str {
   :most_taken     => "Yours took most of their template"
@@ -35,9 +36,6 @@ table advice(reason: Reason) -> Str {
   :unlike         => "Lower “Separate template” to group these with others."
   :refused        => "The template that was found for these didn't reproduce them, so it was dropped."
 }
-
-// A pile can have thousands of leftovers, so more are drawn on request.
-const batch_size = 24
 
 pub view LeftoversPage(findings: Findings) {
   <article class="page" aria-label="Leftovers">
@@ -78,9 +76,7 @@ view Shelf(findings: Findings, reason: Reason, replies: [Size]) {
         />
       }
     </ul>
-    if replies.size > @limit {
-      <button on.click={@limit += batch_size}>"Show more ({replies.size - @limit} to go)"</button>
-    }
+    <ShowMore limit={edit @limit} total={replies.size}/>
   </section>
 }
 

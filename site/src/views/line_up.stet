@@ -4,6 +4,7 @@ import extra/data_table
 import ../naming/names { Named }
 import ../rules/template { Paragraph, Template }
 import ./letter { tone }
+import ./shortening { Room, shortened }
 
 // One wording of a paragraph, with a text for each of its pieces, and how many replies have it.
 data Version { number: Int, uses: Int, texts: List<Text> }
@@ -40,7 +41,7 @@ view Versions(named: Named, paragraph: Paragraph, label: Str) {
     @versions.first_items(versions_shown)
   }
 
-  live most_words = room_for_words / paragraph.pieces.count(it => it is :fixed(_)).clamp(1, 4)
+  live room = room_in(paragraph)
   live columns = columns_of(named, paragraph)
   live table = data_table.table(@shown, version => "{version.number}", @columns, is_paged: false)
 
@@ -50,7 +51,7 @@ view Versions(named: Named, paragraph: Paragraph, label: Str) {
         text = version.texts.get(at) else return
         match paragraph.pieces.get(at) {
           some(:blank(_)) if not text.is_empty() => <mark>{text}</mark>
-          else => "{shortened(text, @most_words)}"
+          else => "{shortened(text, @room)}"
         }
       } else {
         "{version.uses} ×"
@@ -63,6 +64,12 @@ view Versions(named: Named, paragraph: Paragraph, label: Str) {
       <span class="sr-only">" of {label}"</span>
     </button>
   }
+}
+
+// The paragraph's stretches of fixed text share the room.
+fn room_in(paragraph: Paragraph) -> Room {
+  words = room_for_words / paragraph.pieces.count(it => it is :fixed(_)).clamp(1, 4)
+  Room { most: words + 1, at_start: words / 2, at_end: words / 2 }
 }
 
 // The commonest version comes first.
@@ -103,10 +110,4 @@ fn columns_of(named: Named, paragraph: Paragraph) -> List<data_table.Column> {
   }
 
   columns
-}
-
-fn shortened(text: Str, most: Int) -> Text {
-  words = text.words().list().map(word => Text(word))
-  if words.size <= most + 1 { return words.join(" ") }
-  "{words.first_items(most / 2).join(" ")} … {words.last_items(most / 2).join(" ")}"
 }
