@@ -2,6 +2,7 @@ import icons { Icon }
 import widgets/dialog
 import widgets/toasts
 import widgets/tooltips
+import ./saving
 import ./views/editor { Editor }
 import ./views/intake { Intake }
 import ./views/results { Results }
@@ -43,7 +44,7 @@ view Page() {
         </div>
       }
     </header>
-    if workspace.has_unsaved_work { <UnsavedWarning/> }
+    if saving.has_unsaved_work { <UnsavedWarning/> }
     if @shows_results {
       <Results/>
     } else {

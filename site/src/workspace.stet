@@ -12,56 +12,21 @@ import ./naming/suggestions
 import ./pile { Pile }
 import ./rules/distinct
 import ./rules/template { Template }
+import ./saving
 import ./search/settings { Settings, Slider }
 import ./sorter { Findings, Sorter }
 
-live saved_pile = storage.slot("pile", Pile {}, shows_notice: false)
-live saved_settings = storage.slot("settings", Settings {}, shows_notice: false)
-live saved_names = storage.slot("names", Names {}, shows_notice: false)
-live saved_separations = storage.slot("separations", Separations {}, shows_notice: false)
+// If there's only room to save some of these again, the pile gives way, so it comes last.
 live saved_mine = storage.slot("mine", Mine {}, shows_notice: false)
-
-// Whether each of those has a change that couldn't be saved.
-live failures = [
-  @saved_pile.has_failed,
-  @saved_settings.has_failed,
-  @saved_names.has_failed,
-  @saved_separations.has_failed,
-  @saved_mine.has_failed,
-]
-
-pub live has_unsaved_work = @failures.has(true)
-
-// A slider that's being dragged needn't write a large pile at each step.
-const retry_pause = 50ms
-
-// A change to one may have made room for the others. An empty change saves a slot again, unless
-// another tab has saved it meanwhile, where `set` would replace that tab's work.
-task save_again {
-  run while @has_unsaved_work
-  restart on @failures, @pile, @settings, @saved_names.value, @saved_separations.value, @mine
-
-  await sleep(retry_pause)
-  if @saved_mine.has_failed {
-    @saved_mine.change(_ => {})
-  }
-
-  if @saved_names.has_failed {
-    @saved_names.change(_ => {})
-  }
-
-  if @saved_separations.has_failed {
-    @saved_separations.change(_ => {})
-  }
-
-  if @saved_settings.has_failed {
-    @saved_settings.change(_ => {})
-  }
-
-  if @saved_pile.has_failed {
-    @saved_pile.change(_ => {})
-  }
-}
+live mine_keeper = saving.keeper(@saved_mine)
+live saved_names = storage.slot("names", Names {}, shows_notice: false)
+live names_keeper = saving.keeper(@saved_names)
+live saved_separations = storage.slot("separations", Separations {}, shows_notice: false)
+live separations_keeper = saving.keeper(@saved_separations)
+live saved_settings = storage.slot("settings", Settings {}, shows_notice: false)
+live settings_keeper = saving.keeper(@saved_settings)
+live saved_pile = storage.slot("pile", Pile {}, shows_notice: false)
+live pile_keeper = saving.keeper(@saved_pile)
 
 pub live pile = @saved_pile.value
 pub live settings = @saved_settings.value
@@ -82,7 +47,7 @@ var sorted_with = List<(Int, Int)>()
 pub live is_current = @findings is none or @sorted_with == @mine.revisions()
 
 // Set if the browser wouldn't start the worker that does the sorting.
-pub var has_failed = false
+pub var has_no_worker = false
 
 pub live templates = if @findings is some(found) {
   @saved_names.value.applied_to(found.sorting, @mine.with_newest_names(found.lineage))
@@ -172,12 +137,12 @@ task sort_pile {
   restart on @replies
 
   @findings = none
-  @has_failed = false
+  @has_no_worker = false
   texts = @replies
   if texts.is_empty() { return }
 
   var sorter = await worker.keep(() => Sorter.of(texts)) else {
-    @has_failed = true
+    @has_no_worker = true
     return
   }
 

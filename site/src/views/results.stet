@@ -43,7 +43,7 @@ pub fn open_own(id: Int) {
 
 pub view Results() {
   <main class="results">
-    if workspace.has_failed {
+    if workspace.has_no_worker {
       <p class="alert danger">"The sorting couldn't be started. Reload the page to try again."</p>
     } else if workspace.findings is some(findings) {
       <Sliders/>
