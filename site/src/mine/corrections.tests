@@ -94,6 +94,11 @@ test "a correction whose template, tag or reply has gone is refused" {
   expect with_value(written([`{{a}}`, `Hi {{a}}`]), "Hi Ann", "a", "Hi Ann") fails Refusal.outdated
 }
 
+test "a correction is refused if its reply has gone to a template with fewer fields" {
+  mine = written([`{{a}} {{b}}`, `Hi {{a}}`])
+  expect with_value(mine, "Hi Ann", "b", "Ann") fails Refusal.outdated
+}
+
 test "a correction that's too slow to try is refused" {
   set_time_limit(120s)
   mine = written(["{twelve_twice()}\{\{end}}"])
